@@ -1,0 +1,181 @@
+// Replays one item's events, to find whose turn it is and since when. Nothing here knows about a
+// tracker, or reads anybody's words.
+
+pub type Role = maintainer | contributor | robot
+
+// What a comment does in the conversation.
+pub type Tone = asks | promises | tells
+
+pub type Act =
+  | opened(Tone)
+  | commented(Tone)
+  | labeled_needs_details
+  | unlabeled_needs_details
+  | reopened
+
+// Something that happened to an item. `by` and `url` are only there to be shown.
+pub data Event { at: Moment, role: Role, act: Act, by: Text = "", url: Text = "" }
+
+pub type Holder = maintainer | contributor
+
+// The wait began with `handover`, which is the event that gave the turn to its holder.
+pub data Turn { holder: Holder, handover: Event }
+
+// Who owes the next word, going by the talk alone.
+type Floor =
+  | open         // Nobody has been asked for anything.
+  | question     // A contributor has asked, and no maintainer has replied.
+  | handed_over  // A maintainer has asked or replied, and no contributor has come back.
+
+type Facts {
+  floor: Floor = :open,
+  has_contributor: Bool = false,
+  awaits_details: Bool = false,
+  // Details have come, and no maintainer has done anything since.
+  has_answer: Bool = false,
+}
+
+// The first line that applies decides.
+fn Facts.holder(self) -> Holder {
+  if @has_answer { return :maintainer }
+  if @floor == :handed_over and @has_contributor { return :contributor }
+  :maintainer
+}
+
+fn Facts.note_maintainer(edit self, act: Act) {
+  @has_answer = false
+  match act {
+    :commented(:asks) | :labeled_needs_details => {
+      @floor = :handed_over
+      @awaits_details = true
+    }
+    :commented(:promises) => @floor = :open
+    :commented(:tells) => if @floor == :question { @floor = :handed_over }
+    :unlabeled_needs_details => if @floor == :handed_over { @floor = :open }
+    :opened(_) | :reopened => {}
+  }
+}
+
+fn Facts.note_contributor(edit self, act: Act) {
+  match act {
+    :opened(tone) | :commented(tone) => {
+      @come_back()
+      if tone == :asks { @floor = :question }
+      if @awaits_details { @has_answer = true }
+      @awaits_details = false
+    }
+    :reopened => @come_back()
+    :labeled_needs_details | :unlabeled_needs_details => {}
+  }
+}
+
+fn Facts.come_back(edit self) {
+  @has_contributor = true
+  if @floor == :handed_over { @floor = :open }
+}
+
+fn Facts.note(edit self, event: Event) {
+  match event.role {
+    :maintainer => @note_maintainer(event.act)
+    :contributor => @note_contributor(event.act)
+    :robot => {}
+  }
+}
+
+pub type Conversation { facts: Facts, pub readonly turn: Turn }
+  claim @turn.holder == @facts.holder()
+
+fn Conversation.new(opening: Event) -> Conversation {
+  var facts = Facts {}
+  facts.note(opening)
+  Conversation { facts, turn: Turn { holder: facts.holder(), handover: opening } }
+}
+
+fn Conversation.after(take self, event: Event) -> Conversation {
+  claim if is_robot_comment(event) { identical(result, old self) }
+
+  var facts = take @facts
+  facts.note(event)
+  holder = facts.holder()
+
+  // A nudge doesn't restart the wait, but nobody was waiting while the item was closed.
+  is_handover = holder != @turn.holder or event.act == :reopened
+  Conversation { facts, turn: if is_handover { Turn { holder, handover: event } } else { @turn } }
+}
+
+// `events` are what followed the opening, in the order in which they happened.
+pub fn replay(opening: Event, events: [Event]) -> Conversation {
+  claim identical(result, replayed(opening, events))
+
+  // **An answer returns the turn,** and it stays returned until a maintainer acts.
+  claim every request in 0..events.size {
+    every answer in request + 1..events.size {
+      if is_unseen_answer(events, request, answer) { result.turn.holder == :maintainer }
+    }
+  }
+
+  var conversation = Conversation(opening)
+  for done, event in events {
+    invariant identical(conversation, replayed(opening, events[..done]))
+    invariant every request in 0..done {
+      if is_open_request(events, request, done) { conversation.facts.awaits_details }
+    }
+
+    invariant every request in 0..done {
+      every answer in request + 1..done {
+        if is_unseen_answer(events[..done], request, answer) { conversation.facts.has_answer }
+      }
+    }
+
+    conversation = conversation.after(event)
+  }
+
+  conversation
+}
+
+// **Robots' comments count for nothing.** Without them, the holder and the handover are the same.
+pub proof fn robot_comments_are_ignored(opening: Event, events: [Event]) {
+  claim replay(opening, events).turn
+    == replay(opening, events.filter(event => not is_robot_comment(event))).turn
+
+  replayed_without_robots(opening, events)
+}
+
+proof fn replayed_without_robots(opening: Event, events: [Event]) {
+  claim replayed(opening, events)
+    == replayed(opening, events.filter(event => not is_robot_comment(event)))
+
+  if not events.is_empty() { replayed_without_robots(opening, events[..events.size - 1]) }
+}
+
+spec fn replayed(opening: Event, events: [Event]) -> Conversation {
+  last = events.last() else return Conversation(opening)
+  replayed(opening, events[..events.size - 1]).after(last)
+}
+
+spec fn is_robot_comment(event: Event) -> Bool {
+  event.role == :robot and event.act is :commented(_)
+}
+
+spec fn is_request(event: Event) -> Bool {
+  event.role == :maintainer and event.act is :commented(:asks) | :labeled_needs_details
+}
+
+spec fn is_contributor_comment(event: Event) -> Bool {
+  event.role == :contributor and event.act is :commented(_) | :opened(_)
+}
+
+// Whether details were requested at `request`, and no contributor commented before `end`.
+spec fn is_open_request(events: [Event], request: Int, end: Int) -> Bool {
+  0 <= request < end <= events.size
+    and is_request(events[request])
+    and every between in request + 1..end { not is_contributor_comment(events[between]) }
+}
+
+// Whether `answer` answers `request`, and no maintainer has done anything since.
+spec fn is_unseen_answer(events: [Event], request: Int, answer: Int) -> Bool {
+  answer < events.size
+    and is_open_request(events, request, answer)
+    and is_contributor_comment(events[answer])
+    and every later in answer + 1..events.size { events[later].role != :maintainer }
+}

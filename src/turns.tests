@@ -1,0 +1,69 @@
+type Step = (Role, Act)
+
+fn event_at(hour: Int, step: Step) -> Event {
+  Event { at: Moment.epoch() + 1h * hour, role: step.0, act: step.1 }
+}
+
+// Replays one step an hour, and returns the holder and the hour at which the wait began.
+fn turn_after(steps: [Step]) -> (Holder, Int) {
+  events = List.filled_by(steps.size, hour => event_at(hour, steps[hour]))
+  turn = replay(events[0], events[1..]).turn
+  (turn.holder, (turn.handover.at - Moment.epoch()) / 1h)
+}
+
+const report: Step = (:contributor, :opened(:tells))
+const request: Step = (:maintainer, :commented(:asks))
+const remark: Step = (:maintainer, :commented(:tells))
+const promise: Step = (:maintainer, :commented(:promises))
+const comment: Step = (:contributor, :commented(:tells))
+const question: Step = (:contributor, :commented(:asks))
+
+test "a new item waits on the maintainer, whoever opened it" {
+  expect turn_after([(each(Role.all), :opened(each(Tone.all)))]) == (:maintainer, 0)
+}
+
+test "a request hands the turn over, and the answer returns it" {
+  asking: Step = (:maintainer, each(Act.commented(:asks), Act.labeled_needs_details))
+  expect turn_after([report, asking]) == (:contributor, 1)
+  expect turn_after([report, asking, comment]) == (:maintainer, 2)
+  expect turn_after([report, asking, comment, asking]) == (:contributor, 3)
+}
+
+test "a nudge from either side doesn't restart the wait" {
+  expect turn_after([report, comment, question]) == (:maintainer, 0)
+  expect turn_after([report, request, request, remark]) == (:contributor, 1)
+}
+
+test "a remark hands the turn over only if it replies to a question" {
+  expect turn_after([report, remark]) == (:maintainer, 0)
+  expect turn_after([report, question, comment, remark]) == (:contributor, 3)
+  expect turn_after([(:contributor, :opened(:asks)), remark]) == (:contributor, 1)
+  expect turn_after([report, question, remark, comment]) == (:maintainer, 3)
+}
+
+test "a promise keeps the turn, or takes it back" {
+  expect turn_after([report, question, promise]) == (:maintainer, 0)
+  expect turn_after([report, request, promise]) == (:maintainer, 2)
+}
+
+test "taking the label off takes the turn back" {
+  expect turn_after([report, request, (:maintainer, :unlabeled_needs_details)]) == (:maintainer, 2)
+}
+
+test "a maintainer who is talking to nobody keeps the turn" {
+  note: Step = (:maintainer, :opened(:tells))
+  expect turn_after([note, request]) == (:maintainer, 0)
+  expect turn_after([note, comment, request]) == (:contributor, 2)
+}
+
+test "a robot neither asks nor answers" {
+  robot: Step = (:robot, each(Act.commented(each(Tone.all)), Act.labeled_needs_details))
+  expect turn_after([report, robot]) == (:maintainer, 0)
+  expect turn_after([report, request, robot]) == (:contributor, 1)
+}
+
+test "reopening restarts the wait" {
+  expect turn_after([report, (:maintainer, :reopened)]) == (:maintainer, 1)
+  expect turn_after([report, request, (:maintainer, :reopened)]) == (:contributor, 2)
+  expect turn_after([report, request, (:contributor, :reopened)]) == (:maintainer, 2)
+}
