@@ -12,6 +12,14 @@ pub type Act =
   | labeled_needs_details
   | unlabeled_needs_details
   | reopened
+  | approved
+  | requested_changes
+  | requested_review
+  | pushed
+  | marked_draft
+  | marked_ready
+  | check_failed(name: Text)
+  | check_cleared(name: Text)
 
 // Something that happened to an item. `by` and `url` are only there to be shown.
 pub data Event { at: Moment, role: Role, act: Act, by: Text = "", url: Text = "" }
@@ -30,6 +38,9 @@ type Floor =
 type Facts {
   floor: Floor = :open,
   has_contributor: Bool = false,
+  is_by_contributor: Bool = false,
+  is_draft: Bool = false,
+  failing_checks: List<Text> = [],
   awaits_details: Bool = false,
   // Details have come, and no maintainer has done anything since.
   has_answer: Bool = false,
@@ -38,7 +49,9 @@ type Facts {
 // The first line that applies decides.
 fn Facts.holder(self) -> Holder {
   if @has_answer { return :maintainer }
+  if @floor == :question { return :maintainer }
   if @floor == :handed_over and @has_contributor { return :contributor }
+  if @is_by_contributor and (@is_draft or not @failing_checks.is_empty()) { return :contributor }
   :maintainer
 }
 
@@ -49,10 +62,11 @@ fn Facts.note_maintainer(edit self, act: Act) {
       @floor = :handed_over
       @awaits_details = true
     }
-    :commented(:promises) => @floor = :open
+    :requested_changes => @floor = :handed_over
+    :commented(:promises) | :approved => @floor = :open
     :commented(:tells) => if @floor == :question { @floor = :handed_over }
     :unlabeled_needs_details => if @floor == :handed_over { @floor = :open }
-    :opened(_) | :reopened => {}
+    else => {}
   }
 }
 
@@ -64,17 +78,33 @@ fn Facts.note_contributor(edit self, act: Act) {
       if @awaits_details { @has_answer = true }
       @awaits_details = false
     }
-    :reopened => @come_back()
-    :labeled_needs_details | :unlabeled_needs_details => {}
+    :reopened | :requested_review | :pushed | :marked_ready => @come_back()
+    else => {}
   }
 }
 
+// Whatever was sent back to the contributors has had a response, even if that's only "the failure
+// is unrelated".
 fn Facts.come_back(edit self) {
   @has_contributor = true
+  @failing_checks.clear()
   if @floor == :handed_over { @floor = :open }
 }
 
+// These change the item itself, so they count whoever did them.
+fn Facts.note_change(edit self, act: Act) {
+  match act {
+    :pushed => @failing_checks.clear()
+    :marked_draft => @is_draft = true
+    :marked_ready => @is_draft = false
+    :check_failed(name) => @failing_checks.push_unique(name)
+    :check_cleared(name) => @failing_checks.retain(failing => failing != name)
+    else => {}
+  }
+}
+
 fn Facts.note(edit self, event: Event) {
+  @note_change(event.act)
   match event.role {
     :maintainer => @note_maintainer(event.act)
     :contributor => @note_contributor(event.act)
@@ -86,7 +116,7 @@ pub type Conversation { facts: Facts, pub readonly turn: Turn }
   claim @turn.holder == @facts.holder()
 
 fn Conversation.new(opening: Event) -> Conversation {
-  var facts = Facts {}
+  var facts = Facts { is_by_contributor: opening.role == :contributor }
   facts.note(opening)
   Conversation { facts, turn: Turn { holder: facts.holder(), handover: opening } }
 }

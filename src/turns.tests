@@ -67,3 +67,46 @@ test "reopening restarts the wait" {
   expect turn_after([report, request, (:maintainer, :reopened)]) == (:contributor, 2)
   expect turn_after([report, request, (:contributor, :reopened)]) == (:maintainer, 2)
 }
+
+// ## Pull requests
+
+const changes: Step = (:maintainer, :requested_changes)
+const push: Step = (:contributor, :pushed)
+const draft: Step = (:contributor, :marked_draft)
+const lint_fails: Step = (:robot, :check_failed("lint"))
+
+test "requested changes wait for the contributor's next move" {
+  move: Step = (:contributor, each(Act.pushed, Act.requested_review, Act.commented(:tells)))
+  expect turn_after([report, changes]) == (:contributor, 1)
+  expect turn_after([report, changes, move]) == (:maintainer, 2)
+  expect turn_after([report, changes, (:robot, :pushed)]) == (:contributor, 1)
+}
+
+test "an approved pull request waits to be merged" {
+  expect turn_after([report, changes, (:maintainer, :approved)]) == (:maintainer, 2)
+}
+
+test "a draft is its author's until it's ready, or they ask something" {
+  expect turn_after([report, draft, push, comment]) == (:contributor, 1)
+  expect turn_after([report, draft, (:contributor, :marked_ready)]) == (:maintainer, 2)
+  expect turn_after([report, draft, question]) == (:maintainer, 2)
+}
+
+test "a failed check is the contributor's until it clears or they respond" {
+  lint_clears: Step = (:robot, :check_cleared("lint"))
+  expect turn_after([report, lint_fails]) == (:contributor, 1)
+  expect turn_after([report, lint_fails, each(lint_clears, push, comment)]) == (:maintainer, 2)
+  expect turn_after([report, lint_fails, (:robot, :check_cleared("docs"))]) == (:contributor, 1)
+}
+
+test "a failed check stays with the maintainer if no contributor wrote the change" {
+  opening: Step = (each(Role.maintainer, Role.robot), :opened(:tells))
+  expect turn_after([opening, comment, lint_fails]) == (:maintainer, 0)
+}
+
+test "an answer outranks a draft and a failed check, until the maintainer has seen it" {
+  setback = each(draft, lint_fails)
+  expect turn_after([report, setback, request, comment]) == (:maintainer, 3)
+  expect turn_after([report, request, comment, setback]) == (:maintainer, 2)
+  expect turn_after([report, request, comment, setback, remark]) == (:contributor, 4)
+}
