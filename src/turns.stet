@@ -1,6 +1,8 @@
 // Replays one item's events, to find whose turn it is and since when. Nothing here knows about a
 // tracker, or reads anybody's words.
 
+import ./names { ItemName }
+
 pub type Role = maintainer | contributor | robot
 
 // What a comment does in the conversation.
@@ -20,11 +22,14 @@ pub type Act =
   | marked_ready
   | check_failed(name: Text)
   | check_cleared(name: Text)
+  | linked(blocker: ItemName)
+  | unlinked(blocker: ItemName)
+  | blocker_closed(blocker: ItemName)
 
 // Something that happened to an item. `by` and `url` are only there to be shown.
 pub data Event { at: Moment, role: Role, act: Act, by: Text = "", url: Text = "" }
 
-pub type Holder = maintainer | contributor
+pub type Holder = maintainer | contributor | another_item
 
 // The wait began with `handover`, which is the event that gave the turn to its holder.
 pub data Turn { holder: Holder, handover: Event }
@@ -41,6 +46,7 @@ type Facts {
   is_by_contributor: Bool = false,
   is_draft: Bool = false,
   failing_checks: List<Text> = [],
+  blockers: List<ItemName> = [],
   awaits_details: Bool = false,
   // Details have come, and no maintainer has done anything since.
   has_answer: Bool = false,
@@ -49,6 +55,7 @@ type Facts {
 // The first line that applies decides.
 fn Facts.holder(self) -> Holder {
   if @has_answer { return :maintainer }
+  if not @blockers.is_empty() { return :another_item }
   if @floor == :question { return :maintainer }
   if @floor == :handed_over and @has_contributor { return :contributor }
   if @is_by_contributor and (@is_draft or not @failing_checks.is_empty()) { return :contributor }
@@ -99,6 +106,8 @@ fn Facts.note_change(edit self, act: Act) {
     :marked_ready => @is_draft = false
     :check_failed(name) => @failing_checks.push_unique(name)
     :check_cleared(name) => @failing_checks.retain(failing => failing != name)
+    :linked(blocker) => @blockers.push_unique(blocker)
+    :unlinked(blocker) | :blocker_closed(blocker) => @blockers.retain(other => other != blocker)
     else => {}
   }
 }
@@ -120,6 +129,8 @@ fn Conversation.new(opening: Event) -> Conversation {
   facts.note(opening)
   Conversation { facts, turn: Turn { holder: facts.holder(), handover: opening } }
 }
+
+pub fn Conversation.blockers(self) -> [ItemName] { @facts.blockers }
 
 fn Conversation.after(take self, event: Event) -> Conversation {
   claim if is_robot_comment(event) { identical(result, old self) }

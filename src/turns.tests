@@ -110,3 +110,25 @@ test "an answer outranks a draft and a failed check, until the maintainer has se
   expect turn_after([report, request, comment, setback]) == (:maintainer, 2)
   expect turn_after([report, request, comment, setback, remark]) == (:contributor, 4)
 }
+
+// ## Blockers
+
+fn item(number: Int) -> ItemName {
+  ItemName { repository: names.Repository { owner: "ann", name: "kite" }, number }
+}
+
+fn link(number: Int) -> Step { (:maintainer, :linked(item(number))) }
+fn close(number: Int) -> Step { (:robot, :blocker_closed(item(number))) }
+
+test "an item is blocked until its last blocker is gone" {
+  expect turn_after([report, link(1), link(2), close(1), question]) == (:another_item, 1)
+  expect turn_after([report, link(1), link(2), close(1), close(2)]) == (:maintainer, 4)
+  expect turn_after([report, link(1), link(1), (:maintainer, :unlinked(item(1)))])
+    == (:maintainer, 3)
+}
+
+test "a request outlasts a blocker, and its answer outranks one" {
+  expect turn_after([report, request, link(1), close(1)]) == (:contributor, 3)
+  expect turn_after([report, request, link(1), comment]) == (:maintainer, 3)
+  expect turn_after([report, request, link(1), comment, remark]) == (:another_item, 4)
+}
