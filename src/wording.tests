@@ -1,0 +1,55 @@
+test "a maintainer asks with a question mark or a request" {
+  body = each(
+    "Which version?",
+    "Thanks! **Which version is it?** That would help.",
+    "Please attach the log.",
+    "Could you try 2.1",
+    "Can you send the log? I'll look then.",
+  )
+  expect maintainer_tone(body) == :asks
+}
+
+test "a question mark that isn't the writer's own asks nothing" {
+  body = each(
+    "> Does it work?\r\n\r\nIt does.",
+    "See https://docs.example/?page=2 for more.",
+    "Write `x?` there.",
+    "```\nx = y?\n```\nThat's the cause.",
+    "<!-- What did\nyou expect? -->\n### What happened?\nIt crashed.",
+    "Please be patient.",
+    "",
+  )
+  expect maintainer_tone(body) == :tells and contributor_tone(body) == :tells
+}
+
+expect maintainer_tone(each("Confirmed. I’ll fix it.", "Looking into it")) == :promises
+expect contributor_tone("Is this the right file?") == :asks
+expect contributor_tone(each("Any update on this?", "Please fix this.")) == :tells
+
+const home = Repository { owner: "ann", name: "kite" }
+
+fn linked(body: Str) -> Text {
+  links(body, home)
+    .map(link => match link {
+      :blocked_by(item) => "+{item.seen_from(home)}"
+      :no_longer_blocked_by(item) => "-{item.seen_from(home)}"
+    })
+    .join(" ")
+}
+
+test "links to blockers" {
+  expect linked("Blocked by #3, #4 and bob/string#5. See #6.") == "+#3 +#4 +bob/string#5"
+  expect linked("**Depends on:**\n- [ ] #3\n- [ ] PR #4\n#5 is related") == "+#3 +#4"
+  expect linked("Waiting for [#3](https://tracker.example/ann/kite/pull/3)") == "+#3 +#3"
+  expect linked("No longer blocked by #3, but blocked on #4") == "-#3 +#4"
+}
+
+test "a mention isn't a link" {
+  body =
+    each("See #3", "Is it blocked by #3?", "It was blocked by #3", "> Blocked by #3", "Blocked")
+  expect linked(body) == ""
+}
+
+test "any text can be read" (body: Text) {
+  _ = (maintainer_tone(body), contributor_tone(body), links(body, home))
+}
