@@ -1,0 +1,142 @@
+// Turns what the tracker said about an item into the events that are replayed.
+import ./config { Config }
+import ./names { Repository }
+import ./project { Account, Entry, Item, Project, Summary, Timeline }
+import ./turns { Act, Event, Role, Tone }
+import ./wording
+
+pub type Reader { home: Repository, config: Config, maintainers: Set<Text>, robots: Set<Text> }
+
+// The tracker only says who is a member beside what they write, so this looks at every item.
+fn members(project: Project) -> Set<Text> {
+  var logins = Set<Text>()
+  logins.add(project.repository.owner)
+  for _, item in project.items {
+    if item.summary.author.is_member { logins.add(item.summary.author.login.lower_ascii()) }
+    timeline = item.timeline else continue
+    for entry in timeline.entries {
+      if entry.by.is_member { logins.add(entry.by.login.lower_ascii()) }
+    }
+  }
+
+  logins
+}
+
+fn login_set(logins: [Text]) -> Set<Text> { Set.of(logins.map(login => login.lower_ascii())) }
+
+pub fn Reader.new(project: Project, config: Config) -> Reader {
+  maintainers = if config.maintainers.is_empty() {
+    members(project)
+  } else {
+    login_set(config.maintainers)
+  }
+
+  Reader { home: project.repository, config, maintainers, robots: login_set(config.robots) }
+}
+
+// A robot is a robot even if it's a member of the project.
+fn Reader.role_of(self, account: Account) -> Role {
+  login = account.login.lower_ascii()
+  if account.is_bot or login.ends_with("[bot]") or @robots.has(login) { return :robot }
+  if @maintainers.has(login) { :maintainer } else { :contributor }
+}
+
+fn tone_of(role: Role, body: Str) -> Tone {
+  match role {
+    :maintainer => wording.maintainer_tone(body)
+    :contributor => wording.contributor_tone(body)
+    :robot => :tells
+  }
+}
+
+// A passer-by's "we're blocked by #3" is about their own work, and mustn't hide the item.
+fn Reader.links_in(self, body: Str, writer: Account, summary: Summary) -> List<Act> {
+  role = @role_of(writer)
+  if role == :robot or (role == :contributor and writer.login != summary.author.login) { return [] }
+
+  wording.links(body, @home).map(link => match link {
+    :blocked_by(blocker) => Act.linked(blocker)
+    :no_longer_blocked_by(blocker) => Act.unlinked(blocker)
+  })
+}
+
+fn Reader.acts_in(self, entry: Entry, summary: Summary) -> List<Act> {
+  role = @role_of(entry.by)
+  match entry.deed {
+    :review(verdict, body) if role == :maintainer => {
+      var acts: List<Act> = [if verdict == :approved { :approved } else { :requested_changes }]
+      if tone_of(role, body) == :asks { acts.push(:commented(:asks)) }
+      acts + @links_in(body, entry.by, summary)
+    }
+    // Anybody else's verdict is only advice.
+    :comment(body) | :review(_, body) =>
+      [Act.commented(tone_of(role, body))] + @links_in(body, entry.by, summary)
+    :labeled(label) if @config.asks_for_details(label) => [:labeled_needs_details]
+    :unlabeled(label) if @config.asks_for_details(label) => [:unlabeled_needs_details]
+    :labeled(_) | :unlabeled(_) => []
+    :reopened => [:reopened]
+    :review_requested => [:requested_review]
+    :converted_to_draft => [:marked_draft]
+    :ready_for_review => [:marked_ready]
+    :force_pushed | :committed => [:pushed]
+    :blocker_added(blocker) => [:linked(blocker)]
+    :blocker_removed(blocker) => [:unlinked(blocker)]
+  }
+}
+
+fn was_opened_as_draft(summary: Summary, entries: [Entry]) -> Bool {
+  first = entries.first_where(entry => entry.deed is :converted_to_draft | :ready_for_review)
+  if first is some(entry) { entry.deed == :ready_for_review } else { summary.is_draft }
+}
+
+// Only the title can make the opening a question, since templates fill a body with their own.
+pub fn Reader.opening(self, summary: Summary) -> Event {
+  role = @role_of(summary.author)
+  act = Act.opened(tone_of(role, summary.title))
+  Event { at: summary.created_at, role, act, by: summary.author.login, url: summary.url }
+}
+
+// What followed the opening, in order of time.
+pub fn Reader.events(self, item: Item, timeline: Timeline) -> List<Event> {
+  summary = item.summary
+  opening = @opening(summary)
+  var events = @links_in(summary.body, summary.author, summary).map(act => Event { ..opening, act })
+  if was_opened_as_draft(summary, timeline.entries) {
+    events.push(Event { ..opening, act: :marked_draft })
+  }
+
+  // The time of the latest entry by a person. A robot's is left out, or it would move a wait.
+  var latest = opening.at
+  for entry in timeline.entries {
+    var at = entry.at, by = entry.by
+    if entry.deed == :committed {
+      // The tracker doesn't say who pushed a commit or when, only where it comes in the timeline.
+      if not (latest <= at <= timeline.read_at) { at = latest }
+      if @role_of(by) != :robot { by = summary.author }
+    }
+
+    role = @role_of(by)
+    if role != :robot { latest = max(latest, at) }
+    url = if entry.url.is_empty() { summary.url } else { entry.url }
+    for act in @acts_in(entry, summary) { events.push(Event { at, role, act, by: by.login, url }) }
+  }
+
+  if item.current_checks() is some(checks) {
+    // These are for the last push, however late it's dated.
+    pushed_at = events.filter(event => event.act == :pushed).map(event => event.at).max()
+    for check in checks.results.sorted_by(check => check.at) {
+      act: Act = if check.has_failed {
+        :check_failed(check.name)
+      } else {
+        :check_cleared(check.name)
+      }
+
+      at = max(check.at, max(opening.at, pushed_at else opening.at))
+      url = if check.url.is_empty() { summary.url } else { check.url }
+      events.push(Event { at, role: :robot, act, url })
+    }
+  }
+
+  events.sort_by(event => event.at)
+  events
+}

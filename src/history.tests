@@ -1,0 +1,75 @@
+import ./project { CheckResult, Checks }
+import ./samples { ann, bob, bot, cy, did, hour, item, name, project_of, said }
+import ./turns { Holder }
+
+fn events_of(subject: Item, config: Config = Config {}) -> List<Event> {
+  timeline = subject.timeline else panic("a sample has a timeline")
+  Reader(project_of([subject]), config).events(subject, timeline)
+}
+
+fn acts_of(subject: Item) -> List<Act> { events_of(subject).map(event => event.act) }
+
+test "the owner and members are maintainers, unless the config names others" {
+  member = Account { login: "dee", is_member: true }
+  subject = item(1, [
+    said(1, ann, ""),
+    did(2, Account { login: "dee" }, :reopened),
+    said(3, member, ""),
+    said(4, cy, ""),
+  ])
+  expect events_of(subject).map(event => event.role)
+    == [:maintainer, :maintainer, :maintainer, :contributor]
+  expect events_of(subject, Config { maintainers: ["Cy"] }).map(event => event.role)
+    == [:contributor, :contributor, :contributor, :maintainer]
+}
+
+test "a robot is known by its type, its name or the config, even if it's a member" {
+  robot = each(bot, Account { login: "ci[bot]" }, Account { login: "helper", is_member: true })
+  events = events_of(item(1, [said(1, robot, "Blocked by #2")]), Config { robots: ["Helper"] })
+  expect events.map(event => (event.role, event.act)) == [(:robot, :commented(:tells))]
+}
+
+test "only the author and the maintainers can name a blocker" {
+  entries = [said(1, cy, "Blocked by #3"), said(2, ann, "Not blocked by #2")]
+  expect acts_of(item(1, entries, body: "Depends on #2"))
+    == [:linked(name(2)), :commented(:tells), :commented(:tells), :unlinked(name(2))]
+}
+
+test "only a maintainer's review is a verdict, and it may ask something too" {
+  entries = [
+    did(1, cy, :review(:changes_requested, "")),
+    did(2, ann, :review(:changes_requested, "I'll merge it after that")),
+    did(3, ann, :review(:approved, "Please rebase")),
+  ]
+  expect acts_of(item(1, entries))
+    == [:commented(:tells), :requested_changes, :approved, :commented(:asks)]
+}
+
+test "only some labels ask for details" {
+  expect acts_of(item(1, [did(1, ann, :labeled("bug")), did(2, ann, :labeled("needs-info"))]))
+    == [:labeled_needs_details]
+}
+
+test "a pull request that was made ready began as a draft" {
+  expect acts_of(item(1, [did(1, bob, :ready_for_review)])) == [:marked_draft, :marked_ready]
+
+  var draft = item(1, [])
+  draft.summary.is_draft = true
+  expect acts_of(draft) == [:marked_draft]
+}
+
+test "a commit with an impossible date is dated by the last thing that a person did" {
+  commit = did(each(1, 99_999), Account { login: "Bob Jones" }, :committed)
+  events = events_of(item(1, [said(5, ann, "Why?"), said(7, bot, ""), commit]))
+  expect events[1] == Event { at: hour(5), role: :contributor, act: :pushed, by: "bob" }
+}
+
+test "checks come after the push that they're for, and an earlier push's are dropped" {
+  var pull = item(1, [did(5, bob, :committed), said(9, ann, "")])
+  results: List<CheckResult> = [CheckResult { name: "lint", at: hour(4), has_failed: true }]
+  pull.checks = Checks { head: "abc", read_at: hour(1000), results }
+  expect acts_of(pull) == [:pushed, :check_failed("lint"), :commented(:tells)]
+
+  pull.checks = Checks { head: "old", read_at: hour(1000), results }
+  expect acts_of(pull) == [:pushed, :commented(:tells)]
+}

@@ -1,0 +1,80 @@
+// What the tracker has said about a project. Nothing in it depends on the maintainer's config, so
+// the config can change without anything being fetched again.
+import ./names { ItemName, Repository }
+
+pub data Account { login: Text, is_bot: Bool = false, is_member: Bool = false }
+
+pub type Verdict = approved | changes_requested
+
+pub type Deed =
+  | comment(body: Text)
+  | review(Verdict, body: Text)
+  | labeled(Text)
+  | unlabeled(Text)
+  | reopened
+  | review_requested
+  | converted_to_draft
+  | ready_for_review
+  | force_pushed
+  | committed  // Its time and its account's name are whatever the committer's git said.
+  | blocker_added(ItemName)
+  | blocker_removed(ItemName)
+
+// One entry of an item's timeline. `url` is empty if it has no page of its own.
+pub data Entry { at: Moment, by: Account, deed: Deed, url: Text = "" }
+
+// If any of this is different in the tracker's list, the timeline has changed. The counts catch a
+// change in the same second as the last one, or one that doesn't touch `updated_at`.
+pub data Version { updated_at: Moment, comments: Int = 0, blockers: Int = 0, head: Text? = none }
+
+// An open item, as the tracker lists it.
+pub data Summary {
+  number: Int,
+  title: Text,
+  body: Text = "",
+  url: Text = "",
+  author: Account,
+  created_at: Moment,
+  labels: List<Text> = [],
+  is_pull_request: Bool = false,
+  is_draft: Bool = false,
+  version: Version,
+}
+
+pub data Timeline { version: Version, read_at: Moment, entries: List<Entry> }
+
+pub data CheckResult { name: Text, at: Moment, has_failed: Bool, url: Text = "" }
+pub data Checks { head: Text, read_at: Moment, results: List<CheckResult> }
+
+pub data Item { summary: Summary, timeline: Timeline? = none, checks: Checks? = none }
+
+// Returns none if the timeline has changed since it was read.
+pub fn Item.current_timeline(self) -> read Timeline? {
+  timeline = try @timeline
+  if timeline.version == @summary.version { timeline } else { none }
+}
+
+// Returns none if there has been a push since they were read.
+pub fn Item.current_checks(self) -> read Checks? {
+  checks = try @checks
+  if @summary.version.head == checks.head { checks } else { none }
+}
+
+pub type BlockerState = open | closed(at: Moment, url: Text) | missing
+
+pub data Project {
+  repository: Repository,
+  listed_at: Moment? = none,
+  items: Map<Int, Item> = Map(),
+  // Blockers that aren't among `items`, because they're closed or in another project.
+  other_blockers: Map<ItemName, BlockerState> = Map(),
+}
+
+pub fn Project.has_open(self, name: ItemName) -> Bool {
+  name.repository == @repository and @items.has(name.number)
+}
+
+// Returns none if the tracker hasn't been asked yet.
+pub fn Project.state_of(self, blocker: ItemName) -> BlockerState? {
+  if @has_open(blocker) { :open } else { @other_blockers.get(blocker) }
+}
