@@ -10,6 +10,8 @@ pub data Standing {
   title: Text,
   turn: Turn,
   blockers: List<ItemName> = [],
+  // Blockers that don't count, because they're waiting on this item in turn.
+  circular_blockers: List<ItemName> = [],
   estimate: Minutes,
 }
 

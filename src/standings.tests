@@ -1,0 +1,104 @@
+import ./project { Account, Deed, Entry, Item }
+import ./samples { ann, bob, bot, cy, did, hour, item, name, project_of, said }
+import ./turns { Holder }
+
+// Each item's number, its holder, and the hour at which its wait began.
+fn turns_in(project: Project) -> List<(Int, Holder, Int)> {
+  standings(project, Config {})
+    .map(each => (each.number, each.turn.holder, (each.since() - hour(0)) / 1h))
+}
+
+fn blocked(number: Int, by: Int) -> Item { item(number, [said(5, ann, "Blocked by #{by}")]) }
+
+test "an open blocker holds an item" {
+  expect turns_in(project_of([blocked(1, by: 2), item(2, [])]))
+    == [(2, :maintainer, 0), (1, :another_item, 5)]
+}
+
+test "the wait begins when the blocker closes" {
+  var project = project_of([blocked(1, by: 2)])
+  expect named_blockers(project, Config {}) == [name(2)]
+  project.other_blockers[name(2)] = :closed(hour(8), "")
+  expect turns_in(project) == [(1, :maintainer, 8)]
+}
+
+test "a blocker that's unknown, missing or already closed holds nothing" {
+  var project = project_of([blocked(1, by: 2)])
+  expect turns_in(project) == [(1, :maintainer, 0)]
+  project.other_blockers[name(2)] = each(:missing, :closed(hour(4), ""), :closed(hour(5), ""))
+  expect turns_in(project) == [(1, :maintainer, 0)]
+}
+
+test "items that block each other go to the maintainer, and still hold others" {
+  project = project_of([blocked(1, by: 2), blocked(2, by: 1), blocked(3, by: 1), blocked(4, by: 4)])
+  expect turns_in(project)
+    == [(1, :maintainer, 0), (2, :maintainer, 0), (4, :maintainer, 0), (3, :another_item, 5)]
+  expect standings(project, Config {})[0].circular_blockers == [name(2)]
+}
+
+test "an item whose timeline has changed has no standing until it's read again" {
+  var changed = item(1, [])
+  changed.summary.version.comments = 1
+  expect turns_in(project_of([changed, item(2, [])])) == [(2, :maintainer, 0)]
+}
+
+// ## The two rules about turns, from the tracker's entries onward
+
+table Person | account: Account {
+  owner      | ann
+  author     | bob
+  passer_by  | cy
+}
+
+table Words | text: Str {
+  question  | "Which version?"
+  promise   | "I'll fix it."
+  link      | "Blocked by #2"
+  unlink    | "No longer blocked by #2"
+  plain     | "Version 3."
+}
+
+type Move = says(Words) | labels | rejects | approves | commits | drafts | readies | reopens
+type Hour = Int where 0 <= it <= 9
+
+fn entry_for(at: Int, person: Person, move: Move) -> Entry {
+  deed: Deed = match move {
+    :says(words) => :comment(words.text)
+    :labels => :labeled("needs info")
+    :rejects => :review(:changes_requested, "")
+    :approves => :review(:approved, "")
+    :commits => :committed
+    :drafts => :converted_to_draft
+    :readies => :ready_for_review
+    :reopens => :reopened
+  }
+
+  did(at, person.account, deed)
+}
+
+fn standings_after(entries: [Entry]) -> List<Standing> {
+  standings(project_of([item(1, entries), item(2, [])]), Config {})
+}
+
+test "robots' comments change nothing, wherever they come and whatever they say" (
+  steps: List<(Hour, Person, Move, (Hour, Words)?)>,
+) {
+  var quiet = List<Entry>(), noisy = List<Entry>()
+  for (at, person, move, noise) in steps {
+    quiet.push(entry_for(at, person, move))
+    noisy.push(entry_for(at, person, move))
+    if noise is some((noise_at, words)) { noisy.push(said(noise_at, bot, words.text)) }
+  }
+
+  expect standings_after(noisy) == standings_after(quiet)
+}
+
+test "an answer returns the turn, whatever came before and whatever it says" (
+  before: List<(Hour, Person, Move)>,
+  answer: Words,
+) {
+  var entries = before.map(((at, person, move)) => entry_for(at, person, move))
+  entries.push(said(10, ann, "Which version?"))
+  entries.push(said(11, bob, answer.text))
+  expect standings_after(entries).all(each => each.turn.holder == :maintainer)
+}
