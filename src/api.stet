@@ -1,0 +1,147 @@
+// Makes every call to the tracker, one at a time, and keeps within its rate limit.
+import json { Json }
+import rate_limit
+import settings
+import tasks
+import time
+import web
+
+const max_attempts = 3
+const max_redirects = 5
+const max_page_bytes = 128 << 20  // A page can hold a hundred of the longest comments twice over.
+
+// GitHub asks for a minute's pause where it doesn't say how long. Its own window is an hour, so a
+// pause of over a day is a mistake, which mustn't lock the user out.
+const shortest_pause: Duration = 1m
+const longest_pause: Duration = 24h
+
+pub type Trouble =
+  | rate_limited(until: Moment)
+  | bad_token
+  | missing
+  | refused(status: u16)
+  | unavailable(reason: Text)
+  | unreadable(reason: Text)
+
+pub type Api { client: web.Client, pub paused_until: Moment? = none }
+
+pub fn has_token() -> Bool { settings.has("GITHUB_TOKEN") }
+
+pub fn from_settings() -> Api {
+  url = settings.url("GITHUB_API_URL") else "https://api.github.com"
+  auth = if has_token() { some(web.bearer_from_env("GITHUB_TOKEN", url)) } else { none }
+  client = web.Client {
+    site: web.site(url),
+    auth,
+    timeout: 30s,
+    headers: [("accept", "application/vnd.github+json"), ("user-agent", "whose-turn")],
+    // This is GitHub's limit on bursts, which its headers don't report.
+    max_rate: rate_limit.WindowLimit { n: 900, per: 1m },
+  }
+
+  Api { client }
+}
+
+// This goes by the tracker's clock if it can, since the user's may be fast.
+fn time_to_reset(response: web.Response, now: Moment) -> Duration? {
+  seconds = try response.header("x-ratelimit-reset")?.to_int()
+  sent_at = time.parse_http(response.header("date") else "", now) else now
+  (try Moment.checked_from_seconds(seconds)) - sent_at
+}
+
+// How long a response says to make no more calls for, or none if it doesn't.
+fn pause_after(response: web.Response, now: Moment) -> Duration? {
+  var pauses = List<Duration>()
+  if response.header("x-ratelimit-remaining") == "0" {
+    pauses.push(time_to_reset(response, now) else shortest_pause)
+  }
+
+  if not response.ok() and response.retry_after(now) is some(asked) { pauses.push(asked) }
+  if response.status == 429 or (response.status == 403 and response.body.contains("rate limit")) {
+    pauses.push(shortest_pause)
+  }
+
+  pauses.max()?.clamp(shortest_pause, longest_pause)
+}
+
+fn Api.send_once(edit self, path: Url, now: Moment) -> web.Response {
+  // **No call is made during a pause.**
+  claim if old @paused_until is some(until) and now < until {
+    fails and web.Client.send never called
+  }
+
+  if @paused_until is some(until) and now < until { fail Trouble.rate_limited(until) }
+
+  result = @client.send(path, web.Request { max_body: max_page_bytes, decompress: true })
+  :response(response) = result else fail Trouble.unavailable(result.describe())
+  answered_at = Clock.now()
+  if pause_after(response, answered_at) is some(pause) {
+    @paused_until = answered_at + pause
+    if response.status >= 400 { fail Trouble.rate_limited(answered_at + pause) }
+  }
+
+  if response.status >= 500 { fail Trouble.unavailable("status {response.status}") }
+  response
+}
+
+// The client's own retries and redirects aren't used, since they would get past a pause.
+fn Api.send_with_retries(edit self, path: Url) -> web.Response {
+  for attempt in 1..max_attempts {
+    return @send_once(path, Clock.now()) catch Trouble.unavailable(reason) {
+      if tasks.sleep(1s * attempt) != :woke { fail Trouble.unavailable(reason) }
+      continue
+    }
+  }
+
+  @send_once(path, Clock.now())
+}
+
+fn Api.path_to(self, address: Str) -> Url {
+  @client.site.path_to(address) else fail Trouble.unreadable("it links to another server")
+}
+
+// A project that has been renamed, or an item that has been moved, is reached by a redirect.
+fn Api.fetch(edit self, path: Url) -> web.Response {
+  var place = path
+  for _ in 0..=max_redirects {
+    response = @send_with_retries(place)
+    match response.status {
+      200 => return response
+      301 | 302 | 307 | 308 if response.header("location") is some(to) => place = @path_to(to)
+      401 => fail Trouble.bad_token
+      404 | 410 => fail Trouble.missing
+      else => fail Trouble.refused(response.status)
+    }
+  }
+
+  fail Trouble.unreadable("its redirects never end")
+}
+
+fn decode<T: Json + Owned>(response: web.Response) -> T {
+  json.decode<T>(response.body) catch e { fail Trouble.unreadable("{e}") }
+}
+
+pub fn Api.get<T: Json + Owned>(edit self, path: Url) -> T { decode<T>(@fetch(path)) }
+
+// Reads a header such as `<https://…>; rel="prev", <https://…>; rel="next"`.
+fn next_link(response: web.Response) -> Str? {
+  for link in (try response.header("link")).split('<') {
+    (address, some(parameters)) = link.cut('>') else continue
+    if parameters.contains(`rel="next"`) { return address }
+  }
+
+  none
+}
+
+// Returns every page, or fails. Part of a list is never returned.
+pub fn Api.get_pages<T: Json + Owned>(edit self, first: Url) -> List<T> {
+  var pages = List<T>(), followed = Set<Text>(), path = first
+  loop {
+    response = @fetch(path)
+    pages.push(decode<T>(response))
+    next = next_link(response) else return pages
+    if followed.has(next) { fail Trouble.unreadable("its pages never end") }
+    followed.add(next)
+    path = @path_to(next)
+  }
+}
