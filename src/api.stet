@@ -25,6 +25,8 @@ pub type Trouble =
 
 pub type Api { client: web.Client, pub paused_until: Moment? = none }
 
+pub fn Api.new(client: web.Client) -> Api { Api { client } }
+
 pub fn has_token() -> Bool { settings.has("GITHUB_TOKEN") }
 
 pub fn from_settings() -> Api {
@@ -39,7 +41,7 @@ pub fn from_settings() -> Api {
     max_rate: rate_limit.WindowLimit { n: 900, per: 1m },
   }
 
-  Api { client }
+  Api(client)
 }
 
 // This goes by the tracker's clock if it can, since the user's may be fast.

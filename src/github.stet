@@ -1,0 +1,235 @@
+// What is asked of GitHub's REST API, and how its JSON maps to this program's own types.
+import json { Json, RawJson }
+import ./api { Api, Trouble }
+import ./names { ItemName, Repository }
+import ./project { Account, BlockerState, CheckResult, Deed, Entry, Summary, Version }
+
+data User { login: Text = "ghost", kind: Text = "User" }
+User is Json { kind as "type" }
+
+data Label is Json { name: Text }
+
+// A deleted account is null, and GitHub's own pages call it "ghost".
+fn account_of(user: User?, association: Str) -> Account {
+  known = user else User {}
+  Account {
+    login: known.login,
+    is_bot: known.kind == "Bot",
+    is_member: association is "OWNER" | "MEMBER" | "COLLABORATOR",
+  }
+}
+
+fn path_of(repository: Repository) -> Url { "/repos/{repository.owner}/{repository.name}" }
+
+// ## The list of open items
+
+data Issue is Json {
+  number: Int,
+  title: Text,
+  body: Text? = none,
+  html_url: Text,
+  user: User? = none,
+  author_association: Text = "",
+  created_at: Moment,
+  updated_at: Moment,
+  comments: Int = 0,
+  labels: List<Label> = [],
+  pull_request: PullRequestMark? = none,
+  draft: Bool? = none,
+  issue_dependencies_summary: Dependencies? = none,
+}
+
+data PullRequestMark {}
+data Dependencies { total_blocked_by: Int = 0 }
+data PullRequest is Json { number: Int, head: Head }
+data Head { sha: Text }
+
+fn Issue.summary(self, head: Text?) -> Summary {
+  blockers = @issue_dependencies_summary?.total_blocked_by else 0
+  Summary {
+    number: @number,
+    title: @title,
+    body: @body else "",
+    url: @html_url,
+    author: account_of(@user, @author_association),
+    created_at: @created_at,
+    labels: @labels.map(label => label.name),
+    is_pull_request: @pull_request is not none,
+    is_draft: @draft == true,
+    version: Version { updated_at: @updated_at, comments: @comments, blockers, head },
+  }
+}
+
+fn get_list<T: Json + Owned + Copy>(edit api: Api, path: Url) -> List<T> {
+  api.get_pages<List<T>>(path).flat_map(page => page)
+}
+
+// The oldest come first, so that an item opened meanwhile doesn't shift the pages.
+pub fn open_items(edit api: Api, repository: Repository) -> List<Summary> {
+  base = path_of(repository)
+  issues = get_list<Issue>(edit api, "{base}/issues?state=open&direction=asc&per_page=100")
+
+  var heads = Map<Int, Text>()
+  if issues.any(issue => issue.pull_request is not none) {
+    pulls = get_list<PullRequest>(edit api, "{base}/pulls?state=open&direction=asc&per_page=100")
+    for pull in pulls { heads[pull.number] = pull.head.sha }
+  }
+
+  issues.map(issue => issue.summary(heads.get(issue.number)))
+}
+
+// ## Timelines
+
+data Kind is Json { event: Text = "" }
+
+// The fields of all the kinds of entry that are read.
+data Record is Json {
+  user: User? = none,
+  actor: User? = none,
+  author_association: Text = "",
+  created_at: Moment? = none,
+  submitted_at: Moment? = none,
+  html_url: Text = "",
+  body: Text? = none,
+  state: Text = "",
+  label: Label? = none,
+  author: Signature? = none,
+  committer: Signature? = none,
+  blocked_by: Reference? = none,
+}
+
+data Signature { name: Text, date: Moment }
+data Reference { number: Int, repository: RepositoryName? = none }
+data RepositoryName { full_name: Text }
+
+// GitHub has dozens of other kinds, in other shapes, and adds more.
+type KnownKind =
+  | commented
+  | reviewed
+  | labeled
+  | unlabeled
+  | reopened
+  | review_requested
+  | convert_to_draft
+  | ready_for_review
+  | head_ref_force_pushed
+  | committed
+  | blocked_by_added
+  | blocked_by_removed
+
+// Returns none for a blocker that the user isn't allowed to see.
+fn Record.blocker(self, home: Repository) -> ItemName? {
+  reference = try @blocked_by
+  ItemName.parse("{reference.repository?.full_name else ""}#{reference.number}", home)
+}
+
+fn Record.deed(self, kind: KnownKind, home: Repository) -> Deed? {
+  body = @body else ""
+  match kind {
+    :commented => :comment(body)
+    :reviewed => match @state.lower_ascii() {
+      "approved" => :review(:approved, body)
+      "changes_requested" => :review(:changes_requested, body)
+      // A pending review hasn't been sent, and a blank one only holds comments on lines.
+      else => if @submitted_at is none or body.is_blank() { none } else { :comment(body) }
+    }
+    :labeled => :labeled((try @label).name)
+    :unlabeled => :unlabeled((try @label).name)
+    :reopened => :reopened
+    :review_requested => :review_requested
+    :convert_to_draft => :converted_to_draft
+    :ready_for_review => :ready_for_review
+    :head_ref_force_pushed => :force_pushed
+    :committed => :committed
+    :blocked_by_added => :blocker_added(try @blocker(home))
+    :blocked_by_removed => :blocker_removed(try @blocker(home))
+  }
+}
+
+fn Record.entry(self, deed: Deed) -> Entry {
+  at = @submitted_at
+    else @created_at
+    else @committer?.date
+    else fail Trouble.unreadable("an entry has no time")
+  by = if @author is some(signature) {
+    Account { login: signature.name }
+  } else {
+    account_of(@user else @actor, @author_association)
+  }
+
+  Entry { at, by, deed, url: @html_url }
+}
+
+fn decode<T: Json + Owned>(raw: RawJson) -> T {
+  raw.decode<T>() catch e { fail Trouble.unreadable("{e}") }
+}
+
+pub fn timeline(edit api: Api, repository: Repository, summary: Summary) -> List<Entry> {
+  base = path_of(repository)
+  var entries = List<Entry>()
+  for raw in get_list<RawJson>(edit api, "{base}/issues/{summary.number}/timeline?per_page=100") {
+    kind = KnownKind.from_name(decode<Kind>(raw).event) else continue
+    record = decode<Record>(raw)
+    entries.push(record.entry(record.deed(kind, repository) else continue))
+  }
+
+  // The timeline doesn't have what was said on a line of the code.
+  if summary.is_pull_request {
+    for record in get_list<Record>(
+      edit api,
+      "{base}/pulls/{summary.number}/comments?per_page=100",
+    ) {
+      entries.push(record.entry(:comment(record.body else "")))
+    }
+  }
+
+  entries
+}
+
+// ## Checks and blockers
+
+data CheckRuns is Json { check_runs: List<CheckRun> }
+data CheckRun { name: Text, conclusion: Text?, completed_at: Moment?, html_url: Text? }
+data Status is Json { context: Text, state: Text, created_at: Moment, target_url: Text? }
+
+// Returns every finished run, so that a failure and its passing rerun are both replayed. A run that
+// was canceled, or that needs approval, isn't the contributor's to mend.
+pub fn check_results(edit api: Api, repository: Repository, head: Str) -> List<CheckResult> {
+  commit: Url = "{path_of(repository)}/commits/{head}"
+  var results = List<CheckResult>()
+  for page in api.get_pages<CheckRuns>("{commit}/check-runs?filter=all&per_page=100") {
+    for run in page.check_runs {
+      at = run.completed_at else continue
+      has_failed = run.conclusion is some("failure" | "timed_out")
+      results.push(CheckResult { name: run.name, at, has_failed, url: run.html_url else "" })
+    }
+  }
+
+  for status in get_list<Status>(edit api, "{commit}/statuses?per_page=100") {
+    if status.state == "pending" { continue }
+    results.push(CheckResult {
+      name: status.context,
+      at: status.created_at,
+      has_failed: status.state is "failure" | "error",
+      url: status.target_url else "",
+    })
+  }
+
+  // GitHub lists the newest first.
+  results.reversed()
+}
+
+data IssueState is Json { state: Text, closed_at: Moment?, html_url: Text }
+
+pub fn blocker_state(edit api: Api, name: ItemName) -> BlockerState {
+  issue = api.get<IssueState>(
+    "{path_of(name.repository)}/issues/{name.number}"
+  ) catch Trouble.missing {
+    return :missing
+  }
+
+  if issue.state == "open" { return :open }
+
+  at = issue.closed_at else fail Trouble.unreadable("a closed item has no time")
+  :closed(at, issue.html_url)
+}

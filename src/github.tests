@@ -1,0 +1,113 @@
+import web
+import ./samples { home, hour, item, name }
+
+fn tracker() -> Api {
+  Api(web.Client { site: web.site("https://tracker.example") })
+}
+
+// In a body, @5 stands for the time at hour 5.
+fn serving(bodies: [Str]) -> web.FakeHttp {
+  web.FakeHttp {
+    replies: bodies.map(body => {
+      var text: Text = body
+      for count in 0..10 { text = text.replace("@{count}", "\"{hour(count)}\"") }
+      web.reply(200, text)
+    }),
+  }
+}
+
+const issues_page = `
+  [{"number": 1, "title": "Crash", "body": null, "html_url": "u1", "user": null,
+    "created_at": @1, "updated_at": @2, "comments": 3, "labels": [{"id": 7, "name": "bug"}]},
+   {"number": 2, "title": "Bump", "html_url": "u2", "user": {"login": "dep", "type": "Bot"},
+    "created_at": @3, "updated_at": @3, "draft": true, "pull_request": {"merged_at": null}}]
+  `
+
+test "the list has issues, and pull requests with their heads" {
+  var api = tracker()
+  with Http = serving([issues_page, `[{"number": 2, "head": {"sha": "abc"}}]`]) {
+    [issue, pull] = open_items(edit api, home) else panic("there are two items")
+    expect issue == Summary {
+      number: 1,
+      title: "Crash",
+      url: "u1",
+      author: Account { login: "ghost" },
+      created_at: hour(1),
+      labels: ["bug"],
+      version: Version { updated_at: hour(2), comments: 3 },
+    }
+
+    expect pull.is_pull_request and pull.is_draft and pull.author.is_bot
+    expect pull.version.head == "abc"
+  }
+}
+
+const timeline_page = `
+  [{"event": "commented", "user": {"login": "dee"}, "author_association": "MEMBER",
+    "body": "Why?", "created_at": @1, "html_url": "c1"},
+   {"event": "something_new", "body": {"of": "another shape"}},
+   {"event": "labeled", "actor": {"login": "dee"}, "label": {"name": "bug"}, "created_at": @2},
+   {"event": "reviewed", "user": {"login": "dee"}, "state": "pending", "body": "Hm?"},
+   {"event": "reviewed", "state": "commented", "body": null, "submitted_at": @3},
+   {"event": "reviewed", "state": "changes_requested", "body": null, "submitted_at": @4},
+   {"event": "committed", "author": {"name": "Bob Jones", "date": @1},
+    "committer": {"name": "GitHub", "date": @5}},
+   {"event": "blocked_by_added", "actor": null, "created_at": @6,
+    "blocked_by": {"number": 9, "repository": {"full_name": "Ann/Kite"}}}]
+  `
+
+test "a timeline keeps the entries that can move a turn" {
+  var api = tracker()
+  with Http = serving([
+    timeline_page,
+    `[{"user": {"login": "bob"}, "body": "Done", "created_at": @7, "html_url": "c2"}]`,
+  ]) {
+    entries = timeline(edit api, home, Summary { ..item(1, []).summary, is_pull_request: true })
+    expect entries.map(entry => (entry.at, entry.by.login, entry.deed)) == [
+      (hour(1), "dee", :comment("Why?")),
+      (hour(2), "dee", :labeled("bug")),
+      (hour(4), "ghost", :review(:changes_requested, "")),
+      (hour(5), "Bob Jones", :committed),
+      (hour(6), "ghost", :blocker_added(name(9))),
+      (hour(7), "bob", :comment("Done")),
+    ]
+    expect entries[0].by.is_member and entries[0].url == "c1"
+  }
+}
+
+test "a comment with no time isn't skipped" {
+  var api = tracker()
+  with Http = serving([`[{"event": "commented"}]`]) {
+    expect timeline(edit api, home, item(1, []).summary) fails Trouble.unreadable(_)
+  }
+}
+
+const check_runs_page = `
+  {"check_runs": [{"name": "slow", "conclusion": null, "completed_at": null},
+                  {"name": "docs", "conclusion": "cancelled", "completed_at": @4},
+                  {"name": "lint", "conclusion": "failure", "completed_at": @3}]}
+  `
+
+const statuses_page = `
+  [{"context": "build", "state": "error", "created_at": @2, "target_url": null},
+   {"context": "build", "state": "pending", "created_at": @1}]
+  `
+
+test "checks are finished runs and statuses" {
+  var api = tracker()
+  with Http = serving([check_runs_page, statuses_page]) {
+    expect check_results(edit api, home, "abc").map(check => (check.name, check.has_failed))
+      == [("build", true), ("lint", true), ("docs", false)]
+  }
+}
+
+test "a blocker is open or closed" {
+  var api = tracker()
+  with Http = serving([
+    `{"state": "open", "closed_at": null, "html_url": "u"}`,
+    `{"state": "closed", "closed_at": @4, "html_url": "u"}`,
+  ]) {
+    expect blocker_state(edit api, name(2)) == :open
+    expect blocker_state(edit api, name(2)) == :closed(hour(4), "u")
+  }
+}
