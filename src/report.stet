@@ -1,0 +1,112 @@
+// Words the evening's list. Titles, logins and addresses are other people's text, so each line is
+// made safe for a terminal.
+import printf
+import time
+import ./evening { Minutes, Standing }
+import ./names { ItemName, Repository }
+import ./turns { Event, Holder }
+
+const max_examples = 5
+
+// As in "#1, #2 and 7 more".
+pub fn first_few(names: [Text]) -> Text {
+  shown = names.first_items(max_examples).join(", ")
+  if names.size <= max_examples { shown } else { "{shown} and {names.size - max_examples} more" }
+}
+
+fn listed(items: [ItemName], home: Repository) -> Text {
+  items.map(item => item.seen_from(home)).join(", ")
+}
+
+fn describe(event: Event, home: Repository) -> Text {
+  by = event.by
+  match event.act {
+    :opened(_) => "{by} opened it"
+    :commented(:asks) if event.role == :maintainer => "{by} asked for details"
+    :commented(:asks) => "{by} asked a question"
+    :commented(:promises) => "{by} took it on"
+    :commented(:tells) => "{by} replied"
+    :labeled_needs_details => "{by} labeled it as needing details"
+    :unlabeled_needs_details => "{by} said that it no longer needs details"
+    :reopened => "{by} reopened it"
+    :approved => "{by} approved it"
+    :requested_changes => "{by} requested changes"
+    :requested_review => "{by} asked for a review"
+    :pushed => "{by} pushed"
+    :marked_draft => "{by} made it a draft"
+    :marked_ready => "{by} marked it ready for review"
+    :check_failed(name) => "the check \"{name}\" failed"
+    :check_cleared(name) => "the check \"{name}\" stopped failing"
+    :linked(blocker) => "{by} said that {blocker.seen_from(home)} blocks it"
+    :unlinked(blocker) => "{by} said that {blocker.seen_from(home)} no longer blocks it"
+    :blocker_closed(blocker) => "its blocker {blocker.seen_from(home)} was closed"
+  }
+}
+
+fn describe_wait(wait: Duration) -> Text {
+  if wait < 24h { "less than a day" } else { (wait / 24h).with_noun("day", "days") }
+}
+
+fn item_lines(item: Standing, home: Repository, now: Moment) -> List<Text> {
+  holder: Text = match item.turn.holder {
+    :maintainer => "you"
+    :contributor => "a contributor"
+    :another_item => listed(item.blockers, home)
+  }
+
+  handover = item.turn.handover
+  since = "since {describe(handover, home)} on {time.date(handover.at)}"
+  var lines: List<Text> = [
+    "",
+    "#{item.number} {item.title} ({item.estimate} min)",
+    "  Waiting on {holder} for {describe_wait(now - handover.at)}, {since}",
+    "  {handover.url}",
+  ]
+  if not item.circular_blockers.is_empty() {
+    lines.push("  Its link to {listed(item.circular_blockers, home)} is circular, and is ignored")
+  }
+
+  lines
+}
+
+fn headline(standings: [Standing], home: Repository) -> Text {
+  yours = standings.count(item => item.turn.holder == :maintainer)
+  theirs = standings.count(item => item.turn.holder == :contributor)
+  blocked = standings.count(item => item.turn.holder == :another_item)
+  "{home}: {yours} waiting on you, {theirs} on contributors, {blocked} on other items"
+}
+
+fn printable(lines: [Text]) -> Text {
+  lines.map(line => "{printf.replace_control_chars(line)}\n").join("")
+}
+
+pub fn evening_list(
+  standings: [Standing],
+  available: Minutes,
+  home: Repository,
+  now: Moment,
+) -> Text {
+  plan = evening.plan(standings, available)
+  total = plan.chosen.sum(item => item.estimate)
+  var lines: List<Text> = [headline(standings, home), "", "Tonight: {total} of {available} min"]
+  for item in plan.chosen { lines += item_lines(item, home, now) }
+
+  if not plan.passed_over.is_empty() {
+    next = first_few(plan.passed_over.map(item => "#{item.number} ({item.estimate} min)"))
+    lines += ["", "No time for: {next}"]
+  }
+
+  printable(lines)
+}
+
+// Every item, with the maintainer's first.
+pub fn full_list(standings: [Standing], home: Repository, now: Moment) -> Text {
+  var lines: List<Text> = [headline(standings, home)]
+  for holder in Holder.all {
+    for item in standings {
+      if item.turn.holder == holder { lines += item_lines(item, home, now) }
+    }
+  }
+
+  printable(lines)
+}
