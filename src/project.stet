@@ -78,3 +78,24 @@ pub fn Project.has_open(self, name: ItemName) -> Bool {
 pub fn Project.state_of(self, blocker: ItemName) -> BlockerState? {
   if @has_open(blocker) { :open } else { @other_blockers.get(blocker) }
 }
+
+// The items whose timelines are missing or out of date, oldest first.
+pub fn Project.unread(self) -> List<Int> {
+  @items
+    .filter_map((number, item) => if item.current_timeline() is none { some(number) } else { none })
+    .sorted()
+}
+
+// Keeps what was read of the items that are still open.
+pub fn Project.replace_list(edit self, summaries: [Summary], now: Moment) {
+  @listed_at = now
+  @items = Map.of(summaries, summary => {
+    known: read Item? = @items.get(summary.number)
+    (summary.number, Item { summary, timeline: known?.timeline, checks: known?.checks })
+  })
+
+  // One that has been reopened will have a new time when it closes again.
+  home = @repository
+  open = Set.of(@items.keys())
+  @other_blockers.retain((name, _) => not (name.repository == home and open.has(name.number)))
+}

@@ -1,0 +1,137 @@
+// GitHub as it behaves on a good day, with one project, ann/kite. It fails any test in which it's
+// called after it has said that the rate limit is used up.
+import json
+import time
+import server/scenarios { FakeResponse, PeerRequest, Peers, peer_address }
+
+const page_size = 2
+
+data Thread {
+  created_at: Moment,
+  updated_at: Moment,
+  is_pull_request: Bool,
+  entries: List<Text> = [],
+  check_runs: List<Text> = [],
+  closed_at: Moment? = none,
+}
+
+pub shared type Github {
+  threads: Map<Int, Thread> = Map(),
+  address: Text = "",
+  calls_per_hour: Int = 5000,
+  calls_made: Int = 0,
+  reset_at: Moment = Moment.epoch(),
+}
+
+pub fn new() -> Github { Github {} }
+
+// Scenes begin on day 28.
+fn february(day: Int) -> Moment {
+  (time.parse("2027-02-01T09:00:00Z") else panic("it's a time")) + 24h * (day - 1)
+}
+
+pub fn Github.serve_at(edit self, address: Str) { @address = address }
+pub fn Github.limit_to(edit self, calls_per_hour: Int) { @calls_per_hour = calls_per_hour }
+
+pub fn Github.open(edit self, number: Int, day: Int, is_pull_request: Bool = false) {
+  @threads[number] = Thread {
+    created_at: february(day),
+    updated_at: february(day),
+    is_pull_request,
+  }
+}
+
+pub fn Github.close(edit self, number: Int, day: Int) {
+  edit thread = @threads.get(number) else panic("it was opened")
+  thread.closed_at = february(day)
+}
+
+pub fn Github.comment(edit self, number: Int, day: Int, login: Str, body: Str) {
+  edit thread = @threads.get(number) else panic("it was opened")
+  thread.updated_at = february(day)
+  thread.entries.push(
+    json.object()
+      .put("event", "commented")
+      .raw("user", json.object().put("login", login).finish())
+      .put("body", body)
+      .put("created_at", february(day))
+      .put("html_url", "https://tracker.example/{number}#day-{day}")
+      .finish()
+  )
+}
+
+// As on GitHub, this leaves `updated_at` alone.
+pub fn Github.finish_check(edit self, number: Int, day: Int, conclusion: Str) {
+  edit thread = @threads.get(number) else panic("it was opened")
+  run = json.object().put("name", "lint").put("conclusion", conclusion)
+  thread.check_runs.insert(0, run.put("completed_at", february(day)).finish())
+}
+
+// This serves as an issue and as a pull request.
+fn issue_json(number: Int, thread: Thread) -> Text {
+  var issue = json.object()
+    .put("number", number)
+    .put("title", "Item {number}")
+    .put("html_url", "https://tracker.example/{number}")
+    .raw("user", `{"login": "bob"}`)
+    .raw("head", json.object().put("sha", "{number}").finish())
+    .put("created_at", thread.created_at)
+    .put("updated_at", thread.updated_at)
+    .put("state", if thread.closed_at is none { "open" } else { "closed" })
+  if thread.closed_at is some(at) { issue = issue.put("closed_at", at) }
+  if thread.is_pull_request { issue = issue.raw("pull_request", "\{}") }
+  issue.finish()
+}
+
+fn Github.page_of(self, rows: [Text], request: PeerRequest) -> FakeResponse {
+  page = request.query.get("page")?.to_int() else 1
+  shown = rows.first_items(page * page_size)[min((page - 1) * page_size, rows.size)..]
+  var response = FakeResponse { body: "[{shown.join(",")}]" }
+  if rows.size > page * page_size {
+    next = "{@address}/{request.route[1..].join("/")}?page={page + 1}"
+    response.headers.push(("link", "<{next}>; rel=\"next\""))
+  }
+
+  response
+}
+
+fn Github.answer(self, request: PeerRequest) -> FakeResponse? {
+  ["GET", "repos", "ann", "kite", ..] = request.route else return none
+  route = request.route[4..]
+  if route is [list] {
+    rows = @threads.filter_map((number, thread) => {
+      is_listed = thread.closed_at is none and (list == "issues" or thread.is_pull_request)
+      if is_listed { some(issue_json(number, thread)) } else { none }
+    })
+
+    return @page_of(rows, request)
+  }
+
+  number = try route.get(1)?.to_int()
+  thread = try @threads.get(number)
+  match route {
+    ["issues", _] => FakeResponse { body: issue_json(number, thread) }
+    ["issues", _, "timeline"] => @page_of(thread.entries, request)
+    ["commits", _, "check-runs"] => FakeResponse {
+      body: json.object().raw_list("check_runs", thread.check_runs).finish(),
+    }
+    ["commits", _, "statuses"] | ["pulls", _, "comments"] => FakeResponse { body: "[]" }
+    else => none
+  }
+}
+
+pub Github is Peers {
+  fn respond(edit self, request: PeerRequest) -> FakeResponse {
+    if request.at >= @reset_at {
+      @reset_at = Moment.from_seconds(request.at.seconds()) + 1h
+      @calls_made = 0
+    }
+
+    expect @calls_made < @calls_per_hour
+    @calls_made += 1
+    var response = @answer(request) else FakeResponse { status: 404 }
+    response.headers.push(("x-ratelimit-remaining", "{@calls_per_hour - @calls_made}"))
+    response.headers.push(("x-ratelimit-reset", "{@reset_at.seconds()}"))
+    response
+  }
+}
