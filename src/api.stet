@@ -44,6 +44,8 @@ pub fn from_settings() -> Api {
   Api(client)
 }
 
+pub fn Api.address(self) -> Text { @client.site.address_of("/") else panic("/ is a valid path") }
+
 // This goes by the tracker's clock if it can, since the user's may be fast.
 fn time_to_reset(response: web.Response, now: Moment) -> Duration? {
   seconds = try response.header("x-ratelimit-reset")?.to_int()

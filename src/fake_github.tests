@@ -25,9 +25,9 @@ pub shared type Github {
 
 pub fn new() -> Github { Github {} }
 
-// Scenes begin on day 28.
+// Scenes begin at 09:00 on day 29, so a small jump of the clock changes no count of days.
 fn february(day: Int) -> Moment {
-  (time.parse("2027-02-01T09:00:00Z") else panic("it's a time")) + 24h * (day - 1)
+  (time.parse("2027-02-01T00:00:00Z") else panic("it's a time")) + 24h * (day - 1)
 }
 
 pub fn Github.serve_at(edit self, address: Str) { @address = address }

@@ -7,7 +7,8 @@ import io
 import settings
 import system
 import time
-import ./api { Trouble }
+import ./api { Api, Trouble }
+import ./cache { Cache }
 import ./config { Config }
 import ./evening { Minutes }
 import ./names { Repository }
@@ -31,6 +32,9 @@ Options is cli.Cli {
 const no_list: u8 = 1
 const bad_setting: u8 = 2
 const incomplete_list: u8 = 3
+
+// A run that's interrupted loses no more than this much fetching.
+const save_interval: Duration = 10s
 
 fn warn(message: Str) { Log.line("whose-turn: {system.unquoted_line(message)}") }
 
@@ -71,13 +75,55 @@ fn describe_gaps(project: Project, listed_at: Moment) -> Text {
     + "and not all that has happened to them.{left_out}"
 }
 
+// The list is still right if this fails, so the run goes on.
+fn save(saved: Cache, project: Project) {
+  saved.save_project(project) catch e { warn("the next run will have to fetch again: {e}") }
+}
+
+fn fetch(
+  home: Repository,
+  take tracker: Api,
+  config: Config,
+  root: Path,
+) -> (Project, List<Setback>) {
+  saved = cache.open(root, tracker.address())
+  var project = saved.project(home) catch cache.Damaged(_) {
+    warn("the saved copy of {home} is damaged, so it's being fetched again")
+    Project { repository: home }
+  }
+
+  earlier_pause = saved.pause(api.has_token()) catch cache.Damaged(_) { none }
+  tracker.paused_until = earlier_pause
+
+  var saved_at = Clock.monotonic()
+  setbacks = sync.refresh(edit project, edit tracker, config, so_far => {
+    if Clock.monotonic() - saved_at >= save_interval {
+      save(saved, so_far)
+      saved_at = Clock.monotonic()
+    }
+  })
+
+  if tracker.paused_until is some(until) and until != earlier_pause {
+    saved.save_pause(api.has_token(), until) catch e { warn("can't save the pause: {e}") }
+  }
+
+  if project.listed_at is not none { save(saved, project) }
+  (project, setbacks)
+}
+
 fn run(home: Repository, available: Minutes, options: Options) -> u8 {
-  (config, connection) = (read_config(options.config), api.from_settings()) catch e {
+  (config, tracker, root) = (
+    read_config(options.config),
+    api.from_settings(),
+    cache.root(),
+  ) catch e {
     return io.report(bad_setting, "whose-turn: {e}")
   }
 
-  var tracker = connection, project = Project { repository: home }
-  setbacks = sync.refresh(edit project, edit tracker, config)
+  (project, setbacks) = fetch(home, tracker, config, root) catch e {
+    return io.report(no_list, "whose-turn: can't use the cache: {e}")
+  }
+
   for setback in setbacks { warn(describe_setback(setback, home)) }
   listed_at = project.listed_at else return no_list
 

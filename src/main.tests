@@ -1,8 +1,9 @@
 // These tests run the real main against a fake GitHub, on a simulated machine. Each begins on
 // 2027-03-01 at 09:00 UTC.
+import tasks
 import server/scenarios {
   Behavior, CommandResult, Peers, checkpoint, peer_address, run_command, set_peer,
-  set_peer_behavior, start_command, write_file,
+  set_peer_behavior, start_command, wait, write_file,
 }
 import ./fake_github
 
@@ -47,10 +48,10 @@ const evening_of_an_hour = """
 
   """
 
+const up_to_date = CommandResult { stdout: evening_of_an_hour }
+
 test "an evening of an hour" {
-  with_project(() => {
-    expect run_command("ann/kite") == CommandResult { stdout: evening_of_an_hour }
-  })
+  with_project(() => { expect run_command("ann/kite") == up_to_date })
 }
 
 test "the maintainer's time and estimates decide what fits" {
@@ -81,7 +82,7 @@ test "checks and blockers move turns, though the items themselves haven't change
 test "a blocker that doesn't exist holds nothing" {
   with_project(() => {
     Peers.comment(4, day: 11, "ann", "Blocked by #404 and bob/private#1")
-    expect run_command("ann/kite") == CommandResult { stdout: evening_of_an_hour }
+    expect run_command("ann/kite") == up_to_date
   })
 }
 
@@ -135,7 +136,7 @@ test "the token is sent, and never shown" {
   with_project(() => {
     since = checkpoint()
     run = run_command("GITHUB_TOKEN=placeholder-token ann/kite")
-    expect run == CommandResult { stdout: evening_of_an_hour }
+    expect run == up_to_date
     expect since.outgoing_calls("GET").all(call => call.contains("Bearer placeholder-token"))
   })
 }
@@ -154,5 +155,126 @@ test "a reader that goes away ends the tool with 141" {
     process = start_command("ann/kite")
     process.close_output()
     expect process.wait_for_exit(1m) == 141
+  })
+}
+
+// ## From one run to the next
+
+test "only changed timelines are fetched again" {
+  with_project(() => {
+    expect run_command("ann/kite") == up_to_date
+    unchanged = checkpoint()
+    expect run_command("Ann/Kite") == up_to_date
+    expect unchanged.outgoing_calls("GET /repos/ann/kite/issues/").is_empty()
+
+    Peers.comment(4, day: 25, "ann", "Can you reproduce it?")
+    changed = checkpoint()
+    expect not run_command("ann/kite").stdout.contains("#4")
+    expect changed.outgoing_calls("GET /repos/ann/kite/issues/").size == 1
+  })
+}
+
+test "a blocker that has closed is asked about once, until it's reopened" {
+  with_project(() => {
+    Peers.close(4, day: 22)
+    since = checkpoint()
+    expect run_command("ann/kite") == run_command("ann/kite")
+    expect since.outgoing_calls("GET /repos/ann/kite/issues/4").size == 1
+
+    Peers.open(4, day: 4)
+    expect run_command("ann/kite") == up_to_date
+    Peers.close(4, day: 26)
+    expect run_command("ann/kite --all").stdout.contains("#4 was closed on 2027-02-26")
+  })
+}
+
+test "a new config applies to timelines that were already fetched" {
+  with_project(() => {
+    _ = run_command("ann/kite")
+    write_file("whose-turn.json", `{"robots": ["bob"]}`)
+    expect run_command("ann/kite").stdout.contains("4 waiting on you, 0 on contributors")
+  })
+}
+
+test "runs wait out the rate limit, and each goes on where the last stopped" {
+  with_project(() => {
+    Peers.limit_to(8)
+    expect run_command("ann/kite").stdout.contains("It leaves out #4, #5.")
+
+    since = checkpoint()
+    wait(59m)
+    expect run_command("ann/kite").exit_code == 3 and run_command("ann/other").exit_code == 1
+    expect since.outgoing_calls("GET").is_empty()
+
+    wait(2m)
+    expect run_command("ann/kite").stderr.contains("can't read the checks of #5")
+    wait(61m)
+    expect run_command("ann/kite") == up_to_date
+  })
+}
+
+test "a token isn't held to the limit on calls without one" {
+  with_project(() => {
+    Peers.limit_to(1)
+    expect run_command("ann/kite").exit_code == 1
+    Peers.limit_to(5000)
+    expect run_command("GITHUB_TOKEN=placeholder-token ann/kite") == up_to_date
+  })
+}
+
+test "runs at the same time share the rate limit" {
+  with_project(() => {
+    Peers.limit_to(14)
+    runs = simulate(only: [], () => tasks.map_index(3, _ => run_command("ann/kite")))
+    expect runs.map(run => run.exit_code).sorted() == [0, 3, 3]
+  })
+}
+
+test "when the tracker is down, the last list is shown as old" {
+  with_project(() => {
+    _ = run_command("ann/kite")
+    set_peer("github", :status(503))
+    run = run_command("ann/kite")
+    expect run.exit_code == 3 and run.stdout.ends_with(evening_of_an_hour)
+    expect run.stdout.starts_with(
+      "INCOMPLETE: this has the items that were open at 2027-03-01T09:00"
+    )
+  })
+}
+
+test "a damaged cache is fetched again" {
+  with_project(() => {
+    _ = run_command("ann/kite")
+    tracker = "{peer_address("github")}/".percent_encode()
+    write_file("home/.cache/whose-turn/{tracker}/ann+kite", "nonsense")
+    run = run_command("ann/kite")
+    expect run.stdout == evening_of_an_hour and run.stderr.contains("damaged")
+    expect run_command("ann/kite") == up_to_date
+  })
+}
+
+test "a run that's killed keeps most of what it fetched" {
+  with_project(() => {
+    set_peer_behavior("github", Behavior { delay: 6s })
+    process = start_command("ann/kite")
+    wait(50s)
+    process.signal(:kill)
+
+    set_peer("github", :ok)
+    since = checkpoint()
+    expect run_command("ann/kite") == up_to_date
+    expect since.outgoing_calls("GET /repos/ann/kite/issues/1/").is_empty()
+  })
+}
+
+test "whatever fails, a list is right or says that it's incomplete, and the next is right" {
+  set_time_limit(120s)
+  with_project(() => {
+    run = simulate(() => run_command("ann/kite"))
+    if run.exit_code == 0 { expect run.stdout == evening_of_an_hour }
+    expect evening_of_an_hour.starts_with(run.stdout) or run.stdout.starts_with("INCOMPLETE")
+
+    wait(10m)
+    expect run_command("ann/kite") == up_to_date
   })
 }

@@ -1,4 +1,5 @@
 // The names of projects and of their items.
+import bytes { Bytes }
 
 const name_characters = ascii_set_where(c => c is 'a'..='z' | '0'..='9' | '-' | '_' | '.')
 
@@ -10,6 +11,7 @@ fn is_name(text: Str) -> Bool {
 type Name = Text where is_name(it)
 
 pub data Repository { owner: Name, name: Name }
+pub Repository is Bytes
 
 // Reads "owner/name".
 pub fn Repository.parse(text: Str) -> Repository? {

@@ -68,7 +68,12 @@ fn should_stop(setbacks: [Setback]) -> Bool {
 type Stage = list | timelines | blockers | checks
 
 // Returns what went wrong, which is nothing if the project is now up to date.
-pub fn refresh(edit project: Project, edit api: Api, config: Config) -> List<Setback> {
+pub fn refresh(
+  edit project: Project,
+  edit api: Api,
+  config: Config,
+  on_progress: fn(Project),
+) -> List<Setback> {
   var setbacks = List<Setback>()
   for stage in Stage.all {
     fetches: List<Fetch> = match stage {
@@ -83,6 +88,8 @@ pub fn refresh(edit project: Project, edit api: Api, config: Config) -> List<Set
         setbacks.push(Setback { fetch, trouble })
         if should_stop(setbacks) { return setbacks }
       }
+
+      on_progress(project)
     }
   }
 

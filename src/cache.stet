@@ -1,0 +1,61 @@
+// What one run leaves for the next: each project's timelines, and any pause in the calls. It can
+// hold a private project's comments, so only the user may read it.
+import bytes { Bytes }
+import io
+import settings
+import ./names { Repository }
+import ./project { Project }
+
+data SavedProject { project: Project }
+SavedProject is Bytes { is_saved = true }
+
+data SavedPause { until: Moment }
+SavedPause is Bytes { is_saved = true }
+
+pub data Damaged {}
+
+// Runs take turns, since they share a rate limit as well as these files.
+pub type Cache { folder: Path, lock: io.Lock }
+
+pub fn root() -> Path {
+  settings.path("XDG_CACHE_HOME/whose-turn")
+    else settings.path("LOCALAPPDATA/whose-turn")
+    else settings.path("HOME/.cache/whose-turn")
+    else fail settings.invalid("HOME", "it isn't set")
+}
+
+pub fn open(root: Path, tracker_address: Str) -> Cache {
+  folder: Path = "{root}/{tracker_address.percent_encode()}"
+  io.make_private_folders(folder)
+  Cache { folder, lock: io.lock("{folder}/") }
+}
+
+fn load<T: Bytes<bytes.Anywhere> + Owned>(file: Path) -> T? {
+  saved = io.read(file) catch io.Error { reason: :missing, .. } { return none }
+  some(bytes.try_decode<T>(saved) else fail Damaged {})
+}
+
+fn Cache.project_file(self, repository: Repository) -> Path {
+  "{@folder}/{repository.owner}+{repository.name}"
+}
+
+pub fn Cache.project(self, repository: Repository) -> Project {
+  load<SavedProject>(@project_file(repository))?.project else Project { repository }
+}
+
+pub fn Cache.save_project(self, project: Project) {
+  io.save_private(@project_file(project.repository), bytes.encode(SavedProject { project }))
+}
+
+// Calls with a token and calls without one have separate limits, which cover all projects.
+fn Cache.pause_file(self, has_token: Bool) -> Path {
+  if has_token { "{@folder}/pause-with-token" } else { "{@folder}/pause" }
+}
+
+pub fn Cache.pause(self, has_token: Bool) -> Moment? {
+  load<SavedPause>(@pause_file(has_token))?.until
+}
+
+pub fn Cache.save_pause(self, has_token: Bool, until: Moment) {
+  io.save_private(@pause_file(has_token), bytes.encode(SavedPause { until }))
+}
