@@ -1,0 +1,106 @@
+#!/usr/bin/env python3
+# Runs the built program over a real socket, on a project of the size that SPEC.md speaks of. To
+# time a larger one, pass the number of items and the number of comments on each.
+import http.server
+import json
+import os
+import re
+import subprocess
+import sys
+import threading
+import time
+import urllib.parse
+
+item_count, comment_count = map(int, sys.argv[1:] or [200, 120])
+calls = []
+
+
+def at(hour):
+    return time.strftime("%Y-%m-%dT%H:%M:%SZ", time.gmtime(1_700_000_000 + 3600 * hour))
+
+
+def comment(hour, login, body):
+    return {
+        "event": "commented",
+        "user": {"login": login, "type": "Bot" if login == "stale" else "User"},
+        "author_association": "MEMBER" if login == "ann" else "NONE",
+        "created_at": at(hour),
+        "body": body,
+    }
+
+
+# By its number modulo 4, an item is new, asked about, answered, or blocked by the one before.
+def timeline(number):
+    entries = [comment(number, "cy", "It happens here too. " * 50) for _ in range(comment_count)]
+    if number % 4 in (1, 2):
+        entries.append(comment(number + 1, "ann", "Which version?"))
+    if number % 4 == 2:
+        entries.append(comment(number + 3, "bob", "Version 3."))
+    if number % 4 == 3:
+        entries.append(comment(number + 1, "ann", f"Blocked by #{number - 1}"))
+    return entries + [comment(number + 500, "stale", "Is this still a problem?")]
+
+
+def issue(number):
+    return {
+        "number": number,
+        "title": f"Item {number}",
+        "html_url": f"https://tracker.example/kites/kite/issues/{number}",
+        "user": {"login": "bob"},
+        "created_at": at(number),
+        "updated_at": at(number + 500),
+    }
+
+
+class Tracker(http.server.BaseHTTPRequestHandler):
+    protocol_version = "HTTP/1.1"
+    disable_nagle_algorithm = True
+
+    def do_GET(self):
+        url = urllib.parse.urlsplit(self.path)
+        calls.append(url.path)
+        assert self.headers["Authorization"] == "Bearer placeholder-token"
+        if url.path == "/api/v3/repos/kites/kite/issues":
+            rows = [issue(number) for number in range(1, item_count + 1)]
+        else:
+            rows = timeline(int(re.fullmatch(r".*/issues/(\d+)/timeline", url.path)[1]))
+
+        page = int(urllib.parse.parse_qs(url.query).get("page", ["1"])[0])
+        body = json.dumps(rows[(page - 1) * 100 : page * 100]).encode()
+        self.send_response(200)
+        if len(rows) > page * 100:
+            self.send_header("Link", f'<{origin}{url.path}?page={page + 1}>; rel="next"')
+        self.send_header("Content-Length", str(len(body)))
+        self.end_headers()
+        self.wfile.write(body)
+
+    def log_message(self, *_):
+        pass
+
+
+server = http.server.ThreadingHTTPServer(("127.0.0.1", int(os.environ["PORT"])), Tracker)
+threading.Thread(target=server.serve_forever, daemon=True).start()
+origin = f"http://127.0.0.1:{server.server_port}"
+settings = {
+    "GITHUB_API_URL": f"{origin}/api/v3",
+    "GITHUB_TOKEN": "placeholder-token",
+    "XDG_CACHE_HOME": os.path.abspath("cache"),
+}
+
+
+def run():
+    calls.clear()
+    start = time.monotonic()
+    command = [os.environ["PROGRAM"], "kites/kite"]
+    output = subprocess.check_output(command, env={**os.environ, **settings}, text=True)
+    print(f"{len(calls)} calls in {time.monotonic() - start:.1f} s")
+
+    quarter = item_count // 4
+    counts = f"{2 * quarter} waiting on you, {quarter} on contributors, {quarter} on other items"
+    assert output.startswith(f"kites/kite: {counts}\n"), output
+    assert re.findall(r"^#(\d+)", output, re.MULTILINE) == ["4", "2", "8", "6"], output
+
+
+run()
+run()
+assert not any(path.endswith("/timeline") for path in calls), calls
