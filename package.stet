@@ -5,3 +5,4 @@ limits src/main.stet
   may read $--config, whose-turn.json
   may edit $HOME/.cache/whose-turn, $LOCALAPPDATA/whose-turn, $XDG_CACHE_HOME/whose-turn
   may connect to $GITHUB_API_URL with GITHUB_TOKEN, api.github.com:443 with GITHUB_TOKEN
+  only src/api may use network
