@@ -1,7 +1,7 @@
 # Notes
 
 ## Open questions
-- **Which tracker?** SPEC.md names none. The program speaks GitHub's REST API.
+- **Which tracker?** SPEC.md names none. The program speaks GitHub's REST API. It was written with no access to GitHub or its docs, so try it on a real project. The least certain parts are the shape of `blocked_by_added` entries, and that a timeline lists a commit where it was pushed.
 - **Does every reply of the maintainer's hand over the turn?** Here it doesn't. A request does, and so does a reply to a contributor's question. "Confirmed, that's a bug" leaves the turn where it was, since hiding an item that needs the maintainer is worse than showing one that doesn't.
 - **Does an answer return the turn even on a blocked item, a draft or a failing pull request?** SPEC.md says "always", so it does, and the turn stays there until a maintainer acts.
 - **What if the oldest item is too long for the evening?** It's passed over for younger ones that fit, and named below the list.
@@ -13,3 +13,22 @@
 4. My evening has only items that are waiting on me, and an older one is never passed over if it would have fit.
 5. Once the tracker says that my rate limit is used up, it isn't called again until the limit resets.
 6. I'm never shown an out-of-date list as if it were current.
+
+## Other rules
+- An answer is the first comment by any contributor after the request, even a passer-by's. Editing the item's description isn't one.
+- A maintainer's comment is a request if it has a question, or an English phrase such as "could you" or "please attach". Quotations, code and template headings don't count.
+- A maintainer's promise, such as "I'll fix it", keeps the turn or takes it back. So does an approval, or taking off a label that asks for details.
+- A contributor's "any update?" isn't a question. An item opens with a question only if its title is one.
+- The wait restarts only when the turn changes hands, or the item is reopened. Dates are in UTC.
+- A maintainer's own item is theirs, unless it's blocked, or a contributor has joined in and been asked or replied to. The same goes for a robot's item.
+- A robot's labels, reviews, links and pushes neither ask nor answer. Any push clears the failed checks.
+- A contributor comes back by commenting, pushing, asking for a review, marking a draft ready or reopening. Their review counts as a comment.
+- A commit counts as a push by the item's author, unless a robot wrote it.
+- Only the latest commit's checks are replayed, so a failure that a later push mended doesn't restart the wait. A canceled check isn't a failure.
+- GitHub's own "blocked by" links count, as do "blocked on", "waiting on" and "waiting for". "No longer blocked by #3" lifts one. "This blocks #3" does nothing, and a link in a description dates from the opening.
+- A blocker may be in another project. One that can't be found blocks nothing, and nor do links that form a circle.
+- Of two items that have waited equally long, the lower number comes first. `--time` is rounded down to whole minutes.
+- Each run reads the list of open items, then changed timelines (oldest item first), then blockers, then the checks of every pull request.
+- An item whose timeline has changed but couldn't be read is left out of the list, which says so. If the tracker can't be reached at all, the last list is shown, marked as incomplete.
+- A run doesn't wait for the rate limit to reset. The pause that it leaves for later runs is between a minute and a day.
+- Runs that use the same tracker take turns.
