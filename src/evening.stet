@@ -39,11 +39,13 @@ pub fn plan(standings: [Standing], available: Minutes) -> Evening {
   queue = standings.filter(item => item.turn.holder == :maintainer).sorted_by(item => item.since())
   var evening = Evening {}, left: Int = available
   for done, item in queue {
+    // All the time that's been spent went to items at least as old as those still to come.
     invariant left == available - evening.chosen.sum(each => each.estimate)
     invariant every later in done..queue.size {
       minutes_up_to(evening.chosen, queue[later].since()) == available - left
     }
 
+    // So whatever didn't fit was crowded out by those alone.
     invariant every passed in evening.passed_over {
       minutes_up_to(evening.chosen, passed.since()) + passed.estimate > available
     }
