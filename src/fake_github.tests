@@ -10,6 +10,7 @@ data Thread {
   created_at: Moment,
   updated_at: Moment,
   is_pull_request: Bool,
+  is_draft: Bool = false,
   entries: List<Text> = [],
   check_runs: List<Text> = [],
   closed_at: Moment? = none,
@@ -46,24 +47,46 @@ pub fn Github.close(edit self, number: Int, day: Int) {
   thread.closed_at = february(day)
 }
 
-pub fn Github.comment(edit self, number: Int, day: Int, login: Str, body: Str) {
+pub fn Github.open_draft(edit self, number: Int, day: Int) {
+  @open(number, day, is_pull_request: true)
+  edit thread = @threads.get(number) else panic("it was opened")
+  thread.is_draft = true
+}
+
+fn Github.add_entry(edit self, number: Int, day: Int, login: Str, take details: json.Writer) {
   edit thread = @threads.get(number) else panic("it was opened")
   thread.updated_at = february(day)
   thread.entries.push(
-    json.object()
-      .put("event", "commented")
-      .raw("user", json.object().put("login", login).finish())
-      .put("body", body)
+    details.raw("user", json.object().put("login", login).finish())
       .put("created_at", february(day))
       .put("html_url", "https://tracker.example/{number}#day-{day}")
       .finish()
   )
 }
 
+pub fn Github.comment(edit self, number: Int, day: Int, login: Str, body: Str) {
+  @add_entry(number, day, login, json.object().put("event", "commented").put("body", body))
+}
+
+pub fn Github.review(edit self, number: Int, day: Int, login: Str, state: Str, body: Str = "") {
+  details = json.object().put("event", "reviewed").put("state", state).put("body", body)
+  @add_entry(number, day, login, details)
+}
+
+// `event` is "labeled" or "unlabeled".
+pub fn Github.label(edit self, number: Int, day: Int, login: Str, event: Str, name: Str) {
+  label = json.object().put("name", name).finish()
+  @add_entry(number, day, login, json.object().put("event", event).raw("label", label))
+}
+
+pub fn Github.push(edit self, number: Int, day: Int, login: Str) {
+  @add_entry(number, day, login, json.object().put("event", "head_ref_force_pushed"))
+}
+
 // As on GitHub, this leaves `updated_at` alone.
-pub fn Github.finish_check(edit self, number: Int, day: Int, conclusion: Str) {
+pub fn Github.finish_check(edit self, number: Int, day: Int, conclusion: Str, name: Str = "lint") {
   edit thread = @threads.get(number) else panic("it was opened")
-  run = json.object().put("name", "lint").put("conclusion", conclusion)
+  run = json.object().put("name", name).put("conclusion", conclusion)
   thread.check_runs.insert(0, run.put("completed_at", february(day)).finish())
 }
 
@@ -77,6 +100,7 @@ fn issue_json(number: Int, thread: Thread) -> Text {
     .raw("head", json.object().put("sha", "{number}").finish())
     .put("created_at", thread.created_at)
     .put("updated_at", thread.updated_at)
+    .put("draft", thread.is_draft)
     .put("state", if thread.closed_at is none { "open" } else { "closed" })
   if thread.closed_at is some(at) { issue = issue.put("closed_at", at) }
   if thread.is_pull_request { issue = issue.raw("pull_request", "\{}") }

@@ -10,6 +10,12 @@ import ./fake_github
 with scenarios
 with Peers = fake_github.new()
 
+fn with_tracker(scene: fn()) {
+  address = peer_address("github")
+  Peers.serve_at(address)
+  scenarios.run(main, autostart: false, settings: ["GITHUB_API_URL={address}", "HOME=home"], scene)
+}
+
 // Ann's project, in which Bob opened everything.
 fn with_project(scene: fn()) {
   for number in 1..=5 {
@@ -23,10 +29,7 @@ fn with_project(scene: fn()) {
   Peers.comment(2, day: 9, "ann", "Please attach the log.")
   Peers.comment(2, day: 21, "stale[bot]", "Here is a log.")
   Peers.comment(3, day: 10, "ann", "Blocked by #4.")
-
-  address = peer_address("github")
-  Peers.serve_at(address)
-  scenarios.run(main, autostart: false, settings: ["GITHUB_API_URL={address}", "HOME=home"], scene)
+  with_tracker(scene)
 }
 
 const evening_of_an_hour = """
@@ -155,6 +158,61 @@ test "a reader that goes away ends the tool with 141" {
     process = start_command("ann/kite")
     process.close_output()
     expect process.wait_for_exit(1m) == 141
+  })
+}
+
+// ## Taking on a pull request
+
+// Bob opens #1 on the 1st, and its check fails on the 2nd.
+fn with_failing_pull_request(scene: fn()) {
+  Peers.open(1, day: 1, is_pull_request: true)
+  fail_check(day: 2)
+  with_tracker(scene)
+}
+
+fn fail_check(day: Int) { Peers.finish_check(1, day, "failure", name: "test") }
+
+// The line that says who #1 is waiting on.
+fn waiting_line() -> Text {
+  lines = run_command("ann/kite --all").stdout.lines()
+  title = lines.find_where(line => line.starts_with("#1 ")) else panic("#1 is open")
+  lines[title + 1].trim()
+}
+
+test "a robot's approval and promise take nothing on" {
+  with_failing_pull_request(() => {
+    Peers.review(1, day: 3, "merger[bot]", "approved", "I'll merge this.")
+    expect waiting_line()
+      == `Waiting on a contributor for 27 days, since the check "test" failed on 2027-02-02`
+  })
+}
+
+test "a failed check still counts once a label that asks for details is taken off" {
+  with_tracker(() => {
+    Peers.open(1, day: 1, is_pull_request: true)
+    Peers.label(1, day: 2, "ann", "labeled", "needs info")
+    fail_check(day: 3)
+    Peers.label(1, day: 4, "ann", "unlabeled", "needs info")
+    expect waiting_line()
+      == "Waiting on a contributor for 27 days, since ann labeled it as needing details on 2027-02-02"
+  })
+}
+
+test "a promise or an approval that asks for something doesn't take on a failed check" {
+  with_failing_pull_request(() => {
+    Peers.comment(1, day: 3, "ann", "Could you rebase? I'll merge it then.")
+    Peers.review(1, day: 4, "ann", "approved", "Please rebase.")
+    expect waiting_line()
+      == `Waiting on a contributor for 27 days, since the check "test" failed on 2027-02-02`
+  })
+}
+
+test "a draft is its author's after they push" {
+  with_tracker(() => {
+    Peers.open_draft(1, day: 1)
+    Peers.push(1, day: 4, "bob")
+    expect waiting_line()
+      == "Waiting on a contributor for 28 days, since bob made it a draft on 2027-02-01"
   })
 }
 
