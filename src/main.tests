@@ -207,6 +207,16 @@ test "a promise or an approval that asks for something doesn't take on a failed 
   })
 }
 
+test "an approval that asks for something doesn't restart a contributor's wait" {
+  with_tracker(() => {
+    Peers.open(1, day: 1, is_pull_request: true)
+    Peers.review(1, day: 2, "ann", "changes_requested")
+    Peers.review(1, day: 4, "ann", "approved", "Please rebase.")
+    expect waiting_line()
+      == "Waiting on a contributor for 27 days, since ann requested changes on 2027-02-02"
+  })
+}
+
 test "a draft is its author's after they push" {
   with_tracker(() => {
     Peers.open_draft(1, day: 1)
