@@ -42,7 +42,7 @@ test "an item whose timeline has changed has no standing until it's read again" 
   expect turns_in(project_of([changed, item(2, [])])) == [(2, :maintainer, 0)]
 }
 
-// ## The two rules about turns, from the tracker's entries onward
+// ## The rules about turns, from the tracker's entries onward
 
 table Person | account: Account {
   owner      | ann
@@ -101,4 +101,14 @@ test "an answer returns the turn, whatever came before and whatever it says" (
   entries.push(said(10, ann, "Which version?"))
   entries.push(said(11, bob, answer.text))
   expect standings_after(entries).all(each => each.turn.holder == :maintainer)
+}
+
+test "an approval that asks for something counts just as the request would" (
+  before: List<(Hour, Person, Move)>,
+  after: List<(Hour, Person, Move)>,
+) {
+  earlier = before.map(((at, person, move)) => entry_for(at, person, move))
+  later = after.map(((at, person, move)) => entry_for(11 + at, person, move))
+  expect standings_after(earlier + [did(10, ann, :review(:approved, "Please rebase"))] + later)
+    == standings_after(earlier + [said(10, ann, "Please rebase")] + later)
 }
