@@ -18,6 +18,7 @@
 - An answer is the first comment by any contributor after the request, even a passer-by's. Editing the item's description isn't one.
 - A maintainer's comment is a request if it has a question, or an English phrase such as "could you" or "please attach". Quotations, code and template headings don't count.
 - A maintainer's promise, such as "I'll fix it", keeps the turn or takes it back. So does an approval, or taking off a label that asks for details.
+- A promise or an approval that also asks for something is only a request.
 - A contributor's "any update?" isn't a question. An item opens with a question only if its title is one.
 - The wait restarts only when the turn changes hands, or the item is reopened. Dates are in UTC.
 - A maintainer's own item is theirs, unless it's blocked, or a contributor has joined in and been asked or replied to. The same goes for a robot's item.

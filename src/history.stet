@@ -1,7 +1,7 @@
 // Turns what the tracker said about an item into the events that are replayed.
 import ./config { Config }
 import ./names { Repository }
-import ./project { Account, Entry, Item, Project, Summary, Timeline }
+import ./project { Account, Entry, Item, Project, Summary, Timeline, Verdict }
 import ./turns { Act, Event, Role, Tone }
 import ./wording
 
@@ -60,13 +60,19 @@ fn Reader.links_in(self, body: Str, writer: Account, summary: Summary) -> List<A
   })
 }
 
+// An approval that asks for something is only a request, as a promise that does so is.
+table review_acts(verdict: Verdict, tone: Tone) -> List<Act> {
+  :approved          | :asks => [:commented(:asks)]
+  :approved          | _     => [:approved]
+  :changes_requested | :asks => [:requested_changes, :commented(:asks)]
+  :changes_requested | _     => [:requested_changes]
+}
+
 fn Reader.acts_in(self, entry: Entry, summary: Summary) -> List<Act> {
   role = @role_of(entry.by)
   match entry.deed {
     :review(verdict, body) if role == :maintainer => {
-      var acts: List<Act> = [if verdict == :approved { :approved } else { :requested_changes }]
-      if tone_of(role, body) == :asks { acts.push(:commented(:asks)) }
-      acts + @links_in(body, entry.by, summary)
+      review_acts(verdict, tone_of(role, body)) + @links_in(body, entry.by, summary)
     }
     // Anybody else's verdict is only advice.
     :comment(body) | :review(_, body) =>

@@ -39,10 +39,15 @@ test "only a maintainer's review is a verdict, and it may ask something too" {
   entries = [
     did(1, cy, :review(:changes_requested, "")),
     did(2, ann, :review(:changes_requested, "I'll merge it after that")),
-    did(3, ann, :review(:approved, "Please rebase")),
+    did(3, ann, :review(:approved, "Thanks")),
+    did(4, ann, :review(:changes_requested, "Please rebase")),
   ]
   expect acts_of(item(1, entries))
-    == [:commented(:tells), :requested_changes, :approved, :commented(:asks)]
+    == [:commented(:tells), :requested_changes, :approved, :requested_changes, :commented(:asks)]
+}
+
+test "an approval that asks for something is only a request" {
+  expect acts_of(item(1, [did(1, ann, :review(:approved, "Please rebase"))])) == [:commented(:asks)]
 }
 
 test "only some labels ask for details" {
