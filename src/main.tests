@@ -179,6 +179,61 @@ fn waiting_line() -> Text {
   lines[title + 1].trim()
 }
 
+test "a promise takes on a failed check, and brings the item into the evening" {
+  with_failing_pull_request(() => {
+    Peers.comment(1, day: 3, "ann", "The failure is unrelated. I'll merge this tomorrow.")
+    expect waiting_line() == "Waiting on you for 26 days, since ann took it on on 2027-02-03"
+    expect run_command("ann/kite").stdout.contains("Tonight: 30 of 60 min\n\n#1 Item 1")
+  })
+}
+
+test "an approval takes on a failed check, until it fails again" {
+  with_failing_pull_request(() => {
+    Peers.review(1, day: 3, "ann", "approved")
+    expect waiting_line() == "Waiting on you for 26 days, since ann approved it on 2027-02-03"
+
+    fail_check(day: 4)
+    expect waiting_line()
+      == `Waiting on a contributor for 25 days, since the check "test" failed on 2027-02-04`
+  })
+}
+
+test "a promise doesn't restart a wait that was already the maintainer's" {
+  with_tracker(() => {
+    Peers.open(1, day: 1, is_pull_request: true)
+    Peers.comment(1, day: 2, "bob", "Is the approach right?")
+    fail_check(day: 3)
+    Peers.comment(1, day: 4, "ann", "Yes. I'll fix the test myself.")
+    expect waiting_line() == "Waiting on you for 28 days, since bob opened it on 2027-02-01"
+  })
+}
+
+test "a draft that was taken on is the maintainer's, until they request changes" {
+  with_tracker(() => {
+    Peers.open_draft(1, day: 1)
+    Peers.comment(1, day: 3, "ann", "I'll finish this myself.")
+    Peers.push(1, day: 4, "bob")
+    expect waiting_line() == "Waiting on you for 26 days, since ann took it on on 2027-02-03"
+
+    Peers.review(1, day: 5, "ann", "changes_requested")
+    Peers.push(1, day: 6, "bob")
+    expect waiting_line()
+      == "Waiting on a contributor for 24 days, since ann requested changes on 2027-02-05"
+  })
+}
+
+test "a blocker holds a pull request that was taken on, until it closes" {
+  with_failing_pull_request(() => {
+    Peers.open(9, day: 1)
+    Peers.comment(1, day: 3, "ann", "Blocked by #9. I'll merge it after that.")
+    expect waiting_line().starts_with("Waiting on #9 for 26 days")
+
+    Peers.close(9, day: 5)
+    expect waiting_line()
+      == "Waiting on you for 24 days, since its blocker #9 was closed on 2027-02-05"
+  })
+}
+
 test "a robot's approval and promise take nothing on" {
   with_failing_pull_request(() => {
     Peers.review(1, day: 3, "merger[bot]", "approved", "I'll merge this.")
