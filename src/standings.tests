@@ -1,4 +1,4 @@
-import ./project { Account, Deed, Entry, Item }
+import ./project { Account, CheckResult, Checks, Deed, Entry, Item }
 import ./samples { ann, bob, bot, cy, did, hour, item, name, project_of, said }
 import ./turns { Holder }
 
@@ -111,4 +111,23 @@ test "an approval that asks for something counts just as the request would" (
   later = after.map(((at, person, move)) => entry_for(11 + at, person, move))
   expect standings_after(earlier + [did(10, ann, :review(:approved, "Please rebase"))] + later)
     == standings_after(earlier + [said(10, ann, "Please rebase")] + later)
+}
+
+test "whatever came before a promise or an approval, the item is then mine or blocked" (
+  before: List<(Hour, Person, Move)>,
+  failures: List<Hour>,
+  is_draft: Bool,
+  is_approval: Bool,
+) {
+  var entries = before.map(((at, person, move)) => entry_for(at, person, move))
+  entries.push(entry_for(10, :owner, if is_approval { :approves } else { :says(:promise) }))
+
+  var pull = item(1, entries)
+  pull.summary.is_draft = is_draft
+  results = failures.map(at => CheckResult { name: "test {at}", at: hour(at), has_failed: true })
+  pull.checks = Checks { head: "abc", read_at: hour(1000), results }
+  for standing in standings(project_of([pull, item(2, [])]), Config {}) {
+    expect standing.turn.holder
+      == if standing.blockers.is_empty() { Holder.maintainer } else { Holder.another_item }
+  }
 }

@@ -135,6 +135,18 @@ pub fn Conversation.blockers(self) -> [ItemName] { @facts.blockers }
 fn Conversation.after(take self, event: Event) -> Conversation {
   claim if is_robot_comment(event) { identical(result, old self) }
 
+  // **A promise or an approval takes the turn,** unless the item is blocked. The wait begins with
+  // it, or goes on if the turn was already the maintainer's.
+  claim if is_promise_or_approval(event) {
+    if not (old self).blockers().is_empty() {
+      result.turn.holder == :another_item
+    } else if (old @turn).holder == :maintainer {
+      result.turn == old @turn
+    } else {
+      result.turn == Turn { holder: :maintainer, handover: event }
+    }
+  }
+
   var facts = take @facts
   facts.note(event)
   holder = facts.holder()
@@ -153,6 +165,11 @@ pub fn replay(opening: Event, events: [Event]) -> Conversation {
     every answer in request + 1..events.size {
       if is_unseen_answer(events, request, answer) { result.turn.holder == :maintainer }
     }
+  }
+
+  // **What a maintainer took on isn't a contributor's,** until something new hands it back.
+  claim every start in 0..events.size {
+    if is_still_taken_on(events, start) { result.turn.holder != :contributor }
   }
 
   var conversation = Conversation(opening)
@@ -219,4 +236,22 @@ spec fn is_unseen_answer(events: [Event], request: Int, answer: Int) -> Bool {
     and is_open_request(events, request, answer)
     and is_contributor_comment(events[answer])
     and every later in answer + 1..events.size { events[later].role != :maintainer }
+}
+
+spec fn is_promise_or_approval(event: Event) -> Bool {
+  event.role == :maintainer and event.act is :commented(:promises) | :approved
+}
+
+// A maintainer's plain comment is here because it may reply to a question.
+spec fn may_hand_back(event: Event) -> Bool {
+  is_request(event)
+    or (event.role == :maintainer and event.act is :requested_changes | :commented(:tells))
+    or event.act is :check_failed(_) | :marked_draft
+}
+
+// Whether a maintainer took the item on at `start`, and nothing since could have handed it back.
+spec fn is_still_taken_on(events: [Event], start: Int) -> Bool {
+  0 <= start < events.size
+    and is_promise_or_approval(events[start])
+    and every later in start + 1..events.size { not may_hand_back(events[later]) }
 }
