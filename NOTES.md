@@ -13,12 +13,16 @@
 4. My evening has only items that are waiting on me, and an older one is never passed over if it would have fit.
 5. Once the tracker says that my rate limit is used up, it isn't called again until the limit resets.
 6. I'm never shown an out-of-date list as if it were current.
+7. Right after I promise or approve, asking for nothing, the item is never waiting on a contributor.
+8. A robot's promise or approval never takes a turn for me.
 
 ## Other rules
 - An answer is the first comment by any contributor after the request, even a passer-by's. Editing the item's description isn't one.
 - A maintainer's comment is a request if it has a question, or an English phrase such as "could you" or "please attach". Quotations, code and template headings don't count.
-- A maintainer's promise, such as "I'll fix it", keeps the turn or takes it back. So does an approval, or taking off a label that asks for details.
+- A maintainer's promise, such as "I'll fix it", or their approval, keeps the turn or takes it back. It sets aside the checks that have failed so far, and the pull request's being a draft. An open blocker still holds the item, and a check that fails afterwards hands it over.
+- A draft that was taken on counts as a draft again once a maintainer asks for details or changes, or it's made a draft anew. A push alone doesn't do that.
 - A promise or an approval that also asks for something is only a request.
+- Taking off a label that asks for details only withdraws the request. A draft or a failed check then still counts.
 - A contributor's "any update?" isn't a question. An item opens with a question only if its title is one.
 - The wait restarts only when the turn changes hands, or the item is reopened. Dates are in UTC.
 - A maintainer's own item is theirs, unless it's blocked, or a contributor has joined in and been asked or replied to. The same goes for a robot's item.

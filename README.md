@@ -48,15 +48,16 @@ Put them in `whose-turn.json` in the working folder, or name another file with `
 - `details_labels` replaces the usual labels that ask for details, which are in src/config.stet.
 
 ## Whose turn it is
-The first line that applies decides. NOTES.md has the finer points.
+The first line that applies decides. You take an item on by approving it, or with a promise such as "I'll merge this". NOTES.md has the finer points.
 
 | If | It's waiting on |
 |-|-|
 | A contributor answered your request for details, and you've done nothing since | you |
 | You or its author wrote "blocked by #3" or "depends on #3", and #3 is open | that item |
 | A contributor asked a question, and you haven't replied | you |
-| You asked for details or changes, or replied to a question, and no contributor has come back | a contributor |
-| It's a contributor's draft, or a check failed on their pull request and no contributor has responded | a contributor |
+| You asked for details or changes, or replied to a question, and since then no contributor has come back and you haven't taken it on | a contributor |
+| It's a contributor's draft, unless you've taken it on and asked for nothing since | a contributor |
+| A check failed on a contributor's pull request, and since then no contributor has responded and you haven't taken it on | a contributor |
 | Anything else | you |
 
 ## What's proved, and what's tested

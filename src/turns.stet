@@ -45,6 +45,8 @@ type Facts {
   has_contributor: Bool = false,
   is_by_contributor: Bool = false,
   is_draft: Bool = false,
+  // A maintainer has promised or approved, so being a draft doesn't make it a contributor's.
+  is_draft_set_aside: Bool = false,
   failing_checks: List<Text> = [],
   blockers: List<ItemName> = [],
   awaits_details: Bool = false,
@@ -58,7 +60,8 @@ fn Facts.holder(self) -> Holder {
   if not @blockers.is_empty() { return :another_item }
   if @floor == :question { return :maintainer }
   if @floor == :handed_over and @has_contributor { return :contributor }
-  if @is_by_contributor and (@is_draft or not @failing_checks.is_empty()) { return :contributor }
+  if @is_by_contributor and @is_draft and not @is_draft_set_aside { return :contributor }
+  if @is_by_contributor and not @failing_checks.is_empty() { return :contributor }
   :maintainer
 }
 
@@ -66,15 +69,26 @@ fn Facts.note_maintainer(edit self, act: Act) {
   @has_answer = false
   match act {
     :commented(:asks) | :labeled_needs_details => {
-      @floor = :handed_over
+      @send_back()
       @awaits_details = true
     }
-    :requested_changes => @floor = :handed_over
-    :commented(:promises) | :approved => @floor = :open
+    :requested_changes => @send_back()
+    :commented(:promises) | :approved => @take_on()
     :commented(:tells) => if @floor == :question { @floor = :handed_over }
     :unlabeled_needs_details => if @floor == :handed_over { @floor = :open }
     else => {}
   }
+}
+
+fn Facts.send_back(edit self) {
+  @floor = :handed_over
+  @is_draft_set_aside = false
+}
+
+fn Facts.take_on(edit self) {
+  @floor = :open
+  @failing_checks.clear()
+  @is_draft_set_aside = true
 }
 
 fn Facts.note_contributor(edit self, act: Act) {
@@ -102,7 +116,10 @@ fn Facts.come_back(edit self) {
 fn Facts.note_change(edit self, act: Act) {
   match act {
     :pushed => @failing_checks.clear()
-    :marked_draft => @is_draft = true
+    :marked_draft => {
+      @is_draft = true
+      @is_draft_set_aside = false
+    }
     :marked_ready => @is_draft = false
     :check_failed(name) => @failing_checks.push_unique(name)
     :check_cleared(name) => @failing_checks.retain(failing => failing != name)
@@ -185,6 +202,12 @@ pub fn replay(opening: Event, events: [Event]) -> Conversation {
       }
     }
 
+    invariant every start in 0..done {
+      if is_still_taken_on(events[..done], start) {
+        leaves_contributors_nothing(conversation.facts)
+      }
+    }
+
     conversation = conversation.after(event)
   }
 
@@ -254,4 +277,8 @@ spec fn is_still_taken_on(events: [Event], start: Int) -> Bool {
   0 <= start < events.size
     and is_promise_or_approval(events[start])
     and every later in start + 1..events.size { not may_hand_back(events[later]) }
+}
+
+spec fn leaves_contributors_nothing(facts: Facts) -> Bool {
+  facts.floor != :handed_over and facts.failing_checks.is_empty() and facts.is_draft_set_aside
 }

@@ -71,6 +71,7 @@ test "reopening restarts the wait" {
 // ## Pull requests
 
 const changes: Step = (:maintainer, :requested_changes)
+const approval: Step = (:maintainer, :approved)
 const push: Step = (:contributor, :pushed)
 const draft: Step = (:contributor, :marked_draft)
 const lint_fails: Step = (:robot, :check_failed("lint"))
@@ -83,7 +84,7 @@ test "requested changes wait for the contributor's next move" {
 }
 
 test "an approved pull request waits to be merged" {
-  expect turn_after([report, changes, (:maintainer, :approved)]) == (:maintainer, 2)
+  expect turn_after([report, changes, approval]) == (:maintainer, 2)
 }
 
 test "a draft is its author's until it's ready, or they ask something" {
@@ -109,6 +110,38 @@ test "an answer outranks a draft and a failed check, until the maintainer has se
   expect turn_after([report, setback, request, comment]) == (:maintainer, 3)
   expect turn_after([report, request, comment, setback]) == (:maintainer, 2)
   expect turn_after([report, request, comment, setback, remark]) == (:contributor, 4)
+}
+
+test "a promise or an approval sets aside a draft and the checks that have failed so far" {
+  setback = each(draft, lint_fails)
+  taking_on = each(promise, approval)
+  expect turn_after([report, setback, taking_on]) == (:maintainer, 2)
+  expect turn_after([report, setback, taking_on, each(push, comment, remark)]) == (:maintainer, 2)
+  expect turn_after([report, setback, question, taking_on]) == (:maintainer, 2)
+  expect turn_after([report, setback, taking_on, each(draft, lint_fails)]) == (:contributor, 3)
+}
+
+test "a draft that was taken on counts again once details or changes are asked for" {
+  asking = each(request, changes, (Role.maintainer, Act.labeled_needs_details))
+  expect turn_after([report, draft, promise, asking, push]) == (:contributor, 3)
+  expect turn_after([report, draft, promise, asking, push, promise]) == (:maintainer, 5)
+}
+
+test "a draft that was taken on stays so after a reply, or a failure that's mended" {
+  expect turn_after([report, draft, promise, question, remark, push]) == (:maintainer, 5)
+  expect turn_after([report, draft, promise, lint_fails, push]) == (:maintainer, 4)
+}
+
+test "taking the label off sets aside neither a draft nor a failed check" {
+  label: Step = (:maintainer, :labeled_needs_details)
+  unlabel: Step = (:maintainer, :unlabeled_needs_details)
+  expect turn_after([report, label, each(draft, lint_fails), unlabel]) == (:contributor, 1)
+  expect turn_after([report, draft, promise, label, unlabel]) == (:contributor, 3)
+}
+
+test "only a maintainer can take a pull request on" {
+  other: Step = (each(Role.robot, Role.contributor), each(Act.approved, Act.commented(:promises)))
+  expect turn_after([report, draft, other]) == (:contributor, 1)
 }
 
 // ## Blockers
