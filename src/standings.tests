@@ -42,6 +42,13 @@ test "an item whose timeline has changed has no standing until it's read again" 
   expect turns_in(project_of([changed, item(2, [])])) == [(2, :maintainer, 0)]
 }
 
+test "a promise sets aside a failed check, even if the commit's own date is later" {
+  var pull = item(1, [did(9, bob, :committed), said(5, ann, "I'll fix it.")])
+  results: List<CheckResult> = [CheckResult { name: "test", at: hour(4), has_failed: true }]
+  pull.checks = Checks { head: "abc", read_at: hour(1000), results }
+  expect turns_in(project_of([pull])) == [(1, :maintainer, 5)]
+}
+
 // ## The rules about turns, from the tracker's entries onward
 
 table Person | account: Account {
