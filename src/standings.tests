@@ -125,8 +125,12 @@ test "whatever came before a promise or an approval, the item is then mine or bl
   failures: List<Hour>,
   is_draft: Bool,
   is_approval: Bool,
+  git_clock_ahead: Hour,
 ) {
-  var entries = before.map(((at, person, move)) => entry_for(at, person, move))
+  var entries = before.map(((at, person, move)) => {
+    entry_for(if move == :commits { at + 3 * git_clock_ahead } else { at }, person, move)
+  })
+
   entries.push(entry_for(10, :owner, if is_approval { :approves } else { :says(:promise) }))
 
   var pull = item(1, entries)
