@@ -30,6 +30,7 @@
 - A contributor comes back by commenting, pushing, asking for a review, marking a draft ready or reopening. Their review counts as a comment.
 - A commit counts as a push by the item's author, unless a robot wrote it.
 - Only the latest commit's checks are replayed, so a failure that a later push mended doesn't restart the wait. A canceled check isn't a failure.
+- A check failed before a promise or an approval if it finished in an earlier second, whatever date its commit has.
 - GitHub's own "blocked by" links count, as do "blocked on", "waiting on" and "waiting for". "No longer blocked by #3" lifts one. "This blocks #3" does nothing, and a link in a description dates from the opening.
 - A blocker may be in another project. One that can't be found blocks nothing, and nor do links that form a circle.
 - Of two items that have waited equally long, the lower number comes first. `--time` is rounded down to whole minutes.

@@ -128,8 +128,11 @@ pub fn Reader.events(self, item: Item, timeline: Timeline) -> List<Event> {
   }
 
   if item.current_checks() is some(checks) {
-    // These are for the last push, however late it's dated.
-    pushed_at = events.filter(event => event.act == :pushed).map(event => event.at).max()
+    // These are for the last push, however late it's dated. But one that finished before a promise
+    // or an approval has to stay before it, or a failure that was set aside would look new.
+    pushes = events.filter(event => event.act == :pushed)
+    pushed_at = pushes.map(event => event.at).max() else opening.at
+    taken_on_at = events.filter(event => event.takes_on()).map(event => event.at)
     for check in checks.results.sorted_by(check => check.at) {
       act: Act = if check.has_failed {
         :check_failed(check.name)
@@ -137,7 +140,8 @@ pub fn Reader.events(self, item: Item, timeline: Timeline) -> List<Event> {
         :check_cleared(check.name)
       }
 
-      at = max(check.at, max(opening.at, pushed_at else opening.at))
+      is_set_aside = taken_on_at.any(taken => check.at < taken <= pushed_at)
+      at = max(opening.at, if is_set_aside { check.at } else { max(check.at, pushed_at) })
       url = if check.url.is_empty() { summary.url } else { check.url }
       events.push(Event { at, role: :robot, act, url })
     }

@@ -78,3 +78,14 @@ test "checks come after the push that they're for, and an earlier push's are dro
   pull.checks = Checks { head: "old", read_at: hour(1000), results }
   expect acts_of(pull) == [:pushed, :commented(:tells)]
 }
+
+test "a check keeps its side of a promise, however late its push is dated" {
+  var pull = item(1, [did(9, bob, :committed), said(5, ann, "I'll fix it")])
+  results: List<CheckResult> = [
+    CheckResult { name: "before", at: hour(4), has_failed: true },
+    CheckResult { name: "after", at: hour(each(5, 6)), has_failed: true },
+  ]
+  pull.checks = Checks { head: "abc", read_at: hour(1000), results }
+  expect acts_of(pull)
+    == [:check_failed("before"), :commented(:promises), :pushed, :check_failed("after")]
+}

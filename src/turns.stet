@@ -29,6 +29,10 @@ pub type Act =
 // Something that happened to an item. `by` and `url` are only there to be shown.
 pub data Event { at: Moment, role: Role, act: Act, by: Text = "", url: Text = "" }
 
+pub fn Event.takes_on(self) -> Bool {
+  @role == :maintainer and @act is :commented(:promises) | :approved
+}
+
 pub type Holder = maintainer | contributor | another_item
 
 // The wait began with `handover`, which is the event that gave the turn to its holder.
