@@ -83,8 +83,17 @@ fn entry_for(at: Int, person: Person, move: Move) -> Entry {
   did(at, person.account, deed)
 }
 
-fn standings_after(entries: [Entry]) -> List<Standing> {
-  standings(project_of([item(1, entries), item(2, [])]), Config {})
+// A different check fails at each hour in `failures`.
+fn standings_after(
+  entries: [Entry],
+  failures: [Hour] = [],
+  is_draft: Bool = false,
+) -> List<Standing> {
+  var subject = item(1, entries)
+  subject.summary.is_draft = is_draft
+  results = failures.map(at => CheckResult { name: "test {at}", at: hour(at), has_failed: true })
+  subject.checks = Checks { head: "abc", read_at: hour(1000), results }
+  standings(project_of([subject, item(2, [])]), Config {})
 }
 
 test "robots' comments change nothing, wherever they come and whatever they say" (
@@ -120,6 +129,17 @@ test "an approval that asks for something counts just as the request would" (
     == standings_after(earlier + [said(10, ann, "Please rebase")] + later)
 }
 
+test "a robot's promise or approval takes nothing on, even if it's a member" (
+  steps: List<(Hour, Person, Move)>,
+  failures: List<Hour>,
+  robot_at: Hour,
+) {
+  entries = steps.map(((at, person, move)) => entry_for(at, person, move))
+  deed = each(Deed.comment("I'll merge this."), Deed.review(:approved, "I'll merge this."))
+  by_robot = did(robot_at, Account { ..bot, is_member: true }, deed)
+  expect standings_after(entries + [by_robot], failures) == standings_after(entries, failures)
+}
+
 test "whatever came before a promise or an approval, the item is then mine or blocked" (
   before: List<(Hour, Person, Move)>,
   failures: List<Hour>,
@@ -132,12 +152,7 @@ test "whatever came before a promise or an approval, the item is then mine or bl
   })
 
   entries.push(entry_for(10, :owner, if is_approval { :approves } else { :says(:promise) }))
-
-  var pull = item(1, entries)
-  pull.summary.is_draft = is_draft
-  results = failures.map(at => CheckResult { name: "test {at}", at: hour(at), has_failed: true })
-  pull.checks = Checks { head: "abc", read_at: hour(1000), results }
-  for standing in standings(project_of([pull, item(2, [])]), Config {}) {
+  for standing in standings_after(entries, failures, is_draft) {
     expect standing.turn.holder
       == if standing.blockers.is_empty() { Holder.maintainer } else { Holder.another_item }
   }

@@ -154,7 +154,7 @@ fn Conversation.new(opening: Event) -> Conversation {
 pub fn Conversation.blockers(self) -> [ItemName] { @facts.blockers }
 
 fn Conversation.after(take self, event: Event) -> Conversation {
-  claim if is_robot_comment(event) { identical(result, old self) }
+  claim if is_robot_comment_or_approval(event) { identical(result, old self) }
 
   // **A promise or an approval takes the turn,** unless the item is blocked. The wait begins with
   // it, or goes on if the turn was already the maintainer's.
@@ -218,17 +218,18 @@ pub fn replay(opening: Event, events: [Event]) -> Conversation {
   conversation
 }
 
-// **Robots' comments count for nothing.** Without them, the holder and the handover are the same.
-pub proof fn robot_comments_are_ignored(opening: Event, events: [Event]) {
+// **Robots' comments, promises and approvals count for nothing.** Without them, the holder and the
+// handover are the same.
+pub proof fn robot_comments_and_approvals_are_ignored(opening: Event, events: [Event]) {
   claim replay(opening, events).turn
-    == replay(opening, events.filter(event => not is_robot_comment(event))).turn
+    == replay(opening, events.filter(event => not is_robot_comment_or_approval(event))).turn
 
   replayed_without_robots(opening, events)
 }
 
 proof fn replayed_without_robots(opening: Event, events: [Event]) {
   claim replayed(opening, events)
-    == replayed(opening, events.filter(event => not is_robot_comment(event)))
+    == replayed(opening, events.filter(event => not is_robot_comment_or_approval(event)))
 
   if not events.is_empty() { replayed_without_robots(opening, events[..events.size - 1]) }
 }
@@ -238,8 +239,8 @@ spec fn replayed(opening: Event, events: [Event]) -> Conversation {
   replayed(opening, events[..events.size - 1]).after(last)
 }
 
-spec fn is_robot_comment(event: Event) -> Bool {
-  event.role == :robot and event.act is :commented(_)
+spec fn is_robot_comment_or_approval(event: Event) -> Bool {
+  event.role == :robot and event.act is :commented(_) | :approved
 }
 
 spec fn is_request(event: Event) -> Bool {
