@@ -1,10 +1,7 @@
 # Notes
 
 ## Open questions
-- **Which tracker?** SPEC.md names none. The program speaks GitHub's REST API. It was written with no access to GitHub or its docs, so try it on a real project. The least certain parts are the shape of `blocked_by_added` entries, and that a timeline lists a commit where it was pushed.
-- **Does every reply of the maintainer's hand over the turn?** Here it doesn't. A request does, and so does a reply to a contributor's question. "Confirmed, that's a bug" leaves the turn where it was, since hiding an item that needs the maintainer is worse than showing one that doesn't.
-- **Does an answer return the turn even on a blocked item, a draft or a failing pull request?** SPEC.md says "always", so it does, and the turn stays there until a maintainer acts.
-- **What if the oldest item is too long for the evening?** It's passed over for younger ones that fit, and named below the list.
+None.
 
 ## Rules that must always hold
 1. A robot's comment never changes whose turn it is or resets the wait.
@@ -17,6 +14,8 @@
 8. A robot's promise or approval never takes a turn for me.
 
 ## Other rules
+- Not every reply of a maintainer's hands over the turn. A request does, and so does a reply to a contributor's question. "Confirmed, that's a bug" leaves the turn where it was.
+- An answer returns the turn even on a blocked item, a draft or a failing pull request, and the turn stays there until a maintainer acts.
 - An answer is the first comment by any contributor after the request, even a passer-by's. Editing the item's description isn't one.
 - A maintainer's comment is a request if it has a question, or an English phrase such as "could you" or "please attach". Quotations, code and template headings don't count.
 - A maintainer's promise, such as "I'll fix it", or their approval, keeps the turn or takes it back. It sets aside the checks that have failed so far, and the pull request's being a draft. An open blocker still holds the item, and a check that fails afterwards hands it over.
@@ -33,6 +32,7 @@
 - A check failed before a promise or an approval if it finished in an earlier second, whatever date its commit has.
 - GitHub's own "blocked by" links count, as do "blocked on", "waiting on" and "waiting for". "No longer blocked by #3" lifts one. "This blocks #3" does nothing, and a link in a description dates from the opening.
 - A blocker may be in another project. One that can't be found blocks nothing, and nor do links that form a circle.
+- An item that's too long for the evening is passed over for younger ones that fit, and named below the list.
 - Of two items that have waited equally long, the lower number comes first. `--time` is rounded down to whole minutes.
 - Each run reads the list of open items, then changed timelines (oldest item first), then blockers, then the checks of every pull request.
 - An item whose timeline has changed but couldn't be read is left out of the list, which says so. If the tracker can't be reached at all, the last list is shown, marked as incomplete.

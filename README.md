@@ -71,4 +71,4 @@ These are proved for every list of events or items:
 
 Making those events is only tested: reading GitHub's JSON, telling robots from people, recognizing a request, a promise or a link in a comment, and putting the events in order. So are the other rules about turns, such as when a draft counts again, and so are choosing each estimate, the printed list, reading the rate limit's headers, the cache, and marking a list as incomplete.
 
-The tests use a fake GitHub, with simulated network and disk failures. The program hasn't been run against the real one.
+The tests use a fake GitHub, with simulated network and disk failures. The program hasn't been run against the real one. The least certain parts are the shape of `blocked_by_added` entries, and that a timeline lists a commit where it was pushed.
