@@ -64,7 +64,7 @@ The first line that applies decides. You take an item on by approving it, or wit
 These are proved for every list of events or items:
 - Taking out the robots' comments, promises and approvals changes neither whose turn it is nor the event that began the wait.
 - The first comment by a contributor after a request for details puts the turn with the maintainer, where it stays at least until a maintainer acts.
-- Right after a maintainer's promise or approval, the item is waiting on its blockers if it has any, and otherwise on the maintainer. That wait begins then, unless the turn was already theirs.
+- Right after a maintainer's promise or approval that asks for nothing, the item is waiting on its blockers if it has any, and otherwise on the maintainer, whose wait begins then unless the turn was already theirs.
 - It then isn't waiting on a contributor at least until a check fails, it's made a draft, or a maintainer asks for something or makes a comment that isn't a promise.
 - The evening's estimates add up to no more than the time available. It has only items that are waiting on the maintainer, and one is passed over only if it doesn't fit beside those that have waited at least as long.
 - The function that calls the tracker sends nothing while it holds a pause that hasn't ended.
