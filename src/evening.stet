@@ -20,7 +20,6 @@ pub fn Standing.since(self) -> Moment { @turn.handover.at }
 // Both lists have the longest wait first.
 pub data Evening { chosen: List<Standing> = [], passed_over: List<Standing> = [] }
 
-// Items that have waited equally long are taken in the order given.
 pub fn plan(standings: [Standing], available: Minutes) -> Evening {
   // **The evening fits.**
   claim result.chosen.sum(item => item.estimate) <= available
@@ -31,23 +30,42 @@ pub fn plan(standings: [Standing], available: Minutes) -> Evening {
     if item.turn.holder == :maintainer { result.chosen.has(item) or result.passed_over.has(item) }
   }
 
+  // **No item is there twice,** unless it was given twice.
+  claim is_permutation(
+    result.chosen + result.passed_over,
+    standings.filter(item => item.turn.holder == :maintainer),
+  )
+
+  // **The longest wait comes first,** and the lower number wins a tie.
+  claim is_oldest_first(result.chosen) and is_oldest_first(result.passed_over)
+
   // **Nothing gives way to a younger item.**
   claim every item in result.passed_over {
-    minutes_up_to(result.chosen, item.since()) + item.estimate > available
+    minutes_up_to(result.chosen, item) + item.estimate > available
   }
 
-  queue = standings.filter(item => item.turn.holder == :maintainer).sorted_by(item => item.since())
+  queue = standings
+    .filter(item => item.turn.holder == :maintainer)
+    .sorted_by(item => (item.since(), item.number))
   var evening = Evening {}, left: Int = available
   for done, item in queue {
     // All the time that's been spent went to items at least as old as those still to come.
     invariant left == available - evening.chosen.sum(each => each.estimate)
     invariant every later in done..queue.size {
-      minutes_up_to(evening.chosen, queue[later].since()) == available - left
+      minutes_up_to(evening.chosen, queue[later]) == available - left
     }
 
     // So whatever didn't fit was crowded out by those alone.
     invariant every passed in evening.passed_over {
-      minutes_up_to(evening.chosen, passed.since()) + passed.estimate > available
+      minutes_up_to(evening.chosen, passed) + passed.estimate > available
+    }
+
+    // The two lists share out the queue so far, and keep its order.
+    invariant is_permutation(evening.chosen + evening.passed_over, queue[..done])
+    invariant is_oldest_first(evening.chosen) and is_oldest_first(evening.passed_over)
+    invariant every later in done..queue.size {
+      evening.chosen.all(each => may_precede(each, queue[later]))
+        and evening.passed_over.all(each => may_precede(each, queue[later]))
     }
 
     if item.estimate <= left {
@@ -61,7 +79,17 @@ pub fn plan(standings: [Standing], available: Minutes) -> Evening {
   evening
 }
 
-// The time that goes to items whose wait began no later than `latest`.
-spec fn minutes_up_to(items: [Standing], latest: Moment) -> Int {
-  items.sum(item => if item.since() <= latest { item.estimate } else { 0 })
+spec fn may_precede(item: Standing, other: Standing) -> Bool {
+  item.since() < other.since() or (item.since() == other.since() and item.number <= other.number)
+}
+
+// The time that goes to items that come no later than `last`.
+spec fn minutes_up_to(items: [Standing], last: Standing) -> Int {
+  items.sum(item => if may_precede(item, last) { item.estimate } else { 0 })
+}
+
+spec fn is_oldest_first(items: [Standing]) -> Bool {
+  every later in 0..items.size {
+    every earlier in 0..later { may_precede(items[earlier], items[later]) }
+  }
 }

@@ -21,7 +21,8 @@ test "an item that's too long is passed over for a younger one" {
   expect numbers(items, 60) == ([1, 3], [2])
 }
 
-test "a tie keeps its order" {
+test "the lower number wins a tie" {
+  expect numbers([standing(2, day: 1, 10), standing(1, day: 1, 30)], 30) == ([1], [2])
   expect numbers([standing(1, day: 1, 30), standing(2, day: 1, 10)], 30) == ([1], [2])
 }
 

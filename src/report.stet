@@ -48,6 +48,8 @@ fn describe_wait(wait: Duration) -> Text {
 }
 
 fn item_lines(item: Standing, home: Repository, now: Moment) -> List<Text> {
+  claim result.filter(is_heading) == [heading_of(item)]
+
   holder: Text = match item.turn.holder {
     :maintainer => "you"
     :contributor => "a contributor"
@@ -70,6 +72,8 @@ fn item_lines(item: Standing, home: Repository, now: Moment) -> List<Text> {
 }
 
 fn headline(standings: [Standing], home: Repository) -> Text {
+  claim not is_heading(result)
+
   yours = standings.count(item => item.turn.holder == :maintainer)
   theirs = standings.count(item => item.turn.holder == :contributor)
   blocked = standings.count(item => item.turn.holder == :another_item)
@@ -77,7 +81,50 @@ fn headline(standings: [Standing], home: Repository) -> Text {
 }
 
 fn printable(lines: [Text]) -> Text {
-  lines.map(line => "{printf.replace_control_chars(line)}\n").join("")
+  // **Nobody's text can add a line,** such as one that looks like an item.
+  claim result.bytes.count(byte => byte == '\n') == lines.size
+  claim result == lines.flat_map(line => printf.replace_control_chars(line).bytes + ['\n'])
+
+  var text = ""
+  for done, line in lines {
+    invariant text.bytes.count(byte => byte == '\n') == done
+    invariant text
+      == lines[..done].flat_map(each => printf.replace_control_chars(each).bytes + ['\n'])
+
+    text.add("{printf.replace_control_chars(line)}\n")
+  }
+
+  text
+}
+
+fn evening_lines(
+  standings: [Standing],
+  available: Minutes,
+  home: Repository,
+  now: Moment,
+) -> List<Text> {
+  // **The items shown are the plan's,** in its order and with their estimates, below their total.
+  spec chosen = evening.plan(standings, available).chosen
+  claim result.filter(is_heading) == chosen.map(heading_of)
+  claim result.size >= 3
+    and result[2] == "Tonight: {chosen.sum(item => item.estimate)} of {available} min"
+
+  plan = evening.plan(standings, available)
+  total = plan.chosen.sum(item => item.estimate)
+  var lines: List<Text> = [headline(standings, home), "", "Tonight: {total} of {available} min"]
+  for done, item in plan.chosen {
+    invariant lines.filter(is_heading) == plan.chosen[..done].map(heading_of)
+    invariant lines.size >= 3 and lines[2] == "Tonight: {total} of {available} min"
+
+    lines += item_lines(item, home, now)
+  }
+
+  if not plan.passed_over.is_empty() {
+    next = first_few(plan.passed_over.map(item => "#{item.number} ({item.estimate} min)"))
+    lines += ["", "No time for: {next}"]
+  }
+
+  lines
 }
 
 pub fn evening_list(
@@ -86,17 +133,10 @@ pub fn evening_list(
   home: Repository,
   now: Moment,
 ) -> Text {
-  plan = evening.plan(standings, available)
-  total = plan.chosen.sum(item => item.estimate)
-  var lines: List<Text> = [headline(standings, home), "", "Tonight: {total} of {available} min"]
-  for item in plan.chosen { lines += item_lines(item, home, now) }
+  // This carries the claims about those lines to the text.
+  claim result == printable(evening_lines(standings, available, home, now))
 
-  if not plan.passed_over.is_empty() {
-    next = first_few(plan.passed_over.map(item => "#{item.number} ({item.estimate} min)"))
-    lines += ["", "No time for: {next}"]
-  }
-
-  printable(lines)
+  printable(evening_lines(standings, available, home, now))
 }
 
 // Every item, with the maintainer's first.
@@ -110,3 +150,7 @@ pub fn full_list(standings: [Standing], home: Repository, now: Moment) -> Text {
 
   printable(lines)
 }
+
+spec fn is_heading(line: Text) -> Bool { line.size > 0 and line[0] == '#' }
+
+spec fn heading_of(item: Standing) -> [u8] { "#{item.number} {item.title} ({item.estimate} min)" }
