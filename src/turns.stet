@@ -1,5 +1,6 @@
 // Replays one item's events, to find whose turn it is and since when. Nothing here knows about a
 // tracker, or reads anybody's words.
+part turn_table
 
 import ./names { ItemName }
 
@@ -181,6 +182,13 @@ fn Conversation.after(take self, event: Event) -> Conversation {
 pub fn replay(opening: Event, events: [Event]) -> Conversation {
   claim identical(result, replayed(opening, events))
 
+  // **The turn is the one that README.md's table gives,** so a request, a draft and a failed check
+  // each hand it to a contributor.
+  claim result.turn.holder == holder_by_table([opening] + events, opening.role)
+  claim every blocker: ItemName {
+    result.blockers().has(blocker) == is_linked_to([opening] + events, blocker)
+  }
+
   // **An answer returns the turn,** and it stays returned until a maintainer acts.
   claim every request in 0..events.size {
     every answer in request + 1..events.size {
@@ -212,9 +220,15 @@ pub fn replay(opening: Event, events: [Event]) -> Conversation {
       }
     }
 
+    invariant conversation.facts.is_by_contributor == (opening.role == :contributor)
+    invariant sums_up(conversation.facts, [opening] + events[..done])
+
+    proof sums_up_one_more(conversation, [opening] + events[..done], event)
+    prove [opening] + events[..done + 1] == [opening] + events[..done] + [event]
     conversation = conversation.after(event)
   }
 
+  proof holder_follows_table(conversation.facts, [opening] + events, opening.role)
   conversation
 }
 

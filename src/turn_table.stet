@@ -1,0 +1,129 @@
+// README.md's table of whose turn it is. It looks back over the events where the code keeps running
+// facts, and shares nothing with the code that it checks.
+part of turns
+
+// `events` begin with the opening.
+spec fn holder_by_table(events: [Event], opened_by: Role) -> Holder {
+  opaque
+  if has_unseen_answer(events) { return :maintainer }
+  if any blocker: ItemName { is_linked_to(events, blocker) } { return :another_item }
+  if has_open_question(events) { return :maintainer }
+  if was_sent_back(events) and events.any(comes_back) { return :contributor }
+  if opened_by == :contributor and (counts_as_draft(events) or has_failed_check(events)) {
+    return :contributor
+  }
+
+  :maintainer
+}
+
+// Whether something was begun, and hasn't been ended since.
+spec fn stands(events: [Event], begins: fn(Event) -> Bool, ends: fn(Event) -> Bool) -> Bool {
+  last = events.last() else return false
+  begins(last) or (not ends(last) and stands(events[..events.size - 1], begins, ends))
+}
+
+spec fn has_unseen_answer(events: [Event]) -> Bool {
+  last = events.last() else return false
+  earlier = events[..events.size - 1]
+  (is_contributor_comment(last) and stands(earlier, is_request, is_contributor_comment))
+    or (last.role != :maintainer and has_unseen_answer(earlier))
+}
+
+spec fn is_linked_to(events: [Event], blocker: ItemName) -> Bool {
+  stands(
+    events,
+    event => event.act == :linked(blocker),
+    event => event.act == :unlinked(blocker) or event.act == :blocker_closed(blocker),
+  )
+}
+
+spec fn has_open_question(events: [Event]) -> Bool {
+  stands(
+    events,
+    event => event.role == :contributor and event.act is :opened(:asks) | :commented(:asks),
+    event => asks_for_something(event) or is_remark(event) or is_promise_or_approval(event),
+  )
+}
+
+spec fn was_sent_back(events: [Event]) -> Bool {
+  last = events.last() else return false
+  earlier = events[..events.size - 1]
+  if asks_for_something(last) or (is_remark(last) and has_open_question(earlier)) { return true }
+  not may_take_back(last) and was_sent_back(earlier)
+}
+
+spec fn counts_as_draft(events: [Event]) -> Bool { is_draft(events) and not is_set_aside(events) }
+
+spec fn is_draft(events: [Event]) -> Bool {
+  stands(events, event => event.act == :marked_draft, event => event.act == :marked_ready)
+}
+
+spec fn is_set_aside(events: [Event]) -> Bool {
+  stands(
+    events,
+    is_promise_or_approval,
+    event => asks_for_something(event) or event.act == :marked_draft,
+  )
+}
+
+spec fn has_failed_check(events: [Event]) -> Bool {
+  any name: Text { is_failing(events, name) }
+}
+
+spec fn is_failing(events: [Event], name: Text) -> Bool {
+  stands(
+    events,
+    event => event.act is :check_failed(failed) and failed == name,
+    event => (event.act is :check_cleared(cleared) and cleared == name)
+      or event.act == :pushed
+      or comes_back(event)
+      or is_promise_or_approval(event),
+  )
+}
+
+spec fn asks_for_something(event: Event) -> Bool {
+  is_request(event) or (event.role == :maintainer and event.act == :requested_changes)
+}
+
+spec fn is_remark(event: Event) -> Bool {
+  event.role == :maintainer and event.act == :commented(:tells)
+}
+
+spec fn comes_back(event: Event) -> Bool {
+  is_contributor_comment(event)
+    or (event.role == :contributor
+      and event.act is :pushed | :requested_review | :marked_ready | :reopened)
+}
+
+spec fn may_take_back(event: Event) -> Bool {
+  comes_back(event)
+    or is_promise_or_approval(event)
+    or (event.role == :maintainer and event.act == :unlabeled_needs_details)
+}
+
+// ## The proof
+
+spec fn sums_up(facts: Facts, events: [Event]) -> Bool {
+  opaque
+  facts.has_answer == has_unseen_answer(events)
+    and facts.awaits_details == stands(events, is_request, is_contributor_comment)
+    and (facts.floor == :question) == has_open_question(events)
+    and (facts.floor == :handed_over) == was_sent_back(events)
+    and facts.has_contributor == events.any(comes_back)
+    and facts.is_draft == is_draft(events)
+    and facts.is_draft_set_aside == is_set_aside(events)
+    and (every name: Text { facts.failing_checks.has(name) == is_failing(events, name) })
+    and every blocker: ItemName { facts.blockers.has(blocker) == is_linked_to(events, blocker) }
+}
+
+proof fn sums_up_one_more(conversation: Conversation, events: [Event], event: Event) {
+  require sums_up(conversation.facts, events)
+  claim sums_up(conversation.after(event).facts, events + [event])
+
+  prove (events + [event])[..events.size] == events
+}
+
+proof fn holder_follows_table(facts: Facts, events: [Event], opened_by: Role) {
+  require sums_up(facts, events), facts.is_by_contributor == (opened_by == :contributor)
+  claim facts.holder() == holder_by_table(events, opened_by)
+}
