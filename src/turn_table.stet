@@ -16,6 +16,15 @@ spec fn holder_by_table(events: [Event], opened_by: Role) -> Holder {
   :maintainer
 }
 
+// The last event that changed the holder or reopened the item, or else the opening.
+spec fn last_handover(opening: Event, events: [Event]) -> Event {
+  last = events.last() else return opening
+  earlier = events[..events.size - 1]
+  has_changed = holder_by_table([opening] + events, opening.role)
+    != holder_by_table([opening] + earlier, opening.role)
+  if has_changed or last.act == :reopened { last } else { last_handover(opening, earlier) }
+}
+
 // Whether something was begun, and hasn't been ended since.
 spec fn stands(events: [Event], begins: fn(Event) -> Bool, ends: fn(Event) -> Bool) -> Bool {
   last = events.last() else return false

@@ -169,6 +169,9 @@ fn Conversation.after(take self, event: Event) -> Conversation {
     }
   }
 
+  // **A nudge leaves the wait running.**
+  claim if is_nudge(event, (old @turn).holder) { result.turn == old @turn }
+
   var facts = take @facts
   facts.note(event)
   holder = facts.holder()
@@ -187,6 +190,14 @@ pub fn replay(opening: Event, events: [Event]) -> Conversation {
   claim result.turn.holder == holder_by_table([opening] + events, opening.role)
   claim every blocker: ItemName {
     result.blockers().has(blocker) == is_linked_to([opening] + events, blocker)
+  }
+
+  // **The wait begins with the last event that changed the holder,** or that reopened the item.
+  claim result.turn.handover == last_handover(opening, events)
+
+  // **Nothing is left to a contributor without a cause.**
+  claim if result.turn.holder == :contributor {
+    may_hand_back(opening) or events.any(may_hand_back)
   }
 
   // **An answer returns the turn,** and it stays returned until a maintainer acts.
@@ -222,10 +233,16 @@ pub fn replay(opening: Event, events: [Event]) -> Conversation {
 
     invariant conversation.facts.is_by_contributor == (opening.role == :contributor)
     invariant sums_up(conversation.facts, [opening] + events[..done])
+    invariant conversation.turn.handover == last_handover(opening, events[..done])
+    invariant may_hand_back(opening)
+      or events[..done].any(may_hand_back)
+      or leaves_contributors_nothing(conversation.facts)
 
+    proof holder_follows_table(conversation.facts, [opening] + events[..done], opening.role)
     proof sums_up_one_more(conversation, [opening] + events[..done], event)
     prove [opening] + events[..done + 1] == [opening] + events[..done] + [event]
     conversation = conversation.after(event)
+    proof holder_follows_table(conversation.facts, [opening] + events[..done + 1], opening.role)
   }
 
   proof holder_follows_table(conversation.facts, [opening] + events, opening.role)
@@ -265,6 +282,15 @@ spec fn is_contributor_comment(event: Event) -> Bool {
   event.role == :contributor and event.act is :commented(_) | :opened(_)
 }
 
+// A word from the side that's waiting, other than one that takes the item on.
+spec fn is_nudge(event: Event, holder: Holder) -> Bool {
+  match holder {
+    :maintainer => is_contributor_comment(event)
+    :contributor => asks_for_something(event) or is_remark(event)
+    :another_item => event.role == :maintainer and event.act is :commented(_)
+  }
+}
+
 // Whether details were requested at `request`, and no contributor commented before `end`.
 spec fn is_open_request(events: [Event], request: Int, end: Int) -> Bool {
   0 <= request < end <= events.size
@@ -299,5 +325,7 @@ spec fn is_still_taken_on(events: [Event], start: Int) -> Bool {
 }
 
 spec fn leaves_contributors_nothing(facts: Facts) -> Bool {
-  facts.floor != :handed_over and facts.failing_checks.is_empty() and facts.is_draft_set_aside
+  facts.floor != :handed_over
+    and facts.failing_checks.is_empty()
+    and (facts.is_draft_set_aside or not facts.is_draft)
 }
