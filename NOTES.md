@@ -23,7 +23,7 @@ None.
 - A promise or an approval that also asks for something is only a request.
 - Taking off a label that asks for details only withdraws the request. A draft or a failed check then still counts.
 - A contributor's "any update?" isn't a question. An item opens with a question only if its title is one.
-- The wait restarts only when the turn changes hands, or the item is reopened. Dates are in UTC.
+- The wait restarts only when the turn changes hands, or the item is reopened. Lifting its last blocker and then naming another, even in one comment, counts as changing hands. Dates are in UTC.
 - A maintainer's own item is theirs, unless it's blocked, or a contributor has joined in and been asked or replied to. The same goes for a robot's item.
 - A robot's labels, reviews, links and pushes neither ask nor answer. Any push clears the failed checks.
 - A contributor comes back by commenting, pushing, asking for a review, marking a draft ready or reopening. Their review counts as a comment.

@@ -71,9 +71,12 @@ table review_acts(verdict: Verdict, tone: Tone) -> List<Act> {
 fn Reader.acts_in(self, entry: Entry, summary: Summary) -> List<Act> {
   role = @role_of(entry.by)
   match entry.deed {
-    :review(verdict, body) if role == :maintainer => {
-      review_acts(verdict, tone_of(role, body)) + @links_in(body, entry.by, summary)
-    }
+    // A maintainer's links come first. Their words end an answer's hold on the turn, so a blocker
+    // that they're lifting would otherwise have it for an instant, and restart the wait.
+    :review(verdict, body) if role == :maintainer =>
+      @links_in(body, entry.by, summary) + review_acts(verdict, tone_of(role, body))
+    :comment(body) if role == :maintainer =>
+      @links_in(body, entry.by, summary) + [Act.commented(tone_of(role, body))]
     // Anybody else's verdict is only advice.
     :comment(body) | :review(_, body) =>
       [Act.commented(tone_of(role, body))] + @links_in(body, entry.by, summary)

@@ -32,7 +32,7 @@ test "a robot is known by its type, its name or the config, even if it's a membe
 test "only the author and the maintainers can name a blocker" {
   entries = [said(1, cy, "Blocked by #3"), said(2, ann, "Not blocked by #2")]
   expect acts_of(item(1, entries, body: "Depends on #2"))
-    == [:linked(name(2)), :commented(:tells), :commented(:tells), :unlinked(name(2))]
+    == [:linked(name(2)), :commented(:tells), :unlinked(name(2)), :commented(:tells)]
 }
 
 test "only a maintainer's review is a verdict, and it may ask something too" {

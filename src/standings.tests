@@ -1,6 +1,6 @@
 import ./project { Account, CheckResult, Checks, Deed, Entry, Item }
 import ./samples { ann, bob, bot, cy, did, hour, item, name, project_of, said }
-import ./turns { Holder }
+import ./turns { Holder, Turn }
 
 // Each item's number, its holder, and the hour at which its wait began.
 fn turns_in(project: Project) -> List<(Int, Holder, Int)> {
@@ -49,6 +49,15 @@ test "a promise sets aside a failed check, even if the commit's own date is late
   expect turns_in(project_of([pull])) == [(1, :maintainer, 5)]
 }
 
+test "lifting a blocker doesn't restart a wait that was already the maintainer's" {
+  entries = [
+    said(1, ann, "Blocked by #2. Which version?"),
+    said(2, bob, "Version 3."),
+    said(7, ann, "No longer blocked by #2"),
+  ]
+  expect turns_in(project_of([item(1, entries), item(2, [])]))[1] == (1, :maintainer, 2)
+}
+
 // ## The rules about turns, from the tracker's entries onward
 
 table Person | account: Account {
@@ -94,6 +103,11 @@ fn standings_after(
   results = failures.map(at => CheckResult { name: "test {at}", at: hour(at), has_failed: true })
   subject.checks = Checks { head: "abc", read_at: hour(1000), results }
   standings(project_of([subject, item(2, [])]), Config {})
+}
+
+fn turn_after(entries: [Entry], failures: [Hour] = []) -> Turn {
+  standings_after(entries, failures).first_where(each => each.number == 1)?.turn
+    else panic("#1 has been read")
 }
 
 test "robots' comments change nothing, wherever they come and whatever they say" (
@@ -155,5 +169,27 @@ test "whatever came before a promise or an approval, the item is then mine or bl
   for standing in standings_after(entries, failures, is_draft) {
     expect standing.turn.holder
       == if standing.blockers.is_empty() { Holder.maintainer } else { Holder.another_item }
+  }
+}
+
+test "an entry restarts the wait only if the turn changes hands" (
+  before: List<(Hour, Person, Move)>,
+  failures: List<Hour>,
+  person: Person,
+  move: Move,
+) {
+  // The first of these makes it plain that the item wasn't opened as a draft.
+  earlier = [entry_for(0, :author, :drafts), entry_for(0, :author, :readies)]
+    + before.map(((at, by, what)) => entry_for(at, by, what))
+
+  // Checks belong to the latest commit, so two histories that end in different ones can't share
+  // any.
+  checks = if move == :commits { [] } else { failures }
+  was = turn_after(earlier, checks)
+  now = turn_after(earlier + [entry_for(10, person, move)], checks)
+  if now.holder == was.holder and move != :reopens {
+    expect now == was
+  } else {
+    expect now.handover.at == hour(10)
   }
 }
