@@ -27,7 +27,7 @@ None.
 - A maintainer's own item is theirs, unless it's blocked, or a contributor has joined in and been asked or replied to. The same goes for a robot's item.
 - A robot's labels, reviews, links and pushes neither ask nor answer. Any push clears the failed checks.
 - A contributor comes back by commenting, pushing, asking for a review, marking a draft ready or reopening. Their review counts as a comment.
-- A commit counts as a push by the item's author, unless a robot wrote it.
+- A commit counts as a push by the item's author, unless a robot wrote it. Whatever its own date says, it stays between what people did before and after it in the timeline.
 - Only the latest commit's checks are replayed, so a failure that a later push mended doesn't restart the wait. A canceled check isn't a failure.
 - A check failed before a promise or an approval if it finished in an earlier second, whatever date its commit has.
 - GitHub's own "blocked by" links count, as do "blocked on", "waiting on" and "waiting for". "No longer blocked by #3" lifts one. "This blocks #3" does nothing, and a link in a description dates from the opening.

@@ -170,7 +170,8 @@ pub fn timeline(edit api: Api, repository: Repository, summary: Summary) -> List
   for raw in get_list<RawJson>(edit api, "{base}/issues/{summary.number}/timeline?per_page=100") {
     kind = KnownKind.from_name(decode<Kind>(raw).event) else continue
     record = decode<Record>(raw)
-    entries.push(record.entry(record.deed(kind, repository) else continue))
+    deed = record.deed(kind, repository) else continue
+    entries.push(Entry { ..record.entry(deed), is_in_order: true })
   }
 
   // The timeline doesn't have what was said on a line of the code.

@@ -72,6 +72,7 @@ test "a timeline keeps the entries that can move a turn" {
       (hour(7), "bob", :comment("Done")),
     ]
     expect entries[0].by.is_member and entries[0].url == "c1"
+    expect entries.map(entry => entry.is_in_order) == [true, true, true, true, true, false]
   }
 }
 

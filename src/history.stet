@@ -1,7 +1,7 @@
 // Turns what the tracker said about an item into the events that are replayed.
 import ./config { Config }
 import ./names { Repository }
-import ./project { Account, Entry, Item, Project, Summary, Timeline, Verdict }
+import ./project { Account, CheckResult, Entry, Item, Project, Summary, Timeline, Verdict }
 import ./turns { Act, Event, Role, Tone }
 import ./wording
 
@@ -105,49 +105,75 @@ pub fn Reader.opening(self, summary: Summary) -> Event {
   Event { at: summary.created_at, role, act, by: summary.author.login, url: summary.url }
 }
 
+// What was true of the item from the start.
+fn Reader.first_events(self, summary: Summary, entries: [Entry]) -> List<Event> {
+  opening = @opening(summary)
+  var acts = @links_in(summary.body, summary.author, summary)
+  if was_opened_as_draft(summary, entries) { acts.push(:marked_draft) }
+  acts.map(act => Event { ..opening, act })
+}
+
+// The tracker doesn't say who pushed a commit or when, only where it comes in the timeline. So each
+// is kept between the entries by people around it. A robot's are left out, or they'd move a wait.
+fn Reader.with_commits_dated(
+  self,
+  entries: [Entry],
+  summary: Summary,
+  read_at: Moment,
+) -> List<Entry> {
+  var dated = copy entries, next = read_at
+  for index, entry in reverse entries {
+    if entry.deed == :committed {
+      // The second leaves room for its checks, which would otherwise come after that entry.
+      if next < entry.at <= read_at { dated[index].at = next - 1s }
+    } else if entry.is_in_order and @role_of(entry.by) != :robot {
+      next = min(next, entry.at)
+    }
+  }
+
+  var latest = summary.created_at
+  for edit entry in dated {
+    if entry.deed == :committed {
+      if not (latest <= entry.at <= read_at) { entry.at = latest }
+      if @role_of(entry.by) != :robot { entry.by = summary.author }
+    }
+
+    if @role_of(entry.by) != :robot { latest = max(latest, entry.at) }
+  }
+
+  dated
+}
+
+fn Reader.events_in(self, entry: Entry, summary: Summary) -> List<Event> {
+  role = @role_of(entry.by)
+  url = if entry.url.is_empty() { summary.url } else { entry.url }
+  @acts_in(entry, summary).map(act => Event { at: entry.at, role, act, by: entry.by.login, url })
+}
+
+// Checks are for the last push, however late it's dated. But one that finished before a promise or
+// an approval has to stay before it, or a failure that was set aside would look new.
+fn check_events(results: [CheckResult], others: [Event], summary: Summary) -> List<Event> {
+  pushes = others.filter(event => event.act == :pushed)
+  pushed_at = pushes.map(event => event.at).max() else summary.created_at
+  taken_on_at = others.filter(event => event.takes_on()).map(event => event.at)
+  results.sorted_by(check => check.at).map(check => {
+    act: Act = if check.has_failed { :check_failed(check.name) } else { :check_cleared(check.name) }
+    is_set_aside = taken_on_at.any(taken => check.at < taken <= pushed_at)
+    at = max(summary.created_at, if is_set_aside { check.at } else { max(check.at, pushed_at) })
+    Event { at, role: :robot, act, url: if check.url.is_empty() { summary.url } else { check.url } }
+  })
+}
+
 // What followed the opening, in order of time.
 pub fn Reader.events(self, item: Item, timeline: Timeline) -> List<Event> {
   summary = item.summary
-  opening = @opening(summary)
-  var events = @links_in(summary.body, summary.author, summary).map(act => Event { ..opening, act })
-  if was_opened_as_draft(summary, timeline.entries) {
-    events.push(Event { ..opening, act: :marked_draft })
-  }
-
-  // The time of the latest entry by a person. A robot's is left out, or it would move a wait.
-  var latest = opening.at
-  for entry in timeline.entries {
-    var at = entry.at, by = entry.by
-    if entry.deed == :committed {
-      // The tracker doesn't say who pushed a commit or when, only where it comes in the timeline.
-      if not (latest <= at <= timeline.read_at) { at = latest }
-      if @role_of(by) != :robot { by = summary.author }
-    }
-
-    role = @role_of(by)
-    if role != :robot { latest = max(latest, at) }
-    url = if entry.url.is_empty() { summary.url } else { entry.url }
-    for act in @acts_in(entry, summary) { events.push(Event { at, role, act, by: by.login, url }) }
+  var events = @first_events(summary, timeline.entries)
+  for entry in @with_commits_dated(timeline.entries, summary, timeline.read_at) {
+    events += @events_in(entry, summary)
   }
 
   if item.current_checks() is some(checks) {
-    // These are for the last push, however late it's dated. But one that finished before a promise
-    // or an approval has to stay before it, or a failure that was set aside would look new.
-    pushes = events.filter(event => event.act == :pushed)
-    pushed_at = pushes.map(event => event.at).max() else opening.at
-    taken_on_at = events.filter(event => event.takes_on()).map(event => event.at)
-    for check in checks.results.sorted_by(check => check.at) {
-      act: Act = if check.has_failed {
-        :check_failed(check.name)
-      } else {
-        :check_cleared(check.name)
-      }
-
-      is_set_aside = taken_on_at.any(taken => check.at < taken <= pushed_at)
-      at = max(opening.at, if is_set_aside { check.at } else { max(check.at, pushed_at) })
-      url = if check.url.is_empty() { summary.url } else { check.url }
-      events.push(Event { at, role: :robot, act, url })
-    }
+    events += check_events(checks.results, events, summary)
   }
 
   events.sort_by(event => event.at)

@@ -1,5 +1,5 @@
 import ./project { CheckResult, Checks }
-import ./samples { ann, bob, bot, cy, did, hour, item, name, project_of, said }
+import ./samples { ann, bob, bot, cy, did, hour, item, name, project_of, said, said_on_a_line }
 import ./turns { Holder }
 
 fn events_of(subject: Item, config: Config = Config {}) -> List<Event> {
@@ -69,6 +69,12 @@ test "a commit with an impossible date is dated by the last thing that a person 
   expect events[1] == Event { at: hour(5), role: :contributor, act: :pushed, by: "bob" }
 }
 
+test "a commit stays before what a person did next, though not before a comment on a line" {
+  commit = did(9, bob, :committed)
+  expect events_of(item(1, [commit, said(5, ann, "")]))[0].at == hour(5) - 1s
+  expect events_of(item(1, [commit, said_on_a_line(5, ann, "")]))[1].at == hour(9)
+}
+
 test "checks come after the push that they're for, and an earlier push's are dropped" {
   var pull = item(1, [did(5, bob, :committed), said(9, ann, "")])
   results: List<CheckResult> = [CheckResult { name: "lint", at: hour(4), has_failed: true }]
@@ -80,7 +86,7 @@ test "checks come after the push that they're for, and an earlier push's are dro
 }
 
 test "a check keeps its side of a promise, however late its push is dated" {
-  var pull = item(1, [did(9, bob, :committed), said(5, ann, "I'll fix it")])
+  var pull = item(1, [did(9, bob, :committed), said_on_a_line(5, ann, "I'll fix it")])
   results: List<CheckResult> = [
     CheckResult { name: "before", at: hour(4), has_failed: true },
     CheckResult { name: "after", at: hour(each(5, 6)), has_failed: true },

@@ -21,7 +21,15 @@ pub type Deed =
   | blocker_removed(ItemName)
 
 // One entry of an item's timeline. `url` is empty if it has no page of its own.
-pub data Entry { at: Moment, by: Account, deed: Deed, url: Text = "" }
+pub data Entry {
+  at: Moment,
+  by: Account,
+  deed: Deed,
+  url: Text = "",
+  // Whether it's known to have come after the entries above it. A comment on a line of the code
+  // isn't, and nor is an entry that was saved before this was recorded.
+  is_in_order: Bool = false,
+}
 
 // If any of this is different in the tracker's list, the timeline has changed. The counts catch a
 // change in the same second as the last one, or one that doesn't touch `updated_at`.

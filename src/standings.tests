@@ -1,5 +1,5 @@
 import ./project { Account, CheckResult, Checks, Deed, Entry, Item }
-import ./samples { ann, bob, bot, cy, did, hour, item, name, project_of, said }
+import ./samples { ann, bob, bot, cy, did, hour, item, name, project_of, said, said_on_a_line }
 import ./turns { Holder, Turn }
 
 // Each item's number, its holder, and the hour at which its wait began.
@@ -43,10 +43,21 @@ test "an item whose timeline has changed has no standing until it's read again" 
 }
 
 test "a promise sets aside a failed check, even if the commit's own date is later" {
-  var pull = item(1, [did(9, bob, :committed), said(5, ann, "I'll fix it.")])
+  promise = each(said(5, ann, "I'll fix it."), said_on_a_line(5, ann, "I'll fix it."))
+  var pull = item(1, [did(9, bob, :committed), promise])
   results: List<CheckResult> = [CheckResult { name: "test", at: hour(4), has_failed: true }]
   pull.checks = Checks { head: "abc", read_at: hour(1000), results }
   expect turns_in(project_of([pull])) == [(1, :maintainer, 5)]
+}
+
+test "a commit from a clock that's ahead doesn't respond to a request that came after it" {
+  turn = turn_after([did(9, bob, :committed), did(5, ann, :review(:changes_requested, ""))])
+  expect (turn.holder, turn.handover.at) == (:contributor, hour(5))
+}
+
+test "nor does it undo a contributor's response to its failed check" {
+  turn = turn_after([did(9, bob, :committed), said(5, bob, "It's unrelated.")], failures: [4])
+  expect (turn.holder, turn.handover.at) == (:maintainer, hour(5))
 }
 
 test "lifting a blocker doesn't restart a wait that was already the maintainer's" {
