@@ -1,44 +1,66 @@
 // Turns what the tracker said about an item into the events that are replayed.
+part proofs/history
+
 import ./config { Config }
 import ./names { Repository }
 import ./project { Account, CheckResult, Entry, Item, Project, Summary, Timeline, Verdict }
 import ./turns { Act, Event, Role, Tone }
 import ./wording
 
-pub type Reader { home: Repository, config: Config, maintainers: Set<Text>, robots: Set<Text> }
-
-// The tracker only says who is a member beside what they write, so this looks at every item.
-fn members(project: Project) -> Set<Text> {
-  var logins = Set<Text>()
-  logins.add(project.repository.owner)
-  for _, item in project.items {
-    if item.summary.author.is_member { logins.add(item.summary.author.login.lower_ascii()) }
-    timeline = item.timeline else continue
-    for entry in timeline.entries {
-      if entry.by.is_member { logins.add(entry.by.login.lower_ascii()) }
-    }
-  }
-
-  logins
+pub type Reader {
+  home: Repository,
+  pub readonly config: Config,
+  maintainers: Set<Text>,
+  robots: Set<Text>,
 }
+  claim has_named_robots(@robots, @config)
 
 fn login_set(logins: [Text]) -> Set<Text> { Set.of(logins.map(login => login.lower_ascii())) }
 
-pub fn Reader.new(project: Project, config: Config) -> Reader {
-  maintainers = if config.maintainers.is_empty() {
-    members(project)
-  } else {
-    login_set(config.maintainers)
-  }
-
-  Reader { home: project.repository, config, maintainers, robots: login_set(config.robots) }
+fn is_among_robots(account: Account, robots: Set<Text>) -> Bool {
+  login = account.login.lower_ascii()
+  account.is_bot or login.ends_with("[bot]") or robots.has(login)
 }
 
-// A robot is a robot even if it's a member of the project.
-fn Reader.role_of(self, account: Account) -> Role {
-  login = account.login.lower_ascii()
-  if account.is_bot or login.ends_with("[bot]") or @robots.has(login) { return :robot }
-  if @maintainers.has(login) { :maintainer } else { :contributor }
+// Nothing else here sees a robot's comments and reviews, so nothing can be swayed by them.
+fn without_robot_talk(entries: [Entry], robots: Set<Text>) -> List<Entry> {
+  entries.filter(entry => {
+    not (entry.deed is :comment(_) | :review(_, _) and is_among_robots(entry.by, robots))
+  })
+}
+
+fn members_in(item: Item, robots: Set<Text>) -> List<Text> {
+  var accounts: List<Account> = [item.summary.author]
+  if item.timeline is some(timeline) {
+    accounts += without_robot_talk(timeline.entries, robots).map(entry => entry.by)
+  }
+
+  accounts.filter(account => account.is_member).map(account => account.login)
+}
+
+// The tracker only says who is a member beside what they write, so this looks at every item.
+fn members(project: Project, robots: Set<Text>) -> List<Text> {
+  by_item = project.items.map((_, item) => members_in(item, robots))
+  by_item.flat_map(logins => logins) + [project.repository.owner]
+}
+
+pub fn Reader.new(project: Project, config: Config) -> Reader {
+  robots = login_set(config.robots)
+  maintainers = if config.maintainers.is_empty() {
+    members(project, robots)
+  } else {
+    config.maintainers
+  }
+
+  Reader { home: project.repository, config, maintainers: login_set(maintainers), robots }
+}
+
+pub fn Reader.role_of(self, account: Account) -> Role {
+  // **A robot is a robot,** even if it's a member of the project, and nobody else is one.
+  claim (result == :robot) == is_robot(account, @config)
+
+  if is_among_robots(account, @robots) { return :robot }
+  if @maintainers.has(account.login.lower_ascii()) { :maintainer } else { :contributor }
 }
 
 fn tone_of(role: Role, body: Str) -> Tone {
@@ -164,18 +186,23 @@ fn check_events(results: [CheckResult], others: [Event], summary: Summary) -> Li
   })
 }
 
-// What followed the opening, in order of time.
-pub fn Reader.events(self, item: Item, timeline: Timeline) -> List<Event> {
-  summary = item.summary
-  var events = @first_events(summary, timeline.entries)
-  for entry in @with_commits_dated(timeline.entries, summary, timeline.read_at) {
-    events += @events_in(entry, summary)
-  }
-
-  if item.current_checks() is some(checks) {
-    events += check_events(checks.results, events, summary)
-  }
-
+fn Reader.events_from(
+  self,
+  summary: Summary,
+  entries: [Entry],
+  read_at: Moment,
+  results: [CheckResult],
+) -> List<Event> {
+  dated = @with_commits_dated(entries, summary, read_at)
+  deeds = @first_events(summary, entries) + dated.flat_map(entry => @events_in(entry, summary))
+  checks = check_events(results, deeds, summary)
+  var events = deeds + checks
   events.sort_by(event => event.at)
   events
+}
+
+// What followed the opening, in order of time.
+pub fn Reader.events(self, item: Item, timeline: Timeline) -> List<Event> {
+  entries = without_robot_talk(timeline.entries, @robots)
+  @events_from(item.summary, entries, timeline.read_at, item.check_results())
 }

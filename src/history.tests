@@ -25,8 +25,9 @@ test "the owner and members are maintainers, unless the config names others" {
 
 test "a robot is known by its type, its name or the config, even if it's a member" {
   robot = each(bot, Account { login: "ci[bot]" }, Account { login: "helper", is_member: true })
-  events = events_of(item(1, [said(1, robot, "Blocked by #2")]), Config { robots: ["Helper"] })
-  expect events.map(event => (event.role, event.act)) == [(:robot, :commented(:tells))]
+  entries = [said(1, robot, "Blocked by #2"), did(2, robot, :labeled("needs info"))]
+  events = events_of(item(1, entries), Config { robots: ["Helper"] })
+  expect events.map(event => (event.role, event.act)) == [(:robot, :labeled_needs_details)]
 }
 
 test "only the author and the maintainers can name a blocker" {

@@ -68,6 +68,11 @@ pub fn Item.current_checks(self) -> read Checks? {
   if @summary.version.head == checks.head { checks } else { none }
 }
 
+pub fn Item.check_results(self) -> [CheckResult] {
+  checks = @current_checks() else return []
+  checks.results
+}
+
 pub type BlockerState = open | closed(at: Moment, url: Text) | missing
 
 pub data Project {

@@ -1,29 +1,40 @@
 // Decides where each item of a project stands, which takes in the state of its blockers.
+part proofs/standings
+
 import graph
 import ./config { Config }
-import ./evening { Standing }
+import ./evening { Minutes, Standing }
 import ./history { Reader }
 import ./names { ItemName }
-import ./project { Project, Summary }
+import ./project { Item, Project }
 import ./turns { Event }
 
-type History { summary: Summary, name: ItemName, opening: Event, events: List<Event> }
+type History { name: ItemName, title: Text, estimate: Minutes, opening: Event, events: List<Event> }
 
-// Leaves out the items whose timelines are out of date.
-fn histories(project: Project, config: Config) -> List<History> {
+// Returns none if the item's timeline is out of date.
+fn history_of(number: Int, item: Item, reader: Reader, project: Project) -> History? {
+  events = reader.events(item, try item.current_timeline())
+  summary = item.summary
+  History {
+    name: ItemName { repository: project.repository, number },
+    title: summary.title,
+    estimate: reader.config.minutes.for_item(number, summary.labels, summary.is_pull_request),
+    opening: reader.opening(summary),
+    events: with_closings(events, project),
+  }
+}
+
+fn histories(project: Project, config: Config) -> List<History?> {
   reader = Reader(project, config)
-  project.items.filter_map((number, item) => {
-    events = reader.events(item, try item.current_timeline())
-    name = ItemName { repository: project.repository, number }
-    some(History { summary: item.summary, name, opening: reader.opening(item.summary), events })
-  })
+  project.items.map((number, item) => history_of(number, item, reader, project))
 }
 
 // Every item that has ever been named as a blocker. One that no longer is still dates a wait.
 pub fn named_blockers(project: Project, config: Config) -> List<ItemName> {
+  reader = Reader(project, config)
   var names = Set<ItemName>()
-  for history in histories(project, config) {
-    for event in history.events {
+  for _, item in project.items {
+    for event in reader.events(item, item.current_timeline() else continue) {
       if event.act is :linked(blocker) { names.add(blocker) }
     }
   }
@@ -31,24 +42,22 @@ pub fn named_blockers(project: Project, config: Config) -> List<ItemName> {
   names.keys()
 }
 
-// Adds the closing of each blocker. A link is dropped unless its blocker is known to have been open
-// at the time, so that a mistyped number can't hide an item for ever.
-fn with_closings(events: [Event], project: Project) -> List<Event> {
-  var kept = List<Event>()
-  for event in events {
-    if event.act is :linked(blocker) {
-      match project.state_of(blocker) {
-        some(:open) => {}
-        some(:closed(at, url)) if at > event.at =>
-          kept.push(Event { at, role: :robot, act: :blocker_closed(blocker), url })
-        some(:closed(_, _)) | some(:missing) | none => continue
-      }
-    }
-
-    kept.push(event)
+// A link is dropped unless its blocker is known to have been open at the time, so that a mistyped
+// number can't hide an item for ever.
+fn with_closing(event: Event, project: Project) -> List<Event> {
+  :linked(blocker) = event.act else return [event]
+  match project.state_of(blocker) {
+    some(:open) => [event]
+    some(:closed(at, url)) if at > event.at => [
+      Event { at, role: :robot, act: :blocker_closed(blocker), url },
+      event,
+    ]
+    some(:closed(_, _)) | some(:missing) | none => []
   }
+}
 
-  kept.sorted_by(event => event.at)
+fn with_closings(events: [Event], project: Project) -> List<Event> {
+  events.flat_map(event => with_closing(event, project)).sorted_by(event => event.at)
 }
 
 // Returns the links, as (blocked, blocker), that lead back to where they started.
@@ -69,35 +78,35 @@ fn circular_links(histories: [History]) -> Set<(ItemName, ItemName)> {
   Set.of(links.filter(((blocked, blocker)) => groups.get(blocked) == groups.get(blocker)))
 }
 
-// The longest wait comes first, and the lowest number wins a tie.
-pub fn standings(project: Project, config: Config) -> List<Standing> {
-  var all = histories(project, config)
-  for edit history in all { history.events = with_closings(history.events, project) }
-
-  // Items that block each other would all wait for ever, so those links don't count.
-  circular = circular_links(all)
-  var found = List<Standing>()
-  for history in all {
-    var events = List<Event>(), circular_blockers = List<ItemName>()
-    for event in history.events {
-      if event.act is :linked(blocker) and circular.has((history.name, blocker)) {
-        circular_blockers.push_unique(blocker)
-      } else {
-        events.push(event)
-      }
+// Items that block each other would all wait for ever, so those links don't count.
+fn History.standing(self, circular: Set<(ItemName, ItemName)>) -> Standing {
+  var events = List<Event>(), circular_blockers = List<ItemName>()
+  for event in @events {
+    if event.act is :linked(blocker) and circular.has((@name, blocker)) {
+      circular_blockers.push_unique(blocker)
+    } else {
+      events.push(event)
     }
-
-    conversation = turns.replay(history.opening, events)
-    summary = history.summary
-    found.push(Standing {
-      number: summary.number,
-      title: summary.title,
-      turn: conversation.turn,
-      blockers: copy conversation.blockers(),
-      circular_blockers,
-      estimate: config.minutes.for_item(summary.number, summary.labels, summary.is_pull_request),
-    })
   }
 
-  found.sorted_by(item => (item.since(), item.number))
+  conversation = turns.replay(@opening, events)
+  Standing {
+    number: @name.number,
+    title: @title,
+    turn: conversation.turn,
+    blockers: copy conversation.blockers(),
+    circular_blockers,
+    estimate: @estimate,
+  }
+}
+
+fn standings_of(by_item: [History?]) -> List<Standing> {
+  all = by_item.filter_map(history => history)
+  circular = circular_links(all)
+  all.map(history => history.standing(circular)).sorted_by(item => (item.since(), item.number))
+}
+
+// The longest wait comes first, and the lowest number wins a tie.
+pub fn standings(project: Project, config: Config) -> List<Standing> {
+  standings_of(histories(project, config))
 }

@@ -60,6 +60,12 @@ test "nor does it undo a contributor's response to its failed check" {
   expect (turn.holder, turn.handover.at) == (:maintainer, hour(5))
 }
 
+test "a robot's comment doesn't make a maintainer of a person who has its name" {
+  robot = Account { ..cy, is_bot: true, is_member: true }
+  entries = [said(1, ann, "Which version?"), said(2, cy, "Version 3."), said(7, robot, "")]
+  expect turns_in(project_of([item(1, entries)])) == [(1, :maintainer, 2)]
+}
+
 test "lifting a blocker doesn't restart a wait that was already the maintainer's" {
   entries = [
     said(1, ann, "Blocked by #2. Which version?"),
