@@ -83,6 +83,15 @@ pub fn Github.push(edit self, number: Int, day: Int, login: Str) {
   @add_entry(number, day, login, json.object().put("event", "head_ref_force_pushed"))
 }
 
+// `dated` is the day that the committer's own clock gave.
+pub fn Github.commit(edit self, number: Int, day: Int, dated: Int) {
+  edit thread = @threads.get(number) else panic("it was opened")
+  thread.updated_at = february(day)
+  signature = json.object().put("name", "Bob Jones").put("date", february(dated)).finish()
+  entry = json.object().put("event", "committed").raw("author", signature)
+  thread.entries.push(entry.raw("committer", signature).finish())
+}
+
 // As on GitHub, this leaves `updated_at` alone.
 pub fn Github.finish_check(edit self, number: Int, day: Int, conclusion: Str, name: Str = "lint") {
   edit thread = @threads.get(number) else panic("it was opened")

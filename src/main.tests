@@ -297,6 +297,24 @@ test "only changed timelines are fetched again" {
   })
 }
 
+test "reading a timeline again for a robot's comment doesn't move a commit that's dated ahead" {
+  with_tracker(() => {
+    Peers.open(1, day: 1, is_pull_request: true)
+    Peers.review(1, day: 2, "ann", "changes_requested")
+    Peers.commit(1, day: 3, dated: 30)
+    expect waiting_line() == "Waiting on you for 27 days, since bob pushed on 2027-02-02"
+
+    wait(48h)
+    Peers.comment(1, day: 31, "stale[bot]", "Is this still wanted?")
+    expect waiting_line() == "Waiting on you for 29 days, since bob pushed on 2027-02-02"
+
+    Peers.review(1, day: 31, "ann", "changes_requested")
+    wait(48h)
+    Peers.commit(1, day: 32, dated: 32)
+    expect waiting_line() == "Waiting on you for 1 day, since bob pushed on 2027-03-04"
+  })
+}
+
 test "a blocker that has closed is asked about once, until it's reopened" {
   with_project(() => {
     Peers.close(4, day: 22)

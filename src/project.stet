@@ -49,6 +49,7 @@ pub data Summary {
   version: Version,
 }
 
+// `read_at` is when it was first read with these commits, so none of them was pushed later.
 pub data Timeline { version: Version, read_at: Moment, entries: List<Entry> }
 
 pub data CheckResult { name: Text, at: Moment, has_failed: Bool, url: Text = "" }
@@ -60,6 +61,28 @@ pub data Item { summary: Summary, timeline: Timeline? = none, checks: Checks? = 
 pub fn Item.current_timeline(self) -> read Timeline? {
   timeline = try @timeline
   if timeline.version == @summary.version { timeline } else { none }
+}
+
+fn commit_dates(entries: [Entry]) -> List<Moment> {
+  entries.filter(entry => entry.deed == :committed).map(entry => entry.at)
+}
+
+pub fn Item.replace_timeline(edit self, take entries: List<Entry>, now: Moment) {
+  claim @current_timeline() is some(timeline) and timeline.entries == old entries
+
+  // **Only a change in the commits moves `read_at`.** Otherwise a robot's comment, which has the
+  // timeline read again, could make a commit's date believable and so move a wait.
+  claim if old @timeline is some(known)
+      and commit_dates(known.entries) == commit_dates(old entries) {
+    @timeline?.read_at == known.read_at
+  }
+
+  var read_at = now
+  if @timeline is some(known) and commit_dates(known.entries) == commit_dates(entries) {
+    read_at = known.read_at
+  }
+
+  @timeline = Timeline { version: @summary.version, read_at, entries }
 }
 
 // Returns none if there has been a push since they were read.

@@ -47,7 +47,7 @@ fn perform(edit project: Project, edit api: Api, fetch: Fetch) {
     :timeline(number) => {
       edit item = listed_item(edit project, number)
       entries = github.timeline(edit api, home, item.summary)
-      item.timeline = Timeline { version: item.summary.version, read_at: Clock.now(), entries }
+      item.replace_timeline(entries, Clock.now())
     }
     :blocker(name) => project.other_blockers[name] = github.blocker_state(edit api, name)
     :checks(number, head) => {
