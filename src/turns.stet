@@ -1,6 +1,6 @@
 // Replays one item's events, to find whose turn it is and since when. Nothing here knows about a
 // tracker, or reads anybody's words.
-part turn_table
+part proofs/turn_table, proofs/turns
 
 import ./names { ItemName }
 
@@ -212,6 +212,13 @@ pub fn replay(opening: Event, events: [Event]) -> Conversation {
     if is_still_taken_on(events, start) { result.turn.holder != :contributor }
   }
 
+  // **A request on a contributor's item isn't the maintainer's,** until something takes it back.
+  claim every start in 0..events.size {
+    if is_contributor_comment(opening) and is_still_sent_back(events, start) {
+      result.turn.holder != :maintainer
+    }
+  }
+
   var conversation = Conversation(opening)
   for done, event in events {
     invariant identical(conversation, replayed(opening, events[..done]))
@@ -231,6 +238,13 @@ pub fn replay(opening: Event, events: [Event]) -> Conversation {
       }
     }
 
+    invariant every start in 0..done {
+      if is_still_sent_back(events[..done], start) {
+        conversation.facts.floor == :handed_over and not conversation.facts.has_answer
+      }
+    }
+
+    invariant if is_contributor_comment(opening) { conversation.facts.has_contributor }
     invariant conversation.facts.is_by_contributor == (opening.role == :contributor)
     invariant sums_up(conversation.facts, [opening] + events[..done])
     invariant conversation.turn.handover == last_handover(opening, events[..done])
@@ -274,11 +288,11 @@ spec fn is_robot_comment_or_approval(event: Event) -> Bool {
   event.role == :robot and event.act is :commented(_) | :approved
 }
 
-spec fn is_request(event: Event) -> Bool {
+pub spec fn is_request(event: Event) -> Bool {
   event.role == :maintainer and event.act is :commented(:asks) | :labeled_needs_details
 }
 
-spec fn is_contributor_comment(event: Event) -> Bool {
+pub spec fn is_contributor_comment(event: Event) -> Bool {
   event.role == :contributor and event.act is :commented(_) | :opened(_)
 }
 
@@ -306,12 +320,12 @@ spec fn is_unseen_answer(events: [Event], request: Int, answer: Int) -> Bool {
     and every later in answer + 1..events.size { events[later].role != :maintainer }
 }
 
-spec fn is_promise_or_approval(event: Event) -> Bool {
+pub spec fn is_promise_or_approval(event: Event) -> Bool {
   event.role == :maintainer and event.act is :commented(:promises) | :approved
 }
 
 // A maintainer's plain comment is here because it may reply to a question.
-spec fn may_hand_back(event: Event) -> Bool {
+pub spec fn may_hand_back(event: Event) -> Bool {
   is_request(event)
     or (event.role == :maintainer and event.act is :requested_changes | :commented(:tells))
     or event.act is :check_failed(_) | :marked_draft
@@ -322,6 +336,13 @@ spec fn is_still_taken_on(events: [Event], start: Int) -> Bool {
   0 <= start < events.size
     and is_promise_or_approval(events[start])
     and every later in start + 1..events.size { not may_hand_back(events[later]) }
+}
+
+// Whether a maintainer asked for something at `start`, and nothing since could have taken it back.
+spec fn is_still_sent_back(events: [Event], start: Int) -> Bool {
+  0 <= start < events.size
+    and asks_for_something(events[start])
+    and every later in start + 1..events.size { not may_take_back(events[later]) }
 }
 
 spec fn leaves_contributors_nothing(facts: Facts) -> Bool {

@@ -90,7 +90,7 @@ spec fn is_failing(events: [Event], name: Text) -> Bool {
   )
 }
 
-spec fn asks_for_something(event: Event) -> Bool {
+pub spec fn asks_for_something(event: Event) -> Bool {
   is_request(event) or (event.role == :maintainer and event.act == :requested_changes)
 }
 
@@ -104,7 +104,7 @@ spec fn comes_back(event: Event) -> Bool {
       and event.act is :pushed | :requested_review | :marked_ready | :reopened)
 }
 
-spec fn may_take_back(event: Event) -> Bool {
+pub spec fn may_take_back(event: Event) -> Bool {
   comes_back(event)
     or is_promise_or_approval(event)
     or (event.role == :maintainer and event.act == :unlabeled_needs_details)

@@ -1,0 +1,87 @@
+// Three rules about turns, put in terms of the events' times, so that they hold through a sort.
+part of turns
+
+pub spec fn is_in_order(events: [Event]) -> Bool {
+  every later in 0..events.size {
+    every earlier in 0..later { events[earlier].at <= events[later].at }
+  }
+}
+
+// Whether `answer` is the first comment by a contributor since `request`, and no maintainer has
+// done anything since.
+pub spec fn is_answered_by(events: [Event], request: Event, answer: Event) -> Bool {
+  is_request(request)
+    and is_contributor_comment(answer)
+    and request.at < answer.at
+    and every other in events {
+      not (is_contributor_comment(other) and request.at <= other.at < answer.at)
+        and not (other.role == :maintainer and other.at >= answer.at)
+    }
+}
+
+pub spec fn is_taken_on_by(events: [Event], promise: Event) -> Bool {
+  is_promise_or_approval(promise)
+    and every other in events { other.at < promise.at or not may_hand_back(other) }
+}
+
+pub spec fn is_sent_back_by(events: [Event], request: Event) -> Bool {
+  asks_for_something(request)
+    and every other in events { other.at < request.at or not may_take_back(other) }
+}
+
+pub spec fn ends_answered(events: [Event]) -> Bool {
+  opaque
+  any request in events {
+    any answer in events { is_answered_by(events, request, answer) }
+  }
+}
+
+pub spec fn ends_taken_on(events: [Event]) -> Bool {
+  opaque
+  any promise in events { is_taken_on_by(events, promise) }
+}
+
+pub spec fn ends_sent_back(events: [Event]) -> Bool {
+  opaque
+  any request in events { is_sent_back_by(events, request) }
+}
+
+pub proof fn last_answer_decides(opening: Event, events: [Event]) {
+  require is_in_order(events)
+  claim if ends_answered(events) { replay(opening, events).turn.holder == :maintainer }
+
+  prove every request in 0..events.size {
+    every answer in 0..events.size {
+      if is_answered_by(events, events[request], events[answer]) {
+        replay(opening, events).turn.holder == :maintainer
+      }
+    }
+  } by {
+    prove request < answer
+    rest = events[request + 1..]
+    prove is_contributor_comment(rest[answer - request - 1])
+    if rest.find_where(is_contributor_comment) is some(first) {
+      prove is_unseen_answer(events, request, request + 1 + first)
+    }
+  }
+}
+
+pub proof fn last_promise_decides(opening: Event, events: [Event]) {
+  require is_in_order(events)
+  claim if ends_taken_on(events) { replay(opening, events).turn.holder != :contributor }
+
+  prove every start in 0..events.size {
+    if is_taken_on_by(events, events[start]) { is_still_taken_on(events, start) }
+  }
+}
+
+pub proof fn last_request_decides(opening: Event, events: [Event]) {
+  require is_in_order(events)
+  claim if is_contributor_comment(opening) and ends_sent_back(events) {
+    replay(opening, events).turn.holder != :maintainer
+  }
+
+  prove every start in 0..events.size {
+    if is_sent_back_by(events, events[start]) { is_still_sent_back(events, start) }
+  }
+}
