@@ -73,6 +73,8 @@ fn tone_of(role: Role, body: Str) -> Tone {
 
 // A passer-by's "we're blocked by #3" is about their own work, and mustn't hide the item.
 fn Reader.links_in(self, body: Str, writer: Account, summary: Summary) -> List<Act> {
+  claim every act in result { act is :linked(_) | :unlinked(_) }
+
   role = @role_of(writer)
   if role == :robot or (role == :contributor and writer.login != summary.author.login) { return [] }
 
@@ -129,10 +131,44 @@ pub fn Reader.opening(self, summary: Summary) -> Event {
 
 // What was true of the item from the start.
 fn Reader.first_events(self, summary: Summary, entries: [Entry]) -> List<Event> {
+  claim every event in result { is_first_event(event, summary) }
+
   opening = @opening(summary)
   var acts = @links_in(summary.body, summary.author, summary)
   if was_opened_as_draft(summary, entries) { acts.push(:marked_draft) }
   acts.map(act => Event { ..opening, act })
+}
+
+// Moves each commit back, if it's dated after a person's entry that the timeline has below it.
+fn Reader.with_late_commits_moved(self, entries: [Entry], read_at: Moment) -> List<Entry> {
+  claim result.size == entries.size
+  claim every index in 0..entries.size { @may_be_moved_to(entries, index, result[index], read_at) }
+
+  var moved = copy entries, next = read_at
+  for index, entry in reverse entries {
+    invariant moved.size == entries.size
+    invariant every above in 0..index { moved[above] == entries[above] }
+    invariant every below in index..entries.size {
+      @may_be_moved_to(entries, below, moved[below], read_at)
+    }
+
+    invariant every below in index..entries.size {
+      if @bounds_commits(entries[below]) { next <= entries[below].at }
+    }
+
+    if @bounds_commits(entry) {
+      next = min(next, entry.at)
+    } else if entry.deed == :committed and next < entry.at <= read_at {
+      // The second leaves room for its checks, which would otherwise come after that entry.
+      moved[index].at = next - 1s
+    }
+  }
+
+  moved
+}
+
+fn Reader.bounds_commits(self, entry: Entry) -> Bool {
+  entry.is_in_order and entry.deed != :committed and @role_of(entry.by) != :robot
 }
 
 // The tracker doesn't say who pushed a commit or when, only where it comes in the timeline. So each
@@ -143,18 +179,27 @@ fn Reader.with_commits_dated(
   summary: Summary,
   read_at: Moment,
 ) -> List<Entry> {
-  var dated = copy entries, next = read_at
-  for index, entry in reverse entries {
-    if entry.deed == :committed {
-      // The second leaves room for its checks, which would otherwise come after that entry.
-      if next < entry.at <= read_at { dated[index].at = next - 1s }
-    } else if entry.is_in_order and @role_of(entry.by) != :robot {
-      next = min(next, entry.at)
-    }
-  }
+  claim @is_dating_of(result, entries, summary)
 
-  var latest = summary.created_at
-  for edit entry in dated {
+  var dated = @with_late_commits_moved(entries, read_at), latest = summary.created_at
+  spec moved = dated
+  for index in 0..entries.size {
+    invariant dated.size == entries.size
+    invariant every below in index..entries.size { dated[below] == moved[below] }
+    invariant every above in 0..index { @may_be_dated_as(entries[above], dated[above], summary) }
+    invariant every last in index..entries.size {
+      if @is_last_word(summary, entries, last) { latest < entries[last].at }
+    }
+
+    invariant every last in 0..entries.size {
+      if @is_last_word(summary, entries, last) {
+        every above in 0..index {
+          dated[above].deed != :committed or dated[above].at < entries[last].at
+        }
+      }
+    }
+
+    edit entry = dated[index]
     if entry.deed == :committed {
       if not (latest <= entry.at <= read_at) { entry.at = latest }
       if @role_of(entry.by) != :robot { entry.by = summary.author }
@@ -167,6 +212,9 @@ fn Reader.with_commits_dated(
 }
 
 fn Reader.events_in(self, entry: Entry, summary: Summary) -> List<Event> {
+  claim @is_kept_in(entry, result)
+  claim every event in result { @comes_from(event, entry) }
+
   role = @role_of(entry.by)
   url = if entry.url.is_empty() { summary.url } else { entry.url }
   @acts_in(entry, summary).map(act => Event { at: entry.at, role, act, by: entry.by.login, url })
@@ -175,6 +223,8 @@ fn Reader.events_in(self, entry: Entry, summary: Summary) -> List<Event> {
 // Checks are for the last push, however late it's dated. But one that finished before a promise or
 // an approval has to stay before it, or a failure that was set aside would look new.
 fn check_events(results: [CheckResult], others: [Event], summary: Summary) -> List<Event> {
+  claim every event in result { is_check_event(event, results, others, summary) }
+
   pushes = others.filter(event => event.act == :pushed)
   pushed_at = pushes.map(event => event.at).max() else summary.created_at
   taken_on_at = others.filter(event => event.takes_on()).map(event => event.at)
@@ -186,6 +236,14 @@ fn check_events(results: [CheckResult], others: [Event], summary: Summary) -> Li
   })
 }
 
+fn in_order_with_checks(deeds: [Event], results: [CheckResult], summary: Summary) -> List<Event> {
+  claim turns.is_in_order(result) and adds_checks_to(result, deeds, results, summary)
+
+  var events = deeds + check_events(results, deeds, summary)
+  events.sort_by(event => event.at)
+  events
+}
+
 fn Reader.events_from(
   self,
   summary: Summary,
@@ -193,11 +251,20 @@ fn Reader.events_from(
   read_at: Moment,
   results: [CheckResult],
 ) -> List<Event> {
+  claim turns.is_in_order(result)
+  claim if @ends_answered(summary, entries) { turns.ends_answered(result) }
+  claim if @ends_taken_on(summary, entries, results) { turns.ends_taken_on(result) }
+  claim if @ends_sent_back(summary, entries) { turns.ends_sent_back(result) }
+
   dated = @with_commits_dated(entries, summary, read_at)
   deeds = @first_events(summary, entries) + dated.flat_map(entry => @events_in(entry, summary))
-  checks = check_events(results, deeds, summary)
-  var events = deeds + checks
-  events.sort_by(event => event.at)
+  events = in_order_with_checks(deeds, results, summary)
+
+  spec stages = Stages { entries, dated, deeds, events }
+  prove @are_deeds_of(deeds, dated, summary)
+  proof answer_is_kept(self, stages, results, summary)
+  proof promise_is_kept(self, stages, results, summary)
+  proof request_is_kept(self, stages, results, summary)
   events
 }
 

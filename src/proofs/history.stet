@@ -1,6 +1,8 @@
 // The terms that claims about entries use, and the lemmas behind them.
 part of history
 
+// ## Robots
+
 pub spec fn is_robot(account: Account, config: Config) -> Bool {
   login = account.login.lower_ascii()
   account.is_bot
@@ -81,5 +83,304 @@ proof fn alike_items_have_same_members(a: Item, b: Item, robots: Set<Text>, conf
   if a.timeline is some(one) and b.timeline is some(other) {
     drops_just_robot_talk(one.entries, robots, config)
     drops_just_robot_talk(other.entries, robots, config)
+  }
+}
+
+// ## Answers, promises and requests
+
+spec fn Reader.is_request(self, entry: Entry) -> Bool {
+  opaque
+  @role_of(entry.by) == :maintainer and match entry.deed {
+    :comment(body) | :review(_, body) => wording.maintainer_tone(body) == :asks
+    :labeled(label) => @config.asks_for_details(label)
+    else => false
+  }
+}
+
+spec fn Reader.asks_for_something(self, entry: Entry) -> Bool {
+  @is_request(entry)
+    or (@role_of(entry.by) == :maintainer and entry.deed is :review(:changes_requested, _))
+}
+
+spec fn Reader.takes_on(self, entry: Entry) -> Bool {
+  opaque
+  @role_of(entry.by) == :maintainer and match entry.deed {
+    :comment(body) => wording.maintainer_tone(body) == :promises
+    :review(:approved, body) => wording.maintainer_tone(body) != :asks
+    else => false
+  }
+}
+
+spec fn Reader.is_contributor_comment(self, entry: Entry) -> Bool {
+  @role_of(entry.by) == :contributor and entry.deed is :comment(_) | :review(_, _)
+}
+
+// Whether `answer` is the first comment by a contributor since `request`, and no maintainer has
+// done anything since. On a maintainer's own item, any commit might be such a thing.
+spec fn Reader.is_answered_by(
+  self,
+  summary: Summary,
+  entries: [Entry],
+  request: Entry,
+  answer: Entry,
+) -> Bool {
+  @is_request(request)
+    and @is_contributor_comment(answer)
+    and request.at < answer.at
+    and summary.created_at < answer.at
+    and every other in entries {
+      if other.deed == :committed {
+        @role_of(summary.author) != :maintainer
+      } else {
+        not (@is_contributor_comment(other) and request.at <= other.at < answer.at)
+          and not (@role_of(other.by) == :maintainer and other.at >= answer.at)
+      }
+    }
+}
+
+// Whether `promise` came after every failed check, and since then no maintainer has done anything
+// else and it hasn't been made a draft. Commits may have any dates.
+spec fn Reader.is_taken_on_by(
+  self,
+  summary: Summary,
+  entries: [Entry],
+  results: [CheckResult],
+  promise: Entry,
+) -> Bool {
+  @takes_on(promise)
+    and summary.created_at < promise.at
+    and (every check in results { check.at < promise.at or not check.has_failed })
+    and every other in entries {
+      other.deed == :committed
+        or other.at < promise.at
+        or @takes_on(other)
+        or (@role_of(other.by) != :maintainer and other.deed != :converted_to_draft)
+    }
+}
+
+// Whether nothing that a person did came after the entry at `last`. A commit goes by its place in
+// the list, and may have any other date than that entry's.
+spec fn Reader.is_last_word(self, summary: Summary, entries: [Entry], last: Int) -> Bool {
+  0 <= last < entries.size
+    and entries[last].is_in_order
+    and entries[last].deed != :committed
+    and @role_of(entries[last].by) != :robot
+    and summary.created_at < entries[last].at
+    and every index, other in entries {
+      if other.deed == :committed {
+        index < last and other.at != entries[last].at
+      } else {
+        index == last or other.at < entries[last].at or @role_of(other.by) == :robot
+      }
+    }
+}
+
+pub spec fn Reader.ends_answered(self, summary: Summary, entries: [Entry]) -> Bool {
+  opaque
+  any request in entries {
+    any answer in entries { @is_answered_by(summary, entries, request, answer) }
+  }
+}
+
+pub spec fn Reader.ends_taken_on(
+  self,
+  summary: Summary,
+  entries: [Entry],
+  results: [CheckResult],
+) -> Bool {
+  opaque
+  any promise in entries { @is_taken_on_by(summary, entries, results, promise) }
+}
+
+pub spec fn Reader.ends_sent_back(self, summary: Summary, entries: [Entry]) -> Bool {
+  opaque
+  any last in 0..entries.size {
+    @asks_for_something(entries[last]) and @is_last_word(summary, entries, last)
+  }
+}
+
+// Whether `event` has the time and the role of `entry`, and means no more than it does.
+spec fn Reader.comes_from(self, event: Event, entry: Entry) -> Bool {
+  event.at == entry.at
+    and event.role == @role_of(entry.by)
+    and (@is_contributor_comment(entry) or not turns.is_contributor_comment(event))
+    and not (@asks_for_something(entry) and turns.may_take_back(event))
+    and if turns.may_hand_back(event) {
+      entry.deed == :converted_to_draft
+        or (event.role == :maintainer and entry.deed != :committed and not @takes_on(entry))
+    } else {
+      true
+    }
+}
+
+// Whether `events` have the request, the comment or the promise that `entry` makes.
+spec fn Reader.is_kept_in(self, entry: Entry, events: [Event]) -> Bool {
+  (not @is_request(entry)
+      or any event in events { event.at == entry.at and turns.is_request(event) })
+    and (not @asks_for_something(entry)
+      or any event in events { event.at == entry.at and turns.asks_for_something(event) })
+    and (not @takes_on(entry)
+      or any event in events { event.at == entry.at and turns.is_promise_or_approval(event) })
+    and (not @is_contributor_comment(entry)
+      or any event in events { event.at == entry.at and turns.is_contributor_comment(event) })
+}
+
+// Whether `dated` differs only in its commits, none of which has passed the last word.
+spec fn Reader.is_dating_of(self, dated: [Entry], entries: [Entry], summary: Summary) -> Bool {
+  opaque
+  dated.size == entries.size
+    and (every index in 0..entries.size { @may_be_dated_as(entries[index], dated[index], summary) })
+    and every last in 0..entries.size {
+      if @is_last_word(summary, entries, last) {
+        every entry in dated { entry.deed != :committed or entry.at < entries[last].at }
+      }
+    }
+}
+
+spec fn Reader.may_be_moved_to(
+  self,
+  entries: [Entry],
+  index: Int,
+  moved: Entry,
+  read_at: Moment,
+) -> Bool {
+  entry = entries.get(index) else return false
+  if entry.deed != :committed { return moved == entry }
+  moved.deed == :committed and every below in index + 1..entries.size {
+    next = entries[below].at
+    not @bounds_commits(entries[below])
+      or entry.at == next
+      or moved.at > read_at
+      or moved.at < next
+      or moved.at <= next - 1s
+  }
+}
+
+spec fn Reader.may_be_dated_as(self, entry: Entry, dated: Entry, summary: Summary) -> Bool {
+  if entry.deed != :committed { return dated == entry }
+  dated.deed == :committed and (dated.by == summary.author or @role_of(dated.by) == :robot)
+}
+
+spec fn Reader.are_deeds_of(self, deeds: [Event], dated: [Entry], summary: Summary) -> Bool {
+  opaque
+  (every entry in dated { @is_kept_in(entry, deeds) }) and every event in deeds {
+    is_first_event(event, summary) or any entry in dated { @comes_from(event, entry) }
+  }
+}
+
+spec fn is_first_event(event: Event, summary: Summary) -> Bool {
+  event.at == summary.created_at and event.act is :linked(_) | :unlinked(_) | :marked_draft
+}
+
+// Whether `event` is a check's, and is still before each promise that came after all the failures.
+spec fn is_check_event(
+  event: Event,
+  results: [CheckResult],
+  deeds: [Event],
+  summary: Summary,
+) -> Bool {
+  event.role == :robot
+    and event.act is :check_failed(_) | :check_cleared(_)
+    and every promise in deeds {
+      if event.act is :check_failed(_)
+          and turns.is_promise_or_approval(promise)
+          and summary.created_at < promise.at <= event.at {
+        any check in results { check.has_failed and check.at >= promise.at }
+      }
+    }
+}
+
+spec fn adds_checks_to(
+  events: [Event],
+  deeds: [Event],
+  results: [CheckResult],
+  summary: Summary,
+) -> Bool {
+  opaque
+  (every event in deeds { events.has(event) }) and every event in events {
+    deeds.has(event) or is_check_event(event, results, deeds, summary)
+  }
+}
+
+// The stages by which entries become events.
+spec data Stages {
+  entries: List<Entry>,
+  dated: List<Entry>,
+  deeds: List<Event>,
+  events: List<Event>,
+}
+
+spec fn Reader.are_stages(self, stages: Stages, results: [CheckResult], summary: Summary) -> Bool {
+  @is_dating_of(stages.dated, stages.entries, summary)
+    and @are_deeds_of(stages.deeds, stages.dated, summary)
+    and adds_checks_to(stages.events, stages.deeds, results, summary)
+}
+
+proof fn answer_is_kept(reader: Reader, stages: Stages, results: [CheckResult], summary: Summary) {
+  require reader.are_stages(stages, results, summary)
+  claim if reader.ends_answered(summary, stages.entries) { turns.ends_answered(stages.events) }
+
+  prove every request in stages.entries {
+    every answer in stages.entries {
+      if reader.is_answered_by(summary, stages.entries, request, answer) {
+        turns.ends_answered(stages.events)
+      }
+    }
+  } by {
+    prove stages.dated.has(request) and stages.dated.has(answer)
+    prove any event in stages.events { event.at == request.at and turns.is_request(event) }
+    prove any event in stages.events {
+      event.at == answer.at and turns.is_contributor_comment(event)
+    }
+
+    prove every other in stages.dated {
+      not (reader.is_contributor_comment(other) and request.at <= other.at < answer.at)
+        and not (reader.role_of(other.by) == :maintainer and other.at >= answer.at)
+    }
+
+    prove every other in stages.events {
+      not (turns.is_contributor_comment(other) and request.at <= other.at < answer.at)
+        and not (other.role == :maintainer and other.at >= answer.at)
+    }
+  }
+}
+
+proof fn promise_is_kept(reader: Reader, stages: Stages, results: [CheckResult], summary: Summary) {
+  require reader.are_stages(stages, results, summary)
+  claim if reader.ends_taken_on(summary, stages.entries, results) {
+    turns.ends_taken_on(stages.events)
+  }
+
+  prove every promise in stages.entries {
+    if reader.is_taken_on_by(summary, stages.entries, results, promise) {
+      turns.ends_taken_on(stages.events)
+    }
+  } by {
+    prove stages.dated.has(promise)
+    prove any event in stages.deeds {
+      event.at == promise.at and turns.is_promise_or_approval(event)
+    }
+
+    prove every other in stages.deeds { other.at < promise.at or not turns.may_hand_back(other) }
+    prove every other in stages.events { other.at < promise.at or not turns.may_hand_back(other) }
+  }
+}
+
+proof fn request_is_kept(reader: Reader, stages: Stages, results: [CheckResult], summary: Summary) {
+  require reader.are_stages(stages, results, summary)
+  claim if reader.ends_sent_back(summary, stages.entries) { turns.ends_sent_back(stages.events) }
+
+  prove every last, request in stages.entries {
+    if reader.asks_for_something(request) and reader.is_last_word(summary, stages.entries, last) {
+      turns.ends_sent_back(stages.events)
+    }
+  } by {
+    prove stages.dated[last] == request
+    prove any event in stages.events { event.at == request.at and turns.asks_for_something(event) }
+    prove every other in stages.dated {
+      other == request or other.at < request.at or reader.role_of(other.by) == :robot
+    }
+
+    prove every other in stages.events { other.at < request.at or not turns.may_take_back(other) }
   }
 }
