@@ -270,6 +270,12 @@ fn Reader.events_from(
 
 // What followed the opening, in order of time.
 pub fn Reader.events(self, item: Item, timeline: Timeline) -> List<Event> {
+  spec talk = timeline.entries.filter(entry => not is_robot_talk(entry, @config))
+  claim if @ends_answered(item.summary, talk) { turns.ends_answered(result) }
+  claim if @ends_taken_on(item.summary, talk, item.check_results()) { turns.ends_taken_on(result) }
+  claim if @ends_sent_back(item.summary, talk) { turns.ends_sent_back(result) }
+
+  proof drops_just_robot_talk(timeline.entries, @robots, @config)
   entries = without_robot_talk(timeline.entries, @robots)
   @events_from(item.summary, entries, timeline.read_at, item.check_results())
 }

@@ -7,12 +7,17 @@ import ./evening { Minutes, Standing }
 import ./history { Reader }
 import ./names { ItemName }
 import ./project { Item, Project }
-import ./turns { Event }
+import ./turns { Event, Holder }
 
 type History { name: ItemName, title: Text, estimate: Minutes, opening: Event, events: List<Event> }
 
 // Returns none if the item's timeline is out of date.
 fn history_of(number: Int, item: Item, reader: Reader, project: Project) -> History? {
+  claim (result is none) == (item.current_timeline() is none)
+  claim if result is some(found) {
+    found.name.number == number and is_history_of(found, item, reader)
+  }
+
   events = reader.events(item, try item.current_timeline())
   summary = item.summary
   History {
@@ -57,7 +62,11 @@ fn with_closing(event: Event, project: Project) -> List<Event> {
 }
 
 fn with_closings(events: [Event], project: Project) -> List<Event> {
-  events.flat_map(event => with_closing(event, project)).sorted_by(event => event.at)
+  claim turns.is_in_order(result) and turns.ends_as(result, events)
+
+  kept = events.flat_map(event => with_closing(event, project)).sorted_by(event => event.at)
+  proof turns.same_talk_ends_alike(events, kept)
+  kept
 }
 
 // Returns the links, as (blocked, blocker), that lead back to where they started.
@@ -78,18 +87,24 @@ fn circular_links(histories: [History]) -> Set<(ItemName, ItemName)> {
   Set.of(links.filter(((blocked, blocker)) => groups.get(blocked) == groups.get(blocker)))
 }
 
+fn History.circular_blocker(self, event: Event, circular: Set<(ItemName, ItemName)>) -> ItemName? {
+  if event.act is :linked(blocker) and circular.has((@name, blocker)) { blocker } else { none }
+}
+
 // Items that block each other would all wait for ever, so those links don't count.
 fn History.standing(self, circular: Set<(ItemName, ItemName)>) -> Standing {
-  var events = List<Event>(), circular_blockers = List<ItemName>()
+  claim stands_for(result, self)
+
+  var circular_blockers = List<ItemName>()
   for event in @events {
-    if event.act is :linked(blocker) and circular.has((@name, blocker)) {
+    if @circular_blocker(event, circular) is some(blocker) {
       circular_blockers.push_unique(blocker)
-    } else {
-      events.push(event)
     }
   }
 
+  events = @events.filter(event => @circular_blocker(event, circular) is none)
   conversation = turns.replay(@opening, events)
+  proof turn_fits_history(self, events)
   Standing {
     number: @name.number,
     title: @title,
@@ -101,6 +116,16 @@ fn History.standing(self, circular: Set<(ItemName, ItemName)>) -> Standing {
 }
 
 fn standings_of(by_item: [History?]) -> List<Standing> {
+  claim every standing in result {
+    any found in by_item { found is some(history) and stands_for(standing, history) }
+  }
+
+  claim every found in by_item {
+    if found is some(history) {
+      result.any(standing => standing.number == history.name.number)
+    }
+  }
+
   all = by_item.filter_map(history => history)
   circular = circular_links(all)
   all.map(history => history.standing(circular)).sorted_by(item => (item.since(), item.number))
@@ -108,5 +133,16 @@ fn standings_of(by_item: [History?]) -> List<Standing> {
 
 // The longest wait comes first, and the lowest number wins a tie.
 pub fn standings(project: Project, config: Config) -> List<Standing> {
+  // **Just the items whose timelines are up to date have a standing.**
+  claim every number, item in project.items {
+    result.any(standing => standing.number == number) == (item.current_timeline() is not none)
+  }
+
+  // **An answer, a promise and a request each decide the turn,** as `fits_entries` says.
+  claim every standing in result {
+    project.items.get(standing.number) is some(item)
+      and fits_entries(standing.turn.holder, item, Reader(project, config))
+  }
+
   standings_of(histories(project, config))
 }

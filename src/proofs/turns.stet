@@ -85,3 +85,21 @@ pub proof fn last_request_decides(opening: Event, events: [Event]) {
     if is_sent_back_by(events, events[start]) { is_still_sent_back(events, start) }
   }
 }
+
+// Whether `other` has the same events, but for some links and the closings of blockers.
+pub spec fn has_same_talk(events: [Event], other: [Event]) -> Bool {
+  (every event in events { other.has(event) or event.act is :linked(_) }) and every event in other {
+    events.has(event) or (event.role == :robot and event.act is :blocker_closed(_))
+  }
+}
+
+pub spec fn ends_as(other: [Event], events: [Event]) -> Bool {
+  (ends_answered(other) or not ends_answered(events))
+    and (ends_taken_on(other) or not ends_taken_on(events))
+    and (ends_sent_back(other) or not ends_sent_back(events))
+}
+
+pub proof fn same_talk_ends_alike(events: [Event], other: [Event]) {
+  require has_same_talk(events, other)
+  claim ends_as(other, events)
+}
