@@ -5,7 +5,7 @@ import graph
 import ./config { Config }
 import ./evening { Minutes, Standing }
 import ./history { Reader }
-import ./names { ItemName }
+import ./names { ItemName, Repository }
 import ./project { Item, Project }
 import ./turns { Event, Holder }
 
@@ -16,6 +16,10 @@ fn history_of(number: Int, item: Item, reader: Reader, project: Project) -> Hist
   claim (result is none) == (item.current_timeline() is none)
   claim if result is some(found) {
     found.name.number == number and is_history_of(found, item, reader)
+  }
+
+  claim if result is some(found) {
+    links_only_open_items(found.events, project) and found.name.repository == project.repository
   }
 
   events = reader.events(item, try item.current_timeline())
@@ -30,8 +34,18 @@ fn history_of(number: Int, item: Item, reader: Reader, project: Project) -> Hist
 }
 
 fn histories(project: Project, config: Config) -> List<History?> {
+  claim result.filter_map(found => found).all_distinct(found => found.name.number)
+  claim every found in result {
+    if found is some(history) {
+      project.items.get(history.name.number) is some(item)
+        and is_history_of(history, item, Reader(project, config))
+    }
+  }
+
   reader = Reader(project, config)
-  project.items.map((number, item) => history_of(number, item, reader, project))
+  by_item = project.items.map((number, item) => history_of(number, item, reader, project))
+  proof histories_are_distinct(by_item)
+  by_item
 }
 
 // Every item that has ever been named as a blocker. One that no longer is still dates a wait.
@@ -63,48 +77,84 @@ fn with_closing(event: Event, project: Project) -> List<Event> {
 
 fn with_closings(events: [Event], project: Project) -> List<Event> {
   claim turns.is_in_order(result) and turns.ends_as(result, events)
+  claim links_only_open_items(result, project)
 
   kept = events.flat_map(event => with_closing(event, project)).sorted_by(event => event.at)
   proof turns.same_talk_ends_alike(events, kept)
+  proof closings_end_links(kept, project)
   kept
 }
 
-// Returns the links, as (blocked, blocker), that lead back to where they started.
-fn circular_links(histories: [History]) -> Set<(ItemName, ItemName)> {
-  var links = List<(ItemName, ItemName)>(), names = Set<ItemName>()
-  for history in histories {
-    for blocker in turns.replay(history.opening, history.events).blockers() {
-      links.push((history.name, blocker))
-      names.extend([history.name, blocker])
+// The links that stand, as (blocked, blocker). Items that block each other share a rank, and any
+// other blocker ranks below what it blocks.
+type Links { pairs: Set<(ItemName, ItemName)>, ranks: Map<ItemName, Int> }
+
+fn Links.new(histories: [History]) -> Links {
+  claim every found in histories { has_links_of(result.pairs, found) }
+
+  var pairs = Set<(ItemName, ItemName)>(), names = Set<ItemName>()
+  for done, found in histories {
+    invariant every earlier in histories[..done] { has_links_of(pairs, earlier) }
+
+    prove every blocker: ItemName {
+      if turns.is_linked_to(found.events, blocker) {
+        turns.is_linked_to([found.opening] + found.events, blocker)
+      }
+    } by {
+      turns.opening_links_nothing(found.opening, found.events, blocker)
+    }
+
+    for blocker in turns.replay(found.opening, found.events).blockers() {
+      pairs.add((found.name, blocker))
+      names.extend([found.name, blocker])
     }
   }
 
-  var groups = Map<ItemName, Int>()
-  for index, group in graph.strongly_connected_components(names.keys(), links) {
-    for name in group { groups[name] = index }
+  var ranks = Map<ItemName, Int>()
+  for rank, group in graph.strongly_connected_components(names.keys(), pairs.keys()) {
+    for name in group { ranks[name] = rank }
   }
 
-  Set.of(links.filter(((blocked, blocker)) => groups.get(blocked) == groups.get(blocker)))
+  Links { pairs, ranks }
 }
 
-fn History.circular_blocker(self, event: Event, circular: Set<(ItemName, ItemName)>) -> ItemName? {
-  if event.act is :linked(blocker) and circular.has((@name, blocker)) { blocker } else { none }
+// An item with no links could have any rank.
+fn Links.rank(self, name: ItemName) -> Int { @ranks.get(name) else 0 }
+
+fn Links.is_circular(self, blocked: ItemName, blocker: ItemName) -> Bool {
+  @pairs.has((blocked, blocker)) and @rank(blocker) >= @rank(blocked)
+}
+
+fn Links.circular_blocker(self, blocked: ItemName, event: Event) -> ItemName? {
+  if event.act is :linked(blocker) and @is_circular(blocked, blocker) { blocker } else { none }
 }
 
 // Items that block each other would all wait for ever, so those links don't count.
-fn History.standing(self, circular: Set<(ItemName, ItemName)>) -> Standing {
+fn History.standing(self, links: Links) -> Standing {
   claim stands_for(result, self)
+  claim if @opening.act is :opened(_) and has_links_of(links.pairs, self) {
+    every blocker in result.blockers { links.rank(blocker) < links.rank(@name) }
+  }
 
   var circular_blockers = List<ItemName>()
   for event in @events {
-    if @circular_blocker(event, circular) is some(blocker) {
+    if links.circular_blocker(@name, event) is some(blocker) {
       circular_blockers.push_unique(blocker)
     }
   }
 
-  events = @events.filter(event => @circular_blocker(event, circular) is none)
+  events = @events.filter(event => links.circular_blocker(@name, event) is none)
   conversation = turns.replay(@opening, events)
   proof turn_fits_history(self, events)
+  prove every blocker in conversation.blockers() {
+    if @opening.act is :opened(_) {
+      turns.is_linked_to(@events, blocker) and not links.is_circular(@name, blocker)
+    }
+  } by {
+    turns.opening_links_nothing(@opening, events, blocker)
+    kept_link_was_linked(links, @name, @events, blocker)
+  }
+
   Standing {
     number: @name.number,
     title: @title,
@@ -126,23 +176,55 @@ fn standings_of(by_item: [History?]) -> List<Standing> {
     }
   }
 
+  claim if by_item.filter_map(found => found).all_distinct(found => found.name.number) {
+    result.all_distinct(standing => standing.number)
+  }
+
+  claim every home: Repository {
+    if every found in by_item {
+      if found is some(history) {
+        history.name.repository == home and history.opening.act is :opened(_)
+      }
+    } {
+      has_no_circle(result, home)
+    }
+  }
+
   all = by_item.filter_map(history => history)
-  circular = circular_links(all)
-  all.map(history => history.standing(circular)).sorted_by(item => (item.since(), item.number))
+  links = Links(all)
+  sorted =
+    all.map(history => history.standing(links)).sorted_by(item => (item.since(), item.number))
+  prove every home: Repository {
+    if is_ranked(sorted, links, home) { has_no_circle(sorted, home) }
+  } by {
+    ranks_rule_out_circles(sorted, links, home)
+  }
+
+  sorted
 }
 
 // The longest wait comes first, and the lowest number wins a tie.
 pub fn standings(project: Project, config: Config) -> List<Standing> {
-  // **Just the items whose timelines are up to date have a standing.**
+  // **Just the items whose timelines are up to date have a standing,** and each has one.
   claim every number, item in project.items {
     result.any(standing => standing.number == number) == (item.current_timeline() is not none)
   }
+
+  claim result.all_distinct(standing => standing.number)
 
   // **An answer, a promise and a request each decide the turn,** as `fits_entries` says.
   claim every standing in result {
     project.items.get(standing.number) is some(item)
       and fits_entries(standing.turn.holder, item, Reader(project, config))
   }
+
+  // **Only an open item blocks another, and never in a circle.**
+  claim every standing in result {
+    (standing.turn.holder != :another_item or not standing.blockers.is_empty())
+      and every blocker in standing.blockers { project.state_of(blocker) is some(:open) }
+  }
+
+  claim has_no_circle(result, project.repository)
 
   standings_of(histories(project, config))
 }

@@ -36,6 +36,24 @@ test "items that block each other go to the maintainer, and still hold others" {
   expect standings(project, Config {})[0].circular_blockers == [name(2)]
 }
 
+test "among three items, a link is ignored just if it leads back to where it began" {
+  for graph_bits in 0..512 {
+    targets =
+      List.filled_by(3, from => [0, 1, 2].filter(to => ((graph_bits >> (3 * from + to)) & 1) == 1))
+    items = List.filled_by(
+      3,
+      from => item(from, targets[from].map(to => did(5, ann, :blocker_added(name(to))))),
+    )
+    for standing in standings(project_of(items), Config {}) {
+      from = standing.number
+      circular =
+        targets[from].filter(to => targets[to].any(next => next == from or targets[next].has(from)))
+      expect standing.circular_blockers == circular.map(name)
+      expect standing.blockers == targets[from].filter(to => not circular.has(to)).map(name)
+    }
+  }
+}
+
 test "an item whose timeline has changed has no standing until it's read again" {
   var changed = item(1, [])
   changed.summary.version.comments = 1

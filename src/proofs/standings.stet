@@ -29,13 +29,16 @@ spec fn fits_history(holder: Holder, found: History) -> Bool {
 }
 
 spec fn is_history_of(found: History, item: Item, reader: Reader) -> Bool {
-  turns.is_in_order(found.events) and every holder: Holder {
+  turns.is_in_order(found.events) and found.opening.act is :opened(_) and every holder: Holder {
     if fits_history(holder, found) { fits_entries(holder, item, reader) }
   }
 }
 
 spec fn stands_for(standing: Standing, found: History) -> Bool {
   standing.number == found.name.number
+    and (standing.turn.holder != :another_item or not standing.blockers.is_empty())
+    and (found.opening.act is not :opened(_)
+      or every blocker in standing.blockers { turns.is_linked_to(found.events, blocker) })
     and (fits_history(standing.turn.holder, found) or not turns.is_in_order(found.events))
 }
 
@@ -50,6 +53,103 @@ proof fn turn_fits_history(found: History, events: [Event]) {
     turns.last_answer_decides(found.opening, events)
     turns.last_promise_decides(found.opening, events)
     turns.last_request_decides(found.opening, events)
+  }
+}
+
+proof fn histories_are_distinct(by_item: [History?]) {
+  require every later in 0..by_item.size {
+    every earlier in 0..later {
+      if by_item[earlier] is some(a) and by_item[later] is some(b) {
+        a.name.number != b.name.number
+      }
+    }
+  }
+
+  claim by_item.filter_map(found => found).all_distinct(found => found.name.number)
+
+  if not by_item.is_empty() { histories_are_distinct(by_item[..by_item.size - 1]) }
+}
+
+// ## Blockers
+
+spec fn links_only_open_items(events: [Event], project: Project) -> Bool {
+  every blocker: ItemName {
+    if turns.is_linked_to(events, blocker) { project.state_of(blocker) is some(:open) }
+  }
+}
+
+proof fn closings_end_links(events: [Event], project: Project) {
+  require turns.is_in_order(events)
+  require every event in events {
+    if event.act is :linked(blocker) and project.state_of(blocker) is not some(:open) {
+      any closing in events {
+        closing.act == :blocker_closed(blocker) and closing.at > event.at
+      }
+    }
+  }
+
+  claim links_only_open_items(events, project)
+
+  prove every blocker: ItemName {
+    if turns.is_linked_to(events, blocker) { project.state_of(blocker) is some(:open) }
+  } by {
+    turns.standing_link_is_not_closed(events, blocker)
+  }
+}
+
+spec fn has_links_of(pairs: Set<(ItemName, ItemName)>, found: History) -> Bool {
+  every blocker: ItemName {
+    if turns.is_linked_to(found.events, blocker) { pairs.has((found.name, blocker)) }
+  }
+}
+
+proof fn kept_link_was_linked(links: Links, name: ItemName, events: [Event], blocker: ItemName) {
+  claim if turns.is_linked_to(
+    events.filter(event => links.circular_blocker(name, event) is none),
+    blocker,
+  ) {
+    turns.is_linked_to(events, blocker) and not links.is_circular(name, blocker)
+  }
+
+  if not events.is_empty() {
+    kept_link_was_linked(links, name, events[..events.size - 1], blocker)
+  }
+}
+
+spec fn name_of(standing: Standing, home: Repository) -> ItemName {
+  ItemName { repository: home, number: standing.number }
+}
+
+// Whether any group of these items has one that's waiting on nothing in that group.
+spec fn has_no_circle(items: [Standing], home: Repository) -> Bool {
+  opaque
+  every group: List<Standing> {
+    if not group.is_empty() and group.all(item => items.has(item)) { has_free_item(group, home) }
+  }
+}
+
+spec fn has_free_item(group: [Standing], home: Repository) -> Bool {
+  any free in group {
+    every other in group { not free.blockers.has(name_of(other, home)) }
+  }
+}
+
+spec fn is_ranked(items: [Standing], links: Links, home: Repository) -> Bool {
+  every item in items {
+    every blocker in item.blockers { links.rank(blocker) < links.rank(name_of(item, home)) }
+  }
+}
+
+proof fn ranks_rule_out_circles(items: [Standing], links: Links, home: Repository) {
+  require is_ranked(items, links, home)
+  claim has_no_circle(items, home)
+
+  prove every group: List<Standing> {
+    if not group.is_empty() and group.all(item => items.has(item)) { has_free_item(group, home) }
+  } by {
+    if group.min_by(item => links.rank(name_of(item, home))) is some(lowest) {
+      prove every other in group { not lowest.blockers.has(name_of(other, home)) }
+    }
   }
 }
 

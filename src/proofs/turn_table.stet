@@ -38,7 +38,7 @@ spec fn has_unseen_answer(events: [Event]) -> Bool {
     or (last.role != :maintainer and has_unseen_answer(earlier))
 }
 
-spec fn is_linked_to(events: [Event], blocker: ItemName) -> Bool {
+pub spec fn is_linked_to(events: [Event], blocker: ItemName) -> Bool {
   stands(
     events,
     event => event.act == :linked(blocker),

@@ -103,3 +103,29 @@ pub proof fn same_talk_ends_alike(events: [Event], other: [Event]) {
   require has_same_talk(events, other)
   claim ends_as(other, events)
 }
+
+// ## Links
+
+pub proof fn opening_links_nothing(opening: Event, events: [Event], blocker: ItemName) {
+  claim if is_linked_to(events, blocker) or opening.act is :opened(_) {
+    is_linked_to([opening] + events, blocker) == is_linked_to(events, blocker)
+  }
+
+  if not events.is_empty() {
+    opening_links_nothing(opening, events[..events.size - 1], blocker)
+    prove ([opening] + events)[..events.size] == [opening] + events[..events.size - 1]
+  }
+}
+
+pub proof fn standing_link_is_not_closed(events: [Event], blocker: ItemName) {
+  claim if is_linked_to(events, blocker) {
+    any link in 0..events.size {
+      events[link].act == :linked(blocker)
+        and every later in link + 1..events.size { events[later].act != :blocker_closed(blocker) }
+    }
+  }
+
+  if not events.is_empty() {
+    standing_link_is_not_closed(events[..events.size - 1], blocker)
+  }
+}
