@@ -23,9 +23,20 @@ pub type Trouble =
   | unavailable(reason: Text)
   | unreadable(reason: Text)
 
-pub type Api { client: web.Client, pub paused_until: Moment? = none }
+// A copy would have a pause of its own, so there can't be one.
+pub unique type Api { client: web.Client, pub readonly paused_until: Moment? = none }
+  // The client's own retries would get past a pause.
+  claim @client.retry is none
+  // **A pause is never shortened.**
+  claim every method { lasts_as_long(@paused_until, old @paused_until) }
 
-pub fn Api.new(client: web.Client) -> Api { Api { client } }
+pub fn Api.new(client: web.Client) -> Api { Api { client: web.Client { ..client, retry: none } } }
+
+pub fn Api.pause(edit self, until: Moment) {
+  claim lasts_as_long(@paused_until, until)
+
+  @paused_until = max(until, @paused_until else until)
+}
 
 pub fn has_token() -> Bool { settings.has("GITHUB_TOKEN") }
 
@@ -55,6 +66,13 @@ fn time_to_reset(response: web.Response, now: Moment) -> Duration? {
 
 // How long a response says to make no more calls for, or none if it doesn't.
 fn pause_after(response: web.Response, now: Moment) -> Duration? {
+  claim if is_limit_used_up(response) {
+    result is some(pause) and pause >= pause_owed(response, now)
+  }
+
+  claim if result is some(pause) { 1m <= pause <= 24h }
+  claim if response.status == 200 and not is_limit_used_up(response) { result is none }
+
   var pauses = List<Duration>()
   if response.header("x-ratelimit-remaining") == "0" {
     pauses.push(time_to_reset(response, now) else shortest_pause)
@@ -68,19 +86,34 @@ fn pause_after(response: web.Response, now: Moment) -> Duration? {
   pauses.max()?.clamp(shortest_pause, longest_pause)
 }
 
-fn Api.send_once(edit self, path: Url, now: Moment) -> web.Response {
+// The claims name this and not the clock, which the HTTP client reads too.
+fn read_clock() -> Moment { Clock.now() }
+
+fn Api.send_once(edit self, path: Url) -> web.Response {
   // **No call is made during a pause.**
-  claim if old @paused_until is some(until) and now < until {
-    fails and web.Client.send never called
+  claim before web.Client.send(_, _, _) {
+    last read_clock returned now and lasts_as_long(now, old @paused_until)
   }
 
+  claim web.Client.send.calls.size <= 1
+
+  // **A reply that says the limit is used up begins a pause,** which lasts until it resets.
+  claim after web.Client.send(_, _, _) returned answer {
+    if answer is :response(response) and is_limit_used_up(response) {
+      @paused_until is some(until)
+        and last read_clock returned now
+        and until >= now + pause_owed(response, now)
+    }
+  }
+
+  now = read_clock()
   if @paused_until is some(until) and now < until { fail Trouble.rate_limited(until) }
 
   result = @client.send(path, web.Request { max_body: max_page_bytes, decompress: true })
   :response(response) = result else fail Trouble.unavailable(result.describe())
-  answered_at = Clock.now()
+  answered_at = read_clock()
   if pause_after(response, answered_at) is some(pause) {
-    @paused_until = answered_at + pause
+    @pause(answered_at + pause)
     if response.status >= 400 { fail Trouble.rate_limited(answered_at + pause) }
   }
 
@@ -91,13 +124,13 @@ fn Api.send_once(edit self, path: Url, now: Moment) -> web.Response {
 // The client's own retries and redirects aren't used, since they would get past a pause.
 fn Api.send_with_retries(edit self, path: Url) -> web.Response {
   for attempt in 1..max_attempts {
-    return @send_once(path, Clock.now()) catch Trouble.unavailable(reason) {
+    return @send_once(path) catch Trouble.unavailable(reason) {
       if tasks.sleep(1s * attempt) != :woke { fail Trouble.unavailable(reason) }
       continue
     }
   }
 
-  @send_once(path, Clock.now())
+  @send_once(path)
 }
 
 fn Api.path_to(self, address: Str) -> Url {
@@ -148,4 +181,27 @@ pub fn Api.get_pages<T: Json + Owned>(edit self, first: Url) -> List<T> {
     followed.add(next)
     path = @path_to(next)
   }
+}
+
+pub spec fn lasts_as_long(pause: Moment?, other: Moment?) -> Bool {
+  other_end = other else return true
+  pause is some(end) and end >= other_end
+}
+
+spec fn is_limit_used_up(response: web.Response) -> Bool {
+  response.header("x-ratelimit-remaining") == "0"
+    or response.status == 429
+    or (response.status == 403 and response.body.contains("rate limit"))
+}
+
+// The longest wait that the reply asks for, kept between a minute and a day.
+spec fn pause_owed(response: web.Response, now: Moment) -> Duration {
+  var owed: Duration = 1m
+  if response.status >= 400 and response.retry_after(now) is some(asked) { owed = max(owed, asked) }
+  if response.header("x-ratelimit-remaining") == "0"
+      and time_to_reset(response, now) is some(left) {
+    owed = max(owed, left)
+  }
+
+  min(owed, 24h)
 }

@@ -53,9 +53,24 @@ fn Cache.pause_file(self, has_token: Bool) -> Path {
 }
 
 pub fn Cache.pause(self, has_token: Bool) -> Moment? {
+  // **A pause reads back as it was saved.**
+  claim if succeeds { io.read called }
+  claim every io.read(file, _) returned saved {
+    file.display() == @pause_file(has_token).display() and every until: Moment {
+      if saved == bytes.encode(SavedPause { until }) { succeeds and result == until }
+    }
+  }
+
   load<SavedPause>(@pause_file(has_token))?.until
 }
 
 pub fn Cache.save_pause(self, has_token: Bool, until: Moment) {
+  claim if succeeds {
+    any io.save_private(file, saved) returned _ {
+      file.display() == @pause_file(has_token).display()
+        and saved == bytes.encode(SavedPause { until })
+    }
+  }
+
   io.save_private(@pause_file(has_token), bytes.encode(SavedPause { until }))
 }

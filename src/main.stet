@@ -29,6 +29,10 @@ Options is cli.Cli {
   project as "PROJECT", time as "-t --time", config as "-c --config"
 }
 
+// Every call goes through the two functions whose claims keep to the rate limit.
+claim never uses network except [fetch]
+claim never uses network except [Api.send_once]
+
 const no_list: u8 = 1
 const bad_setting: u8 = 2
 const incomplete_list: u8 = 3
@@ -86,6 +90,21 @@ fn fetch(
   config: Config,
   root: Path,
 ) -> (Project, List<Setback>) {
+  // **A run keeps the pause that the last one left,** and leaves its own for the next.
+  claim never uses network except [sync.refresh]
+  claim before sync.refresh(_, caller, _, _) {
+    Cache.pause called
+      and every Cache.pause(_, _) returned left { api.lasts_as_long(caller.paused_until, left) }
+  }
+
+  claim if succeeds {
+    last sync.refresh(_, caller, _, _) returned _ and match caller.paused_until {
+      some(until) => Cache.save_pause(until: until) called
+        or any Cache.pause(_, _) returned left { left == until }
+      none => true
+    }
+  }
+
   saved = cache.open(root, tracker.address())
   var project = saved.project(home) catch cache.Damaged(_) {
     warn("the saved copy of {home} is damaged, so it's being fetched again")
@@ -93,7 +112,7 @@ fn fetch(
   }
 
   earlier_pause = saved.pause(api.has_token()) catch cache.Damaged(_) { none }
-  tracker.paused_until = earlier_pause
+  if earlier_pause is some(until) { tracker.pause(until) }
 
   var saved_at = Clock.monotonic()
   setbacks = sync.refresh(edit project, edit tracker, config, so_far => {

@@ -354,6 +354,21 @@ test "runs wait out the rate limit, and each goes on where the last stopped" {
   })
 }
 
+test "a refusal's pause holds the next run, with a token or without" {
+  with_project(() => {
+    command = each("ann/kite", "GITHUB_TOKEN=placeholder-token ann/kite")
+    set_peer("github", :status(429))
+    expect run_command(command).exit_code == 1
+
+    set_peer("github", :ok)
+    since = checkpoint()
+    wait(55s)
+    expect run_command(command).exit_code == 1 and since.outgoing_calls("GET").is_empty()
+    wait(10s)
+    expect run_command(command) == up_to_date
+  })
+}
+
 test "a token isn't held to the limit on calls without one" {
   with_project(() => {
     Peers.limit_to(1)
