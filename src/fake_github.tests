@@ -11,6 +11,7 @@ data Thread {
   updated_at: Moment,
   is_pull_request: Bool,
   is_draft: Bool = false,
+  is_missed_among_pulls: Bool = false,
   entries: List<Text> = [],
   check_runs: List<Text> = [],
   closed_at: Moment? = none,
@@ -51,6 +52,12 @@ pub fn Github.open_draft(edit self, number: Int, day: Int) {
   @open(number, day, is_pull_request: true)
   edit thread = @threads.get(number) else panic("it was opened")
   thread.is_draft = true
+}
+
+// This happens when another is merged between the calls for two pages.
+pub fn Github.miss_among_pulls(edit self, number: Int) {
+  edit thread = @threads.get(number) else panic("it was opened")
+  thread.is_missed_among_pulls = true
 }
 
 fn Github.add_entry(edit self, number: Int, day: Int, login: Str, take details: json.Writer) {
@@ -133,7 +140,8 @@ fn Github.answer(self, request: PeerRequest) -> FakeResponse? {
   route = request.route[4..]
   if route is [list] {
     rows = @threads.filter_map((number, thread) => {
-      is_listed = thread.closed_at is none and (list == "issues" or thread.is_pull_request)
+      is_among_pulls = thread.is_pull_request and not thread.is_missed_among_pulls
+      is_listed = thread.closed_at is none and (list == "issues" or is_among_pulls)
       if is_listed { some(issue_json(number, thread)) } else { none }
     })
 

@@ -112,6 +112,15 @@ test "an item that can't be read doesn't hold up the rest" {
   })
 }
 
+test "a list is incomplete if it misses a pull request's latest commit, and so its checks" {
+  with_failing_pull_request(() => {
+    Peers.miss_among_pulls(1)
+    run = run_command("ann/kite")
+    expect run.exit_code == 3 and run.stderr.contains("can't read the checks of #1")
+    expect run.stdout.starts_with("INCOMPLETE")
+  })
+}
+
 test "a tracker that goes down is given up on" {
   with_project(() => {
     set_peer_behavior("github", Behavior {

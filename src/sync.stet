@@ -10,7 +10,7 @@ import ./standings
 // After this many outages, the tracker is taken to be down, and not just slow on one item.
 const max_outages = 3
 
-pub type Fetch = list | timeline(number: Int) | blocker(ItemName) | checks(number: Int, head: Text)
+pub type Fetch = list | timeline(number: Int) | blocker(ItemName) | checks(number: Int, head: Text?)
 
 pub data Setback { fetch: Fetch, trouble: Trouble }
 
@@ -32,8 +32,9 @@ fn unsettled_blockers(project: Project, config: Config) -> List<Fetch> {
 // A check's result doesn't mark its pull request as changed, so all are read, the stalest first.
 fn all_checks(project: Project) -> List<Fetch> {
   project.items.values()
+    .filter(item => item.summary.is_pull_request)
     .sorted_by(item => item.current_checks()?.read_at else Moment.epoch())
-    .filter_map(item => some(Fetch.checks(item.summary.number, try item.summary.version.head)))
+    .map(item => Fetch.checks(item.summary.number, item.summary.version.head))
 }
 
 fn listed_item(edit project: Project, number: Int) -> edit Item {
@@ -50,7 +51,8 @@ fn perform(edit project: Project, edit api: Api, fetch: Fetch) {
       item.replace_timeline(entries, Clock.now())
     }
     :blocker(name) => project.other_blockers[name] = github.blocker_state(edit api, name)
-    :checks(number, head) => {
+    :checks(_, none) => fail Trouble.unreadable("it's missing from the list of pull requests")
+    :checks(number, some(head)) => {
       results = github.check_results(edit api, home, head)
       listed_item(edit project, number).checks = Checks { head, read_at: Clock.now(), results }
     }
