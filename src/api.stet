@@ -96,6 +96,7 @@ fn Api.send_once(edit self, path: Url) -> web.Response {
   }
 
   claim web.Client.send.calls.size <= 1
+  claim if succeeds { web.Client.send called }
 
   // **A reply that says the limit is used up begins a pause,** which lasts until it resets.
   claim after web.Client.send(_, _, _) returned answer {

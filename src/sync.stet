@@ -31,10 +31,14 @@ fn unsettled_blockers(project: Project, config: Config) -> List<Fetch> {
 
 // A check's result doesn't mark its pull request as changed, so all are read, the stalest first.
 fn all_checks(project: Project) -> List<Fetch> {
-  project.items.values()
-    .filter(item => item.summary.is_pull_request)
-    .sorted_by(item => item.current_checks()?.read_at else Moment.epoch())
-    .map(item => Fetch.checks(item.summary.number, item.summary.version.head))
+  project.items
+    .filter_map((number, item) => {
+      if not item.summary.is_pull_request { return none }
+      read_at = item.current_checks()?.read_at else Moment.epoch()
+      some((read_at, Fetch.checks(number, item.summary.version.head)))
+    })
+    .sorted_by(((read_at, _)) => read_at)
+    .map(((_, fetch)) => fetch)
 }
 
 fn listed_item(edit project: Project, number: Int) -> edit Item {
@@ -42,6 +46,36 @@ fn listed_item(edit project: Project, number: Int) -> edit Item {
 }
 
 fn perform(edit project: Project, edit api: Api, fetch: Fetch) {
+  // **What it keeps is what the tracker has just said.**
+  claim if succeeds and fetch == :list {
+    last github.open_items returned summaries
+      and (every summary in summaries { project.items.has(summary.number) })
+      and every number, item in project.items {
+        summaries.has(item.summary) and item.summary.number == number
+      }
+  }
+
+  claim if succeeds and fetch is :timeline(number) {
+    last github.timeline returned entries
+      and project.items.get(number) is some(item)
+      and item.current_timeline() is some(timeline)
+      and timeline.entries == entries
+  }
+
+  claim if succeeds and fetch is :blocker(name) {
+    last github.blocker_state returned state and project.other_blockers.get(name) == state
+  }
+
+  claim if succeeds and fetch is :checks(number, head) {
+    last github.check_results returned results
+      and project.items.get(number) is some(item)
+      and item.checks is some(checks)
+      and checks.head == head
+      and checks.results == results
+  }
+
+  claim if fetch != :list { keeps_list(old project, project) }
+
   home = project.repository
   match fetch {
     :list => project.replace_list(github.open_items(edit api, home), Clock.now())
@@ -69,6 +103,63 @@ fn should_stop(setbacks: [Setback]) -> Bool {
 
 type Stage = list | timelines | blockers | checks
 
+fn fetches_for(stage: Stage, project: Project, config: Config) -> List<Fetch> {
+  claim result.has(:list) == (stage == :list)
+  claim every number, item in project.items {
+    if stage == :timelines and item.current_timeline() is none { result.has(:timeline(number)) }
+  }
+
+  claim every number, item in project.items {
+    if stage == :checks and item.summary.is_pull_request {
+      result.has(:checks(number, item.summary.version.head))
+    }
+  }
+
+  match stage {
+    :list => [:list]
+    :timelines => changed_timelines(project)
+    :blockers => unsettled_blockers(project, config)
+    :checks => all_checks(project)
+  }
+}
+
+fn perform_all(
+  edit project: Project,
+  edit api: Api,
+  fetches: [Fetch],
+  edit setbacks: List<Setback>,
+  on_progress: fn(Project),
+) {
+  claim if setbacks.is_empty() { (old setbacks).is_empty() and perform never failed }
+  claim every wanted in fetches {
+    if setbacks.is_empty() { perform(fetch: wanted) returned _ }
+  }
+
+  claim if not fetches.has(:list) { keeps_list(old project, project) }
+  claim every wanted in fetches {
+    if setbacks.is_empty() and not fetches.has(:list) { has_read(project, wanted) }
+  }
+
+  for done, fetch in fetches {
+    invariant if setbacks.is_empty() { (old setbacks).is_empty() and perform never failed }
+    invariant every wanted in fetches[..done] {
+      if setbacks.is_empty() { perform(fetch: wanted) returned _ }
+    }
+
+    invariant if not fetches.has(:list) { keeps_list(old project, project) }
+    invariant every wanted in fetches[..done] {
+      if setbacks.is_empty() and not fetches.has(:list) { has_read(project, wanted) }
+    }
+
+    perform(edit project, edit api, fetch) catch trouble {
+      setbacks.push(Setback { fetch, trouble })
+      if should_stop(setbacks) { return }
+    }
+
+    on_progress(project)
+  }
+}
+
 // Returns what went wrong, which is nothing if the project is now up to date.
 pub fn refresh(
   edit project: Project,
@@ -76,24 +167,72 @@ pub fn refresh(
   config: Config,
   on_progress: fn(Project),
 ) -> List<Setback> {
-  var setbacks = List<Setback>()
-  for stage in Stage.all {
-    fetches: List<Fetch> = match stage {
-      :list => [:list]
-      :timelines => changed_timelines(project)
-      :blockers => unsettled_blockers(project, config)
-      :checks => all_checks(project)
-    }
-
-    for fetch in fetches {
-      perform(edit project, edit api, fetch) catch trouble {
-        setbacks.push(Setback { fetch, trouble })
-        if should_stop(setbacks) { return setbacks }
-      }
-
-      on_progress(project)
+  // **Unless it reports a setback,** nothing failed, this call read the list and every pull
+  // request's checks, and each timeline is the version that the list gave.
+  claim if result.is_empty() { perform never failed and perform(fetch: :list) returned _ }
+  claim if result.is_empty() { has_every_timeline(project) }
+  claim every number, item in project.items {
+    if result.is_empty() and item.summary.is_pull_request {
+      perform(fetch: :checks(number, item.summary.version.head)) returned _
     }
   }
 
+  // It also asked about each blocker that those timelines name, unless the list settles it.
+  claim if result.is_empty() { has_asked_about_blockers() }
+
+  var setbacks = List<Setback>()
+  for done, stage in Stage.all {
+    invariant if setbacks.is_empty() { perform never failed }
+    invariant if setbacks.is_empty() and done > Int(Stage.list) { perform(fetch: :list) returned _ }
+    invariant if setbacks.is_empty() and done > Int(Stage.timelines) { has_every_timeline(project) }
+    invariant if setbacks.is_empty() and done > Int(Stage.blockers) { has_asked_about_blockers() }
+    invariant every number, item in project.items {
+      if setbacks.is_empty() and done > Int(Stage.checks) and item.summary.is_pull_request {
+        perform(fetch: :checks(number, item.summary.version.head)) returned _
+      }
+    }
+
+    fetches = fetches_for(stage, project, config)
+    perform_all(edit project, edit api, fetches, edit setbacks, on_progress)
+    if should_stop(setbacks) { break }
+  }
+
   setbacks
+}
+
+spec fn has_every_timeline(project: Project) -> Bool {
+  every _, item in project.items {
+    item.timeline is some(timeline) and timeline.version == item.summary.version
+  }
+}
+
+spec fn has_asked_about_blockers() -> Bool {
+  any standings.named_blockers(project, _) returned names {
+    has_every_timeline(project) and every name in names {
+      is_settled(project, name) or perform(fetch: :blocker(name)) returned _
+    }
+  }
+}
+
+// Whether it's an item of this project that's in the list, or that was last seen closed.
+spec fn is_settled(project: Project, name: ItemName) -> Bool {
+  name.repository == project.repository
+    and (project.items.has(name.number) or project.other_blockers.get(name) is some(:closed(_, _)))
+}
+
+spec fn has_read(project: Project, fetch: Fetch) -> Bool {
+  :timeline(number) = fetch else return true
+  project.items.get(number) is some(item) and item.current_timeline() is not none
+}
+
+// Whether the same items are listed, and no timeline has gone out of date.
+spec fn keeps_list(was: Project, now: Project) -> Bool {
+  every number: Int {
+    match (was.items.get(number), now.items.get(number)) {
+      (some(before), some(after)) => before.summary == after.summary
+        and (before.current_timeline() is none or after.current_timeline() is not none)
+      (none, none) => true
+      else => false
+    }
+  }
 }
