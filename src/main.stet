@@ -105,6 +105,13 @@ fn fetch(
     }
   }
 
+  // No setback is dropped.
+  claim if succeeds {
+    last sync.refresh(refreshed, _, _, _) returned met
+      and identical(result.0, refreshed)
+      and result.1 == met
+  }
+
   saved = cache.open(root, tracker.address())
   var project = saved.project(home) catch cache.Damaged(_) {
     warn("the saved copy of {home} is damaged, so it's being fetched again")
@@ -130,7 +137,38 @@ fn fetch(
   (project, setbacks)
 }
 
+fn show(text: Str) {
+  claim if succeeds { io.printed() == text.bytes }
+
+  io.with_stdout(print => print(text))
+}
+
 fn run(home: Repository, available: Minutes, options: Options) -> u8 {
+  // **After any setback, the list begins by saying so,** and the exit code isn't 0.
+  claim never uses Stdout except [show]
+  claim before show(text) {
+    not show called
+      and last fetch returned (_, met)
+      and (met.is_empty() or text.starts_with("INCOMPLETE"))
+  }
+
+  claim if result == 0 {
+    show returned _ and last fetch returned (_, met) and met.is_empty()
+  }
+
+  // **The evening that's shown is the one for what was fetched,** and for the time available.
+  claim before standings.standings(subject, _) {
+    last fetch returned (fetched, _) and identical(subject, fetched)
+  }
+
+  claim before report.evening_list(items, minutes, _, _) {
+    minutes == available and last standings.standings returned all and items == all
+  }
+
+  claim before show(text) {
+    options.all or (last report.evening_list returned made and text.ends_with(made))
+  }
+
   (config, tracker, root) = (
     read_config(options.config),
     api.from_settings(),
@@ -155,14 +193,15 @@ fn run(home: Repository, available: Minutes, options: Options) -> u8 {
 
   // The caveat is part of the list, so that it isn't lost when the list is saved or mailed.
   caveat = if setbacks.is_empty() { "" } else { "{describe_gaps(project, listed_at)}\n\n" }
-  io.with_stdout(print => print(caveat + list)) catch e {
-    return io.report(no_list, "whose-turn: {e}")
-  }
+  show(caveat + list) catch e { return io.report(no_list, "whose-turn: {e}") }
 
   if setbacks.is_empty() { 0 } else { incomplete_list }
 }
 
 fn main() -> u8 {
+  // The time is rounded down, and by less than a minute.
+  claim before run(_, minutes, given) { minutes * 60 <= given.time.seconds() < (minutes + 1) * 60 }
+
   options = cli.read<Options>("whose-turn") catch e { return cli.report(e) }
   home = Repository.parse(options.project)
     else return cli.report(cli.invalid("whose-turn", "PROJECT has to be OWNER/NAME"))
