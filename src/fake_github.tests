@@ -45,7 +45,13 @@ pub fn Github.open(edit self, number: Int, day: Int, is_pull_request: Bool = fal
 
 pub fn Github.close(edit self, number: Int, day: Int) {
   edit thread = @threads.get(number) else panic("it was opened")
-  thread.closed_at = february(day)
+  if thread.closed_at is none { thread.closed_at = february(day) }
+}
+
+pub fn Github.reopen(edit self, number: Int, day: Int, login: Str) {
+  @add_entry(number, day, login, json.object().put("event", "reopened"))
+  edit thread = @threads.get(number) else panic("it was opened")
+  thread.closed_at = none
 }
 
 pub fn Github.open_draft(edit self, number: Int, day: Int) {

@@ -338,6 +338,34 @@ test "a blocker that has closed is asked about once, until it's reopened" {
   })
 }
 
+type Change = asks | answers | promises | links | fails_check | passes_check | closes | reopens
+type Number = Int where 3 <= it <= 5
+type Changes = List<(Number, Change)> where it.size <= 5
+
+test "after any changes, a run with a cache shows what a run without one does" (changes: Changes) {
+  set_time_limit(120s)
+  with_project(() => {
+    _ = run_command("ann/kite")
+    for step, (number, change) in changes {
+      day = 22 + step
+      match change {
+        :asks => Peers.comment(number, day, "ann", "Which version?")
+        :answers => Peers.comment(number, day, "bob", "Version 3.")
+        :promises => Peers.comment(number, day, "ann", "I'll fix it.")
+        :links => Peers.comment(number, day, "ann", "Blocked by #3")
+        :fails_check => Peers.finish_check(number, day, "failure")
+        :passes_check => Peers.finish_check(number, day, "success")
+        :closes => Peers.close(number, day)
+        :reopens => Peers.reopen(number, day, "ann")
+      }
+
+      cached = run_command("ann/kite --all")
+      expect cached.exit_code == 0
+        and cached == run_command("XDG_CACHE_HOME=new-{step} ann/kite --all")
+    }
+  })
+}
+
 test "a new config applies to timelines that were already fetched" {
   with_project(() => {
     _ = run_command("ann/kite")
