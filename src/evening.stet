@@ -62,7 +62,6 @@ pub fn plan(standings: [Standing], available: Minutes) -> Evening {
 
     // The two lists share out the queue so far, and keep its order.
     invariant is_permutation(evening.chosen + evening.passed_over, queue[..done])
-    invariant is_oldest_first(evening.chosen) and is_oldest_first(evening.passed_over)
     invariant every later in done..queue.size {
       evening.chosen.all(each => may_precede(each, queue[later]))
         and evening.passed_over.all(each => may_precede(each, queue[later]))

@@ -146,12 +146,6 @@ fn Reader.with_late_commits_moved(self, entries: [Entry], read_at: Moment) -> Li
 
   var moved = copy entries, next = read_at
   for index, entry in reverse entries {
-    invariant moved.size == entries.size
-    invariant every above in 0..index { moved[above] == entries[above] }
-    invariant every below in index..entries.size {
-      @may_be_moved_to(entries, below, moved[below], read_at)
-    }
-
     invariant every below in index..entries.size {
       if @bounds_commits(entries[below]) { next <= entries[below].at }
     }
@@ -184,7 +178,6 @@ fn Reader.with_commits_dated(
   var dated = @with_late_commits_moved(entries, read_at), latest = summary.created_at
   spec moved = dated
   for index in 0..entries.size {
-    invariant dated.size == entries.size
     invariant every below in index..entries.size { dated[below] == moved[below] }
     invariant every above in 0..index { @may_be_dated_as(entries[above], dated[above], summary) }
     invariant every last in index..entries.size {

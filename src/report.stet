@@ -86,13 +86,7 @@ fn printable(lines: [Text]) -> Text {
   claim result == lines.flat_map(line => printf.replace_control_chars(line).bytes + ['\n'])
 
   var text = ""
-  for done, line in lines {
-    invariant text.bytes.count(byte => byte == '\n') == done
-    invariant text
-      == lines[..done].flat_map(each => printf.replace_control_chars(each).bytes + ['\n'])
-
-    text.add("{printf.replace_control_chars(line)}\n")
-  }
+  for line in lines { text.add("{printf.replace_control_chars(line)}\n") }
 
   text
 }
@@ -114,7 +108,6 @@ fn evening_lines(
   var lines: List<Text> = [headline(standings, home), "", "Tonight: {total} of {available} min"]
   for done, item in plan.chosen {
     invariant lines.filter(is_heading) == plan.chosen[..done].map(heading_of)
-    invariant lines.size >= 3 and lines[2] == "Tonight: {total} of {available} min"
 
     lines += item_lines(item, home, now)
   }

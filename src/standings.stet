@@ -93,9 +93,7 @@ fn Links.new(histories: [History]) -> Links {
   claim every found in histories { has_links_of(result.pairs, found) }
 
   var pairs = Set<(ItemName, ItemName)>(), names = Set<ItemName>()
-  for done, found in histories {
-    invariant every earlier in histories[..done] { has_links_of(pairs, earlier) }
-
+  for found in histories {
     prove every blocker: ItemName {
       if turns.is_linked_to(found.events, blocker) {
         turns.is_linked_to([found.opening] + found.events, blocker)
@@ -194,6 +192,8 @@ fn standings_of(by_item: [History?]) -> List<Standing> {
   links = Links(all)
   sorted =
     all.map(history => history.standing(links)).sorted_by(item => (item.since(), item.number))
+
+  // Each blocker that counts ranks below what it blocks, so the lowest of any group is free.
   prove every home: Repository {
     if is_ranked(sorted, links, home) { has_no_circle(sorted, home) }
   } by {

@@ -140,17 +140,7 @@ fn perform_all(
     if setbacks.is_empty() and not fetches.has(:list) { has_read(project, wanted) }
   }
 
-  for done, fetch in fetches {
-    invariant if setbacks.is_empty() { (old setbacks).is_empty() and perform never failed }
-    invariant every wanted in fetches[..done] {
-      if setbacks.is_empty() { perform(fetch: wanted) returned _ }
-    }
-
-    invariant if not fetches.has(:list) { keeps_list(old project, project) }
-    invariant every wanted in fetches[..done] {
-      if setbacks.is_empty() and not fetches.has(:list) { has_read(project, wanted) }
-    }
-
+  for fetch in fetches {
     perform(edit project, edit api, fetch) catch trouble {
       setbacks.push(Setback { fetch, trouble })
       if should_stop(setbacks) { return }

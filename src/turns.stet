@@ -244,6 +244,7 @@ pub fn replay(opening: Event, events: [Event]) -> Conversation {
       }
     }
 
+    // The facts sum up the events so far, as the table reads them.
     invariant if is_contributor_comment(opening) { conversation.facts.has_contributor }
     invariant conversation.facts.is_by_contributor == (opening.role == :contributor)
     invariant sums_up(conversation.facts, [opening] + events[..done])

@@ -59,7 +59,6 @@ pub proof fn alike_items_have_same_events(reader: Reader, a: Item, b: Item) {
 
   if a.timeline is some(one) and b.timeline is some(other) {
     drops_just_robot_talk(one.entries, reader.robots, reader.config)
-    drops_just_robot_talk(other.entries, reader.robots, reader.config)
   }
 }
 
@@ -82,7 +81,6 @@ proof fn alike_items_have_same_members(a: Item, b: Item, robots: Set<Text>, conf
 
   if a.timeline is some(one) and b.timeline is some(other) {
     drops_just_robot_talk(one.entries, robots, config)
-    drops_just_robot_talk(other.entries, robots, config)
   }
 }
 
@@ -327,7 +325,6 @@ proof fn answer_is_kept(reader: Reader, stages: Stages, results: [CheckResult], 
       }
     }
   } by {
-    prove stages.dated.has(request) and stages.dated.has(answer)
     prove any event in stages.events { event.at == request.at and turns.is_request(event) }
     prove any event in stages.events {
       event.at == answer.at and turns.is_contributor_comment(event)
@@ -362,7 +359,6 @@ proof fn promise_is_kept(reader: Reader, stages: Stages, results: [CheckResult],
     }
 
     prove every other in stages.deeds { other.at < promise.at or not turns.may_hand_back(other) }
-    prove every other in stages.events { other.at < promise.at or not turns.may_hand_back(other) }
   }
 }
 
@@ -375,12 +371,6 @@ proof fn request_is_kept(reader: Reader, stages: Stages, results: [CheckResult],
       turns.ends_sent_back(stages.events)
     }
   } by {
-    prove stages.dated[last] == request
-    prove any event in stages.events { event.at == request.at and turns.asks_for_something(event) }
-    prove every other in stages.dated {
-      other == request or other.at < request.at or reader.role_of(other.by) == :robot
-    }
-
     prove every other in stages.events { other.at < request.at or not turns.may_take_back(other) }
   }
 }

@@ -49,6 +49,8 @@ proof fn turn_fits_history(found: History, events: [Event]) {
   }
 
   turns.same_talk_ends_alike(found.events, events)
+
+  // Each way of ending has its own lemma.
   if turns.is_in_order(events) {
     turns.last_answer_decides(found.opening, events)
     turns.last_promise_decides(found.opening, events)
@@ -90,6 +92,7 @@ proof fn closings_end_links(events: [Event], project: Project) {
 
   claim links_only_open_items(events, project)
 
+  // A closing is dated after its link, so it's replayed after it.
   prove every blocker: ItemName {
     if turns.is_linked_to(events, blocker) { project.state_of(blocker) is some(:open) }
   } by {

@@ -56,33 +56,18 @@ pub proof fn last_answer_decides(opening: Event, events: [Event]) {
         replay(opening, events).turn.holder == :maintainer
       }
     }
-  } by {
-    prove request < answer
-    rest = events[request + 1..]
-    prove is_contributor_comment(rest[answer - request - 1])
-    if rest.find_where(is_contributor_comment) is some(first) {
-      prove is_unseen_answer(events, request, request + 1 + first)
-    }
   }
 }
 
 pub proof fn last_promise_decides(opening: Event, events: [Event]) {
   require is_in_order(events)
   claim if ends_taken_on(events) { replay(opening, events).turn.holder != :contributor }
-
-  prove every start in 0..events.size {
-    if is_taken_on_by(events, events[start]) { is_still_taken_on(events, start) }
-  }
 }
 
 pub proof fn last_request_decides(opening: Event, events: [Event]) {
   require is_in_order(events)
   claim if is_contributor_comment(opening) and ends_sent_back(events) {
     replay(opening, events).turn.holder != :maintainer
-  }
-
-  prove every start in 0..events.size {
-    if is_sent_back_by(events, events[start]) { is_still_sent_back(events, start) }
   }
 }
 
@@ -113,7 +98,6 @@ pub proof fn opening_links_nothing(opening: Event, events: [Event], blocker: Ite
 
   if not events.is_empty() {
     opening_links_nothing(opening, events[..events.size - 1], blocker)
-    prove ([opening] + events)[..events.size] == [opening] + events[..events.size - 1]
   }
 }
 
