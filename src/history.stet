@@ -217,6 +217,7 @@ fn Reader.events_in(self, entry: Entry, summary: Summary) -> List<Event> {
 // an approval has to stay before it, or a failure that was set aside would look new.
 fn check_events(results: [CheckResult], others: [Event], summary: Summary) -> List<Event> {
   claim every event in result { is_check_event(event, results, others, summary) }
+  claim has_every_check(result, results)
 
   pushes = others.filter(event => event.act == :pushed)
   pushed_at = pushes.map(event => event.at).max() else summary.created_at
@@ -231,6 +232,7 @@ fn check_events(results: [CheckResult], others: [Event], summary: Summary) -> Li
 
 fn in_order_with_checks(deeds: [Event], results: [CheckResult], summary: Summary) -> List<Event> {
   claim turns.is_in_order(result) and adds_checks_to(result, deeds, results, summary)
+  claim has_every_check(result, results)
 
   var events = deeds + check_events(results, deeds, summary)
   events.sort_by(event => event.at)
@@ -244,7 +246,7 @@ fn Reader.events_from(
   read_at: Moment,
   results: [CheckResult],
 ) -> List<Event> {
-  claim turns.is_in_order(result)
+  claim turns.is_in_order(result) and has_every_check(result, results)
   claim if @ends_answered(summary, entries) { turns.ends_answered(result) }
   claim if @ends_taken_on(summary, entries, results) { turns.ends_taken_on(result) }
   claim if @ends_sent_back(summary, entries) { turns.ends_sent_back(result) }
@@ -263,6 +265,10 @@ fn Reader.events_from(
 
 // What followed the opening, in order of time.
 pub fn Reader.events(self, item: Item, timeline: Timeline) -> List<Event> {
+  // **No check is lost,** or dated before it finished.
+  claim has_every_check(result, item.check_results())
+
+  // **Dating and sorting lose no answer, promise or request.**
   spec talk = timeline.entries.filter(entry => not is_robot_talk(entry, @config))
   claim if @ends_answered(item.summary, talk) { turns.ends_answered(result) }
   claim if @ends_taken_on(item.summary, talk, item.check_results()) { turns.ends_taken_on(result) }

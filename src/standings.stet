@@ -78,6 +78,10 @@ fn with_closing(event: Event, project: Project) -> List<Event> {
 fn with_closings(events: [Event], project: Project) -> List<Event> {
   claim turns.is_in_order(result) and turns.ends_as(result, events)
   claim links_only_open_items(result, project)
+  claim every event in events {
+    result.has(event)
+      or (event.act is :linked(blocker) and project.state_of(blocker) is not some(:open))
+  }
 
   kept = events.flat_map(event => with_closing(event, project)).sorted_by(event => event.at)
   proof turns.same_talk_ends_alike(events, kept)

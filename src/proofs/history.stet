@@ -288,6 +288,13 @@ spec fn is_check_event(
     }
 }
 
+spec fn has_every_check(events: [Event], results: [CheckResult]) -> Bool {
+  every check in results {
+    act: Act = if check.has_failed { :check_failed(check.name) } else { :check_cleared(check.name) }
+    any event in events { event.act == act and event.at >= check.at }
+  }
+}
+
 spec fn adds_checks_to(
   events: [Event],
   deeds: [Event],
