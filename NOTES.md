@@ -1,7 +1,7 @@
 # Notes
 
 ## Open questions
-None.
+- Should each run ask again about this project's closed blockers? It asks once, to save calls. So if one is reopened and closed again between two runs, a wait still goes by its first closing, and the list doesn't say so (rule 6). Deleting the cache corrects it.
 
 ## Rules that must always hold
 1. A robot's comment never changes whose turn it is or resets the wait.
@@ -27,7 +27,7 @@ None.
 - A maintainer's own item is theirs, unless it's blocked, or a contributor has joined in and been asked or replied to. The same goes for a robot's item.
 - A robot's labels, reviews, links and pushes neither ask nor answer. Any push clears the failed checks.
 - A contributor comes back by commenting, pushing, asking for a review, marking a draft ready or reopening. Their review counts as a comment.
-- A commit counts as a push by the item's author, unless a robot wrote it. Whatever its own date says, it stays between what people did before and after it in the timeline.
+- A commit counts as a push by the item's author, unless a robot wrote it. Whatever its own date says, it stays between what people did before and after it in the timeline. One that's dated in the future takes the time of the last thing that a person did before it, and keeps that until the commits change.
 - Only the latest commit's checks are replayed, so a failure that a later push mended doesn't restart the wait. A canceled check isn't a failure.
 - A check failed before a promise or an approval if it finished in an earlier second, whatever date its commit has.
 - GitHub's own "blocked by" links count, as do "blocked on", "waiting on" and "waiting for". "No longer blocked by #3" lifts one. "This blocks #3" does nothing, and a link in a description dates from the opening.
@@ -36,5 +36,6 @@ None.
 - Of two items that have waited equally long, the lower number comes first. `--time` is rounded down to whole minutes.
 - Each run reads the list of open items, then changed timelines (oldest item first), then blockers, then the checks of every pull request.
 - An item whose timeline has changed but couldn't be read is left out of the list, which says so. If the tracker can't be reached at all, the last list is shown, marked as incomplete.
+- The list is also incomplete if the tracker doesn't give a pull request's latest commit, since its checks can't then be read.
 - A run doesn't wait for the rate limit to reset. The pause that it leaves for later runs is between a minute and a day.
 - Runs that use the same tracker take turns.

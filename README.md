@@ -61,14 +61,49 @@ The first line that applies decides. You take an item on by approving it, or wit
 | Anything else | you |
 
 ## What's proved, and what's tested
-These are proved for every list of events or items:
-- Taking out the robots' comments, promises and approvals changes neither whose turn it is nor the event that began the wait.
-- The first comment by a contributor after a request for details puts the turn with the maintainer, where it stays at least until a maintainer acts.
-- Right after a maintainer's promise or approval that asks for nothing, the item is waiting on its blockers if it has any, and otherwise on the maintainer, whose wait begins then unless the turn was already theirs.
-- It then isn't waiting on a contributor at least until a check fails, it's made a draft, or a maintainer asks for something or makes a comment that isn't a promise.
-- The evening's estimates add up to no more than the time available. It has only items that are waiting on the maintainer, and one is passed over only if it doesn't fit beside those that have waited at least as long.
-- The function that calls the tracker sends nothing while it holds a pause that hasn't ended.
+`stet prove --list-claims` prints the claims. Their terms and lemmas are in src/proofs/. They say nothing of a run that panics.
 
-Making those events is only tested: reading GitHub's JSON, telling robots from people, recognizing a request, a promise or a link in a comment, and putting the events in order. So are the other rules about turns, such as when a draft counts again, and so are choosing each estimate, the printed list, reading the rate limit's headers, the cache, and marking a list as incomplete.
+### Turns
+Proved for any events, in the order in which they're replayed:
+- The turn is always the one that the table above gives. It's never a contributor's unless a maintainer has asked or commented, it was made a draft, or a check has failed.
+- The wait begins with the last event that changed whose turn it is or reopened the item, or else with the opening. A contributor's comment never restarts your wait, and your request or remark never restarts theirs.
+- The first comment by a contributor after a request for details makes it your turn, at least until a maintainer acts.
+- Right after your promise or approval that asks for nothing, the item is yours or blocked. It then isn't a contributor's at least until a check fails, it's made a draft, or a maintainer asks for something or makes a comment that isn't a promise.
+
+Proved from the timelines as they were fetched, through dating commits and checks, sorting, and adding blockers:
+- An account is a robot just if GitHub marks it as one, its name ends in `[bot]`, or your config names it. Robots' comments and reviews change no item's turn or wait. A commit's date is only believed if it's no later than the timeline's reading, and reading the same commits again doesn't move that time.
+- An answer that's later than the request makes it your turn, if no maintainer has acted since. This leaves out a maintainer's own pull request.
+- An item isn't a contributor's if your promise or approval is later than its failed checks, its being made a draft and all else that maintainers did, whatever dates its commits have.
+- A contributor's item isn't yours if your request is the last thing that a person did, and has no commit below it in the timeline. This leaves out a request on a line of the code.
+- Every finished check of the latest commit becomes an event, dated no earlier than it finished.
+- An item only waits on blockers that were open when last read, and items never wait on each other in a circle.
+
+The three about answers, promises and requests leave out things done in the same second, including the opening.
+
+Only tested: reading GitHub's JSON, who counts as a maintainer, recognizing a request, a question, a promise or a link in a comment, making the events for drafts, pushes and links, the exact dates given to commits, checks and blockers' closings, and that a link outside any circle is never taken for a circular one.
+
+### The evening
+Proved:
+- Its estimates add up to no more than `--time`.
+- Each item that's waiting on you is either chosen or passed over, once, and no other is. The longest wait comes first, and then the lower number. One is passed over only if it doesn't fit beside the chosen ones ahead of it.
+- The printed evening has a heading for just the chosen items, in that order and with their estimates, below their true total. No title or other text can add a line.
+
+Only tested: choosing each estimate, the counts in the first line, the lines below each heading, "No time for", and the `--all` list.
+
+### The rate limit
+Proved:
+- All calls go through one function, which sends nothing during a pause. Nothing in a run shortens a pause.
+- A reply that says that the limit is used up begins a pause. That lasts as long as the reply asks, but at least a minute and at most a day.
+- A run takes up the saved pause before its first call, and tries to save a new one when it has finished fetching. A saved pause reads back as the same time.
+
+Only tested: working out the reset from the headers, that two runs use the same file for the pause, and that they take turns. The pause is lost if it can't be saved, if the run is killed just before saving it, or if its file is damaged or deleted. The next run then makes one call, and pauses again.
+
+### An out-of-date list
+Proved:
+- A list begins with INCOMPLETE, and the exit code isn't 0, unless every fetch of that run succeeded.
+- If they all did, that run read the open items and every pull request's checks, and each timeline has the version that the list of items gave. It also asked about each blocker that it found, except this project's open items and those that it had already seen closed.
+- An item is left out just if its timeline is missing or out of date.
+
+Only tested: that a change gives an item a new version, reading every page of a reply, finding the blockers to ask about, naming what's left out, and saving the timelines.
 
 The tests use a fake GitHub, with simulated network and disk failures. The program hasn't been run against the real one. The least certain parts are the shape of `blocked_by_added` entries, and that a timeline lists a commit where it was pushed.
