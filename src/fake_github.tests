@@ -17,12 +17,16 @@ data Thread {
   closed_at: Moment? = none,
 }
 
+// Something that happens while a run is fetching.
+pub type Surprise = closes(number: Int) | reopens(number: Int) | deletes(number: Int, entry: Int)
+
 pub shared type Github {
   threads: Map<Int, Thread> = Map(),
   address: Text = "",
   calls_per_hour: Int = 5000,
   calls_made: Int = 0,
   reset_at: Moment = Moment.epoch(),
+  surprises: Map<Int, Surprise> = Map(),
 }
 
 pub fn new() -> Github { Github {} }
@@ -112,6 +116,19 @@ pub fn Github.finish_check(edit self, number: Int, day: Int, conclusion: Str, na
   thread.check_runs.insert(0, run.put("completed_at", february(day)).finish())
 }
 
+pub fn Github.after_call(edit self, call: Int, surprise: Surprise) { @surprises[call] = surprise }
+
+fn Github.spring(edit self, surprise: Surprise) {
+  match surprise {
+    :closes(number) => @close(number, day: 28)
+    :reopens(number) => @reopen(number, day: 28, "ann")
+    :deletes(number, entry) => {
+      edit thread = @threads.get(number) else panic("it was opened")
+      _ = thread.entries.remove(entry)
+    }
+  }
+}
+
 // This serves as an issue and as a pull request.
 fn issue_json(number: Int, thread: Thread) -> Text {
   var issue = json.object()
@@ -179,6 +196,7 @@ pub Github is Peers {
     var response = @answer(request) else FakeResponse { status: 404 }
     response.headers.push(("x-ratelimit-remaining", "{@calls_per_hour - @calls_made}"))
     response.headers.push(("x-ratelimit-reset", "{@reset_at.seconds()}"))
+    if @surprises.swap_remove(@calls_made) is some(surprise) { @spring(surprise) }
     response
   }
 }

@@ -170,6 +170,27 @@ test "a reader that goes away ends the tool with 141" {
   })
 }
 
+// ## Changes during a run
+
+test "an item that closes between two pages of the list doesn't hide another" {
+  with_project(() => {
+    Peers.after_call(1, :closes(2))
+    run = run_command("ann/kite --all")
+    expect run.exit_code == 0 and run.stdout.contains("#3 Item 3")
+  })
+}
+
+test "a robot's comment that's deleted between two pages doesn't hide an answer" {
+  with_tracker(() => {
+    Peers.open(1, day: 1)
+    Peers.comment(1, day: 2, "ann", "Which version?")
+    Peers.comment(1, day: 3, "stale[bot]", "Is this still a problem?")
+    Peers.comment(1, day: 4, "bob", "Version 3.")
+    Peers.after_call(2, :deletes(1, entry: 1))
+    expect waiting_line() == "Waiting on you for 25 days, since bob replied on 2027-02-04"
+  })
+}
+
 // ## Taking on a pull request
 
 // Bob opens #1 on the 1st, and its check fails on the 2nd.
