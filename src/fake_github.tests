@@ -116,6 +116,7 @@ pub fn Github.finish_check(edit self, number: Int, day: Int, conclusion: Str, na
   thread.check_runs.insert(0, run.put("completed_at", february(day)).finish())
 }
 
+pub fn Github.call_count(self) -> Int { @calls_made }
 pub fn Github.after_call(edit self, call: Int, surprise: Surprise) { @surprises[call] = surprise }
 
 fn Github.spring(edit self, surprise: Surprise) {

@@ -5,7 +5,7 @@ import server/scenarios {
   Behavior, CommandResult, Peers, checkpoint, peer_address, run_command, set_peer,
   set_peer_behavior, start_command, wait, write_file,
 }
-import ./fake_github
+import ./fake_github { Surprise }
 
 with scenarios
 with Peers = fake_github.new()
@@ -188,6 +188,29 @@ test "a robot's comment that's deleted between two pages doesn't hide an answer"
     Peers.comment(1, day: 4, "bob", "Version 3.")
     Peers.after_call(2, :deletes(1, entry: 1))
     expect waiting_line() == "Waiting on you for 25 days, since bob replied on 2027-02-04"
+  })
+}
+
+const surprises = List.filled_by(5, at => Surprise.closes(at + 1))
+  + List.filled_by(5, at => Surprise.reopens(at + 1))
+  + List.filled_by(4, at => Surprise.deletes(1, entry: at))
+
+test "whenever a change comes, a run shows the project as it was before it or after it" {
+  set_time_limit(120s)
+  with_project(() => {
+    surprise = surprises[each(0..surprises.size)]
+    if surprise is :reopens(number) { Peers.close(number, day: 22) }
+    before = run_command("XDG_CACHE_HOME=before ann/kite --all")
+
+    calls = Peers.call_count()
+    Peers.after_call(calls + each(1..=calls), surprise)
+    during = run_command("ann/kite --all")
+    if surprise == :closes(5) and during.stderr.contains("missing from the list of pull requests") {
+      // It was merged between the two lists, so its checks can't be read.
+      expect during.exit_code == 3 and during.stdout.ends_with(before.stdout)
+    } else {
+      expect during == before or during == run_command("XDG_CACHE_HOME=after ann/kite --all")
+    }
   })
 }
 
