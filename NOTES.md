@@ -35,6 +35,7 @@
 - An item that's too long for the evening is passed over for younger ones that fit, and named below the list.
 - Of two items that have waited equally long, the lower number comes first. `--time` is rounded down to whole minutes.
 - Each run reads the list of open items, then changed timelines (oldest item first), then blockers, then the checks of every pull request.
+- Each page of a list or a timeline but the last is read twice, in case its rows moved meanwhile. If they did, it's read from the start again, and after three tries it counts as unreadable.
 - An item whose timeline has changed but couldn't be read is left out of the list, which says so. If the tracker can't be reached at all, the last list is shown, marked as incomplete.
 - The list is also incomplete if the tracker doesn't give a pull request's latest commit, since its checks can't then be read.
 - A run doesn't wait for the rate limit to reset. The pause that it leaves for later runs is between a minute and a day.

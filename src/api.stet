@@ -171,17 +171,50 @@ fn next_link(response: web.Response) -> Str? {
   none
 }
 
-// Returns every page, or fails. Part of a list is never returned.
-pub fn Api.get_pages<T: Json + Owned>(edit self, first: Url) -> List<T> {
-  var pages = List<T>(), followed = Set<Text>(), path = first
+data Page<T> { path: Url, content: T }
+
+fn Api.follow_pages<T: Json + Owned>(edit self, first: Url) -> List<Page<T>> {
+  var pages = List<Page<T>>(), followed = Set<Text>(), path = first
   loop {
     response = @fetch(path)
-    pages.push(decode<T>(response))
+    pages.push(Page { path, content: decode<T>(response) })
     next = next_link(response) else return pages
     if followed.has(next) { fail Trouble.unreadable("its pages never end") }
     followed.add(next)
     path = @path_to(next)
   }
+}
+
+// Returns every page of a list that never loses a row, or fails.
+pub fn Api.get_pages<T: Json + Owned + Copy>(edit self, first: Url) -> List<T> {
+  @follow_pages<T>(first).map(page => page.content)
+}
+
+fn Api.have_same_rows<T: Json + Owned, K: Equal + Owned>(
+  edit self,
+  pages: [Page<List<T>>],
+  key: fn(T) -> K,
+) -> Bool {
+  for page in pages {
+    if @get<List<T>>(page.path).map(key) != page.content.map(key) { return false }
+  }
+
+  true
+}
+
+// Returns every row of a list, or fails. If a row goes from a page that's been read, another moves
+// up into that page unseen. So each page but the last is read twice, and compared by `key`.
+pub fn Api.get_rows<T: Json + Owned + Copy, K: Equal + Owned>(
+  edit self,
+  first: Url,
+  key: fn(T) -> K,
+) -> List<T> {
+  for _ in 0..max_attempts {
+    pages = @follow_pages<List<T>>(first)
+    if @have_same_rows(pages[..pages.size - 1], key) { return pages.flat_map(page => page.content) }
+  }
+
+  fail Trouble.unreadable("its pages keep changing")
 }
 
 pub spec fn lasts_as_long(pause: Moment?, other: Moment?) -> Bool {

@@ -26,6 +26,17 @@ test "pages and redirects are followed" {
   expect http.sent[2].url == "https://tracker.example/moved?page=2"
 }
 
+test "a list whose rows keep moving is given up on" {
+  next = "https://tracker.example/list?page=2"
+  attempt: List<web.SendResult> = [page("[1, 2]", next), reply(200, "[4]"), page("[2, 3]", next)]
+  var api = tracker(), http = web.FakeHttp { replies: attempt + attempt + attempt }
+  with Http = edit http {
+    expect api.get_rows<Int, Int>("/list", row => row) fails Trouble.unreadable(
+      "its pages keep changing"
+    )
+  }
+}
+
 test "a link that goes elsewhere or in a circle is refused" {
   next = each("https://other.example/list", "https://tracker.example/list")
   var api = tracker(), http = web.FakeHttp { replies: [page("1", next), page("1", next)] }

@@ -60,18 +60,20 @@ fn Issue.summary(self, head: Text?) -> Summary {
   }
 }
 
-fn get_list<T: Json + Owned + Copy>(edit api: Api, path: Url) -> List<T> {
-  api.get_pages<List<T>>(path).flat_map(page => page)
-}
-
 // The oldest come first, so that an item opened meanwhile doesn't shift the pages.
 pub fn open_items(edit api: Api, repository: Repository) -> List<Summary> {
   base = path_of(repository)
-  issues = get_list<Issue>(edit api, "{base}/issues?state=open&direction=asc&per_page=100")
+  issues = api.get_rows<Issue, Int>(
+    "{base}/issues?state=open&direction=asc&per_page=100",
+    issue => issue.number,
+  )
 
   var heads = Map<Int, Text>()
   if issues.any(issue => issue.pull_request is not none) {
-    pulls = get_list<PullRequest>(edit api, "{base}/pulls?state=open&direction=asc&per_page=100")
+    pulls = api.get_rows<PullRequest, Int>(
+      "{base}/pulls?state=open&direction=asc&per_page=100",
+      pull => pull.number,
+    )
     for pull in pulls { heads[pull.number] = pull.head.sha }
   }
 
@@ -164,10 +166,15 @@ fn decode<T: Json + Owned>(raw: RawJson) -> T {
   raw.decode<T>() catch e { fail Trouble.unreadable("{e}") }
 }
 
+// Not every kind of entry has an id, so they're told apart by all their text.
+fn get_entries(edit api: Api, path: Url) -> List<RawJson> {
+  api.get_rows<RawJson, Text>(path, raw => raw.json())
+}
+
 pub fn timeline(edit api: Api, repository: Repository, summary: Summary) -> List<Entry> {
   base = path_of(repository)
   var entries = List<Entry>()
-  for raw in get_list<RawJson>(edit api, "{base}/issues/{summary.number}/timeline?per_page=100") {
+  for raw in get_entries(edit api, "{base}/issues/{summary.number}/timeline?per_page=100") {
     kind = KnownKind.from_name(decode<Kind>(raw).event) else continue
     record = decode<Record>(raw)
     deed = record.deed(kind, repository) else continue
@@ -176,10 +183,8 @@ pub fn timeline(edit api: Api, repository: Repository, summary: Summary) -> List
 
   // The timeline doesn't have what was said on a line of the code.
   if summary.is_pull_request {
-    for record in get_list<Record>(
-      edit api,
-      "{base}/pulls/{summary.number}/comments?per_page=100",
-    ) {
+    for raw in get_entries(edit api, "{base}/pulls/{summary.number}/comments?per_page=100") {
+      record = decode<Record>(raw)
       entries.push(record.entry(:comment(record.body else "")))
     }
   }
@@ -206,7 +211,8 @@ pub fn check_results(edit api: Api, repository: Repository, head: Str) -> List<C
     }
   }
 
-  for status in get_list<Status>(edit api, "{commit}/statuses?per_page=100") {
+  status_pages = api.get_pages<List<Status>>("{commit}/statuses?per_page=100")
+  for status in status_pages.flat_map(page => page) {
     if status.state == "pending" { continue }
     results.push(CheckResult {
       name: status.context,

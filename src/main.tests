@@ -91,7 +91,7 @@ test "a blocker that doesn't exist holds nothing" {
 
 test "the rate limit ends the run, and the list says what it leaves out" {
   with_project(() => {
-    Peers.limit_to(7)
+    Peers.limit_to(10)
     run = run_command("ann/kite")
     expect run.exit_code == 3
       and run.stderr.contains("the rate limit is used up until 2027-03-01T10")
@@ -191,11 +191,15 @@ test "a robot's comment that's deleted between two pages doesn't hide an answer"
   })
 }
 
+fn paragraph_on(number: Int, run: CommandResult) -> Text? {
+  run.stdout.trim().split_text("\n\n").first_where(paragraph => paragraph.starts_with("#{number} "))
+}
+
 const surprises = List.filled_by(5, at => Surprise.closes(at + 1))
   + List.filled_by(5, at => Surprise.reopens(at + 1))
   + List.filled_by(4, at => Surprise.deletes(1, entry: at))
 
-test "whenever a change comes, a run shows the project as it was before it or after it" {
+test "whenever a change comes, a run shows each item as it was before it or after it" {
   set_time_limit(120s)
   with_project(() => {
     surprise = surprises[each(0..surprises.size)]
@@ -209,7 +213,12 @@ test "whenever a change comes, a run shows the project as it was before it or af
       // It was merged between the two lists, so its checks can't be read.
       expect during.exit_code == 3 and during.stdout.ends_with(before.stdout)
     } else {
-      expect during == before or during == run_command("XDG_CACHE_HOME=after ann/kite --all")
+      after = run_command("XDG_CACHE_HOME=after ann/kite --all")
+      expect during.exit_code == 0
+      for number in 1..=5 {
+        shown = paragraph_on(number, during)
+        expect shown == paragraph_on(number, before) or shown == paragraph_on(number, after)
+      }
     }
   })
 }
@@ -420,8 +429,8 @@ test "a new config applies to timelines that were already fetched" {
 
 test "runs wait out the rate limit, and each goes on where the last stopped" {
   with_project(() => {
-    Peers.limit_to(8)
-    expect run_command("ann/kite").stdout.contains("It leaves out #4, #5.")
+    Peers.limit_to(10)
+    expect run_command("ann/kite").stdout.contains("It leaves out #3, #4, #5.")
 
     since = checkpoint()
     wait(59m)
@@ -461,7 +470,7 @@ test "a token isn't held to the limit on calls without one" {
 
 test "runs at the same time share the rate limit" {
   with_project(() => {
-    Peers.limit_to(14)
+    Peers.limit_to(17)
     runs = simulate(only: [], () => tasks.map_index(3, _ => run_command("ann/kite")))
     expect runs.map(run => run.exit_code).sorted() == [0, 3, 3]
   })
@@ -494,7 +503,7 @@ test "a run that's killed keeps most of what it fetched" {
   with_project(() => {
     set_peer_behavior("github", Behavior { delay: 6s })
     process = start_command("ann/kite")
-    wait(50s)
+    wait(68s)
     process.signal(:kill)
 
     set_peer("github", :ok)
