@@ -22,6 +22,22 @@ test "a question mark that isn't the writer's own asks nothing" {
   expect maintainer_tone(body) == :tells and contributor_tone(body) == :tells
 }
 
+test "code asks nothing, however it's marked" {
+  body = each("Use this:\n\n    user.admin?\n\nThat works.", "Use ``a ? b : c`` there.")
+  expect maintainer_tone(body) == :tells
+}
+
+test "code doesn't hide the question that follows it" {
+  code = each(
+    "```\n  x = a / b\n      ~~~~^~~\n```",
+    "```make clean```",
+    "````\n```\n````",
+    "1. ```\n   make\n   ```",
+    "It begins with `<!--`.",
+  )
+  expect maintainer_tone("{code}\nWhich version? <!-- Thanks -->") == :asks
+}
+
 expect maintainer_tone(each("Confirmed. I’ll fix it.", "Looking into it")) == :promises
 expect contributor_tone("Is this the right file?") == :asks
 expect contributor_tone(each("Any update on this?", "Please fix this.")) == :tells
