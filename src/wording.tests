@@ -66,6 +66,43 @@ test "a mention isn't a link" {
   expect linked(body) == ""
 }
 
+table Snippet   | text: Str {
+  question      | "a ? b : c"
+  promise       | "I'll fix it."
+  link          | "Blocked by #9"
+  backticks     | "```"
+  tildes        | "~~~"
+  backtick      | "`"
+  comment_start | "<!--"
+  comment_end   | "-->"
+  blank         | ""
+}
+
+type Marking = backtick_fence | tilde_fence | listed_fence | indented | span | quoted | hidden
+
+fn marked(marking: Marking, snippets: [Snippet]) -> Text {
+  lines = snippets.map(snippet => "{snippet.text}")
+  match marking {
+    :backtick_fence => "````text\n{lines.join("\n")}\n````"
+    :tilde_fence => "~~~~\n{lines.join("\n")}\n~~~~"
+    :listed_fence => "- ````\n  {lines.join("\n  ")}\n  ````"
+    :indented => "Like this:\n\n    {lines.join("\n    ")}"
+    :span => "```` {lines.join(" ")} ````"
+    :quoted => "> {lines.join("\n> ")}"
+    :hidden => "<!--\n{lines.filter(line => line != "-->").join("\n")}\n-->"
+  }
+}
+
+test "code, quotations and hidden text change nothing, whatever they hold" (
+  parts: List<(Marking, List<Snippet>)>,
+) {
+  others = parts.map(((marking, snippets)) => marked(marking, snippets)).join("\n\n")
+  own = each("Which version?", "I'll look.", "Blocked by #3")
+  body = "{others}\n\n{own}\n\n{others}"
+  expect maintainer_tone(body) == maintainer_tone(own)
+  expect contributor_tone(body) == contributor_tone(own) and linked(body) == linked(own)
+}
+
 test "any text can be read" (body: Text) {
   _ = (maintainer_tone(body), contributor_tone(body), links(body, home))
 }
