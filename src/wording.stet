@@ -1,6 +1,7 @@
 // Reads a comment's Markdown for questions, promises and links to blockers. It goes by question
 // marks and a few English phrases.
 import ./names { ItemName, Repository }
+import ./prose
 import ./turns { Tone }
 
 const request_verbs: [Str] = [
@@ -28,43 +29,15 @@ fn Sentence.is_request(self) -> Bool {
   @is_question or @says(requests) or (@says(["please"]) and @says(request_verbs))
 }
 
-// Leaves out each part from `open` to `close`. One that's never closed is kept, as Markdown does.
-fn without_spans(text: Str, open: Str, close: Str) -> Text {
-  var kept = "", rest = text
-  loop {
-    (before, some(inside)) = rest.cut_text(open) else break
-    (_, some(after)) = inside.cut_text(close) else break
-    kept.add("{before} ")
-    rest = after
-  }
-
-  kept + rest
-}
-
-// The lines that the writer says in their own voice: no code, quotations or template headings.
-fn own_lines(body: Str) -> List<Text> {
-  var lines = List<Text>(), is_in_code = false
-  for raw in without_spans(body, "<!--", "-->").lines() {
-    line = raw.trim()
-    if line.starts_with("```") or line.starts_with("~~~") {
-      is_in_code = not is_in_code
-    } else if not (is_in_code or line.starts_with(">") or line.starts_with("##")) {
-      lines.push(without_spans(line, "`", "`").replace("’", "'").replace("](", " ").lower_ascii())
-    }
-  }
-
-  lines
-}
-
 // A line ends a sentence, unless an entry of a list comes next, as in "Blocked by:\n- #3".
 fn sentences(body: Str) -> List<Sentence> {
   var found = List<Sentence>(), current = Sentence {}
-  for line in own_lines(body) {
+  for line in prose.own_lines(body) {
     if not (line.starts_with("- ") or line.starts_with("* ")) {
       found.push(replace(edit current, Sentence {}))
     }
 
-    for raw in line.words() {
+    for raw in line.replace("’", "'").replace("](", " ").lower_ascii().words() {
       word = raw.trim_chars(punctuation)
       if not word.is_empty() { current.words.push(word) }
 

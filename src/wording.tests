@@ -3,6 +3,9 @@ test "a maintainer asks with a question mark or a request" {
     "Which version?",
     "Thanks! **Which version is it?** That would help.",
     "Please attach the log.",
+    "Two things:\n\n1. The log.\n\n    Which version?",
+    "Thanks,\n    which version?",
+    "- A stray ` mark\n- Which version? A second ` mark",
     "Could you try 2.1",
     "Can you send the log? I'll look then.",
   )
@@ -16,6 +19,7 @@ test "a question mark that isn't the writer's own asks nothing" {
     "Write `x?` there.",
     "```\nx = y?\n```\nThat's the cause.",
     "<!-- What did\nyou expect? -->\n### What happened?\nIt crashed.",
+    "# What happened?\nIt crashed.",
     "Please be patient.",
     "",
   )
