@@ -70,6 +70,29 @@ test "a mention isn't a link" {
   expect linked(body) == ""
 }
 
+test "a denial names no blocker" {
+  body = each(
+    "We don't depend on #3.",
+    "It's not really blocked by #3",
+    "I don't think it depends on #3",
+  )
+  expect not linked(body).contains("+#3")
+}
+
+expect linked("Sadly not, blocked by #3") == "+#3"
+expect maintainer_tone("I need more time to review this.") == :tells
+
+test "a promise is about what the writer will do" {
+  body = each(
+    "Thanks for working on this!",
+    "It's still not working on Windows.",
+    "I will not merge this as it is.",
+    "A rebase will fix that.",
+    "I'll wait for your changes.",
+  )
+  expect maintainer_tone(body) == :tells
+}
+
 table Snippet   | text: Str {
   question      | "a ? b : c"
   promise       | "I'll fix it."
