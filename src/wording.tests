@@ -93,6 +93,48 @@ test "a promise is about what the writer will do" {
   expect maintainer_tone(body) == :tells
 }
 
+// Whatever an earlier clause denies, it says nothing of the next.
+const earlier_clauses: [Str] = [
+  "",
+  "Sadly not, ",
+  "Not really - ",
+  "I can't: ",
+  "I don't think so but ",
+]
+
+const adverbs: [Str] = ["", "still", "actually", "currently just"]
+
+test "a link is stated or denied by its own clause" {
+  (stated, denied, verb) = each(
+    ("", "not", "blocked by"),
+    ("it's", "it's no longer", "waiting on"),
+    ("we", "we don't", "depend on"),
+    ("these are", "these aren’t", "waiting for"),
+    ("it has been", "it has never been", "blocked on"),
+    ("it will be", "it won't be", "blocked by"),
+  )
+  (earlier, adverb) = (each(earlier_clauses), each(adverbs))
+  expect linked("{earlier}{stated} {adverb} {verb} #3") == "+#3"
+  expect linked("{earlier}{denied} {adverb} {verb} #3") == "-#3"
+  expect linked("{earlier}I'm not sure that {stated} {adverb} {verb} #3") == ""
+}
+
+test "the same words are a promise only if they're said of the writer" {
+  (mine, other, verb) = each(
+    ("I'm", "you're", "working on"),
+    ("we are", "we are not", "working on"),
+    ("I've been", "Bob has been", "looking into"),
+    ("", "thanks for", "looking into"),
+    ("", "a rebase", "will fix"),
+    ("we", "nobody", "will look at"),
+    ("I will", "I will not", "merge"),
+    ("I'll", "I'll never", "merge"),
+  )
+  (earlier, adverb) = (each(earlier_clauses), each(adverbs))
+  expect maintainer_tone("{earlier}{mine} {adverb} {verb} it.") == :promises
+  expect maintainer_tone("{earlier}{other} {adverb} {verb} it.") == :tells
+}
+
 table Snippet   | text: Str {
   question      | "a ? b : c"
   promise       | "I'll fix it."
