@@ -19,6 +19,7 @@
 - An answer is the first comment by any contributor after the request, even a passer-by's. Editing the item's description isn't one.
 - A maintainer's comment is a request if it has a question, or an English phrase such as "could you" or "please attach". Quotations, code and template headings don't count.
 - A maintainer's promise, such as "I'll fix it", or their approval, keeps the turn or takes it back. It sets aside the checks that have failed so far, and the pull request's being a draft. An open blocker still holds the item, and a check that fails afterwards hands it over.
+- A promise has to be about the writer. "Thanks for working on this", "A rebase will fix it", "I will not" and "I'll wait for you" promise nothing, and "I need more time" asks nothing.
 - A draft that was taken on counts as a draft again once a maintainer asks for details or changes, or it's made a draft anew. A push alone doesn't do that.
 - A promise or an approval that also asks for something is only a request.
 - Taking off a label that asks for details only withdraws the request. A draft or a failed check then still counts.
@@ -30,7 +31,7 @@
 - A commit counts as a push by the item's author, unless a robot wrote it. Whatever its own date says, it stays between what people did before and after it in the timeline. One that's dated in the future takes the time of the last thing that a person did before it, and keeps that until the commits change.
 - Only the latest commit's checks are replayed, so a failure that a later push mended doesn't restart the wait. A canceled check isn't a failure.
 - A check failed before a promise or an approval if it finished in an earlier second, whatever date its commit has.
-- GitHub's own "blocked by" links count, as do "blocked on", "waiting on" and "waiting for". "No longer blocked by #3" lifts one. "This blocks #3" does nothing, and a link in a description dates from the opening.
+- GitHub's own "blocked by" links count, as do "blocked on", "waiting on" and "waiting for". A denial, such as "no longer blocked by #3" or "we don't depend on #3", lifts one. "This blocks #3" and "I don't think it's blocked by #3" do nothing, and a link in a description dates from the opening.
 - A blocker may be in another project. One that can't be found blocks nothing, and nor do links that form a circle.
 - An item that's too long for the evening is passed over for younger ones that fit, and named below the list.
 - Of two items that have waited equally long, the lower number comes first. `--time` is rounded down to whole minutes.

@@ -9,16 +9,61 @@ const request_verbs: [Str] = [
   "provide", "rebase", "retest", "run", "send", "share", "test", "try", "update",
 ]
 
-const requests: [Str] = ["can you", "could you", "would you", "let me know", "need more"]
-const promises: [Str] = ["i'll", "i will", "will fix", "will look", "looking into", "working on"]
+const requests: [Str] = ["can you", "could you", "would you", "let me know"]
 const nudges: [Str] = ["any update", "any updates", "any news", "any progress", "eta"]
+
+// "Will fix" and "working on it" are about the writer if they begin a clause, or follow one of
+// these.
+const own_subjects: [Str] = [
+  "i", "i'm", "im", "i've", "we", "we're", "we've", "ok", "okay", "sure", "thanks", "yes",
+]
+
+const conjunctions: [Str] = ["and", "as", "because", "but", "since", "so"]
+
+const fillers: [Str] = [
+  "already", "also", "am", "are", "be", "been", "being", "even", "have", "just", "now", "started",
+  "still",
+]
+
+// How many words before a phrase can change its sense.
+const reach = 8
 
 const blocking_verbs: [Str] = ["blocked", "depend", "depends", "waiting"]
 const punctuation = ascii_set("*_-()[]<>\",:;.!?")
 const closing_marks = ascii_set("*_)\"")
 
 // The words are in lower case, without the punctuation around them.
-type Sentence { words: List<Text> = [], is_question: Bool = false }
+type Sentence { words: List<Text> = [], clause_starts: Set<Int> = Set(), is_question: Bool = false }
+
+// Words such as "still" and "really", mentions and emoji don't change what a clause says.
+fn is_filler(word: Str) -> Bool {
+  fillers.has(word)
+    or (word.ends_with("ly") and word != "only")
+    or word.starts_with("@")
+    or not word.is_ascii()
+}
+
+fn is_denial(word: Str) -> Bool {
+  word is "not" | "never" | "cannot" | "longer" or word.ends_with("n't")
+}
+
+fn Sentence.add(edit self, raw: Str) {
+  word = raw.trim_chars(punctuation)
+  if raw.starts_with("(") { @clause_starts.add(@words.size) }
+  if not word.is_empty() { @words.push(word) }
+  if conjunctions.has(word)
+      or word is "" | "–" | "—"
+      or raw.trim_chars(closing_marks).bytes.last() is some(',' | ':' | ';') {
+    @clause_starts.add(@words.size)
+  }
+}
+
+// The words that lead up to the one at `at` in its clause, without the fillers.
+fn Sentence.lead_up(self, at: Int) -> List<Text> {
+  var start = at
+  while start > max(0, at - reach) and not @clause_starts.has(start) { start -= 1 }
+  @words[start..at].filter(word => not is_filler(word))
+}
 
 fn Sentence.says(self, phrases: [Str]) -> Bool {
   text = " {@words.join(" ")} "
@@ -26,7 +71,32 @@ fn Sentence.says(self, phrases: [Str]) -> Bool {
 }
 
 fn Sentence.is_request(self) -> Bool {
-  @is_question or @says(requests) or (@says(["please"]) and @says(request_verbs))
+  @is_question
+    or @says(requests)
+    or (@says(["please"]) and @says(request_verbs))
+    or (@says(["need more"]) and not @says(["need more time"]))
+}
+
+// `words` are what follows "I will".
+fn is_undertaking(words: [Text]) -> Bool {
+  verb = words.find_where(word => not is_filler(word)) else words.size
+  words[verb..] is not ["not" | "never", ..] | ["wait", "for", "you" | "your", ..]
+}
+
+fn Sentence.is_promise(self) -> Bool {
+  for at in 0..@words.size {
+    promises = match @words[at..] {
+      ["i'll", ..] => is_undertaking(@words[at + 1..])
+      ["i", "will", ..] => is_undertaking(@words[at + 2..])
+      ["will", "fix" | "look", ..] | ["looking", "into", ..] | ["working", "on", ..] =>
+        own_subjects.has(@lead_up(at).last() else "i")
+      else => false
+    }
+
+    if promises { return true }
+  }
+
+  false
 }
 
 // A line ends a sentence, unless an entry of a list comes next, as in "Blocked by:\n- #3".
@@ -38,9 +108,7 @@ fn sentences(body: Str) -> List<Sentence> {
     }
 
     for raw in line.replace("’", "'").replace("](", " ").lower_ascii().words() {
-      word = raw.trim_chars(punctuation)
-      if not word.is_empty() { current.words.push(word) }
-
+      current.add(raw)
       ending = raw.trim_chars(closing_marks)
       current.is_question = ending.ends_with("?") or ending.ends_with("?!")
       if current.is_question or ending.ends_with(".") or ending.ends_with("!") {
@@ -57,7 +125,7 @@ fn sentences(body: Str) -> List<Sentence> {
 pub fn maintainer_tone(body: Str) -> Tone {
   said = sentences(body)
   if said.any(sentence => sentence.is_request()) { return :asks }
-  if said.any(sentence => sentence.says(promises)) { :promises } else { :tells }
+  if said.any(sentence => sentence.is_promise()) { :promises } else { :tells }
 }
 
 // "Any update?" isn't a question here, or "Not yet" would hand the turn to whoever asked.
@@ -79,6 +147,12 @@ fn leading_items(words: [Text], home: Repository) -> List<ItemName> {
   items
 }
 
+// As in "I don't think that it's" or "not sure if we're".
+fn is_doubt(words: [Text]) -> Bool {
+  denial = words.find_where(word => is_denial(word)) else return false
+  words[denial + 1..] is ["think" | "believe" | "sure" | "seem", ..]
+}
+
 pub fn links(body: Str, home: Repository) -> List<Link> {
   var found = List<Link>()
   for sentence in sentences(body) {
@@ -86,12 +160,12 @@ pub fn links(body: Str, home: Repository) -> List<Link> {
     for at, word in sentence.words {
       if not blocking_verbs.has(word) { continue }
       ["by" | "on" | "for", ..] = sentence.words[at + 1..] else continue
+      lead_up = sentence.lead_up(at)
+      if lead_up is [.., "was" | "were"] or is_doubt(lead_up) { continue }
+
+      is_denied = is_denial(lead_up.last() else "")
       for item in leading_items(sentence.words[at + 2..], home) {
-        match sentence.words[..at] {
-          [.., "was" | "were"] => {}
-          [.., "not" | "longer" | "isn't" | "doesn't"] => found.push(:no_longer_blocked_by(item))
-          else => found.push(:blocked_by(item))
-        }
+        found.push(if is_denied { :no_longer_blocked_by(item) } else { :blocked_by(item) })
       }
     }
   }
