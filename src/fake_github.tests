@@ -13,6 +13,7 @@ data Thread {
   is_draft: Bool = false,
   is_missed_among_pulls: Bool = false,
   entries: List<Text> = [],
+  line_comments: List<Text> = [],
   check_runs: List<Text> = [],
   closed_at: Moment? = none,
 }
@@ -88,6 +89,18 @@ pub fn Github.comment(edit self, number: Int, day: Int, login: Str, body: Str) {
 pub fn Github.review(edit self, number: Int, day: Int, login: Str, state: Str, body: Str = "") {
   details = json.object().put("event", "reviewed").put("state", state).put("body", body)
   @add_entry(number, day, login, details)
+}
+
+// Nobody else sees the comment until its review is sent, but GitHub dates it from its writing.
+pub fn Github.review_a_line(edit self, number: Int, day: Int, written: Int, login: Str, body: Str) {
+  edit thread = @threads.get(number) else panic("it was opened")
+  id = thread.entries.size
+  user = json.object().put("login", login).finish()
+  thread.updated_at = february(day)
+  review = json.object().put("event", "reviewed").put("state", "commented").put("id", id)
+  thread.entries.push(review.raw("user", user).put("submitted_at", february(day)).finish())
+  comment = json.object().put("pull_request_review_id", id).put("body", body)
+  thread.line_comments.push(comment.raw("user", user).put("created_at", february(written)).finish())
 }
 
 // `event` is "labeled" or "unlabeled".
@@ -180,7 +193,8 @@ fn Github.answer(self, request: PeerRequest) -> FakeResponse? {
     ["commits", _, "check-runs"] => FakeResponse {
       body: json.object().raw_list("check_runs", thread.check_runs).finish(),
     }
-    ["commits", _, "statuses"] | ["pulls", _, "comments"] => FakeResponse { body: "[]" }
+    ["pulls", _, "comments"] => @page_of(thread.line_comments, request)
+    ["commits", _, "statuses"] => FakeResponse { body: "[]" }
     else => none
   }
 }

@@ -343,6 +343,28 @@ test "a draft is its author's after they push" {
   })
 }
 
+// ## Comments on lines
+
+test "an answer returns the turn, though it was drafted before the last request" {
+  with_tracker(() => {
+    Peers.open(1, day: 1, is_pull_request: true)
+    Peers.comment(1, day: 2, "ann", "Why is this needed?")
+    Peers.comment(1, day: 4, "ann", "Could you answer that?")
+    Peers.review_a_line(1, day: 5, written: 3, "bob", "For high winds.")
+    expect waiting_line() == "Waiting on you for 24 days, since bob replied on 2027-02-05"
+  })
+}
+
+test "a commit from a clock that's ahead doesn't respond to a later request on a line" {
+  with_tracker(() => {
+    Peers.open(1, day: 1, is_pull_request: true)
+    Peers.commit(1, day: 2, dated: 6)
+    Peers.review_a_line(1, day: 3, written: 3, "ann", "Why is this needed?")
+    expect waiting_line()
+      == "Waiting on a contributor for 26 days, since ann asked for details on 2027-02-03"
+  })
+}
+
 // ## From one run to the next
 
 test "only changed timelines are fetched again" {
