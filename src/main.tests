@@ -235,8 +235,8 @@ fn with_failing_pull_request(scene: fn()) {
 fn fail_check(day: Int) { Peers.finish_check(1, day, "failure", name: "test") }
 
 // The line that says who #1 is waiting on.
-fn waiting_line() -> Text {
-  lines = run_command("ann/kite --all").stdout.lines()
+fn waiting_line(cache: Str = "cache") -> Text {
+  lines = run_command("XDG_CACHE_HOME={cache} ann/kite --all").stdout.lines()
   title = lines.find_where(line => line.starts_with("#1 ")) else panic("#1 is open")
   lines[title + 1].trim()
 }
@@ -362,6 +362,43 @@ test "a commit from a clock that's ahead doesn't respond to a later request on a
     Peers.review_a_line(1, day: 3, written: 3, "ann", "Why is this needed?")
     expect waiting_line()
       == "Waiting on a contributor for 26 days, since ann asked for details on 2027-02-03"
+  })
+}
+
+table Remark | login: Str | body: Str {
+  request    | "ann"      | "Why is this needed?"
+  promise    | "ann"      | "I'll fix it."
+  reply      | "ann"      | "That's right."
+  question   | "bob"      | "Is this right?"
+  answer     | "bob"      | "For high winds."
+}
+
+type Day = Int where 1 <= it <= 9
+type Step = says(Remark) | says_on_a_line(Remark, written: Day) | commits(dated: Day)
+type Steps = List<Step> where it.size <= 6
+
+test "a comment on a line counts as a plain one would, made when its review was sent" (
+  steps: Steps,
+) {
+  set_time_limit(120s)
+  with_tracker(() => {
+    waits = [true, false].map(has_lines => {
+      Peers.open(1, day: 1, is_pull_request: true)
+      for index, step in steps {
+        day = 2 + index
+        match step {
+          :says_on_a_line(remark, written) if has_lines =>
+            Peers.review_a_line(1, day, min(written, day), remark.login, remark.body)
+          :says(remark) | :says_on_a_line(remark, _) =>
+            Peers.comment(1, day, remark.login, remark.body)
+          :commits(dated) => Peers.commit(1, day, dated)
+        }
+      }
+
+      waiting_line(cache: "cache-{has_lines}")
+    })
+
+    expect waits[0] == waits[1]
   })
 }
 
