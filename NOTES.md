@@ -28,6 +28,7 @@
 - A maintainer's own item is theirs, unless it's blocked, or a contributor has joined in and been asked or replied to. The same goes for a robot's item.
 - A robot's labels, reviews, links and pushes neither ask nor answer. Any push clears the failed checks.
 - A contributor comes back by commenting, pushing, asking for a review, marking a draft ready or reopening. Their review counts as a comment.
+- A comment on a line of the code counts from when its review was sent, just before the review's verdict. If the timeline lacks that review, it counts from when it was written.
 - A commit counts as a push by the item's author, unless a robot wrote it. Whatever its own date says, it stays between what people did before and after it in the timeline. One that's dated in the future takes the time of the last thing that a person did before it, and keeps that until the commits change.
 - Only the latest commit's checks are replayed, so a failure that a later push mended doesn't restart the wait. A canceled check isn't a failure.
 - A check failed before a promise or an approval if it finished in an earlier second, whatever date its commit has.

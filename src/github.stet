@@ -86,6 +86,8 @@ data Kind is Json { event: Text = "" }
 
 // The fields of all the kinds of entry that are read.
 data Record is Json {
+  id: Int? = none,
+  pull_request_review_id: Int? = none,
   user: User? = none,
   actor: User? = none,
   author_association: Text = "",
@@ -171,25 +173,46 @@ fn get_entries(edit api: Api, path: Url) -> List<RawJson> {
   api.get_rows<RawJson, Text>(path, raw => raw.json())
 }
 
+// The timeline doesn't have what was said on a line of the code. This gives it by its review's id.
+fn line_comments(
+  edit api: Api,
+  repository: Repository,
+  summary: Summary,
+) -> Map<Int?, List<Entry>> {
+  var by_review = Map<Int?, List<Entry>>()
+  if not summary.is_pull_request { return by_review }
+
+  base = path_of(repository)
+  for raw in get_entries(edit api, "{base}/pulls/{summary.number}/comments?per_page=100") {
+    record = decode<Record>(raw)
+    comment = record.entry(:comment(record.body else ""))
+    by_review.get_or_insert(record.pull_request_review_id, []).push(comment)
+  }
+
+  by_review
+}
+
 pub fn timeline(edit api: Api, repository: Repository, summary: Summary) -> List<Entry> {
   base = path_of(repository)
-  var entries = List<Entry>()
-  for raw in get_entries(edit api, "{base}/issues/{summary.number}/timeline?per_page=100") {
+  rows = get_entries(edit api, "{base}/issues/{summary.number}/timeline?per_page=100")
+  var entries = List<Entry>(), unplaced = line_comments(edit api, repository, summary)
+  for raw in rows {
     kind = KnownKind.from_name(decode<Kind>(raw).event) else continue
     record = decode<Record>(raw)
+
+    // A review's comments are dated from their drafting, but nobody saw them until it was sent.
+    if kind == :reviewed and record.id is not none {
+      comments = unplaced.swap_remove(record.id) else []
+      if record.submitted_at is some(at) {
+        entries += comments.map(comment => Entry { ..comment, at, is_in_order: true })
+      }
+    }
+
     deed = record.deed(kind, repository) else continue
     entries.push(Entry { ..record.entry(deed), is_in_order: true })
   }
 
-  // The timeline doesn't have what was said on a line of the code.
-  if summary.is_pull_request {
-    for raw in get_entries(edit api, "{base}/pulls/{summary.number}/comments?per_page=100") {
-      record = decode<Record>(raw)
-      entries.push(record.entry(:comment(record.body else "")))
-    }
-  }
-
-  entries
+  entries + unplaced.values().flat_map(comments => comments)
 }
 
 // ## Checks and blockers

@@ -76,6 +76,29 @@ test "a timeline keeps the entries that can move a turn" {
   }
 }
 
+const reviews_page = `
+  [{"event": "reviewed", "id": 1, "state": "changes_requested", "submitted_at": @4},
+   {"event": "reviewed", "id": 2, "state": "pending"}]
+  `
+
+const lines_page = `
+  [{"pull_request_review_id": 1, "body": "Sent", "created_at": @1},
+   {"pull_request_review_id": 2, "body": "Not sent", "created_at": @2},
+   {"pull_request_review_id": 3, "body": "Alone", "created_at": @3}]
+  `
+
+test "a comment on a line comes just before its review's verdict, once that's sent" {
+  var api = tracker()
+  with Http = serving([reviews_page, lines_page]) {
+    entries = timeline(edit api, home, Summary { ..item(1, []).summary, is_pull_request: true })
+    expect entries.map(entry => (entry.at, entry.deed)) == [
+      (hour(4), :comment("Sent")),
+      (hour(4), :review(:changes_requested, "")),
+      (hour(3), :comment("Alone")),
+    ]
+  }
+}
+
 test "a comment with no time isn't skipped" {
   var api = tracker()
   with Http = serving([`[{"event": "commented"}]`]) {

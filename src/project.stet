@@ -27,7 +27,7 @@ pub data Entry {
   deed: Deed,
   url: Text = "",
   // Whether it's known to have come after the entries above it. A comment on a line of the code
-  // isn't, and nor is an entry that was saved before this was recorded.
+  // isn't if the timeline lacks its review, and nor is an entry saved before this was recorded.
   is_in_order: Bool = false,
 }
 
