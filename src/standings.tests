@@ -93,6 +93,16 @@ test "lifting a blocker doesn't restart a wait that was already the maintainer's
   expect turns_in(project_of([item(1, entries), item(2, [])]))[1] == (1, :maintainer, 2)
 }
 
+test "taking a label off doesn't withdraw a request for changes, or another label's request" {
+  entries = [
+    did(1, ann, :labeled("needs info")),
+    said(2, bob, "Version 3."),
+    did(3, ann, each(Deed.review(:changes_requested, ""), Deed.labeled("needs reproduction"))),
+    did(4, ann, :unlabeled("needs info")),
+  ]
+  expect turns_in(project_of([item(1, entries)])) == [(1, :contributor, 3)]
+}
+
 // ## The rules about turns, from the tracker's entries onward
 
 table Person | account: Account {
