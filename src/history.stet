@@ -104,8 +104,8 @@ fn Reader.acts_in(self, entry: Entry, summary: Summary) -> List<Act> {
     // Anybody else's verdict is only advice.
     :comment(body) | :review(_, body) =>
       [Act.commented(tone_of(role, body))] + @links_in(body, entry.by, summary)
-    :labeled(label) if @config.asks_for_details(label) => [:labeled_needs_details]
-    :unlabeled(label) if @config.asks_for_details(label) => [:unlabeled_needs_details]
+    :labeled(label) if @config.asks_for_details(label) => [:labeled_needs_details(label)]
+    :unlabeled(label) if @config.asks_for_details(label) => [:unlabeled_needs_details(label)]
     :labeled(_) | :unlabeled(_) => []
     :reopened => [:reopened]
     :review_requested => [:requested_review]

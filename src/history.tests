@@ -27,7 +27,8 @@ test "a robot is known by its type, its name or the config, even if it's a membe
   robot = each(bot, Account { login: "ci[bot]" }, Account { login: "helper", is_member: true })
   entries = [said(1, robot, "Blocked by #2"), did(2, robot, :labeled("needs info"))]
   events = events_of(item(1, entries), Config { robots: ["Helper"] })
-  expect events.map(event => (event.role, event.act)) == [(:robot, :labeled_needs_details)]
+  expect events.map(event => (event.role, event.act))
+    == [(:robot, :labeled_needs_details("needs info"))]
 }
 
 test "only the author and the maintainers can name a blocker" {
@@ -53,7 +54,7 @@ test "an approval that asks for something is only a request" {
 
 test "only some labels ask for details" {
   expect acts_of(item(1, [did(1, ann, :labeled("bug")), did(2, ann, :labeled("needs-info"))]))
-    == [:labeled_needs_details]
+    == [:labeled_needs_details("needs-info")]
 }
 
 test "a pull request that was made ready began as a draft" {

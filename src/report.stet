@@ -26,8 +26,8 @@ fn describe(event: Event, home: Repository) -> Text {
     :commented(:asks) => "{by} asked a question"
     :commented(:promises) => "{by} took it on"
     :commented(:tells) => "{by} replied"
-    :labeled_needs_details => "{by} labeled it as needing details"
-    :unlabeled_needs_details => "{by} said that it no longer needs details"
+    :labeled_needs_details(_) => "{by} labeled it as needing details"
+    :unlabeled_needs_details(_) => "{by} said that it no longer needs details"
     :reopened => "{by} reopened it"
     :approved => "{by} approved it"
     :requested_changes => "{by} requested changes"

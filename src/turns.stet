@@ -12,8 +12,8 @@ pub type Tone = asks | promises | tells
 pub type Act =
   | opened(Tone)
   | commented(Tone)
-  | labeled_needs_details
-  | unlabeled_needs_details
+  | labeled_needs_details(label: Text)
+  | unlabeled_needs_details(label: Text)
   | reopened
   | approved
   | requested_changes
@@ -73,14 +73,14 @@ fn Facts.holder(self) -> Holder {
 fn Facts.note_maintainer(edit self, act: Act) {
   @has_answer = false
   match act {
-    :commented(:asks) | :labeled_needs_details => {
+    :commented(:asks) | :labeled_needs_details(_) => {
       @send_back()
       @awaits_details = true
     }
     :requested_changes => @send_back()
     :commented(:promises) | :approved => @take_on()
     :commented(:tells) => if @floor == :question { @floor = :handed_over }
-    :unlabeled_needs_details => if @floor == :handed_over { @floor = :open }
+    :unlabeled_needs_details(_) => if @floor == :handed_over { @floor = :open }
     else => {}
   }
 }
@@ -219,6 +219,11 @@ pub fn replay(opening: Event, events: [Event]) -> Conversation {
     }
   }
 
+  // **Taking a label off withdraws neither a request for changes nor another label's request.**
+  claim if is_contributor_comment(opening) and has_marked_request([opening] + events) {
+    result.turn.holder != :maintainer
+  }
+
   var conversation = Conversation(opening)
   for done, event in events {
     invariant identical(conversation, replayed(opening, events[..done]))
@@ -290,7 +295,7 @@ spec fn is_robot_comment_or_approval(event: Event) -> Bool {
 }
 
 pub spec fn is_request(event: Event) -> Bool {
-  event.role == :maintainer and event.act is :commented(:asks) | :labeled_needs_details
+  event.role == :maintainer and event.act is :commented(:asks) | :labeled_needs_details(_)
 }
 
 pub spec fn is_contributor_comment(event: Event) -> Bool {

@@ -23,7 +23,7 @@ test "a new item waits on the maintainer, whoever opened it" {
 }
 
 test "a request hands the turn over, and the answer returns it" {
-  asking: Step = (:maintainer, each(Act.commented(:asks), Act.labeled_needs_details))
+  asking: Step = (:maintainer, each(Act.commented(:asks), Act.labeled_needs_details("needs info")))
   expect turn_after([report, asking]) == (:contributor, 1)
   expect turn_after([report, asking, comment]) == (:maintainer, 2)
   expect turn_after([report, asking, comment, asking]) == (:contributor, 3)
@@ -47,7 +47,8 @@ test "a promise keeps the turn, or takes it back" {
 }
 
 test "taking the label off takes the turn back" {
-  expect turn_after([report, request, (:maintainer, :unlabeled_needs_details)]) == (:maintainer, 2)
+  expect turn_after([report, request, (:maintainer, :unlabeled_needs_details("needs info"))])
+    == (:maintainer, 2)
 }
 
 test "a maintainer who is talking to nobody keeps the turn" {
@@ -57,7 +58,8 @@ test "a maintainer who is talking to nobody keeps the turn" {
 }
 
 test "a robot neither asks nor answers" {
-  robot: Step = (:robot, each(Act.commented(each(Tone.all)), Act.labeled_needs_details))
+  robot: Step =
+    (:robot, each(Act.commented(each(Tone.all)), Act.labeled_needs_details("needs info")))
   expect turn_after([report, robot]) == (:maintainer, 0)
   expect turn_after([report, request, robot]) == (:contributor, 1)
 }
@@ -122,7 +124,7 @@ test "a promise or an approval sets aside a draft and the checks that have faile
 }
 
 test "a draft that was taken on counts again once details or changes are asked for" {
-  asking = each(request, changes, (Role.maintainer, Act.labeled_needs_details))
+  asking = each(request, changes, (Role.maintainer, Act.labeled_needs_details("needs info")))
   expect turn_after([report, draft, promise, asking, push]) == (:contributor, 3)
   expect turn_after([report, draft, promise, asking, push, promise]) == (:maintainer, 5)
 }
@@ -133,8 +135,8 @@ test "a draft that was taken on stays so after a reply, or a failure that's mend
 }
 
 test "taking the label off sets aside neither a draft nor a failed check" {
-  label: Step = (:maintainer, :labeled_needs_details)
-  unlabel: Step = (:maintainer, :unlabeled_needs_details)
+  label: Step = (:maintainer, :labeled_needs_details("needs info"))
+  unlabel: Step = (:maintainer, :unlabeled_needs_details("needs info"))
   expect turn_after([report, label, each(draft, lint_fails), unlabel]) == (:contributor, 1)
   expect turn_after([report, draft, promise, label, unlabel]) == (:contributor, 3)
 }

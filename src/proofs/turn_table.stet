@@ -54,6 +54,31 @@ spec fn has_open_question(events: [Event]) -> Bool {
   )
 }
 
+spec fn wants_changes(events: [Event]) -> Bool {
+  stands(
+    events,
+    event => event.role == :maintainer and event.act == :requested_changes,
+    event => comes_back(event) or is_promise_or_approval(event),
+  )
+}
+
+spec fn is_asking(events: [Event], label: Text) -> Bool {
+  stands(
+    events,
+    event => event.role == :maintainer
+      and event.act is :labeled_needs_details(added)
+      and added == label,
+    event => (event.act is :unlabeled_needs_details(removed) and removed == label)
+      or comes_back(event)
+      or is_promise_or_approval(event),
+  )
+}
+
+// Whether a review or a label still asks for something.
+spec fn has_marked_request(events: [Event]) -> Bool {
+  wants_changes(events) or any label: Text { is_asking(events, label) }
+}
+
 spec fn was_sent_back(events: [Event]) -> Bool {
   last = events.last() else return false
   earlier = events[..events.size - 1]
@@ -107,7 +132,7 @@ spec fn comes_back(event: Event) -> Bool {
 pub spec fn may_take_back(event: Event) -> Bool {
   comes_back(event)
     or is_promise_or_approval(event)
-    or (event.role == :maintainer and event.act == :unlabeled_needs_details)
+    or (event.role == :maintainer and event.act is :unlabeled_needs_details(_))
 }
 
 // ## The proof
