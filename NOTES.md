@@ -22,7 +22,7 @@
 - A promise has to be about the writer. "Thanks for working on this", "A rebase will fix it", "I will not" and "I'll wait for you" promise nothing, and "I need more time" asks nothing.
 - A draft that was taken on counts as a draft again once a maintainer asks for details or changes, or it's made a draft anew. A push alone doesn't do that.
 - A promise or an approval that also asks for something is only a request.
-- Taking off a label that asks for details only withdraws the request. A draft or a failed check then still counts.
+- Taking off a label that asks for details only withdraws the request. A draft, a failed check, a request for changes or another such label's request then still counts.
 - A contributor's "any update?" isn't a question. An item opens with a question only if its title is one.
 - The wait restarts only when the turn changes hands, or the item is reopened. Lifting its last blocker and then naming another, even in one comment, counts as changing hands. Dates are in UTC.
 - A maintainer's own item is theirs, unless it's blocked, or a contributor has joined in and been asked or replied to. The same goes for a robot's item.

@@ -54,6 +54,9 @@ type Facts {
   is_draft_set_aside: Bool = false,
   failing_checks: List<Text> = [],
   blockers: List<ItemName> = [],
+  // What a maintainer has asked for by a review and by labels, since a contributor last came back.
+  awaits_changes: Bool = false,
+  asking_labels: List<Text> = [],
   awaits_details: Bool = false,
   // Details have come, and no maintainer has done anything since.
   has_answer: Bool = false,
@@ -76,11 +79,19 @@ fn Facts.note_maintainer(edit self, act: Act) {
     :commented(:asks) | :labeled_needs_details(_) => {
       @send_back()
       @awaits_details = true
+      if act is :labeled_needs_details(label) { @asking_labels.push_unique(label) }
     }
-    :requested_changes => @send_back()
+    :requested_changes => {
+      @send_back()
+      @awaits_changes = true
+    }
     :commented(:promises) | :approved => @take_on()
     :commented(:tells) => if @floor == :question { @floor = :handed_over }
-    :unlabeled_needs_details(_) => if @floor == :handed_over { @floor = :open }
+    :unlabeled_needs_details(_) => if @floor == :handed_over
+        and not @awaits_changes
+        and @asking_labels.is_empty() {
+      @floor = :open
+    }
     else => {}
   }
 }
@@ -90,9 +101,15 @@ fn Facts.send_back(edit self) {
   @is_draft_set_aside = false
 }
 
+fn Facts.clear_demands(edit self) {
+  @awaits_changes = false
+  @asking_labels.clear()
+  @failing_checks.clear()
+}
+
 fn Facts.take_on(edit self) {
   @floor = :open
-  @failing_checks.clear()
+  @clear_demands()
   @is_draft_set_aside = true
 }
 
@@ -113,7 +130,7 @@ fn Facts.note_contributor(edit self, act: Act) {
 // is unrelated".
 fn Facts.come_back(edit self) {
   @has_contributor = true
-  @failing_checks.clear()
+  @clear_demands()
   if @floor == :handed_over { @floor = :open }
 }
 
@@ -126,6 +143,7 @@ fn Facts.note_change(edit self, act: Act) {
       @is_draft_set_aside = false
     }
     :marked_ready => @is_draft = false
+    :unlabeled_needs_details(label) => @asking_labels.retain(other => other != label)
     :check_failed(name) => @failing_checks.push_unique(name)
     :check_cleared(name) => @failing_checks.retain(failing => failing != name)
     :linked(blocker) => @blockers.push_unique(blocker)
@@ -247,6 +265,11 @@ pub fn replay(opening: Event, events: [Event]) -> Conversation {
       if is_still_sent_back(events[..done], start) {
         conversation.facts.floor == :handed_over and not conversation.facts.has_answer
       }
+    }
+
+    invariant if conversation.facts.awaits_changes
+        or not conversation.facts.asking_labels.is_empty() {
+      conversation.facts.floor == :handed_over and not conversation.facts.has_answer
     }
 
     // The facts sum up the events so far, as the table reads them.

@@ -51,6 +51,16 @@ test "taking the label off takes the turn back" {
     == (:maintainer, 2)
 }
 
+test "of two labels, taking off the last that still asks takes the turn back" {
+  add_a: Step = (:maintainer, :labeled_needs_details("a"))
+  add_b: Step = (:maintainer, :labeled_needs_details("b"))
+  remove_a: Step = (each(Role.maintainer, Role.robot), :unlabeled_needs_details("a"))
+  remove_b: Step = (:maintainer, :unlabeled_needs_details("b"))
+  expect turn_after([report, add_a, add_b, remove_b]) == (:contributor, 1)
+  expect turn_after([report, add_a, add_b, remove_a, remove_b]) == (:maintainer, 4)
+  expect turn_after([report, add_a, comment, add_b, remove_b]) == (:maintainer, 4)
+}
+
 test "a maintainer who is talking to nobody keeps the turn" {
   note: Step = (:maintainer, :opened(:tells))
   expect turn_after([note, request]) == (:maintainer, 0)

@@ -83,7 +83,7 @@ spec fn was_sent_back(events: [Event]) -> Bool {
   last = events.last() else return false
   earlier = events[..events.size - 1]
   if asks_for_something(last) or (is_remark(last) and has_open_question(earlier)) { return true }
-  not may_take_back(last) and was_sent_back(earlier)
+  (not may_take_back(last) or has_marked_request(events)) and was_sent_back(earlier)
 }
 
 spec fn counts_as_draft(events: [Event]) -> Bool { is_draft(events) and not is_set_aside(events) }
@@ -143,6 +143,8 @@ spec fn sums_up(facts: Facts, events: [Event]) -> Bool {
     and facts.awaits_details == stands(events, is_request, is_contributor_comment)
     and (facts.floor == :question) == has_open_question(events)
     and (facts.floor == :handed_over) == was_sent_back(events)
+    and facts.awaits_changes == wants_changes(events)
+    and (every label: Text { facts.asking_labels.has(label) == is_asking(events, label) })
     and facts.has_contributor == events.any(comes_back)
     and facts.is_draft == is_draft(events)
     and facts.is_draft_set_aside == is_set_aside(events)
@@ -155,6 +157,16 @@ proof fn sums_up_one_more(conversation: Conversation, events: [Event], event: Ev
   claim sums_up(conversation.after(event).facts, events + [event])
 
   prove (events + [event])[..events.size] == events
+
+  // Taking a label off depends on the requests that are left afterwards.
+  facts = conversation.after(event).facts
+  prove every label: Text {
+    facts.asking_labels.has(label) == is_asking(events + [event], label)
+  }
+
+  prove if facts.asking_labels.first() is some(label) { is_asking(events + [event], label) }
+  prove has_marked_request(events + [event])
+    == (facts.awaits_changes or not facts.asking_labels.is_empty())
 }
 
 proof fn holder_follows_table(facts: Facts, events: [Event], opened_by: Role) {
