@@ -450,6 +450,16 @@ test "a blocker that has closed is asked about once, until it's reopened" {
   })
 }
 
+test "a blocker that's reopened and closed between two runs dates the wait anew" {
+  with_project(() => {
+    Peers.close(4, day: 22)
+    _ = run_command("ann/kite")
+    Peers.reopen(4, day: 23, "ann")
+    Peers.close(4, day: 26)
+    expect run_command("ann/kite --all").stdout.contains("#4 was closed on 2027-02-26")
+  })
+}
+
 type Change = asks | answers | promises | links | fails_check | passes_check | closes | reopens
 type Number = Int where 3 <= it <= 5
 type Changes = List<(Number, Change)> where it.size <= 5
