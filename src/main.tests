@@ -488,6 +488,31 @@ test "after any changes, a run with a cache shows what a run without one does" (
   })
 }
 
+type Happening = closes_or_reopens | links | remarks | runs
+
+test "a cache changes no list, however much happens to a blocker between runs" {
+  set_time_limit(120s)
+  with_project(() => {
+    var is_closed = true
+    Peers.close(4, day: 22)
+    _ = run_command("ann/kite")
+    for day in 23..=26 {
+      match each(Happening.all) {
+        :closes_or_reopens => {
+          if is_closed { Peers.reopen(4, day, "ann") } else { Peers.close(4, day) }
+          is_closed = not is_closed
+        }
+        :links => Peers.comment(5, day, "ann", "Blocked by #4")
+        :remarks => Peers.comment(2, day, "ann", "Thanks.")
+        :runs => _ = run_command("ann/kite")
+      }
+    }
+
+    cached = run_command("ann/kite --all")
+    expect cached.exit_code == 0 and cached == run_command("XDG_CACHE_HOME=new ann/kite --all")
+  })
+}
+
 test "a new config applies to timelines that were already fetched" {
   with_project(() => {
     _ = run_command("ann/kite")
