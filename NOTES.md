@@ -1,7 +1,7 @@
 # Notes
 
 ## Open questions
-- Should each run ask again about this project's closed blockers? It asks once, to save calls. So if one is reopened and closed again between two runs, a wait still goes by its first closing, and the list doesn't say so (rule 6). Deleting the cache corrects it.
+None.
 
 ## Rules that must always hold
 1. A robot's comment never changes whose turn it is or resets the wait.
@@ -36,7 +36,7 @@
 - A blocker may be in another project. One that can't be found blocks nothing, and nor do links that form a circle.
 - An item that's too long for the evening is passed over for younger ones that fit, and named below the list.
 - Of two items that have waited equally long, the lower number comes first. `--time` is rounded down to whole minutes.
-- Each run reads the list of open items, then changed timelines (oldest item first), then blockers, then the checks of every pull request.
+- Each run reads the list of open items (and the lately closed ones, if a blocker is closed), then changed timelines (oldest item first), then blockers, then the checks of every pull request.
 - Each page of a list or a timeline but the last is read twice, in case its rows moved meanwhile. If they did, it's read from the start again, and after three tries it counts as unreadable.
 - An item whose timeline has changed but couldn't be read is left out of the list, which says so. If the tracker can't be reached at all, the last list is shown, marked as incomplete.
 - The list is also incomplete if the tracker doesn't give a pull request's latest commit, since its checks can't then be read.

@@ -50,7 +50,9 @@ pub fn Github.open(edit self, number: Int, day: Int, is_pull_request: Bool = fal
 
 pub fn Github.close(edit self, number: Int, day: Int) {
   edit thread = @threads.get(number) else panic("it was opened")
-  if thread.closed_at is none { thread.closed_at = february(day) }
+  if thread.closed_at is not none { return }
+  thread.closed_at = february(day)
+  thread.updated_at = february(day)
 }
 
 pub fn Github.reopen(edit self, number: Int, day: Int, login: Str) {
@@ -165,7 +167,9 @@ fn Github.page_of(self, rows: [Text], request: PeerRequest) -> FakeResponse {
   shown = rows.first_items(page * page_size)[min((page - 1) * page_size, rows.size)..]
   var response = FakeResponse { body: "[{shown.join(",")}]" }
   if rows.size > page * page_size {
-    next = "{@address}/{request.route[1..].join("/")}?page={page + 1}"
+    filters =
+      ["state", "since"].filter_map(key => request.query.get(key).map(value => "&{key}={value}"))
+    next = "{@address}/{request.route[1..].join("/")}?page={page + 1}{filters.join("")}"
     response.headers.push(("link", "<{next}>; rel=\"next\""))
   }
 
@@ -176,9 +180,13 @@ fn Github.answer(self, request: PeerRequest) -> FakeResponse? {
   ["GET", "repos", "ann", "kite", ..] = request.route else return none
   route = request.route[4..]
   if route is [list] {
+    wants_closed = request.query.get("state") == "closed"
+    since = time.parse(request.query.get("since") else "") else Moment.epoch()
     rows = @threads.filter_map((number, thread) => {
       is_among_pulls = thread.is_pull_request and not thread.is_missed_among_pulls
-      is_listed = thread.closed_at is none and (list == "issues" or is_among_pulls)
+      is_listed = (thread.closed_at is not none) == wants_closed
+        and thread.updated_at >= since
+        and (list == "issues" or is_among_pulls)
       if is_listed { some(issue_json(number, thread)) } else { none }
     })
 

@@ -1,5 +1,6 @@
 // What is asked of GitHub's REST API, and how its JSON maps to this program's own types.
 import json { Json, RawJson }
+import time
 import ./api { Api, Trouble }
 import ./names { ItemName, Repository }
 import ./project { Account, BlockerState, CheckResult, Deed, Entry, Summary, Version }
@@ -262,4 +263,22 @@ pub fn blocker_state(edit api: Api, name: ItemName) -> BlockerState {
 
   at = issue.closed_at else fail Trouble.unreadable("a closed item has no time")
   :closed(at, issue.html_url)
+}
+
+data ClosedIssue is Json { number: Int, closed_at: Moment, html_url: Text }
+
+// The closed items that have changed at `since` or later.
+pub fn closed_items(
+  edit api: Api,
+  repository: Repository,
+  since: Moment,
+) -> List<(ItemName, BlockerState)> {
+  after = time.format(since - 1s).replace(".000", "")  // GitHub asks for whole seconds.
+  path: Url = "{path_of(repository)}/issues?state=closed&since={after}&direction=asc&per_page=100"
+  api.get_rows<ClosedIssue, Int>(path, issue => issue.number).map(issue => {
+    (
+      ItemName { repository, number: issue.number },
+      BlockerState.closed(issue.closed_at, issue.html_url),
+    )
+  })
 }

@@ -18,7 +18,7 @@ fn changed_timelines(project: Project) -> List<Fetch> {
   project.unread().map(number => Fetch.timeline(number))
 }
 
-// A closed item of this project would be in the list if it were reopened, so once is enough.
+// Reading the list shows any change to a closed item of this project, so once is enough.
 fn unsettled_blockers(project: Project, config: Config) -> List<Fetch> {
   standings.named_blockers(project, config)
     .filter(name => {
@@ -43,6 +43,26 @@ fn all_checks(project: Project) -> List<Fetch> {
 
 fn listed_item(edit project: Project, number: Int) -> edit Item {
   project.items.get(number) else panic("fetches are only planned for listed items")
+}
+
+// A blocker may have been reopened and closed again since the last list. The latest change in that
+// list says how far to look back, by the tracker's own clock.
+fn update_closed_blockers(edit project: Project, edit api: Api) {
+  home = project.repository
+  if not project.other_blockers.any(
+    (name, state) => name.repository == home and state is :closed(_, _)
+  ) {
+    return
+  }
+
+  since = project.items.map((_, item) => item.summary.version.updated_at).max() else {
+    project.other_blockers.clear()
+    return
+  }
+
+  for (name, state) in github.closed_items(edit api, home, since) {
+    if project.other_blockers.has(name) { project.other_blockers[name] = state }
+  }
 }
 
 fn perform(edit project: Project, edit api: Api, fetch: Fetch) {
@@ -78,7 +98,11 @@ fn perform(edit project: Project, edit api: Api, fetch: Fetch) {
 
   home = project.repository
   match fetch {
-    :list => project.replace_list(github.open_items(edit api, home), Clock.now())
+    :list => {
+      summaries = github.open_items(edit api, home)
+      update_closed_blockers(edit project, edit api)
+      project.replace_list(summaries, Clock.now())
+    }
     :timeline(number) => {
       edit item = listed_item(edit project, number)
       entries = github.timeline(edit api, home, item.summary)
