@@ -97,7 +97,10 @@ fn Links.new(histories: [History]) -> Links {
   claim every found in histories { has_links_of(result.pairs, found) }
 
   var pairs = Set<(ItemName, ItemName)>(), names = Set<ItemName>()
-  for found in histories {
+  for done, found in histories {
+    // No pair is ever taken out.
+    invariant every earlier in 0..done { has_links_of(pairs, histories[earlier]) }
+
     prove every blocker: ItemName {
       if turns.is_linked_to(found.events, blocker) {
         turns.is_linked_to([found.opening] + found.events, blocker)
@@ -110,6 +113,9 @@ fn Links.new(histories: [History]) -> Links {
       pairs.add((found.name, blocker))
       names.extend([found.name, blocker])
     }
+
+    // The replay's blockers are all the links that stand.
+    prove has_links_of(pairs, found)
   }
 
   var ranks = Map<ItemName, Int>()

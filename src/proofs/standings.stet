@@ -96,6 +96,7 @@ proof fn closings_end_links(events: [Event], project: Project) {
   prove every blocker: ItemName {
     if turns.is_linked_to(events, blocker) { project.state_of(blocker) is some(:open) }
   } by {
+    // A link that still stands has no closing after it.
     turns.standing_link_is_not_closed(events, blocker)
   }
 }

@@ -50,6 +50,7 @@ pub proof fn last_answer_decides(opening: Event, events: [Event]) {
   require is_in_order(events)
   claim if ends_answered(events) { replay(opening, events).turn.holder == :maintainer }
 
+  // The replay's own claim goes by the positions of the request and the answer.
   prove every request in 0..events.size {
     every answer in 0..events.size {
       if is_answered_by(events, events[request], events[answer]) {
