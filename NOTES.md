@@ -1,7 +1,15 @@
 # Notes
 
 ## Open questions
-None.
+- Should a maintainer's "Update branch", or a robot's rebase of a contributor's commits, return the turn? Both count as the author's push, so they end a request for changes. Telling them apart means trusting git's names, or a call for each commit.
+- Are two checks with the same name one check? The later result decides, so one workflow's "test" passing hides another's failing, and a canceled rerun clears a failure. Keeping them apart by suite would leave a failure standing after its workflow is triggered again.
+- Should a withdrawn request still get an answer? After "needs info" is taken off, the next "+1" returns the turn, even on a blocked item. That's the safe reading of rule 2.
+- Is an approval a request if only one of its comments on a line asks something? It counts as an approval.
+- Should other projects' timelines be read, to find a circle through them? Such a circle keeps an item out of every evening.
+- Should a blocker's address have to be on the tracker's own host? Any host is taken for it, so a link to a mirror's #3 names this tracker's #3.
+- Should a blocker that the tracker refuses to show (403) count as one that can't be found? It makes every list incomplete, until the link is edited out.
+- Should there be a limit on an item's blockers? Each that's missing or in another project costs a call on every run, so a stranger's issue that names thousands can use up the rate limit.
+- Should checks that were read lately count as current? Without a token, a project with about 30 pull requests never gets a complete list.
 
 ## Rules that must always hold
 1. A robot's comment never changes whose turn it is or resets the wait.
@@ -17,7 +25,7 @@ None.
 - Not every reply of a maintainer's hands over the turn. A request does, and so does a reply to a contributor's question. "Confirmed, that's a bug" leaves the turn where it was.
 - An answer returns the turn even on a blocked item, a draft or a failing pull request, and the turn stays there until a maintainer acts.
 - An answer is the first comment by any contributor after the request, even a passer-by's. Editing the item's description isn't one.
-- A maintainer's comment is a request if it has a question, or an English phrase such as "could you" or "please attach". Quotations, code and template headings don't count.
+- A maintainer's comment is a request if it has a question, or an English phrase such as "could you" or "please attach". Markdown's quotations, code and headings don't count, and nor does a full-width "？".
 - A maintainer's promise, such as "I'll fix it", or their approval, keeps the turn or takes it back. It sets aside the checks that have failed so far, and the pull request's being a draft. An open blocker still holds the item, and a check that fails afterwards hands it over.
 - A promise has to be about the writer. "Thanks for working on this", "A rebase will fix it", "I will not" and "I'll wait for you" promise nothing, and "I need more time" asks nothing.
 - A draft that was taken on counts as a draft again once a maintainer asks for details or changes, or it's made a draft anew. A push alone doesn't do that.
@@ -33,6 +41,7 @@ None.
 - Only the latest commit's checks are replayed, so a failure that a later push mended doesn't restart the wait. A canceled check isn't a failure.
 - A check failed before a promise or an approval if it finished in an earlier second, whatever date its commit has.
 - GitHub's own "blocked by" links count, as do "blocked on", "waiting on" and "waiting for". A denial, such as "no longer blocked by #3" or "we don't depend on #3", lifts one. "This blocks #3" and "I don't think it's blocked by #3" do nothing, and a link in a description dates from the opening.
+- A list of blockers has to come straight below "Depends on:", with no blank line between.
 - A blocker may be in another project. One that can't be found blocks nothing, and nor do links that form a circle.
 - An item that's too long for the evening is passed over for younger ones that fit, and named below the list.
 - Of two items that have waited equally long, the lower number comes first. `--time` is rounded down to whole minutes.

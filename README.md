@@ -23,7 +23,7 @@ Build it with `stet release -o out/whose-turn`, and keep that folder together.
     out/whose-turn ann/kite --time 40m
     out/whose-turn ann/kite --all         # every open item, and whose turn it is
 
-Set `GITHUB_TOKEN` to a token that can read the project. Without one, GitHub allows 60 calls an hour, so a large project takes several runs, each going on where the last stopped. For GitHub Enterprise, set `GITHUB_API_URL` too. The program only reads from the tracker. It keeps what it has read in `~/.cache/whose-turn` (or under `XDG_CACHE_HOME`), which is safe to delete.
+Set `GITHUB_TOKEN` to a token that can read the project. Without one, GitHub allows 60 calls an hour, so a large project takes several runs, each going on where the last stopped. Every run makes two calls for each pull request's checks, so with about 30 open you need a token to get a complete list. For GitHub Enterprise, set `GITHUB_API_URL` too. The program only reads from the tracker. It keeps what it has read in `~/.cache/whose-turn` (or under `XDG_CACHE_HOME`), which is safe to delete.
 
 It exits with 0 for a current list, 1 if it can't make one, 2 for a mistake in the command or the config, and 3 for a list that's incomplete. Such a list says so in its first line.
 
@@ -43,7 +43,7 @@ Put them in `whose-turn.json` in the working folder, or name another file with `
     }
 
 - An item takes its own estimate, or else the longest of its labels', or else the one for its kind. Those are 15 and 30 minutes by default.
-- Without `maintainers`, they're the project's owner, members and collaborators.
+- Without `maintainers`, they're the project's owner, and the members and collaborators who have written on an open item. GitHub may hide a private membership, so name them if the project is an organization's.
 - `robots` adds to the accounts that GitHub marks as bots.
 - `details_labels` replaces the usual labels that ask for details, which are in src/config.stet.
 
@@ -68,19 +68,20 @@ Proved for any events, in the order in which they're replayed:
 - The turn is always the one that the table above gives, with the finer points in NOTES.md. It's never a contributor's unless a maintainer has asked or commented, it was made a draft, or a check has failed.
 - The wait begins with the last event that changed whose turn it is or reopened the item, or else with the opening. A contributor's comment never restarts your wait, and your request or remark never restarts theirs.
 - The first comment by a contributor after a request for details makes it your turn, at least until a maintainer acts.
+- A contributor's item isn't yours while your request for changes, or a label's request for details, still stands. Taking off some other label withdraws neither.
 - Right after your promise or approval that asks for nothing, the item is yours or blocked. It then isn't a contributor's at least until a check fails, it's made a draft, or a maintainer asks for something or makes a comment that isn't a promise.
 
 Proved from the timelines as they were fetched, through dating commits and checks, sorting, and adding blockers:
 - An account is a robot just if GitHub marks it as one, its name ends in `[bot]`, or your config names it. Robots' comments and reviews change no item's turn or wait. A commit's date is only believed if it's no later than the timeline's reading, and reading the same commits again doesn't move that time.
 - An answer that's later than the request makes it your turn, if no maintainer has acted since. This leaves out a maintainer's own pull request.
 - An item isn't a contributor's if your promise or approval is later than its failed checks, its being made a draft and all else that maintainers did, whatever dates its commits have.
-- A contributor's item isn't yours if your request is the last thing that a person did, and has no commit below it in the timeline. This leaves out a request on a line of the code, and a timeline that an earlier version saved and that hasn't been read since.
+- A contributor's item isn't yours if your request is the last thing that a person did, and has no commit below it in the timeline. This leaves out a request on a line of the code whose review the timeline lacks, and a timeline that an earlier version saved and that hasn't been read since.
 - Every finished check of the latest commit becomes an event, dated no earlier than it finished.
-- An item only waits on blockers that were open when last read, and items never wait on each other in a circle.
+- An item only waits on blockers that were open when last read, and this project's items never wait on each other in a circle. A circle through another project isn't noticed.
 
-The three about answers, promises and requests leave out things done in the same second, including the opening.
+The three about answers, promises and requests leave out things done in the same second, including the opening. All of a review's comments count as made in the same second.
 
-Only tested: reading GitHub's JSON, who counts as a maintainer, recognizing a request, a question, a promise or a link in a comment, making the events for drafts, pushes and links, the exact dates given to commits, checks and blockers' closings, and that a link outside any circle is never taken for a circular one.
+Only tested: reading GitHub's JSON, dating a comment on a line, who counts as a maintainer, recognizing a request, a question, a promise or a link in a comment, making the events for drafts, pushes and links, the exact dates given to commits, checks and blockers' closings, and that a link outside any circle is never taken for a circular one.
 
 ### The evening
 Proved:
@@ -93,10 +94,10 @@ Only tested: choosing each estimate, the counts in the first line, the lines bel
 ### The rate limit
 Proved:
 - All calls go through one function, which sends nothing during a pause. Nothing in a run shortens a pause.
-- A reply that says that the limit is used up begins a pause. That lasts as long as the reply asks, but at least a minute and at most a day.
+- A reply that says that the limit is used up begins a pause. That lasts from a minute to a day, and within those bounds is no shorter than the reply asks.
 - A run takes up the saved pause before its first call, and tries to save a new one when it has finished fetching. A saved pause reads back as the same time.
 
-Only tested: working out the reset from the headers, that two runs use the same file for the pause, and that they take turns. The pause is lost if it can't be saved, if the run is killed just before saving it, or if its file is damaged or deleted. The next run then makes one call, and pauses again.
+Only tested: working out the reset from the headers, that a pause is no longer than it need be, that two runs use the same file for the pause, and that they take turns. The pause is lost if it can't be saved, if the run is killed just before saving it, or if its file is damaged or deleted. The next run then makes one call, and pauses again.
 
 ### An out-of-date list
 Proved:
@@ -104,6 +105,6 @@ Proved:
 - If they all did, that run read the open items and every pull request's checks, and each timeline has the version that the list of items gave. It also asked about each blocker that it found, except this project's open items and those that it had already seen closed.
 - An item is left out just if its timeline is missing or out of date.
 
-Only tested: that a change gives an item a new version, reading every page of a reply, finding the blockers to ask about, naming what's left out, and saving the timelines.
+Only tested: that a complete list isn't marked INCOMPLETE, reading every page of a reply even as its rows move, finding the blockers to ask about, noticing that one has closed a second time, naming what's left out, and saving the timelines.
 
-The tests use a fake GitHub, with simulated network and disk failures. The program hasn't been run against the real one. The least certain parts are the shape of `blocked_by_added` entries, and that a timeline lists a commit where it was pushed.
+The tests use a fake GitHub, with simulated network and disk failures. The program hasn't been run against the real one. The least certain parts are the shape of `blocked_by_added` entries, that a timeline lists every review, that it lists a commit where it was pushed, and that every change, such as editing a comment, shows in the list of items. One that doesn't is missed without a warning, until the item changes again.
