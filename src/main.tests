@@ -343,6 +343,31 @@ test "a draft is its author's after they push" {
   })
 }
 
+// ## Answers and waits
+
+// Bob opens #1 and #2 on the 1st.
+fn with_two_items(scene: fn()) {
+  for number in 1..=2 { Peers.open(number, day: 1) }
+  with_tracker(scene)
+}
+
+test "the author's answer returns the turn after a passer-by's comment, but only once" {
+  with_two_items(() => {
+    is_draft = each(false, true)
+    if is_draft { Peers.open_draft(1, day: 1) }
+    Peers.comment(1, day: 2, "ann", if is_draft { "Which OS?" } else { "Blocked by #2. Which OS?" })
+    Peers.comment(1, day: 3, "cy", "+1")
+    Peers.comment(1, day: 4, "ann", "Thanks, cy.")
+    Peers.comment(1, day: 5, "bob", "Linux.")
+    expect waiting_line() == "Waiting on you for 24 days, since bob replied on 2027-02-05"
+
+    Peers.comment(1, day: 6, "ann", "Thanks.")
+    Peers.comment(1, day: 7, "bob", "Any update?")
+    holder = if is_draft { "a contributor" } else { "#2" }
+    expect waiting_line() == "Waiting on {holder} for 23 days, since ann replied on 2027-02-06"
+  })
+}
+
 // ## Comments on lines
 
 test "an answer returns the turn, though it was drafted before the last request" {
