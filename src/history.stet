@@ -126,7 +126,7 @@ fn was_opened_as_draft(summary: Summary, entries: [Entry]) -> Bool {
 pub fn Reader.opening(self, summary: Summary) -> Event {
   role = @role_of(summary.author)
   act = Act.opened(tone_of(role, summary.title))
-  Event { at: summary.created_at, role, act, by: summary.author.login, url: summary.url }
+  Event { at: summary.created_at, role, act, is_by_author: true, by: summary.author.login, url: summary.url }
 }
 
 // What was true of the item from the start.
@@ -205,12 +205,14 @@ fn Reader.with_commits_dated(
 }
 
 fn Reader.events_in(self, entry: Entry, summary: Summary) -> List<Event> {
-  claim @is_kept_in(entry, result)
-  claim every event in result { @comes_from(event, entry) }
+  claim @is_kept_in(entry, result, summary)
+  claim every event in result { @comes_from(event, entry, summary) }
 
   role = @role_of(entry.by)
+  is_by_author = entry.by.login == summary.author.login
   url = if entry.url.is_empty() { summary.url } else { entry.url }
-  @acts_in(entry, summary).map(act => Event { at: entry.at, role, act, by: entry.by.login, url })
+  @acts_in(entry, summary)
+    .map(act => Event { at: entry.at, role, act, is_by_author, by: entry.by.login, url })
 }
 
 // Checks are for the last push, however late it's dated. But one that finished before a promise or

@@ -178,6 +178,28 @@ test "an answer returns the turn, whatever came before and whatever it says" (
   expect standings_after(entries).all(each => each.turn.holder == :maintainer)
 }
 
+test "on a blocked item, just the first comment and the author's first are answers" {
+  var entries: List<Entry> = [said(1, ann, "Blocked by #2. Which version?")]
+  var since_request = List<Person>(), is_mine = false
+  for at in 2..=6 {
+    (person, asks) = each((Person.owner, true), (each(Person.all), false))
+    entries.push(said(at, person.account, if asks { "Which version?" } else { "Thanks." }))
+    if person == :owner {
+      is_mine = false
+      if asks { since_request.clear() }
+    } else {
+      if since_request.is_empty() or (person == :author and not since_request.has(:author)) {
+        is_mine = true
+      }
+
+      since_request.push(person)
+    }
+
+    expect turn_after(entries).holder
+      == if is_mine { Holder.maintainer } else { Holder.another_item }
+  }
+}
+
 test "an approval that asks for something counts just as the request would" (
   before: List<(Hour, Person, Move)>,
   after: List<(Hour, Person, Move)>,

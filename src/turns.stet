@@ -28,7 +28,14 @@ pub type Act =
   | blocker_closed(blocker: ItemName)
 
 // Something that happened to an item. `by` and `url` are only there to be shown.
-pub data Event { at: Moment, role: Role, act: Act, by: Text = "", url: Text = "" }
+pub data Event {
+  at: Moment,
+  role: Role,
+  act: Act,
+  is_by_author: Bool = false,
+  by: Text = "",
+  url: Text = "",
+}
 
 pub fn Event.takes_on(self) -> Bool {
   @role == :maintainer and @act is :commented(:promises) | :approved
@@ -218,7 +225,8 @@ pub fn replay(opening: Event, events: [Event]) -> Conversation {
     may_hand_back(opening) or events.any(may_hand_back)
   }
 
-  // **An answer returns the turn,** and it stays returned until a maintainer acts.
+  // **An answer returns the turn,** and it stays returned until a maintainer acts. The author's does
+  // so whoever has commented in between.
   claim every request in 0..events.size {
     every answer in request + 1..events.size {
       if is_unseen_answer(events, request, answer) { result.turn.holder == :maintainer }
@@ -325,6 +333,10 @@ pub spec fn is_contributor_comment(event: Event) -> Bool {
   event.role == :contributor and event.act is :commented(_) | :opened(_)
 }
 
+pub spec fn is_author_comment(event: Event) -> Bool {
+  is_contributor_comment(event) and event.is_by_author
+}
+
 // A word from the side that's waiting, other than one that takes the item on.
 spec fn is_nudge(event: Event, holder: Holder) -> Bool {
   match holder {
@@ -341,10 +353,18 @@ spec fn is_open_request(events: [Event], request: Int, end: Int) -> Bool {
     and every between in request + 1..end { not is_contributor_comment(events[between]) }
 }
 
+// The same, but others than the author may have commented.
+spec fn is_open_to_author(events: [Event], request: Int, end: Int) -> Bool {
+  0 <= request < end <= events.size
+    and is_request(events[request])
+    and every between in request + 1..end { not is_author_comment(events[between]) }
+}
+
 // Whether `answer` answers `request`, and no maintainer has done anything since.
 spec fn is_unseen_answer(events: [Event], request: Int, answer: Int) -> Bool {
   answer < events.size
-    and is_open_request(events, request, answer)
+    and (is_open_request(events, request, answer)
+      or (is_open_to_author(events, request, answer) and events[answer].is_by_author))
     and is_contributor_comment(events[answer])
     and every later in answer + 1..events.size { events[later].role != :maintainer }
 }

@@ -113,8 +113,14 @@ spec fn Reader.is_contributor_comment(self, entry: Entry) -> Bool {
   @role_of(entry.by) == :contributor and entry.deed is :comment(_) | :review(_, _)
 }
 
-// Whether `answer` is the first comment by a contributor since `request`, and no maintainer has
-// done anything since. On a maintainer's own item, any commit might be such a thing.
+// Whether `other` would leave `answer` nothing to answer, if it came first.
+spec fn Reader.answers_for(self, summary: Summary, other: Entry, answer: Entry) -> Bool {
+  @is_contributor_comment(other)
+    and (other.by.login == summary.author.login or answer.by.login != summary.author.login)
+}
+
+// Whether `answer` is the first comment since `request` by a contributor, or by the author, and no
+// maintainer has done anything since. On a maintainer's own item, any commit might be such a thing.
 spec fn Reader.is_answered_by(
   self,
   summary: Summary,
@@ -130,7 +136,7 @@ spec fn Reader.is_answered_by(
       if other.deed == :committed {
         @role_of(summary.author) != :maintainer
       } else {
-        not (@is_contributor_comment(other) and request.at <= other.at < answer.at)
+        not (@answers_for(summary, other, answer) and request.at <= other.at < answer.at)
           and not (@role_of(other.by) == :maintainer and other.at >= answer.at)
       }
     }
@@ -197,9 +203,10 @@ pub spec fn Reader.ends_sent_back(self, summary: Summary, entries: [Entry]) -> B
   }
 }
 
-// Whether `event` has the time and the role of `entry`, and means no more than it does.
-spec fn Reader.comes_from(self, event: Event, entry: Entry) -> Bool {
+// Whether `event` has the time and the doer of `entry`, and means no more than it does.
+spec fn Reader.comes_from(self, event: Event, entry: Entry, summary: Summary) -> Bool {
   event.at == entry.at
+    and event.is_by_author == (entry.by.login == summary.author.login)
     and event.role == @role_of(entry.by)
     and (@is_contributor_comment(entry) or not turns.is_contributor_comment(event))
     and not (@asks_for_something(entry) and turns.may_take_back(event))
@@ -212,7 +219,7 @@ spec fn Reader.comes_from(self, event: Event, entry: Entry) -> Bool {
 }
 
 // Whether `events` have the request, the comment or the promise that `entry` makes.
-spec fn Reader.is_kept_in(self, entry: Entry, events: [Event]) -> Bool {
+spec fn Reader.is_kept_in(self, entry: Entry, events: [Event], summary: Summary) -> Bool {
   (not @is_request(entry)
       or any event in events { event.at == entry.at and turns.is_request(event) })
     and (not @asks_for_something(entry)
@@ -220,7 +227,7 @@ spec fn Reader.is_kept_in(self, entry: Entry, events: [Event]) -> Bool {
     and (not @takes_on(entry)
       or any event in events { event.at == entry.at and turns.is_promise_or_approval(event) })
     and (not @is_contributor_comment(entry)
-      or any event in events { event.at == entry.at and turns.is_contributor_comment(event) })
+      or any event in events { event.at == entry.at and turns.is_contributor_comment(event) and event.is_by_author == (entry.by.login == summary.author.login) })
 }
 
 // Whether `dated` differs only in its commits, none of which has passed the last word.
@@ -261,8 +268,8 @@ spec fn Reader.may_be_dated_as(self, entry: Entry, dated: Entry, summary: Summar
 
 spec fn Reader.are_deeds_of(self, deeds: [Event], dated: [Entry], summary: Summary) -> Bool {
   opaque
-  (every entry in dated { @is_kept_in(entry, deeds) }) and every event in deeds {
-    is_first_event(event, summary) or any entry in dated { @comes_from(event, entry) }
+  (every entry in dated { @is_kept_in(entry, deeds, summary) }) and every event in deeds {
+    is_first_event(event, summary) or any entry in dated { @comes_from(event, entry, summary) }
   }
 }
 
@@ -333,17 +340,20 @@ proof fn answer_is_kept(reader: Reader, stages: Stages, results: [CheckResult], 
     }
   } by {
     prove any event in stages.events { event.at == request.at and turns.is_request(event) }
+    is_by_author = answer.by.login == summary.author.login
     prove any event in stages.events {
-      event.at == answer.at and turns.is_contributor_comment(event)
+      event.at == answer.at and turns.is_contributor_comment(event) and event.is_by_author == is_by_author
     }
 
     prove every other in stages.dated {
-      not (reader.is_contributor_comment(other) and request.at <= other.at < answer.at)
+      not (reader.answers_for(summary, other, answer) and request.at <= other.at < answer.at)
         and not (reader.role_of(other.by) == :maintainer and other.at >= answer.at)
     }
 
     prove every other in stages.events {
-      not (turns.is_contributor_comment(other) and request.at <= other.at < answer.at)
+      not (turns.is_contributor_comment(other)
+          and (other.is_by_author or not is_by_author)
+          and request.at <= other.at < answer.at)
         and not (other.role == :maintainer and other.at >= answer.at)
     }
   }

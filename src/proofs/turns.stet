@@ -7,16 +7,21 @@ pub spec fn is_in_order(events: [Event]) -> Bool {
   }
 }
 
-// Whether `answer` is the first comment by a contributor since `request`, and no maintainer has
-// done anything since.
+// Whether `answer` is the first comment since `request` by a contributor, or by the author, and no
+// maintainer has done anything since.
 pub spec fn is_answered_by(events: [Event], request: Event, answer: Event) -> Bool {
   is_request(request)
     and is_contributor_comment(answer)
     and request.at < answer.at
     and every other in events {
-      not (is_contributor_comment(other) and request.at <= other.at < answer.at)
+      not (answers_for(other, answer) and request.at <= other.at < answer.at)
         and not (other.role == :maintainer and other.at >= answer.at)
     }
+}
+
+// Whether `other` would leave `answer` nothing to answer, if it came first.
+pub spec fn answers_for(other: Event, answer: Event) -> Bool {
+  is_contributor_comment(other) and (other.is_by_author or not answer.is_by_author)
 }
 
 pub spec fn is_taken_on_by(events: [Event], promise: Event) -> Bool {
