@@ -20,11 +20,12 @@
 6. I'm never shown an out-of-date list as if it were current.
 7. Right after I promise or approve, asking for nothing, the item is never waiting on a contributor.
 8. A robot's promise or approval never takes a turn for me.
+9. The author's answer to my request returns the turn to me, whoever commented in between.
 
 ## Other rules
 - Not every reply of a maintainer's hands over the turn. A request does, and so does a reply to a contributor's question. "Confirmed, that's a bug" leaves the turn where it was.
 - An answer returns the turn even on a blocked item, a draft or a failing pull request, and the turn stays there until a maintainer acts.
-- An answer is the first comment by any contributor after the request, even a passer-by's. Editing the item's description isn't one.
+- Editing the item's description isn't an answer. Nor is a push, and it doesn't use up the author's chance to give one.
 - A maintainer's comment is a request if it has a question, or an English phrase such as "could you" or "please attach". Markdown's quotations, code and headings don't count, and nor does a full-width "？".
 - A maintainer's promise, such as "I'll fix it", or their approval, keeps the turn or takes it back. It sets aside the checks that have failed so far, and the pull request's being a draft. An open blocker still holds the item, and a check that fails afterwards hands it over.
 - A promise has to be about the writer. "Thanks for working on this", "A rebase will fix it", "I will not" and "I'll wait for you" promise nothing, and "I need more time" asks nothing.

@@ -60,6 +60,8 @@ The first line that applies decides. You take an item on by approving it, or wit
 | A check failed on a contributor's pull request, and since then no contributor has responded and you haven't taken it on | a contributor |
 | Anything else | you |
 
+After a request for details, the first comment by any contributor is an answer, even a passer-by's. So is the first by the item's author, if they're a contributor, whoever has commented in between. Nobody else gets this second chance, and the author's later comments aren't answers until you ask again.
+
 ## What's proved, and what's tested
 `stet prove --list-claims` prints the claims. Their terms and lemmas are in src/proofs/. They say nothing of a run that panics.
 
@@ -67,13 +69,13 @@ The first line that applies decides. You take an item on by approving it, or wit
 Proved for any events, in the order in which they're replayed:
 - The turn is always the one that the table above gives, with the finer points in NOTES.md. It's never a contributor's unless a maintainer has asked or commented, it was made a draft, or a check has failed.
 - The wait begins with the last event that changed whose turn it is or reopened the item, or else with the opening. A contributor's comment never restarts your wait, and your request or remark never restarts theirs.
-- The first comment by a contributor after a request for details makes it your turn, at least until a maintainer acts.
+- The first comment by a contributor after a request for details makes it your turn, at least until a maintainer acts. So does the author's first, whoever commented in between.
 - A contributor's item isn't yours while your request for changes, or a label's request for details, still stands. Taking off some other label withdraws neither.
 - Right after your promise or approval that asks for nothing, the item is yours or blocked. It then isn't a contributor's at least until a check fails, it's made a draft, or a maintainer asks for something or makes a comment that isn't a promise.
 
 Proved from the timelines as they were fetched, through dating commits and checks, sorting, and adding blockers:
 - An account is a robot just if GitHub marks it as one, its name ends in `[bot]`, or your config names it. Robots' comments and reviews change no item's turn or wait. A commit's date is only believed if it's no later than the timeline's reading, and reading the same commits again doesn't move that time.
-- An answer that's later than the request makes it your turn, if no maintainer has acted since. This leaves out a maintainer's own pull request.
+- Either kind of answer, if it's later than the request, makes it your turn, if no maintainer has acted since. This leaves out a maintainer's own pull request.
 - An item isn't a contributor's if your promise or approval is later than its failed checks, its being made a draft and all else that maintainers did, whatever dates its commits have.
 - A contributor's item isn't yours if your request is the last thing that a person did, and has no commit below it in the timeline. This leaves out a request on a line of the code whose review the timeline lacks, and a timeline that an earlier version saved and that hasn't been read since.
 - Every finished check of the latest commit becomes an event, dated no earlier than it finished.

@@ -126,7 +126,14 @@ fn was_opened_as_draft(summary: Summary, entries: [Entry]) -> Bool {
 pub fn Reader.opening(self, summary: Summary) -> Event {
   role = @role_of(summary.author)
   act = Act.opened(tone_of(role, summary.title))
-  Event { at: summary.created_at, role, act, is_by_author: true, by: summary.author.login, url: summary.url }
+  Event {
+    at: summary.created_at,
+    role,
+    act,
+    is_by_author: true,
+    by: summary.author.login,
+    url: summary.url,
+  }
 }
 
 // What was true of the item from the start.

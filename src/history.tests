@@ -68,7 +68,8 @@ test "a pull request that was made ready began as a draft" {
 test "a commit with an impossible date is dated by the last thing that a person did" {
   commit = did(each(1, 99_999), Account { login: "Bob Jones" }, :committed)
   events = events_of(item(1, [said(5, ann, "Why?"), said(7, bot, ""), commit]))
-  expect events[1] == Event { at: hour(5), role: :contributor, act: :pushed, is_by_author: true, by: "bob" }
+  expect events[1]
+    == Event { at: hour(5), role: :contributor, act: :pushed, is_by_author: true, by: "bob" }
 }
 
 test "a commit stays before what a person did next, though not before a comment on a line" {

@@ -64,7 +64,9 @@ type Facts {
   // What a maintainer has asked for by a review and by labels, since a contributor last came back.
   awaits_changes: Bool = false,
   asking_labels: List<Text> = [],
+  // Since the last request for details, no contributor has commented, and the author hasn't.
   awaits_details: Bool = false,
+  awaits_author: Bool = false,
   // Details have come, and no maintainer has done anything since.
   has_answer: Bool = false,
 }
@@ -86,6 +88,7 @@ fn Facts.note_maintainer(edit self, act: Act) {
     :commented(:asks) | :labeled_needs_details(_) => {
       @send_back()
       @awaits_details = true
+      @awaits_author = true
       if act is :labeled_needs_details(label) { @asking_labels.push_unique(label) }
     }
     :requested_changes => {
@@ -120,13 +123,14 @@ fn Facts.take_on(edit self) {
   @is_draft_set_aside = true
 }
 
-fn Facts.note_contributor(edit self, act: Act) {
+fn Facts.note_contributor(edit self, act: Act, is_author: Bool) {
   match act {
     :opened(tone) | :commented(tone) => {
       @come_back()
       if tone == :asks { @floor = :question }
-      if @awaits_details { @has_answer = true }
+      if @awaits_details or (@awaits_author and is_author) { @has_answer = true }
       @awaits_details = false
+      if is_author { @awaits_author = false }
     }
     :reopened | :requested_review | :pushed | :marked_ready => @come_back()
     else => {}
@@ -163,7 +167,7 @@ fn Facts.note(edit self, event: Event) {
   @note_change(event.act)
   match event.role {
     :maintainer => @note_maintainer(event.act)
-    :contributor => @note_contributor(event.act)
+    :contributor => @note_contributor(event.act, event.is_by_author)
     :robot => {}
   }
 }
@@ -225,8 +229,8 @@ pub fn replay(opening: Event, events: [Event]) -> Conversation {
     may_hand_back(opening) or events.any(may_hand_back)
   }
 
-  // **An answer returns the turn,** and it stays returned until a maintainer acts. The author's does
-  // so whoever has commented in between.
+  // **An answer returns the turn,** and it stays returned until a maintainer acts. The author's
+  // does so whoever has commented in between.
   claim every request in 0..events.size {
     every answer in request + 1..events.size {
       if is_unseen_answer(events, request, answer) { result.turn.holder == :maintainer }
@@ -255,6 +259,10 @@ pub fn replay(opening: Event, events: [Event]) -> Conversation {
     invariant identical(conversation, replayed(opening, events[..done]))
     invariant every request in 0..done {
       if is_open_request(events, request, done) { conversation.facts.awaits_details }
+    }
+
+    invariant every request in 0..done {
+      if is_open_to_author(events, request, done) { conversation.facts.awaits_author }
     }
 
     invariant every request in 0..done {

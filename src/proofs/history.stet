@@ -226,8 +226,11 @@ spec fn Reader.is_kept_in(self, entry: Entry, events: [Event], summary: Summary)
       or any event in events { event.at == entry.at and turns.asks_for_something(event) })
     and (not @takes_on(entry)
       or any event in events { event.at == entry.at and turns.is_promise_or_approval(event) })
-    and (not @is_contributor_comment(entry)
-      or any event in events { event.at == entry.at and turns.is_contributor_comment(event) and event.is_by_author == (entry.by.login == summary.author.login) })
+    and (not @is_contributor_comment(entry) or any event in events {
+      event.at == entry.at
+        and turns.is_contributor_comment(event)
+        and event.is_by_author == (entry.by.login == summary.author.login)
+    })
 }
 
 // Whether `dated` differs only in its commits, none of which has passed the last word.
@@ -342,7 +345,9 @@ proof fn answer_is_kept(reader: Reader, stages: Stages, results: [CheckResult], 
     prove any event in stages.events { event.at == request.at and turns.is_request(event) }
     is_by_author = answer.by.login == summary.author.login
     prove any event in stages.events {
-      event.at == answer.at and turns.is_contributor_comment(event) and event.is_by_author == is_by_author
+      event.at == answer.at
+        and turns.is_contributor_comment(event)
+        and event.is_by_author == is_by_author
     }
 
     prove every other in stages.dated {

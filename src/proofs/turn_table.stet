@@ -35,6 +35,7 @@ spec fn has_unseen_answer(events: [Event]) -> Bool {
   last = events.last() else return false
   earlier = events[..events.size - 1]
   (is_contributor_comment(last) and stands(earlier, is_request, is_contributor_comment))
+    or (is_author_comment(last) and stands(earlier, is_request, is_author_comment))
     or (last.role != :maintainer and has_unseen_answer(earlier))
 }
 
@@ -141,6 +142,7 @@ spec fn sums_up(facts: Facts, events: [Event]) -> Bool {
   opaque
   facts.has_answer == has_unseen_answer(events)
     and facts.awaits_details == stands(events, is_request, is_contributor_comment)
+    and facts.awaits_author == stands(events, is_request, is_author_comment)
     and (facts.floor == :question) == has_open_question(events)
     and (facts.floor == :handed_over) == was_sent_back(events)
     and facts.awaits_changes == wants_changes(events)
