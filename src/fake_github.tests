@@ -88,21 +88,31 @@ pub fn Github.comment(edit self, number: Int, day: Int, login: Str, body: Str) {
   @add_entry(number, day, login, json.object().put("event", "commented").put("body", body))
 }
 
-pub fn Github.review(edit self, number: Int, day: Int, login: Str, state: Str, body: Str = "") {
-  details = json.object().put("event", "reviewed").put("state", state).put("body", body)
-  @add_entry(number, day, login, details)
-}
-
-// Nobody else sees the comment until its review is sent, but GitHub dates it from its writing.
-pub fn Github.review_a_line(edit self, number: Int, day: Int, written: Int, login: Str, body: Str) {
+// Nobody else sees `lines` until the review is sent, but GitHub dates them from their writing.
+pub fn Github.review(
+  edit self,
+  number: Int,
+  day: Int,
+  login: Str,
+  state: Str,
+  body: Str = "",
+  lines: [Str] = [],
+  written: Int? = none,
+) {
   edit thread = @threads.get(number) else panic("it was opened")
   id = thread.entries.size
-  user = json.object().put("login", login).finish()
-  thread.updated_at = february(day)
-  review = json.object().put("event", "reviewed").put("state", "commented").put("id", id)
-  thread.entries.push(review.raw("user", user).put("submitted_at", february(day)).finish())
-  comment = json.object().put("pull_request_review_id", id).put("body", body)
-  thread.line_comments.push(comment.raw("user", user).put("created_at", february(written)).finish())
+  for line in lines {
+    comment = json.object().put("pull_request_review_id", id).put("body", line)
+      .raw("user", json.object().put("login", login).finish())
+    thread.line_comments.push(comment.put("created_at", february(written else day)).finish())
+  }
+
+  details = json.object().put("event", "reviewed").put("state", state).put("body", body)
+  @add_entry(number, day, login, details.put("id", id).put("submitted_at", february(day)))
+}
+
+pub fn Github.review_a_line(edit self, number: Int, day: Int, written: Int, login: Str, body: Str) {
+  @review(number, day, login, "commented", lines: [body], written: written)
 }
 
 // `event` is "labeled" or "unlabeled".

@@ -368,6 +368,24 @@ test "the author's answer returns the turn after a passer-by's comment, but only
   })
 }
 
+test "an approval with a question on a line doesn't restart my wait" {
+  with_tracker(() => {
+    Peers.open(1, day: 1, is_pull_request: true)
+    Peers.review(1, day: 9, "ann", "approved", lines: ["Why is this needed?"])
+    expect waiting_line() == "Waiting on you for 28 days, since bob opened it on 2027-02-01"
+  })
+}
+
+test "a comment that lifts a blocker and promises doesn't restart my wait" {
+  with_two_items(() => {
+    Peers.open_draft(1, day: 1)
+    Peers.comment(1, day: 2, "ann", "Blocked by #2. Which OS?")
+    Peers.comment(1, day: 3, "bob", "Linux.")
+    Peers.comment(1, day: 9, "ann", "No longer blocked by #2. I'll finish this myself.")
+    expect waiting_line() == "Waiting on you for 26 days, since bob replied on 2027-02-03"
+  })
+}
+
 // ## Comments on lines
 
 test "an answer returns the turn, though it was drafted before the last request" {
