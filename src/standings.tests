@@ -1,4 +1,4 @@
-import ./project { Account, CheckResult, Checks, Deed, Entry, Item }
+import ./project { Account, CheckResult, Checks, Deed, Entry, Item, Verdict }
 import ./samples { ann, bob, bot, cy, did, hour, item, name, project_of, said, said_on_a_line }
 import ./turns { Holder, Turn }
 
@@ -111,12 +111,13 @@ table Person | account: Account {
   passer_by  | cy
 }
 
-table Words | text: Str {
-  question  | "Which version?"
-  promise   | "I'll fix it."
-  link      | "Blocked by #2"
-  unlink    | "No longer blocked by #2"
-  plain     | "Version 3."
+table Words  | text: Str {
+  question   | "Which version?"
+  promise    | "I'll fix it."
+  link       | "Blocked by #2"
+  unlink     | "No longer blocked by #2"
+  other_link | "Blocked by #3"
+  plain      | "Version 3."
 }
 
 type Move = says(Words) | labels | rejects | approves | commits | drafts | readies | reopens
@@ -147,7 +148,7 @@ fn standings_after(
   subject.summary.is_draft = is_draft
   results = failures.map(at => CheckResult { name: "test {at}", at: hour(at), has_failed: true })
   subject.checks = Checks { head: "abc", read_at: hour(1000), results }
-  standings(project_of([subject, item(2, [])]), Config {})
+  standings(project_of([subject, item(2, []), item(3, [])]), Config {})
 }
 
 fn turn_after(entries: [Entry], failures: [Hour] = []) -> Turn {
@@ -259,4 +260,71 @@ test "an entry restarts the wait only if the turn changes hands" (
   } else {
     expect now.handover.at == hour(10)
   }
+}
+
+// ## One comment, or one review
+
+type Form = comment | review(Verdict?)
+
+// In a review, each of `words` is on a line of its own.
+fn post(person: Person, form: Form, words: [Words]) -> List<Entry> {
+  texts = words.map(sentence => "{sentence.text}")
+  :review(verdict) = form else return [said(10, person.account, texts.join("\n"))]
+  var entries = texts.map(text => said(10, person.account, text))
+  if verdict is some(given) { entries.push(did(10, person.account, :review(given, ""))) }
+  entries
+}
+
+fn expect_wait_kept_unless_moved(earlier: [Entry], failures: [Hour], entries: [Entry]) {
+  [was, now] = [copy earlier, earlier + entries].map(timeline => {
+    standings_after(timeline, failures).first_where(each => each.number == 1)
+      else panic("#1 has been read")
+  }) else panic("there are two timelines")
+
+  if now.turn.holder != was.turn.holder {
+    expect now.since() == hour(10)
+  } else if now.turn.holder != :another_item or now.blockers.any(kept => was.blockers.has(kept)) {
+    expect now.turn == was.turn
+  }
+}
+
+const ways_to_stand: List<List<Entry>> = [
+  [],
+  [said(1, bob, "Is this right?")],
+  [said(1, ann, "Which version?")],
+  [said(1, ann, "Blocked by #2")],
+  [said(1, ann, "Blocked by #2. Which version?")],
+  [said(1, ann, "Blocked by #2. Which version?"), said(2, bob, "Version 3.")],
+]
+
+test "a comment or a review restarts the wait only if it leaves the turn elsewhere" {
+  set_time_limit(120s)
+  draft: List<Entry> = if each(false, true) { [did(0, bob, :converted_to_draft)] } else { [] }
+  earlier = draft + ways_to_stand[each(0..ways_to_stand.size)]
+  form = each(Form.comment, Form.review(none), Form.review(each(Verdict.all)))
+  person = each(Person.owner, Person.author)
+  for first in Words.all {
+    for second in Words.all {
+      expect_wait_kept_unless_moved(earlier, [], post(person, form, [first, second]))
+    }
+  }
+}
+
+test "that holds for a comment or a review of any length, whatever came before" (
+  before: List<(Hour, Person, Move)>,
+  failures: List<Hour>,
+  person: Person,
+  form: Form,
+  words: List<Words>,
+) {
+  earlier = before.map(((at, by, move)) => entry_for(at, by, move))
+  expect_wait_kept_unless_moved(earlier, failures, post(person, form, words))
+}
+
+test "lifting the last blocker and then naming another restarts the wait" {
+  form = each(Form.comment, Form.review(none))
+  person = each(Person.owner, Person.author)
+  earlier: List<Entry> = [said(1, ann, "Blocked by #2")]
+  expect turn_after(earlier + post(person, form, [:unlink, :other_link])).handover.at == hour(10)
+  expect turn_after(earlier + post(person, form, [:other_link, :unlink])).handover.at == hour(1)
 }
