@@ -21,6 +21,7 @@
 7. Right after I promise or approve, asking for nothing, the item is never waiting on a contributor.
 8. A robot's promise or approval never takes a turn for me.
 9. The author's answer to my request returns the turn to me, whoever commented in between.
+10. A comment or review that finds the turn mine, and leaves it mine, never restarts my wait.
 
 ## Other rules
 - Not every reply of a maintainer's hands over the turn. A request does, and so does a reply to a contributor's question. "Confirmed, that's a bug" leaves the turn where it was.
@@ -33,7 +34,9 @@
 - A promise or an approval that also asks for something is only a request.
 - Taking off a label that asks for details only withdraws the request. A draft, a failed check, a request for changes or another such label's request then still counts.
 - A contributor's "any update?" isn't a question. An item opens with a question only if its title is one.
-- The wait restarts only when the turn changes hands, or the item is reopened. Lifting its last blocker and then naming another, even in one comment, counts as changing hands. Dates are in UTC.
+- The wait restarts only when the turn changes hands, or the item is reopened. One comment, or one review with all its comments on lines, that leaves the turn where it found it doesn't restart it. Dates are in UTC.
+- The one exception is lifting an item's last blocker and then naming another, which counts as changing hands. It doesn't if the new one is named first, or an old one is named again.
+- In a timeline that an earlier version saved, all that one person wrote in one second counts as one review, until it's read again.
 - A maintainer's own item is theirs, unless it's blocked, or a contributor has joined in and been asked or replied to. The same goes for a robot's item.
 - A robot's labels, reviews, links and pushes neither ask nor answer. Any push clears the failed checks.
 - A contributor comes back by commenting, pushing, asking for a review, marking a draft ready or reopening. Their review counts as a comment.

@@ -68,7 +68,7 @@ After a request for details, the first comment by any contributor is an answer, 
 ### Turns
 Proved for any events, in the order in which they're replayed:
 - The turn is always the one that the table above gives, with the finer points in NOTES.md. It's never a contributor's unless a maintainer has asked or commented, it was made a draft, or a check has failed.
-- The wait begins with the last event that changed whose turn it is or reopened the item, or else with the opening. A contributor's comment never restarts your wait, and your request or remark never restarts theirs.
+- The wait begins with the last event that changed whose turn it is or reopened the item, or else with the opening. But the events of one comment or review never restart it if they leave the turn where they found it, unless they swap all its blockers for others. Taken alone, a contributor's comment never restarts your wait, and your request or remark never restarts theirs.
 - The first comment by a contributor after a request for details makes it your turn, at least until a maintainer acts. So does the author's first, whoever commented in between.
 - A contributor's item isn't yours while your request for changes, or a label's request for details, still stands. Taking off some other label withdraws neither.
 - Right after your promise or approval that asks for nothing, the item is yours or blocked. It then isn't a contributor's at least until a check fails, it's made a draft, or a maintainer asks for something or makes a comment that isn't a promise.
@@ -83,7 +83,7 @@ Proved from the timelines as they were fetched, through dating commits and check
 
 The three about answers, promises and requests leave out things done in the same second, including the opening. All of a review's comments count as made in the same second.
 
-Only tested: reading GitHub's JSON, dating a comment on a line, who counts as a maintainer, recognizing a request, a question, a promise or a link in a comment, making the events for drafts, pushes and links, the exact dates given to commits, checks and blockers' closings, and that a link outside any circle is never taken for a circular one.
+Only tested: reading GitHub's JSON, dating a comment on a line, which events belong to one comment or review, who counts as a maintainer, recognizing a request, a question, a promise or a link in a comment, making the events for drafts, pushes and links, the exact dates given to commits, checks and blockers' closings, and that a link outside any circle is never taken for a circular one.
 
 ### The evening
 Proved:

@@ -102,7 +102,9 @@ pub fn Github.review(
   edit thread = @threads.get(number) else panic("it was opened")
   id = thread.entries.size
   for line in lines {
-    comment = json.object().put("pull_request_review_id", id).put("body", line)
+    comment = json.object()
+      .put("pull_request_review_id", id)
+      .put("body", line)
       .raw("user", json.object().put("login", login).finish())
     thread.line_comments.push(comment.put("created_at", february(written else day)).finish())
   }

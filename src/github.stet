@@ -193,13 +193,27 @@ fn line_comments(
   by_review
 }
 
+// Each account's are counted apart, so that a robot's comment changes nobody else's entries.
+fn numbered(posts: [List<Entry>]) -> List<Entry> {
+  var entries = List<Entry>(), counts = Map<Text, Int>()
+  for parts in posts {
+    first = parts.first() else continue
+    edit post = counts.get_or_insert(first.by.login, 0)
+    entries += parts.map(entry => Entry { ..entry, post })
+    post += 1
+  }
+
+  entries
+}
+
 pub fn timeline(edit api: Api, repository: Repository, summary: Summary) -> List<Entry> {
   base = path_of(repository)
   rows = get_entries(edit api, "{base}/issues/{summary.number}/timeline?per_page=100")
-  var entries = List<Entry>(), unplaced = line_comments(edit api, repository, summary)
+  var posts = List<List<Entry>>(), unplaced = line_comments(edit api, repository, summary)
   for raw in rows {
     kind = KnownKind.from_name(decode<Kind>(raw).event) else continue
     record = decode<Record>(raw)
+    var entries = List<Entry>()
 
     // A review's comments are dated from their drafting, but nobody saw them until it was sent.
     if kind == :reviewed and record.id is not none {
@@ -209,11 +223,14 @@ pub fn timeline(edit api: Api, repository: Repository, summary: Summary) -> List
       }
     }
 
-    deed = record.deed(kind, repository) else continue
-    entries.push(Entry { ..record.entry(deed), is_in_order: true })
+    if record.deed(kind, repository) is some(deed) {
+      entries.push(Entry { ..record.entry(deed), is_in_order: true })
+    }
+
+    posts.push(entries)
   }
 
-  entries + unplaced.values().flat_map(comments => comments)
+  numbered(posts + unplaced.values())
 }
 
 // ## Checks and blockers

@@ -4,7 +4,7 @@ part proofs/history
 import ./config { Config }
 import ./names { Repository }
 import ./project { Account, CheckResult, Entry, Item, Project, Summary, Timeline, Verdict }
-import ./turns { Act, Event, Role, Tone }
+import ./turns { Act, Event, Role, Source, Tone }
 import ./wording
 
 pub type Reader {
@@ -216,10 +216,16 @@ fn Reader.events_in(self, entry: Entry, summary: Summary) -> List<Event> {
   claim every event in result { @comes_from(event, entry, summary) }
 
   role = @role_of(entry.by)
+  source: Source = if entry.deed is :comment(_) | :review(_, _) {
+    :post(entry.post)
+  } else {
+    :record
+  }
+
   is_by_author = entry.by.login == summary.author.login
   url = if entry.url.is_empty() { summary.url } else { entry.url }
   @acts_in(entry, summary)
-    .map(act => Event { at: entry.at, role, act, is_by_author, by: entry.by.login, url })
+    .map(act => Event { at: entry.at, role, act, source, is_by_author, by: entry.by.login, url })
 }
 
 // Checks are for the last push, however late it's dated. But one that finished before a promise or

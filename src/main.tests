@@ -386,6 +386,20 @@ test "a comment that lifts a blocker and promises doesn't restart my wait" {
   })
 }
 
+test "two comments or reviews aren't one, though they're sent in the same second" {
+  with_tracker(() => {
+    Peers.open(1, day: 1, is_pull_request: true)
+    if each(false, true) {
+      Peers.comment(1, day: 9, "ann", "Why is this needed?")
+    } else {
+      Peers.review(1, day: 9, "ann", "commented", lines: ["Why is this needed?"])
+    }
+
+    Peers.review(1, day: 9, "ann", "approved")
+    expect waiting_line() == "Waiting on you for 20 days, since ann approved it on 2027-02-09"
+  })
+}
+
 // ## Comments on lines
 
 test "an answer returns the turn, though it was drafted before the last request" {

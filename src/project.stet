@@ -29,6 +29,9 @@ pub data Entry {
   // Whether it's known to have come after the entries above it. A comment on a line of the code
   // isn't if the timeline lacks its review, and nor is an entry saved before this was recorded.
   is_in_order: Bool = false,
+  // Tells apart the comments and reviews that an account sent in one second. A review shares it
+  // with its comments on lines. Entries saved before this was recorded all have 0.
+  post: Int = 0,
 }
 
 // If any of this is different in the tracker's list, the timeline has changed. The counts catch a

@@ -27,11 +27,16 @@ pub type Act =
   | unlinked(blocker: ItemName)
   | blocker_closed(blocker: ItemName)
 
-// Something that happened to an item. `by` and `url` are only there to be shown.
+// What an event was read from. A post is one comment, or one review with all its comments on lines,
+// and may make several events. They have the same time, writer and number.
+pub type Source = post(number: Int) | record
+
+// Something that happened to an item. `url` is only there to be shown.
 pub data Event {
   at: Moment,
   role: Role,
   act: Act,
+  source: Source = :record,
   is_by_author: Bool = false,
   by: Text = "",
   url: Text = "",
@@ -172,8 +177,25 @@ fn Facts.note(edit self, event: Event) {
   }
 }
 
-pub type Conversation { facts: Facts, pub readonly turn: Turn }
+// The first event of a post, and the turn and the blockers that it found.
+type Post { first: Event, turn: Turn, blockers: List<ItemName> }
+
+fn Post.has(self, event: Event) -> Bool {
+  event.source is :post(_)
+    and event.source == @first.source
+    and event.at == @first.at
+    and event.by == @first.by
+}
+
+fn Post.leaves_turn(self, facts: Facts) -> Bool {
+  is_swap = @turn.holder == :another_item and not facts.blockers.any(kept => @blockers.has(kept))
+  facts.holder() == @turn.holder and not is_swap
+}
+
+// `post` is the one that the last event was in.
+pub type Conversation { facts: Facts, pub readonly turn: Turn, post: Post? = none }
   claim @turn.holder == @facts.holder()
+  claim if @post is some(post) and post.leaves_turn(@facts) { @turn == post.turn }
 
 fn Conversation.new(opening: Event) -> Conversation {
   var facts = Facts { is_by_contributor: opening.role == :contributor }
@@ -187,12 +209,14 @@ fn Conversation.after(take self, event: Event) -> Conversation {
   claim if is_robot_comment_or_approval(event) { identical(result, old self) }
 
   // **A promise or an approval takes the turn,** unless the item is blocked. The wait begins with
-  // it, or goes on if the turn was already the maintainer's.
+  // it, or goes on if the turn was already the maintainer's, or was when its post began.
   claim if is_promise_or_approval(event) {
     if not (old self).blockers().is_empty() {
       result.turn.holder == :another_item
     } else if (old @turn).holder == :maintainer {
       result.turn == old @turn
+    } else if old @post is some(post) and post.has(event) and post.turn.holder == :maintainer {
+      result.turn == post.turn
     } else {
       result.turn == Turn { holder: :maintainer, handover: event }
     }
@@ -201,13 +225,29 @@ fn Conversation.after(take self, event: Event) -> Conversation {
   // **A nudge leaves the wait running.**
   claim if is_nudge(event, (old @turn).holder) { result.turn == old @turn }
 
-  var facts = take @facts
+  if event.role == :robot and event.act is :commented(_) | :approved { return self }
+
+  var facts = take @facts, post = take @post
+  if event.source is not :post(_) {
+    post = none
+  } else if post?.has(event) != true {
+    post = Post { first: event, turn: @turn, blockers: facts.blockers }
+  }
+
   facts.note(event)
   holder = facts.holder()
 
   // A nudge doesn't restart the wait, but nobody was waiting while the item was closed.
   is_handover = holder != @turn.holder or event.act == :reopened
-  Conversation { facts, turn: if is_handover { Turn { holder, handover: event } } else { @turn } }
+  turn = if post is some(found) and found.leaves_turn(facts) {
+    found.turn
+  } else if is_handover {
+    Turn { holder, handover: event }
+  } else {
+    @turn
+  }
+
+  Conversation { facts, turn, post }
 }
 
 // `events` are what followed the opening, in the order in which they happened.
@@ -221,7 +261,8 @@ pub fn replay(opening: Event, events: [Event]) -> Conversation {
     result.blockers().has(blocker) == is_linked_to([opening] + events, blocker)
   }
 
-  // **The wait begins with the last event that changed the holder,** or that reopened the item.
+  // **The wait begins with the last event that changed the holder,** or that reopened the item. A
+  // post that leaves the turn where it found it changes nothing.
   claim result.turn.handover == last_handover(opening, events)
 
   // **Nothing is left to a contributor without a cause.**
@@ -292,13 +333,15 @@ pub fn replay(opening: Event, events: [Event]) -> Conversation {
     invariant if is_contributor_comment(opening) { conversation.facts.has_contributor }
     invariant conversation.facts.is_by_contributor == (opening.role == :contributor)
     invariant sums_up(conversation.facts, [opening] + events[..done])
-    invariant conversation.turn.handover == last_handover(opening, events[..done])
+    invariant has_wait_of(conversation, opening, events[..done])
     invariant may_hand_back(opening)
       or events[..done].any(may_hand_back)
       or leaves_contributors_nothing(conversation.facts)
 
     proof holder_follows_table(conversation.facts, [opening] + events[..done], opening.role)
     proof sums_up_one_more(conversation, [opening] + events[..done], event)
+    proof wait_after_one_more(conversation, opening, events[..done], event)
+    prove events[..done + 1] == events[..done] + [event]
     prove [opening] + events[..done + 1] == [opening] + events[..done] + [event]
     conversation = conversation.after(event)
     proof holder_follows_table(conversation.facts, [opening] + events[..done + 1], opening.role)
@@ -306,6 +349,22 @@ pub fn replay(opening: Event, events: [Event]) -> Conversation {
 
   proof holder_follows_table(conversation.facts, [opening] + events, opening.role)
   conversation
+}
+
+// **A comment or a review that leaves the turn where it found it doesn't restart the wait,** unless
+// the item is blocked, and by none of the same items.
+pub proof fn post_keeps_wait(opening: Event, events: [Event], start: Int) {
+  require is_last_post(events, start)
+
+  spec was = replay(opening, events[..start])
+  spec now = replay(opening, events)
+  claim if now.turn.holder == was.turn.holder
+      and (now.turn.holder != :another_item
+        or now.blockers().any(kept => was.blockers().has(kept))) {
+    now.turn == was.turn
+  }
+
+  last_post_starts_there(events, start)
 }
 
 // **Robots' comments, promises and approvals count for nothing.** Without them, the holder and the
@@ -331,6 +390,19 @@ spec fn replayed(opening: Event, events: [Event]) -> Conversation {
 
 spec fn is_robot_comment_or_approval(event: Event) -> Bool {
   event.role == :robot and event.act is :commented(_) | :approved
+}
+
+spec fn are_one_post(a: Event, b: Event) -> Bool {
+  a.source is :post(_) and (a.source, a.at, a.by) == (b.source, b.at, b.by)
+}
+
+// Whether the events from `start` on are all of one person's comment or review.
+spec fn is_last_post(events: [Event], start: Int) -> Bool {
+  0 <= start < events.size
+    and (every index in 0..start { not are_one_post(events[start], events[index]) })
+    and every index in start..events.size {
+      are_one_post(events[start], events[index]) and events[index].role != :robot
+    }
 }
 
 pub spec fn is_request(event: Event) -> Bool {

@@ -16,13 +16,38 @@ spec fn holder_by_table(events: [Event], opened_by: Role) -> Holder {
   :maintainer
 }
 
-// The last event that changed the holder or reopened the item, or else the opening.
+// The last event that changed the holder or reopened the item, or else the opening. It passes over
+// a post that left the item as it stood.
 spec fn last_handover(opening: Event, events: [Event]) -> Event {
   last = events.last() else return opening
+  if post_start(events) is some(start) and stand_alike(opening, events[..start], events) {
+    return last_handover(opening, events[..start])
+  }
+
   earlier = events[..events.size - 1]
   has_changed = holder_by_table([opening] + events, opening.role)
     != holder_by_table([opening] + earlier, opening.role)
   if has_changed or last.act == :reopened { last } else { last_handover(opening, earlier) }
+}
+
+// Where the post that `events` end with began, or none if they don't end with one.
+spec fn post_start(events: [Event]) -> Int? {
+  claim if result is some(start) { 0 <= start < events.size }
+
+  last = events.last() else return none
+  earlier_start = post_start(events[..events.size - 1])
+  if is_robot_comment_or_approval(last) { return earlier_start }
+  if earlier_start is some(start) and are_one_post(last, events[start]) { return start }
+  if last.source is :post(_) { events.size - 1 } else { none }
+}
+
+// Whether both have the same holder, and a blocker in common if that's another item.
+spec fn stand_alike(opening: Event, was: [Event], now: [Event]) -> Bool {
+  holder = holder_by_table([opening] + now, opening.role)
+  holder == holder_by_table([opening] + was, opening.role)
+    and (holder != :another_item or any blocker: ItemName {
+      is_linked_to([opening] + was, blocker) and is_linked_to([opening] + now, blocker)
+    })
 }
 
 // Whether something was begun, and hasn't been ended since.
@@ -174,4 +199,60 @@ proof fn sums_up_one_more(conversation: Conversation, events: [Event], event: Ev
 proof fn holder_follows_table(facts: Facts, events: [Event], opened_by: Role) {
   require sums_up(facts, events), facts.is_by_contributor == (opened_by == :contributor)
   claim facts.holder() == holder_by_table(events, opened_by)
+}
+
+spec fn is_found_after(post: Post, opening: Event, events: [Event]) -> Bool {
+  post.turn.holder == holder_by_table([opening] + events, opening.role)
+    and post.turn.handover == last_handover(opening, events)
+    and every blocker: ItemName {
+      post.blockers.has(blocker) == is_linked_to([opening] + events, blocker)
+    }
+}
+
+spec fn has_wait_of(conversation: Conversation, opening: Event, events: [Event]) -> Bool {
+  opaque
+  conversation.turn.handover == last_handover(opening, events)
+    and match (conversation.post, post_start(events)) {
+      (some(post), some(start)) =>
+        post.first == events[start] and is_found_after(post, opening, events[..start])
+      (none, none) => true
+      else => false
+    }
+}
+
+spec fn has_turn_of(conversation: Conversation, opening: Event, events: [Event]) -> Bool {
+  conversation.turn.holder == holder_by_table([opening] + events, opening.role)
+    and every blocker: ItemName {
+      conversation.facts.blockers.has(blocker) == is_linked_to([opening] + events, blocker)
+    }
+}
+
+proof fn wait_after_one_more(
+  conversation: Conversation,
+  opening: Event,
+  events: [Event],
+  event: Event,
+) {
+  require has_wait_of(conversation, opening, events), has_turn_of(conversation, opening, events)
+  claim if has_turn_of(conversation.after(event), opening, events + [event]) {
+    has_wait_of(conversation.after(event), opening, events + [event])
+  }
+
+  (next, longer) = (conversation.after(event), events + [event])
+  prove longer[..events.size] == events
+  prove (next.post is none) == (post_start(longer) is none)
+  if has_turn_of(next, opening, longer)
+      and next.post is some(post)
+      and post_start(longer) is some(start) {
+    prove longer[..start] == events[..start]
+    prove post.first == longer[start] and is_found_after(post, opening, longer[..start])
+    prove post.leaves_turn(next.facts) == stand_alike(opening, longer[..start], longer)
+  }
+}
+
+proof fn last_post_starts_there(events: [Event], start: Int) {
+  require is_last_post(events, start)
+  claim post_start(events) == start
+
+  if start < events.size - 1 { last_post_starts_there(events[..events.size - 1], start) }
 }
