@@ -36,6 +36,12 @@ test "items that block each other go to the maintainer, and still hold others" {
   expect standings(project, Config {})[0].circular_blockers == [name(2)]
 }
 
+test "lifting a link that was ignored as circular doesn't restart my wait" {
+  lifted = item(1, [said(5, ann, "Blocked by #2"), said(9, ann, "No longer blocked by #2")])
+  expect turns_in(project_of([lifted, blocked(2, by: 1)]))
+    == [(1, :maintainer, 0), (2, :another_item, 5)]
+}
+
 test "among three items, a link is ignored just if it leads back to where it began" {
   for graph_bits in 0..512 {
     targets =
