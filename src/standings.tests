@@ -42,6 +42,36 @@ test "lifting a link that was ignored as circular doesn't restart my wait" {
     == [(1, :maintainer, 0), (2, :another_item, 5)]
 }
 
+fn link_or_lift(edit entries: List<Entry>, at: Int, blocker: Int) {
+  is_linked =
+    entries.count(entry => entry.deed is :comment(body) and body.ends_with("#{blocker}")) % 2 == 1
+  entries.push(
+    said(at, ann, if is_linked { "Not blocked by #{blocker}" } else { "Blocked by #{blocker}" })
+  )
+}
+
+fn first_standing(timelines: [List<Entry>]) -> Standing {
+  items = List.filled_by(timelines.size, number => item(number, timelines[number]))
+  standings(project_of(items), Config {}).first_where(each => each.number == 0)
+    else panic("#0 has been read")
+}
+
+test "among three items, no comment about a link restarts a wait that it leaves mine" {
+  set_time_limit(120s)
+  var timelines: List<List<Entry>> = [[], [], []]
+  for at in 1..=3 { link_or_lift(edit timelines[each(0..3)], at, each(0..3)) }
+
+  // The items are alike, so the last comment need only be tried on one.
+  before = first_standing(timelines)
+  link_or_lift(edit timelines[0], 4, each(0..3))
+  after = first_standing(timelines)
+  if before.turn.holder == :maintainer and after.turn.holder == :maintainer {
+    expect after.since() <= before.since()
+  } else if before.turn.holder == :another_item and after.turn.holder == :maintainer {
+    expect after.since() == hour(4)
+  }
+}
+
 test "among three items, a link is ignored just if it leads back to where it began" {
   for graph_bits in 0..512 {
     targets =
