@@ -46,7 +46,7 @@
 - A check failed before a promise or an approval if it finished in an earlier second, whatever date its commit has.
 - GitHub's own "blocked by" links count, as do "blocked on", "waiting on" and "waiting for". A denial, such as "no longer blocked by #3" or "we don't depend on #3", lifts one. "This blocks #3" and "I don't think it's blocked by #3" do nothing, and a link in a description dates from the opening.
 - A list of blockers has to come straight below "Depends on:", with no blank line between.
-- A blocker may be in another project. One that can't be found blocks nothing, and nor do links that form a circle.
+- A blocker may be in another project. One that can't be found blocks nothing, and nor do links that form a circle. A link that a comment lifts while it's in a circle never counted, so lifting it restarts no wait.
 - An item that's too long for the evening is passed over for younger ones that fit, and named below the list.
 - Of two items that have waited equally long, the lower number comes first. `--time` is rounded down to whole minutes.
 - Each run reads the list of open items (and the lately closed ones, if a blocker is closed), then changed timelines (oldest item first), then blockers, then the checks of every pull request.

@@ -83,7 +83,7 @@ Proved from the timelines as they were fetched, through dating commits and check
 
 The three about answers, promises and requests leave out things done in the same second, including the opening. All of a review's comments count as made in the same second.
 
-Only tested: reading GitHub's JSON, dating a comment on a line, which events belong to one comment or review, who counts as a maintainer, recognizing a request, a question, a promise or a link in a comment, making the events for drafts, pushes and links, the exact dates given to commits, checks and blockers' closings, and that a link outside any circle is never taken for a circular one.
+Only tested: reading GitHub's JSON, dating a comment on a line, which events belong to one comment or review, who counts as a maintainer, recognizing a request, a question, a promise or a link in a comment, making the events for drafts, pushes and links, the exact dates given to commits, checks and blockers' closings, that a link outside any circle is never taken for a circular one, and that lifting a circular one restarts no wait.
 
 ### The evening
 Proved:

@@ -6,6 +6,7 @@ import ./config { Config }
 import ./evening { Minutes, Standing }
 import ./history { Reader }
 import ./names { ItemName, Repository }
+import ./past_links { PastLinks }
 import ./project { Item, Project }
 import ./turns { Event, Holder }
 
@@ -91,7 +92,17 @@ fn with_closings(events: [Event], project: Project) -> List<Event> {
 
 // The links that stand, as (blocked, blocker). Items that block each other share a rank, and any
 // other blocker ranks below what it blocks.
-type Links { pairs: Set<(ItemName, ItemName)>, ranks: Map<ItemName, Int> }
+type Links {
+  pairs: Set<(ItemName, ItemName)>,
+  ranks: Map<ItemName, Int>,
+  lifted_circles: Map<(ItemName, ItemName), Moment>,
+}
+
+fn lifted_circles(histories: [History]) -> Map<(ItemName, ItemName), Moment> {
+  var past = PastLinks()
+  for found in histories { past.add(found.name, found.events) }
+  past.lifted_circles()
+}
 
 fn Links.new(histories: [History]) -> Links {
   claim every found in histories { has_links_of(result.pairs, found) }
@@ -123,7 +134,7 @@ fn Links.new(histories: [History]) -> Links {
     for name in group { ranks[name] = rank }
   }
 
-  Links { pairs, ranks }
+  Links { pairs, ranks, lifted_circles: lifted_circles(histories) }
 }
 
 // An item with no links could have any rank.
@@ -135,6 +146,13 @@ fn Links.is_circular(self, blocked: ItemName, blocker: ItemName) -> Bool {
 
 fn Links.circular_blocker(self, blocked: ItemName, event: Event) -> ItemName? {
   if event.act is :linked(blocker) and @is_circular(blocked, blocker) { blocker } else { none }
+}
+
+// Whether `event` makes a link that's circular, or that was when a comment lifted it.
+fn Links.ignores(self, blocked: ItemName, event: Event) -> Bool {
+  :linked(blocker) = event.act else return false
+  @is_circular(blocked, blocker)
+    or (@lifted_circles.get((blocked, blocker)) is some(lifted_at) and event.at < lifted_at)
 }
 
 // Items that block each other would all wait for ever, so those links don't count.
@@ -151,7 +169,7 @@ fn History.standing(self, links: Links) -> Standing {
     }
   }
 
-  events = @events.filter(event => links.circular_blocker(@name, event) is none)
+  events = @events.filter(event => not links.ignores(@name, event))
   conversation = turns.replay(@opening, events)
   proof turn_fits_history(self, events)
   prove every blocker in conversation.blockers() {

@@ -108,10 +108,7 @@ spec fn has_links_of(pairs: Set<(ItemName, ItemName)>, found: History) -> Bool {
 }
 
 proof fn kept_link_was_linked(links: Links, name: ItemName, events: [Event], blocker: ItemName) {
-  claim if turns.is_linked_to(
-    events.filter(event => links.circular_blocker(name, event) is none),
-    blocker,
-  ) {
+  claim if turns.is_linked_to(events.filter(event => not links.ignores(name, event)), blocker) {
     turns.is_linked_to(events, blocker) and not links.is_circular(name, blocker)
   }
 
