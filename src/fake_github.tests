@@ -10,6 +10,7 @@ data Thread {
   created_at: Moment,
   updated_at: Moment,
   is_pull_request: Bool,
+  description: Text = "",
   is_draft: Bool = false,
   is_missed_among_pulls: Bool = false,
   entries: List<Text> = [],
@@ -46,6 +47,11 @@ pub fn Github.open(edit self, number: Int, day: Int, is_pull_request: Bool = fal
     updated_at: february(day),
     is_pull_request,
   }
+}
+
+pub fn Github.describe(edit self, number: Int, description: Str) {
+  edit thread = @threads.get(number) else panic("it was opened")
+  thread.description = description
 }
 
 pub fn Github.close(edit self, number: Int, day: Int) {
@@ -162,6 +168,7 @@ fn issue_json(number: Int, thread: Thread) -> Text {
   var issue = json.object()
     .put("number", number)
     .put("title", "Item {number}")
+    .put("body", thread.description)
     .put("html_url", "https://tracker.example/{number}")
     .raw("user", `{"login": "bob"}`)
     .raw("head", json.object().put("sha", "{number}").finish())

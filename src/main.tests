@@ -236,7 +236,9 @@ fn fail_check(day: Int) { Peers.finish_check(1, day, "failure", name: "test") }
 
 // The line that says who #1 is waiting on.
 fn waiting_line(cache: Str = "cache") -> Text {
-  lines = run_command("XDG_CACHE_HOME={cache} ann/kite --all").stdout.lines()
+  run = run_command("XDG_CACHE_HOME={cache} ann/kite --all")
+  expect run.exit_code == 0
+  lines = run.stdout.lines()
   title = lines.find_where(line => line.starts_with("#1 ")) else panic("#1 is open")
   lines[title + 1].trim()
 }
@@ -397,6 +399,41 @@ test "two comments or reviews aren't one, though they're sent in the same second
 
     Peers.review(1, day: 9, "ann", "approved")
     expect waiting_line() == "Waiting on you for 20 days, since ann approved it on 2027-02-09"
+  })
+}
+
+// ## Troublesome blockers
+
+// As in "#101 #102 #103".
+fn numbers(first: Int, last: Int) -> Text {
+  List.filled_by(last - first + 1, index => "#{first + index}").join(" ")
+}
+
+test "a stranger's 500 blockers cost 20 calls" {
+  with_two_items(() => {
+    Peers.describe(1, "Depends on {numbers(1000, 1499)}")
+    since = checkpoint()
+    expect waiting_line() == "Waiting on you for 28 days, since bob opened it on 2027-02-01"
+
+    calls = since.outgoing_calls("GET /repos/ann/kite/issues/")
+    asked = calls.filter(call => not call.contains("/timeline"))
+    expect asked.size == 20
+    for index, call in asked { expect call.contains("/issues/{1000 + index}") }
+  })
+}
+
+test "the author's 20th blocker counts, and the 21st only if a maintainer names it" {
+  with_two_items(() => {
+    Peers.describe(1, "Depends on {numbers(101, 119)} #2")
+    expect waiting_line()
+      == "Waiting on #2 for 28 days, since bob said that #2 blocks it on 2027-02-01"
+
+    Peers.describe(1, "Depends on {numbers(101, 120)} #2")
+    expect waiting_line() == "Waiting on you for 28 days, since bob opened it on 2027-02-01"
+
+    Peers.comment(1, day: 3, "ann", "Blocked by #2.")
+    expect waiting_line()
+      == "Waiting on #2 for 26 days, since ann said that #2 blocks it on 2027-02-03"
   })
 }
 
