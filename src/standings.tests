@@ -364,3 +364,59 @@ test "lifting the last blocker and then naming another restarts the wait" {
   expect turn_after(earlier + post(person, form, [:unlink, :other_link])).handover.at == hour(10)
   expect turn_after(earlier + post(person, form, [:other_link, :unlink])).handover.at == hour(1)
 }
+
+// ## The limit on a contributor's blockers
+
+type Naming = in_comment | in_review | on_a_stray_line | denied | by_the_tracker
+type Number = Int where 2 <= it <= 40
+
+// From `first` to `last`, which may count down.
+fn numbers(first: Int, last: Int) -> List<Int> {
+  List.filled_by((last - first).abs() + 1, index => first + index * (last - first).sign())
+}
+
+fn blocked_by(blockers: [Int]) -> Text {
+  "blocked by {blockers.map(number => "#{number}").join(", ")}"
+}
+
+test "a run asks about the author's first 20 blockers, and all of a maintainer's or the tracker's" (
+  described: (Number, Number),
+  steps: List<(Person, Naming, Number, Number)>,
+) {
+  var entries = List<Entry>(), stray = List<Entry>()
+  var written = numbers(described.0, described.1), unlimited = List<Int>()
+  body = blocked_by(written)
+  for index, (person, naming, first, last) in steps {
+    (at, by, blockers) = (index + 1, person.account, numbers(first, last))
+    match naming {
+      :in_comment => entries.push(said(at, by, blocked_by(blockers)))
+      :in_review => entries.push(did(at, by, :review(:approved, blocked_by(blockers))))
+      :on_a_stray_line => stray.push(said_on_a_line(at, by, blocked_by(blockers)))
+      :denied => entries.push(said(at, by, "No longer {blocked_by(blockers)}"))
+      :by_the_tracker =>
+        entries += blockers.map(number => did(at, by, :blocker_added(name(number))))
+    }
+
+    if naming == :by_the_tracker or (naming != :denied and person == :owner) {
+      unlimited += blockers
+    } else if naming != :denied and person == :author {
+      for number in blockers { written.push_unique(number) }
+    }
+  }
+
+  asked = named_blockers(project_of([item(1, entries + stray, body)]), Config {})
+  expect Set.of(asked) == Set.of((written.first_items(20) + unlimited).map(name))
+}
+
+test "with no places left, the author can still lift any blocker, and name one of theirs again" {
+  body = blocked_by([2] + numbers(101, 119))
+  var entries: List<Entry> = [
+    said(1, ann, "Blocked by #3"),
+    said(2, bob, "Not blocked by #2 and #3"),
+  ]
+  others = [item(2, []), item(3, [])]
+  expect turns_in(project_of([item(1, entries, body)] + others)).has((1, :maintainer, 2))
+
+  entries += [said(3, bob, "Blocked by #3"), said(4, bob, "Blocked by #2")]
+  expect turns_in(project_of([item(1, entries, body)] + others)).has((1, :another_item, 4))
+}
