@@ -8,7 +8,6 @@
 - Should other projects' timelines be read, to find a circle through them? Such a circle keeps an item out of every evening.
 - Should a blocker's address have to be on the tracker's own host? Any host is taken for it, so a link to a mirror's #3 names this tracker's #3.
 - Should a blocker that the tracker refuses to show (403) count as one that can't be found? It makes every list incomplete, until the link is edited out.
-- Should there be a limit on an item's blockers? Each that's missing or in another project costs a call on every run, so a stranger's issue that names thousands can use up the rate limit.
 - Should checks that were read lately count as current? Without a token, a project with about 30 pull requests never gets a complete list.
 
 ## Rules that must always hold
@@ -22,6 +21,7 @@
 8. A robot's promise or approval never takes a turn for me.
 9. The author's answer to my request returns the turn to me, whoever commented in between.
 10. A comment or review that finds the turn mine, and leaves it mine, never restarts my wait.
+11. Nothing that a contributor writes on one item makes a run ask about more than 20 blockers.
 
 ## Other rules
 - Not every reply of a maintainer's hands over the turn. A request does, and so does a reply to a contributor's question. "Confirmed, that's a bug" leaves the turn where it was.
@@ -45,6 +45,7 @@
 - Only the latest commit's checks are replayed, so a failure that a later push mended doesn't restart the wait. A canceled check isn't a failure.
 - A check failed before a promise or an approval if it finished in an earlier second, whatever date its commit has.
 - GitHub's own "blocked by" links count, as do "blocked on", "waiting on" and "waiting for". A denial, such as "no longer blocked by #3" or "we don't depend on #3", lifts one. "This blocks #3" and "I don't think it's blocked by #3" do nothing, and a link in a description dates from the opening.
+- A blocker that the author names uses one of their 20 places even if it's missing, closed or already linked. With none left they can still lift any blocker, and name one of their 20 again.
 - A list of blockers has to come straight below "Depends on:", with no blank line between.
 - A blocker may be in another project. One that can't be found blocks nothing, and nor do links that form a circle. A link that a comment lifts while it's in a circle never counted, so lifting it restarts no wait.
 - An item that's too long for the evening is passed over for younger ones that fit, and named below the list.

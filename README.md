@@ -62,6 +62,8 @@ The first line that applies decides. You take an item on by approving it, or wit
 
 After a request for details, the first comment by any contributor is an answer, even a passer-by's. So is the first by the item's author, if they're a contributor, whoever has commented in between. Nobody else gets this second chance, and the author's later comments aren't answers until you ask again.
 
+On each item, a contributor's words name at most 20 different blockers: the first 20, through the description and then the comments. Later ones are ignored, and aren't asked about. A denial neither uses a place nor frees one. Maintainers' links and GitHub's own have no limit.
+
 ## What's proved, and what's tested
 `stet prove --list-claims` prints the claims. Their terms and lemmas are in src/proofs/. They say nothing of a run that panics.
 
@@ -79,6 +81,7 @@ Proved from the timelines as they were fetched, through dating commits and check
 - An item isn't a contributor's if your promise or approval is later than its failed checks, its being made a draft and all else that maintainers did, whatever dates its commits have.
 - A contributor's item isn't yours if your request is the last thing that a person did, and has no commit below it in the timeline. This leaves out a request on a line of the code whose review the timeline lacks, and a timeline that an earlier version saved and that hasn't been read since.
 - Every finished check of the latest commit becomes an event, dated no earlier than it finished.
+- The links that are read from contributors' words name at most 20 blockers on an item. That they're the first 20, and that a run asks about no others, is only tested.
 - An item only waits on blockers that were open when last read, and this project's items never wait on each other in a circle. A circle through another project isn't noticed.
 
 The three about answers, promises and requests leave out things done in the same second, including the opening. All of a review's comments count as made in the same second.

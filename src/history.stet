@@ -2,10 +2,13 @@
 part proofs/history
 
 import ./config { Config }
-import ./names { Repository }
+import ./names { ItemName, Repository }
 import ./project { Account, CheckResult, Entry, Item, Project, Summary, Timeline, Verdict }
 import ./turns { Act, Event, Role, Source, Tone }
 import ./wording
+
+// Each blocker can cost a call on every run, so a stranger mustn't be able to name thousands.
+const max_contributor_blockers = 20
 
 pub type Reader {
   home: Repository,
@@ -141,9 +144,10 @@ fn Reader.first_events(self, summary: Summary, entries: [Entry]) -> List<Event> 
   claim every event in result { is_first_event(event, summary) }
 
   opening = @opening(summary)
-  var acts = @links_in(summary.body, summary.author, summary)
-  if was_opened_as_draft(summary, entries) { acts.push(:marked_draft) }
-  acts.map(act => Event { ..opening, act })
+  var events = @links_in(summary.body, summary.author, summary)
+    .map(act => Event { ..opening, act, source: :description })
+  if was_opened_as_draft(summary, entries) { events.push(Event { ..opening, act: :marked_draft }) }
+  events
 }
 
 // Moves each commit back, if it's dated after a person's entry that the timeline has below it.
@@ -278,6 +282,33 @@ fn Reader.events_from(
   events
 }
 
+fn blocker_in_contributor_words(event: Event) -> ItemName? {
+  if event.role != :contributor or event.source == :record { return none }
+  if event.act is :linked(blocker) { blocker } else { none }
+}
+
+// `events` are in order of time.
+fn without_excess_links(events: [Event]) -> List<Event> {
+  claim turns.has_same_talk(events, result) and names_few_blockers(result)
+  claim if turns.is_in_order(events) { turns.is_in_order(result) }
+
+  written = events
+    .filter(event => blocker_in_contributor_words(event) is not none)
+    .sorted_by(event => event.source != :description)
+  var allowed = List<ItemName>()
+  for blocker in written.filter_map(blocker_in_contributor_words) {
+    if allowed.size < max_contributor_blockers { allowed.push_unique(blocker) }
+  }
+
+  kept = events.filter(event => {
+    blocker = blocker_in_contributor_words(event) else return true
+    allowed.has(blocker)
+  })
+
+  prove names_only(kept, allowed)
+  kept
+}
+
 // What followed the opening, in order of time.
 pub fn Reader.events(self, item: Item, timeline: Timeline) -> List<Event> {
   // **No check is lost,** or dated before it finished.
@@ -289,7 +320,13 @@ pub fn Reader.events(self, item: Item, timeline: Timeline) -> List<Event> {
   claim if @ends_taken_on(item.summary, talk, item.check_results()) { turns.ends_taken_on(result) }
   claim if @ends_sent_back(item.summary, talk) { turns.ends_sent_back(result) }
 
+  // **Contributors' words name no more than 20 blockers.**
+  claim names_few_blockers(result)
+
   proof drops_just_robot_talk(timeline.entries, @robots, @config)
   entries = without_robot_talk(timeline.entries, @robots)
-  @events_from(item.summary, entries, timeline.read_at, item.check_results())
+  events = @events_from(item.summary, entries, timeline.read_at, item.check_results())
+  kept = without_excess_links(events)
+  proof turns.same_talk_ends_alike(events, kept)
+  kept
 }

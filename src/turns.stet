@@ -29,7 +29,7 @@ pub type Act =
 
 // What an event was read from. A post is one comment, or one review with all its comments on lines,
 // and may make several events. They have the same time, writer and number.
-pub type Source = post(number: Int) | record
+pub type Source = description | post(number: Int) | record
 
 // Something that happened to an item. `url` is only there to be shown.
 pub data Event {

@@ -84,6 +84,23 @@ proof fn alike_items_have_same_members(a: Item, b: Item, robots: Set<Text>, conf
   }
 }
 
+// ## Blockers
+
+spec fn names_only(events: [Event], blockers: [ItemName]) -> Bool {
+  every event in events {
+    if event.role == :contributor
+        and event.source is :description | :post(_)
+        and event.act is :linked(blocker) {
+      blockers.has(blocker)
+    }
+  }
+}
+
+spec fn names_few_blockers(events: [Event]) -> Bool {
+  opaque
+  any blockers: List<ItemName> { blockers.size <= 20 and names_only(events, blockers) }
+}
+
 // ## Answers, promises and requests
 
 spec fn Reader.is_request(self, entry: Entry) -> Bool {
