@@ -437,6 +437,18 @@ test "the author's 20th blocker counts, and the 21st only if a maintainer names 
   })
 }
 
+test "a blocker that I may not see holds nothing, and leaves the list complete" {
+  with_two_items(() => {
+    Peers.comment(1, day: 2, "ann", "Blocked by corp/lib#3.")
+    set_peer_behavior("github", Behavior {
+      path: "/repos/corp/",
+      response: :status(each(403, 451)),
+    })
+
+    expect waiting_line() == "Waiting on you for 28 days, since bob opened it on 2027-02-01"
+  })
+}
+
 // ## Comments on lines
 
 test "an answer returns the turn, though it was drafted before the last request" {
