@@ -449,6 +449,40 @@ test "a blocker that I may not see holds nothing, and leaves the list complete" 
   })
 }
 
+test "any other trouble with a blocker, or a refusal in my own project, makes the list incomplete" {
+  with_two_items(() => {
+    project = each("corp/lib", "ann/other", "Ann/Kite")
+    status = each(400, 401, 403, 404, 410, 422, 429, 451, 500)
+    Peers.comment(1, day: 2, "ann", "Blocked by {project}#3.")
+    path = "/repos/{project.lower_ascii()}/issues/3"
+    set_peer_behavior("github", Behavior { path, response: :status(status) })
+
+    is_missing = status is 404 | 410 or (status is 403 | 451 and project != "Ann/Kite")
+    run = run_command("ann/kite --all")
+    expect run.exit_code == if is_missing { 0 } else { 3 }
+    expect run.stdout.starts_with("INCOMPLETE") == not is_missing
+  })
+}
+
+test "a blocker's 403 that's about the rate limit begins a pause" {
+  with_two_items(() => {
+    Peers.comment(1, day: 2, "ann", "Blocked by corp/lib#3.")
+    refusal = Behavior { path: "/repos/corp/", response: :status(403) }
+    set_peer_behavior(
+      "github",
+      each(
+        Behavior { ..refusal, body: `{"message": "API rate limit exceeded"}` },
+        Behavior { ..refusal, headers: [("retry-after", "300")] },
+      ),
+    )
+    run = run_command("ann/kite --all")
+    expect run.exit_code == 3 and run.stdout.starts_with("INCOMPLETE")
+
+    since = checkpoint()
+    expect run_command("ann/kite").exit_code == 3 and since.outgoing_calls("GET").is_empty()
+  })
+}
+
 // ## Comments on lines
 
 test "an answer returns the turn, though it was drafted before the last request" {
