@@ -7,7 +7,6 @@
 - Is an approval a request if only one of its comments on a line asks something? It counts as an approval.
 - Should other projects' timelines be read, to find a circle through them? Such a circle keeps an item out of every evening.
 - Should a blocker's address have to be on the tracker's own host? Any host is taken for it, so a link to a mirror's #3 names this tracker's #3.
-- Should a blocker that the tracker refuses to show (403) count as one that can't be found? It makes every list incomplete, until the link is edited out.
 - Should checks that were read lately count as current? Without a token, a project with about 30 pull requests never gets a complete list.
 
 ## Rules that must always hold
@@ -48,6 +47,7 @@
 - A blocker that the author names uses one of their 20 places even if it's missing, closed or already linked. With none left they can still lift any blocker, and name one of their 20 again.
 - A list of blockers has to come straight below "Depends on:", with no blank line between.
 - A blocker may be in another project. One that can't be found blocks nothing, and nor do links that form a circle. A link that a comment lifts while it's in a circle never counted, so lifting it restarts no wait.
+- A blocker in another project that the tracker refuses to show (403 or 451) counts as one that can't be found. A reply about the rate limit isn't such a refusal. One for a blocker that's named as this project's makes the list incomplete, even if the item has been moved.
 - An item that's too long for the evening is passed over for younger ones that fit, and named below the list.
 - Of two items that have waited equally long, the lower number comes first. `--time` is rounded down to whole minutes.
 - Each run reads the list of open items (and the lately closed ones, if a blocker is closed), then changed timelines (oldest item first), then blockers, then the checks of every pull request.

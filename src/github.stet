@@ -269,11 +269,12 @@ pub fn check_results(edit api: Api, repository: Repository, head: Str) -> List<C
 
 data IssueState is Json { state: Text, closed_at: Moment?, html_url: Text }
 
-pub fn blocker_state(edit api: Api, name: ItemName) -> BlockerState {
-  issue = api.get<IssueState>(
-    "{path_of(name.repository)}/issues/{name.number}"
-  ) catch Trouble.missing {
-    return :missing
+// Another project may be closed to the user for good, so its refusal is as good as a 404.
+pub fn blocker_state(edit api: Api, name: ItemName, home: Repository) -> BlockerState {
+  issue = api.get<IssueState>("{path_of(name.repository)}/issues/{name.number}") catch trouble {
+    is_hidden = name.repository != home and trouble is :refused(403 | 451)
+    if trouble == :missing or is_hidden { return :missing }
+    fail trouble
   }
 
   if issue.state == "open" { return :open }

@@ -131,7 +131,7 @@ test "a blocker is open or closed" {
     `{"state": "open", "closed_at": null, "html_url": "u"}`,
     `{"state": "closed", "closed_at": @4, "html_url": "u"}`,
   ]) {
-    expect blocker_state(edit api, name(2)) == :open
-    expect blocker_state(edit api, name(2)) == :closed(hour(4), "u")
+    expect blocker_state(edit api, name(2), home) == :open
+    expect blocker_state(edit api, name(2), home) == :closed(hour(4), "u")
   }
 }

@@ -108,7 +108,7 @@ fn perform(edit project: Project, edit api: Api, fetch: Fetch) {
       entries = github.timeline(edit api, home, item.summary)
       item.replace_timeline(entries, Clock.now())
     }
-    :blocker(name) => project.other_blockers[name] = github.blocker_state(edit api, name)
+    :blocker(name) => project.other_blockers[name] = github.blocker_state(edit api, name, home)
     :checks(_, none) => fail Trouble.unreadable("it's missing from the list of pull requests")
     :checks(number, some(head)) => {
       results = github.check_results(edit api, home, head)
