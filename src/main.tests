@@ -483,6 +483,22 @@ test "a blocker's 403 that's about the rate limit begins a pause" {
   })
 }
 
+test "a link to a mirror names no blocker, and doesn't hide the one beside it" {
+  with_two_items(() => {
+    blocked = "Waiting on #2 for 27 days, since ann said that #2 blocks it on 2027-02-02"
+    (blockers, line) = each(
+      (
+        "https://mirror.example/ann/kite/issues/2",
+        "Waiting on you for 28 days, since bob opened it on 2027-02-01",
+      ),
+      ("https://tracker.example/ann/kite/issues/2", blocked),
+      ("https://mirror.example/ann/kite/issues/7 and #2", blocked),
+    )
+    Peers.comment(1, day: 2, "ann", "Blocked by {blockers}")
+    expect waiting_line() == line
+  })
+}
+
 // ## Comments on lines
 
 test "an answer returns the turn, though it was drafted before the last request" {
