@@ -98,3 +98,49 @@ test "a check keeps its side of a promise, however late its push is dated" {
   expect acts_of(pull)
     == [:check_failed("before"), :commented(:promises), :pushed, :check_failed("after")]
 }
+
+fn links_on(page: Str, body: Str) -> List<Act> {
+  var subject = item(1, [], body)
+  subject.summary.url = page
+  acts_of(subject)
+}
+
+test "an address names an item on the host of the project's pages, however either is spelled" {
+  hosts: [Str] = [
+    "tracker.example", "Tracker.EXAMPLE", "www.tracker.example", "WWW.tracker.example:443",
+  ]
+  expect links_on(
+    "https://{each(hosts)}/ann/kite/issues/1",
+    "Blocked by https://{each(hosts)}/ann/kite/pull/2",
+  ) == [:linked(name(2))]
+  expect links_on(
+    "https://git.example:8443/1",
+    "Blocked by https://git.example:8443/ann/kite/pull/2",
+  ) == [:linked(name(2))]
+}
+
+test "any other address names nothing, and the items beside it still count" {
+  host = each(
+    "mirror.example",
+    "tracker.example.org",
+    "mytracker.example",
+    "api.tracker.example",
+    "wwwtracker.example",
+    "www.www.tracker.example",
+    "tracker.example@mirror.example",
+    "mirror.example?@tracker.example",
+    "tracker.example:8443",
+    "",
+  )
+  address = each(
+    "https://{host}/ann/kite/issues/7",
+    "<https://{host}/ann/kite/pull/7#issuecomment-9>",
+    "http://{host}/ann/kite/issues/7",
+    "https://{host}/show_bug.cgi?id=7",
+    "www.mirror.example/ann/kite/issues/7",
+  )
+  list = each("#2, {address} and #3", "\n- {address}\n- #2\n- #3")
+  page = "https://tracker.example/ann/kite/issues/1"
+  expect links_on(page, "Blocked by {list}") == [:linked(name(2)), :linked(name(3))]
+  expect links_on(page, "Not blocked by {list}") == [:unlinked(name(2)), :unlinked(name(3))]
+}
