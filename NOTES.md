@@ -1,12 +1,12 @@
 # Notes
 
 ## Open questions
+- Should `[#2](https://mirror.example/ann/kite/issues/2)` name this project's #2? The address names nothing, but the link's text counts as an item beside it, so it does.
 - Should a maintainer's "Update branch", or a robot's rebase of a contributor's commits, return the turn? Both count as the author's push, so they end a request for changes. Telling them apart means trusting git's names, or a call for each commit.
 - Are two checks with the same name one check? The later result decides, so one workflow's "test" passing hides another's failing, and a canceled rerun clears a failure. Keeping them apart by suite would leave a failure standing after its workflow is triggered again.
 - Should a withdrawn request still get an answer? After "needs info" is taken off, the next "+1" returns the turn, even on a blocked item. That's the safe reading of rule 2.
 - Is an approval a request if only one of its comments on a line asks something? It counts as an approval.
 - Should other projects' timelines be read, to find a circle through them? Such a circle keeps an item out of every evening.
-- Should a blocker's address have to be on the tracker's own host? Any host is taken for it, so a link to a mirror's #3 names this tracker's #3.
 - Should checks that were read lately count as current? Without a token, a project with about 30 pull requests never gets a complete list.
 
 ## Rules that must always hold
@@ -45,6 +45,7 @@
 - A check failed before a promise or an approval if it finished in an earlier second, whatever date its commit has.
 - GitHub's own "blocked by" links count, as do "blocked on", "waiting on" and "waiting for". A denial, such as "no longer blocked by #3" or "we don't depend on #3", lifts one. "This blocks #3" and "I don't think it's blocked by #3" do nothing, and a link in a description dates from the opening.
 - A blocker that the author names uses one of their 20 places even if it's missing, closed or already linked. With none left they can still lift any blocker, and name one of their 20 again.
+- An address names an item only if it begins with https:// and its host is that of the project's own web pages, as the tracker gives them, ignoring case and a leading "www.". Another port is another host. Any other address names nothing, and the items listed beside it still count.
 - A list of blockers has to come straight below "Depends on:", with no blank line between.
 - A blocker may be in another project. One that can't be found blocks nothing, and nor do links that form a circle. A link that a comment lifts while it's in a circle never counted, so lifting it restarts no wait.
 - A blocker in another project that the tracker refuses to show (403 or 451) counts as one that can't be found. A reply about the rate limit isn't such a refusal. One for a blocker that's named as this project's makes the list incomplete, even if the item has been moved.

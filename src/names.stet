@@ -1,5 +1,6 @@
 // The names of projects and of their items.
 import bytes { Bytes }
+import url
 
 const name_characters = ascii_set_where(c => c is 'a'..='z' | '0'..='9' | '-' | '_' | '.')
 
@@ -27,13 +28,27 @@ pub Repository is Shown {
 // An issue or a pull request.
 pub data ItemName { repository: Repository, number: Int }
 
-// Reads "#12", which is in `home`, or "owner/name#12", or the address of an item's web page.
-pub fn ItemName.parse(text: Str, home: Repository) -> ItemName? {
+pub fn is_address(text: Str) -> Bool { text.contains("://") or text.starts_with("www.") }
+
+// An address's host and port, in one spelling.
+fn host_of(address: Str) -> (Text, u16)? {
+  parts = try url.parse(address)
+  host = try parts.normalized_host()
+  (host.trim_prefix("www."), parts.port else 443)
+}
+
+fn is_host_of(page: Str, host: Str) -> Bool {
+  host_of(page) is some(own) and host_of("https://{host}") == own
+}
+
+// Reads "#12", which is in `home`, or "owner/name#12", or the address of an item's web page on the
+// same host as `page`.
+pub fn ItemName.parse(text: Str, home: Repository, page: Str = "") -> ItemName? {
   (place, after_hash) = text.cut('#')
   (repository, digits) = match place.split('/').list() {
     [""] => (home, try after_hash)
     [_, _] => (try Repository.parse(place), try after_hash)
-    ["https:", "", _, owner, name, "issues" | "pull", number, ..] =>
+    ["https:", "", host, owner, name, "issues" | "pull", number, ..] if is_host_of(page, host) =>
       (try Repository.parse("{owner}/{name}"), number)
     else => return none
   }

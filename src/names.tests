@@ -1,6 +1,7 @@
 const home = Repository { owner: "ann", name: "kite" }
+const page = "https://tracker.example/ann/kite/issues/1"
 
-fn short(text: Str) -> Text? { ItemName.parse(text, home)?.seen_from(home) }
+fn short(text: Str) -> Text? { ItemName.parse(text, home, page)?.seen_from(home) }
 
 test "an item can be named in three ways" {
   expect short(each("#12", "Ann/Kite#12", "https://tracker.example/ann/kite/pull/12")) == "#12"

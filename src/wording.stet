@@ -136,12 +136,16 @@ pub fn contributor_tone(body: Str) -> Tone {
 
 pub type Link = blocked_by(ItemName) | no_longer_blocked_by(ItemName)
 
-// The items that `words` begins with, as in "issue #3 and #4".
-fn leading_items(words: [Text], home: Repository) -> List<ItemName> {
+// The items that `words` begins with, as in "issue #3 and #4". An address that names none doesn't
+// end the list.
+fn leading_items(words: [Text], home: Repository, page: Str) -> List<ItemName> {
   var items = List<ItemName>()
   for word in words {
     if word is "and" | "issue" | "pr" { continue }
-    items.push(ItemName.parse(word, home) else break)
+    match ItemName.parse(word, home, page) {
+      some(item) => items.push(item)
+      none => if not names.is_address(word) { break }
+    }
   }
 
   items
@@ -153,7 +157,8 @@ fn is_doubt(words: [Text]) -> Bool {
   words[denial + 1..] is ["think" | "believe" | "sure" | "seem", ..]
 }
 
-pub fn links(body: Str, home: Repository) -> List<Link> {
+// `page` is the address of the item that `body` was written on.
+pub fn links(body: Str, home: Repository, page: Str) -> List<Link> {
   var found = List<Link>()
   for sentence in sentences(body) {
     if sentence.is_question { continue }
@@ -164,7 +169,7 @@ pub fn links(body: Str, home: Repository) -> List<Link> {
       if lead_up is [.., "was" | "were"] or is_doubt(lead_up) { continue }
 
       is_denied = is_denial(lead_up.last() else "")
-      for item in leading_items(sentence.words[at + 2..], home) {
+      for item in leading_items(sentence.words[at + 2..], home, page) {
         found.push(if is_denied { :no_longer_blocked_by(item) } else { :blocked_by(item) })
       }
     }
