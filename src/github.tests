@@ -99,6 +99,41 @@ test "a comment on a line comes just before its review's verdict, once that's se
   }
 }
 
+const two_reviews_page = `
+  [{"event": "reviewed", "id": 1, "state": "commented", "submitted_at": @4},
+   {"event": "reviewed", "id": 2, "state": "approved", "submitted_at": @4}]
+  `
+
+type ReviewId = Int where 1 <= it <= 3
+
+// The timeline has reviews 1 and 2, and lacks the third.
+test "every comment on a line is kept, in order and as a part of its own review" (
+  reviews: List<ReviewId>,
+) {
+  ids = reviews + [1, 2, 3, 1, 2, 3]
+  lines = List.filled_by(ids.size, index => {
+    "\{\"pull_request_review_id\": {ids[index]}, \"body\": \"{index}\", \"created_at\": @1}"
+  })
+
+  var expected = List<List<Deed>>()
+  for review in 1..=3 {
+    var deeds = List<Deed>()
+    for index, id in ids {
+      if id == review { deeds.push(:comment("{index}")) }
+    }
+
+    if review == 2 { deeds.push(:review(:approved, "")) }
+    expected.push(deeds)
+  }
+
+  var api = tracker()
+  with Http = serving([two_reviews_page, "[{lines.join(",")}]"]) {
+    entries = timeline(edit api, home, Summary { ..item(1, []).summary, is_pull_request: true })
+    expect entries.chunks_by(entry => entry.post).map(post => post.map(entry => entry.deed))
+      == expected
+  }
+}
+
 test "a comment with no time isn't skipped" {
   var api = tracker()
   with Http = serving([`[{"event": "commented"}]`]) {

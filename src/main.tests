@@ -521,6 +521,15 @@ test "a commit from a clock that's ahead doesn't respond to a later request on a
   })
 }
 
+test "a question on a review's second line is a request" {
+  with_tracker(() => {
+    Peers.open(1, day: 1, is_pull_request: true)
+    Peers.review(1, day: 3, "ann", "commented", lines: ["Nice.", "Why is this needed?"])
+    expect waiting_line()
+      == "Waiting on a contributor for 26 days, since ann asked for details on 2027-02-03"
+  })
+}
+
 table Remark | login: Str | body: Str {
   request    | "ann"      | "Why is this needed?"
   promise    | "ann"      | "I'll fix it."
