@@ -84,7 +84,7 @@ Proved from the timelines as they were fetched, through dating commits and check
 - The links that are read from contributors' words name at most 20 blockers on an item. That they're the first 20, and that a run asks about no others, is only tested.
 - An item only waits on blockers that were open when last read, and this project's items never wait on each other in a circle. A circle through another project isn't noticed.
 
-The three about answers, promises and requests leave out things done in the same second, including the opening. All of a review's comments count as made in the same second.
+The three about answers, promises and requests cover a review with any number of comments. Its comments count in order, and its verdict last, and a request may have other comments after it there, so long as none takes the item on. They leave out what's done in the second of the opening, an answer in the same second as its request or as something that a maintainer did, and a check that fails in the second of a promise.
 
 Only tested: reading GitHub's JSON, dating a comment on a line, which events belong to one comment or review, who counts as a maintainer, recognizing a request, a question, a promise or a link in a comment, making the events for drafts, pushes and links, the exact dates given to commits, checks and blockers' closings, that a link outside any circle is never taken for a circular one, and that lifting a circular one restarts no wait.
 

@@ -192,13 +192,13 @@ fn Reader.with_commits_dated(
     invariant every below in index..entries.size { dated[below] == moved[below] }
     invariant every above in 0..index { @may_be_dated_as(entries[above], dated[above], summary) }
     invariant every last in index..entries.size {
-      if @is_last_word(summary, entries, last) { latest < entries[last].at }
+      if @is_last_word(summary, entries, last) { latest <= entries[last].at }
     }
 
     invariant every last in 0..entries.size {
       if @is_last_word(summary, entries, last) {
         every above in 0..index {
-          dated[above].deed != :committed or dated[above].at < entries[last].at
+          dated[above].deed != :committed or dated[above].at <= entries[last].at
         }
       }
     }
@@ -232,6 +232,21 @@ fn Reader.events_in(self, entry: Entry, summary: Summary) -> List<Event> {
     .map(act => Event { at: entry.at, role, act, source, is_by_author, by: entry.by.login, url })
 }
 
+fn Reader.deeds_of(self, dated: [Entry], entries: [Entry], summary: Summary) -> List<Event> {
+  claim @are_deeds_of(result, dated, summary) and @has_decisions_of(result, dated, summary)
+
+  first = @first_events(summary, entries)
+  parts = dated.map(entry => @events_in(entry, summary))
+  proof decisions_become_events(self, dated, first, parts, summary)
+  deeds = first + parts.flat_map(part => part)
+  prove every index, entry in dated { @is_kept_in(entry, deeds, summary) } by {
+    prove @is_kept_in(entry, parts[index], summary)
+    prove every event in parts[index] { deeds.has(event) }
+  }
+
+  deeds
+}
+
 // Checks are for the last push, however late it's dated. But one that finished before a promise or
 // an approval has to stay before it, or a failure that was set aside would look new.
 fn check_events(results: [CheckResult], others: [Event], summary: Summary) -> List<Event> {
@@ -252,9 +267,14 @@ fn check_events(results: [CheckResult], others: [Event], summary: Summary) -> Li
 fn in_order_with_checks(deeds: [Event], results: [CheckResult], summary: Summary) -> List<Event> {
   claim turns.is_in_order(result) and adds_checks_to(result, deeds, results, summary)
   claim has_every_check(result, results)
+  claim keeps_decisions_through_checks(result, deeds, results, summary)
 
-  var events = deeds + check_events(results, deeds, summary)
+  checks = check_events(results, deeds, summary)
+  proof checks_keep_decisions(deeds, checks, results, summary)
+  var events = deeds + checks
+  spec unsorted = events
   events.sort_by(event => event.at)
+  proof turns.sorting_keeps_decisions(unsorted, events)
   events
 }
 
@@ -271,11 +291,10 @@ fn Reader.events_from(
   claim if @ends_sent_back(summary, entries) { turns.ends_sent_back(result) }
 
   dated = @with_commits_dated(entries, summary, read_at)
-  deeds = @first_events(summary, entries) + dated.flat_map(entry => @events_in(entry, summary))
+  deeds = @deeds_of(dated, entries, summary)
   events = in_order_with_checks(deeds, results, summary)
 
   spec stages = Stages { entries, dated, deeds, events }
-  prove @are_deeds_of(deeds, dated, summary)
   proof answer_is_kept(self, stages, results, summary)
   proof promise_is_kept(self, stages, results, summary)
   proof request_is_kept(self, stages, results, summary)
@@ -287,9 +306,15 @@ fn blocker_in_contributor_words(event: Event) -> ItemName? {
   if event.act is :linked(blocker) { blocker } else { none }
 }
 
+fn is_allowed(event: Event, blockers: [ItemName]) -> Bool {
+  blocker = blocker_in_contributor_words(event) else return true
+  blockers.has(blocker)
+}
+
 // `events` are in order of time.
 fn without_excess_links(events: [Event]) -> List<Event> {
-  claim turns.has_same_talk(events, result) and names_few_blockers(result)
+  claim turns.has_same_talk(events, result) and turns.ends_as(result, events)
+  claim names_few_blockers(result)
   claim if turns.is_in_order(events) { turns.is_in_order(result) }
 
   written = events
@@ -300,11 +325,8 @@ fn without_excess_links(events: [Event]) -> List<Event> {
     if allowed.size < max_contributor_blockers { allowed.push_unique(blocker) }
   }
 
-  kept = events.filter(event => {
-    blocker = blocker_in_contributor_words(event) else return true
-    allowed.has(blocker)
-  })
-
+  kept = events.filter(event => is_allowed(event, allowed))
+  proof turns.dropping_links_ends_alike(events, event => is_allowed(event, allowed))
   prove names_only(kept, allowed)
   kept
 }
@@ -325,8 +347,5 @@ pub fn Reader.events(self, item: Item, timeline: Timeline) -> List<Event> {
 
   proof drops_just_robot_talk(timeline.entries, @robots, @config)
   entries = without_robot_talk(timeline.entries, @robots)
-  events = @events_from(item.summary, entries, timeline.read_at, item.check_results())
-  kept = without_excess_links(events)
-  proof turns.same_talk_ends_alike(events, kept)
-  kept
+  without_excess_links(@events_from(item.summary, entries, timeline.read_at, item.check_results()))
 }

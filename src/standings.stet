@@ -84,8 +84,12 @@ fn with_closings(events: [Event], project: Project) -> List<Event> {
       or (event.act is :linked(blocker) and project.state_of(blocker) is not some(:open))
   }
 
-  kept = events.flat_map(event => with_closing(event, project)).sorted_by(event => event.at)
-  proof turns.same_talk_ends_alike(events, kept)
+  var kept = events.flat_map(event => with_closing(event, project))
+  spec unsorted = kept
+  kept.sort_by(event => event.at)
+  proof turns.same_talk_keeps_answers(events, kept)
+  proof closings_keep_decisions(events, project)
+  proof turns.sorting_keeps_decisions(unsorted, kept)
   proof closings_end_links(kept, project)
   kept
 }
@@ -171,6 +175,7 @@ fn History.standing(self, links: Links) -> Standing {
 
   events = @events.filter(event => not links.ignores(@name, event))
   conversation = turns.replay(@opening, events)
+  proof turns.dropping_links_ends_alike(@events, event => not links.ignores(@name, event))
   proof turn_fits_history(self, events)
   prove every blocker in conversation.blockers() {
     if @opening.act is :opened(_) {

@@ -159,28 +159,56 @@ spec fn Reader.is_answered_by(
     }
 }
 
-// Whether `promise` came after every failed check, and since then no maintainer has done anything
-// else and it hasn't been made a draft. Commits may have any dates.
-spec fn Reader.is_taken_on_by(
+spec fn Reader.decides(self, entry: Entry, decision: turns.Decision) -> Bool {
+  match decision {
+    :taken_on => @takes_on(entry)
+    :sent_back => @asks_for_something(entry)
+  }
+}
+
+// A maintainer's comment that doesn't take the item on.
+spec fn Reader.is_remark(self, entry: Entry) -> Bool {
+  @role_of(entry.by) == :maintainer and entry.deed is :comment(_) and not @takes_on(entry)
+}
+
+spec fn Reader.may_undo(self, entry: Entry, decision: turns.Decision) -> Bool {
+  role = @role_of(entry.by)
+  match decision {
+    :taken_on => entry.deed == :converted_to_draft
+      or (role == :maintainer and entry.deed != :committed and not @takes_on(entry))
+    :sent_back => role != :robot and not @asks_for_something(entry) and not @is_remark(entry)
+  }
+}
+
+// Entries in one second, such as a review's comments and its verdict, go by their order.
+spec fn is_earlier(entries: [Entry], index: Int, last: Int) -> Bool {
+  0 <= index < entries.size
+    and 0 <= last < entries.size
+    and (entries[index].at < entries[last].at
+      or (entries[index].at == entries[last].at and index < last))
+}
+
+spec fn Reader.is_decided_by(
   self,
   summary: Summary,
   entries: [Entry],
-  results: [CheckResult],
-  promise: Entry,
+  decision: turns.Decision,
+  last: Int,
 ) -> Bool {
-  @takes_on(promise)
-    and summary.created_at < promise.at
-    and (every check in results { check.at < promise.at or not check.has_failed })
-    and every other in entries {
-      other.deed == :committed
-        or other.at < promise.at
-        or @takes_on(other)
-        or (@role_of(other.by) != :maintainer and other.deed != :converted_to_draft)
+  0 <= last < entries.size
+    and @decides(entries[last], decision)
+    and summary.created_at < entries[last].at
+    and every index, other in entries {
+      not @may_undo(other, decision) or is_earlier(entries, index, last)
     }
 }
 
-// Whether nothing that a person did came after the entry at `last`. A commit goes by its place in
-// the list, and may have any other date than that entry's.
+spec fn follows_failures(at: Moment, results: [CheckResult]) -> Bool {
+  every check in results { check.at < at or not check.has_failed }
+}
+
+// Whether nothing that a person did came after the entry at `last`, but for a maintainer's requests
+// and remarks in that second. A commit goes by its place in the list, and may have any date.
 spec fn Reader.is_last_word(self, summary: Summary, entries: [Entry], last: Int) -> Bool {
   0 <= last < entries.size
     and entries[last].is_in_order
@@ -189,9 +217,12 @@ spec fn Reader.is_last_word(self, summary: Summary, entries: [Entry], last: Int)
     and summary.created_at < entries[last].at
     and every index, other in entries {
       if other.deed == :committed {
-        index < last and other.at != entries[last].at
+        index < last
       } else {
-        index == last or other.at < entries[last].at or @role_of(other.by) == :robot
+        index == last
+          or is_earlier(entries, index, last)
+          or @role_of(other.by) == :robot
+          or (other.at == entries[last].at and not @may_undo(other, :sent_back))
       }
     }
 }
@@ -203,6 +234,8 @@ pub spec fn Reader.ends_answered(self, summary: Summary, entries: [Entry]) -> Bo
   }
 }
 
+// Whether a promise came after every failed check, and since then no maintainer has done anything
+// else and it hasn't been made a draft. Commits may have any dates.
 pub spec fn Reader.ends_taken_on(
   self,
   summary: Summary,
@@ -210,7 +243,10 @@ pub spec fn Reader.ends_taken_on(
   results: [CheckResult],
 ) -> Bool {
   opaque
-  any promise in entries { @is_taken_on_by(summary, entries, results, promise) }
+  any last in 0..entries.size {
+    @is_decided_by(summary, entries, :taken_on, last)
+      and follows_failures(entries[last].at, results)
+  }
 }
 
 pub spec fn Reader.ends_sent_back(self, summary: Summary, entries: [Entry]) -> Bool {
@@ -220,19 +256,47 @@ pub spec fn Reader.ends_sent_back(self, summary: Summary, entries: [Entry]) -> B
   }
 }
 
+// **Those terms take in a maintainer's review,** however many comments share its second.
+pub proof fn reviews_are_covered(
+  reader: Reader,
+  summary: Summary,
+  entries: [Entry],
+  start: Int,
+  results: [CheckResult],
+) {
+  require 0 <= start < entries.size and summary.created_at < entries[start].at
+  require every index, entry in entries {
+    if index < start {
+      entry.at < entries[start].at
+    } else {
+      entry.at == entries[start].at
+        and entry.is_in_order
+        and reader.role_of(entry.by) == :maintainer
+        and entry.deed is :comment(_) | :review(_, _)
+    }
+  }
+
+  spec last = entries.size - 1
+  claim if reader.takes_on(entries[last]) and follows_failures(entries[last].at, results) {
+    reader.ends_taken_on(summary, entries, results)
+  }
+
+  claim every request in start..entries.size {
+    if reader.asks_for_something(entries[request])
+        and every later in request + 1..entries.size { reader.is_remark(entries[later]) } {
+      reader.ends_sent_back(summary, entries)
+    }
+  }
+}
+
 // Whether `event` has the time and the doer of `entry`, and means no more than it does.
 spec fn Reader.comes_from(self, event: Event, entry: Entry, summary: Summary) -> Bool {
   event.at == entry.at
     and event.is_by_author == (entry.by.login == summary.author.login)
     and event.role == @role_of(entry.by)
     and (@is_contributor_comment(entry) or not turns.is_contributor_comment(event))
-    and not (@asks_for_something(entry) and turns.may_take_back(event))
-    and if turns.may_hand_back(event) {
-      entry.deed == :converted_to_draft
-        or (event.role == :maintainer and entry.deed != :committed and not @takes_on(entry))
-    } else {
-      true
-    }
+    and (@may_undo(entry, :sent_back) or not turns.may_take_back(event))
+    and (@may_undo(entry, :taken_on) or not turns.may_hand_back(event))
 }
 
 // Whether `events` have the request, the comment or the promise that `entry` makes.
@@ -257,7 +321,7 @@ spec fn Reader.is_dating_of(self, dated: [Entry], entries: [Entry], summary: Sum
     and (every index in 0..entries.size { @may_be_dated_as(entries[index], dated[index], summary) })
     and every last in 0..entries.size {
       if @is_last_word(summary, entries, last) {
-        every entry in dated { entry.deed != :committed or entry.at < entries[last].at }
+        every entry in dated { entry.deed != :committed or entry.at <= entries[last].at }
       }
     }
 }
@@ -273,11 +337,7 @@ spec fn Reader.may_be_moved_to(
   if entry.deed != :committed { return moved == entry }
   moved.deed == :committed and every below in index + 1..entries.size {
     next = entries[below].at
-    not @bounds_commits(entries[below])
-      or entry.at == next
-      or moved.at > read_at
-      or moved.at < next
-      or moved.at <= next - 1s
+    not @bounds_commits(entries[below]) or moved.at > read_at or moved.at <= next
   }
 }
 
@@ -290,6 +350,45 @@ spec fn Reader.are_deeds_of(self, deeds: [Event], dated: [Entry], summary: Summa
   opaque
   (every entry in dated { @is_kept_in(entry, deeds, summary) }) and every event in deeds {
     is_first_event(event, summary) or any entry in dated { @comes_from(event, entry, summary) }
+  }
+}
+
+spec fn Reader.has_decisions_of(self, deeds: [Event], dated: [Entry], summary: Summary) -> Bool {
+  every decision: turns.Decision {
+    every last in 0..dated.size {
+      if @is_decided_by(summary, dated, decision, last) {
+        turns.is_decided_at(deeds, decision, dated[last].at)
+      }
+    }
+  }
+}
+
+proof fn decisions_become_events(
+  reader: Reader,
+  dated: [Entry],
+  first: [Event],
+  parts: [List<Event>],
+  summary: Summary,
+) {
+  require every event in first { is_first_event(event, summary) }
+  require parts.size == dated.size
+  require every index, entry in dated {
+    reader.is_kept_in(entry, parts[index], summary)
+      and every event in parts[index] { reader.comes_from(event, entry, summary) }
+  }
+
+  claim reader.has_decisions_of(first + parts.flat_map(part => part), dated, summary)
+
+  later = parts.flat_map(part => part)
+  prove every decision: turns.Decision {
+    every last in 0..dated.size {
+      if reader.is_decided_by(summary, dated, decision, last) {
+        turns.is_decided_at(first + later, decision, dated[last].at)
+      }
+    }
+  } by {
+    turns.flattening_keeps_decision(parts, last, decision, dated[last].at)
+    turns.joining_keeps_decision(first, later, [], decision, dated[last].at)
   }
 }
 
@@ -334,6 +433,47 @@ spec fn adds_checks_to(
   }
 }
 
+// Only a failed check can undo a decision, and only a promise or an approval that it doesn't
+// precede.
+spec fn keeps_decisions_through_checks(
+  events: [Event],
+  deeds: [Event],
+  results: [CheckResult],
+  summary: Summary,
+) -> Bool {
+  every decision: turns.Decision {
+    every at: Moment {
+      if turns.is_decided_at(deeds, decision, at)
+          and (decision == :sent_back
+            or (summary.created_at < at and follows_failures(at, results))) {
+        turns.is_decided_at(events, decision, at)
+      }
+    }
+  }
+}
+
+proof fn checks_keep_decisions(
+  deeds: [Event],
+  checks: [Event],
+  results: [CheckResult],
+  summary: Summary,
+) {
+  require every event in checks { is_check_event(event, results, deeds, summary) }
+  claim keeps_decisions_through_checks(deeds + checks, deeds, results, summary)
+
+  prove every decision: turns.Decision {
+    every at: Moment {
+      if turns.is_decided_at(deeds, decision, at)
+          and (decision == :sent_back
+            or (summary.created_at < at and follows_failures(at, results))) {
+        turns.is_decided_at(deeds + checks, decision, at)
+      }
+    }
+  } by {
+    turns.joining_keeps_decision([], deeds, checks, decision, at)
+  }
+}
+
 // The stages by which entries become events.
 spec data Stages {
   entries: List<Entry>,
@@ -345,7 +485,9 @@ spec data Stages {
 spec fn Reader.are_stages(self, stages: Stages, results: [CheckResult], summary: Summary) -> Bool {
   @is_dating_of(stages.dated, stages.entries, summary)
     and @are_deeds_of(stages.deeds, stages.dated, summary)
+    and @has_decisions_of(stages.deeds, stages.dated, summary)
     and adds_checks_to(stages.events, stages.deeds, results, summary)
+    and keeps_decisions_through_checks(stages.events, stages.deeds, results, summary)
 }
 
 proof fn answer_is_kept(reader: Reader, stages: Stages, results: [CheckResult], summary: Summary) {
@@ -387,17 +529,11 @@ proof fn promise_is_kept(reader: Reader, stages: Stages, results: [CheckResult],
     turns.ends_taken_on(stages.events)
   }
 
-  prove every promise in stages.entries {
-    if reader.is_taken_on_by(summary, stages.entries, results, promise) {
-      turns.ends_taken_on(stages.events)
+  prove every last in 0..stages.entries.size {
+    if reader.is_decided_by(summary, stages.entries, :taken_on, last) {
+      reader.is_decided_by(summary, stages.dated, :taken_on, last)
+        and stages.dated[last] == stages.entries[last]
     }
-  } by {
-    prove stages.dated.has(promise)
-    prove any event in stages.deeds {
-      event.at == promise.at and turns.is_promise_or_approval(event)
-    }
-
-    prove every other in stages.deeds { other.at < promise.at or not turns.may_hand_back(other) }
   }
 }
 
@@ -407,9 +543,7 @@ proof fn request_is_kept(reader: Reader, stages: Stages, results: [CheckResult],
 
   prove every last, request in stages.entries {
     if reader.asks_for_something(request) and reader.is_last_word(summary, stages.entries, last) {
-      turns.ends_sent_back(stages.events)
+      reader.is_decided_by(summary, stages.dated, :sent_back, last)
     }
-  } by {
-    prove every other in stages.events { other.at < request.at or not turns.may_take_back(other) }
   }
 }

@@ -43,18 +43,32 @@ spec fn stands_for(standing: Standing, found: History) -> Bool {
 }
 
 proof fn turn_fits_history(found: History, events: [Event]) {
-  require turns.has_same_talk(found.events, events)
+  require turns.ends_as(events, found.events)
   claim if turns.is_in_order(events) {
     fits_history(turns.replay(found.opening, events).turn.holder, found)
   }
-
-  turns.same_talk_ends_alike(found.events, events)
 
   // Each way of ending has its own lemma.
   if turns.is_in_order(events) {
     turns.last_answer_decides(found.opening, events)
     turns.last_promise_decides(found.opening, events)
     turns.last_request_decides(found.opening, events)
+  }
+}
+
+proof fn closings_keep_decisions(events: [Event], project: Project) {
+  claim turns.keeps_decisions(events.flat_map(event => with_closing(event, project)), events)
+
+  parts = events.map(event => with_closing(event, project))
+  flat_map_same(events, event => with_closing(event, project), parts, part => part)
+  prove every decision: turns.Decision {
+    every last in 0..events.size {
+      if turns.is_decided_by(events, decision, last) {
+        turns.is_decided_at(parts.flat_map(part => part), decision, events[last].at)
+      }
+    }
+  } by {
+    turns.flattening_keeps_decision(parts, last, decision, events[last].at)
   }
 }
 

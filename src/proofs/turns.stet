@@ -1,4 +1,5 @@
-// Three rules about turns, put in terms of the events' times, so that they hold through a sort.
+// Three rules about turns, put in terms of the events' times, and of their order within a second,
+// so that they hold through a stable sort.
 part of turns
 
 pub spec fn is_in_order(events: [Event]) -> Bool {
@@ -24,14 +25,37 @@ pub spec fn answers_for(other: Event, answer: Event) -> Bool {
   is_contributor_comment(other) and (other.is_by_author or not answer.is_by_author)
 }
 
-pub spec fn is_taken_on_by(events: [Event], promise: Event) -> Bool {
-  is_promise_or_approval(promise)
-    and every other in events { other.at < promise.at or not may_hand_back(other) }
+// What a maintainer can settle, until something undoes it.
+pub spec type Decision = taken_on | sent_back
+
+pub spec fn decides(event: Event, decision: Decision) -> Bool {
+  match decision {
+    :taken_on => is_promise_or_approval(event)
+    :sent_back => asks_for_something(event)
+  }
 }
 
-pub spec fn is_sent_back_by(events: [Event], request: Event) -> Bool {
-  asks_for_something(request)
-    and every other in events { other.at < request.at or not may_take_back(other) }
+pub spec fn may_undo(event: Event, decision: Decision) -> Bool {
+  match decision {
+    :taken_on => may_hand_back(event)
+    :sent_back => may_take_back(event)
+  }
+}
+
+// Whether it's decided at `last`, and whatever may undo it is earlier, or is above in that second.
+pub spec fn is_decided_by(events: [Event], decision: Decision, last: Int) -> Bool {
+  0 <= last < events.size and decides(events[last], decision) and every index, other in events {
+    not may_undo(other, decision)
+      or other.at < events[last].at
+      or (other.at == events[last].at and index < last)
+  }
+}
+
+pub spec fn is_decided_at(events: [Event], decision: Decision, at: Moment) -> Bool {
+  opaque
+  any last in 0..events.size {
+    events[last].at == at and is_decided_by(events, decision, last)
+  }
 }
 
 pub spec fn ends_answered(events: [Event]) -> Bool {
@@ -42,13 +66,11 @@ pub spec fn ends_answered(events: [Event]) -> Bool {
 }
 
 pub spec fn ends_taken_on(events: [Event]) -> Bool {
-  opaque
-  any promise in events { is_taken_on_by(events, promise) }
+  any at: Moment { is_decided_at(events, :taken_on, at) }
 }
 
 pub spec fn ends_sent_back(events: [Event]) -> Bool {
-  opaque
-  any request in events { is_sent_back_by(events, request) }
+  any at: Moment { is_decided_at(events, :sent_back, at) }
 }
 
 pub proof fn last_answer_decides(opening: Event, events: [Event]) {
@@ -84,15 +106,84 @@ pub spec fn has_same_talk(events: [Event], other: [Event]) -> Bool {
   }
 }
 
-pub spec fn ends_as(other: [Event], events: [Event]) -> Bool {
-  (ends_answered(other) or not ends_answered(events))
-    and (ends_taken_on(other) or not ends_taken_on(events))
-    and (ends_sent_back(other) or not ends_sent_back(events))
+pub spec fn keeps_decisions(other: [Event], events: [Event]) -> Bool {
+  every decision: Decision {
+    every at: Moment {
+      if is_decided_at(events, decision, at) { is_decided_at(other, decision, at) }
+    }
+  }
 }
 
-pub proof fn same_talk_ends_alike(events: [Event], other: [Event]) {
+pub spec fn ends_as(other: [Event], events: [Event]) -> Bool {
+  (ends_answered(other) or not ends_answered(events)) and keeps_decisions(other, events)
+}
+
+pub proof fn same_talk_keeps_answers(events: [Event], other: [Event]) {
   require has_same_talk(events, other)
-  claim ends_as(other, events)
+  claim if ends_answered(events) { ends_answered(other) }
+}
+
+pub proof fn dropping_links_ends_alike(events: [Event], keep: fn(Event) -> Bool) {
+  require every event in events { keep(event) or event.act is :linked(_) }
+  claim ends_as(events.filter(keep), events)
+
+  same_talk_keeps_answers(events, events.filter(keep))
+}
+
+pub proof fn sorting_keeps_decisions(events: [Event], sorted: [Event]) {
+  require keeps_ties(sorted, events, (a, b) => a.at < b.at)
+  claim keeps_decisions(sorted, events)
+}
+
+pub proof fn joining_keeps_decision(
+  above: [Event],
+  events: [Event],
+  below: [Event],
+  decision: Decision,
+  at: Moment,
+) {
+  require is_decided_at(events, decision, at)
+  require every event in above { not may_undo(event, decision) or event.at <= at }
+  require every event in below { not may_undo(event, decision) or event.at < at }
+  claim is_decided_at(above + events + below, decision, at)
+
+  prove every last in 0..events.size {
+    if events[last].at == at and is_decided_by(events, decision, last) {
+      is_decided_by(above + events + below, decision, above.size + last)
+    }
+  }
+}
+
+pub spec fn is_decided_in(parts: [List<Event>], last: Int, decision: Decision, at: Moment) -> Bool {
+  0 <= last < parts.size
+    and (any event in parts[last] { event.at == at and decides(event, decision) })
+    and every index, part in parts {
+      every event in part {
+        not may_undo(event, decision) or event.at < at or (event.at == at and index < last)
+      }
+    }
+}
+
+pub proof fn flattening_keeps_decision(
+  parts: [List<Event>],
+  last: Int,
+  decision: Decision,
+  at: Moment,
+) {
+  require is_decided_in(parts, last, decision, at)
+  claim is_decided_at(parts.flat_map(part => part), decision, at)
+
+  (above, below) = (parts[..last], parts[last + 1..])
+  prove parts == above + [parts[last]] + below
+  flat_map_join(above + [parts[last]], below, part => part)
+  flat_map_join(above, [parts[last]], part => part)
+  joining_keeps_decision(
+    above.flat_map(part => part),
+    parts[last],
+    below.flat_map(part => part),
+    decision,
+    at,
+  )
 }
 
 // ## Links
