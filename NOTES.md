@@ -2,12 +2,6 @@
 
 ## Open questions
 - Should `[#2](https://mirror.example/ann/kite/issues/2)` name this project's #2? The address names nothing, but the link's text counts as an item beside it, so it does.
-- Should a maintainer's "Update branch", or a robot's rebase of a contributor's commits, return the turn? Both count as the author's push, so they end a request for changes. Telling them apart means trusting git's names, or a call for each commit.
-- Are two checks with the same name one check? The later result decides, so one workflow's "test" passing hides another's failing, and a canceled rerun clears a failure. Keeping them apart by suite would leave a failure standing after its workflow is triggered again.
-- Should a withdrawn request still get an answer? After "needs info" is taken off, the next "+1" returns the turn, even on a blocked item. That's the safe reading of rule 2.
-- Is an approval a request if only one of its comments on a line asks something? It counts as an approval.
-- Should other projects' timelines be read, to find a circle through them? Such a circle keeps an item out of every evening.
-- Should checks that were read lately count as current? Without a token, a project with about 30 pull requests never gets a complete list.
 
 ## Rules that must always hold
 1. A robot's comment never changes whose turn it is or resets the wait.

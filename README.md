@@ -23,7 +23,7 @@ Build it with `stet release -o out/whose-turn`, and keep that folder together.
     out/whose-turn ann/kite --time 40m
     out/whose-turn ann/kite --all         # every open item, and whose turn it is
 
-Set `GITHUB_TOKEN` to a token that can read the project. Without one, GitHub allows 60 calls an hour, so a large project takes several runs, each going on where the last stopped. Every run makes two calls for each pull request's checks, so with about 30 open you need a token to get a complete list. For GitHub Enterprise, set `GITHUB_API_URL` too. The program only reads from the tracker. It keeps what it has read in `~/.cache/whose-turn` (or under `XDG_CACHE_HOME`), which is safe to delete.
+Set `GITHUB_TOKEN` to a token that can read the project. Without one, GitHub allows 60 calls an hour, so a large project takes several runs, each going on where the last stopped. For GitHub Enterprise, set `GITHUB_API_URL` too. The program only reads from the tracker. It keeps what it has read in `~/.cache/whose-turn` (or under `XDG_CACHE_HOME`), which is safe to delete.
 
 It exits with 0 for a current list, 1 if it can't make one, 2 for a mistake in the command or the config, and 3 for a list that's incomplete. Such a list says so in its first line.
 
@@ -64,6 +64,15 @@ After a request for details, the first comment by any contributor is an answer, 
 
 On each item, a contributor's words name at most 20 different blockers: the first 20, through the description and then the comments. Later ones are ignored, and aren't asked about. A denial neither uses a place nor frees one. Maintainers' links and GitHub's own have no limit.
 
+## Where it can mislead you
+- Your "Update branch", or a robot's rebase of a contributor's commits, counts as the author's push. So it ends your request for changes, and can return the turn.
+- Checks with one name are one check, and the later result decides. One workflow's "test" passing hides another's failing, and a canceled rerun clears a failure.
+- A request that you've withdrawn still gets an answer. After you take "needs info" off, the next "+1" returns the turn, even on a blocked item, and so does the author's next comment.
+- An approval stays one, whatever its comments on lines ask. To hand the turn over, ask in the review's own text, or request changes.
+- Other projects' timelines aren't read, so a circle of blockers through one isn't noticed, and keeps an item out of every evening.
+- Checks are current only if this run read them. That's two calls for each pull request, so with about 30 open you need a token to get a complete list.
+- A blocker in another project that you may not see counts as missing, and holds nothing even if it's open.
+
 ## What's proved, and what's tested
 `stet prove --list-claims` prints the claims. Their terms and lemmas are in src/proofs/. They say nothing of a run that panics.
 
@@ -82,7 +91,7 @@ Proved from the timelines as they were fetched, through dating commits and check
 - A contributor's item isn't yours if your request is the last thing that a person did, and has no commit below it in the timeline. This leaves out a request on a line of the code whose review the timeline lacks, and a timeline that an earlier version saved and that hasn't been read since.
 - Every finished check of the latest commit becomes an event, dated no earlier than it finished.
 - The links that are read from contributors' words name at most 20 blockers on an item. That they're the first 20, and that a run asks about no others, is only tested.
-- An item only waits on blockers that were open when last read, and this project's items never wait on each other in a circle. A circle through another project isn't noticed.
+- An item only waits on blockers that were open when last read, and this project's items never wait on each other in a circle.
 
 The three about answers, promises and requests cover a review with any number of comments. Its comments count in order, and its verdict last, and a request may have other comments after it there, so long as none takes the item on. They leave out what's done in the second of the opening, an answer in the same second as its request or as something that a maintainer did, and a check that fails in the second of a promise.
 
