@@ -24,7 +24,7 @@
 - A maintainer's promise, such as "I'll fix it", or their approval, keeps the turn or takes it back. It sets aside the checks that have failed so far, and the pull request's being a draft. An open blocker still holds the item, and a check that fails afterwards hands it over.
 - A promise has to be about the writer. "Thanks for working on this", "A rebase will fix it", "I will not" and "I'll wait for you" promise nothing, and "I need more time" asks nothing.
 - A draft that was taken on counts as a draft again once a maintainer asks for details or changes, or it's made a draft anew. A push alone doesn't do that.
-- A promise or an approval that also asks for something is only a request.
+- A promise or an approval that also asks for something in its own text is only a request.
 - Taking off a label that asks for details only withdraws the request. A draft, a failed check, a request for changes or another such label's request then still counts.
 - A contributor's "any update?" isn't a question. An item opens with a question only if its title is one.
 - The wait restarts only when the turn changes hands, or the item is reopened. One comment, or one review with all its comments on lines, that leaves the turn where it found it doesn't restart it. Dates are in UTC.
