@@ -295,6 +295,8 @@ fn Reader.events_from(
   events = in_order_with_checks(deeds, results, summary)
 
   spec stages = Stages { entries, dated, deeds, events }
+
+  // Each way of ending has its own lemma.
   proof answer_is_kept(self, stages, results, summary)
   proof promise_is_kept(self, stages, results, summary)
   proof request_is_kept(self, stages, results, summary)

@@ -388,7 +388,6 @@ proof fn decisions_become_events(
     }
   } by {
     turns.flattening_keeps_decision(parts, last, decision, dated[last].at)
-    turns.joining_keeps_decision(first, later, [], decision, dated[last].at)
   }
 }
 
@@ -460,18 +459,6 @@ proof fn checks_keep_decisions(
 ) {
   require every event in checks { is_check_event(event, results, deeds, summary) }
   claim keeps_decisions_through_checks(deeds + checks, deeds, results, summary)
-
-  prove every decision: turns.Decision {
-    every at: Moment {
-      if turns.is_decided_at(deeds, decision, at)
-          and (decision == :sent_back
-            or (summary.created_at < at and follows_failures(at, results))) {
-        turns.is_decided_at(deeds + checks, decision, at)
-      }
-    }
-  } by {
-    turns.joining_keeps_decision([], deeds, checks, decision, at)
-  }
 }
 
 // The stages by which entries become events.
@@ -529,6 +516,7 @@ proof fn promise_is_kept(reader: Reader, stages: Stages, results: [CheckResult],
     turns.ends_taken_on(stages.events)
   }
 
+  // Dating moves only commits, which undo no promise.
   prove every last in 0..stages.entries.size {
     if reader.is_decided_by(summary, stages.entries, :taken_on, last) {
       reader.is_decided_by(summary, stages.dated, :taken_on, last)
@@ -540,10 +528,4 @@ proof fn promise_is_kept(reader: Reader, stages: Stages, results: [CheckResult],
 proof fn request_is_kept(reader: Reader, stages: Stages, results: [CheckResult], summary: Summary) {
   require reader.are_stages(stages, results, summary)
   claim if reader.ends_sent_back(summary, stages.entries) { turns.ends_sent_back(stages.events) }
-
-  prove every last, request in stages.entries {
-    if reader.asks_for_something(request) and reader.is_last_word(summary, stages.entries, last) {
-      reader.is_decided_by(summary, stages.dated, :sent_back, last)
-    }
-  }
 }

@@ -239,12 +239,9 @@ proof fn wait_after_one_more(
   }
 
   (next, longer) = (conversation.after(event), events + [event])
-  prove longer[..events.size] == events
-  prove (next.post is none) == (post_start(longer) is none)
   if has_turn_of(next, opening, longer)
       and next.post is some(post)
       and post_start(longer) is some(start) {
-    prove longer[..start] == events[..start]
     prove post.first == longer[start] and is_found_after(post, opening, longer[..start])
     prove post.leaves_turn(next.facts) == stand_alike(opening, longer[..start], longer)
   }

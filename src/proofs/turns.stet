@@ -146,12 +146,6 @@ pub proof fn joining_keeps_decision(
   require every event in above { not may_undo(event, decision) or event.at <= at }
   require every event in below { not may_undo(event, decision) or event.at < at }
   claim is_decided_at(above + events + below, decision, at)
-
-  prove every last in 0..events.size {
-    if events[last].at == at and is_decided_by(events, decision, last) {
-      is_decided_by(above + events + below, decision, above.size + last)
-    }
-  }
 }
 
 pub spec fn is_decided_in(parts: [List<Event>], last: Int, decision: Decision, at: Moment) -> Bool {
@@ -174,9 +168,6 @@ pub proof fn flattening_keeps_decision(
   claim is_decided_at(parts.flat_map(part => part), decision, at)
 
   (above, below) = (parts[..last], parts[last + 1..])
-  prove parts == above + [parts[last]] + below
-  flat_map_join(above + [parts[last]], below, part => part)
-  flat_map_join(above, [parts[last]], part => part)
   joining_keeps_decision(
     above.flat_map(part => part),
     parts[last],
