@@ -19,6 +19,7 @@
 ## Other rules
 - Not every reply of a maintainer's hands over the turn. A request does, and so does a reply to a contributor's question. "Confirmed, that's a bug" leaves the turn where it was.
 - An answer returns the turn even on a blocked item, a draft or a failing pull request, and the turn stays there until a maintainer acts.
+- Deleted accounts can't be told apart, so if an item's author is one, any of them counts as its author.
 - Editing the item's description isn't an answer. Nor is a push, and it doesn't use up the author's chance to give one.
 - A maintainer's comment is a request if it has a question, or an English phrase such as "could you" or "please attach". Markdown's quotations, code and headings don't count, and nor does a full-width "？".
 - A maintainer's promise, such as "I'll fix it", or their approval, keeps the turn or takes it back. It sets aside the checks that have failed so far, and the pull request's being a draft. An open blocker still holds the item, and a check that fails afterwards hands it over.
