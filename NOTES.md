@@ -1,7 +1,8 @@
 # Notes
 
 ## Open questions
-- Should `[#2](https://mirror.example/ann/kite/issues/2)` name this project's #2? The address names nothing, but the link's text counts as an item beside it, so it does.
+- Should a label set aside a robot's item that no person has touched? No contributor has opened it or come back, but no maintainer has acted either, so it doesn't.
+- If a contributor comes back, and I run `--back` or make a new mark before a list has read that, which ended the old mark? I take it that my command did, so the old mark doesn't restart the wait.
 
 ## Rules that must always hold
 1. A robot's comment never changes whose turn it is or resets the wait.
@@ -13,8 +14,13 @@
 7. Right after I promise or approve, asking for nothing, the item is never waiting on a contributor.
 8. A robot's promise or approval never takes a turn for me.
 9. The author's answer to my request returns the turn to me, whoever commented in between.
-10. A comment or review that finds the turn mine, and leaves it mine, never restarts my wait.
+10. A comment or review that finds an item waiting on me, and leaves it so, never restarts my wait.
 11. Nothing that a contributor writes on one item makes a run ask about more than 20 blockers.
+12. No mark hides a contributor's coming back that was unread when I made it, and no label hides one that came after a maintainer last acted.
+13. A robot's comment never sets an item aside or brings it back.
+14. A mark that was confirmed is never lost.
+
+An item that's set aside doesn't count as waiting on me, in any rule.
 
 ## Other rules
 - Not every reply of a maintainer's hands over the turn. A request does, and so does a reply to a contributor's question. "Confirmed, that's a bug" leaves the turn where it was.
@@ -28,7 +34,7 @@
 - A promise or an approval that also asks for something in its own text is only a request.
 - Taking off a label that asks for details only withdraws the request. A draft, a failed check, a request for changes or another such label's request then still counts.
 - A contributor's "any update?" isn't a question. An item opens with a question only if its title is one.
-- The wait restarts only when the turn changes hands, or the item is reopened. One comment, or one review with all its comments on lines, that leaves the turn where it found it doesn't restart it. Dates are in UTC.
+- The wait restarts only when the turn changes hands, the item is reopened, or a contributor's coming back ends a label's hold or a mark with no date. One comment, or one review with all its comments on lines, that leaves the turn where it found it doesn't restart it. Dates are in UTC.
 - The one exception is lifting an item's last blocker and then naming another, which counts as changing hands. It doesn't if the new one is named first, or an old one is named again.
 - In a timeline that an earlier version saved, all that one person wrote in one second counts as one review, until it's read again.
 - A maintainer's own item is theirs, unless it's blocked, or a contributor has joined in and been asked or replied to. The same goes for a robot's item.
@@ -52,3 +58,11 @@
 - The list is also incomplete if the tracker doesn't give a pull request's latest commit, since its checks can't then be read.
 - A run doesn't wait for the rate limit to reset. The pause that it leaves for later runs is between a minute and a day.
 - Runs that use the same tracker take turns.
+- Putting on a label that sets items aside, or taking it off, never changes whose turn it is. So it doesn't end an answer's hold on a blocked item.
+- The list of open items says which labels an item has, and its timeline says since when. A label that the timeline never puts on was there from the opening. One that has gone with no entry, as a deleted label does, restarts no wait.
+- A mark tells what's new by each entry's time, writer and kind, and a commit's address. So editing or deleting a comment isn't coming back, and a new commit is, whatever its date.
+- A mark ends once a list finds that the turn is somebody else's, even if that's due to an edit or to another config. If nothing new in the item's own timeline ended it, that's only for good once a list has every timeline.
+- A mark stays ended, and a wait that began there stays, even if the comment that ended it is deleted. That wait is dropped if the config comes to call its writer a robot or a maintainer.
+- Closing an item doesn't end its mark, so `--back` still finds it.
+- An item that the last list left out can't be marked, and nor can any once the cache is deleted, until the next list. `--aside` and `--back` don't wait for a list that's fetching.
+- With neither `HOME` nor `XDG_STATE_HOME` set, a list has no marks, and `--aside` and `--back` exit 1.

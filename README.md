@@ -72,6 +72,7 @@ On each item, a contributor's words name at most 20 different blockers: the firs
 - Other projects' timelines aren't read, so a circle of blockers through one isn't noticed, and keeps an item out of every evening.
 - Checks are current only if this run read them. That's two calls for each pull request, so with about 30 open you need a token to get a complete list.
 - A blocker in another project that you may not see counts as missing, and holds nothing even if it's open.
+- A link's text counts as well as its address. So `[#2](a mirror's address)` names your #2, though the address names nothing.
 
 ## What's proved, and what's tested
 `stet prove --list-claims` prints the claims. Their terms and lemmas are in src/proofs/. They say nothing of a run that panics.
