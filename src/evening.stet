@@ -1,14 +1,20 @@
 // Fits the oldest of the items that are waiting on the maintainer into the time available.
+import time
 import ./names { ItemName }
-import ./turns { Turn }
+import ./turns { Holder, Turn }
 
 pub type Minutes = Int where it >= 1
+
+// What sets aside an item that would be waiting on the maintainer.
+pub type Hold = mark(until: time.Date?) | label
 
 // Where an item stands, and how long the maintainer expects it to take.
 pub data Standing {
   number: Int,
   title: Text,
+  url: Text = "",
   turn: Turn,
+  hold: Hold? = none,
   blockers: List<ItemName> = [],
   // Blockers that don't count, because they're waiting on this item in turn.
   circular_blockers: List<ItemName> = [],
@@ -16,6 +22,8 @@ pub data Standing {
 }
 
 pub fn Standing.since(self) -> Moment { @turn.handover.at }
+
+pub fn Standing.waits_on(self, holder: Holder) -> Bool { @hold is none and @turn.holder == holder }
 
 // Both lists have the longest wait first.
 pub data Evening { chosen: List<Standing> = [], passed_over: List<Standing> = [] }
@@ -25,16 +33,16 @@ pub fn plan(standings: [Standing], available: Minutes) -> Evening {
   claim result.chosen.sum(item => item.estimate) <= available
 
   // **It has only the maintainer's items,** and none of those is forgotten.
-  claim every item in result.chosen { item.turn.holder == :maintainer and standings.has(item) }
+  claim every item in result.chosen { is_waiting_on_me(item) and standings.has(item) }
   claim every item in standings {
-    if item.turn.holder == :maintainer { result.chosen.has(item) or result.passed_over.has(item) }
+    if is_waiting_on_me(item) { result.chosen.has(item) or result.passed_over.has(item) }
   }
 
+  // **Nothing that's set aside is in it,** or named below it.
+  claim every item in result.chosen + result.passed_over { item.hold is none }
+
   // **No item is there twice,** unless it was given twice.
-  claim is_permutation(
-    result.chosen + result.passed_over,
-    standings.filter(item => item.turn.holder == :maintainer),
-  )
+  claim is_permutation(result.chosen + result.passed_over, standings.filter(is_waiting_on_me))
 
   // **The longest wait comes first,** and the lower number wins a tie.
   claim is_oldest_first(result.chosen) and is_oldest_first(result.passed_over)
@@ -45,7 +53,7 @@ pub fn plan(standings: [Standing], available: Minutes) -> Evening {
   }
 
   queue = standings
-    .filter(item => item.turn.holder == :maintainer)
+    .filter(item => item.waits_on(:maintainer))
     .sorted_by(item => (item.since(), item.number))
   var evening = Evening {}, left: Int = available
   for done, item in queue {
@@ -76,6 +84,10 @@ pub fn plan(standings: [Standing], available: Minutes) -> Evening {
   }
 
   evening
+}
+
+spec fn is_waiting_on_me(item: Standing) -> Bool {
+  item.turn.holder == :maintainer and item.hold is none
 }
 
 spec fn may_precede(item: Standing, other: Standing) -> Bool {

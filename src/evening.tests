@@ -1,4 +1,4 @@
-import ./turns { Event, Holder }
+import ./turns { Event }
 
 fn standing(number: Int, day: Int, estimate: Minutes, holder: Holder = :maintainer) -> Standing {
   handover = Event { at: Moment.epoch() + 24h * day, role: :contributor, act: :opened(:tells) }
@@ -29,6 +29,11 @@ test "the lower number wins a tie" {
 test "other people's turns are left out" {
   other = each(Holder.contributor, Holder.another_item)
   expect numbers([standing(1, day: 1, 5, other)], 60) == ([], [])
+}
+
+test "an item that's set aside is neither chosen nor passed over" {
+  hold = each(Hold.label, Hold.mark(none))
+  expect numbers([Standing { ..standing(1, day: 1, each(5, 90)), hold }], 60) == ([], [])
 }
 
 test "huge estimates don't overflow" {

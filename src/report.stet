@@ -2,7 +2,7 @@
 // made safe for a terminal.
 import printf
 import time
-import ./evening { Minutes, Standing }
+import ./evening { Hold, Minutes, Standing }
 import ./names { ItemName, Repository }
 import ./turns { Event, Holder }
 
@@ -47,6 +47,8 @@ fn describe_wait(wait: Duration) -> Text {
   if wait < 24h { "less than a day" } else { (wait / 24h).with_noun("day", "days") }
 }
 
+fn heading(item: Standing) -> Text { "#{item.number} {item.title} ({item.estimate} min)" }
+
 fn item_lines(item: Standing, home: Repository, now: Moment) -> List<Text> {
   claim result.filter(is_heading) == [heading_of(item)]
 
@@ -60,7 +62,7 @@ fn item_lines(item: Standing, home: Repository, now: Moment) -> List<Text> {
   since = "since {describe(handover, home)} on {time.date(handover.at)}"
   var lines: List<Text> = [
     "",
-    "#{item.number} {item.title} ({item.estimate} min)",
+    heading(item),
     "  Waiting on {holder} for {describe_wait(now - handover.at)}, {since}",
     "  {handover.url}",
   ]
@@ -71,13 +73,23 @@ fn item_lines(item: Standing, home: Repository, now: Moment) -> List<Text> {
   lines
 }
 
+fn describe_hold(hold: Hold) -> Text {
+  match hold {
+    :mark(none) => "Set aside"
+    :mark(some(until)) => "Set aside until {until}"
+    :label => "Set aside by a label"
+  }
+}
+
 fn headline(standings: [Standing], home: Repository) -> Text {
   claim not is_heading(result)
 
-  yours = standings.count(item => item.turn.holder == :maintainer)
-  theirs = standings.count(item => item.turn.holder == :contributor)
-  blocked = standings.count(item => item.turn.holder == :another_item)
-  "{home}: {yours} waiting on you, {theirs} on contributors, {blocked} on other items"
+  yours = standings.count(item => item.waits_on(:maintainer))
+  theirs = standings.count(item => item.waits_on(:contributor))
+  blocked = standings.count(item => item.waits_on(:another_item))
+  held = standings.count(item => item.hold is not none)
+  aside = if held == 0 { "" } else { ", {held} set aside" }
+  "{home}: {yours} waiting on you, {theirs} on contributors, {blocked} on other items{aside}"
 }
 
 fn printable(lines: [Text]) -> Text {
@@ -132,13 +144,18 @@ pub fn evening_list(
   printable(evening_lines(standings, available, home, now))
 }
 
-// Every item, with the maintainer's first.
+// Every item, with the maintainer's first and those that are set aside last.
 pub fn full_list(standings: [Standing], home: Repository, now: Moment) -> Text {
   var lines: List<Text> = [headline(standings, home)]
   for holder in Holder.all {
     for item in standings {
-      if item.turn.holder == holder { lines += item_lines(item, home, now) }
+      if item.waits_on(holder) { lines += item_lines(item, home, now) }
     }
+  }
+
+  for item in standings.sorted_by(item => item.number) {
+    hold = item.hold else continue
+    lines += ["", heading(item), "  {describe_hold(hold)}", "  {item.url}"]
   }
 
   printable(lines)

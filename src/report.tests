@@ -39,6 +39,33 @@ test "the full list says whom each item is waiting on" {
   ]
 }
 
+test "items that are set aside are counted apart, and come last in the full list, by number" {
+  holds: List<(Int, Hold)> = [(9, :label), (7, :mark(time.Date.of(2027, 3, 1))), (8, :mark(none))]
+  all = holds.map(((number, hold)) => Standing { ..items[3], number, url: "i{number}", hold })
+    + items
+  counts = "ann/kite: 2 waiting on you, 1 on contributors, 1 on other items"
+  last = """
+
+    #7 Crash (20 min)
+      Set aside until 2027-03-01
+      i7
+
+    #8 Crash (20 min)
+      Set aside
+      i8
+
+    #9 Crash (20 min)
+      Set aside by a label
+      i9
+
+    """
+  now = hour(24 * 5)
+  expect evening_list(all, 60, home, now)
+    == evening_list(items, 60, home, now).replace(counts, "{counts}, 3 set aside")
+  expect full_list(all, home, now)
+    == full_list(items, home, now).replace(counts, "{counts}, 3 set aside") + last
+}
+
 test "a title can't add a line or command the terminal" {
   hostile = Standing { ..items[3], title: "a\n#9 b\u{1b}[2J" }
   expect evening_list([hostile], 60, home, now: hour(0)).contains("#4 a�#9 b�[2J (20 min)\n")

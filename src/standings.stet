@@ -189,6 +189,7 @@ fn History.standing(self, links: Links) -> Standing {
   Standing {
     number: @name.number,
     title: @title,
+    url: @opening.url,
     turn: conversation.turn,
     blockers: copy conversation.blockers(),
     circular_blockers,
