@@ -23,6 +23,7 @@ pub data Config {
     "needs reproduction",
     "waiting for response",
   ],
+  aside_labels: List<Text> = [],
   minutes: Estimates = Estimates {},
 }
 
@@ -36,6 +37,7 @@ fn has_label(labels: [Text], wanted: Str) -> Bool {
 }
 
 pub fn Config.asks_for_details(self, label: Str) -> Bool { has_label(@details_labels, label) }
+pub fn Config.sets_aside(self, label: Str) -> Bool { has_label(@aside_labels, label) }
 
 // The item's own estimate, or else the longest of its labels', or else the one for its kind.
 pub fn Estimates.for_item(self, number: Int, labels: [Text], is_pull_request: Bool) -> Minutes {

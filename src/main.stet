@@ -8,6 +8,7 @@ import settings
 import system
 import time
 import ./api { Api, Trouble }
+import ./aside
 import ./cache { Cache }
 import ./config { Config }
 import ./evening { Minutes }
@@ -161,8 +162,12 @@ fn run(home: Repository, available: Minutes, options: Options) -> u8 {
     last fetch returned (fetched, _) and identical(subject, fetched)
   }
 
+  claim before aside.apply(items, subject, _) {
+    last standings.standings(judged, _) returned all and items == all and identical(subject, judged)
+  }
+
   claim before report.evening_list(items, minutes, _, _) {
-    minutes == available and last standings.standings returned all and items == all
+    minutes == available and last aside.apply returned all and items == all
   }
 
   claim before show(text) {
@@ -184,7 +189,7 @@ fn run(home: Repository, available: Minutes, options: Options) -> u8 {
   for setback in setbacks { warn(describe_setback(setback, home)) }
   listed_at = project.listed_at else return no_list
 
-  found = standings.standings(project, config)
+  found = aside.apply(standings.standings(project, config), project, config)
   list = if options.all {
     report.full_list(found, home, Clock.now())
   } else {

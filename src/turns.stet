@@ -46,6 +46,11 @@ pub fn Event.takes_on(self) -> Bool {
   @role == :maintainer and @act is :commented(:promises) | :approved
 }
 
+pub fn Event.is_comeback(self) -> Bool {
+  @role == :contributor
+    and @act is :commented(_) | :reopened | :requested_review | :pushed | :marked_ready
+}
+
 pub type Holder = maintainer | contributor | another_item
 
 // The wait began with `handover`, which is the event that gave the turn to its holder.
