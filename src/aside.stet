@@ -3,39 +3,42 @@
 import ./config { Config }
 import ./evening { Standing }
 import ./history { Reader, Step }
+import ./labels
 import ./project { Item, Project }
-import ./turns { Role }
+import ./turns { Event }
 
-fn is_maintainers_act(step: Step, config: Config) -> Bool {
-  step.role == :maintainer and match step.deed {
-    :comment(_) | :review(_, _) => true
-    :labeled(label) => config.sets_aside(label)
-    else => false
+fn position_of(event: Event, steps: [Step]) -> Int? {
+  steps.find_last_where(step => step.events.has(event))
+}
+
+// The wait begins with the last of these. Within a second, they go by the order of `steps`.
+fn last_of(handover: Event, restarts: [Event], steps: [Step]) -> Event {
+  ([handover] + restarts).max_by(event => (event.at, position_of(event, steps) else -1))
+    else panic("the handover is among them")
+}
+
+fn with_hold(take standing: Standing, item: Item, reader: Reader) -> Standing {
+  if standing.turn.holder != :maintainer or reader.config.aside_labels.is_empty() {
+    return standing
   }
-}
 
-// Whether a maintainer has acted since a contributor last opened the item or came back.
-fn has_acted(opened_by: Role, steps: [Step], config: Config) -> Bool {
-  last = steps.last_where(step => step.comeback() is not none or is_maintainers_act(step, config))
-  if last is some(step) { step.comeback() is none } else { opened_by == :maintainer }
-}
-
-fn with_hold(standing: Standing, item: Item, reader: Reader) -> Standing {
-  (summary, config) = (item.summary, reader.config)
-  has_label = summary.labels.any(label => config.sets_aside(label))
-  if standing.turn.holder != :maintainer or not has_label { return standing }
-
+  summary = item.summary
   timeline = item.current_timeline() else panic("an item with a standing has been read")
   steps = reader.steps(summary, timeline)
-  is_held = has_acted(reader.role_of(summary.author), steps, config)
-  Standing { ..standing, hold: if is_held { :label } else { none } }
+  by_label = labels.replay(reader.role_of(summary.author), summary.labels, steps, reader.config)
+  restarts = by_label.endings.last_items(1).filter_map(index => steps[index].comeback())
+  standing.turn.handover = last_of(standing.turn.handover, restarts, steps)
+  standing.hold = if by_label.holds_now { :label } else { none }
+  standing
 }
 
-// `standings` are those of `project`.
+// `standings` are those of `project`. Some waits change, so they're sorted again.
 pub fn apply(standings: [Standing], project: Project, config: Config) -> List<Standing> {
   reader = Reader(project, config)
-  standings.map(standing => {
-    item = project.items.get(standing.number) else panic("only listed items have standings")
-    with_hold(standing, item, reader)
-  })
+  standings
+    .map(standing => {
+      item = project.items.get(standing.number) else panic("only listed items have standings")
+      with_hold(standing, item, reader)
+    })
+    .sorted_by(standing => (standing.since(), standing.number))
 }

@@ -1,6 +1,6 @@
 import ./evening { Hold }
 import ./project { Account, Deed, Entry }
-import ./samples { ann, bob, bot, cy, did, item, project_of, said }
+import ./samples { ann, bob, bot, cy, did, hour, item, project_of, said }
 import ./standings { standings }
 
 const settings = Config { aside_labels: ["help wanted", "roadmap"] }
@@ -77,4 +77,51 @@ test "a label doesn't give an answered item back to its blocker" {
   expect hold_after(answered) == :label
   expect standing_of(first_item(answered + [did(4, ann, :unlabeled("Help_Wanted"))]))
     .waits_on(:maintainer)
+}
+
+// ## The wait after a label
+
+fn wait_of(standing: Standing) -> (Text, Int) {
+  (standing.turn.handover.by, (standing.since() - hour(0)) / 1h)
+}
+
+fn wait_after(entries: [Entry]) -> (Text, Int) { wait_of(standing_of(first_item(entries))) }
+
+fn unlabel(at: Int) -> Entry { did(at, ann, :unlabeled("Help_Wanted")) }
+
+test "my wait begins with the comment that ends a label's hold, and not with the next" {
+  back = [label(1), said(2, cy, "+1"), said(3, bob, "Any update?")]
+  expect wait_after(back) == ("cy", 2)
+  expect wait_after(back + [said(4, ann, "Thanks."), unlabel(5), said(6, bob, "+1")]) == ("cy", 2)
+  expect wait_after(back + [said(4, ann, "Thanks."), said(6, bob, "+1")]) == ("bob", 6)
+}
+
+test "a comment restarts no wait unless a label held the item just then" {
+  expect wait_after([label(1, bot), said(2, cy, "+1")]) == ("bob", 0)
+  expect wait_after([label(1), unlabel(2), said(3, cy, "+1")]) == ("bob", 0)
+  expect wait_after([said(1, ann, "Thanks."), said(2, cy, "+1"), label(3, bot)]) == ("bob", 0)
+}
+
+test "either of two labels holds an item" {
+  entries = [label(1), did(2, ann, :labeled(each("roadmap", "help wanted"))), unlabel(3)]
+  expect hold_after(entries) == :label and wait_after(entries + [said(4, cy, "+1")]) == ("cy", 4)
+}
+
+test "a label that came with no entry was always there, and one that went with none never was" {
+  var unrecorded = item(1, [said(1, ann, "Thanks."), said(2, cy, "+1")])
+  unrecorded.summary.labels = ["roadmap"]
+  expect wait_of(standing_of(unrecorded)) == ("cy", 2)
+  expect wait_of(standing_of(item(1, [label(1), said(2, cy, "+1")]))) == ("bob", 0)
+}
+
+test "of a handover and the end of a hold in one second, the later begins the wait" {
+  (asks, promises) =
+    (said(2, ann, "Which version?"), Entry { ..said(2, ann, "I'll fix it."), post: 1 })
+  expect wait_after([label(1), said(2, cy, "+1"), asks, promises]) == ("Ann", 2)
+  expect wait_after([label(1), asks, promises, said(2, cy, "+1")]) == ("cy", 2)
+}
+
+test "a label restarts no wait but mine" {
+  blocked = standing_of(first_item([label(1), said(2, ann, "Blocked by #2"), said(3, cy, "+1")]))
+  expect blocked.waits_on(:another_item) and blocked.since() == hour(2)
 }

@@ -13,6 +13,7 @@ data Thread {
   description: Text = "",
   is_draft: Bool = false,
   is_missed_among_pulls: Bool = false,
+  labels: List<Text> = [],
   entries: List<Text> = [],
   line_comments: List<Text> = [],
   check_runs: List<Text> = [],
@@ -127,6 +128,9 @@ pub fn Github.review_a_line(edit self, number: Int, day: Int, written: Int, logi
 pub fn Github.label(edit self, number: Int, day: Int, login: Str, event: Str, name: Str) {
   label = json.object().put("name", name).finish()
   @add_entry(number, day, login, json.object().put("event", event).raw("label", label))
+  edit thread = @threads.get(number) else panic("it was opened")
+  thread.labels.retain(other => other != label)
+  if event == "labeled" { thread.labels.push(label) }
 }
 
 pub fn Github.push(edit self, number: Int, day: Int, login: Str) {
@@ -174,6 +178,7 @@ fn issue_json(number: Int, thread: Thread) -> Text {
     .raw("head", json.object().put("sha", "{number}").finish())
     .put("created_at", thread.created_at)
     .put("updated_at", thread.updated_at)
+    .raw_list("labels", thread.labels)
     .put("draft", thread.is_draft)
     .put("state", if thread.closed_at is none { "open" } else { "closed" })
   if thread.closed_at is some(at) { issue = issue.put("closed_at", at) }

@@ -355,7 +355,7 @@ pub fn Reader.events(self, item: Item, timeline: Timeline) -> List<Event> {
 // An entry, with the events that it makes. Most labels make none, since they change no turn.
 pub data Step { at: Moment, role: Role, deed: Deed, events: List<Event> }
 
-pub fn Step.comeback(self) -> read Event? { @events.first_where(event => event.is_comeback()) }
+pub fn Step.comeback(self) -> Event? { @events.first_where(event => event.is_comeback()) }
 
 // The item's entries, dated and ordered as their events are.
 pub fn Reader.steps(self, summary: Summary, timeline: Timeline) -> List<Step> {

@@ -567,6 +567,50 @@ test "a comment on a line counts as a plain one would, made when its review was 
   })
 }
 
+// ## Setting items aside
+
+// Bob opens the issues #1 and #2 and the pull request #3, each on that day.
+fn with_three_items(scene: fn()) {
+  for number in 1..=3 {
+    Peers.open(number, day: number, is_pull_request: number == 3)
+  }
+
+  with_tracker(scene)
+}
+
+// What a new list says of an item, without the length of its wait.
+fn status(number: Int) -> Text {
+  run = run_command("ann/kite --all")
+  expect run.exit_code == 0
+  line = (paragraph_on(number, run) else panic("it's open")).lines()[1].trim()
+  (holder, some(wait_and_reason)) = line.cut_text(" for ") else return line
+  "{holder},{wait_and_reason.cut(',').1 else panic("a wait has a reason")}"
+}
+
+test "a label sets an item aside until a contributor comes back, and my reply does so again" {
+  with_three_items(() => {
+    write_file("whose-turn.json", `{"aside_labels": ["help wanted"]}`)
+    Peers.label(1, day: 4, "ann", "labeled", "Help-Wanted")
+    Peers.label(2, day: 4, "triage[bot]", "labeled", "Help-Wanted")
+    expect paragraph_on(1, run_command("ann/kite --all"))
+      == "#1 Item 1 (15 min)\n  Set aside by a label\n  https://tracker.example/1"
+    expect status(2) == "Waiting on you, since bob opened it on 2027-02-02"
+
+    Peers.comment(1, day: 10, "cy", "I have a patch.")
+    expect status(1) == "Waiting on you, since cy replied on 2027-02-10"
+    Peers.comment(1, day: 11, "ann", "Thanks.")
+    expect status(1) == "Set aside by a label"
+    Peers.comment(1, day: 12, "ann", "Which branch?")
+    expect status(1) == "Waiting on a contributor, since ann asked for details on 2027-02-12"
+    Peers.comment(1, day: 13, "cy", "main")
+    expect status(1) == "Waiting on you, since cy replied on 2027-02-13"
+    Peers.comment(1, day: 14, "ann", "Thanks.")
+    expect status(1) == "Set aside by a label"
+    Peers.label(1, day: 15, "ann", "unlabeled", "Help-Wanted")
+    expect status(1) == "Waiting on you, since cy replied on 2027-02-13"
+  })
+}
+
 // ## From one run to the next
 
 test "only changed timelines are fetched again" {

@@ -1,0 +1,48 @@
+// When an item's labels set it aside, supposing that it would be waiting on the maintainer.
+import ./config { Config }
+import ./history { Step }
+import ./turns { Role }
+
+fn is_maintainers_act(step: Step, config: Config) -> Bool {
+  step.role == :maintainer and match step.deed {
+    :comment(_) | :review(_, _) => true
+    :labeled(label) => config.sets_aside(label)
+    else => false
+  }
+}
+
+// Whether the item had a label that sets it aside, just before each step. This works back from
+// the labels that it has now, since a timeline doesn't tell of every change to them.
+fn labeled_before(labels: [Text], steps: [Step], config: Config) -> List<Bool> {
+  var present = Set.of(labels.filter(label => config.sets_aside(label)))
+  var was_labeled = List.filled(steps.size, false)
+  for index, step in reverse steps {
+    match step.deed {
+      :labeled(label) => _ = present.swap_remove(label)
+      :unlabeled(label) if config.sets_aside(label) => present.add(label)
+      else => {}
+    }
+
+    was_labeled[index] = not present.is_empty()
+  }
+
+  was_labeled
+}
+
+// `endings` are the positions of the steps in which a contributor came back and so ended a hold.
+pub data LabelHolds { holds_now: Bool, endings: List<Int> }
+
+pub fn replay(opened_by: Role, labels: [Text], steps: [Step], config: Config) -> LabelHolds {
+  was_labeled = labeled_before(labels, steps, config)
+  var has_acted = opened_by == :maintainer, endings = List<Int>()
+  for index, step in steps {
+    if step.comeback() is not none {
+      if has_acted and was_labeled[index] { endings.push(index) }
+      has_acted = false
+    } else if is_maintainers_act(step, config) {
+      has_acted = true
+    }
+  }
+
+  LabelHolds { holds_now: has_acted and labels.any(label => config.sets_aside(label)), endings }
+}
