@@ -1,6 +1,6 @@
 import ./evening { Hold }
-import ./project { Account, Deed, Entry }
-import ./samples { ann, bob, bot, cy, did, hour, item, project_of, said }
+import ./project { Account, CheckResult, Checks, Deed, Entry }
+import ./samples { ann, bob, bot, cy, did, hour, item, name, project_of, said }
 import ./standings { standings }
 
 const settings = Config { aside_labels: ["help wanted", "roadmap"] }
@@ -17,10 +17,25 @@ fn first_item(entries: [Entry]) -> Item {
 }
 
 // #2 is there to block it.
+fn project_with(subject: Item) -> Project { project_of([subject, item(2, [])]) }
+
+fn first_of(all: [Standing]) -> Standing {
+  all.first_where(each => each.number == 1) else panic("#1 has been read")
+}
+
+// What a list says of #1.
+fn list(
+  project: Project,
+  edit marks: Marks,
+  config: Config = settings,
+  now: Int = 1000,
+) -> Standing {
+  first_of(apply(standings(project, config), project, config, edit marks, hour(now)))
+}
+
 fn standing_of(subject: Item, config: Config = settings) -> Standing {
-  project = project_of([subject, item(2, [])])
-  apply(standings(project, config), project, config).first_where(each => each.number == 1)
-    else panic("#1 has been read")
+  var marks = Marks {}
+  list(project_with(subject), edit marks, config)
 }
 
 fn hold_after(entries: [Entry]) -> Hold? { standing_of(first_item(entries)).hold }
@@ -53,16 +68,18 @@ test "opening an item is acting, if a maintainer does it" {
   expect (standing_of(subject).hold == :label) == (subject.summary.author == ann)
 }
 
+const ways_back: List<Deed> = [
+  :comment("+1"),
+  :review(:approved, ""),
+  :committed,
+  :force_pushed,
+  :review_requested,
+  :ready_for_review,
+  :reopened,
+]
+
 test "each way of coming back ends a label's hold, even in the same second or dated earlier" {
-  deed = each(
-    Deed.comment("+1"),
-    Deed.review(:approved, ""),
-    Deed.committed,
-    Deed.force_pushed,
-    Deed.review_requested,
-    Deed.ready_for_review,
-    Deed.reopened,
-  )
+  deed = ways_back[each(0..ways_back.size)]
   expect hold_after([label(5), did(each(5, 6), cy, deed)]) is none
   expect hold_after([did(5, cy, deed), label(5)]) == :label
   expect hold_after([label(5), did(each(1, 99_999), bob, :committed)]) is none
@@ -124,4 +141,123 @@ test "of a handover and the end of a hold in one second, the later begins the wa
 test "a label restarts no wait but mine" {
   blocked = standing_of(first_item([label(1), said(2, ann, "Blocked by #2"), said(3, cy, "+1")]))
   expect blocked.waits_on(:another_item) and blocked.since() == hour(2)
+}
+
+// ## Marks
+
+// This begins at hour 1008, just after the samples are read.
+const soon = time.date(hour(1008))
+
+fn after(entries: [Entry]) -> Project { project_with(first_item(entries)) }
+
+fn marked(project: Project, until: time.Date? = none) -> Marks {
+  var marks = Marks {}
+  add_mark(first_of(standings(project, settings)), until, project, edit marks)
+  marks
+}
+
+// Whether a mark that was made on `was` holds on `now`. If not, it has to be gone for good.
+fn lasts(was: Project, now: Project) -> Bool {
+  var marks = marked(was)
+  holds = list(now, edit marks).hold == :mark(none)
+  expect marks.by_item.has(1) == holds
+  holds
+}
+
+test "each way of coming back ends a mark, even in a second that was read or dated earlier" {
+  deed = ways_back[each(0..ways_back.size)]
+  read: List<Entry> = [did(5, bob, deed)]
+  expect lasts(after(read), after(read))
+  expect not lasts(after(read), after(read + [did(each(4, 5, 6, 99_999), each(bob, cy), deed)]))
+}
+
+test "a comment or a commit that takes the place of another ends a mark" {
+  expect not lasts(after([said(5, cy, "+1")]), after([each(said(6, cy, "+1"), said(5, bob, "+1"))]))
+
+  commit = did(5, bob, :committed)
+  expect not lasts(after([Entry { ..commit, url: "a1" }]), after([Entry { ..commit, url: "b2" }]))
+}
+
+test "a mark outlasts what leaves the turn mine, if no contributor comes back" {
+  entry = each(
+    said(6, ann, each("Fixed on main.", "I'll fix it.")),
+    said(6, bot, "Is this still a problem?"),
+    did(6, each(ann, bot), :force_pushed),
+    did(6, each(ann, cy, bot), :labeled(each("bug", "roadmap"))),
+  )
+  expect lasts(after([said(5, cy, "+1")]), after([said(5, cy, "+1"), entry]))
+}
+
+test "editing, dismissing or deleting what was read isn't coming back" {
+  (asks, nudge) = (said(1, ann, "Which version?"), said(3, cy, "+1"))
+  was = after([asks, did(2, bob, :review(:approved, "Version 3.")), nudge])
+  expect lasts(was, after([asks, said(2, bob, "Version 4."), nudge]))
+  expect lasts(was, after([asks, nudge])) and lasts(was, after([]))
+}
+
+test "nor is a commit whose date is believed once the cache has been deleted" {
+  was = after([did(1, ann, :review(:changes_requested, "")), did(1500, bob, :committed)])
+  var now = copy was
+  edit subject = now.items.get(1) else panic("it's listed")
+  subject.timeline = subject.timeline.map(timeline => Timeline { ..timeline, read_at: hour(2000) })
+  expect lasts(was, now)
+}
+
+test "a mark ends if the turn changes hands, even if it's mine again by the next list" {
+  (away, back) =
+    each(("Which version?", "I'll fix it."), ("Blocked by #2", "No longer blocked by #2"))
+  expect not lasts(after([]), after([said(0, ann, away)]))
+  expect not lasts(after([]), after([said(0, ann, away), Entry { ..said(0, ann, back), post: 1 }]))
+  expect not lasts(after([]), after([did(0, each(ann, bot), :reopened)]))
+}
+
+// Each result is an hour, and whether the check failed.
+fn checked(entries: [Entry], results: [(Int, Bool)]) -> Project {
+  var pull = item(1, entries)
+  pull.checks = Checks {
+    head: "abc",
+    read_at: hour(1000),
+    results: results.map(((at, has_failed)) => CheckResult {
+      name: "test",
+      at: hour(at),
+      has_failed,
+    }),
+  }
+
+  project_with(pull)
+}
+
+test "a check's failure ends a mark, unless it had been read" {
+  mended = checked([], [(1, true), (2, false)])
+  expect not lasts(after([]), each(checked([], [(1, true)]), mended))
+  expect lasts(mended, each(after([]), checked([], [(1, true), (2, false), (3, false)])))
+
+  promise = [said(2, ann, "I'll fix it.")]
+  expect not lasts(after(promise), checked(promise, [(1, true)]))
+}
+
+test "a blocker that was reopened and closed again ends a mark" {
+  unknown = after([said(1, ann, "Blocked by #3")])
+  var was = copy unknown, now = copy unknown
+  was.other_blockers[name(3)] = :closed(hour(2), "")
+  now.other_blockers[name(3)] = each(:open, :closed(hour(3), ""))
+  expect lasts(was, was) and lasts(was, unknown) and not lasts(was, now)
+}
+
+test "a list that lacks half of a circle, or is older than the mark, doesn't end it for good" {
+  circle = project_of([item(1, [], "Blocked by #2"), item(2, [], "Blocked by #1")])
+  half = project_of([item(1, [], "Blocked by #2"), Item { ..item(2, []), timeline: none }])
+  older = Project { ..after([said(1, ann, "Which version?")]), listed_at: hour(999) }
+  var marks = marked(circle)
+  expect list(each(half, older), edit marks).hold is none
+  expect list(circle, edit marks).hold == :mark(none)
+}
+
+test "a mark ends as its date begins, and until then outranks a label" {
+  project = after([label(1)])
+  var marks = marked(project, soon)
+  expect list(project, edit marks, now: 1007).hold == :mark(soon)
+  expect list(project, edit marks, now: 1008).hold == :label
+  expect not marks.lift(1, hour(1008)) and marks.lift(1, hour(1008) - 1ms)
+  expect list(project, edit marks).hold == :label
 }

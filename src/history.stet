@@ -3,7 +3,9 @@ part proofs/history
 
 import ./config { Config }
 import ./names { ItemName, Repository }
-import ./project { Account, CheckResult, Deed, Entry, Item, Project, Summary, Timeline, Verdict }
+import ./project {
+  Account, CheckResult, Deed, Entry, Item, Project, Summary, Timeline, Trace, Verdict, traces,
+}
 import ./turns { Act, Event, Role, Source, Tone }
 import ./wording
 
@@ -353,19 +355,20 @@ pub fn Reader.events(self, item: Item, timeline: Timeline) -> List<Event> {
 }
 
 // An entry, with the events that it makes. Most labels make none, since they change no turn.
-pub data Step { at: Moment, role: Role, deed: Deed, events: List<Event> }
+pub data Step { trace: Trace, at: Moment, role: Role, deed: Deed, events: List<Event> }
 
 pub fn Step.comeback(self) -> Event? { @events.first_where(event => event.is_comeback()) }
 
 // The item's entries, dated and ordered as their events are.
 pub fn Reader.steps(self, summary: Summary, timeline: Timeline) -> List<Step> {
   entries = without_robot_talk(timeline.entries, @robots)
-  var steps = @with_commits_dated(entries, summary, timeline.read_at).map(entry => Step {
-    at: entry.at,
-    role: @role_of(entry.by),
-    deed: entry.deed,
-    events: @events_in(entry, summary),
-  })
+  dated = @with_commits_dated(entries, summary, timeline.read_at)
+  var steps = List<Step>()
+  for index, trace in traces(entries) {
+    entry = dated[index]
+    events = @events_in(entry, summary)
+    steps.push(Step { trace, at: entry.at, role: @role_of(entry.by), deed: entry.deed, events })
+  }
 
   steps.sort_by(step => step.at)
   steps

@@ -12,6 +12,7 @@ import ./aside
 import ./cache { Cache }
 import ./config { Config }
 import ./evening { Minutes }
+import ./marks { Marks }
 import ./names { Repository }
 import ./project { Project }
 import ./report
@@ -162,7 +163,7 @@ fn run(home: Repository, available: Minutes, options: Options) -> u8 {
     last fetch returned (fetched, _) and identical(subject, fetched)
   }
 
-  claim before aside.apply(items, subject, _) {
+  claim before aside.apply(items, subject, _, _, _) {
     last standings.standings(judged, _) returned all and items == all and identical(subject, judged)
   }
 
@@ -189,7 +190,8 @@ fn run(home: Repository, available: Minutes, options: Options) -> u8 {
   for setback in setbacks { warn(describe_setback(setback, home)) }
   listed_at = project.listed_at else return no_list
 
-  found = aside.apply(standings.standings(project, config), project, config)
+  var kept = Marks {}
+  found = aside.apply(standings.standings(project, config), project, config, edit kept, Clock.now())
   list = if options.all {
     report.full_list(found, home, Clock.now())
   } else {

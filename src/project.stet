@@ -34,6 +34,31 @@ pub data Entry {
   post: Int = 0,
 }
 
+// Tells an entry from the others, and from any that come later. It leaves out what was written,
+// which can be edited. `repeat` counts the entries above it that are otherwise the same.
+pub data Trace { at: Moment, by: Text, deed: Deed, commit_url: Text, repeat: Int }
+
+fn Entry.trace(self) -> Trace {
+  // A review that's dismissed is read as a comment from then on.
+  deed: Deed = if @deed is :comment(_) | :review(_, _) { :comment("") } else { @deed }
+  commit_url = if deed == :committed { @url } else { "" }
+  Trace { at: @at, by: @by.login, deed, commit_url, repeat: 0 }
+}
+
+pub fn traces(entries: [Entry]) -> List<Trace> {
+  claim result.size == entries.size
+
+  var found = List<Trace>(), counts = Map<Trace, Int>()
+  for entry in entries {
+    first = entry.trace()
+    edit repeat = counts.get_or_insert(first, 0)
+    found.push(Trace { ..first, repeat })
+    repeat += 1
+  }
+
+  found
+}
+
 // If any of this is different in the tracker's list, the timeline has changed. The counts catch a
 // change in the same second as the last one, or one that doesn't touch `updated_at`.
 pub data Version { updated_at: Moment, comments: Int = 0, blockers: Int = 0, head: Text? = none }
