@@ -24,8 +24,12 @@ pub fn root() -> Path {
     else fail settings.invalid("HOME", "it isn't set")
 }
 
+fn folder_in(root: Path, tracker_address: Str) -> Path {
+  "{root}/{tracker_address.percent_encode()}"
+}
+
 pub fn open(root: Path, tracker_address: Str) -> Cache {
-  folder: Path = "{root}/{tracker_address.percent_encode()}"
+  folder = folder_in(root, tracker_address)
   io.make_private_folders(folder)
   Cache { folder, lock: io.lock("{folder}/") }
 }
@@ -35,16 +39,23 @@ fn load<T: Bytes<bytes.Anywhere> + Owned>(file: Path) -> T? {
   some(bytes.try_decode<T>(saved) else fail Damaged {})
 }
 
-fn Cache.project_file(self, repository: Repository) -> Path {
-  "{@folder}/{repository.owner}+{repository.name}"
+fn project_file(folder: Path, repository: Repository) -> Path {
+  "{folder}/{repository.owner}+{repository.name}"
 }
 
-pub fn Cache.project(self, repository: Repository) -> Project {
-  load<SavedProject>(@project_file(repository))?.project else Project { repository }
+fn project_in(folder: Path, repository: Repository) -> Project {
+  load<SavedProject>(project_file(folder, repository))?.project else Project { repository }
+}
+
+pub fn Cache.project(self, repository: Repository) -> Project { project_in(@folder, repository) }
+
+// This doesn't wait for a run that's fetching, which may bring news that the user hasn't had.
+pub fn last_read(root: Path, tracker_address: Str, repository: Repository) -> Project {
+  project_in(folder_in(root, tracker_address), repository)
 }
 
 pub fn Cache.save_project(self, project: Project) {
-  io.save_private(@project_file(project.repository), bytes.encode(SavedProject { project }))
+  io.save_private(project_file(@folder, project.repository), bytes.encode(SavedProject { project }))
 }
 
 // Calls with a token and calls without one have separate limits, which cover all projects.

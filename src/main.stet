@@ -1,4 +1,6 @@
 // whose-turn OWNER/NAME [--time 1h] [--config FILE] [--all]
+// whose-turn OWNER/NAME --aside 4,9 [--until 2027-03-01]
+// whose-turn OWNER/NAME --back 4,9
 //
 // Finds which of a project's open items are waiting on its maintainer, and fits the oldest into the
 // time available.
@@ -11,12 +13,13 @@ import ./api { Api, Trouble }
 import ./aside
 import ./cache { Cache }
 import ./config { Config }
-import ./evening { Minutes }
+import ./evening { Minutes, Standing }
 import ./marks { Marks }
 import ./names { Repository }
 import ./project { Project }
 import ./report
 import ./standings
+import ./state
 import ./sync { Setback }
 
 // Lists the items that have waited longest on a project's maintainer, to fit one evening.
@@ -25,10 +28,18 @@ data Options {
   time: Duration = 1h,  // the time that you have, such as 45m or 1h30m
   config: cli.File?,    // your estimates, if they aren't in ./whose-turn.json
   all: Bool,            // list every open item and whose turn it is
+  aside: Text?,         // set these items aside, as in 4,9
+  until: time.Date?,    // with --aside, the date on which they come back
+  back: Text?,          // end these items' marks
 }
 
 Options is cli.Cli {
-  project as "PROJECT", time as "-t --time", config as "-c --config"
+  project as "PROJECT",
+  time as "-t --time",
+  config as "-c --config",
+  aside as "--aside ITEMS",
+  until as "--until DATE",
+  back as "--back ITEMS"
 }
 
 // Every call goes through the two functions whose claims keep to the rate limit.
@@ -36,6 +47,7 @@ claim never uses network except [fetch]
 claim never uses network except [Api.send_once]
 
 const no_list: u8 = 1
+const nothing_changed: u8 = 1
 const bad_setting: u8 = 2
 const incomplete_list: u8 = 3
 
@@ -145,6 +157,21 @@ fn show(text: Str) {
   io.with_stdout(print => print(text))
 }
 
+// Sets items aside, and saves the marks if some have ended.
+fn with_marks(
+  found: [Standing],
+  project: Project,
+  config: Config,
+  tracker_address: Str,
+) -> List<Standing> {
+  file = state.open_if_any(tracker_address, project.repository)
+  saved = if file is some(opened) { opened.read() } else { Marks {} }
+  var marks = copy saved
+  held = aside.apply(found, project, config, edit marks, Clock.now())
+  if file is some(opened) and marks != saved { opened.save(marks) }
+  held
+}
+
 fn run(home: Repository, available: Minutes, options: Options) -> u8 {
   // **After any setback, the list begins by saying so,** and the exit code isn't 0.
   claim never uses Stdout except [show]
@@ -163,12 +190,12 @@ fn run(home: Repository, available: Minutes, options: Options) -> u8 {
     last fetch returned (fetched, _) and identical(subject, fetched)
   }
 
-  claim before aside.apply(items, subject, _, _, _) {
+  claim before with_marks(items, subject, _, _) {
     last standings.standings(judged, _) returned all and items == all and identical(subject, judged)
   }
 
   claim before report.evening_list(items, minutes, _, _) {
-    minutes == available and last aside.apply returned all and items == all
+    minutes == available and last with_marks returned all and items == all
   }
 
   claim before show(text) {
@@ -183,6 +210,7 @@ fn run(home: Repository, available: Minutes, options: Options) -> u8 {
     return io.report(bad_setting, "whose-turn: {e}")
   }
 
+  address = tracker.address()
   (project, setbacks) = fetch(home, tracker, config, root) catch e {
     return io.report(no_list, "whose-turn: can't use the cache: {e}")
   }
@@ -190,8 +218,10 @@ fn run(home: Repository, available: Minutes, options: Options) -> u8 {
   for setback in setbacks { warn(describe_setback(setback, home)) }
   listed_at = project.listed_at else return no_list
 
-  var kept = Marks {}
-  found = aside.apply(standings.standings(project, config), project, config, edit kept, Clock.now())
+  found = with_marks(standings.standings(project, config), project, config, address) catch e {
+    return io.report(no_list, "whose-turn: can't use the marks: {e}")
+  }
+
   list = if options.all {
     report.full_list(found, home, Clock.now())
   } else {
@@ -205,6 +235,107 @@ fn run(home: Repository, available: Minutes, options: Options) -> u8 {
   if setbacks.is_empty() { 0 } else { incomplete_list }
 }
 
+fn confirm(lines: [Text]) -> u8 {
+  show(lines.map(line => "{line}\n").join("")) catch e { return io.report(1, "whose-turn: {e}") }
+  0
+}
+
+fn set_aside(home: Repository, numbers: [Int], options: Options) -> u8 {
+  (config, address, root) = (
+    read_config(options.config),
+    api.from_settings().address(),
+    cache.root(),
+  ) catch e {
+    return io.report(bad_setting, "whose-turn: {e}")
+  }
+
+  project = cache.last_read(root, address, home) catch e {
+    cache.Damaged(_) =
+      e else return io.report(nothing_changed, "whose-turn: can't use the cache: {e}")
+    warn("the saved copy of {home} is damaged, so run a list first")
+    Project { repository: home }
+  }
+
+  mine = standings.standings(project, config).filter(item => item.turn.holder == :maintainer)
+  refused = numbers.filter(number => not mine.any(item => item.number == number))
+  if not refused.is_empty() {
+    names = refused.map(number => "#{number}").join(", ")
+    warn("nothing was set aside, since no last list has {names} waiting on you or set aside")
+    return nothing_changed
+  }
+
+  {
+    file = state.open(address, home)
+    var marks = file.read()
+    for item in mine {
+      if numbers.has(item.number) { aside.add_mark(item, options.until, project, edit marks) }
+    }
+
+    file.save(marks)
+  } catch e {
+    return io.report(nothing_changed, "whose-turn: can't use the marks: {e}")
+  }
+
+  until = if options.until is some(date) { " until {date}" } else { "" }
+  confirm(numbers.map(number => "#{number} is set aside{until}"))
+}
+
+fn bring_back(home: Repository, numbers: [Int]) -> u8 {
+  address = api.from_settings().address() catch e {
+    return io.report(bad_setting, "whose-turn: {e}")
+  }
+
+  var lines = List<Text>()
+  {
+    file = state.open(address, home)
+    var marks = file.read()
+    for number in numbers {
+      had_mark = marks.lift(number, Clock.now())
+      lines.push(if had_mark { "#{number} is back" } else { "#{number} has no mark" })
+    }
+
+    file.save(marks)
+  } catch e {
+    return io.report(nothing_changed, "whose-turn: can't use the marks: {e}")
+  }
+
+  confirm(lines)
+}
+
+// Reads "4,9,4" as 4 and 9.
+fn item_numbers(text: Str) -> List<Int>? {
+  var numbers = Set<Int>()
+  for digits in text.split(',') {
+    number = try Int.of(try digits.parse_digits(10))
+    if number == 0 { return none }
+    numbers.add(number)
+  }
+
+  numbers.keys()
+}
+
+type Command = list | aside(numbers: List<Int>) | back(numbers: List<Int>)
+
+fn mistake(message: Str) -> cli.Error { cli.invalid("whose-turn", system.unquoted_line(message)) }
+
+fn Options.command(self, today: time.Date) -> Command {
+  var given = List<Text>()
+  if @aside is not none { given.push("--aside") }
+  if @back is not none { given.push("--back") }
+  if @all { given.push("--all") }
+  if given.size > 1 { fail mistake("{given.join(" and ")} can't be used together") }
+  if @until is some(date) {
+    if @aside is none { fail mistake("--until needs --aside") }
+    if date <= today {
+      fail mistake("--until has to be after today, which is {today} in UTC")
+    }
+  }
+
+  items = @aside else @back else return :list
+  numbers = item_numbers(items) else fail mistake("{given[0]} takes items' numbers, as in 4,9")
+  if @aside is none { :back(numbers) } else { :aside(numbers) }
+}
+
 fn main() -> u8 {
   // The time is rounded down, and by less than a minute.
   claim before run(_, minutes, given) { minutes * 60 <= given.time.seconds() < (minutes + 1) * 60 }
@@ -214,5 +345,10 @@ fn main() -> u8 {
     else return cli.report(cli.invalid("whose-turn", "PROJECT has to be OWNER/NAME"))
   available = Minutes.of(options.time / 1m)
     else return cli.report(cli.invalid("whose-turn", "--time has to be at least a minute"))
-  run(home, available, options)
+  command = options.command(time.date(Clock.now())) catch e { return cli.report(e) }
+  match command {
+    :list => run(home, available, options)
+    :aside(numbers) => set_aside(home, numbers, options)
+    :back(numbers) => bring_back(home, numbers)
+  }
 }

@@ -611,6 +611,123 @@ test "a label sets an item aside until a contributor comes back, and my reply do
   })
 }
 
+// It's the 30th day, and a list has just been run.
+fn with_first_list(scene: fn()) {
+  with_three_items(() => {
+    wait(24h)
+    expect run_command("ann/kite").exit_code == 0
+    scene()
+  })
+}
+
+fn expect_prints(options: Str, stdout: Str) {
+  since = checkpoint()
+  expect run_command("ann/kite {options}") == CommandResult { stdout }
+  expect since.outgoing_calls("GET").is_empty()
+}
+
+fn expect_refusal(command: Str, exit_code: u8, named: [Str]) {
+  since = checkpoint()
+  run = run_command(command)
+  expect run.exit_code == exit_code and run.stdout == "" and since.outgoing_calls("GET").is_empty()
+  for name in named { expect run.stderr.contains(name) }
+}
+
+fn counts(command: Str = "ann/kite") -> Text { run_command(command).stdout.lines()[0] }
+
+const all_mine = "ann/kite: 3 waiting on you, 0 on contributors, 0 on other items"
+
+test "a mistake in marking is refused, by the names of its options" {
+  with_first_list(() => {
+    expect_refusal("ann/never-listed --aside 4", 1, ["#4"])
+    expect_refusal("ann/kite --until 2099-03-01", 2, ["--until", "--aside"])
+    expect_refusal("ann/kite --back 1 --until 2099-03-01", 2, ["--until", "--aside"])
+    expect_refusal("ann/kite --aside 4 --back 9", 2, ["--aside", "--back"])
+    for date in ["2020-03-01", "2027-03-02", "2028-02-30", "soon"] {
+      expect_refusal("ann/kite --aside 4 --until {date}", 2, ["--until"])
+    }
+
+    for option in ["--aside", "--back"] {
+      expect_refusal("ann/kite {option} 1 --all", 2, [option, "--all"])
+      for items in ["", "0", "-1", "+1", "1,", "1,,2", "1,x", "1.5", "9223372036854775808"] {
+        expect_refusal("ann/kite {option}={items}", 2, [option])
+      }
+    }
+
+    expect counts() == all_mine
+    expect_prints("--aside 1 --until 2027-03-03", "#1 is set aside until 2027-03-03\n")
+  })
+}
+
+test "a mark with a date holds until then, unless there's news" {
+  with_first_list(() => {
+    expect_prints("--aside 1 --until 2027-03-12", "#1 is set aside until 2027-03-12\n")
+    match each(Sequel.all) {
+      :quiet => {
+        wait(24h * 9 + 14h + 59m)
+        expect run_command("ann/kite --all").stdout.ends_with(
+          "#1 Item 1 (15 min)\n  Set aside until 2027-03-12\n  https://tracker.example/1\n"
+        )
+        wait(1m)
+        expect_prints("--back 1", "#1 has no mark\n")
+        expect status(1) == "Waiting on you, since bob opened it on 2027-02-01"
+      }
+      :comment => {
+        wait(24h * 5)
+        Peers.comment(1, day: 35, "cy", "+1")
+        expect status(1) == "Waiting on you, since bob opened it on 2027-02-01"
+      }
+      :blocker => {
+        wait(24h * 2)
+        Peers.comment(1, day: 32, "ann", "Blocked by #2.")
+        if each(false, true) { expect status(1).starts_with("Waiting on #2,") }
+        wait(24h * 2)
+        Peers.close(2, day: 34)
+        expect status(1) == "Waiting on you, since its blocker #2 was closed on 2027-03-06"
+      }
+    }
+  })
+}
+
+type Sequel = quiet | comment | blocker
+
+test "a mark hides nothing that no list had read, and one refused item refuses them all" {
+  with_first_list(() => {
+    Peers.comment(1, day: 30, "bob", "Any update?")
+    expect_prints("--aside 1,3", "#1 is set aside\n#3 is set aside\n")
+    Peers.commit(3, day: 30, dated: 20)
+    expect counts() == all_mine
+
+    Peers.comment(2, day: 30, "ann", "Which version?")
+    _ = run_command("ann/kite")
+    expect_refusal("ann/kite --aside 1,2", 1, ["#2"])
+    expect counts() == "ann/kite: 2 waiting on you, 1 on contributors, 0 on other items"
+    expect_prints("--back 1,3", "#1 has no mark\n#3 has no mark\n")
+  })
+}
+
+test "a new mark replaces the old, and outranks a label, which --back doesn't lift" {
+  with_first_list(() => {
+    write_file("whose-turn.json", `{"aside_labels": ["roadmap"]}`)
+    Peers.label(1, day: 30, "ann", "labeled", "roadmap")
+    expect status(1) == "Set aside by a label"
+    expect_prints("--aside 1 --until 2027-04-01", "#1 is set aside until 2027-04-01\n")
+    expect_prints("--aside 1", "#1 is set aside\n")
+    expect status(1) == "Set aside"
+    expect_prints("--back 1,1", "#1 is back\n")
+    expect status(1) == "Set aside by a label"
+  })
+}
+
+test "an item that's set aside still blocks others" {
+  with_first_list(() => {
+    expect_prints("--aside 2", "#2 is set aside\n")
+    Peers.comment(1, day: 30, "ann", "Blocked by #2.")
+    expect counts()
+      == "ann/kite: 1 waiting on you, 0 on contributors, 1 on other items, 1 set aside"
+  })
+}
+
 // ## From one run to the next
 
 test "only changed timelines are fetched again" {

@@ -1,0 +1,58 @@
+// Keeps each project's marks. Unlike the cache, they can't be fetched again, so a file that can't
+// be read is never replaced.
+import bytes { Bytes }
+import io
+import settings
+import ./marks { Marks }
+import ./names { Repository }
+
+data SavedMarks { marks: Marks }
+SavedMarks is Bytes { is_saved = true }
+
+pub data Damaged { file: Path }
+
+pub Damaged is Shown {
+  fn text(self) -> LogLine { "{@file} is damaged, or is from a later version" }
+}
+
+// Other runs wait while this is open, so that none saves over another's change.
+pub type MarkFile { file: Path, lock: io.Lock }
+
+fn root() -> Path? {
+  settings.path("XDG_STATE_HOME/whose-turn") else settings.path("HOME/.local/state/whose-turn")
+}
+
+// As `root`, for a command that's about marks, and so can't do without.
+fn required_root() -> Path { root() else fail settings.invalid("HOME", "it isn't set") }
+
+fn folder_in(root: Path, tracker_address: Str) -> Path {
+  "{root}/{tracker_address.percent_encode()}"
+}
+
+fn open_in(folder: Path, repository: Repository) -> MarkFile {
+  MarkFile {
+    file: "{folder}/marks+{repository.owner}+{repository.name}",
+    lock: io.lock("{folder}/"),
+  }
+}
+
+pub fn open(tracker_address: Str, repository: Repository) -> MarkFile {
+  folder = folder_in(required_root(), tracker_address)
+  io.make_private_folders(folder)
+  open_in(folder, repository)
+}
+
+// Returns none if nothing has ever been marked on this tracker.
+pub fn open_if_any(tracker_address: Str, repository: Repository) -> MarkFile? {
+  folder = folder_in(try root(), tracker_address)
+  some(open_in(folder, repository) catch io.Error { reason: :missing, .. } { return none })
+}
+
+pub fn MarkFile.read(self) -> Marks {
+  saved = io.read(@file) catch io.Error { reason: :missing, .. } { return Marks {} }
+  (bytes.try_decode<SavedMarks>(saved) else fail Damaged { file: @file }).marks
+}
+
+pub fn MarkFile.save(self, marks: Marks) {
+  io.save_private(@file, bytes.encode(SavedMarks { marks }))
+}
