@@ -4,9 +4,9 @@ import time
 import ./config { Config }
 import ./evening { Standing }
 import ./history { Reader, Step }
-import ./labels
-import ./marks { Ending, Mark, Marks }
-import ./project { Item, Project, Summary, Timeline, traces }
+import ./labels { LabelHolds }
+import ./marks { Comeback, Ending, Mark, Marks }
+import ./project { Account, Item, Project, Timeline, traces }
 import ./turns { Event }
 
 fn position_of(event: Event, steps: [Step]) -> Int? {
@@ -19,27 +19,52 @@ fn last_of(handover: Event, restarts: [Event], steps: [Step]) -> Event {
     else panic("the handover is among them")
 }
 
-fn with_hold(
-  take standing: Standing,
-  mark: read Mark?,
-  summary: Summary,
+// Where both a mark and a label held the item, the mark decides.
+fn restarts(
+  by_label: LabelHolds,
+  comebacks: [Comeback],
   steps: [Step],
   reader: Reader,
-) -> Standing {
-  if standing.turn.holder != :maintainer { return standing }
+) -> List<Event> {
+  after_label = by_label.endings
+    .filter(index => not comebacks.any(comeback => comeback.trace == steps[index].trace))
+    .last_items(1)
+    .filter_map(index => steps[index].comeback())
+
+  // The config may since have told of a robot.
+  after_marks = comebacks
+    .filter(comeback => comeback.restarts_wait)
+    .map(comeback => comeback.event)
+    .filter(event => reader.role_of(Account { login: event.by }) == :contributor)
+  after_label + after_marks
+}
+
+// Also returns what has ended the item's mark, if anything has.
+fn with_hold(
+  take standing: Standing,
+  item: Item,
+  reader: Reader,
+  marks: Marks,
+  now: Moment,
+) -> (Standing, Ending?) {
+  summary = item.summary
+  steps = reader.steps(summary, timeline_of(item))
+  mark: read Mark? = marks.by_item.get(standing.number)
+  ending = mark?.ending(standing.turn, steps, item.check_results(), now)
+  if standing.turn.holder != :maintainer { return (standing, ending) }
 
   by_label = labels.replay(reader.role_of(summary.author), summary.labels, steps, reader.config)
-  restarts = by_label.endings.last_items(1).filter_map(index => steps[index].comeback())
-  standing.turn.handover = last_of(standing.turn.handover, restarts, steps)
-  standing.hold = if mark is some(holding) {
-    :mark(holding.until)
+  if mark is some(holding) and ending is none {
+    standing.hold = :mark(holding.until)
   } else if by_label.holds_now {
-    :label
-  } else {
-    none
+    standing.hold = :label
   }
 
-  standing
+  var comebacks: List<Comeback> = marks.comebacks.get(standing.number) else []
+  if ending is some(:came_back(comeback)) { comebacks.push(comeback) }
+  standing.turn.handover =
+    last_of(standing.turn.handover, restarts(by_label, comebacks, steps, reader), steps)
+  (standing, ending)
 }
 
 // What a project has for an item with a standing.
@@ -56,7 +81,7 @@ fn timeline_of(item: Item) -> read Timeline {
 fn is_final(ending: Ending, mark: Mark, project: Project) -> Bool {
   listed_at = project.listed_at else return false
   listed_at >= mark.listed_at and match ending {
-    :came_back | :handed_over => true
+    :came_back(_) | :handed_over => true
     :shifted => project.unread().is_empty()
     :expired => mark.is_over_at(listed_at)
   }
@@ -75,34 +100,42 @@ pub fn apply(
   var found = List<Standing>()
   for standing in standings {
     number = standing.number
-    if config.aside_labels.is_empty() and not marks.by_item.has(number) {
+    if config.aside_labels.is_empty()
+        and not marks.by_item.has(number)
+        and not marks.comebacks.has(number) {
       found.push(standing)
       continue
     }
 
-    item = item_of(standing, project)
-    steps = reader.steps(item.summary, timeline_of(item))
-    mark: read Mark? = marks.by_item.get(number)
-    ending = mark?.ending(standing.turn, steps, item.check_results(), now)
-    found.push(
-      with_hold(standing, if ending is none { mark } else { none }, item.summary, steps, reader)
-    )
-    if mark is some(ended) and ending is some(why) and is_final(why, ended, project) {
-      _ = marks.by_item.swap_remove(number)
+    (held, ending) = with_hold(standing, item_of(standing, project), reader, marks, now)
+    found.push(held)
+    if ending is some(why)
+        and marks.by_item.get(number) is some(mark)
+        and is_final(why, mark, project) {
+      marks.end(number, why)
     }
   }
 
   found.sorted_by(standing => (standing.since(), standing.number))
 }
 
-// `standing` is one of `project`'s, before anything is set aside.
-pub fn add_mark(standing: Standing, until: time.Date?, project: Project, edit marks: Marks) {
-  require standing.turn.holder == :maintainer
-
-  marks.by_item[standing.number] = Mark {
-    until,
-    listed_at: project.listed_at else panic("a project with items has been listed"),
-    handed_over_at: standing.since(),
-    seen: Set.of(traces(timeline_of(item_of(standing, project)).entries)),
+// `standings` are of `project`, from before anything is set aside.
+pub fn add_marks(
+  standings: [Standing],
+  until: time.Date?,
+  project: Project,
+  config: Config,
+  edit marks: Marks,
+  now: Moment,
+) {
+  // A list that was stopped may have read the end of an old mark, which still dates the wait.
+  _ = apply(standings, project, config, edit marks, now)
+  for standing in standings {
+    marks.by_item[standing.number] = Mark {
+      until,
+      listed_at: project.listed_at else panic("a project with items has been listed"),
+      handed_over_at: standing.since(),
+      seen: Set.of(traces(timeline_of(item_of(standing, project)).entries)),
+    }
   }
 }

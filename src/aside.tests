@@ -150,9 +150,14 @@ const soon = time.date(hour(1008))
 
 fn after(entries: [Entry]) -> Project { project_with(first_item(entries)) }
 
+fn mark(project: Project, edit marks: Marks, until: time.Date? = none, now: Int = 1000) {
+  first = first_of(standings(project, settings))
+  add_marks([first], until, project, settings, edit marks, hour(now))
+}
+
 fn marked(project: Project, until: time.Date? = none) -> Marks {
   var marks = Marks {}
-  add_mark(first_of(standings(project, settings)), until, project, edit marks)
+  mark(project, edit marks, until)
   marks
 }
 
@@ -260,4 +265,49 @@ test "a mark ends as its date begins, and until then outranks a label" {
   expect list(project, edit marks, now: 1008).hold == :label
   expect not marks.lift(1, hour(1008)) and marks.lift(1, hour(1008) - 1ms)
   expect list(project, edit marks).hold == :label
+}
+
+// ## The wait after a mark
+
+// What two lists in a row say, of which only the first finds the mark.
+fn wait_after_mark(was: [Entry], until: time.Date?, news: [Entry]) -> (Text, Int) {
+  var marks = marked(after(was), until)
+  first = list(after(was + news), edit marks)
+  expect list(after(was + news), edit marks) == first
+  wait_of(first)
+}
+
+test "coming back restarts my wait if the mark had no date, whether or not a label held too" {
+  was: List<Entry> = if each(false, true) { [label(1)] } else { [] }
+  news = [said(5, cy, "+1"), said(6, bob, "Any update?")]
+  expect wait_after_mark(was, none, news) == ("cy", 5)
+  expect wait_after_mark(was, soon, news) == ("bob", 0)
+}
+
+test "a label decides the wait again once the mark has ended" {
+  twice = [said(5, cy, "+1"), said(6, ann, "Thanks."), said(7, bob, "+1")]
+  expect wait_after_mark([label(1)], each(none, some(soon)), twice) == ("bob", 7)
+  expect wait_after_mark([label(1)], soon, [said(1008, cy, "+1")]) == ("cy", 1008)
+}
+
+test "a comment restarts no wait if the turn's changing hands had ended the mark" {
+  news = [said(5, ann, "Which version?"), said(6, ann, "I'll fix it."), said(7, cy, "+1")]
+  expect wait_after_mark([], none, news) == ("Ann", 6)
+}
+
+test "a mark whose date has passed still decides for what came before, until that's been read" {
+  var marks = marked(after([label(1)]), soon)
+  _ = list(after([label(1)]), edit marks, now: 1010)
+  back = Project { ..after([label(1), said(1005, cy, "+1")]), listed_at: hour(1011) }
+  expect wait_of(list(back, edit marks, now: 1011)) == ("bob", 0)
+}
+
+test "a wait that began at the end of a mark outlasts the next mark, and the comment's deletion" {
+  var marks = marked(after([]))
+  back = after([said(5, cy, "+1")])
+  if each(false, true) { _ = list(back, edit marks) }
+  mark(back, edit marks, soon)
+  expect marks.lift(1, hour(1000))
+  expect wait_of(list(each(back, after([])), edit marks, Config {})) == ("cy", 5)
+  expect wait_of(list(back, edit marks, Config { robots: ["cy"] })) == ("bob", 0)
 }

@@ -256,8 +256,9 @@ fn set_aside(home: Repository, numbers: [Int], options: Options) -> u8 {
     Project { repository: home }
   }
 
-  mine = standings.standings(project, config).filter(item => item.turn.holder == :maintainer)
-  refused = numbers.filter(number => not mine.any(item => item.number == number))
+  chosen = standings.standings(project, config)
+    .filter(item => item.turn.holder == :maintainer and numbers.has(item.number))
+  refused = numbers.filter(number => not chosen.any(item => item.number == number))
   if not refused.is_empty() {
     names = refused.map(number => "#{number}").join(", ")
     warn("nothing was set aside, since no last list has {names} waiting on you or set aside")
@@ -267,10 +268,7 @@ fn set_aside(home: Repository, numbers: [Int], options: Options) -> u8 {
   {
     file = state.open(address, home)
     var marks = file.read()
-    for item in mine {
-      if numbers.has(item.number) { aside.add_mark(item, options.until, project, edit marks) }
-    }
-
+    aside.add_marks(chosen, options.until, project, config, edit marks, Clock.now())
     file.save(marks)
   } catch e {
     return io.report(nothing_changed, "whose-turn: can't use the marks: {e}")

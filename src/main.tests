@@ -2,7 +2,7 @@
 // 2027-03-01 at 09:00 UTC.
 import tasks
 import server/scenarios {
-  Behavior, CommandResult, Peers, checkpoint, peer_address, run_command, set_peer,
+  Behavior, CommandResult, Peers, checkpoint, peer_address, remove_file, run_command, set_peer,
   set_peer_behavior, start_command, wait, write_file,
 }
 import ./fake_github { Surprise }
@@ -659,6 +659,36 @@ test "a mistake in marking is refused, by the names of its options" {
   })
 }
 
+test "marks outlive the cache, and my wait begins where a contributor ends one" {
+  with_first_list(() => {
+    expect_prints("--aside 2,1,2", "#2 is set aside\n#1 is set aside\n")
+    remove_file(cache_file())
+    Peers.comment(1, day: 30, "ann", "Fixed on main.")
+    Peers.comment(2, day: 30, "stale[bot]", "Is this still a problem?")
+    expect run_command("ann/kite").stdout == """
+      ann/kite: 1 waiting on you, 0 on contributors, 0 on other items, 2 set aside
+
+      Tonight: 30 of 60 min
+
+      #3 Item 3 (30 min)
+        Waiting on you for 27 days, since bob opened it on 2027-02-03
+        https://tracker.example/3
+
+      """
+
+    wait(48h)
+    Peers.comment(1, day: 31, "cy", "+1")
+    Peers.comment(1, day: 32, "bob", "Any update?")
+    headings = run_command("ann/kite").stdout.lines().filter(line => line.starts_with("#"))
+    expect headings == ["#3 Item 3 (30 min)", "#1 Item 1 (15 min)"]
+
+    remove_file(cache_file())
+    expect_prints("--back 2,3", "#2 is back\n#3 has no mark\n")
+    expect status(1) == "Waiting on you, since cy replied on 2027-03-03"
+    expect status(2) == "Waiting on you, since bob opened it on 2027-02-02"
+  })
+}
+
 test "a mark with a date holds until then, unless there's news" {
   with_first_list(() => {
     expect_prints("--aside 1 --until 2027-03-12", "#1 is set aside until 2027-03-12\n")
@@ -908,11 +938,13 @@ test "when the tracker is down, the last list is shown as old" {
   })
 }
 
+fn tracker_folder() -> Text { "{peer_address("github")}/".percent_encode() }
+fn cache_file() -> Text { "home/.cache/whose-turn/{tracker_folder()}/ann+kite" }
+
 test "a damaged cache is fetched again" {
   with_project(() => {
     _ = run_command("ann/kite")
-    tracker = "{peer_address("github")}/".percent_encode()
-    write_file("home/.cache/whose-turn/{tracker}/ann+kite", "nonsense")
+    write_file(cache_file(), "nonsense")
     run = run_command("ann/kite")
     expect run.stdout == evening_of_an_hour and run.stderr.contains("damaged")
     expect run_command("ann/kite") == up_to_date

@@ -8,11 +8,15 @@ import ./turns { Event, Turn }
 // its time, since a commit may have any date.
 pub data Mark { until: time.Date?, listed_at: Moment, handed_over_at: Moment, seen: Set<Trace> }
 
-// One project's marks.
-pub data Marks { by_item: Map<Int, Mark> = Map() }
+// A contributor's coming back that ended a mark. The timeline doesn't say that there was a mark, so
+// this is kept to date the wait.
+pub data Comeback { trace: Trace, event: Event, restarts_wait: Bool }
+
+// One project's marks, by the numbers of their items.
+pub data Marks { by_item: Map<Int, Mark> = Map(), comebacks: Map<Int, List<Comeback>> = Map() }
 
 pub type Ending =
-  | came_back
+  | came_back(Comeback)
   | handed_over  // A new entry changed the turn, or reopened the item.
   | shifted      // Something else changed the turn, such as a check, a blocker or an edit.
   | expired
@@ -33,8 +37,18 @@ pub fn Mark.ending(self, turn: Turn, steps: [Step], checks: [CheckResult], now: 
   news = steps.filter(step => not @seen.has(step.trace))
   if news.any(step => step.events.has(turn.handover)) { return :handed_over }
   if turn.holder != :maintainer or @has_shifted(turn.handover, checks) { return :shifted }
-  if news.any(step => step.comeback() is not none) { return :came_back }
+  for step in news {
+    event = step.comeback() else continue
+    if @is_over_at(event.at) { return :expired }
+    return :came_back(Comeback { trace: step.trace, event, restarts_wait: @until is none })
+  }
+
   if @is_over_at(now) { :expired } else { none }
+}
+
+pub fn Marks.end(edit self, number: Int, ending: Ending) {
+  _ = @by_item.swap_remove(number)
+  if ending is :came_back(comeback) { @comebacks.get_or_insert(number, []).push_unique(comeback) }
 }
 
 // Returns false if there was no mark to end.
