@@ -22,9 +22,6 @@ fn root() -> Path? {
   settings.path("XDG_STATE_HOME/whose-turn") else settings.path("HOME/.local/state/whose-turn")
 }
 
-// As `root`, for a command that's about marks, and so can't do without.
-fn required_root() -> Path { root() else fail settings.invalid("HOME", "it isn't set") }
-
 fn folder_in(root: Path, tracker_address: Str) -> Path {
   "{root}/{tracker_address.percent_encode()}"
 }
@@ -37,7 +34,11 @@ fn open_in(folder: Path, repository: Repository) -> MarkFile {
 }
 
 pub fn open(tracker_address: Str, repository: Repository) -> MarkFile {
-  folder = folder_in(required_root(), tracker_address)
+  top = root() else fail settings.invalid("HOME", "it isn't set")
+  folder = folder_in(top, tracker_address)
+
+  // Each call syncs just its own folder's name, if a run that was stopped has already made it.
+  io.make_private_folders(top)
   io.make_private_folders(folder)
   open_in(folder, repository)
 }
