@@ -2,6 +2,7 @@ import ./evening { Hold }
 import ./project { Account, CheckResult, Checks, Deed, Entry }
 import ./samples { ann, bob, bot, cy, did, hour, item, name, project_of, said }
 import ./standings { standings }
+import ./turns { Holder }
 
 const settings = Config { aside_labels: ["help wanted", "roadmap"] }
 
@@ -310,4 +311,120 @@ test "a wait that began at the end of a mark outlasts the next mark, and the com
   expect marks.lift(1, hour(1000))
   expect wait_of(list(each(back, after([])), edit marks, Config {})) == ("cy", 5)
   expect wait_of(list(back, edit marks, Config { robots: ["cy"] })) == ("bob", 0)
+}
+
+// ## A plain model
+
+// `returns` is whether a contributor comes back, and `acts` whether a maintainer acts.
+table Happening | by: Account | deed: Deed                              | returns: Bool = false | acts: Bool = false {
+  nudge         | cy          | Deed.comment("+1")                      | true
+  push          | bob         | Deed.committed                          | true
+  remark        | ann         | Deed.comment("Thanks.")                 | false                 | true
+  request       | ann         | Deed.comment("Which version?")          | false                 | true
+  promise       | ann         | Deed.comment("I'll fix it.")            | false                 | true
+  link          | ann         | Deed.comment("Blocked by #2")           | false                 | true
+  unlink        | ann         | Deed.comment("No longer blocked by #2") | false                 | true
+  reopening     | ann         | Deed.reopened
+  my_label      | ann         | Deed.labeled("roadmap")                 | false                 | true
+  robots_label  | bot         | Deed.labeled("roadmap")
+  label_off     | bot         | Deed.unlabeled("roadmap")
+  robots_talk   | bot         | Deed.comment("Is this still a problem?")
+}
+
+// The ticket's rules, for someone who sees each thing as it happens. Times are in days.
+type Model {
+  holder: Holder = :maintainer,
+  since: Int = 0,
+  mark: Hold? = none,
+  has_label: Bool = false,
+  has_acted: Bool = false,
+}
+
+fn Model.hold(self) -> Hold? {
+  if @mark is not none { return @mark }
+  if @holder == :maintainer and @has_label and @has_acted { :label } else { none }
+}
+
+fn Model.see(edit self, happening: Happening, day: Int, holder: Holder) {
+  if holder != @holder or happening == :reopening {
+    @since = day
+    @mark = none
+  }
+
+  if happening.returns {
+    if @hold() is some(:label | :mark(none)) { @since = day }
+    @mark = none
+    @has_acted = false
+  }
+
+  if happening.acts { @has_acted = true }
+  if happening.deed is :labeled(_) { @has_label = true }
+  if happening.deed is :unlabeled(_) { @has_label = false }
+  @holder = holder
+}
+
+type Days = Int where 1 <= it <= 4
+type Command = nothing | lists | marks | marks_for(Days) | lifts
+type Diary = List<(Happening, Command)> where it.size <= 30
+
+fn read_on(day: Int, entries: [Entry]) -> Project {
+  Project { ..after(entries), listed_at: hour(24 * day) }
+}
+
+// A list is run before each command, and on no other day.
+fn expect_as_model(diary: [(Happening, Command)]) {
+  var model = Model {}, marks = Marks {}, entries = List<Entry>()
+  for index, (happening, command) in diary {
+    day = index + 1
+    now = 24 * day
+    if model.mark is some(:mark(some(until))) and until == time.date(hour(now)) {
+      model.mark = none
+    }
+
+    if not (happening.deed is :labeled(_) and model.has_label)
+        and not (happening == :label_off and not model.has_label) {
+      entries.push(did(now, happening.by, happening.deed))
+      model.see(happening, day, first_of(standings(after(entries), settings)).turn.holder)
+    }
+
+    if command == :nothing { continue }
+    project = read_on(day, entries)
+    shown = list(project, edit marks, now: now)
+    expect (shown.hold, shown.since()) == (model.hold(), hour(24 * model.since))
+
+    if command == :lifts {
+      expect marks.lift(1, hour(now)) == (model.mark is not none)
+      model.mark = none
+    } else if command != :lists and model.holder == :maintainer {
+      until = if command is :marks_for(days) {
+        some(time.date(hour(now + 24 * days)))
+      } else {
+        none
+      }
+
+      mark(project, edit marks, until, now)
+      model.mark = :mark(until)
+    }
+  }
+}
+
+test "however seldom lists are run, each agrees with a model that sees everything at once" (
+  diary: Diary,
+) {
+  expect_as_model(diary)
+}
+
+test "that holds for any three things that follow a mark or a label" {
+  set_time_limit(120s)
+  start = (
+    each(Happening.remark, Happening.my_label),
+    each(Command.lists, Command.marks, Command.marks_for(3)),
+  )
+  for first in Happening.all {
+    for second in Happening.all {
+      for third in Happening.all {
+        expect_as_model([start, (first, :nothing), (second, :nothing), (third, :lists)])
+      }
+    }
+  }
 }
