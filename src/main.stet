@@ -261,7 +261,7 @@ fn set_aside(home: Repository, numbers: [Int], options: Options) -> u8 {
   refused = numbers.filter(number => not chosen.any(item => item.number == number))
   if not refused.is_empty() {
     names = refused.map(number => "#{number}").join(", ")
-    warn("nothing was set aside, since no last list has {names} waiting on you or set aside")
+    warn("nothing was set aside, since the last list didn't find {names} waiting on you")
     return nothing_changed
   }
 

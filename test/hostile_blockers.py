@@ -60,6 +60,7 @@ threading.Thread(target=server.serve_forever, daemon=True).start()
 settings = {
     "GITHUB_API_URL": f"http://127.0.0.1:{server.server_port}",
     "XDG_CACHE_HOME": os.path.abspath("cache"),
+    "XDG_STATE_HOME": os.path.abspath("state"),
 }
 
 start = time.monotonic()

@@ -47,6 +47,7 @@ def issue(number):
         "title": f"Item {number}",
         "html_url": f"https://tracker.example/kites/kite/issues/{number}",
         "user": {"login": "bob"},
+        "labels": [{"name": "roadmap"}],
         "created_at": at(number),
         "updated_at": at(number + 500),
     }
@@ -85,22 +86,38 @@ settings = {
     "GITHUB_API_URL": f"{origin}/api/v3",
     "GITHUB_TOKEN": "placeholder-token",
     "XDG_CACHE_HOME": os.path.abspath("cache"),
+    "XDG_STATE_HOME": os.path.abspath("state"),
 }
+quarter = item_count // 4
 
 
-def run():
+def run(*options):
     calls.clear()
     start = time.monotonic()
-    command = [os.environ["PROGRAM"], "kites/kite"]
+    command = [os.environ["PROGRAM"], "kites/kite", *options]
     output = subprocess.check_output(command, env={**os.environ, **settings}, text=True)
     print(f"{len(calls)} calls in {time.monotonic() - start:.1f} s")
+    return output
 
-    quarter = item_count // 4
+
+def check_evening():
+    output = run()
     counts = f"{2 * quarter} waiting on you, {quarter} on contributors, {quarter} on other items"
     assert output.startswith(f"kites/kite: {counts}\n"), output
     assert re.findall(r"^#(\d+)", output, re.MULTILINE) == ["4", "2", "8", "6"], output
 
 
-run()
-run()
+check_evening()
+check_evening()
 assert not any(path.endswith("/timeline") for path in calls), calls
+
+# Every item that's waiting on the maintainer is marked, and then brought back.
+mine = range(2, item_count + 1, 2)
+numbers = ",".join(map(str, mine))
+assert run("--aside", numbers) == "".join(f"#{n} is set aside\n" for n in mine) and not calls
+with open("labels.json", "w") as file:
+    json.dump({"aside_labels": ["roadmap"]}, file)
+output = run("--all", "--config", "labels.json")
+assert re.findall(r"^#(\d+) .*\n  Set aside$", output, re.MULTILINE) == list(map(str, mine)), output
+assert run("--back", numbers) == "".join(f"#{n} is back\n" for n in mine) and not calls
+check_evening()
