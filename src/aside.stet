@@ -5,7 +5,7 @@ import ./config { Config }
 import ./evening { Standing }
 import ./history { Reader, Step }
 import ./labels { LabelHolds }
-import ./marks { Comeback, Ending, Mark, Marks }
+import ./marks { Comeback, Ending, Mark, Marks, has_seen_every_comeback, keeps_others }
 import ./project { Account, Item, Project, Timeline, traces }
 import ./turns { Event }
 
@@ -47,6 +47,9 @@ fn with_hold(
   marks: Marks,
   now: Moment,
 ) -> (Standing, Ending?) {
+  claim differs_only_in_hold(result.0, old standing)
+  claim if (old standing).hold is none { hides_nothing(result.0, item, reader, marks) }
+
   summary = item.summary
   steps = reader.steps(summary, timeline_of(item))
   mark: read Mark? = marks.by_item.get(standing.number)
@@ -96,9 +99,33 @@ pub fn apply(
   edit marks: Marks,
   now: Moment,
 ) -> List<Standing> {
+  // **No item comes or goes, and no turn changes.**
+  claim result.size == standings.size
+  claim every was in standings {
+    any now_held in result { differs_only_in_hold(now_held, was) }
+  }
+
+  // **No mark or label hides a contributor's coming back.**
+  claim if standings.all(item => item.hold is none) {
+    every held in result {
+      is_fairly_held(held, project, Reader(project, config), old marks)
+    }
+  }
+
+  // **It makes no mark, and touches only those of these items.**
+  claim every number, mark in marks.by_item {
+    identical((old marks).by_item.get(number), some(mark))
+  }
+
+  claim keeps_others(old marks, marks, standings.map(item => item.number))
+
   reader = Reader(project, config)
   var found = List<Standing>()
   for standing in standings {
+    invariant if standings.all(item => item.hold is none) {
+      every held in found { is_fairly_held(held, project, reader, old marks) }
+    }
+
     number = standing.number
     if config.aside_labels.is_empty()
         and not marks.by_item.has(number)
@@ -128,6 +155,13 @@ pub fn add_marks(
   edit marks: Marks,
   now: Moment,
 ) {
+  // **Each of these items gets its mark, and no other mark changes.**
+  claim every standing in standings {
+    marks.by_item.get(standing.number) is some(mark) and mark.until == until
+  }
+
+  claim keeps_others(old marks, marks, standings.map(item => item.number))
+
   // A list that was stopped may have read the end of an old mark, which still dates the wait.
   _ = apply(standings, project, config, edit marks, now)
   for standing in standings {
@@ -138,4 +172,47 @@ pub fn add_marks(
       seen: Set.of(traces(timeline_of(item_of(standing, project)).entries)),
     }
   }
+}
+
+// Only the maintainer's items may get a hold, or a wait that begins later.
+spec fn differs_only_in_hold(now: Standing, was: Standing) -> Bool {
+  now == was
+    or (was.turn.holder == :maintainer
+      and now.turn.holder == :maintainer
+      and now.since() >= was.since()
+      and Standing { ..now, turn: was.turn, hold: was.hold } == was)
+}
+
+spec fn hides_nothing(held: Standing, item: Item, reader: Reader, marks: Marks) -> Bool {
+  timeline = item.current_timeline() else return false
+  steps = reader.steps(item.summary, timeline)
+  match held.hold {
+    none => true
+    some(:mark(_)) =>
+      marks.by_item.get(held.number) is some(mark) and has_seen_every_comeback(mark, steps)
+    some(:label) => labels.has_acted_last(reader.role_of(item.summary.author), steps, reader.config)
+  }
+}
+
+spec fn is_fairly_held(held: Standing, project: Project, reader: Reader, marks: Marks) -> Bool {
+  held.hold is none
+    or (project.items.get(held.number) is some(item) and hides_nothing(held, item, reader, marks))
+}
+
+// **Robots' comments and reviews neither set an item aside nor bring it back,** and move no wait.
+pub proof fn robot_talk_changes_no_hold(
+  standing: Standing,
+  a: Item,
+  b: Item,
+  reader: Reader,
+  marks: Marks,
+  now: Moment,
+) {
+  require history.are_alike(a, b, reader.config), a.current_timeline() is not none
+  claim if with_hold(standing, a, reader, marks, now) returns one
+      and with_hold(standing, b, reader, marks, now) returns other {
+    one == other
+  }
+
+  history.alike_items_have_same_steps(reader, a, b)
 }

@@ -359,17 +359,39 @@ pub data Step { trace: Trace, at: Moment, role: Role, deed: Deed, events: List<E
 
 pub fn Step.comeback(self) -> Event? { @events.first_where(event => event.is_comeback()) }
 
-// The item's entries, dated and ordered as their events are.
-pub fn Reader.steps(self, summary: Summary, timeline: Timeline) -> List<Step> {
-  entries = without_robot_talk(timeline.entries, @robots)
-  dated = @with_commits_dated(entries, summary, timeline.read_at)
-  var steps = List<Step>()
-  for index, trace in traces(entries) {
-    entry = dated[index]
-    events = @events_in(entry, summary)
-    steps.push(Step { trace, at: entry.at, role: @role_of(entry.by), deed: entry.deed, events })
+fn Reader.step_for(self, dated: Entry, trace: Trace, summary: Summary) -> Step {
+  claim if @is_contributor_comment(dated) { has_comeback(result) }
+
+  events = @events_in(dated, summary)
+  Step { trace, at: dated.at, role: @role_of(dated.by), deed: dated.deed, events }
+}
+
+fn Reader.steps_from(self, summary: Summary, entries: [Entry], read_at: Moment) -> List<Step> {
+  claim every entry in entries {
+    if @is_contributor_comment(entry) {
+      any step in result { is_comeback_for(step, entry) }
+    }
+  }
+
+  (dated, found) = (@with_commits_dated(entries, summary, read_at), traces(entries))
+  var steps = List.filled_by(entries.size, index => @step_for(dated[index], found[index], summary))
+  prove every index, entry in entries {
+    if @is_contributor_comment(entry) { is_comeback_for(steps[index], entry) }
   }
 
   steps.sort_by(step => step.at)
   steps
+}
+
+// The item's entries, dated and ordered as their events are.
+pub fn Reader.steps(self, summary: Summary, timeline: Timeline) -> List<Step> {
+  // **No contributor's comment or review is lost.**
+  claim every entry in timeline.entries {
+    if @is_contributor_comment(entry) {
+      any step in result { is_comeback_for(step, entry) }
+    }
+  }
+
+  proof drops_just_robot_talk(timeline.entries, @robots, @config)
+  @steps_from(summary, without_robot_talk(timeline.entries, @robots), timeline.read_at)
 }

@@ -33,9 +33,15 @@ fn labeled_before(labels: [Text], steps: [Step], config: Config) -> List<Bool> {
 pub data LabelHolds { holds_now: Bool, endings: List<Int> }
 
 pub fn replay(opened_by: Role, labels: [Text], steps: [Step], config: Config) -> LabelHolds {
+  // **A label holds an item just if a maintainer has acted since a contributor last came back.**
+  claim result.holds_now
+    == (labels.any(label => config.sets_aside(label)) and has_acted_last(opened_by, steps, config))
+
   was_labeled = labeled_before(labels, steps, config)
   var has_acted = opened_by == :maintainer, endings = List<Int>()
   for index, step in steps {
+    invariant has_acted == has_acted_last(opened_by, steps[..index], config)
+
     if step.comeback() is not none {
       if has_acted and was_labeled[index] { endings.push(index) }
       has_acted = false
@@ -45,4 +51,18 @@ pub fn replay(opened_by: Role, labels: [Text], steps: [Step], config: Config) ->
   }
 
   LabelHolds { holds_now: has_acted and labels.any(label => config.sets_aside(label)), endings }
+}
+
+spec fn acts(step: Step, config: Config) -> Bool {
+  step.role == :maintainer
+    and (step.deed is :comment(_) | :review(_, _)
+      or (step.deed is :labeled(label) and config.sets_aside(label)))
+}
+
+pub spec fn has_acted_last(opened_by: Role, steps: [Step], config: Config) -> Bool {
+  (opened_by == :maintainer and every step in steps { not history.has_comeback(step) })
+    or any act in 0..steps.size {
+      acts(steps[act], config)
+        and every later in act..steps.size { not history.has_comeback(steps[later]) }
+    }
 }

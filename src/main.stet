@@ -14,12 +14,12 @@ import ./aside
 import ./cache { Cache }
 import ./config { Config }
 import ./evening { Minutes, Standing }
-import ./marks { Marks }
+import ./marks { Marks, keeps_others }
 import ./names { Repository }
 import ./project { Project }
 import ./report
 import ./standings
-import ./state
+import ./state { MarkFile }
 import ./sync { Setback }
 
 // Lists the items that have waited longest on a project's maintainer, to fit one evening.
@@ -164,6 +164,12 @@ fn with_marks(
   config: Config,
   tracker_address: Str,
 ) -> List<Standing> {
+  claim before aside.apply(items, subject, _, _, _) {
+    items == found and identical(subject, project)
+  }
+
+  claim if succeeds { last aside.apply returned held and result == held }
+
   file = state.open_if_any(tracker_address, project.repository)
   saved = if file is some(opened) { opened.read() } else { Marks {} }
   var marks = copy saved
@@ -241,6 +247,16 @@ fn confirm(lines: [Text]) -> u8 {
 }
 
 fn set_aside(home: Repository, numbers: [Int], options: Options) -> u8 {
+  // **A mark is confirmed only once it's saved,** along with all the others that were there.
+  claim before confirm(_) {
+    last MarkFile.save(_, saved) returned _
+      and every number in numbers { saved.by_item.has(number) }
+  }
+
+  claim before MarkFile.save(_, saved) {
+    last MarkFile.read returned found and keeps_others(found, saved, numbers)
+  }
+
   (config, address, root) = (
     read_config(options.config),
     api.from_settings().address(),
@@ -279,6 +295,10 @@ fn set_aside(home: Repository, numbers: [Int], options: Options) -> u8 {
 }
 
 fn bring_back(home: Repository, numbers: [Int]) -> u8 {
+  claim before MarkFile.save(_, saved) {
+    last MarkFile.read returned found and keeps_others(found, saved, numbers)
+  }
+
   address = api.from_settings().address() catch e {
     return io.report(bad_setting, "whose-turn: {e}")
   }

@@ -34,6 +34,24 @@ fn Mark.has_shifted(self, handover: Event, checks: [CheckResult]) -> Bool {
 
 // Returns none if the mark still holds.
 pub fn Mark.ending(self, turn: Turn, steps: [Step], checks: [CheckResult], now: Moment) -> Ending? {
+  // **A mark holds only on my turn, before its date, and over comebacks that it has seen.**
+  claim if result is none {
+    turn.holder == :maintainer
+      and (@until is none or (@until is some(date) and now < date.start_of_day()))
+      and has_seen_every_comeback(self, steps)
+  }
+
+  // **It doesn't end while nothing has happened.**
+  claim if turn.holder == :maintainer
+      and turn.handover.at <= @handed_over_at
+      and (@until is none or (@until is some(date) and now < date.start_of_day()))
+      and every step in steps {
+        @seen.has(step.trace)
+          or (not history.has_comeback(step) and not step.events.has(turn.handover))
+      } {
+    result is none
+  }
+
   news = steps.filter(step => not @seen.has(step.trace))
   if news.any(step => step.events.has(turn.handover)) { return :handed_over }
   if turn.holder != :maintainer or @has_shifted(turn.handover, checks) { return :shifted }
@@ -53,8 +71,21 @@ pub fn Marks.end(edit self, number: Int, ending: Ending) {
 
 // Returns false if there was no mark to end.
 pub fn Marks.lift(edit self, number: Int, now: Moment) -> Bool {
+  claim keeps_others(old self, self, [number])
+
   mark = @by_item.get(number) else return false
   if mark.is_over_at(now) { return false }
   _ = @by_item.swap_remove(number)
   true
+}
+
+pub spec fn has_seen_every_comeback(mark: Mark, steps: [Step]) -> Bool {
+  every step in steps { mark.seen.has(step.trace) or not history.has_comeback(step) }
+}
+
+// Whether every item but those in `numbers` has the mark that it had.
+pub spec fn keeps_others(was: Marks, now: Marks, numbers: [Int]) -> Bool {
+  every other: Int {
+    numbers.has(other) or identical(now.by_item.get(other), was.by_item.get(other))
+  }
 }

@@ -47,6 +47,9 @@ fn Entry.trace(self) -> Trace {
 
 pub fn traces(entries: [Entry]) -> List<Trace> {
   claim result.size == entries.size
+  claim every index, entry in entries {
+    result[index].at == entry.at and result[index].by == entry.by.login
+  }
 
   var found = List<Trace>(), counts = Map<Trace, Int>()
   for entry in entries {

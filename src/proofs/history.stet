@@ -62,6 +62,17 @@ pub proof fn alike_items_have_same_events(reader: Reader, a: Item, b: Item) {
   }
 }
 
+pub proof fn alike_items_have_same_steps(reader: Reader, a: Item, b: Item) {
+  require are_alike(a, b, reader.config)
+  claim if a.timeline is some(one) and b.timeline is some(other) {
+    reader.steps(a.summary, one) == reader.steps(b.summary, other)
+  }
+
+  if a.timeline is some(one) and b.timeline is some(other) {
+    drops_just_robot_talk(one.entries, reader.robots, reader.config)
+  }
+}
+
 pub proof fn alike_projects_have_same_reader(a: Project, b: Project, config: Config) {
   require differ_only_in_robot_talk(a, b, config)
   claim identical(Reader(a, config), Reader(b, config))
@@ -82,6 +93,19 @@ proof fn alike_items_have_same_members(a: Item, b: Item, robots: Set<Text>, conf
   if a.timeline is some(one) and b.timeline is some(other) {
     drops_just_robot_talk(one.entries, robots, config)
   }
+}
+
+// ## Coming back
+
+pub spec fn has_comeback(step: Step) -> Bool {
+  any event in step.events { turns.comes_back(event) and event.act is not :opened(_) }
+}
+
+spec fn is_comeback_for(step: Step, entry: Entry) -> Bool {
+  has_comeback(step)
+    and step.at == entry.at
+    and step.trace.at == entry.at
+    and step.trace.by == entry.by.login
 }
 
 // ## Blockers

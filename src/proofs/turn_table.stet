@@ -149,7 +149,7 @@ spec fn is_remark(event: Event) -> Bool {
   event.role == :maintainer and event.act == :commented(:tells)
 }
 
-spec fn comes_back(event: Event) -> Bool {
+pub spec fn comes_back(event: Event) -> Bool {
   is_contributor_comment(event)
     or (event.role == :contributor
       and event.act is :pushed | :requested_review | :marked_ready | :reopened)
