@@ -57,7 +57,7 @@ An item that's set aside doesn't count as waiting on me, in any rule.
 - An item whose timeline has changed but couldn't be read is left out of the list, which says so. If the tracker can't be reached at all, the last list is shown, marked as incomplete.
 - The list is also incomplete if the tracker doesn't give a pull request's latest commit, since its checks can't then be read.
 - A run doesn't wait for the rate limit to reset. The pause that it leaves for later runs is between a minute and a day.
-- Runs that use the same tracker take turns.
+- Lists that use the same tracker take turns.
 - Putting on a label that sets items aside, or taking it off, never changes whose turn it is. So it doesn't end an answer's hold on a blocked item.
 - The list of open items says which labels an item has, and its timeline says since when. A label that the timeline never puts on was there from the opening. One that has gone with no entry, as a deleted label does, restarts no wait.
 - A mark tells what's new by each entry's time, writer and kind, and a commit's address. So editing or deleting a comment isn't coming back, and a new commit is, whatever its date.

@@ -27,6 +27,21 @@ Set `GITHUB_TOKEN` to a token that can read the project. Without one, GitHub all
 
 It exits with 0 for a current list, 1 if it can't make one, 2 for a mistake in the command or the config, and 3 for a list that's incomplete. Such a list says so in its first line.
 
+## Setting items aside
+An item that's set aside isn't waiting on you, and stays out of the evening, but still blocks other items. The first line counts them, and `--all` gives them last.
+
+    out/whose-turn ann/kite --aside 4,9
+    out/whose-turn ann/kite --aside 4 --until 2027-03-01
+    out/whose-turn ann/kite --back 4,9
+
+**By a mark.** These commands never call the tracker. You can mark what the last list found waiting on you or set aside. If you name any other item, it exits with 1 and marks none. A mark ends for good when a contributor comes back, the turn changes hands or the item is reopened, even if that happened before you marked it and no list had read it. It also ends by `--back`, or when its date begins in UTC.
+
+Marks are kept in `~/.local/state/whose-turn` (or under `XDG_STATE_HOME`), for each project and tracker, and outlive the cache. A command or a list that can't read or save them exits with 1.
+
+**By a label.** Name labels in the config's `aside_labels`. Such a label sets an item aside, whoever put it on, if a maintainer has opened the item, commented, reviewed or put such a label on since a contributor last opened it or came back. So a contributor's comment brings it back, and your reply sets it aside again. `--back` doesn't lift a label.
+
+**The wait afterwards.** If a contributor's coming back ends a label's hold, or a mark with no date, your wait begins there. Otherwise the item gets back the wait that it had, unless the turn changed hands or it was reopened. Where a mark and a label both hold, the mark decides.
+
 ## Your estimates
 Put them in `whose-turn.json` in the working folder, or name another file with `--config`. Every field is optional.
 
@@ -39,13 +54,15 @@ Put them in `whose-turn.json` in the working folder, or name another file with `
       },
       "maintainers": ["ann"],
       "robots": ["kite-ci"],
-      "details_labels": ["needs info"]
+      "details_labels": ["needs info"],
+      "aside_labels": ["help wanted"]
     }
 
 - An item takes its own estimate, or else the longest of its labels', or else the one for its kind. Those are 15 and 30 minutes by default.
 - Without `maintainers`, they're the project's owner, and the members and collaborators who have written on an open item. GitHub may hide a private membership, so name them if the project is an organization's.
 - `robots` adds to the accounts that GitHub marks as bots.
 - `details_labels` replaces the usual labels that ask for details, which are in src/config.stet.
+- `aside_labels` is empty by default. Both lists ignore case, and take `-` and `_` for spaces.
 
 ## Whose turn it is
 The first line that applies decides. You take an item on by approving it, or with a promise such as "I'll merge this". NOTES.md has the finer points.
@@ -73,11 +90,16 @@ On each item, a contributor's words name at most 20 different blockers: the firs
 - Checks are current only if this run read them. That's two calls for each pull request, so with about 30 open you need a token to get a complete list.
 - A blocker in another project that you may not see counts as missing, and holds nothing even if it's open.
 - A link's text counts as well as its address. So `[#2](a mirror's address)` names your #2, though the address names nothing.
+- If a contributor's account is renamed or deleted, their old comments look new, and end a mark.
+- A turn that went away and came back between two lists ends no mark if it left nothing behind, as when a check fails and a robot then pushes.
+- A label goes by the order of the timeline. So it can hide a backdated commit, if the tracker lists that above your last reply. A mark can't.
 
 ## What's proved, and what's tested
 `stet prove --list-claims` prints the claims. Their terms and lemmas are in src/proofs/. They say nothing of a run that panics.
 
 ### Turns
+This part is about turns and waits before anything is set aside.
+
 Proved for any events, in the order in which they're replayed:
 - The turn is always the one that the table above gives, with the finer points in NOTES.md. It's never a contributor's unless a maintainer has asked or commented, it was made a draft, or a check has failed.
 - The wait begins with the last event that changed whose turn it is or reopened the item, or else with the opening. But the events of one comment or review never restart it if they leave the turn where they found it, unless they swap all its blockers for others. Taken alone, a contributor's comment never restarts your wait, and your request or remark never restarts theirs.
@@ -98,10 +120,20 @@ The three about answers, promises and requests cover a review with any number of
 
 Only tested: reading GitHub's JSON, dating a comment on a line, which events belong to one comment or review, who counts as a maintainer, recognizing a request, a question, a promise or a link in a comment, making the events for drafts, pushes and links, the exact dates given to commits, checks and blockers' closings, that a link outside any circle is never taken for a circular one, and that lifting a circular one restarts no wait.
 
+### Items that are set aside
+Proved:
+- Setting aside drops no item and changes no turn. It touches only your items, and can only make their waits begin later.
+- While a mark holds an item, every comeback found in its timeline is one that the mark has on record. A mark holds only before its date, and doesn't end before then while the turn is yours, its wait begins no later than it did, and nothing new is a comeback or a handover.
+- While a label holds an item, a maintainer has acted since the last comeback that was found. Every contributor's comment or review is found as one.
+- Robots' comments and reviews change neither an item's hold nor its wait.
+- `--aside` confirms only after it has saved a mark for each item. What `--aside` and `--back` save has every other item's mark as it was read.
+
+Only tested: that a mark records just what the last list had read, telling a new entry from a recorded one, finding the other ways of coming back, the order of comebacks and acts, that a label does set aside all that it should, noticing that the turn went away and came back, that an ended mark stays ended, where the wait begins afterwards, which items are refused, and that marks survive a list's saving them, two runs at once and a power cut.
+
 ### The evening
 Proved:
 - Its estimates add up to no more than `--time`.
-- Each item that's waiting on you is either chosen or passed over, once, and no other is. The longest wait comes first, and then the lower number. One is passed over only if it doesn't fit beside the chosen ones ahead of it.
+- Each item that's waiting on you is either chosen or passed over, once, and no other is, such as one that's set aside. The longest wait comes first, and then the lower number. One is passed over only if it doesn't fit beside the chosen ones ahead of it.
 - The printed evening has a heading for just the chosen items, in that order and with their estimates, below their true total. No title or other text can add a line.
 
 Only tested: choosing each estimate, the counts in the first line, the lines below each heading, "No time for", and the `--all` list.
