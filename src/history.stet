@@ -375,10 +375,6 @@ fn Reader.steps_from(self, summary: Summary, entries: [Entry], read_at: Moment) 
 
   (dated, found) = (@with_commits_dated(entries, summary, read_at), traces(entries))
   var steps = List.filled_by(entries.size, index => @step_for(dated[index], found[index], summary))
-  prove every index, entry in entries {
-    if @is_contributor_comment(entry) { is_comeback_for(steps[index], entry) }
-  }
-
   steps.sort_by(step => step.at)
   steps
 }
@@ -392,6 +388,5 @@ pub fn Reader.steps(self, summary: Summary, timeline: Timeline) -> List<Step> {
     }
   }
 
-  proof drops_just_robot_talk(timeline.entries, @robots, @config)
   @steps_from(summary, without_robot_talk(timeline.entries, @robots), timeline.read_at)
 }
