@@ -123,12 +123,13 @@ Only tested: reading GitHub's JSON, dating a comment on a line, which events bel
 ### Items that are set aside
 Proved:
 - Setting aside drops no item and changes no turn. It touches only your items, and can only make their waits begin later.
-- While a mark holds an item, every comeback found in its timeline is one that the mark has on record. A mark holds only before its date, and doesn't end before then while the turn is yours, its wait begins no later than it did, and nothing new is a comeback or a handover.
+- While a mark holds an item, every comeback found in its timeline is one that the mark has on record.
+- The rule for ending a mark lets none outlast its date. It ends none sooner while the turn is yours, its wait begins no later than it did, and nothing new is a comeback or a handover.
 - While a label holds an item, a maintainer has acted since the last comeback that was found. Every contributor's comment or review is found as one.
 - Robots' comments and reviews change neither an item's hold nor its wait.
 - `--aside` confirms only after it has saved a mark for each item. What `--aside` and `--back` save has every other item's mark as it was read.
 
-Only tested: that a mark records just what the last list had read, telling a new entry from a recorded one, finding the other ways of coming back, the order of comebacks and acts, that a label does set aside all that it should, noticing that the turn went away and came back, that an ended mark stays ended, where the wait begins afterwards, which items are refused, and that marks survive a list's saving them, two runs at once and a power cut.
+Only tested: that a list applies that rule to each saved mark, that a mark records just what the last list had read, telling a new entry from a recorded one, finding the other ways of coming back, the order of comebacks and acts, that a label does set aside all that it should, noticing that the turn went away and came back, that an ended mark stays ended, where the wait begins afterwards, which items are refused, and that marks survive a list's saving them, two runs at once and a power cut.
 
 ### The evening
 Proved:
