@@ -1,8 +1,8 @@
 # Notes
 
 ## Open questions
-- Should a label set aside a robot's item that no person has touched? No contributor has opened it or come back, but no maintainer has acted either, so it doesn't.
-- If a contributor comes back, and I run `--back` or make a new mark before a list has read that, which ended the old mark? I take it that my command did, so the old mark doesn't restart the wait.
+- Should a vote still answer a request for details? The ticket says that it isn't coming back, but doesn't name rules 2 and 9, and "Same here." can be a real answer. So it does, and returns the turn, even on a pull request that's waiting for changes or a check. That includes a "👍" under a review that says "Please rebase".
+- Should a label hide a vote that returned the turn as an answer? I take it that rule 2 forbids that, so it doesn't until a maintainer acts again. But a vote on an item that's already set aside ends no hold, even if it's an answer, since there's no turn to return.
 
 ## Rules that must always hold
 1. A robot's comment never changes whose turn it is or resets the wait.
@@ -19,8 +19,10 @@
 12. No mark hides a contributor's coming back that was unread when I made it, and no label hides one that came after a maintainer last acted.
 13. A robot's comment never sets an item aside or brings it back.
 14. A mark that was confirmed is never lost.
+15. A comment that says anything more than a vote counts as an ordinary comment.
+16. The rules about votes change no turn, wait or wording on an item whose timeline has none.
 
-An item that's set aside doesn't count as waiting on me, in any rule.
+An item that's set aside doesn't count as waiting on me, in any rule. A vote isn't a contributor's coming back, in any rule.
 
 ## Other rules
 - Not every reply of a maintainer's hands over the turn. A request does, and so does a reply to a contributor's question. "Confirmed, that's a bug" leaves the turn where it was.
@@ -39,7 +41,11 @@ An item that's set aside doesn't count as waiting on me, in any rule.
 - In a timeline that an earlier version saved, all that one person wrote in one second counts as one review, until it's read again.
 - A maintainer's own item is theirs, unless it's blocked, or a contributor has joined in and been asked or replied to. The same goes for a robot's item.
 - A robot's labels, reviews, links and pushes neither ask nor answer. Any push clears the failed checks.
-- A contributor comes back by commenting, pushing, asking for a review, marking a draft ready or reopening. Their review counts as a comment.
+- A contributor comes back by commenting, pushing, asking for a review, marking a draft ready or reopening. Their review counts as a comment. A vote doesn't.
+- A vote is a contributor's comment whose whole text is "+1", ":+1:", "👍", "me too", "same here" or "bump", ignoring case, white space around it and any run of "." and "!" at its end. "+1 !" and a thumb with a skin tone are other wordings. A review, a comment on a line and a description are never votes.
+- A vote that answers a request for details settles only that. A request for changes or a failed check counts again once a maintainer acts.
+- On a maintainer's or a robot's item, a voter has joined in, and can be asked for something. A vote never hands such an item to a contributor.
+- In a pull request's timeline that an earlier version saved, a comment's address tells it from a review. If it doesn't, and the text is a vote's, the next list reads that timeline again. Until then it's an ordinary comment.
 - A comment on a line of the code counts from when its review was sent, just before the review's verdict. If the timeline lacks that review, it counts from when it was written.
 - A commit counts as a push by the item's author, unless a robot wrote it. Whatever its own date says, it stays between what people did before and after it in the timeline. One that's dated in the future takes the time of the last thing that a person did before it, and keeps that until the commits change.
 - Only the latest commit's checks are replayed, so a failure that a later push mended doesn't restart the wait. A canceled check isn't a failure.
@@ -59,10 +65,12 @@ An item that's set aside doesn't count as waiting on me, in any rule.
 - A run doesn't wait for the rate limit to reset. The pause that it leaves for later runs is between a minute and a day.
 - Lists that use the same tracker take turns.
 - Putting on a label that sets items aside, or taking it off, never changes whose turn it is. So it doesn't end an answer's hold on a blocked item.
+- A label doesn't set aside a robot's item until a maintainer has acted.
 - The list of open items says which labels an item has, and its timeline says since when. A label that the timeline never puts on was there from the opening. One that has gone with no entry, as a deleted label does, restarts no wait.
-- A mark tells what's new by each entry's time, writer and kind, and a commit's address. So editing or deleting a comment isn't coming back, and a new commit is, whatever its date.
+- A mark tells what's new by each entry's time, writer and kind, and a commit's address. So editing or deleting a comment isn't coming back, and a new commit is, whatever its date. But a vote that came after the mark ends it once it's edited to say more.
 - A mark ends once a list finds that the turn is somebody else's, even if that's due to an edit or to another config. If nothing new in the item's own timeline ended it, that's only for good once a list has every timeline.
-- A mark stays ended, and a wait that began there stays, even if the comment that ended it is deleted. That wait is dropped if the config comes to call its writer a robot or a maintainer.
+- A mark stays ended, and a wait that began there stays, even if the comment that ended it is deleted, or is a vote that an earlier version counted. That wait is dropped if the config comes to call its writer a robot or a maintainer.
+- If I run `--back` or mark again before a list has read a contributor's comment, my command ended the old mark, so that mark restarts no wait.
 - Closing an item doesn't end its mark, so `--back` still finds it.
 - An item that the last list left out can't be marked, and nor can any once the cache is deleted, until the next list. `--aside` and `--back` don't wait for a list that's fetching.
 - With neither `HOME` nor `XDG_STATE_HOME` set, a list has no marks, and `--aside` and `--back` exit 1.
