@@ -151,7 +151,7 @@ fn Record.deed(self, kind: KnownKind, home: Repository) -> Deed? {
   }
 }
 
-fn Record.entry(self, deed: Deed) -> Entry {
+fn Record.entry(self, deed: Deed, is_in_review: Bool) -> Entry {
   at = @submitted_at
     else @created_at
     else @committer?.date
@@ -162,7 +162,7 @@ fn Record.entry(self, deed: Deed) -> Entry {
     account_of(@user else @actor, @author_association)
   }
 
-  Entry { at, by, deed, url: @html_url }
+  Entry { at, by, deed, url: @html_url, is_in_review }
 }
 
 fn decode<T: Json + Owned>(raw: RawJson) -> T {
@@ -186,7 +186,7 @@ fn line_comments(
   base = path_of(repository)
   for raw in get_entries(edit api, "{base}/pulls/{summary.number}/comments?per_page=100") {
     record = decode<Record>(raw)
-    comment = record.entry(:comment(record.body else ""))
+    comment = record.entry(:comment(record.body else ""), is_in_review: true)
     by_review.get_or_insert(record.pull_request_review_id, []).push(comment)
   }
 
@@ -224,7 +224,10 @@ pub fn timeline(edit api: Api, repository: Repository, summary: Summary) -> List
     }
 
     if record.deed(kind, repository) is some(deed) {
-      entries.push(Entry { ..record.entry(deed), is_in_order: true })
+      entries.push(Entry {
+        ..record.entry(deed, is_in_review: kind == :reviewed),
+        is_in_order: true,
+      })
     }
 
     posts.push(entries)

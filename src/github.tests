@@ -99,6 +99,20 @@ test "a comment on a line comes just before its review's verdict, once that's se
   }
 }
 
+const same_words_page = `
+  [{"event": "commented", "body": "+1", "created_at": @1},
+   {"event": "reviewed", "id": 1, "state": "commented", "body": "+1", "submitted_at": @2},
+   {"event": "reviewed", "id": 2, "state": "dismissed", "body": "+1", "submitted_at": @3}]
+  `
+
+test "a review or a comment on a line is told from a plain comment" {
+  var api = tracker()
+  with Http = serving([same_words_page, lines_page]) {
+    entries = timeline(edit api, home, Summary { ..item(1, []).summary, is_pull_request: true })
+    expect entries.map(entry => entry.is_in_review) == [false, true, true, true, true, true]
+  }
+}
+
 const two_reviews_page = `
   [{"event": "reviewed", "id": 1, "state": "commented", "submitted_at": @4},
    {"event": "reviewed", "id": 2, "state": "approved", "submitted_at": @4}]

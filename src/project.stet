@@ -32,6 +32,9 @@ pub data Entry {
   // Tells apart the comments and reviews that an account sent in one second. A review shares it
   // with its comments on lines. Entries saved before this was recorded all have 0.
   post: Int = 0,
+  // Whether it's a review or a comment on a line, either of which may be read as a comment. It's
+  // none in an entry saved before this was recorded.
+  is_in_review: Bool? = none,
 }
 
 // Tells an entry from the others, and from any that come later. It leaves out what was written,

@@ -13,13 +13,13 @@ pub fn hour(count: Int) -> Moment { Moment.epoch() + 1h * count }
 pub fn name(number: Int) -> ItemName { ItemName { repository: home, number } }
 
 pub fn did(at: Int, by: Account, deed: Deed) -> Entry {
-  Entry { at: hour(at), by, deed, is_in_order: true }
+  Entry { at: hour(at), by, deed, is_in_order: true, is_in_review: deed is :review(_, _) }
 }
 
 pub fn said(at: Int, by: Account, body: Str) -> Entry { did(at, by, :comment(body)) }
 
 pub fn said_on_a_line(at: Int, by: Account, body: Str) -> Entry {
-  Entry { ..said(at, by, body), is_in_order: false }
+  Entry { ..said(at, by, body), is_in_order: false, is_in_review: true }
 }
 
 // An item that Bob opened at hour 0, and that was read at hour 1000.
