@@ -70,7 +70,7 @@ test "opening an item is acting, if a maintainer does it" {
 }
 
 const ways_back: List<Deed> = [
-  :comment("+1"),
+  :comment("Mine broke."),
   :review(:approved, ""),
   :committed,
   :force_pushed,
@@ -108,39 +108,43 @@ fn wait_after(entries: [Entry]) -> (Text, Int) { wait_of(standing_of(first_item(
 fn unlabel(at: Int) -> Entry { did(at, ann, :unlabeled("Help_Wanted")) }
 
 test "my wait begins with the comment that ends a label's hold, and not with the next" {
-  back = [label(1), said(2, cy, "+1"), said(3, bob, "Any update?")]
+  back = [label(1), said(2, cy, "Mine broke."), said(3, bob, "Any update?")]
   expect wait_after(back) == ("cy", 2)
-  expect wait_after(back + [said(4, ann, "Thanks."), unlabel(5), said(6, bob, "+1")]) == ("cy", 2)
-  expect wait_after(back + [said(4, ann, "Thanks."), said(6, bob, "+1")]) == ("bob", 6)
+  expect wait_after(back + [said(4, ann, "Thanks."), unlabel(5), said(6, bob, "Mine broke.")])
+    == ("cy", 2)
+  expect wait_after(back + [said(4, ann, "Thanks."), said(6, bob, "Mine broke.")]) == ("bob", 6)
 }
 
 test "a comment restarts no wait unless a label held the item just then" {
-  expect wait_after([label(1, bot), said(2, cy, "+1")]) == ("bob", 0)
-  expect wait_after([label(1), unlabel(2), said(3, cy, "+1")]) == ("bob", 0)
-  expect wait_after([said(1, ann, "Thanks."), said(2, cy, "+1"), label(3, bot)]) == ("bob", 0)
+  expect wait_after([label(1, bot), said(2, cy, "Mine broke.")]) == ("bob", 0)
+  expect wait_after([label(1), unlabel(2), said(3, cy, "Mine broke.")]) == ("bob", 0)
+  expect wait_after([said(1, ann, "Thanks."), said(2, cy, "Mine broke."), label(3, bot)])
+    == ("bob", 0)
 }
 
 test "either of two labels holds an item" {
   entries = [label(1), did(2, ann, :labeled(each("roadmap", "help wanted"))), unlabel(3)]
-  expect hold_after(entries) == :label and wait_after(entries + [said(4, cy, "+1")]) == ("cy", 4)
+  expect hold_after(entries) == :label
+    and wait_after(entries + [said(4, cy, "Mine broke.")]) == ("cy", 4)
 }
 
 test "a label that came with no entry was always there, and one that went with none never was" {
-  var unrecorded = item(1, [said(1, ann, "Thanks."), said(2, cy, "+1")])
+  var unrecorded = item(1, [said(1, ann, "Thanks."), said(2, cy, "Mine broke.")])
   unrecorded.summary.labels = ["roadmap"]
   expect wait_of(standing_of(unrecorded)) == ("cy", 2)
-  expect wait_of(standing_of(item(1, [label(1), said(2, cy, "+1")]))) == ("bob", 0)
+  expect wait_of(standing_of(item(1, [label(1), said(2, cy, "Mine broke.")]))) == ("bob", 0)
 }
 
 test "of a handover and the end of a hold in one second, the later begins the wait" {
   (asks, promises) =
     (said(2, ann, "Which version?"), Entry { ..said(2, ann, "I'll fix it."), post: 1 })
-  expect wait_after([label(1), said(2, cy, "+1"), asks, promises]) == ("Ann", 2)
-  expect wait_after([label(1), asks, promises, said(2, cy, "+1")]) == ("cy", 2)
+  expect wait_after([label(1), said(2, cy, "Mine broke."), asks, promises]) == ("Ann", 2)
+  expect wait_after([label(1), asks, promises, said(2, cy, "Mine broke.")]) == ("cy", 2)
 }
 
 test "a label restarts no wait but mine" {
-  blocked = standing_of(first_item([label(1), said(2, ann, "Blocked by #2"), said(3, cy, "+1")]))
+  blocked =
+    standing_of(first_item([label(1), said(2, ann, "Blocked by #2"), said(3, cy, "Mine broke.")]))
   expect blocked.waits_on(:another_item) and blocked.since() == hour(2)
 }
 
@@ -178,7 +182,10 @@ test "each way of coming back ends a mark, even in a second that was read or dat
 }
 
 test "a comment or a commit that takes the place of another ends a mark" {
-  expect not lasts(after([said(5, cy, "+1")]), after([each(said(6, cy, "+1"), said(5, bob, "+1"))]))
+  expect not lasts(
+    after([said(5, cy, "Mine broke.")]),
+    after([each(said(6, cy, "Mine broke."), said(5, bob, "Mine broke."))]),
+  )
 
   commit = did(5, bob, :committed)
   expect not lasts(after([Entry { ..commit, url: "a1" }]), after([Entry { ..commit, url: "b2" }]))
@@ -191,11 +198,11 @@ test "a mark outlasts what leaves the turn mine, if no contributor comes back" {
     did(6, each(ann, bot), :force_pushed),
     did(6, each(ann, cy, bot), :labeled(each("bug", "roadmap"))),
   )
-  expect lasts(after([said(5, cy, "+1")]), after([said(5, cy, "+1"), entry]))
+  expect lasts(after([said(5, cy, "Mine broke.")]), after([said(5, cy, "Mine broke."), entry]))
 }
 
 test "editing, dismissing or deleting what was read isn't coming back" {
-  (asks, nudge) = (said(1, ann, "Which version?"), said(3, cy, "+1"))
+  (asks, nudge) = (said(1, ann, "Which version?"), said(3, cy, "Mine broke."))
   was = after([asks, did(2, bob, :review(:approved, "Version 3.")), nudge])
   expect lasts(was, after([asks, said(2, bob, "Version 4."), nudge]))
   expect lasts(was, after([asks, nudge])) and lasts(was, after([]))
@@ -280,32 +287,32 @@ fn wait_after_mark(was: [Entry], until: time.Date?, news: [Entry]) -> (Text, Int
 
 test "coming back restarts my wait if the mark had no date, whether or not a label held too" {
   was: List<Entry> = if each(false, true) { [label(1)] } else { [] }
-  news = [said(5, cy, "+1"), said(6, bob, "Any update?")]
+  news = [said(5, cy, "Mine broke."), said(6, bob, "Any update?")]
   expect wait_after_mark(was, none, news) == ("cy", 5)
   expect wait_after_mark(was, soon, news) == ("bob", 0)
 }
 
 test "a label decides the wait again once the mark has ended" {
-  twice = [said(5, cy, "+1"), said(6, ann, "Thanks."), said(7, bob, "+1")]
+  twice = [said(5, cy, "Mine broke."), said(6, ann, "Thanks."), said(7, bob, "Mine broke.")]
   expect wait_after_mark([label(1)], each(none, some(soon)), twice) == ("bob", 7)
-  expect wait_after_mark([label(1)], soon, [said(1008, cy, "+1")]) == ("cy", 1008)
+  expect wait_after_mark([label(1)], soon, [said(1008, cy, "Mine broke.")]) == ("cy", 1008)
 }
 
 test "a comment restarts no wait if the turn's changing hands had ended the mark" {
-  news = [said(5, ann, "Which version?"), said(6, ann, "I'll fix it."), said(7, cy, "+1")]
+  news = [said(5, ann, "Which version?"), said(6, ann, "I'll fix it."), said(7, cy, "Mine broke.")]
   expect wait_after_mark([], none, news) == ("Ann", 6)
 }
 
 test "a mark whose date has passed still decides for what came before, until that's been read" {
   var marks = marked(after([label(1)]), soon)
   _ = list(after([label(1)]), edit marks, now: 1010)
-  back = Project { ..after([label(1), said(1005, cy, "+1")]), listed_at: hour(1011) }
+  back = Project { ..after([label(1), said(1005, cy, "Mine broke.")]), listed_at: hour(1011) }
   expect wait_of(list(back, edit marks, now: 1011)) == ("bob", 0)
 }
 
 test "a wait that began at the end of a mark outlasts the next mark, and the comment's deletion" {
   var marks = marked(after([]))
-  back = after([said(5, cy, "+1")])
+  back = after([said(5, cy, "Mine broke.")])
   if each(false, true) { _ = list(back, edit marks) }
   mark(back, edit marks, soon)
   expect marks.lift(1, hour(1000))
@@ -317,7 +324,7 @@ test "a wait that began at the end of a mark outlasts the next mark, and the com
 
 // `returns` is whether a contributor comes back, and `acts` whether a maintainer acts.
 table Happening | by: Account | deed: Deed                              | returns: Bool = false | acts: Bool = false {
-  nudge         | cy          | Deed.comment("+1")                      | true
+  nudge         | cy          | Deed.comment("Mine broke.")             | true
   push          | bob         | Deed.committed                          | true
   remark        | ann         | Deed.comment("Thanks.")                 | false                 | true
   request       | ann         | Deed.comment("Which version?")          | false                 | true

@@ -705,7 +705,7 @@ test "a mark with a date holds until then, unless there's news" {
       }
       :comment => {
         wait(24h * 5)
-        Peers.comment(1, day: 35, "cy", "+1")
+        Peers.comment(1, day: 35, "cy", "Mine broke.")
         expect status(1) == "Waiting on you, since bob opened it on 2027-02-01"
       }
       :blocker => {
@@ -829,7 +829,7 @@ test "marks that can't be saved are left as they were, and a list saves them onl
     main_host().edit_disk(disk => { disk.free_bytes = 0 })
     expect run_command("ann/kite").exit_code == 0
 
-    Peers.comment(2, day: 30, "cy", "+1")
+    Peers.comment(2, day: 30, "cy", "Mine broke.")
     for command in ["", "--aside 3", "--back 1"] { expect_marks_unusable(command) }
   })
 }
@@ -851,7 +851,7 @@ test "commands and lists at the same time lose no mark" {
     expect_prints("--aside 1,2", "#1 is set aside\n#2 is set aside\n")
 
     // The list has to save the marks too, since this ends one.
-    Peers.comment(1, day: 30, "cy", "+1")
+    Peers.comment(1, day: 30, "cy", "Mine broke.")
     commands: [Str] = ["ann/kite", "ann/kite --back 2", "ann/kite --aside 3"]
     runs = simulate(only: [], () => tasks.map(commands, command => run_command(command)))
     expect runs.all(run => run.exit_code == 0)
@@ -873,7 +873,7 @@ test "two commands at once do what they would in turn" {
 
 test "a mark that's made while a list is fetching hides nothing that it brings" {
   with_first_list(() => {
-    Peers.comment(1, day: 30, "cy", "+1")
+    Peers.comment(1, day: 30, "cy", "Mine broke.")
     set_peer_behavior("github", Behavior { delay: 5s })
     listing = start_command("ann/kite")
     wait(1s)
