@@ -1,5 +1,6 @@
-// Reads a comment's Markdown for questions, promises and links to blockers. It goes by question
-// marks and a few English phrases.
+// Reads a comment's Markdown for questions, promises, votes and links to blockers. It goes by
+// question marks and a few English phrases.
+import unicode
 import ./names { ItemName, Repository }
 import ./prose
 import ./turns { Tone }
@@ -11,6 +12,9 @@ const request_verbs: [Str] = [
 
 const requests: [Str] = ["can you", "could you", "would you", "let me know"]
 const nudges: [Str] = ["any update", "any updates", "any news", "any progress", "eta"]
+
+const votes: [Str] = ["+1", ":+1:", "👍", "me too", "same here", "bump"]
+const vote_endings = ascii_set(".!")
 
 // "Will fix" and "working on it" are about the writer if they begin a clause, or follow one of
 // these.
@@ -132,6 +136,11 @@ pub fn maintainer_tone(body: Str) -> Tone {
 pub fn contributor_tone(body: Str) -> Tone {
   asks = sentences(body).any(sentence => sentence.is_question and not sentence.says(nudges))
   if asks { :asks } else { :tells }
+}
+
+pub fn is_vote(body: Str) -> Bool {
+  text = unicode.trim(body).trim_end_chars(vote_endings)
+  votes.any(vote => text.equals_no_case_ascii(vote))
 }
 
 pub type Link = blocked_by(ItemName) | no_longer_blocked_by(ItemName)

@@ -176,3 +176,23 @@ test "code, quotations and hidden text change nothing, whatever they hold" (
 test "any text can be read" (body: Text) {
   _ = (maintainer_tone(body), contributor_tone(body), links(body, home, page))
 }
+
+// ## Votes
+
+fn any_vote() -> Str { each("+1", ":+1:", "👍", "me too", "Same Here", "BUMP") }
+
+test "a vote may have any case, white space around it, and stops and exclamation marks at its end" {
+  space = each("", " ", "\r\n\t", "\u{a0}\u{3000}")
+  expect is_vote("{space}{any_vote()}{each("", ".", "!!", "!..!")}{space}")
+}
+
+test "a vote with anything more is an ordinary comment" {
+  vote = any_vote()
+  more = each("0", "?", ",", " !", "!?", " +1", "\n\nOn Linux.", "🏽", "<!-- a -->")
+  expect not is_vote("{vote}{more}")
+  expect not is_vote("{each(".", "!", "> ", "Yes. ")}{vote}")
+}
+
+test "so is any other wording" {
+  expect not is_vote(each("", " ", "!", "1", "-1", "👎", "metoo", "me  too", "same", "`bump`"))
+}
