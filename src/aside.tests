@@ -325,6 +325,7 @@ test "a wait that began at the end of a mark outlasts the next mark, and the com
 // `returns` is whether a contributor comes back, and `acts` whether a maintainer acts.
 table Happening | by: Account | deed: Deed                              | returns: Bool = false | acts: Bool = false {
   nudge         | cy          | Deed.comment("Mine broke.")             | true
+  vote          | cy          | Deed.comment("+1")
   push          | bob         | Deed.committed                          | true
   remark        | ann         | Deed.comment("Thanks.")                 | false                 | true
   request       | ann         | Deed.comment("Which version?")          | false                 | true

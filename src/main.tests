@@ -685,7 +685,7 @@ test "marks outlive the cache, and my wait begins where a contributor ends one" 
 
     remove_file(cache_file())
     expect_prints("--back 2,3", "#2 is back\n#3 has no mark\n")
-    expect status(1) == "Waiting on you, since cy replied on 2027-03-03"
+    expect status(1) == "Waiting on you, since bob replied on 2027-03-04"
     expect status(2) == "Waiting on you, since bob opened it on 2027-02-02"
   })
 }
@@ -756,6 +756,99 @@ test "an item that's set aside still blocks others" {
     Peers.comment(1, day: 30, "ann", "Blocked by #2.")
     expect counts()
       == "ann/kite: 1 waiting on you, 0 on contributors, 1 on other items, 1 set aside"
+  })
+}
+
+// ## Votes
+
+// Bob opens the issue #1 and the pull request #2, each on that day.
+fn with_popular_items(scene: fn()) {
+  for number in 1..=2 {
+    Peers.open(number, day: number, is_pull_request: number == 2)
+  }
+
+  with_tracker(() => {
+    write_file("whose-turn.json", `{"aside_labels": ["help wanted"]}`)
+    expect run_command("ann/kite").exit_code == 0
+    scene()
+  })
+}
+
+test "votes don't end a mark, and a comment that says more does" {
+  with_popular_items(() => {
+    expect_prints("--aside 1", "#1 is set aside\n")
+    votes: [(Int, Str, Str)] = [(4, "cy", "+1"), (5, "cy", "Me too!!"), (6, "bob", " 👍\n")]
+    for (day, login, vote) in votes {
+      Peers.comment(1, day, login, vote)
+      expect status(1) == "Set aside"
+    }
+
+    Peers.comment(1, day: 7, "cy", "+1, and it crashes on Linux too.")
+    expect status(1) == "Waiting on you, since cy replied on 2027-02-07"
+  })
+}
+
+test "a vote doesn't end a label's hold, or restart my wait" {
+  with_popular_items(() => {
+    Peers.label(1, day: 3, "ann", "labeled", "help wanted")
+    expect status(1) == "Set aside by a label"
+    Peers.comment(1, day: 4, "cy", "Same here.")
+    expect status(1) == "Set aside by a label"
+    Peers.label(1, day: 5, "ann", "unlabeled", "help wanted")
+    expect status(1) == "Waiting on you, since bob opened it on 2027-02-01"
+  })
+}
+
+test "a vote doesn't respond to a request for changes" {
+  with_popular_items(() => {
+    Peers.review(2, day: 3, "ann", "changes_requested")
+    Peers.comment(2, day: 4, "bob", ":+1:")
+    expect status(2) == "Waiting on a contributor, since ann requested changes on 2027-02-03"
+    Peers.push(2, day: 5, "bob")
+    expect status(2) == "Waiting on you, since bob pushed on 2027-02-05"
+  })
+}
+
+test "a vote doesn't respond to a failed check" {
+  with_popular_items(() => {
+    Peers.finish_check(2, day: 3, "failure", name: "test")
+    Peers.comment(2, day: 4, "cy", "BUMP")
+    expect status(2) == `Waiting on a contributor, since the check "test" failed on 2027-02-03`
+  })
+}
+
+test "a vote doesn't respond to my reply to a question" {
+  with_popular_items(() => {
+    Peers.comment(1, day: 3, "cy", "How do I turn it off?")
+    Peers.comment(1, day: 4, "ann", "Use the red switch.")
+    Peers.comment(1, day: 5, "cy", "👍")
+    expect status(1) == "Waiting on a contributor, since ann replied on 2027-02-04"
+  })
+}
+
+test "other wordings, reviews and comments on lines aren't votes" {
+  with_popular_items(() => {
+    expect_prints("--aside 1,2", "#1 is set aside\n#2 is set aside\n")
+    text = each("+10", "+1 +1", "bump the version", "Me too?")
+    Peers.comment(1, day: 4, "cy", text)
+    match each(none, some("commented"), some("approved")) {
+      some(state) => Peers.review(2, day: 4, "cy", state, "+1")
+      none => Peers.review_a_line(2, day: 4, written: 4, "cy", "+1")
+    }
+
+    deed = if text == "Me too?" { "asked a question" } else { "replied" }
+    expect status(1) == "Waiting on you, since cy {deed} on 2027-02-04"
+    expect status(2) == "Waiting on you, since cy replied on 2027-02-04"
+  })
+}
+
+test "a maintainer's +1 isn't a vote" {
+  with_popular_items(() => {
+    Peers.label(1, day: 3, "ann", "labeled", "help wanted")
+    Peers.comment(1, day: 4, "cy", "I have a patch.")
+    expect status(1) == "Waiting on you, since cy replied on 2027-02-04"
+    Peers.comment(1, day: 5, "ann", "+1")
+    expect status(1) == "Set aside by a label"
   })
 }
 

@@ -25,7 +25,7 @@ fn describe(event: Event, home: Repository) -> Text {
     :commented(:asks) if event.role == :maintainer => "{by} asked for details"
     :commented(:asks) => "{by} asked a question"
     :commented(:promises) => "{by} took it on"
-    :commented(:tells) => "{by} replied"
+    :commented(:tells) | :voted => "{by} replied"
     :labeled_needs_details(_) => "{by} labeled it as needing details"
     :unlabeled_needs_details(_) => "{by} said that it no longer needs details"
     :reopened => "{by} reopened it"

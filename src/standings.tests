@@ -154,6 +154,7 @@ table Words  | text: Str {
   unlink     | "No longer blocked by #2"
   other_link | "Blocked by #3"
   plain      | "Version 3."
+  vote       | "+1"
 }
 
 type Move = says(Words) | labels | rejects | approves | commits | drafts | readies | reopens
@@ -218,9 +219,10 @@ test "an answer returns the turn, whatever came before and whatever it says" (
 test "on a blocked item, just the first comment and the author's first are answers" {
   var entries: List<Entry> = [said(1, ann, "Blocked by #2. Which version?")]
   var since_request = List<Person>(), is_mine = false
+  reply = each("Thanks.", "+1")
   for at in 2..=6 {
     (person, asks) = each((Person.owner, true), (each(Person.all), false))
-    entries.push(said(at, person.account, if asks { "Which version?" } else { "Thanks." }))
+    entries.push(said(at, person.account, if asks { "Which version?" } else { reply }))
     if person == :owner {
       is_mine = false
       if asks { since_request.clear() }
@@ -306,7 +308,7 @@ type Form = comment | review(Verdict?)
 fn post(person: Person, form: Form, words: [Words]) -> List<Entry> {
   texts = words.map(sentence => "{sentence.text}")
   :review(verdict) = form else return [said(10, person.account, texts.join("\n"))]
-  var entries = texts.map(text => said(10, person.account, text))
+  var entries = texts.map(text => Entry { ..said(10, person.account, text), is_in_review: true })
   if verdict is some(given) { entries.push(did(10, person.account, :review(given, ""))) }
   entries
 }

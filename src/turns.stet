@@ -26,6 +26,7 @@ pub type Act =
   | linked(blocker: ItemName)
   | unlinked(blocker: ItemName)
   | blocker_closed(blocker: ItemName)
+  | voted  // A comment such as "+1". It isn't coming back, but it can answer a request for details.
 
 // What an event was read from. A post is one comment, or one review with all its comments on lines,
 // and may make several events. They have the same time, writer and number.
@@ -107,13 +108,14 @@ fn Facts.note_maintainer(edit self, act: Act) {
     }
     :commented(:promises) | :approved => @take_on()
     :commented(:tells) => if @floor == :question { @floor = :handed_over }
-    :unlabeled_needs_details(_) => if @floor == :handed_over
-        and not @awaits_changes
-        and @asking_labels.is_empty() {
-      @floor = :open
-    }
+    :unlabeled_needs_details(_) => @end_request()
     else => {}
   }
+}
+
+// A request for details is over, though a review or a label may still ask for something.
+fn Facts.end_request(edit self) {
+  if @floor == :handed_over and not @awaits_changes and @asking_labels.is_empty() { @floor = :open }
 }
 
 fn Facts.send_back(edit self) {
@@ -138,13 +140,25 @@ fn Facts.note_contributor(edit self, act: Act, is_author: Bool) {
     :opened(tone) | :commented(tone) => {
       @come_back()
       if tone == :asks { @floor = :question }
-      if @awaits_details or (@awaits_author and is_author) { @has_answer = true }
-      @awaits_details = false
-      if is_author { @awaits_author = false }
+      @note_any_answer(is_author)
+    }
+    :voted => {
+      @asking_labels.clear()
+      if @awaits_details { @end_request() }
+
+      // A voter can be asked for something later, but doesn't take on what was already sent back.
+      if @floor != :handed_over { @has_contributor = true }
+      @note_any_answer(is_author)
     }
     :reopened | :requested_review | :pushed | :marked_ready => @come_back()
     else => {}
   }
+}
+
+fn Facts.note_any_answer(edit self, is_author: Bool) {
+  if @awaits_details or (@awaits_author and is_author) { @has_answer = true }
+  @awaits_details = false
+  if is_author { @awaits_author = false }
 }
 
 // Whatever was sent back to the contributors has had a response, even if that's only "the failure

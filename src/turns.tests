@@ -156,6 +156,31 @@ test "only a maintainer can take a pull request on" {
   expect turn_after([report, draft, other]) == (:contributor, 1)
 }
 
+// ## Votes
+
+const vote: Step = (:contributor, :voted)
+
+test "a vote leaves a contributor's turn as it was" {
+  expect turn_after([report, each(changes, lint_fails, draft), vote, vote]) == (:contributor, 1)
+  expect turn_after([report, question, remark, vote]) == (:contributor, 2)
+  expect turn_after([report, request, comment, changes, vote]) == (:contributor, 3)
+}
+
+test "a vote answers a request for details, and settles nothing else" {
+  asking: Step = (:maintainer, each(Act.commented(:asks), Act.labeled_needs_details("needs info")))
+  expect turn_after([report, asking, vote, remark]) == (:maintainer, 2)
+
+  setback = each(changes, lint_fails)
+  expect turn_after([report, setback, asking, vote, vote]) == (:maintainer, 3)
+  expect turn_after([report, setback, asking, vote, remark, vote]) == (:contributor, 4)
+}
+
+test "on my own item a voter can be asked for something, but a vote hands nothing over" {
+  note: Step = (:maintainer, :opened(:tells))
+  expect turn_after([note, vote, request]) == (:contributor, 2)
+  expect turn_after([note, each(changes, request), vote]) == (:maintainer, 0)
+}
+
 // ## Blockers
 
 fn item(number: Int) -> ItemName {
