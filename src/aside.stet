@@ -56,7 +56,13 @@ fn with_hold(
   ending = mark?.ending(standing.turn, steps, item.check_results(), now)
   if standing.turn.holder != :maintainer { return (standing, ending) }
 
-  by_label = labels.replay(reader.role_of(summary.author), summary.labels, steps, reader.config)
+  by_label = labels.replay(
+    reader.role_of(summary.author),
+    summary.labels,
+    steps,
+    standing.returning_vote,
+    reader.config,
+  )
   if mark is some(holding) and ending is none {
     standing.hold = :mark(holding.until)
   } else if by_label.holds_now {
@@ -191,6 +197,7 @@ spec fn hides_nothing(held: Standing, item: Item, reader: Reader, marks: Marks) 
     some(:mark(_)) =>
       marks.by_item.get(held.number) is some(mark) and has_seen_every_comeback(mark, steps)
     some(:label) => labels.has_acted_last(reader.role_of(item.summary.author), steps, reader.config)
+      and labels.has_acted_since(held.returning_vote, steps, reader.config)
   }
 }
 

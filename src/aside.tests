@@ -320,6 +320,33 @@ test "a wait that began at the end of a mark outlasts the next mark, and the com
   expect wait_of(list(back, edit marks, Config { robots: ["cy"] })) == ("bob", 0)
 }
 
+// ## Votes
+
+test "a label doesn't hide a vote that returned the turn, until a maintainer acts" {
+  answered = [label(1), said(2, ann, "Is it so on 2.1?"), said(3, each(bob, cy), "Same here.")]
+  expect standing_of(first_item(answered)).waits_on(:maintainer)
+  expect hold_after(answered + [each(said(4, bob, "+1"), did(4, bot, :reopened))]) is none
+  expect wait_after(answered + [said(4, bob, "Any update?")]).1 == 3
+  expect hold_after(answered + [said(4, ann, "Thanks."), said(5, bob, "+1")]) == :label
+}
+
+test "a vote ends no hold, even if a request was never answered" {
+  was = [
+    label(1),
+    said(2, ann, "Could you rebase?"),
+    did(3, bob, :committed),
+    said(4, ann, "Good."),
+  ]
+  now = was[..] + [said(5, each(bob, cy), "+1")]
+  expect hold_after(now) == :label and lasts(after(was), after(now))
+}
+
+test "a vote that came after a mark ends it once it's edited to say more" {
+  var marks = marked(after([]))
+  expect list(after([said(5, cy, "+1")]), edit marks).hold == :mark(none)
+  expect list(after([said(5, cy, "+1. Edit: it's a crash.")]), edit marks).waits_on(:maintainer)
+}
+
 // ## A plain model
 
 // `returns` is whether a contributor comes back, and `acts` whether a maintainer acts.
@@ -365,6 +392,7 @@ fn Model.see(edit self, happening: Happening, day: Int, holder: Holder) {
     @has_acted = false
   }
 
+  if happening == :vote and holder != @holder { @has_acted = false }
   if happening.acts { @has_acted = true }
   if happening.deed is :labeled(_) { @has_label = true }
   if happening.deed is :unlabeled(_) { @has_label = false }

@@ -1,7 +1,7 @@
 // Fits the oldest of the items that are waiting on the maintainer into the time available.
 import time
 import ./names { ItemName }
-import ./turns { Holder, Turn }
+import ./turns { Event, Holder, Turn }
 
 pub type Minutes = Int where it >= 1
 
@@ -14,6 +14,8 @@ pub data Standing {
   title: Text,
   url: Text = "",
   turn: Turn,
+  // The last vote that returned the turn, as an answer to a request for details.
+  returning_vote: Event? = none,
   hold: Hold? = none,
   blockers: List<ItemName> = [],
   // Blockers that don't count, because they're waiting on this item in turn.

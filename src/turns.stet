@@ -211,8 +211,14 @@ fn Post.leaves_turn(self, facts: Facts) -> Bool {
   facts.holder() == @turn.holder and not is_swap
 }
 
-// `post` is the one that the last event was in.
-pub type Conversation { facts: Facts, pub readonly turn: Turn, post: Post? = none }
+// `post` is the one that the last event was in. `returning_vote` is the last vote that returned the
+// turn, which one can only do as an answer.
+pub type Conversation {
+  facts: Facts,
+  pub readonly turn: Turn,
+  post: Post? = none,
+  pub readonly returning_vote: Event? = none,
+}
   claim @turn.holder == @facts.holder()
   claim if @post is some(post) and post.leaves_turn(@facts) { @turn == post.turn }
 
@@ -266,7 +272,8 @@ fn Conversation.after(take self, event: Event) -> Conversation {
     @turn
   }
 
-  Conversation { facts, turn, post }
+  returning_vote = if event.act == :voted and is_handover { some(event) } else { @returning_vote }
+  Conversation { facts, turn, post, returning_vote }
 }
 
 // `events` are what followed the opening, in the order in which they happened.
