@@ -107,7 +107,9 @@ fn Reader.acts_in(self, entry: Entry, summary: Summary) -> List<Act> {
     :comment(body) if role == :maintainer =>
       @links_in(body, entry.by, summary) + [Act.commented(tone_of(role, body))]
     :comment(body)
-      if role == :contributor and wording.is_vote(body) and entry.is_in_review == false => [:voted]
+      if role == :contributor
+        and wording.is_vote(body)
+        and entry.is_outside_review(summary) == true => [:voted]
     // Anybody else's verdict is only advice.
     :comment(body) | :review(_, body) =>
       [Act.commented(tone_of(role, body))] + @links_in(body, entry.by, summary)

@@ -1,5 +1,6 @@
 // These tests run the real main against a fake GitHub, on a simulated machine. Each begins on
 // 2027-03-01 at 09:00 UTC.
+import bytes { Bytes }
 import tasks
 import server/scenarios {
   Behavior, CommandResult, Peers, check_all_or_nothing, check_concurrent, checkpoint, main_host,
@@ -849,6 +850,51 @@ test "a maintainer's +1 isn't a vote" {
     expect status(1) == "Waiting on you, since cy replied on 2027-02-04"
     Peers.comment(1, day: 5, "ann", "+1")
     expect status(1) == "Set aside by a label"
+  })
+}
+
+data Cached is Bytes { project: Project }
+
+// Leaves the cache as an earlier version would have, and ends each entry's address with `anchor`.
+fn age_cache(anchor: Str) {
+  saved = read_file_bytes(cache_file()) else panic("a list has been run")
+  var cached = bytes.try_decode<Cached>(saved) else panic("it was just saved")
+  for _, edit item in cached.project.items {
+    edit timeline = item.timeline else panic("the list was complete")
+    for edit entry in timeline.entries {
+      entry.is_in_review = none
+      entry.url = "{item.summary.url}{anchor}"
+    }
+  }
+
+  write_file(cache_file(), bytes.encode(cached))
+}
+
+test "votes are found in an older cache, and a timeline is read again only if it's unclear" {
+  with_popular_items(() => {
+    (is_vote, anchor) = each(
+      (true, "#issuecomment-7"),
+      (false, each("#pullrequestreview-7", "#discussion_r7")),
+      (each(false, true), ""),
+    )
+    Peers.label(1, day: 3, "ann", "labeled", "help wanted")
+    Peers.comment(1, day: 4, "cy", "+1")
+    Peers.review(2, day: 3, "ann", "changes_requested")
+    if is_vote {
+      Peers.comment(2, day: 4, "bob", "+1")
+    } else {
+      Peers.review(2, day: 4, "bob", "commented", "+1")
+    }
+
+    _ = run_command("ann/kite")
+    age_cache(anchor)
+
+    since = checkpoint()
+    expect status(1) == "Set aside by a label"
+    expect status(2)
+      .starts_with(if is_vote { "Waiting on a contributor" } else { "Waiting on you" })
+    expect since.outgoing_calls("GET /repos/ann/kite/issues/").size
+      == if anchor == "" { 1 } else { 0 }
   })
 }
 

@@ -37,6 +37,14 @@ pub data Entry {
   is_in_review: Bool? = none,
 }
 
+// Whether it's neither a review nor a comment on a line. Returns none if that can't be told.
+pub fn Entry.is_outside_review(self, summary: Summary) -> Bool? {
+  if @is_in_review is some(recorded) { return not recorded }
+  if not summary.is_pull_request or @url.contains("#issuecomment-") { return true }
+  if @url.contains("#pullrequestreview-") or @url.contains("#discussion_r") { return false }
+  none
+}
+
 // Tells an entry from the others, and from any that come later. It leaves out what was written,
 // which can be edited. `repeat` counts the entries above it that are otherwise the same.
 pub data Trace { at: Moment, by: Text, deed: Deed, commit_url: Text, repeat: Int }

@@ -6,6 +6,7 @@ import ./github
 import ./names { ItemName }
 import ./project { Checks, Item, Project, Timeline }
 import ./standings
+import ./wording
 
 // After this many outages, the tracker is taken to be down, and not just slow on one item.
 const max_outages = 3
@@ -16,6 +17,19 @@ pub data Setback { fetch: Fetch, trouble: Trouble }
 
 fn changed_timelines(project: Project) -> List<Fetch> {
   project.unread().map(number => Fetch.timeline(number))
+}
+
+// Those that an earlier version saved with too little to tell a vote from a review.
+fn unclear_timelines(project: Project) -> List<Fetch> {
+  project.items.filter_map((number, item) => {
+    is_unclear = (try item.current_timeline()).entries.any(entry => {
+      entry.deed is :comment(body)
+        and entry.is_outside_review(item.summary) is none
+        and wording.is_vote(body)
+    })
+
+    if is_unclear { some(Fetch.timeline(number)) } else { none }
+  })
 }
 
 // Reading the list shows any change to a closed item of this project, so once is enough.
@@ -141,7 +155,7 @@ fn fetches_for(stage: Stage, project: Project, config: Config) -> List<Fetch> {
 
   match stage {
     :list => [:list]
-    :timelines => changed_timelines(project)
+    :timelines => changed_timelines(project) + unclear_timelines(project)
     :blockers => unsettled_blockers(project, config)
     :checks => all_checks(project)
   }
