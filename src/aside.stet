@@ -176,6 +176,7 @@ pub fn add_marks(
       listed_at: project.listed_at else panic("a project with items has been listed"),
       handed_over_at: standing.since(),
       seen: Set.of(traces(timeline_of(item_of(standing, project)).entries)),
+      predates_votes: false,
     }
   }
 }

@@ -347,6 +347,26 @@ test "a vote that came after a mark ends it once it's edited to say more" {
   expect list(after([said(5, cy, "+1. Edit: it's a crash.")]), edit marks).waits_on(:maintainer)
 }
 
+// An earlier version read "+1" just as this one reads an ordinary comment.
+test "a mark that a vote had ended stays ended, with the wait that it gave" {
+  var marks = marked(after([]))
+  _ = list(after([said(5, cy, "Mine broke.")]), edit marks)
+  now = list(after([said(5, cy, "+1")]), edit marks)
+  expect now.waits_on(:maintainer) and wait_of(now) == ("cy", 5)
+}
+
+test "a mark from when a vote counted isn't lost to a check's rerun that had been read" {
+  (results, vote) = ([(1, true), (3, false)], [said(2, cy, "bump")])
+  var marks = marked(checked([said(2, cy, "Mine broke.")], results))
+  edit made = marks.by_item.get(1) else panic("it was just made")
+  made.predates_votes = true
+  expect list(checked(vote, results), edit marks).hold == :mark(none)
+  expect list(checked(vote, results[..] + [(1001, true), (1002, false)]), edit marks).hold is none
+
+  // A mark of today's still ends, if they hadn't been read.
+  expect not lasts(after(vote), checked(vote, results))
+}
+
 // ## A plain model
 
 // `returns` is whether a contributor comes back, and `acts` whether a maintainer acts.

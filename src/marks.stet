@@ -6,7 +6,14 @@ import ./turns { Event, Turn }
 
 // Besides its date, a mark has what the last list had read when it was made. News can't be told by
 // its time, since a commit may have any date.
-pub data Mark { until: time.Date?, listed_at: Moment, handed_over_at: Moment, seen: Set<Trace> }
+pub data Mark {
+  until: time.Date?,
+  listed_at: Moment,
+  handed_over_at: Moment,
+  seen: Set<Trace>,
+  // Whether it was made by a version in which a vote was an ordinary comment.
+  predates_votes: Bool = true,
+}
 
 // A contributor's coming back that ended a mark. The timeline doesn't say that there was a mark, so
 // this is kept to date the wait.
@@ -26,8 +33,13 @@ pub fn Mark.is_over_at(self, at: Moment) -> Bool {
 }
 
 // Checks and the closings of blockers have no entries, so they go by their times.
-fn Mark.has_shifted(self, handover: Event, checks: [CheckResult]) -> Bool {
+fn Mark.has_shifted(self, handover: Event, steps: [Step], checks: [CheckResult]) -> Bool {
+  // A wait that an earlier version began at a vote begins later now, though nothing has happened.
+  is_redated = @predates_votes
+    and handover.at <= @listed_at
+    and steps.any(step => @seen.has(step.trace) and step.events.any(event => event.act == :voted))
   handover.at > @handed_over_at
+    and not is_redated
     and (handover.act is :check_cleared(_) | :blocker_closed(_)
       or checks.any(check => check.has_failed and @handed_over_at < check.at <= handover.at))
 }
@@ -54,7 +66,7 @@ pub fn Mark.ending(self, turn: Turn, steps: [Step], checks: [CheckResult], now: 
 
   news = steps.filter(step => not @seen.has(step.trace))
   if news.any(step => step.events.has(turn.handover)) { return :handed_over }
-  if turn.holder != :maintainer or @has_shifted(turn.handover, checks) { return :shifted }
+  if turn.holder != :maintainer or @has_shifted(turn.handover, steps, checks) { return :shifted }
   for step in news {
     event = step.comeback() else continue
     if @is_over_at(event.at) { return :expired }
