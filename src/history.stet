@@ -98,6 +98,9 @@ table review_acts(verdict: Verdict, tone: Tone) -> List<Act> {
 }
 
 fn Reader.acts_in(self, entry: Entry, summary: Summary) -> List<Act> {
+  // **Only a vote is read as one,** and it does nothing else.
+  claim if @is_vote(entry, summary) { result == [Act.voted] } else { not result.has(:voted) }
+
   role = @role_of(entry.by)
   match entry.deed {
     // A maintainer's links come first. Their words end an answer's hold on the turn, so a blocker
@@ -364,7 +367,7 @@ pub data Step { trace: Trace, at: Moment, role: Role, deed: Deed, events: List<E
 pub fn Step.comeback(self) -> Event? { @events.first_where(event => event.is_comeback()) }
 
 fn Reader.step_for(self, dated: Entry, trace: Trace, summary: Summary) -> Step {
-  claim if @is_contributor_comment(dated) { has_comeback(result) }
+  claim if @is_contributor_comment(dated) { has_comeback(result) == not @is_vote(dated, summary) }
 
   events = @events_in(dated, summary)
   Step { trace, at: dated.at, role: @role_of(dated.by), deed: dated.deed, events }
@@ -372,7 +375,7 @@ fn Reader.step_for(self, dated: Entry, trace: Trace, summary: Summary) -> Step {
 
 fn Reader.steps_from(self, summary: Summary, entries: [Entry], read_at: Moment) -> List<Step> {
   claim every entry in entries {
-    if @is_contributor_comment(entry) {
+    if @is_contributor_comment(entry) and not @is_vote(entry, summary) {
       any step in result { is_comeback_for(step, entry) }
     }
   }
@@ -385,9 +388,9 @@ fn Reader.steps_from(self, summary: Summary, entries: [Entry], read_at: Moment) 
 
 // The item's entries, dated and ordered as their events are.
 pub fn Reader.steps(self, summary: Summary, timeline: Timeline) -> List<Step> {
-  // **No contributor's comment or review is lost.**
+  // **No contributor's comment or review is lost,** unless it's a vote.
   claim every entry in timeline.entries {
-    if @is_contributor_comment(entry) {
+    if @is_contributor_comment(entry) and not @is_vote(entry, summary) {
       any step in result { is_comeback_for(step, entry) }
     }
   }

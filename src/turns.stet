@@ -279,6 +279,7 @@ fn Conversation.after(take self, event: Event) -> Conversation {
 // `events` are what followed the opening, in the order in which they happened.
 pub fn replay(opening: Event, events: [Event]) -> Conversation {
   claim identical(result, replayed(opening, events))
+  claim sums_up(result.facts, [opening] + events)
 
   // **The turn is the one that README.md's table gives,** so a request, a draft and a failed check
   // each hand it to a contributor.
@@ -317,8 +318,10 @@ pub fn replay(opening: Event, events: [Event]) -> Conversation {
   }
 
   // **Taking a label off withdraws neither a request for changes nor another label's request.**
+  // A vote withdraws no request for changes either, but it returns the turn if it's an answer.
   claim if is_contributor_comment(opening) and has_marked_request([opening] + events) {
     result.turn.holder != :maintainer
+      or (events.any(is_vote) and has_unseen_answer([opening] + events))
   }
 
   var conversation = Conversation(opening)
@@ -352,7 +355,8 @@ pub fn replay(opening: Event, events: [Event]) -> Conversation {
 
     invariant if conversation.facts.awaits_changes
         or not conversation.facts.asking_labels.is_empty() {
-      conversation.facts.floor == :handed_over and not conversation.facts.has_answer
+      conversation.facts.floor == :handed_over
+        and (not conversation.facts.has_answer or events[..done].any(is_vote))
     }
 
     // The facts sum up the events so far, as the table reads them.
@@ -391,6 +395,18 @@ pub proof fn post_keeps_wait(opening: Event, events: [Event], start: Int) {
   }
 
   last_post_starts_there(events, start)
+}
+
+// **A vote changes no turn and no wait,** unless it answers a request for details.
+pub proof fn vote_keeps_turn(opening: Event, events: [Event]) {
+  require not events.is_empty()
+
+  spec (earlier, last) = (events[..events.size - 1], events[events.size - 1])
+  claim if is_vote(last)
+      and not stands([opening] + earlier, is_request, is_contributor_comment)
+      and not (last.is_by_author and stands([opening] + earlier, is_request, is_author_comment)) {
+    replay(opening, events).turn == replay(opening, earlier).turn
+  }
 }
 
 // **Robots' comments, promises and approvals count for nothing.** Without them, the holder and the
@@ -436,8 +452,10 @@ pub spec fn is_request(event: Event) -> Bool {
 }
 
 pub spec fn is_contributor_comment(event: Event) -> Bool {
-  event.role == :contributor and event.act is :commented(_) | :opened(_)
+  event.role == :contributor and event.act is :commented(_) | :opened(_) | :voted
 }
+
+pub spec fn is_vote(event: Event) -> Bool { event.role == :contributor and event.act == :voted }
 
 pub spec fn is_author_comment(event: Event) -> Bool {
   is_contributor_comment(event) and event.is_by_author

@@ -101,6 +101,13 @@ pub spec fn has_comeback(step: Step) -> Bool {
   any event in step.events { turns.comes_back(event) and event.act is not :opened(_) }
 }
 
+spec fn Reader.is_vote(self, entry: Entry, summary: Summary) -> Bool {
+  @role_of(entry.by) == :contributor
+    and entry.deed is :comment(body)
+    and wording.is_vote(body)
+    and entry.is_outside_review(summary) == true
+}
+
 spec fn is_comeback_for(step: Step, entry: Entry) -> Bool {
   has_comeback(step)
     and step.at == entry.at

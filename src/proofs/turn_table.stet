@@ -8,7 +8,7 @@ spec fn holder_by_table(events: [Event], opened_by: Role) -> Holder {
   if has_unseen_answer(events) { return :maintainer }
   if any blocker: ItemName { is_linked_to(events, blocker) } { return :another_item }
   if has_open_question(events) { return :maintainer }
-  if was_sent_back(events) and events.any(comes_back) { return :contributor }
+  if was_sent_back(events) and has_joined_in(events) { return :contributor }
   if opened_by == :contributor and (counts_as_draft(events) or has_failed_check(events)) {
     return :contributor
   }
@@ -96,6 +96,7 @@ spec fn is_asking(events: [Event], label: Text) -> Bool {
       and added == label,
     event => (event.act is :unlabeled_needs_details(removed) and removed == label)
       or comes_back(event)
+      or is_vote(event)
       or is_promise_or_approval(event),
   )
 }
@@ -109,7 +110,16 @@ spec fn was_sent_back(events: [Event]) -> Bool {
   last = events.last() else return false
   earlier = events[..events.size - 1]
   if asks_for_something(last) or (is_remark(last) and has_open_question(earlier)) { return true }
-  (not may_take_back(last) or has_marked_request(events)) and was_sent_back(earlier)
+  is_idle_vote = is_vote(last) and not stands(earlier, is_request, is_contributor_comment)
+  (not may_take_back(last) or is_idle_vote or has_marked_request(events)) and was_sent_back(earlier)
+}
+
+// Whether a contributor has come back, or has voted while nothing was left sent back.
+spec fn has_joined_in(events: [Event]) -> Bool {
+  last = events.last() else return false
+  comes_back(last)
+    or (is_vote(last) and not was_sent_back(events))
+    or has_joined_in(events[..events.size - 1])
 }
 
 spec fn counts_as_draft(events: [Event]) -> Bool { is_draft(events) and not is_set_aside(events) }
@@ -150,13 +160,14 @@ spec fn is_remark(event: Event) -> Bool {
 }
 
 pub spec fn comes_back(event: Event) -> Bool {
-  is_contributor_comment(event)
+  (is_contributor_comment(event) and not is_vote(event))
     or (event.role == :contributor
       and event.act is :pushed | :requested_review | :marked_ready | :reopened)
 }
 
 pub spec fn may_take_back(event: Event) -> Bool {
   comes_back(event)
+    or is_vote(event)
     or is_promise_or_approval(event)
     or (event.role == :maintainer and event.act is :unlabeled_needs_details(_))
 }
@@ -172,7 +183,7 @@ spec fn sums_up(facts: Facts, events: [Event]) -> Bool {
     and (facts.floor == :handed_over) == was_sent_back(events)
     and facts.awaits_changes == wants_changes(events)
     and (every label: Text { facts.asking_labels.has(label) == is_asking(events, label) })
-    and facts.has_contributor == events.any(comes_back)
+    and facts.has_contributor == has_joined_in(events)
     and facts.is_draft == is_draft(events)
     and facts.is_draft_set_aside == is_set_aside(events)
     and (every name: Text { facts.failing_checks.has(name) == is_failing(events, name) })
