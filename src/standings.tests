@@ -206,6 +206,24 @@ test "robots' comments change nothing, wherever they come and whatever they say"
   expect standings_after(noisy) == standings_after(quiet)
 }
 
+test "unless I ask for details, votes change nothing, wherever they come" (
+  steps: List<(Person, Move, Bool?)>,
+  failures: List<Hour>,
+  is_draft: Bool,
+) {
+  var quiet = List<Entry>(), noisy = List<Entry>()
+  for at, (person, move, author_votes) in steps {
+    if person == :owner and move is :says(:question) | :labels { continue }
+    quiet.push(entry_for(at, person, move))
+    noisy.push(entry_for(at, person, move))
+    if author_votes is some(is_author) {
+      noisy.push(Entry { ..said(at, if is_author { bob } else { cy }, "+1"), post: 1 })
+    }
+  }
+
+  expect standings_after(noisy, failures, is_draft) == standings_after(quiet, failures, is_draft)
+}
+
 test "an answer returns the turn, whatever came before and whatever it says" (
   before: List<(Hour, Person, Move)>,
   answer: Words,
