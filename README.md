@@ -38,9 +38,20 @@ An item that's set aside isn't waiting on you, and stays out of the evening, but
 
 Marks are kept in `~/.local/state/whose-turn` (or under `XDG_STATE_HOME`), for each project and tracker, and outlive the cache. A command or a list that can't read or save them exits with 1.
 
-**By a label.** Name labels in the config's `aside_labels`. Such a label sets an item aside, whoever put it on, if a maintainer has opened the item, commented, reviewed or put such a label on since a contributor last opened it or came back. So a contributor's comment brings it back, and your reply sets it aside again. `--back` doesn't lift a label.
+**By a label.** Name labels in the config's `aside_labels`. Such a label sets an item aside, whoever put it on, if a maintainer has opened the item, commented, reviewed or put such a label on since a contributor last opened it or came back. So a contributor's comment brings it back, unless it's a vote, and your reply sets it aside again. `--back` doesn't lift a label.
 
 **The wait afterwards.** If a contributor's coming back ends a label's hold, or a mark with no date, your wait begins there. Otherwise the item gets back the wait that it had, unless the turn changed hands or it was reopened. Where a mark and a label both hold, the mark decides.
+
+## Votes
+A vote is a contributor's comment, even the author's, whose whole text is one of these six:
+
+    +1    :+1:    👍    me too    same here    bump
+
+Case, white space around the text, and any run of "." and "!" at its end are ignored. Any other wording counts as an ordinary comment. A review, a comment on a line of the code and a description are never votes, and nor is anything that a maintainer writes.
+
+A vote isn't coming back. It doesn't end a mark or a label's hold, or hand you an item that's waiting for changes, for a failed check to be mended, or after your reply to a question.
+
+But a vote can answer your request for details, as any comment can. It then returns the turn, and no label sets the item aside until a maintainer acts again.
 
 ## Your estimates
 Put them in `whose-turn.json` in the working folder, or name another file with `--config`. Every field is optional.
@@ -72,9 +83,9 @@ The first line that applies decides. You take an item on by approving it, or wit
 | A contributor answered your request for details, and you've done nothing since | you |
 | You or its author wrote "blocked by #3" or "depends on #3", and #3 is open | that item |
 | A contributor asked a question, and you haven't replied | you |
-| You asked for details or changes, or replied to a question, and since then no contributor has come back and you haven't taken it on | a contributor |
+| You asked for details or changes, or replied to a question, and since then no contributor has come back or given the details, and you haven't taken it on | a contributor |
 | It's a contributor's draft, unless you've taken it on and asked for nothing since | a contributor |
-| A check failed on a contributor's pull request, and since then no contributor has responded and you haven't taken it on | a contributor |
+| A check failed on a contributor's pull request, and since then no contributor has come back and you haven't taken it on | a contributor |
 | Anything else | you |
 
 After a request for details, the first comment by any contributor is an answer, even a passer-by's. So is the first by the item's author, if they're a contributor, whoever has commented in between. Nobody else gets this second chance, and the author's later comments aren't answers until you ask again.
@@ -85,6 +96,7 @@ On each item, a contributor's words name at most 20 different blockers: the firs
 - Your "Update branch", or a robot's rebase of a contributor's commits, counts as the author's push. So it ends your request for changes, and can return the turn.
 - Checks with one name are one check, and the later result decides. One workflow's "test" passing hides another's failing, and a canceled rerun clears a failure.
 - A request that you've withdrawn still gets an answer. After you take "needs info" off, the next "+1" returns the turn, even on a blocked item, and so does the author's next comment.
+- A request for changes whose text asks for something, such as "Please rebase", is a request for details too. So a "👍" under it is an answer, and returns the turn until a maintainer acts.
 - An approval stays one, whatever its comments on lines ask. To hand the turn over, ask in the review's own text, or request changes.
 - Other projects' timelines aren't read, so a circle of blockers through one isn't noticed, and keeps an item out of every evening.
 - Checks are current only if this run read them. That's two calls for each pull request, so with about 30 open you need a token to get a complete list.
@@ -104,7 +116,8 @@ Proved for any events, in the order in which they're replayed:
 - The turn is always the one that the table above gives, with the finer points in NOTES.md. It's never a contributor's unless a maintainer has asked or commented, it was made a draft, or a check has failed.
 - The wait begins with the last event that changed whose turn it is or reopened the item, or else with the opening. But the events of one comment or review never restart it if they leave the turn where they found it, unless they swap all its blockers for others. Taken alone, a contributor's comment never restarts your wait, and your request or remark never restarts theirs.
 - The first comment by a contributor after a request for details makes it your turn, at least until a maintainer acts. So does the author's first, whoever commented in between.
-- A contributor's item isn't yours while your request for changes, or a label's request for details, still stands. Taking off some other label withdraws neither.
+- A contributor's item isn't yours while your request for changes, or a label's request for details, still stands, unless a vote has answered a request for details and no maintainer has acted since. Taking off some other label withdraws neither.
+- A vote changes no turn and no wait, unless it's an answer. If it is, it returns the turn as any answer does.
 - Right after your promise or approval that asks for nothing, the item is yours or blocked. It then isn't a contributor's at least until a check fails, it's made a draft, or a maintainer asks for something or makes a comment that isn't a promise.
 
 Proved from the timelines as they were fetched, through dating commits and checks, sorting, and adding blockers:
@@ -112,24 +125,25 @@ Proved from the timelines as they were fetched, through dating commits and check
 - Either kind of answer, if it's later than the request, makes it your turn, if no maintainer has acted since. This leaves out a maintainer's own pull request.
 - An item isn't a contributor's if your promise or approval is later than its failed checks, its being made a draft and all else that maintainers did, whatever dates its commits have.
 - A contributor's item isn't yours if your request is the last thing that a person did, and has no commit below it in the timeline. This leaves out a request on a line of the code whose review the timeline lacks, and a timeline that an earlier version saved and that hasn't been read since.
+- Only a contributor's comment that has a vote's text and is outside any review is read as a vote, and every such comment is.
 - Every finished check of the latest commit becomes an event, dated no earlier than it finished.
 - The links that are read from contributors' words name at most 20 blockers on an item. That they're the first 20, and that a run asks about no others, is only tested.
 - An item only waits on blockers that were open when last read, and this project's items never wait on each other in a circle.
 
 The three about answers, promises and requests cover a review with any number of comments. Its comments count in order, and its verdict last, and a request may have other comments after it there, so long as none takes the item on. They leave out what's done in the second of the opening, an answer in the same second as its request or as something that a maintainer did, and a check that fails in the second of a promise.
 
-Only tested: reading GitHub's JSON, dating a comment on a line, which events belong to one comment or review, who counts as a maintainer, recognizing a request, a question, a promise or a link in a comment, making the events for drafts, pushes and links, the exact dates given to commits, checks and blockers' closings, that a link outside any circle is never taken for a circular one, and that lifting a circular one restarts no wait.
+Only tested: reading GitHub's JSON, dating a comment on a line, which events belong to one comment or review, who counts as a maintainer, recognizing a request, a question, a promise, a vote's text or a link in a comment, telling a comment from a review, making the events for drafts, pushes and links, the exact dates given to commits, checks and blockers' closings, that a link outside any circle is never taken for a circular one, and that lifting a circular one restarts no wait.
 
 ### Items that are set aside
 Proved:
 - Setting aside drops no item and changes no turn. It touches only your items, and can only make their waits begin later.
 - While a mark holds an item, every comeback found in its timeline is one that the mark has on record.
 - The rule for ending a mark lets none outlast its date. It ends none sooner while the turn is yours, its wait begins no later than it did, and nothing new is a comeback or a handover.
-- While a label holds an item, a maintainer has acted since the last comeback that was found. Every contributor's comment or review is found as one.
+- While a label holds an item, a maintainer has acted since the last comeback that was found, and since the vote that was found to have last returned the turn. Every contributor's comment or review is found as a comeback, unless it's a vote.
 - Robots' comments and reviews change neither an item's hold nor its wait.
 - `--aside` confirms only after it has saved a mark for each item. What `--aside` and `--back` save has every other item's mark as it was read.
 
-Only tested: that a list applies that rule to each saved mark, that a mark records just what the last list had read, telling a new entry from a recorded one, finding the other ways of coming back, the order of comebacks and acts, that a label does set aside all that it should, noticing that the turn went away and came back, that an ended mark stays ended, where the wait begins afterwards, which items are refused, and that marks survive a list's saving them, two runs at once and a power cut.
+Only tested: that a list applies that rule to each saved mark, that a mark records just what the last list had read, telling a new entry from a recorded one, finding the other ways of coming back, finding the vote that returned the turn, that votes end no hold, the order of comebacks and acts, that a label does set aside all that it should, noticing that the turn went away and came back, that an ended mark stays ended, that an earlier version's marks outlast the change to votes, where the wait begins afterwards, which items are refused, and that marks survive a list's saving them, two runs at once and a power cut.
 
 ### The evening
 Proved:
@@ -155,4 +169,4 @@ Proved:
 
 Only tested: that a complete list isn't marked INCOMPLETE, reading every page of a reply even as its rows move, finding the blockers to ask about, noticing that one has closed a second time, naming what's left out, and saving the timelines.
 
-The tests use a fake GitHub, with simulated network and disk failures. The program hasn't been run against the real one. The least certain parts are the shape of `blocked_by_added` entries, that a timeline lists every review, that it lists a commit where it was pushed, and that every change, such as editing a comment, shows in the list of items. One that doesn't is missed without a warning, until the item changes again.
+The tests use a fake GitHub, with simulated network and disk failures. The program hasn't been run against the real one. The least certain parts are the shape of `blocked_by_added` entries, that a comment's address tells it from a review in an older cache, that a timeline lists every review, that it lists a commit where it was pushed, and that every change, such as editing a comment, shows in the list of items. One that doesn't is missed without a warning, until the item changes again.
