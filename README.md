@@ -110,19 +110,20 @@ On each item, a contributor's words name at most 20 different blockers: the firs
 `stet prove --list-claims` prints the claims. Their terms and lemmas are in src/proofs/. They say nothing of a run that panics.
 
 ### Turns
-This part is about turns and waits before anything is set aside.
+This part is about turns and waits before anything is set aside. The program turns each timeline into events, such as a request, a push or a failed check, and then replays them.
 
 Proved for any events, in the order in which they're replayed:
 - The turn is always the one that the table above gives, with the finer points in NOTES.md. It's never a contributor's unless a maintainer has asked or commented, it was made a draft, or a check has failed.
-- The wait begins with the last event that changed whose turn it is or reopened the item, or else with the opening. But the events of one comment or review never restart it if they leave the turn where they found it, unless they swap all its blockers for others. Taken alone, a contributor's comment never restarts your wait, and your request or remark never restarts theirs.
+- The wait begins with the last event that changed whose turn it is or reopened the item, or else with the opening.
+- A comment or review that leaves the turn where it was doesn't restart the wait, unless it swaps all the item's blockers for others.
 - The first comment by a contributor after a request for details makes it your turn, at least until a maintainer acts. So does the author's first, whoever commented in between.
 - A contributor's item isn't yours while your request for changes, or a label's request for details, still stands, unless a vote has answered a request for details and no maintainer has acted since. Taking off some other label withdraws neither.
-- A vote changes no turn and no wait, unless it's an answer. If it is, it returns the turn as any answer does.
+- When it's written, a vote changes no turn and no wait, unless it answers a request for details. It can still matter later: on your own item, it lets your next request hand the turn to a contributor.
 - Right after your promise or approval that asks for nothing, the item is yours or blocked. It then isn't a contributor's at least until a check fails, it's made a draft, or a maintainer asks for something or makes a comment that isn't a promise.
 
-Proved from the timelines as they were fetched, through dating commits and checks, sorting, and adding blockers:
-- An account is a robot just if GitHub marks it as one, its name ends in `[bot]`, or your config names it. Robots' comments and reviews change no item's turn or wait. A commit's date is only believed if it's no later than the timeline's reading, and reading the same commits again doesn't move that time.
-- Either kind of answer, if it's later than the request, makes it your turn, if no maintainer has acted since. This leaves out a maintainer's own pull request.
+That a list has just the turn and the wait that the replay found is only tested. These rules are proved all the way from the fetched timelines:
+- An account is a robot just if GitHub marks it as one, its name ends in `[bot]`, or your config names it. Robots' comments and reviews change no item's turn or wait.
+- An answer to your request for details makes it your turn, if no maintainer has acted since. This leaves out a maintainer's own pull request.
 - An item isn't a contributor's if your promise or approval is later than its failed checks, its being made a draft and all else that maintainers did, whatever dates its commits have.
 - A contributor's item isn't yours if your request is the last thing that a person did, and has no commit below it in the timeline. This leaves out a request on a line of the code whose review the timeline lacks, and a timeline that an earlier version saved and that hasn't been read since.
 - Only a contributor's comment that has a vote's text and is outside any review is read as a vote, and every such comment is.
@@ -130,20 +131,34 @@ Proved from the timelines as they were fetched, through dating commits and check
 - The links that are read from contributors' words name at most 20 blockers on an item. That they're the first 20, and that a run asks about no others, is only tested.
 - An item only waits on blockers that were open when last read, and this project's items never wait on each other in a circle.
 
-The three about answers, promises and requests cover a review with any number of comments. Its comments count in order, and its verdict last, and a request may have other comments after it there, so long as none takes the item on. They leave out what's done in the second of the opening, an answer in the same second as its request or as something that a maintainer did, and a check that fails in the second of a promise.
+Those rules about answers, promises and requests hold for a review with any number of comments. They leave out some ties: anything done in the second of the opening, an answer in the same second as something that a maintainer did, and a check that fails in the same second as a promise.
 
-Only tested: reading GitHub's JSON, dating a comment on a line, which events belong to one comment or review, who counts as a maintainer, recognizing a request, a question, a promise, a vote's text or a link in a comment, telling a comment from a review, making the events for drafts, pushes and links, the exact dates given to commits, checks and blockers' closings, that a link outside any circle is never taken for a circular one, and that lifting a circular one restarts no wait.
+Only tested:
+- Reading GitHub's JSON, telling a comment from a review, and finding which events belong to one of them.
+- Who counts as a maintainer.
+- Recognizing a request, a question, a promise, a vote or a link in someone's words. The rules above rely on this.
+- Making the events for drafts, pushes and links.
+- The dates given to commits, checks, comments on lines and blockers' closings. That includes ignoring a commit's date if it's in the future.
+- That only links in a circle are ignored as circular, and that lifting one restarts no wait.
 
 ### Items that are set aside
 Proved:
 - Setting aside drops no item and changes no turn. It touches only your items, and can only make their waits begin later.
-- While a mark holds an item, every comeback found in its timeline is one that the mark has on record.
-- The rule for ending a mark lets none outlast its date. It ends none sooner while the turn is yours, its wait begins no later than it did, and nothing new is a comeback or a handover.
-- While a label holds an item, a maintainer has acted since the last comeback that was found, and since the vote that was found to have last returned the turn. Every contributor's comment or review is found as a comeback, unless it's a vote.
+- A mark holds an item only if it has on record each time that a contributor was found to have come back.
+- The rule for ending marks lets none outlast its date. It ends none sooner while the turn is yours, the wait hasn't restarted, and no contributor has come back.
+- A label holds an item only if a maintainer has acted since a contributor was last found to have come back, or to have returned the turn with a vote.
+- Every contributor's comment or review is found as coming back, unless it's a vote.
 - Robots' comments and reviews change neither an item's hold nor its wait.
-- `--aside` confirms only after it has saved a mark for each item. What `--aside` and `--back` save has every other item's mark as it was read.
+- `--aside` confirms only after a save that was given a mark for each item has reported success. `--aside` and `--back` pass every other item's mark to that save unchanged.
 
-Only tested: that a list applies that rule to each saved mark, that a mark records just what the last list had read, telling a new entry from a recorded one, finding the other ways of coming back, finding the vote that returned the turn, that votes end no hold, the order of comebacks and acts, that a label does set aside all that it should, noticing that the turn went away and came back, that an ended mark stays ended, that an earlier version's marks outlast the change to votes, where the wait begins afterwards, which items are refused, and that marks survive a list's saving them, two runs at once and a power cut.
+Only tested:
+- That saving really writes the marks, and that they read back the same, even after a list, two runs at once or a power cut.
+- That a list applies the rule for ending marks to each one, that an ended mark stays ended, and that a label sets aside all that it should.
+- That a mark records just what the last list had read, and tells anything newer from it.
+- Finding the other ways of coming back, the vote that returned the turn, and a turn that went away and came back.
+- Whether a contributor came back before or after a maintainer acted.
+- That a vote ends neither a mark nor a label's hold, and that an earlier version's marks are kept.
+- Where the wait begins afterwards, and which items `--aside` refuses.
 
 ### The evening
 Proved:
@@ -164,7 +179,7 @@ Only tested: working out the reset from the headers, that a pause is no longer t
 ### An out-of-date list
 Proved:
 - A list begins with INCOMPLETE, and the exit code isn't 0, unless every fetch of that run succeeded.
-- If they all did, that run read the open items and every pull request's checks, and each timeline has the version that the list of items gave. It also asked about each blocker that it found, except this project's open items and those that it had already seen closed.
+- If they all did, that run read the open items and every pull request's checks, and no timeline has changed since it was read, going by GitHub's list of items. It also asked about each blocker that it found, except this project's open items and those that it had already seen closed.
 - An item is left out just if its timeline is missing or out of date.
 
 Only tested: that a complete list isn't marked INCOMPLETE, reading every page of a reply even as its rows move, finding the blockers to ask about, noticing that one has closed a second time, naming what's left out, and saving the timelines.
