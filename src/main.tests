@@ -898,6 +898,65 @@ test "votes are found in an older cache, and a timeline is read again only if it
   })
 }
 
+// ## Promises and links in my words
+
+// Bob opens #1, #2 and #3 on the 1st.
+fn with_new_items(is_pull_request: Bool, scene: fn()) {
+  for number in 1..=3 { Peers.open(number, day: 1, is_pull_request and number == 1) }
+  with_tracker(scene)
+}
+
+const mine_from_the_start = "Waiting on you, since bob opened it on 2027-02-01"
+
+test "my promise keeps the turn after a question, however it's put" {
+  with_new_items(is_pull_request: false, () => {
+    promise = each(
+      "Yes—I'll fix it.",
+      "Hmm...I'll fix it.",
+      "Yes, we'll fix it.",
+      "I'm going to fix it.",
+      "Let me look into it.",
+      "Will do.",
+      "Will merge tomorrow.",
+    )
+    Peers.comment(1, day: 2, "bob", "Can this be fixed?")
+    Peers.comment(1, day: 5, "ann", promise)
+    expect status(1) == mine_from_the_start
+  })
+}
+
+test "a reply that only looks like a promise hands the turn over" {
+  with_new_items(is_pull_request: false, () => {
+    reply = each("I'm not going to fix it.", "We'll see.", "That will do.", "Let me know.")
+    Peers.comment(1, day: 2, "bob", "Can this be fixed?")
+    Peers.comment(1, day: 5, "ann", reply)
+    deed = if reply == "Let me know." { "asked for details" } else { "replied" }
+    expect status(1) == "Waiting on a contributor, since ann {deed} on 2027-02-05"
+  })
+}
+
+test "what somebody else will do isn't my promise" {
+  with_new_items(is_pull_request: true, () => {
+    (text, line) = each(
+      (
+        each(
+          "Emily will fix the tests.",
+          "José will fix the tests.",
+          "`git rebase main` will fix that.",
+        ),
+        "Waiting on a contributor, since ann requested changes on 2027-02-02",
+      ),
+      (
+        each("I really will fix the tests.", "@bob will fix the tests."),
+        "Waiting on you, since ann took it on on 2027-02-05",
+      ),
+    )
+    Peers.review(1, day: 2, "ann", "changes_requested")
+    Peers.comment(1, day: 5, "ann", text)
+    expect status(1) == line
+  })
+}
+
 // ## Keeping the marks
 
 fn marks_file() -> Text {
