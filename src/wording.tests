@@ -101,6 +101,10 @@ const earlier_clauses: [Str] = [
   "Not really - ",
   "I can't: ",
   "I don't think so but ",
+  "Sadly not—",
+  "Sadly not–",
+  "Sadly not...",
+  "Sadly not…",
 ]
 
 const adverbs: [Str] = ["", "still", "actually", "currently just"]
@@ -130,10 +134,61 @@ test "the same words are a promise only if they're said of the writer" {
     ("we", "nobody", "will look at"),
     ("I will", "I will not", "merge"),
     ("I'll", "I'll never", "merge"),
+    ("I'm going to", "I'm not going to", "merge"),
+    ("", "it won't", "let me look at"),
   )
   (earlier, adverb) = (each(earlier_clauses), each(adverbs))
   expect maintainer_tone("{earlier}{mine} {adverb} {verb} it.") == :promises
   expect maintainer_tone("{earlier}{other} {adverb} {verb} it.") == :tells
+}
+
+// What a maintainer might undertake, or refuse to.
+fn any_undertaking() -> Str {
+  each("fix it", "look at it", "do", "merge it", "not fix it", "wait for you", "fix it?")
+}
+
+test "each way of saying what I will do counts as the plainest does" {
+  (other, plain) = each(
+    (each("We'll", "we’ll"), "We will"),
+    (each("I'm going to", "I’M GOING TO"), "I'll"),
+    (each("Will", "will", "**Will**", "👍 Will"), "I will"),
+  )
+  (earlier, rest) = (each("", "Thanks! ", "Thanks\n", "Hmm...", "Use `make`. "), any_undertaking())
+  expect maintainer_tone("{earlier}{other} {rest}") == maintainer_tone("{earlier}{plain} {rest}")
+}
+
+test "a dash or three dots part any two clauses, as a dash with spaces does" {
+  clauses: [Str] = [
+    "yes", "I'll fix it", "will fix", "please attach", "could you", "blocked by #3", "#4 is not",
+  ]
+  (first, second, ending) = (each(clauses), each(clauses), each(".", "?", "...?"))
+  tight = "{first}{each("—", "–", "...", "....", "…")}{second}{ending}"
+  spaced = "{first} — {second}{ending}"
+  expect maintainer_tone(tight) == maintainer_tone(spaced) and linked(tight) == linked(spaced)
+  expect contributor_tone(tight) == contributor_tone(spaced)
+}
+
+expect linked("Blocked by https://tracker.example/ann/kite/compare/v1...v2 and #3") == "+#3"
+
+test "whoever or whatever is named before will, it's they who will do it" {
+  subject = each(
+    each("Bob", "Emily", "emily", "Kelly", "Sally", "Kimberly", "Carly", "Vasily", "Gergely"),
+    each("José", "Jose\u{301}", "Иван", "田中", "**Zoë**", "Bob and Emily"),
+    each("`make`", "``git rebase main``", "**`make`**"),
+  )
+  (earlier, verb) = (each(each(earlier_clauses), "Yes ", "Thanks. "), each("fix", "look at"))
+  expect maintainer_tone("{earlier}{subject} {each(adverbs)} will {verb} it.") == :tells
+  expect maintainer_tone("{earlier}{subject} will merge it.") == :tells
+  expect maintainer_tone("{earlier}{subject}, will {verb} it.") == :promises
+  expect maintainer_tone("{earlier}{subject} (will {verb} it).") == :promises
+}
+
+test "an adverb, an emoji, a mention and hidden text name nobody who will do it" {
+  word = each(
+    each("really", "Definitely", "Probably", "Hopefully", "Certainly", "Happily", "Obviously"),
+    each("👍", "@bob", "@emily", "<!-- Emily -->", "and"),
+  )
+  expect maintainer_tone("{each("", "I ", "We ", "Yes, ", "OK ")}{word} will fix it.") == :promises
 }
 
 table Snippet   | text: Str {
