@@ -93,6 +93,7 @@ After a request for details, the first comment by any contributor is an answer, 
 On each item, a contributor's words name at most 20 different blockers: the first 20, through the description and then the comments. Later ones are ignored, and aren't asked about. A denial neither uses a place nor frees one. Maintainers' links and GitHub's own have no limit.
 
 ## Where it can mislead you
+- Promises are known by a few phrases. "Will do." is one, but "Sure, will do." and "We'll merge it." aren't. After a mention or "and", whose "will" it is is a guess: "@bob will fix the tests." and "It's slow and will look odd." count as your promises.
 - Your "Update branch", or a robot's rebase of a contributor's commits, counts as the author's push. So it ends your request for changes, and can return the turn.
 - Checks with one name are one check, and the later result decides. One workflow's "test" passing hides another's failing, and a canceled rerun clears a failure.
 - A request that you've withdrawn still gets an answer. After you take "needs info" off, the next "+1" returns the turn, even on a blocked item, and so does the author's next comment.

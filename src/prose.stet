@@ -6,6 +6,9 @@ const shortest_fence = 3
 const span_marks = ascii_set("`<")
 const digits = ascii_set("0123456789")
 
+// This is left, between spaces, where a span of code was.
+pub const code_mark = "\u{fffc}"
+
 // The run of backticks or tildes that `text` begins with, which may be empty.
 fn leading_marks(text: Str) -> Str { text[..max(text.skip(0, "`"), text.skip(0, "~"))] }
 
@@ -37,7 +40,7 @@ fn without_spans(paragraph: Str) -> Text {
       may_hide = after is not none  // A search that failed would fail again for each later mark.
     }
 
-    kept.add(if after is none { mark } else { " " })
+    kept.add(if after is none { mark } else if mark == "<" { " " } else { " {code_mark} " })
     rest = after else rest
   }
 

@@ -29,6 +29,13 @@ const fillers: [Str] = [
   "still",
 ]
 
+// These tell "definitely" and "happily" from Emily and Kelly.
+const adverb_endings: [Str] = [
+  "adily", "arily", "bly", "cally", "ckily", "dly", "eally", "early", "easily", "fely", "fully",
+  "ghly", "gly", "ially", "icely", "kely", "kly", "mally", "nally", "nly", "ously", "perly", "ply",
+  "ppily", "rally", "rely", "sely", "tally", "tely", "tly", "truly", "ually", "vely", "wly",
+]
+
 // How many words before a phrase can change its sense.
 const reach = 8
 
@@ -36,8 +43,15 @@ const blocking_verbs: [Str] = ["blocked", "depend", "depends", "waiting"]
 const punctuation = ascii_set("*_-()[]<>\",:;.!?")
 const closing_marks = ascii_set("*_)\"")
 
-// The words are in lower case, without the punctuation around them.
-type Sentence { words: List<Text> = [], clause_starts: Set<Int> = Set(), is_question: Bool = false }
+// The words are in lower case, without the punctuation around them. The sets hold their positions.
+type Sentence {
+  words: List<Text> = [],
+  clause_starts: Set<Int> = Set(),
+  after_code: Set<Int> = Set(),
+  is_question: Bool = false,
+  // It only begins with "will" because a line was wrapped there.
+  is_wrapped: Bool = false,
+}
 
 // Words such as "still" and "really", mentions and emoji don't change what a clause says.
 fn is_filler(word: Str) -> Bool {
@@ -47,18 +61,53 @@ fn is_filler(word: Str) -> Bool {
     or not word.is_ascii()
 }
 
+fn is_adverb(word: Str) -> Bool { adverb_endings.any(ending => word.ends_with(ending)) }
+
+// A name that `is_filler` would take for an adverb or an emoji.
+fn is_disguised_name(word: Str) -> Bool {
+  (word.ends_with("ly") and not is_adverb(word))
+    or unicode.nfc(word).chars.any(c => c.utf8_size() > 1 and unicode.is_letter(c))
+}
+
+fn is_symbol(word: Str) -> Bool {
+  not word.is_ascii() and not word.chars.any(unicode.is_letter)
+}
+
 fn is_denial(word: Str) -> Bool {
   word is "not" | "never" | "cannot" | "longer" or word.ends_with("n't")
 }
 
-fn Sentence.add(edit self, raw: Str) {
+fn Sentence.start_clause(edit self) {
+  @clause_starts.add(@words.size)
+  _ = @after_code.swap_remove(@words.size)
+}
+
+fn Sentence.add_word(edit self, raw: Str) {
   word = raw.trim_chars(punctuation)
-  if raw.starts_with("(") { @clause_starts.add(@words.size) }
+  if raw.starts_with("(") { @start_clause() }
   if not word.is_empty() { @words.push(word) }
-  if conjunctions.has(word)
-      or word is "" | "–" | "—"
-      or raw.trim_chars(closing_marks).bytes.last() is some(',' | ':' | ';') {
-    @clause_starts.add(@words.size)
+
+  ending = raw.trim_chars(closing_marks).bytes.last()
+  if ending is none {
+    @clause_starts.add(@words.size)  // These marks may only be wrapping some code.
+  } else if conjunctions.has(word)
+      or word is "" | "–" | "—" | "…"
+      or ending is some(',' | ':' | ';') {
+    @start_clause()
+  }
+}
+
+// `raw` has no spaces. Three dots part its words as a dash does, unless it's an address.
+fn Sentence.add(edit self, raw: Str) {
+  if raw == prose.code_mark {
+    @after_code.add(@words.size)
+  } else if (raw.contains("...") or raw.contains("…")) and not names.is_address(raw) {
+    for index, piece in raw.replace("...", "…").split_text("…").list() {
+      if index > 0 { @add_word("…") }
+      @add_word(piece)
+    }
+  } else {
+    @add_word(raw)
   }
 }
 
@@ -87,17 +136,53 @@ fn is_undertaking(words: [Text]) -> Bool {
   words[verb..] is not ["not" | "never", ..] | ["wait", "for", "you" | "your", ..]
 }
 
+// Whether a name or code comes before the word at `at`, with at most some adverbs between. A
+// mention may only say whom the writer is talking to.
+fn Sentence.follows_name(self, at: Int) -> Bool {
+  for start in reverse max(0, at - reach)..=at {
+    if @after_code.has(start) { return true }
+    if start == 0 or @clause_starts.has(start) { break }
+
+    word = @words[start - 1]
+    if word.starts_with("@") { break }
+    if not fillers.has(word) and not is_adverb(word) { return is_disguised_name(word) }
+  }
+
+  false
+}
+
+// Whether the "will" at `at` says what the writer will do, though it doesn't follow "I".
+fn Sentence.is_own_will(self, at: Int) -> Bool {
+  rest = @words[at + 1..]
+  previous = @words[..at].last_where(word => word == "…" or not is_symbol(word))
+  if previous == "…" or (previous is none and not @is_wrapped) {
+    return is_undertaking(rest) and rest is not ["will", ..] and not @follows_name(at)
+  }
+
+  if rest is not ["fix" | "look", ..] { return false }
+  @lead_up(at) is [.., "i" | "we"] or (@has_own_subject(at) and not @follows_name(at))
+}
+
+fn Sentence.has_own_subject(self, at: Int) -> Bool {
+  own_subjects.has(@lead_up(at).last() else "i")
+}
+
+fn Sentence.promises_at(self, at: Int) -> Bool {
+  match @words[at..] {
+    ["i'll", ..] => is_undertaking(@words[at + 1..])
+    ["i", "will", ..] => is_undertaking(@words[at + 2..])
+    ["i'm", "going", "to", ..] => is_undertaking(@words[at + 3..])
+    ["we'll", "fix" | "look", ..] => true
+    ["will", ..] => @is_own_will(at)
+    ["let", "me", "look", ..] => not is_denial(@lead_up(at).last() else "")
+    ["looking", "into", ..] | ["working", "on", ..] => @has_own_subject(at)
+    else => false
+  }
+}
+
 fn Sentence.is_promise(self) -> Bool {
   for at in 0..@words.size {
-    promises = match @words[at..] {
-      ["i'll", ..] => is_undertaking(@words[at + 1..])
-      ["i", "will", ..] => is_undertaking(@words[at + 2..])
-      ["will", "fix" | "look", ..] | ["looking", "into", ..] | ["working", "on", ..] =>
-        own_subjects.has(@lead_up(at).last() else "i")
-      else => false
-    }
-
-    if promises { return true }
+    if @promises_at(at) { return true }
   }
 
   false
@@ -108,10 +193,12 @@ fn sentences(body: Str) -> List<Sentence> {
   var found = List<Sentence>(), current = Sentence {}
   for line in prose.own_lines(body) {
     if not (line.starts_with("- ") or line.starts_with("* ")) {
-      found.push(replace(edit current, Sentence {}))
+      is_wrapped = line.starts_with("will") and current != Sentence {}
+      found.push(replace(edit current, Sentence { is_wrapped }))
     }
 
-    for raw in line.replace("’", "'").replace("](", " ").lower_ascii().words() {
+    spaced = line.replace("](", " ").replace("—", " — ").replace("–", " – ")
+    for raw in spaced.replace("’", "'").lower_ascii().words() {
       current.add(raw)
       ending = raw.trim_chars(closing_marks)
       current.is_question = ending.ends_with("?") or ending.ends_with("?!")

@@ -153,9 +153,13 @@ test "each way of saying what I will do counts as the plainest does" {
     (each("I'm going to", "I’M GOING TO"), "I'll"),
     (each("Will", "will", "**Will**", "👍 Will"), "I will"),
   )
-  (earlier, rest) = (each("", "Thanks! ", "Thanks\n", "Hmm...", "Use `make`. "), any_undertaking())
+  (earlier, rest) =
+    (each("", "Thanks! ", "Thanks\n\n", "Hmm...", "Use `make`. "), any_undertaking())
   expect maintainer_tone("{earlier}{other} {rest}") == maintainer_tone("{earlier}{plain} {rest}")
 }
+
+expect maintainer_tone("Thanks\nWill do") == :promises
+expect maintainer_tone("{each("This change", "`make`")}\nwill break the build.") == :tells
 
 test "a dash or three dots part any two clauses, as a dash with spaces does" {
   clauses: [Str] = [
