@@ -957,6 +957,27 @@ test "what somebody else will do isn't my promise" {
   })
 }
 
+test "a polite promise is no request, though a request may stand beside one" {
+  with_new_items(is_pull_request: false, () => {
+    (text, line) = each(
+      (
+        each("Please bear with me, I'll fix it next week.", "I'll fix it, please be patient."),
+        mine_from_the_start,
+      ),
+      (
+        each(
+          "I'll fix it, but please attach a log.",
+          "Please attach a log and I'll fix it.",
+          "Attach a log, please.",
+        ),
+        "Waiting on a contributor, since ann asked for details on 2027-02-05",
+      ),
+    )
+    Peers.comment(1, day: 5, "ann", text)
+    expect status(1) == line
+  })
+}
+
 // ## Keeping the marks
 
 fn marks_file() -> Text {
