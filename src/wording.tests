@@ -195,6 +195,23 @@ test "an adverb, an emoji, a mention and hidden text name nobody who will do it"
   expect maintainer_tone("{each("", "I ", "We ", "Yes, ", "OK ")}{word} will fix it.") == :promises
 }
 
+test "beside any promise, a please asks just if it would by itself" {
+  verb = each(request_verbs)
+  promise = each(
+    "{each("I'll", "I will", "I'm going to", "let me look and", "we'll fix and")} {verb} it",
+    "{each("I'm working on", "looking into", "we will look at")} the {verb}",
+  )
+  (please, tone) = each(("please be patient", Tone.promises), ("please {verb} it", Tone.asks))
+  for joint in [", ", " and ", ", but ", "—"] {
+    expect maintainer_tone("{please}{joint}{promise}.") == tone
+    expect maintainer_tone("{promise}{joint}{please}.") == tone
+    expect maintainer_tone("{promise}{joint}{please}{joint}{promise}.") == tone
+  }
+}
+
+expect maintainer_tone("I'll fix it, {each("could you test it", "let me know", "OK?")}") == :asks
+expect maintainer_tone("I'll fix it. Attach a log, please.") == :asks
+
 table Snippet   | text: Str {
   question      | "a ? b : c"
   promise       | "I'll fix it."
