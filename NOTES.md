@@ -36,7 +36,7 @@ An item that's set aside doesn't count as waiting on me, in any rule. A vote isn
 - A name or code before "will" makes it somebody else's, even with words such as "also" between. A word in "-ly" is told from a name by its ending.
 - "—", "–", "..." and "…" part words and clauses, even without spaces. Three dots end a sentence only before a space, and don't part an address.
 - A draft that was taken on counts as a draft again once a maintainer asks for details or changes, or it's made a draft anew. A push alone doesn't do that.
-- A promise or an approval that also asks for something in its own text is only a request.
+- A promise or an approval that also asks for something in its own text is only a request. But the words after a promise, up to the next "please" or the sentence's end, don't make a "please" into one.
 - Taking off a label that asks for details only withdraws the request. A draft, a failed check, a request for changes or another such label's request then still counts.
 - A contributor's "any update?" isn't a question. An item opens with a question only if its title is one.
 - The wait restarts only when the turn changes hands, the item is reopened, or a contributor's coming back ends a label's hold or a mark with no date. One comment, or one review with all its comments on lines, that leaves the turn where it found it doesn't restart it. Dates are in UTC.

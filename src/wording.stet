@@ -123,10 +123,23 @@ fn Sentence.says(self, phrases: [Str]) -> Bool {
   phrases.any(phrase => text.contains(" {phrase} "))
 }
 
+// What follows a promise, up to the next "please", is for the writer to do.
+fn Sentence.pleads(self) -> Bool {
+  if not @words.has("please") { return false }
+
+  var is_in_promise = false
+  for at, word in @words {
+    is_in_promise = word != "please" and (is_in_promise or @promises_at(at))
+    if request_verbs.has(word) and not is_in_promise { return true }
+  }
+
+  false
+}
+
 fn Sentence.is_request(self) -> Bool {
   @is_question
     or @says(requests)
-    or (@says(["please"]) and @says(request_verbs))
+    or @pleads()
     or (@says(["need more"]) and not @says(["need more time"]))
 }
 
