@@ -978,6 +978,35 @@ test "a polite promise is no request, though a request may stand beside one" {
   })
 }
 
+test "another item's blocker doesn't block this one" {
+  with_new_items(is_pull_request: false, () => {
+    (text, line) = each(
+      (
+        each(
+          "Note that #3 is blocked by #2.",
+          "#3 still depends on #2.",
+          "- [ ] #3 (blocked by #2)",
+        ),
+        mine_from_the_start,
+      ),
+      (
+        each("#1 is blocked by #2.", "Like #3, this is blocked by #2.", "Fixes #3, depends on #2."),
+        "Waiting on #2, since ann said that #2 blocks it on 2027-02-05",
+      ),
+    )
+    Peers.comment(1, day: 5, "ann", text)
+    expect status(1) == line
+  })
+}
+
+test "a denial about another item lifts nothing here" {
+  with_new_items(is_pull_request: false, () => {
+    Peers.comment(1, day: 2, "ann", "Blocked by #2.")
+    Peers.comment(1, day: 5, "ann", "#3 is not blocked by #2.")
+    expect status(1) == "Waiting on #2, since ann said that #2 blocks it on 2027-02-02"
+  })
+}
+
 // ## Keeping the marks
 
 fn marks_file() -> Text {
