@@ -144,3 +144,28 @@ test "any other address names nothing, and the items beside it still count" {
   expect links_on(page, "Blocked by {list}") == [:linked(name(2)), :linked(name(3))]
   expect links_on(page, "Not blocked by {list}") == [:unlinked(name(2)), :unlinked(name(3))]
 }
+
+test "a link or a denial counts unless another item is its subject, however that's named" {
+  page = "https://tracker.example/ann/kite/issues/1"
+  naming = each(
+    each("#N", "**#N**", "PR #N", "Ann/Kite#N", "- [x] #N", "#4 and #N"),
+    "https://tracker.example/ann/kite/pull/N",
+    "[#N](https://{each("tracker", "mirror")}.example/ann/kite/issues/N)",
+  )
+  (own, other) = (naming.replace("N", "1"), each(naming.replace("N", "3"), "bob/string#1"))
+  (between, act) = each(
+    (each("", "(", "( ", "is ", "are still ", "(currently ", "only "), Act.linked(name(2))),
+    (
+      each("isn’t ", "is no longer ", "(not ", "does not ", "is not really "),
+      Act.unlinked(name(2)),
+    ),
+  )
+  for verb in ["blocked by", "depends on", "waiting for"] {
+    link = "{between}{verb} #2"
+    expect links_on(page, "{other} {link}") == []
+    expect links_on(page, "{own} {link}") == [act]
+    for parting in [", ", ": ", ". ", "—", " - ", " and ", " says it ", "\n", "\n- ", "\n* "] {
+      expect links_on(page, "{other}{parting}{link}") == [act]
+    }
+  }
+}
