@@ -83,7 +83,8 @@ fn Reader.links_in(self, body: Str, writer: Account, summary: Summary) -> List<A
   role = @role_of(writer)
   if role == :robot or (role == :contributor and writer.login != summary.author.login) { return [] }
 
-  wording.links(body, @home, summary.url).map(link => match link {
+  own = ItemName { repository: @home, number: summary.number }
+  wording.links(body, own, summary.url).map(link => match link {
     :blocked_by(blocker) => Act.linked(blocker)
     :no_longer_blocked_by(blocker) => Act.unlinked(blocker)
   })

@@ -40,6 +40,7 @@ const adverb_endings: [Str] = [
 const reach = 8
 
 const blocking_verbs: [Str] = ["blocked", "depend", "depends", "waiting"]
+const denial_openers: [Str] = ["do", "does", "has", "no", "will"]
 const punctuation = ascii_set("*_-()[]<>\",:;.!?")
 const closing_marks = ascii_set("*_)\"")
 
@@ -47,6 +48,7 @@ const closing_marks = ascii_set("*_)\"")
 type Sentence {
   words: List<Text> = [],
   clause_starts: Set<Int> = Set(),
+  pauses: Set<Int> = Set(),  // Where a clause starts for some other reason than a "(".
   after_code: Set<Int> = Set(),
   is_question: Bool = false,
   // It only begins with "will" because a line was wrapped there.
@@ -77,23 +79,23 @@ fn is_denial(word: Str) -> Bool {
   word is "not" | "never" | "cannot" | "longer" or word.ends_with("n't")
 }
 
-fn Sentence.start_clause(edit self) {
-  @clause_starts.add(@words.size)
-  _ = @after_code.swap_remove(@words.size)
-}
-
 fn Sentence.add_word(edit self, raw: Str) {
+  if raw.starts_with("(") {
+    @clause_starts.add(@words.size)
+    _ = @after_code.swap_remove(@words.size)
+    if raw == "(" { return }
+  }
+
   word = raw.trim_chars(punctuation)
-  if raw.starts_with("(") { @start_clause() }
   if not word.is_empty() { @words.push(word) }
 
   ending = raw.trim_chars(closing_marks).bytes.last()
-  if ending is none {
-    @clause_starts.add(@words.size)  // These marks may only be wrapping some code.
-  } else if conjunctions.has(word)
-      or word is "" | "–" | "—" | "…"
-      or ending is some(',' | ':' | ';') {
-    @start_clause()
+  if conjunctions.has(word) or word is "" | "–" | "—" | "…" or ending is some(',' | ':' | ';') {
+    @clause_starts.add(@words.size)
+    @pauses.add(@words.size)
+
+    // Closing marks by themselves may only be wrapping the code.
+    if ending is not none { _ = @after_code.swap_remove(@words.size) }
   }
 }
 
@@ -266,8 +268,25 @@ fn is_doubt(words: [Text]) -> Bool {
   words[denial + 1..] is ["think" | "believe" | "sure" | "seem", ..]
 }
 
-// `page` is the address of the item that `body` was written on.
-pub fn links(body: Str, home: Repository, page: Str) -> List<Link> {
+// The item that's named straight before the verb at `at`, as in "#3 is no longer blocked".
+fn Sentence.subject_of(self, at: Int, home: Repository, page: Str) -> ItemName? {
+  for index, word in reverse @words[..at] {
+    if @pauses.has(index + 1) { break }
+    if ItemName.parse(word, home, page) is some(item) { return item }
+
+    denies = is_denial(word) or (denial_openers.has(word) and is_denial(@words[index + 1]))
+    is_slight = word == "is" or fillers.has(word) or is_adverb(word)
+
+    // A link's text may name an item though its address doesn't.
+    if not (denies or is_slight or names.is_address(word)) { break }
+  }
+
+  none
+}
+
+// `body` was written on the item `own`, whose address is `page`.
+pub fn links(body: Str, own: ItemName, page: Str) -> List<Link> {
+  home = own.repository
   var found = List<Link>()
   for sentence in sentences(body) {
     if sentence.is_question { continue }
@@ -276,6 +295,7 @@ pub fn links(body: Str, home: Repository, page: Str) -> List<Link> {
       ["by" | "on" | "for", ..] = sentence.words[at + 1..] else continue
       lead_up = sentence.lead_up(at)
       if lead_up is [.., "was" | "were"] or is_doubt(lead_up) { continue }
+      if sentence.subject_of(at, home, page) is some(subject) and subject != own { continue }
 
       is_denied = is_denial(lead_up.last() else "")
       for item in leading_items(sentence.words[at + 2..], home, page) {

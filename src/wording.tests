@@ -47,10 +47,11 @@ expect contributor_tone("Is this the right file?") == :asks
 expect contributor_tone(each("Any update on this?", "Please fix this.")) == :tells
 
 const home = Repository { owner: "ann", name: "kite" }
+const first_item = ItemName { repository: home, number: 1 }
 const page = "https://tracker.example/ann/kite/issues/1"
 
 fn linked(body: Str) -> Text {
-  links(body, home, page)
+  links(body, first_item, page)
     .map(link => match link {
       :blocked_by(item) => "+{item.seen_from(home)}"
       :no_longer_blocked_by(item) => "-{item.seen_from(home)}"
@@ -250,7 +251,7 @@ test "code, quotations and hidden text change nothing, whatever they hold" (
 }
 
 test "any text can be read" (body: Text) {
-  _ = (maintainer_tone(body), contributor_tone(body), links(body, home, page))
+  _ = (maintainer_tone(body), contributor_tone(body), links(body, first_item, page))
 }
 
 // ## Votes
