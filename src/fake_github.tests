@@ -15,6 +15,7 @@ data Thread {
   is_missed_among_pulls: Bool = false,
   labels: List<Text> = [],
   entries: List<Text> = [],
+  review_states: List<Text> = [],  // A review's id is its position here.
   line_comments: List<Text> = [],
   check_runs: List<Text> = [],
   closed_at: Moment? = none,
@@ -107,7 +108,8 @@ pub fn Github.review(
   written: Int? = none,
 ) {
   edit thread = @threads.get(number) else panic("it was opened")
-  id = thread.entries.size
+  id = thread.review_states.size
+  thread.review_states.push(state)
   for line in lines {
     comment = json.object()
       .put("pull_request_review_id", id)
@@ -118,6 +120,18 @@ pub fn Github.review(
 
   details = json.object().put("event", "reviewed").put("state", state).put("body", body)
   @add_entry(number, day, login, details.put("id", id).put("submitted_at", february(day)))
+}
+
+pub fn Github.dismiss(edit self, number: Int, day: Int, login: Str, review: Int = 0) {
+  edit thread = @threads.get(number) else panic("it was opened")
+  state = replace(edit thread.review_states[review], "dismissed")
+  for edit entry in thread.entries {
+    if entry.contains("\"id\":{review},") { entry = entry.replace(state, "dismissed") }
+  }
+
+  record = json.object().put("review_id", review).put("state", state).finish()
+  details = json.object().put("event", "review_dismissed").raw("dismissed_review", record)
+  @add_entry(number, day, login, details)
 }
 
 pub fn Github.review_a_line(edit self, number: Int, day: Int, written: Int, login: Str, body: Str) {

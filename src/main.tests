@@ -1007,6 +1007,60 @@ test "a denial about another item lifts nothing here" {
   })
 }
 
+// ## Dismissed reviews
+
+test "an approval still counts once a robot's push has dismissed it" {
+  with_new_items(is_pull_request: true, () => {
+    Peers.comment(1, day: 2, "bob", "Is this right?")
+    Peers.review(1, day: 3, "ann", "approved", "Looks good.")
+    Peers.push(1, day: 20, "dependabot[bot]")
+    Peers.dismiss(1, day: 20, "dependabot[bot]")
+    expect status(1) == mine_from_the_start
+  })
+}
+
+test "an approved draft stays mine once its author's push has dismissed the approval" {
+  with_new_items(is_pull_request: true, () => {
+    Peers.open_draft(1, day: 1)
+    Peers.review(1, day: 2, "ann", "approved")
+    approved = status(1)
+    Peers.push(1, day: 4, "bob")
+    Peers.dismiss(1, day: 4, "bob")
+    expect status(1) == approved
+    expect approved == "Waiting on you, since ann approved it on 2027-02-02"
+  })
+}
+
+test "dismissing my request for changes withdraws just that request, from then on" {
+  with_new_items(is_pull_request: true, () => {
+    Peers.review(1, day: 2, "ann", "changes_requested", "This leaks memory.")
+    line = match each(Meanwhile.all) {
+      :nothing => "Waiting on you, since ann dismissed a request for changes on 2027-02-21"
+      :push => {
+        Peers.push(1, day: 20, "bob")
+        "Waiting on you, since bob pushed on 2027-02-20"
+      }
+      :question => {
+        Peers.comment(1, day: 20, "ann", "Which OS?")
+        "Waiting on a contributor, since ann requested changes on 2027-02-02"
+      }
+    }
+
+    Peers.dismiss(1, day: 21, "ann")
+    expect status(1) == line
+  })
+}
+
+type Meanwhile = nothing | push | question
+
+test "a request for details in a dismissed review stands" {
+  with_new_items(is_pull_request: true, () => {
+    Peers.review(1, day: 2, "ann", "changes_requested", "Please rebase.")
+    Peers.dismiss(1, day: 21, "ann")
+    expect status(1) == "Waiting on a contributor, since ann requested changes on 2027-02-02"
+  })
+}
+
 // ## Keeping the marks
 
 fn marks_file() -> Text {
