@@ -1061,6 +1061,71 @@ test "a request for details in a dismissed review stands" {
   })
 }
 
+type Verdict = approved | changes_requested
+type Stroke = says(Remark) | reviews(Verdict, Remark?) | commits(dated: Day) | blocks | fails_check
+type Strokes = List<Stroke> where it.size <= 4
+
+fn play(stroke: Stroke, day: Int) {
+  match stroke {
+    :says(remark) => Peers.comment(1, day, remark.login, remark.body)
+    :reviews(verdict, remark) =>
+      Peers.review(1, day, remark?.login else "ann", verdict.name, remark?.body else "")
+    :commits(dated) => Peers.commit(1, day, dated)
+    :blocks => Peers.comment(1, day, "ann", "Blocked by #2.")
+    :fails_check => fail_check(day)
+  }
+}
+
+// Opens #1 anew, and plays a stroke on each day from the 2nd.
+fn open_pull_request(is_draft: Bool, strokes: [Stroke]) {
+  if is_draft { Peers.open_draft(1, day: 1) } else { Peers.open(1, day: 1, is_pull_request: true) }
+  for index, stroke in strokes { play(stroke, day: 2 + index) }
+}
+
+test "any dismissal but mine of a request for changes changes nothing, then or later" (
+  earlier: Strokes,
+  review: (Verdict, Remark?),
+  later: Strokes,
+  is_draft: Bool,
+) {
+  set_time_limit(120s)
+  with_new_items(is_pull_request: true, () => {
+    dismissers: [Str] = ["nobody", "bob", if review.0 == :approved { "ann" } else { "ci[bot]" }]
+    lines = dismissers.map(login => {
+      open_pull_request(is_draft, earlier + [Stroke.reviews(review.0, review.1)])
+      id = earlier.count(stroke => stroke is :reviews(_, _))
+      if login != "nobody" { Peers.dismiss(1, day: 7, login, id) }
+      for index, stroke in later { play(stroke, day: 8 + index) }
+      waiting_line(cache: login[..2])
+    })
+
+    expect lines[1] == lines[0] and lines[2] == lines[0]
+  })
+}
+
+test "my dismissals leave each turn and wait as it was, or else hand me the turn just then" (
+  earlier: Strokes,
+  later: Strokes,
+  is_draft: Bool,
+) {
+  set_time_limit(120s)
+  with_new_items(is_pull_request: true, () => {
+    strokes = earlier + [Stroke.reviews(:changes_requested, none)] + later
+    open_pull_request(is_draft, strokes)
+    var was = status(1)
+    for id in 0..strokes.count(stroke => stroke is :reviews(_, _)) {
+      Peers.dismiss(1, day: 20, "ann", id)
+      now = status(1)
+      if now != was {
+        expect was.starts_with("Waiting on a contributor")
+        expect now == "Waiting on you, since ann dismissed a request for changes on 2027-02-20"
+      }
+
+      was = now
+    }
+  })
+}
+
 // ## Keeping the marks
 
 fn marks_file() -> Text {
