@@ -1,6 +1,7 @@
 # Notes
 
 ## Open questions
+- Should a draft that I approved on day 2 wait since day 1 once a push dismisses the approval? The ticket's case 4 says so. But the draft was its author's until day 2, and waits from then before the dismissal. Rule 17 outranks the case, so it stays day 2.
 - Should a vote still answer a request for details? The ticket says that it isn't coming back, but doesn't name rules 2 and 9, and "Same here." can be a real answer. So it does, and returns the turn, even on a pull request that's waiting for changes or a check. That includes a "👍" under a review that says "Please rebase".
 - Should a label hide a vote that returned the turn as an answer? I take it that rule 2 forbids that, so it doesn't until a maintainer acts again. But a vote on an item that's already set aside ends no hold, even if it's an answer, since there's no turn to return.
 
@@ -21,6 +22,7 @@
 14. A mark that was confirmed is never lost.
 15. A comment that says anything more than a vote counts as an ordinary comment.
 16. The rules about votes change no turn, wait or wording on an item whose timeline has none.
+17. Dismissing a review changes no turn or wait from before the dismissal.
 
 An item that's set aside doesn't count as waiting on me, in any rule. A vote isn't a contributor's coming back, in any rule.
 
@@ -37,6 +39,8 @@ An item that's set aside doesn't count as waiting on me, in any rule. A vote isn
 - "—", "–", "..." and "…" part words and clauses, even without spaces. Three dots end a sentence only before a space, and don't part an address.
 - A draft that was taken on counts as a draft again once a maintainer asks for details or changes, or it's made a draft anew. A push alone doesn't do that.
 - A promise or an approval that also asks for something in its own text is only a request. But the words after a promise, up to the next "please" or the sentence's end, don't make a "please" into one.
+- A dismissed review counts as what it was, by the tracker's record of the dismissal. With no record it's a comment, or nothing if it's blank.
+- A maintainer's dismissal of a request for changes withdraws just that request, from then on. A request for details, another review's request, a reply, a draft or a failed check still counts, and so does an answer's hold on the turn. Other dismissals change nothing, and no dismissal's message is read.
 - Taking off a label that asks for details only withdraws the request. A draft, a failed check, a request for changes or another such label's request then still counts.
 - A contributor's "any update?" isn't a question. An item opens with a question only if its title is one.
 - The wait restarts only when the turn changes hands, the item is reopened, or a contributor's coming back ends a label's hold or a mark with no date. One comment, or one review with all its comments on lines, that leaves the turn where it found it doesn't restart it. Dates are in UTC.

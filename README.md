@@ -90,6 +90,8 @@ The first line that applies decides. You take an item on by approving it, or wit
 
 After a request for details, the first comment by any contributor is an answer, even a passer-by's. So is the first by the item's author, if they're a contributor, whoever has commented in between. Nobody else gets this second chance, and the author's later comments aren't answers until you ask again.
 
+A dismissed review still counts as what it was. If a maintainer dismisses a request for changes, that withdraws just that request, from then on. Other dismissals change nothing.
+
 A link or a denial does nothing if another item is named straight before it, with at most "(", "is", "are", a denial or words such as "still" between. So on #1, "#3 is still blocked by #2" and "#3 (blocked by #2)" do nothing, while "#1 is blocked by #2" and "Fixes #3, depends on #2" count.
 
 On each item, a contributor's words name at most 20 different blockers: the first 20, through the description and then the comments. Later ones are ignored, and aren't asked about. A denial neither uses a place nor frees one. Maintainers' links and GitHub's own have no limit.

@@ -101,8 +101,10 @@ data Record is Json {
   author: Signature? = none,
   committer: Signature? = none,
   blocked_by: Reference? = none,
+  dismissed_review: Dismissal? = none,
 }
 
+data Dismissal { review_id: Int, state: Text }
 data Signature { name: Text, date: Moment }
 data Reference { number: Int, repository: RepositoryName? = none }
 data RepositoryName { full_name: Text }
@@ -111,6 +113,7 @@ data RepositoryName { full_name: Text }
 type KnownKind =
   | commented
   | reviewed
+  | review_dismissed
   | labeled
   | unlabeled
   | reopened
@@ -137,6 +140,11 @@ fn Record.deed(self, kind: KnownKind, home: Repository) -> Deed? {
       "changes_requested" => :review(:changes_requested, body)
       // A pending review hasn't been sent, and a blank one only holds comments on lines.
       else => if @submitted_at is none or body.is_blank() { none } else { :comment(body) }
+    }
+    :review_dismissed => {
+      review = try @dismissed_review
+      if review.state.lower_ascii() != "changes_requested" { return none }
+      :dismissed_request(review.review_id)
     }
     :labeled => :labeled((try @label).name)
     :unlabeled => :unlabeled((try @label).name)
@@ -206,13 +214,31 @@ fn numbered(posts: [List<Entry>]) -> List<Entry> {
   entries
 }
 
+// GitHub overwrites the state of a review that's dismissed, so this puts back the one that it had.
+fn known_records(rows: [RawJson]) -> List<(KnownKind, Record)> {
+  var records = List<(KnownKind, Record)>(), old_states = Map<Int?, Text>()
+  for raw in rows {
+    kind = KnownKind.from_name(decode<Kind>(raw).event) else continue
+    record = decode<Record>(raw)
+    if record.dismissed_review is some(review) {
+      _ = old_states.get_or_insert(review.review_id, review.state)
+    }
+
+    records.push((kind, record))
+  }
+
+  for edit known in records {
+    if known.0 == :reviewed and old_states.get(known.1.id) is some(state) { known.1.state = state }
+  }
+
+  records
+}
+
 pub fn timeline(edit api: Api, repository: Repository, summary: Summary) -> List<Entry> {
   base = path_of(repository)
   rows = get_entries(edit api, "{base}/issues/{summary.number}/timeline?per_page=100")
   var posts = List<List<Entry>>(), unplaced = line_comments(edit api, repository, summary)
-  for raw in rows {
-    kind = KnownKind.from_name(decode<Kind>(raw).event) else continue
-    record = decode<Record>(raw)
+  for (kind, record) in known_records(rows) {
     var entries = List<Entry>()
 
     // A review's comments are dated from their drafting, but nobody saw them until it was sent.
@@ -227,6 +253,7 @@ pub fn timeline(edit api: Api, repository: Repository, summary: Summary) -> List
       entries.push(Entry {
         ..record.entry(deed, is_in_review: kind == :reviewed),
         is_in_order: true,
+        review_id: if kind == :reviewed { record.id } else { none },
       })
     }
 

@@ -113,6 +113,29 @@ test "a review or a comment on a line is told from a plain comment" {
   }
 }
 
+const dismissals_page = `
+  [{"event": "reviewed", "id": 1, "state": "dismissed", "body": "A", "submitted_at": @1},
+   {"event": "reviewed", "id": 2, "state": "DISMISSED", "body": null, "submitted_at": @2},
+   {"event": "reviewed", "id": 3, "state": "dismissed", "body": "C", "submitted_at": @3},
+   {"event": "review_dismissed", "created_at": @4,
+    "dismissed_review": {"review_id": 2, "state": "CHANGES_REQUESTED", "dismissal_message": "Hm?"}},
+   {"event": "review_dismissed", "created_at": @5,
+    "dismissed_review": {"review_id": 1, "state": "approved", "dismissal_message": null}},
+   {"event": "review_dismissed", "created_at": @6}]
+  `
+
+test "a dismissed review is what its dismissal says it was, or else a comment" {
+  var api = tracker()
+  with Http = serving([dismissals_page]) {
+    expect timeline(edit api, home, item(1, []).summary).map(entry => entry.deed) == [
+      :review(:approved, "A"),
+      :review(:changes_requested, ""),
+      :comment("C"),
+      :dismissed_request(2),
+    ]
+  }
+}
+
 const two_reviews_page = `
   [{"event": "reviewed", "id": 1, "state": "commented", "submitted_at": @4},
    {"event": "reviewed", "id": 2, "state": "approved", "submitted_at": @4}]

@@ -127,6 +127,7 @@ fn Reader.acts_in(self, entry: Entry, summary: Summary) -> List<Act> {
     :force_pushed | :committed => [:pushed]
     :blocker_added(blocker) => [:linked(blocker)]
     :blocker_removed(blocker) => [:unlinked(blocker)]
+    :dismissed_request(review_id) => [:dismissed_request(review_id)]
   }
 }
 
@@ -183,11 +184,17 @@ fn Reader.with_late_commits_moved(self, entries: [Entry], read_at: Moment) -> Li
 }
 
 fn Reader.bounds_commits(self, entry: Entry) -> Bool {
-  entry.is_in_order and entry.deed != :committed and @role_of(entry.by) != :robot
+  entry.is_in_order and entry.deed != :committed and @may_date_commits(entry)
+}
+
+// A robot's entry, or a dismissal that withdraws nothing, mustn't move a wait.
+fn Reader.may_date_commits(self, entry: Entry) -> Bool {
+  role = @role_of(entry.by)
+  role == :maintainer or (role == :contributor and entry.deed is not :dismissed_request(_))
 }
 
 // The tracker doesn't say who pushed a commit or when, only where it comes in the timeline. So each
-// is kept between the entries by people around it. A robot's are left out, or they'd move a wait.
+// is kept between the entries by people around it.
 fn Reader.with_commits_dated(
   self,
   entries: [Entry],
@@ -219,7 +226,7 @@ fn Reader.with_commits_dated(
       if @role_of(entry.by) != :robot { entry.by = summary.author }
     }
 
-    if @role_of(entry.by) != :robot { latest = max(latest, entry.at) }
+    if @may_date_commits(entry) { latest = max(latest, entry.at) }
   }
 
   dated
@@ -238,8 +245,16 @@ fn Reader.events_in(self, entry: Entry, summary: Summary) -> List<Event> {
 
   is_by_author = entry.by.login == summary.author.login
   url = if entry.url.is_empty() { summary.url } else { entry.url }
-  @acts_in(entry, summary)
-    .map(act => Event { at: entry.at, role, act, source, is_by_author, by: entry.by.login, url })
+  @acts_in(entry, summary).map(act => Event {
+    at: entry.at,
+    role,
+    act,
+    source,
+    is_by_author,
+    by: entry.by.login,
+    url,
+    review_id: entry.review_id,
+  })
 }
 
 fn Reader.deeds_of(self, dated: [Entry], entries: [Entry], summary: Summary) -> List<Event> {

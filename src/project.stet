@@ -19,6 +19,7 @@ pub type Deed =
   | committed  // Its time and its account's name are whatever the committer's git said.
   | blocker_added(ItemName)
   | blocker_removed(ItemName)
+  | dismissed_request(review_id: Int)  // The review's own entry stays a request for changes.
 
 // One entry of an item's timeline. `url` is empty if it has no page of its own.
 pub data Entry {
@@ -35,6 +36,7 @@ pub data Entry {
   // Whether it's a review or a comment on a line, either of which may be read as a comment. It's
   // none in an entry saved before this was recorded.
   is_in_review: Bool? = none,
+  review_id: Int? = none,  // Only a review's own entry has one.
 }
 
 // Whether it's neither a review nor a comment on a line. Returns none if that can't be told.
@@ -50,7 +52,7 @@ pub fn Entry.is_outside_review(self, summary: Summary) -> Bool? {
 pub data Trace { at: Moment, by: Text, deed: Deed, commit_url: Text, repeat: Int }
 
 fn Entry.trace(self) -> Trace {
-  // A review that's dismissed is read as a comment from then on.
+  // A dismissed review is read as a comment if the tracker doesn't say what it was.
   deed: Deed = if @deed is :comment(_) | :review(_, _) { :comment("") } else { @deed }
   commit_url = if deed == :committed { @url } else { "" }
   Trace { at: @at, by: @by.login, deed, commit_url, repeat: 0 }

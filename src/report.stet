@@ -31,6 +31,7 @@ fn describe(event: Event, home: Repository) -> Text {
     :reopened => "{by} reopened it"
     :approved => "{by} approved it"
     :requested_changes => "{by} requested changes"
+    :dismissed_request(_) => "{by} dismissed a request for changes"
     :requested_review => "{by} asked for a review"
     :pushed => "{by} pushed"
     :marked_draft => "{by} made it a draft"

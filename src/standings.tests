@@ -139,6 +139,52 @@ test "taking a label off doesn't withdraw a request for changes, or another labe
   expect turns_in(project_of([item(1, entries)])) == [(1, :contributor, 3)]
 }
 
+// ## Dismissed reviews
+
+fn rejection(at: Int, by: Account = ann) -> Entry {
+  Entry { ..did(at, by, :review(:changes_requested, "")), review_id: at }
+}
+
+fn dismissal(at: Int, review_id: Int) -> Entry { did(at, ann, :dismissed_request(review_id)) }
+
+fn wait_after(entries: [Entry], failures: [Hour] = []) -> (Holder, Moment) {
+  turn = turn_after(entries, failures)
+  (turn.holder, turn.handover.at)
+}
+
+test "of two requests for changes, each stands until it's dismissed" {
+  (first, second) = each((1, 2), (2, 1))
+  entries = [rejection(0, cy), rejection(1), rejection(2), dismissal(4, 0), dismissal(5, first)]
+  expect wait_after(entries) == (:contributor, hour(1))
+  expect wait_after(entries + [dismissal(6, second)]) == (:maintainer, hour(6))
+}
+
+test "a dismissal leaves standing a label, a reply, a draft and a failed check" {
+  withdrawn = [rejection(3), dismissal(4, 3)]
+  cause: List<Entry> = each(
+    [did(2, ann, :labeled("needs info"))],
+    [said(1, bob, "Is this right?"), said(2, ann, "No.")],
+    [did(2, bob, :converted_to_draft)],
+  )
+  expect wait_after(cause + withdrawn) == (:contributor, hour(2))
+  expect wait_after(withdrawn, failures: [2]) == (:contributor, hour(2))
+}
+
+test "a dismissal doesn't give an answered item back to its blocker" {
+  answered = [
+    rejection(1),
+    said(2, ann, "Blocked by #2. Which OS?"),
+    said(3, bob, each("Linux.", "+1")),
+  ]
+  expect wait_after(answered + [dismissal(4, 1)]) == (:maintainer, hour(3))
+}
+
+test "a contributor's dismissal dates no commit" {
+  (idle, commit) = (did(5, bob, :dismissed_request(1)), did(each(3, 7), bob, :committed))
+  expect wait_after([rejection(1)] + each([idle, commit], [commit, idle]))
+    == (:maintainer, commit.at)
+}
+
 // ## The rules about turns, from the tracker's entries onward
 
 table Person | account: Account {

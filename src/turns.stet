@@ -27,6 +27,7 @@ pub type Act =
   | unlinked(blocker: ItemName)
   | blocker_closed(blocker: ItemName)
   | voted  // A comment such as "+1". It isn't coming back, but it can answer a request for details.
+  | dismissed_request(review_id: Int)
 
 // What an event was read from. A post is one comment, or one review with all its comments on lines,
 // and may make several events. They have the same time, writer and number.
@@ -41,6 +42,7 @@ pub data Event {
   is_by_author: Bool = false,
   by: Text = "",
   url: Text = "",
+  review_id: Int? = none,  // The review whose verdict or text made it.
 }
 
 pub fn Event.takes_on(self) -> Bool {
@@ -57,7 +59,8 @@ pub type Holder = maintainer | contributor | another_item
 // The wait began with `handover`, which is the event that gave the turn to its holder.
 pub data Turn { holder: Holder, handover: Event }
 
-// Who owes the next word, going by the talk alone.
+// Who owes the next word, going by the talk alone. Requests for changes are kept apart from this,
+// since each can be withdrawn by itself.
 type Floor =
   | open         // Nobody has been asked for anything.
   | question     // A contributor has asked, and no maintainer has replied.
@@ -72,8 +75,8 @@ type Facts {
   is_draft_set_aside: Bool = false,
   failing_checks: List<Text> = [],
   blockers: List<ItemName> = [],
-  // What a maintainer has asked for by a review and by labels, since a contributor last came back.
-  awaits_changes: Bool = false,
+  // What a maintainer has asked for by reviews and by labels, since a contributor last came back.
+  asking_reviews: List<Int?> = [],
   asking_labels: List<Text> = [],
   // Since the last request for details, no contributor has commented, and the author hasn't.
   awaits_details: Bool = false,
@@ -87,24 +90,33 @@ fn Facts.holder(self) -> Holder {
   if @has_answer { return :maintainer }
   if not @blockers.is_empty() { return :another_item }
   if @floor == :question { return :maintainer }
-  if @floor == :handed_over and @has_contributor { return :contributor }
+  if @is_sent_back() and @has_contributor { return :contributor }
   if @is_by_contributor and @is_draft and not @is_draft_set_aside { return :contributor }
   if @is_by_contributor and not @failing_checks.is_empty() { return :contributor }
   :maintainer
 }
 
-fn Facts.note_maintainer(edit self, act: Act) {
+fn Facts.is_sent_back(self) -> Bool { @floor == :handed_over or not @asking_reviews.is_empty() }
+
+fn Facts.note_maintainer(edit self, act: Act, review_id: Int?) {
+  if act is :dismissed_request(dismissed) {
+    @asking_reviews.retain(other => other != dismissed)
+    return
+  }
+
   @has_answer = false
   match act {
     :commented(:asks) | :labeled_needs_details(_) => {
-      @send_back()
+      @floor = :handed_over
+      @is_draft_set_aside = false
       @awaits_details = true
       @awaits_author = true
       if act is :labeled_needs_details(label) { @asking_labels.push_unique(label) }
     }
     :requested_changes => {
-      @send_back()
-      @awaits_changes = true
+      if @floor == :question { @floor = :open }
+      @is_draft_set_aside = false
+      @asking_reviews.push(review_id)
     }
     :commented(:promises) | :approved => @take_on()
     :commented(:tells) => if @floor == :question { @floor = :handed_over }
@@ -113,18 +125,13 @@ fn Facts.note_maintainer(edit self, act: Act) {
   }
 }
 
-// A request for details is over, though a review or a label may still ask for something.
+// A request for details is over, though a label may still ask for something.
 fn Facts.end_request(edit self) {
-  if @floor == :handed_over and not @awaits_changes and @asking_labels.is_empty() { @floor = :open }
-}
-
-fn Facts.send_back(edit self) {
-  @floor = :handed_over
-  @is_draft_set_aside = false
+  if @floor == :handed_over and @asking_labels.is_empty() { @floor = :open }
 }
 
 fn Facts.clear_demands(edit self) {
-  @awaits_changes = false
+  @asking_reviews.clear()
   @asking_labels.clear()
   @failing_checks.clear()
 }
@@ -147,7 +154,7 @@ fn Facts.note_contributor(edit self, act: Act, is_author: Bool) {
       if @awaits_details { @end_request() }
 
       // A voter can be asked for something later, but doesn't take on what was already sent back.
-      if @floor != :handed_over { @has_contributor = true }
+      if not @is_sent_back() { @has_contributor = true }
       @note_any_answer(is_author)
     }
     :reopened | :requested_review | :pushed | :marked_ready => @come_back()
@@ -190,7 +197,7 @@ fn Facts.note_change(edit self, act: Act) {
 fn Facts.note(edit self, event: Event) {
   @note_change(event.act)
   match event.role {
-    :maintainer => @note_maintainer(event.act)
+    :maintainer => @note_maintainer(event.act, event.review_id)
     :contributor => @note_contributor(event.act, event.is_by_author)
     :robot => {}
   }
@@ -349,13 +356,15 @@ pub fn replay(opening: Event, events: [Event]) -> Conversation {
 
     invariant every start in 0..done {
       if is_still_sent_back(events[..done], start) {
-        conversation.facts.floor == :handed_over and not conversation.facts.has_answer
+        conversation.facts.is_sent_back() and not conversation.facts.has_answer
       }
     }
 
-    invariant if conversation.facts.awaits_changes
+    invariant conversation.facts.asking_labels.is_empty()
+      or conversation.facts.floor == :handed_over
+    invariant if not conversation.facts.asking_reviews.is_empty()
         or not conversation.facts.asking_labels.is_empty() {
-      conversation.facts.floor == :handed_over
+      conversation.facts.floor != :question
         and (not conversation.facts.has_answer or events[..done].any(is_vote))
     }
 
@@ -519,7 +528,7 @@ spec fn is_still_sent_back(events: [Event], start: Int) -> Bool {
 }
 
 spec fn leaves_contributors_nothing(facts: Facts) -> Bool {
-  facts.floor != :handed_over
+  not facts.is_sent_back()
     and facts.failing_checks.is_empty()
     and (facts.is_draft_set_aside or not facts.is_draft)
 }

@@ -243,7 +243,7 @@ spec fn follows_failures(at: Moment, results: [CheckResult]) -> Bool {
 spec fn Reader.is_last_word(self, summary: Summary, entries: [Entry], last: Int) -> Bool {
   0 <= last < entries.size
     and entries[last].is_in_order
-    and entries[last].deed != :committed
+    and entries[last].deed is not :committed | :dismissed_request(_)
     and @role_of(entries[last].by) != :robot
     and summary.created_at < entries[last].at
     and every index, other in entries {

@@ -81,10 +81,18 @@ spec fn has_open_question(events: [Event]) -> Bool {
 }
 
 spec fn wants_changes(events: [Event]) -> Bool {
+  any review_id: Int? { is_wanting(events, review_id) }
+}
+
+spec fn is_wanting(events: [Event], review_id: Int?) -> Bool {
   stands(
     events,
-    event => event.role == :maintainer and event.act == :requested_changes,
-    event => comes_back(event) or is_promise_or_approval(event),
+    event => event.role == :maintainer
+      and event.act == :requested_changes
+      and event.review_id == review_id,
+    event => (event.role == :maintainer and event.act is :dismissed_request(id) and review_id == id)
+      or comes_back(event)
+      or is_promise_or_approval(event),
   )
 }
 
@@ -101,17 +109,24 @@ spec fn is_asking(events: [Event], label: Text) -> Bool {
   )
 }
 
-// Whether a review or a label still asks for something.
-spec fn has_marked_request(events: [Event]) -> Bool {
-  wants_changes(events) or any label: Text { is_asking(events, label) }
+spec fn has_asking_label(events: [Event]) -> Bool {
+  any label: Text { is_asking(events, label) }
 }
 
-spec fn was_sent_back(events: [Event]) -> Bool {
+// Whether a review or a label still asks for something.
+spec fn has_marked_request(events: [Event]) -> Bool {
+  wants_changes(events) or has_asking_label(events)
+}
+
+spec fn was_sent_back(events: [Event]) -> Bool { wants_changes(events) or wants_reply(events) }
+
+spec fn wants_reply(events: [Event]) -> Bool {
   last = events.last() else return false
   earlier = events[..events.size - 1]
-  if asks_for_something(last) or (is_remark(last) and has_open_question(earlier)) { return true }
-  is_idle_vote = is_vote(last) and not stands(earlier, is_request, is_contributor_comment)
-  (not may_take_back(last) or is_idle_vote or has_marked_request(events)) and was_sent_back(earlier)
+  if is_request(last) or (is_remark(last) and has_open_question(earlier)) { return true }
+  is_idle = last.act is :dismissed_request(_)
+    or (is_vote(last) and not stands(earlier, is_request, is_contributor_comment))
+  (not may_take_back(last) or is_idle or has_asking_label(events)) and wants_reply(earlier)
 }
 
 // Whether a contributor has come back, or has voted while nothing was left sent back.
@@ -169,7 +184,8 @@ pub spec fn may_take_back(event: Event) -> Bool {
   comes_back(event)
     or is_vote(event)
     or is_promise_or_approval(event)
-    or (event.role == :maintainer and event.act is :unlabeled_needs_details(_))
+    or (event.role == :maintainer
+      and event.act is :unlabeled_needs_details(_) | :dismissed_request(_))
 }
 
 // ## The proof
@@ -180,8 +196,8 @@ spec fn sums_up(facts: Facts, events: [Event]) -> Bool {
     and facts.awaits_details == stands(events, is_request, is_contributor_comment)
     and facts.awaits_author == stands(events, is_request, is_author_comment)
     and (facts.floor == :question) == has_open_question(events)
-    and (facts.floor == :handed_over) == was_sent_back(events)
-    and facts.awaits_changes == wants_changes(events)
+    and (facts.floor == :handed_over) == wants_reply(events)
+    and (every id: Int? { facts.asking_reviews.has(id) == is_wanting(events, id) })
     and (every label: Text { facts.asking_labels.has(label) == is_asking(events, label) })
     and facts.has_contributor == has_joined_in(events)
     and facts.is_draft == is_draft(events)
@@ -203,8 +219,7 @@ proof fn sums_up_one_more(conversation: Conversation, events: [Event], event: Ev
   }
 
   prove if facts.asking_labels.first() is some(label) { is_asking(events + [event], label) }
-  prove has_marked_request(events + [event])
-    == (facts.awaits_changes or not facts.asking_labels.is_empty())
+  prove has_asking_label(events + [event]) == not facts.asking_labels.is_empty()
 }
 
 proof fn holder_follows_table(facts: Facts, events: [Event], opened_by: Role) {
