@@ -52,7 +52,7 @@ An item that's set aside doesn't count as waiting on me, in any rule. A vote isn
 - A vote is a contributor's comment whose whole text is "+1", ":+1:", "👍", "me too", "same here" or "bump", ignoring case, white space around it and any run of "." and "!" at its end. "+1 !" and a thumb with a skin tone are other wordings. A review, a comment on a line and a description are never votes.
 - A vote that answers a request for details settles only that. A request for changes or a failed check counts again once a maintainer acts.
 - On a maintainer's or a robot's item, a voter has joined in, and can be asked for something. A vote never hands such an item to a contributor.
-- In a pull request's timeline that an earlier version saved, a comment's address tells it from a review. If it doesn't, and the text is a vote's, the next list reads that timeline again. Until then it's an ordinary comment.
+- The next list reads again each pull request's timeline that an earlier version saved. Until then it has no dismissals, and a comment there is a vote only if its address tells it from a review.
 - A comment on a line of the code counts from when its review was sent, just before the review's verdict. If the timeline lacks that review, it counts from when it was written.
 - A commit counts as a push by the item's author, unless a robot wrote it. Whatever its own date says, it stays between what people did before and after it in the timeline. One that's dated in the future takes the time of the last thing that a person did before it, and keeps that until the commits change.
 - Only the latest commit's checks are replayed, so a failure that a later push mended doesn't restart the wait. A canceled check isn't a failure.

@@ -855,22 +855,25 @@ test "a maintainer's +1 isn't a vote" {
 
 data Cached is Bytes { project: Project }
 
-// Leaves the cache as an earlier version would have, and ends each entry's address with `anchor`.
-fn age_cache(anchor: Str) {
+// Leaves the cache as an earlier version would have. One from before votes ends each entry's
+// address with `anchor`.
+fn age_cache(anchor: Str? = none) {
   saved = read_file_bytes(cache_file()) else panic("a list has been run")
   var cached = bytes.try_decode<Cached>(saved) else panic("it was just saved")
   for _, edit item in cached.project.items {
     edit timeline = item.timeline else panic("the list was complete")
+    timeline.predates_dismissals = true
+    ending = anchor else continue
     for edit entry in timeline.entries {
       entry.is_in_review = none
-      entry.url = "{item.summary.url}{anchor}"
+      entry.url = "{item.summary.url}{ending}"
     }
   }
 
   write_file(cache_file(), bytes.encode(cached))
 }
 
-test "votes are found in an older cache, and a timeline is read again only if it's unclear" {
+test "votes are found in an older cache, and only a pull request's timeline is read again" {
   with_popular_items(() => {
     (is_vote, anchor) = each(
       (true, "#issuecomment-7"),
@@ -888,13 +891,18 @@ test "votes are found in an older cache, and a timeline is read again only if it
 
     _ = run_command("ann/kite")
     age_cache(anchor)
+    if anchor != "" {
+      set_peer("github", :status(503))
+      shown = paragraph_on(2, run_command("ann/kite --all")) else panic("it's in the cache")
+      expect shown.contains("Waiting on a contributor") == is_vote
+      set_peer("github", :ok)
+    }
 
     since = checkpoint()
     expect status(1) == "Set aside by a label"
     expect status(2)
       .starts_with(if is_vote { "Waiting on a contributor" } else { "Waiting on you" })
-    expect since.outgoing_calls("GET /repos/ann/kite/issues/").size
-      == if anchor == "" { 1 } else { 0 }
+    expect since.outgoing_calls("GET /repos/ann/kite/issues/").size == 1
   })
 }
 
@@ -1058,6 +1066,22 @@ test "a request for details in a dismissed review stands" {
     Peers.review(1, day: 2, "ann", "changes_requested", "Please rebase.")
     Peers.dismiss(1, day: 21, "ann")
     expect status(1) == "Waiting on a contributor, since ann requested changes on 2027-02-02"
+  })
+}
+
+test "an older cache's pull request is read again for its dismissals, once" {
+  with_new_items(is_pull_request: true, () => {
+    Peers.review(1, day: 2, "ann", "changes_requested")
+    Peers.comment(1, day: 21, "stale[bot]", "Is this still wanted?")
+    _ = run_command("ann/kite")
+    age_cache()
+
+    // This leaves the list of items as it was.
+    Peers.dismiss(1, day: 21, "ann")
+    line = "Waiting on you, since ann dismissed a request for changes on 2027-02-21"
+    expect status(1) == line
+    since = checkpoint()
+    expect status(1) == line and since.outgoing_calls("GET /repos/ann/kite/issues/").is_empty()
   })
 }
 

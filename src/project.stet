@@ -94,7 +94,13 @@ pub data Summary {
 }
 
 // `read_at` is when it was first read with these commits, so none of them was pushed later.
-pub data Timeline { version: Version, read_at: Moment, entries: List<Entry> }
+pub data Timeline {
+  version: Version,
+  read_at: Moment,
+  entries: List<Entry>,
+  // Whether it was saved by a version that didn't read the dismissals of reviews.
+  predates_dismissals: Bool = true,
+}
 
 pub data CheckResult { name: Text, at: Moment, has_failed: Bool, url: Text = "" }
 pub data Checks { head: Text, read_at: Moment, results: List<CheckResult> }
@@ -105,6 +111,10 @@ pub data Item { summary: Summary, timeline: Timeline? = none, checks: Checks? = 
 pub fn Item.current_timeline(self) -> read Timeline? {
   timeline = try @timeline
   if timeline.version == @summary.version { timeline } else { none }
+}
+
+pub fn Item.may_lack_dismissals(self) -> Bool {
+  @summary.is_pull_request and @current_timeline()?.predates_dismissals == true
 }
 
 fn commit_dates(entries: [Entry]) -> List<Moment> {
@@ -126,7 +136,7 @@ pub fn Item.replace_timeline(edit self, take entries: List<Entry>, now: Moment) 
     read_at = known.read_at
   }
 
-  @timeline = Timeline { version: @summary.version, read_at, entries }
+  @timeline = Timeline { version: @summary.version, read_at, entries, predates_dismissals: false }
 }
 
 // Returns none if there has been a push since they were read.

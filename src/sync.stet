@@ -6,7 +6,6 @@ import ./github
 import ./names { ItemName }
 import ./project { Checks, Item, Project, Timeline }
 import ./standings
-import ./wording
 
 // After this many outages, the tracker is taken to be down, and not just slow on one item.
 const max_outages = 3
@@ -19,16 +18,10 @@ fn changed_timelines(project: Project) -> List<Fetch> {
   project.unread().map(number => Fetch.timeline(number))
 }
 
-// Those that an earlier version saved with too little to tell a vote from a review.
+// Those that an earlier version saved. A blank review that was dismissed left no sign in them.
 fn unclear_timelines(project: Project) -> List<Fetch> {
   project.items.filter_map((number, item) => {
-    is_unclear = (try item.current_timeline()).entries.any(entry => {
-      entry.deed is :comment(body)
-        and entry.is_outside_review(item.summary) is none
-        and wording.is_vote(body)
-    })
-
-    if is_unclear { some(Fetch.timeline(number)) } else { none }
+    if item.may_lack_dismissals() { some(Fetch.timeline(number)) } else { none }
   })
 }
 
