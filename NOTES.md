@@ -76,6 +76,7 @@ An item that's set aside doesn't count as waiting on me, in any rule. A vote isn
 - The list of open items says which labels an item has, and its timeline says since when. A label that the timeline never puts on was there from the opening. One that has gone with no entry, as a deleted label does, restarts no wait.
 - A mark tells what's new by each entry's time, writer and kind, and a commit's address. So editing or deleting a comment isn't coming back, and a new commit is, whatever its date. But a vote that came after the mark ends it once it's edited to say more.
 - A mark ends once a list finds that the turn is somebody else's, even if that's due to an edit or to another config. If nothing new in the item's own timeline ended it, that's only for good once a list has every timeline.
+- A mark that rests on an earlier version's list doesn't end because a review, a dismissal or some words from before that list now count differently, so long as the turn is still mine.
 - A mark stays ended, and a wait that began there stays, even if the comment that ended it is deleted, or is a vote that an earlier version counted. That wait is dropped if the config comes to call its writer a robot or a maintainer.
 - If I run `--back` or mark again before a list has read a contributor's comment, my command ended the old mark, so that mark restarts no wait.
 - Closing an item doesn't end its mark, so `--back` still finds it.

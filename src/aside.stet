@@ -171,12 +171,13 @@ pub fn add_marks(
   // A list that was stopped may have read the end of an old mark, which still dates the wait.
   _ = apply(standings, project, config, edit marks, now)
   for standing in standings {
+    item = item_of(standing, project)
     marks.by_item[standing.number] = Mark {
       until,
       listed_at: project.listed_at else panic("a project with items has been listed"),
       handed_over_at: standing.since(),
-      seen: Set.of(traces(timeline_of(item_of(standing, project)).entries)),
-      predates_votes: false,
+      seen: Set.of(traces(timeline_of(item).entries)),
+      predates_dismissals: item.may_lack_dismissals(),
     }
   }
 }

@@ -1,6 +1,6 @@
 import ./evening { Hold }
 import ./project { Account, CheckResult, Checks, Deed, Entry }
-import ./samples { ann, bob, bot, cy, did, hour, item, name, project_of, said }
+import ./samples { ann, bob, bot, cy, did, hour, item, name, project_of, said, said_on_a_line }
 import ./standings { standings }
 import ./turns { Holder }
 
@@ -359,12 +359,56 @@ test "a mark from when a vote counted isn't lost to a check's rerun that had bee
   (results, vote) = ([(1, true), (3, false)], [said(2, cy, "bump")])
   var marks = marked(checked([said(2, cy, "Mine broke.")], results))
   edit made = marks.by_item.get(1) else panic("it was just made")
-  made.predates_votes = true
+  made.predates_dismissals = true
   expect list(checked(vote, results), edit marks).hold == :mark(none)
   expect list(checked(vote, results[..] + [(1001, true), (1002, false)]), edit marks).hold is none
 
   // A mark of today's still ends, if they hadn't been read.
   expect not lasts(after(vote), checked(vote, results))
+}
+
+// ## Marks on what an earlier version read
+
+fn read_earlier(entries: [Entry]) -> Project {
+  var pull = item(1, entries)
+  pull.summary.is_pull_request = true
+  pull.timeline = pull.timeline.map(timeline => Timeline { ..timeline, predates_dismissals: true })
+  project_with(pull)
+}
+
+fn dismissed(at: Int, by: Account, review: Deed) -> Entry {
+  Entry { ..did(at, by, review), review_id: at, is_dismissed: true }
+}
+
+test "a mark isn't lost to a dismissal that its list had fetched" {
+  (review, dismissal) = (Deed.review(:changes_requested, "It leaks."), Deed.dismissed_request(1))
+  (was, now) = ([said(1, ann, "It leaks.")], [dismissed(1, ann, review), did(2, ann, dismissal)])
+  expect lasts(read_earlier(was), after(now))
+  expect not lasts(each(after(was), read_earlier([])), after(now))
+  expect not lasts(read_earlier(was), after([now[0], did(1001, ann, dismissal)]))
+}
+
+test "nor to a blank review that had been dismissed, though any other review ends it" {
+  (approval, rejection) = (Deed.review(:approved, ""), Deed.review(:changes_requested, ""))
+  was = read_earlier([])
+  expect lasts(was, after([dismissed(1, ann, rejection), did(2, ann, :dismissed_request(1))]))
+  expect lasts(was, after([dismissed(1, cy, approval)]))
+  news = each(
+    did(1, cy, approval),
+    dismissed(1001, cy, approval),
+    dismissed(1, cy, :review(:approved, "Nice.")),
+  )
+  expect not lasts(was, after([news]))
+}
+
+test "nor to a comment on a line that was dated from its drafting" {
+  (drafted, sent) = (said_on_a_line(1, cy, "Nice."), said_on_a_line(2, cy, "Nice."))
+  expect lasts(read_earlier([drafted]), after([sent]))
+  expect not lasts(read_earlier([drafted]), after([drafted, sent]))
+  expect not lasts(
+    read_earlier([drafted]),
+    after([each(said(2, cy, "Nice."), Entry { ..sent, by: bob })]),
+  )
 }
 
 // ## A plain model

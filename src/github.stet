@@ -131,11 +131,11 @@ fn Record.blocker(self, home: Repository) -> ItemName? {
   ItemName.parse("{reference.repository?.full_name else ""}#{reference.number}", home)
 }
 
-fn Record.deed(self, kind: KnownKind, home: Repository) -> Deed? {
+fn Record.deed(self, kind: KnownKind, state: Str, home: Repository) -> Deed? {
   body = @body else ""
   match kind {
     :commented => :comment(body)
-    :reviewed => match @state.lower_ascii() {
+    :reviewed => match state.lower_ascii() {
       "approved" => :review(:approved, body)
       "changes_requested" => :review(:changes_requested, body)
       // A pending review hasn't been sent, and a blank one only holds comments on lines.
@@ -214,46 +214,47 @@ fn numbered(posts: [List<Entry>]) -> List<Entry> {
   entries
 }
 
-// GitHub overwrites the state of a review that's dismissed, so this puts back the one that it had.
 fn known_records(rows: [RawJson]) -> List<(KnownKind, Record)> {
-  var records = List<(KnownKind, Record)>(), old_states = Map<Int?, Text>()
-  for raw in rows {
-    kind = KnownKind.from_name(decode<Kind>(raw).event) else continue
-    record = decode<Record>(raw)
-    if record.dismissed_review is some(review) {
-      _ = old_states.get_or_insert(review.review_id, review.state)
-    }
+  rows.filter_map(
+    raw => some((try KnownKind.from_name(decode<Kind>(raw).event), decode<Record>(raw)))
+  )
+}
 
-    records.push((kind, record))
+// GitHub overwrites the state of a review that's dismissed. This gives what it was, by its id.
+fn old_states(records: [(KnownKind, Record)]) -> Map<Int?, Text> {
+  var states = Map<Int?, Text>()
+  for (_, record) in records {
+    review = record.dismissed_review else continue
+    if not states.has(review.review_id) { states[review.review_id] = review.state }
   }
 
-  for edit known in records {
-    if known.0 == :reviewed and old_states.get(known.1.id) is some(state) { known.1.state = state }
-  }
-
-  records
+  states
 }
 
 pub fn timeline(edit api: Api, repository: Repository, summary: Summary) -> List<Entry> {
   base = path_of(repository)
   rows = get_entries(edit api, "{base}/issues/{summary.number}/timeline?per_page=100")
   var posts = List<List<Entry>>(), unplaced = line_comments(edit api, repository, summary)
-  for (kind, record) in known_records(rows) {
+  records = known_records(rows)
+  dismissed = old_states(records)
+  for (kind, record) in records {
+    review_id = if kind == :reviewed { record.id } else { none }
     var entries = List<Entry>()
 
     // A review's comments are dated from their drafting, but nobody saw them until it was sent.
-    if kind == :reviewed and record.id is not none {
-      comments = unplaced.swap_remove(record.id) else []
+    if review_id is not none {
+      comments = unplaced.swap_remove(review_id) else []
       if record.submitted_at is some(at) {
         entries += comments.map(comment => Entry { ..comment, at, is_in_order: true })
       }
     }
 
-    if record.deed(kind, repository) is some(deed) {
+    if record.deed(kind, dismissed.get(review_id) else record.state, repository) is some(deed) {
       entries.push(Entry {
         ..record.entry(deed, is_in_review: kind == :reviewed),
         is_in_order: true,
-        review_id: if kind == :reviewed { record.id } else { none },
+        review_id,
+        is_dismissed: dismissed.has(review_id),
       })
     }
 

@@ -127,7 +127,9 @@ const dismissals_page = `
 test "a dismissed review is what its dismissal says it was, or else a comment" {
   var api = tracker()
   with Http = serving([dismissals_page]) {
-    expect timeline(edit api, home, item(1, []).summary).map(entry => entry.deed) == [
+    entries = timeline(edit api, home, item(1, []).summary)
+    expect entries.map(entry => entry.is_dismissed) == [true, true, false, false]
+    expect entries.map(entry => entry.deed) == [
       :review(:approved, "A"),
       :review(:changes_requested, ""),
       :comment("C"),

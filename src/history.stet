@@ -4,7 +4,7 @@ part proofs/history
 import ./config { Config }
 import ./names { ItemName, Repository }
 import ./project {
-  Account, CheckResult, Deed, Entry, Item, Project, Summary, Timeline, Trace, Verdict, traces,
+  Account, CheckResult, Entry, Item, Project, Summary, Timeline, Trace, Verdict, traces,
 }
 import ./turns { Act, Event, Role, Source, Tone }
 import ./wording
@@ -377,8 +377,8 @@ pub fn Reader.events(self, item: Item, timeline: Timeline) -> List<Event> {
   without_excess_links(@events_from(item.summary, entries, timeline.read_at, item.check_results()))
 }
 
-// An entry, with the events that it makes. Most labels make none, since they change no turn.
-pub data Step { trace: Trace, at: Moment, role: Role, deed: Deed, events: List<Event> }
+// A dated entry, with the events that it makes. Most labels make none, since they change no turn.
+pub data Step { trace: Trace, entry: Entry, role: Role, events: List<Event> }
 
 pub fn Step.comeback(self) -> Event? { @events.first_where(event => event.is_comeback()) }
 
@@ -386,7 +386,7 @@ fn Reader.step_for(self, dated: Entry, trace: Trace, summary: Summary) -> Step {
   claim if @is_contributor_comment(dated) { has_comeback(result) == not @is_vote(dated, summary) }
 
   events = @events_in(dated, summary)
-  Step { trace, at: dated.at, role: @role_of(dated.by), deed: dated.deed, events }
+  Step { trace, entry: dated, role: @role_of(dated.by), events }
 }
 
 fn Reader.steps_from(self, summary: Summary, entries: [Entry], read_at: Moment) -> List<Step> {
@@ -398,7 +398,7 @@ fn Reader.steps_from(self, summary: Summary, entries: [Entry], read_at: Moment) 
 
   (dated, found) = (@with_commits_dated(entries, summary, read_at), traces(entries))
   var steps = List.filled_by(entries.size, index => @step_for(dated[index], found[index], summary))
-  steps.sort_by(step => step.at)
+  steps.sort_by(step => step.entry.at)
   steps
 }
 

@@ -4,7 +4,7 @@ import ./history { Step }
 import ./turns { Event, Role }
 
 fn is_maintainers_act(step: Step, config: Config) -> Bool {
-  step.role == :maintainer and match step.deed {
+  step.role == :maintainer and match step.entry.deed {
     :comment(_) | :review(_, _) => true
     :labeled(label) => config.sets_aside(label)
     else => false
@@ -17,7 +17,7 @@ fn labeled_before(labels: [Text], steps: [Step], config: Config) -> List<Bool> {
   var present = Set.of(labels.filter(label => config.sets_aside(label)))
   var was_labeled = List.filled(steps.size, false)
   for index, step in reverse steps {
-    match step.deed {
+    match step.entry.deed {
       :labeled(label) => _ = present.swap_remove(label)
       :unlabeled(label) if config.sets_aside(label) => present.add(label)
       else => {}
@@ -69,8 +69,8 @@ pub fn replay(
 
 spec fn acts(step: Step, config: Config) -> Bool {
   step.role == :maintainer
-    and (step.deed is :comment(_) | :review(_, _)
-      or (step.deed is :labeled(label) and config.sets_aside(label)))
+    and (step.entry.deed is :comment(_) | :review(_, _)
+      or (step.entry.deed is :labeled(label) and config.sets_aside(label)))
 }
 
 pub spec fn has_acted_last(opened_by: Role, steps: [Step], config: Config) -> Bool {

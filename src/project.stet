@@ -37,6 +37,7 @@ pub data Entry {
   // none in an entry saved before this was recorded.
   is_in_review: Bool? = none,
   review_id: Int? = none,  // Only a review's own entry has one.
+  is_dismissed: Bool = false,
 }
 
 // Whether it's neither a review nor a comment on a line. Returns none if that can't be told.

@@ -110,7 +110,7 @@ spec fn Reader.is_vote(self, entry: Entry, summary: Summary) -> Bool {
 
 spec fn is_comeback_for(step: Step, entry: Entry) -> Bool {
   has_comeback(step)
-    and step.at == entry.at
+    and step.entry.at == entry.at
     and step.trace.at == entry.at
     and step.trace.by == entry.by.login
 }
