@@ -17,6 +17,7 @@ data Thread {
   entries: List<Text> = [],
   review_states: List<Text> = [],  // A review's id is its position here.
   line_comments: List<Text> = [],
+  commit_count: Int = 0,
   check_runs: List<Text> = [],
   closed_at: Moment? = none,
 }
@@ -156,8 +157,23 @@ pub fn Github.commit(edit self, number: Int, day: Int, dated: Int) {
   edit thread = @threads.get(number) else panic("it was opened")
   thread.updated_at = february(day)
   signature = json.object().put("name", "Bob Jones").put("date", february(dated)).finish()
-  entry = json.object().put("event", "committed").raw("author", signature)
+  thread.commit_count += 1
+  entry = json.object()
+    .put("event", "committed")
+    .put("html_url", "https://tracker.example/commit/{thread.commit_count}")
+    .raw("author", signature)
   thread.entries.push(entry.raw("committer", signature).finish())
+}
+
+pub fn Github.drop_commits(edit self, number: Int) {
+  edit thread = @threads.get(number) else panic("it was opened")
+  thread.entries.retain(entry => not entry.contains(`"event":"committed"`))
+}
+
+pub fn Github.rebase(edit self, number: Int, day: Int) {
+  @drop_commits(number)
+  @commit(number, day, dated: day)
+  @push(number, day, "bob")
 }
 
 // As on GitHub, this leaves `updated_at` alone.

@@ -1150,6 +1150,42 @@ test "my dismissals leave each turn and wait as it was, or else hand me the turn
   })
 }
 
+// ## Rebases
+
+// Ann requests changes on the 2nd, Bob pushes on the 3rd, and a list is run.
+fn with_met_request(scene: fn()) {
+  with_new_items(is_pull_request: true, () => {
+    Peers.review(1, day: 2, "ann", "changes_requested")
+    Peers.commit(1, day: 3, dated: 3)
+    expect status(1) == "Waiting on you, since bob pushed on 2027-02-03"
+    wait(48h)
+    scene()
+  })
+}
+
+test "a rebase doesn't restart my wait" {
+  with_met_request(() => {
+    if each(false, true) { age_cache() }
+    Peers.rebase(1, day: 30)
+    expect status(1) == "Waiting on you, since bob pushed on 2027-02-03"
+    Peers.comment(1, day: 31, "stale[bot]", "Is this still wanted?")
+    expect status(1) == "Waiting on you, since bob pushed on 2027-02-03"
+  })
+}
+
+test "a rebase is still a coming back" {
+  with_met_request(() => {
+    if each(false, true) {
+      Peers.review(1, day: 4, "ann", "changes_requested")
+    } else {
+      expect_prints("--aside 1", "#1 is set aside\n")
+    }
+
+    Peers.rebase(1, day: 30)
+    expect status(1) == "Waiting on you, since bob pushed on 2027-03-02"
+  })
+}
+
 // ## Keeping the marks
 
 fn marks_file() -> Text {
