@@ -1186,6 +1186,31 @@ test "a rebase is still a coming back" {
   })
 }
 
+// Each day has a stroke, and says whether the commits so far go before it.
+type Rewrites = List<(Stroke, Bool)> where it.size <= 5
+
+test "once a list has read some commits, it doesn't matter when the timeline loses them" (
+  days: Rewrites,
+  is_draft: Bool,
+) {
+  set_time_limit(120s)
+  with_new_items(is_pull_request: true, () => {
+    lists = [false, true].map(loses_commits => {
+      open_pull_request(is_draft, [:reviews(:changes_requested, none), :commits(3)])
+      var lines: List<Text> = [waiting_line(cache: "cache-{loses_commits}")]
+      for index, (stroke, is_rewritten) in days {
+        if loses_commits and is_rewritten { Peers.drop_commits(1) }
+        play(stroke, day: 4 + index)
+        lines.push(waiting_line(cache: "cache-{loses_commits}"))
+      }
+
+      lines
+    })
+
+    expect lists[0] == lists[1]
+  })
+}
+
 // ## Keeping the marks
 
 fn marks_file() -> Text {

@@ -125,6 +125,11 @@ fn commit_dates(entries: [Entry]) -> List<Moment> {
 pub fn Item.replace_timeline(edit self, take entries: List<Entry>, now: Moment) {
   claim @current_timeline() is some(timeline) and timeline.entries == old entries
 
+  // **No commit that has been read is forgotten.**
+  claim if old @timeline is some(known) and @timeline is some(timeline) {
+    has_commits_of(timeline.entries, known.entries)
+  }
+
   // **Only a change in the commits moves `read_at`.** Otherwise a robot's comment, which has the
   // timeline read again, could make a commit's date believable and so move a wait.
   claim if old @timeline is some(known)
@@ -189,4 +194,13 @@ pub fn Project.replace_list(edit self, summaries: [Summary], now: Moment) {
   home = @repository
   open = Set.of(@items.keys())
   @other_blockers.retain((name, _) => not (name.repository == home and open.has(name.number)))
+}
+
+spec fn has_commits_of(entries: [Entry], others: [Entry]) -> Bool {
+  every other in others {
+    other.deed != :committed or any entry in entries {
+      (entry.deed, entry.at, entry.by.login, entry.url)
+        == (other.deed, other.at, other.by.login, other.url)
+    }
+  }
 }
