@@ -23,7 +23,7 @@ Build it with `stet release -o out/whose-turn`, and keep that folder together.
     out/whose-turn ann/kite --time 40m
     out/whose-turn ann/kite --all         # every open item, and whose turn it is
 
-Set `GITHUB_TOKEN` to a token that can read the project. Without one, GitHub allows 60 calls an hour, so a large project takes several runs, each going on where the last stopped. For GitHub Enterprise, set `GITHUB_API_URL` too. The program only reads from the tracker. It keeps what it has read in `~/.cache/whose-turn` (or under `XDG_CACHE_HOME`), which is safe to delete.
+Set `GITHUB_TOKEN` to a token that can read the project. Without one, GitHub allows 60 calls an hour, so a large project takes several runs, each going on where the last stopped. For GitHub Enterprise, set `GITHUB_API_URL` too. The program only reads from the tracker. It keeps what it has read in `~/.cache/whose-turn` (or under `XDG_CACHE_HOME`). That's safe to delete, except that it's the only record of a push whose commits a rebase has since taken out of the timeline. Without it, or if no list read that push, your wait may date from the rebase.
 
 It exits with 0 for a current list, 1 if it can't make one, 2 for a mistake in the command or the config, and 3 for a list that's incomplete. Such a list says so in its first line.
 

@@ -222,7 +222,10 @@ fn Reader.with_commits_dated(
 
     edit entry = dated[index]
     if entry.deed == :committed {
-      if not (latest <= entry.at <= read_at) { entry.at = latest }
+      if not (latest <= entry.at <= min(read_at, entry.kept_from else read_at)) {
+        entry.at = latest
+      }
+
       if @role_of(entry.by) != :robot { entry.by = summary.author }
     }
 

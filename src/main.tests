@@ -1186,6 +1186,19 @@ test "a rebase is still a coming back" {
   })
 }
 
+test "a rebase doesn't make a lost commit's date believable" {
+  with_new_items(is_pull_request: true, () => {
+    Peers.review(1, day: 2, "ann", "changes_requested")
+    Peers.commit(1, day: 3, dated: 30)
+    was = status(1)
+    wait(96h)
+    for day in 31..=32 {
+      Peers.rebase(1, day)
+      expect status(1) == was
+    }
+  })
+}
+
 // Each day has a stroke, and says whether the commits so far go before it.
 type Rewrites = List<(Stroke, Bool)> where it.size <= 5
 

@@ -1,5 +1,6 @@
 // What the tracker has said about a project. Nothing in it depends on the maintainer's config, so
 // the config can change without anything being fetched again.
+import ./lost_commits
 import ./names { ItemName, Repository }
 
 pub data Account { login: Text, is_bot: Bool = false, is_member: Bool = false }
@@ -38,6 +39,8 @@ pub data Entry {
   is_in_review: Bool? = none,
   review_id: Int? = none,  // Only a review's own entry has one.
   is_dismissed: Bool = false,
+  // For a commit that the tracker no longer lists, the `read_at` of the last timeline that had it.
+  kept_from: Moment? = none,
 }
 
 // Whether it's neither a review nor a comment on a line. Returns none if that can't be told.
@@ -123,7 +126,8 @@ fn commit_dates(entries: [Entry]) -> List<Moment> {
 }
 
 pub fn Item.replace_timeline(edit self, take entries: List<Entry>, now: Moment) {
-  claim @current_timeline() is some(timeline) and timeline.entries == old entries
+  claim @current_timeline() is some(timeline)
+    and adds_only_lost_commits(timeline.entries, old entries)
 
   // **No commit that has been read is forgotten.**
   claim if old @timeline is some(known) and @timeline is some(timeline) {
@@ -133,13 +137,15 @@ pub fn Item.replace_timeline(edit self, take entries: List<Entry>, now: Moment) 
   // **Only a change in the commits moves `read_at`.** Otherwise a robot's comment, which has the
   // timeline read again, could make a commit's date believable and so move a wait.
   claim if old @timeline is some(known)
-      and commit_dates(known.entries) == commit_dates(old entries) {
-    @timeline?.read_at == known.read_at
+      and @timeline is some(timeline)
+      and commit_dates(known.entries) == commit_dates(timeline.entries) {
+    timeline.read_at == known.read_at
   }
 
   var read_at = now
-  if @timeline is some(known) and commit_dates(known.entries) == commit_dates(entries) {
-    read_at = known.read_at
+  if @timeline is some(known) {
+    entries = lost_commits.restore(known, entries)
+    if commit_dates(known.entries) == commit_dates(entries) { read_at = known.read_at }
   }
 
   @timeline = Timeline { version: @summary.version, read_at, entries, predates_dismissals: false }
@@ -196,11 +202,17 @@ pub fn Project.replace_list(edit self, summaries: [Summary], now: Moment) {
   @other_blockers.retain((name, _) => not (name.repository == home and open.has(name.number)))
 }
 
-spec fn has_commits_of(entries: [Entry], others: [Entry]) -> Bool {
+pub spec fn has_commits_of(entries: [Entry], others: [Entry]) -> Bool {
   every other in others {
     other.deed != :committed or any entry in entries {
       (entry.deed, entry.at, entry.by.login, entry.url)
         == (other.deed, other.at, other.by.login, other.url)
     }
   }
+}
+
+pub spec fn is_listed(entry: Entry) -> Bool { entry.deed != :committed or entry.kept_from is none }
+
+pub spec fn adds_only_lost_commits(entries: [Entry], fetched: [Entry]) -> Bool {
+  entries.filter(is_listed) == fetched.filter(is_listed)
 }

@@ -4,7 +4,7 @@ import ./api { Api, Trouble }
 import ./config { Config }
 import ./github
 import ./names { ItemName }
-import ./project { Checks, Item, Project, Timeline }
+import ./project { Checks, Item, Project, Timeline, adds_only_lost_commits }
 import ./standings
 
 // After this many outages, the tracker is taken to be down, and not just slow on one item.
@@ -73,7 +73,7 @@ fn update_closed_blockers(edit project: Project, edit api: Api) {
 }
 
 fn perform(edit project: Project, edit api: Api, fetch: Fetch) {
-  // **What it keeps is what the tracker has just said.**
+  // **What it keeps is what the tracker has just said,** and the commits that it has lost.
   claim if succeeds and fetch == :list {
     last github.open_items returned summaries
       and (every summary in summaries { project.items.has(summary.number) })
@@ -86,7 +86,7 @@ fn perform(edit project: Project, edit api: Api, fetch: Fetch) {
     last github.timeline returned entries
       and project.items.get(number) is some(item)
       and item.current_timeline() is some(timeline)
-      and timeline.entries == entries
+      and adds_only_lost_commits(timeline.entries, entries)
   }
 
   claim if succeeds and fetch is :blocker(name) {
