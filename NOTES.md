@@ -56,7 +56,7 @@ An item that's set aside doesn't count as waiting on me, in any rule. A vote isn
 - The next list reads again each pull request's timeline that an earlier version saved. Until then it has no dismissals, and a comment there is a vote only if its address tells it from a review.
 - A comment on a line of the code counts from when its review was sent, just before the review's verdict. If the timeline lacks that review, it counts from when it was written.
 - A commit counts as a push by the item's author, unless a robot wrote it. Whatever its own date says, it stays between what people did before and after it in the timeline. One that's dated in the future takes the time of the last thing that a person did before it, and keeps that until the commits change.
-- A commit that a list has read keeps its place and its time after the timeline loses it. The rebase that lost it is still a coming back.
+- A commit that a list has read keeps its place and its time after the timeline loses it, even if the pull request was closed meanwhile. So the cache keeps closed pull requests' timelines. The rebase that lost it is still a coming back.
 - Only the latest commit's checks are replayed, so a failure that a later push mended doesn't restart the wait. A canceled check isn't a failure.
 - A check failed before a promise or an approval if it finished in an earlier second, whatever date its commit has.
 - GitHub's own "blocked by" links count, as do "blocked on", "waiting on" and "waiting for". A denial, such as "no longer blocked by #3" or "we don't depend on #3", lifts one. "This blocks #3" and "I don't think it's blocked by #3" do nothing, and a link in a description dates from the opening.

@@ -45,7 +45,7 @@ fn Lost.count_above(self, entry: Entry, trace: Trace) -> Int? {
 }
 
 pub fn restore(known: Timeline, take fetched: List<Entry>) -> List<Entry> {
-  if not known.entries.any(entry => entry.deed == :committed) { return fetched }
+  if not known.has_commits() { return fetched }
 
   (lost, found) = (Lost(known, fetched), traces(fetched))
   var entries = List<Entry>(), restored = 0, copied = 0

@@ -1173,6 +1173,16 @@ test "a rebase doesn't restart my wait" {
   })
 }
 
+test "a push still counts after its pull request has been closed, reopened and rebased" {
+  with_met_request(() => {
+    Peers.close(1, day: 5)
+    expect counts().starts_with("ann/kite: 2 waiting on you")
+    Peers.reopen(1, day: 10, "ann")
+    Peers.rebase(1, day: 30)
+    expect status(1) == "Waiting on you, since ann reopened it on 2027-02-10"
+  })
+}
+
 test "a rebase is still a coming back" {
   with_met_request(() => {
     if each(false, true) {

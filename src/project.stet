@@ -106,6 +106,8 @@ pub data Timeline {
   predates_dismissals: Bool = true,
 }
 
+pub fn Timeline.has_commits(self) -> Bool { @entries.any(entry => entry.deed == :committed) }
+
 pub data CheckResult { name: Text, at: Moment, has_failed: Bool, url: Text = "" }
 pub data Checks { head: Text, read_at: Moment, results: List<CheckResult> }
 
@@ -170,6 +172,8 @@ pub data Project {
   items: Map<Int, Item> = Map(),
   // Blockers that aren't among `items`, because they're closed or in another project.
   other_blockers: Map<ItemName, BlockerState> = Map(),
+  // The timelines with commits of items that have closed, since one may be reopened and rebased.
+  closed_timelines: Map<Int, Timeline> = Map(),
 }
 
 pub fn Project.has_open(self, name: ItemName) -> Bool {
@@ -191,14 +195,23 @@ pub fn Project.unread(self) -> List<Int> {
 // Keeps what was read of the items that are still open.
 pub fn Project.replace_list(edit self, summaries: [Summary], now: Moment) {
   @listed_at = now
+  open = Set.of(summaries.map(summary => summary.number))
+  for number, item in @items {
+    if not open.has(number) and item.timeline is some(timeline) and timeline.has_commits() {
+      @closed_timelines[number] = timeline
+    }
+  }
+
   @items = Map.of(summaries, summary => {
     known: read Item? = @items.get(summary.number)
-    (summary.number, Item { summary, timeline: known?.timeline, checks: known?.checks })
+    timeline = known?.timeline else @closed_timelines.get(summary.number)
+    (summary.number, Item { summary, timeline, checks: known?.checks })
   })
 
-  // One that has been reopened will have a new time when it closes again.
+  @closed_timelines.retain((number, _) => not open.has(number))
+
+  // A blocker that has been reopened will have a new time when it closes again.
   home = @repository
-  open = Set.of(@items.keys())
   @other_blockers.retain((name, _) => not (name.repository == home and open.has(name.number)))
 }
 
