@@ -853,6 +853,28 @@ test "a maintainer's +1 isn't a vote" {
   })
 }
 
+test "the author's vote brings back an item that's set aside, if it answers my question" {
+  with_popular_items(() => {
+    has_label = each(true, false)
+    if has_label { Peers.label(1, day: 2, "ann", "labeled", "help wanted") }
+    Peers.comment(1, day: 3, "ann", "Does it still happen?")
+    Peers.comment(1, day: 4, "cy", "No.")
+    Peers.comment(1, day: 5, "ann", "Thanks.")
+    if not has_label {
+      _ = run_command("ann/kite")
+      expect_prints("--aside 1", "#1 is set aside\n")
+    }
+
+    Peers.comment(1, day: 6, "cy", "+1")
+    expect status(1) == if has_label { "Set aside by a label" } else { "Set aside" }
+    Peers.comment(1, day: 7, "bob", "Same here")
+    expect status(1) == "Waiting on you, since bob replied on 2027-02-07"
+
+    expect_prints("--aside 1", "#1 is set aside\n")
+    expect status(1) == "Set aside"
+  })
+}
+
 data Cached is Bytes { project: Project }
 
 // Leaves the cache as an earlier version would have. One from before votes ends each entry's
