@@ -417,6 +417,7 @@ test "nor to a comment on a line that was dated from its drafting" {
 table Happening | by: Account | deed: Deed                              | returns: Bool = false | acts: Bool = false {
   nudge         | cy          | Deed.comment("Mine broke.")             | true
   vote          | cy          | Deed.comment("+1")
+  authors_vote  | bob         | Deed.comment("Same here")
   push          | bob         | Deed.committed                          | true
   remark        | ann         | Deed.comment("Thanks.")                 | false                 | true
   request       | ann         | Deed.comment("Which version?")          | false                 | true
@@ -437,6 +438,8 @@ type Model {
   mark: Hold? = none,
   has_label: Bool = false,
   has_acted: Bool = false,
+  // Who has commented since my last request for details, if I've made one.
+  heard: List<Account>? = none,
 }
 
 fn Model.hold(self) -> Hold? {
@@ -450,13 +453,19 @@ fn Model.see(edit self, happening: Happening, day: Int, holder: Holder) {
     @mark = none
   }
 
-  if happening.returns {
+  var answers = false
+  if happening == :request { @heard = some([]) }
+  if happening is :nudge | :vote | :authors_vote and edit @heard is some(heard) {
+    answers = heard.is_empty() or (happening.by == bob and not heard.has(bob))
+    heard.push(happening.by)
+  }
+
+  if happening.returns or answers {
     if @hold() is some(:label | :mark(none)) { @since = day }
     @mark = none
     @has_acted = false
   }
 
-  if happening == :vote and holder != @holder { @has_acted = false }
   if happening.acts { @has_acted = true }
   if happening.deed is :labeled(_) { @has_label = true }
   if happening.deed is :unlabeled(_) { @has_label = false }
@@ -525,6 +534,22 @@ test "that holds for any three things that follow a mark or a label" {
       for third in Happening.all {
         expect_as_model([start, (first, :nothing), (second, :nothing), (third, :lists)])
       }
+    }
+  }
+}
+
+test "and for any two, where a request may still be answered" {
+  start: List<(Happening, Command)> = [
+    (:request, :nothing),
+    (each(Happening.nudge, Happening.vote, Happening.push, Happening.promise), :nothing),
+    (
+      each(Happening.remark, Happening.my_label),
+      each(Command.lists, Command.marks, Command.marks_for(3)),
+    ),
+  ]
+  for first in Happening.all {
+    for second in Happening.all {
+      expect_as_model(start + [(first, Command.nothing), (second, Command.lists)])
     }
   }
 }
