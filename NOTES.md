@@ -2,8 +2,6 @@
 
 ## Open questions
 - Should a draft that I approved on day 2 wait since day 1 once a push dismisses the approval? The ticket's case 4 says so. But the draft was its author's until day 2, and waits from then before the dismissal. Rule 17 outranks the case, so it stays day 2.
-- Should a vote still answer a request for details? The ticket says that it isn't coming back, but doesn't name rules 2 and 9, and "Same here." can be a real answer. So it does, and returns the turn, even on a pull request that's waiting for changes or a check. That includes a "👍" under a review that says "Please rebase".
-- Should a label hide a vote that returned the turn as an answer? I take it that rule 2 forbids that, so it doesn't until a maintainer acts again. But a vote on an item that's already set aside ends no hold, even if it's an answer, since there's no turn to return.
 
 ## Rules that must always hold
 1. A robot's comment never changes whose turn it is or resets the wait.
@@ -17,15 +15,16 @@
 9. The author's answer to my request returns the turn to me, whoever commented in between.
 10. A comment or review that finds an item waiting on me, and leaves it so, never restarts my wait.
 11. Nothing that a contributor writes on one item makes a run ask about more than 20 blockers.
-12. No mark hides a contributor's coming back that was unread when I made it, and no label hides one that came after a maintainer last acted.
+12. No mark hides a contributor's coming back that was unread when I made it, and no label hides one that came after a maintainer last acted. For a label, "after" goes by the timeline's order.
 13. A robot's comment never sets an item aside or brings it back.
 14. A mark that was confirmed is never lost.
 15. A comment that says anything more than a vote counts as an ordinary comment.
 16. The rules about votes change no turn, wait or wording on an item whose timeline has none.
 17. Dismissing a review changes no turn or wait from before the dismissal.
 18. While I keep the cache, a push that a list has read never stops counting.
+19. No mark or label hides a new answer to my request for details, even a vote.
 
-An item that's set aside doesn't count as waiting on me, in any rule. A vote isn't a contributor's coming back, in any rule.
+An item that's set aside doesn't count as waiting on me, in any rule. A vote isn't a contributor's coming back, except that for marks and labels, one that answers a request for details is.
 
 ## Other rules
 - Not every reply of a maintainer's hands over the turn. A request does, and so does a reply to a contributor's question. "Confirmed, that's a bug" leaves the turn where it was.
@@ -49,7 +48,7 @@ An item that's set aside doesn't count as waiting on me, in any rule. A vote isn
 - In a timeline that an earlier version saved, all that one person wrote in one second counts as one review, until it's read again.
 - A maintainer's own item is theirs, unless it's blocked, or a contributor has joined in and been asked or replied to. The same goes for a robot's item.
 - A robot's labels, reviews, links and pushes neither ask nor answer. Any push clears the failed checks.
-- A contributor comes back by commenting, pushing, asking for a review, marking a draft ready or reopening. Their review counts as a comment. A vote doesn't.
+- A contributor comes back by commenting, pushing, asking for a review, marking a draft ready or reopening. Their review counts as a comment.
 - A vote is a contributor's comment whose whole text is "+1", ":+1:", "👍", "me too", "same here" or "bump", ignoring case, white space around it and any run of "." and "!" at its end. "+1 !" and a thumb with a skin tone are other wordings. A review, a comment on a line and a description are never votes.
 - A vote that answers a request for details settles only that. A request for changes or a failed check counts again once a maintainer acts.
 - On a maintainer's or a robot's item, a voter has joined in, and can be asked for something. A vote never hands such an item to a contributor.

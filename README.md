@@ -38,7 +38,7 @@ An item that's set aside isn't waiting on you, and stays out of the evening, but
 
 Marks are kept in `~/.local/state/whose-turn` (or under `XDG_STATE_HOME`), for each project and tracker, and outlive the cache. A command or a list that can't read or save them exits with 1.
 
-**By a label.** Name labels in the config's `aside_labels`. Such a label sets an item aside, whoever put it on, if a maintainer has opened the item, commented, reviewed or put such a label on since a contributor last opened it or came back. So a contributor's comment brings it back, unless it's a vote, and your reply sets it aside again. `--back` doesn't lift a label.
+**By a label.** Name labels in the config's `aside_labels`. Such a label sets an item aside, whoever put it on, if a maintainer has opened the item, commented, reviewed or put such a label on since a contributor last opened it or came back. So a contributor's comment brings it back, unless it's a vote that answers nothing, and your reply sets it aside again. `--back` doesn't lift a label.
 
 **The wait afterwards.** If a contributor's coming back ends a label's hold, or a mark with no date, your wait begins there. Otherwise the item gets back the wait that it had, unless the turn changed hands or it was reopened. Where a mark and a label both hold, the mark decides.
 
@@ -51,7 +51,7 @@ Case, white space around the text, and any run of "." and "!" at its end are ign
 
 A vote isn't coming back. It doesn't end a mark or a label's hold, or hand you an item that's waiting for changes, for a failed check to be mended, or after your reply to a question.
 
-But a vote can answer your request for details, as any comment can. It then returns the turn, and no label sets the item aside until a maintainer acts again.
+But a vote can answer your request for details, as any comment can. It then returns the turn, and counts as coming back for marks and labels. One that a list had read before you made a mark doesn't end it.
 
 ## Your estimates
 Put them in `whose-turn.json` in the working folder, or name another file with `--config`. Every field is optional.

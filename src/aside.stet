@@ -51,18 +51,12 @@ fn with_hold(
   claim if (old standing).hold is none { hides_nothing(result.0, item, reader, marks) }
 
   summary = item.summary
-  steps = reader.steps(summary, timeline_of(item))
+  steps = reader.steps(summary, timeline_of(item), standing.answering_votes)
   mark: read Mark? = marks.by_item.get(standing.number)
   ending = mark?.ending(standing.turn, steps, item.check_results(), now)
   if standing.turn.holder != :maintainer { return (standing, ending) }
 
-  by_label = labels.replay(
-    reader.role_of(summary.author),
-    summary.labels,
-    steps,
-    standing.returning_vote,
-    reader.config,
-  )
+  by_label = labels.replay(reader.role_of(summary.author), summary.labels, steps, reader.config)
   if mark is some(holding) and ending is none {
     standing.hold = :mark(holding.until)
   } else if by_label.holds_now {
@@ -193,13 +187,12 @@ spec fn differs_only_in_hold(now: Standing, was: Standing) -> Bool {
 
 spec fn hides_nothing(held: Standing, item: Item, reader: Reader, marks: Marks) -> Bool {
   timeline = item.current_timeline() else return false
-  steps = reader.steps(item.summary, timeline)
+  steps = reader.steps(item.summary, timeline, held.answering_votes)
   match held.hold {
     none => true
     some(:mark(_)) =>
       marks.by_item.get(held.number) is some(mark) and has_seen_every_comeback(mark, steps)
     some(:label) => labels.has_acted_last(reader.role_of(item.summary.author), steps, reader.config)
-      and labels.has_acted_since(held.returning_vote, steps, reader.config)
   }
 }
 
@@ -223,5 +216,5 @@ pub proof fn robot_talk_changes_no_hold(
     one == other
   }
 
-  history.alike_items_have_same_steps(reader, a, b)
+  history.alike_items_have_same_steps(reader, a, b, standing.answering_votes)
 }

@@ -327,10 +327,13 @@ test "a label doesn't hide a vote that returned the turn, until a maintainer act
   expect standing_of(first_item(answered)).waits_on(:maintainer)
   expect hold_after(answered + [each(said(4, bob, "+1"), did(4, bot, :reopened))]) is none
   expect wait_after(answered + [said(4, bob, "Any update?")]).1 == 3
-  expect hold_after(answered + [said(4, ann, "Thanks."), said(5, bob, "+1")]) == :label
+
+  // The author's first vote is an answer too.
+  hold = hold_after(answered + [said(4, ann, "Thanks."), said(5, bob, "+1")])
+  expect hold == if answered[2].by == bob { some(Hold.label) } else { none }
 }
 
-test "a vote ends no hold, even if a request was never answered" {
+test "a vote ends a hold if a request was never answered, unless the mark had read it" {
   was = [
     label(1),
     said(2, ann, "Could you rebase?"),
@@ -338,7 +341,8 @@ test "a vote ends no hold, even if a request was never answered" {
     said(4, ann, "Good."),
   ]
   now = was[..] + [said(5, each(bob, cy), "+1")]
-  expect hold_after(now) == :label and lasts(after(was), after(now))
+  expect hold_after(now) is none and not lasts(after(was), after(now))
+  expect lasts(after(now), after(now + [said(6, cy, "+1")]))
 }
 
 test "a vote that came after a mark ends it once it's edited to say more" {

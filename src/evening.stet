@@ -14,8 +14,8 @@ pub data Standing {
   title: Text,
   url: Text = "",
   turn: Turn,
-  // The last vote that returned the turn, as an answer to a request for details.
-  returning_vote: Event? = none,
+  // The votes that answered a request for details.
+  answering_votes: List<Event> = [],
   hold: Hold? = none,
   blockers: List<ItemName> = [],
   // Blockers that don't count, because they're waiting on this item in turn.

@@ -381,18 +381,42 @@ pub fn Reader.events(self, item: Item, timeline: Timeline) -> List<Event> {
 }
 
 // A dated entry, with the events that it makes. Most labels make none, since they change no turn.
-pub data Step { trace: Trace, entry: Entry, role: Role, events: List<Event> }
-
-pub fn Step.comeback(self) -> Event? { @events.first_where(event => event.is_comeback()) }
-
-fn Reader.step_for(self, dated: Entry, trace: Trace, summary: Summary) -> Step {
-  claim if @is_contributor_comment(dated) { has_comeback(result) == not @is_vote(dated, summary) }
-
-  events = @events_in(dated, summary)
-  Step { trace, entry: dated, role: @role_of(dated.by), events }
+pub data Step {
+  trace: Trace,
+  entry: Entry,
+  role: Role,
+  events: List<Event>,
+  is_answering_vote: Bool,
 }
 
-fn Reader.steps_from(self, summary: Summary, entries: [Entry], read_at: Moment) -> List<Step> {
+// For marks and labels, a vote that answers a request for details is coming back too.
+pub fn Step.comeback(self) -> Event? {
+  @events.first_where(event => event.is_comeback() or @is_answering_vote)
+}
+
+fn Reader.step_for(self, dated: Entry, trace: Trace, summary: Summary, answers: [Event]) -> Step {
+  claim if @is_contributor_comment(dated) {
+    has_comeback(result) == (not @is_vote(dated, summary) or has_vote_among(result, answers))
+  }
+
+  claim if has_vote_among(result, answers) { has_comeback(result) }
+
+  events = @events_in(dated, summary)
+  is_answering_vote = events.any(event => event.act == :voted and answers.has(event))
+  Step { trace, entry: dated, role: @role_of(dated.by), events, is_answering_vote }
+}
+
+fn Reader.steps_from(
+  self,
+  summary: Summary,
+  entries: [Entry],
+  read_at: Moment,
+  answers: [Event],
+) -> List<Step> {
+  claim every step in result {
+    if has_vote_among(step, answers) { has_comeback(step) }
+  }
+
   claim every entry in entries {
     if @is_contributor_comment(entry) and not @is_vote(entry, summary) {
       any step in result { is_comeback_for(step, entry) }
@@ -400,13 +424,19 @@ fn Reader.steps_from(self, summary: Summary, entries: [Entry], read_at: Moment) 
   }
 
   (dated, found) = (@with_commits_dated(entries, summary, read_at), traces(entries))
-  var steps = List.filled_by(entries.size, index => @step_for(dated[index], found[index], summary))
+  var steps =
+    List.filled_by(entries.size, index => @step_for(dated[index], found[index], summary, answers))
   steps.sort_by(step => step.entry.at)
   steps
 }
 
-// The item's entries, dated and ordered as their events are.
-pub fn Reader.steps(self, summary: Summary, timeline: Timeline) -> List<Step> {
+// The item's entries, dated and ordered as their events are. `answers` are the votes that answered.
+pub fn Reader.steps(self, summary: Summary, timeline: Timeline, answers: [Event]) -> List<Step> {
+  // **A vote that answers is coming back.**
+  claim every step in result {
+    if has_vote_among(step, answers) { has_comeback(step) }
+  }
+
   // **No contributor's comment or review is lost,** unless it's a vote.
   claim every entry in timeline.entries {
     if @is_contributor_comment(entry) and not @is_vote(entry, summary) {
@@ -414,5 +444,5 @@ pub fn Reader.steps(self, summary: Summary, timeline: Timeline) -> List<Step> {
     }
   }
 
-  @steps_from(summary, without_robot_talk(timeline.entries, @robots), timeline.read_at)
+  @steps_from(summary, without_robot_talk(timeline.entries, @robots), timeline.read_at, answers)
 }

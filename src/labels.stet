@@ -32,32 +32,18 @@ fn labeled_before(labels: [Text], steps: [Step], config: Config) -> List<Bool> {
 // `endings` are the positions of the steps in which a contributor came back and so ended a hold.
 pub data LabelHolds { holds_now: Bool, endings: List<Int> }
 
-// `answer` is the last vote that returned the turn. It ended no hold, since there was none.
-pub fn replay(
-  opened_by: Role,
-  labels: [Text],
-  steps: [Step],
-  answer: Event?,
-  config: Config,
-) -> LabelHolds {
-  // **A label holds an item just if a maintainer has acted since a contributor last came back,**
-  // and since that vote.
+pub fn replay(opened_by: Role, labels: [Text], steps: [Step], config: Config) -> LabelHolds {
+  // **A label holds an item just if a maintainer has acted since a contributor last came back.**
   claim result.holds_now
-    == (labels.any(label => config.sets_aside(label))
-      and has_acted_last(opened_by, steps, config)
-      and has_acted_since(answer, steps, config))
+    == (labels.any(label => config.sets_aside(label)) and has_acted_last(opened_by, steps, config))
 
   was_labeled = labeled_before(labels, steps, config)
   var has_acted = opened_by == :maintainer, endings = List<Int>()
   for index, step in steps {
-    invariant has_acted
-      == (has_acted_last(opened_by, steps[..index], config)
-        and has_acted_since(answer, steps[..index], config))
+    invariant has_acted == has_acted_last(opened_by, steps[..index], config)
 
     if step.comeback() is not none {
       if has_acted and was_labeled[index] { endings.push(index) }
-      has_acted = false
-    } else if answer is some(vote) and step.events.has(vote) {
       has_acted = false
     } else if is_maintainers_act(step, config) {
       has_acted = true
@@ -79,11 +65,4 @@ pub spec fn has_acted_last(opened_by: Role, steps: [Step], config: Config) -> Bo
       acts(steps[act], config)
         and every later in act..steps.size { not history.has_comeback(steps[later]) }
     }
-}
-
-pub spec fn has_acted_since(answer: Event?, steps: [Step], config: Config) -> Bool {
-  vote = answer else return true
-  every index, step in steps {
-    not step.events.has(vote) or any act in index + 1..steps.size { acts(steps[act], config) }
-  }
 }

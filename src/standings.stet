@@ -191,7 +191,7 @@ fn History.standing(self, links: Links) -> Standing {
     title: @title,
     url: @opening.url,
     turn: conversation.turn,
-    returning_vote: conversation.returning_vote,
+    answering_votes: conversation.answering_votes,
     blockers: copy conversation.blockers(),
     circular_blockers,
     estimate: @estimate,

@@ -26,7 +26,7 @@ pub type Act =
   | linked(blocker: ItemName)
   | unlinked(blocker: ItemName)
   | blocker_closed(blocker: ItemName)
-  | voted  // A comment such as "+1". It isn't coming back, but it can answer a request for details.
+  | voted  // A comment such as "+1". It moves a turn only by answering a request for details.
   | dismissed_request(review_id: Int)
 
 // What an event was read from. A post is one comment, or one review with all its comments on lines,
@@ -162,8 +162,12 @@ fn Facts.note_contributor(edit self, act: Act, is_author: Bool) {
   }
 }
 
+fn Facts.awaits_answer(self, is_author: Bool) -> Bool {
+  @awaits_details or (@awaits_author and is_author)
+}
+
 fn Facts.note_any_answer(edit self, is_author: Bool) {
-  if @awaits_details or (@awaits_author and is_author) { @has_answer = true }
+  if @awaits_answer(is_author) { @has_answer = true }
   @awaits_details = false
   if is_author { @awaits_author = false }
 }
@@ -218,13 +222,13 @@ fn Post.leaves_turn(self, facts: Facts) -> Bool {
   facts.holder() == @turn.holder and not is_swap
 }
 
-// `post` is the one that the last event was in. `returning_vote` is the last vote that returned the
-// turn, which one can only do as an answer.
+// `post` is the one that the last event was in. `answering_votes` are the votes that answered a
+// request for details.
 pub type Conversation {
   facts: Facts,
   pub readonly turn: Turn,
   post: Post? = none,
-  pub readonly returning_vote: Event? = none,
+  pub readonly answering_votes: List<Event> = [],
 }
   claim @turn.holder == @facts.holder()
   claim if @post is some(post) and post.leaves_turn(@facts) { @turn == post.turn }
@@ -259,13 +263,14 @@ fn Conversation.after(take self, event: Event) -> Conversation {
 
   if event.role == :robot and event.act is :commented(_) | :approved { return self }
 
-  var facts = take @facts, post = take @post
+  var facts = take @facts, post = take @post, answering_votes = take @answering_votes
   if event.source is not :post(_) {
     post = none
   } else if post?.has(event) != true {
     post = Post { first: event, turn: @turn, blockers: facts.blockers }
   }
 
+  if event.act == :voted and facts.awaits_answer(event.is_by_author) { answering_votes.push(event) }
   facts.note(event)
   holder = facts.holder()
 
@@ -279,8 +284,7 @@ fn Conversation.after(take self, event: Event) -> Conversation {
     @turn
   }
 
-  returning_vote = if event.act == :voted and is_handover { some(event) } else { @returning_vote }
-  Conversation { facts, turn, post, returning_vote }
+  Conversation { facts, turn, post, answering_votes }
 }
 
 // `events` are what followed the opening, in the order in which they happened.

@@ -62,10 +62,10 @@ pub proof fn alike_items_have_same_events(reader: Reader, a: Item, b: Item) {
   }
 }
 
-pub proof fn alike_items_have_same_steps(reader: Reader, a: Item, b: Item) {
+pub proof fn alike_items_have_same_steps(reader: Reader, a: Item, b: Item, answers: [Event]) {
   require are_alike(a, b, reader.config)
   claim if a.timeline is some(one) and b.timeline is some(other) {
-    reader.steps(a.summary, one) == reader.steps(b.summary, other)
+    reader.steps(a.summary, one, answers) == reader.steps(b.summary, other, answers)
   }
 
   if a.timeline is some(one) and b.timeline is some(other) {
@@ -98,7 +98,13 @@ proof fn alike_items_have_same_members(a: Item, b: Item, robots: Set<Text>, conf
 // ## Coming back
 
 pub spec fn has_comeback(step: Step) -> Bool {
-  any event in step.events { turns.comes_back(event) and event.act is not :opened(_) }
+  any event in step.events {
+    (turns.comes_back(event) and event.act is not :opened(_)) or step.is_answering_vote
+  }
+}
+
+spec fn has_vote_among(step: Step, votes: [Event]) -> Bool {
+  any event in step.events { event.act == :voted and votes.has(event) }
 }
 
 spec fn Reader.is_vote(self, entry: Entry, summary: Summary) -> Bool {
