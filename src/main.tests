@@ -872,6 +872,8 @@ test "the author's vote brings back an item that's set aside, if it answers my q
 
     expect_prints("--aside 1", "#1 is set aside\n")
     expect status(1) == "Set aside"
+    Peers.comment(1, day: 8, "bob", "👍\u{fe0f}")
+    expect status(1) == "Set aside"
   })
 }
 
