@@ -256,7 +256,9 @@ test "any text can be read" (body: Text) {
 
 // ## Votes
 
-fn any_vote() -> Str { each("+1", ":+1:", "👍", "me too", "Same Here", "BUMP") }
+fn any_vote() -> Str {
+  each("+1", ":+1:", "👍", "👍\u{fe0f}", "me too", "Same Here", "BUMP")
+}
 
 test "a vote may have any case, white space around it, and stops and exclamation marks at its end" {
   space = each("", " ", "\r\n\t", "\u{a0}\u{3000}")
