@@ -49,7 +49,7 @@ An item that's set aside doesn't count as waiting on me, in any rule. A vote isn
 - A maintainer's own item is theirs, unless it's blocked, or a contributor has joined in and been asked or replied to. The same goes for a robot's item.
 - A robot's labels, reviews, links and pushes neither ask nor answer. Any push clears the failed checks.
 - A contributor comes back by commenting, pushing, asking for a review, marking a draft ready or reopening. Their review counts as a comment.
-- A vote is a contributor's comment whose whole text is "+1", ":+1:", "👍", "me too", "same here" or "bump", ignoring case, white space around it and any run of "." and "!" at its end. "+1 !" and a thumb with a skin tone are other wordings. A review, a comment on a line and a description are never votes.
+- A vote is a contributor's comment whose whole text is "+1", ":+1:", "👍" (with or without U+FE0F), "me too", "same here" or "bump", ignoring case, white space around it and any run of "." and "!" at its end. "+1 !" and a thumb with a skin tone are other wordings. A review, a comment on a line and a description are never votes.
 - A vote that answers a request for details settles only that. A request for changes or a failed check counts again once a maintainer acts.
 - On a maintainer's or a robot's item, a voter has joined in, and can be asked for something. A vote never hands such an item to a contributor.
 - The next list reads again each pull request's timeline that an earlier version saved. Until then it has no dismissals, and a comment there is a vote only if its address tells it from a review.

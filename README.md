@@ -47,7 +47,7 @@ A vote is a contributor's comment, even the author's, whose whole text is one of
 
     +1    :+1:    👍    me too    same here    bump
 
-Case, white space around the text, and any run of "." and "!" at its end are ignored. Any other wording counts as an ordinary comment. A review, a comment on a line of the code and a description are never votes, and nor is anything that a maintainer writes.
+Case, white space around the text, and any run of "." and "!" at its end are ignored, as is a U+FE0F after the thumb. Any other wording counts as an ordinary comment. A review, a comment on a line of the code and a description are never votes, and nor is anything that a maintainer writes.
 
 A vote isn't coming back. It doesn't end a mark or a label's hold, or hand you an item that's waiting for changes, for a failed check to be mended, or after your reply to a question.
 

@@ -13,7 +13,7 @@ const request_verbs: [Str] = [
 const requests: [Str] = ["can you", "could you", "would you", "let me know"]
 const nudges: [Str] = ["any update", "any updates", "any news", "any progress", "eta"]
 
-const votes: [Str] = ["+1", ":+1:", "👍", "me too", "same here", "bump"]
+const votes: [Str] = ["+1", ":+1:", "👍", "👍\u{fe0f}", "me too", "same here", "bump"]
 const vote_endings = ascii_set(".!")
 
 // "Will fix" and "working on it" are about the writer if they begin a clause, or follow one of
