@@ -1,6 +1,8 @@
 // A rebase takes commits out of a timeline, but they were still pushed. This puts back those that
 // had been read.
-import ./project { Entry, Timeline, Trace, traces }
+import ./project {
+  Entry, Timeline, Trace, adds_only_lost_commits, has_commits_of, is_listed, traces,
+}
 
 // `not_before` has, for each of `commits`, the latest time in the timeline as far as that commit.
 // `counts_above` says how many of them were above each other entry.
@@ -14,6 +16,9 @@ type Lost {
 fn identity(commit: Entry) -> (Moment, Text, Text) { (commit.at, commit.by.login, commit.url) }
 
 fn Lost.new(known: Timeline, fetched: [Entry]) -> Lost {
+  claim every commit in result.commits { not is_listed(commit) }
+  claim has_commits_of(fetched + result.commits, known.entries)
+
   listed = Set.of(fetched.filter(entry => entry.deed == :committed).map(identity))
   var lost = Lost { updated_at: known.version.updated_at }, latest = Moment.epoch()
   for index, trace in traces(known.entries) {
@@ -45,11 +50,17 @@ fn Lost.count_above(self, entry: Entry, trace: Trace) -> Int? {
 }
 
 pub fn restore(known: Timeline, take fetched: List<Entry>) -> List<Entry> {
+  claim has_commits_of(result, known.entries) and adds_only_lost_commits(result, old fetched)
+
   if not known.has_commits() { return fetched }
 
   (lost, found) = (Lost(known, fetched), traces(fetched))
   var entries = List<Entry>(), restored = 0, copied = 0
   for index, entry in fetched {
+    invariant copied <= index and entries.filter(is_listed) == fetched[..copied].filter(is_listed)
+    invariant every done in fetched[..copied] { entries.has(done) }
+    invariant every done in lost.commits[..restored] { entries.has(done) }
+
     above = max(restored, lost.count_above(entry, found[index]) else continue)
     entries += lost.commits[restored..above] + fetched[copied..index + 1]
     restored = above

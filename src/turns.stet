@@ -316,6 +316,9 @@ pub fn replay(opening: Event, events: [Event]) -> Conversation {
     }
   }
 
+  // **Each vote that answers is found.**
+  claim has_answering_votes(result, events, events.size)
+
   // **What a maintainer took on isn't a contributor's,** until something new hands it back.
   claim every start in 0..events.size {
     if is_still_taken_on(events, start) { result.turn.holder != :contributor }
@@ -338,6 +341,7 @@ pub fn replay(opening: Event, events: [Event]) -> Conversation {
   var conversation = Conversation(opening)
   for done, event in events {
     invariant identical(conversation, replayed(opening, events[..done]))
+    invariant has_answering_votes(conversation, events, done)
     invariant every request in 0..done {
       if is_open_request(events, request, done) { conversation.facts.awaits_details }
     }
@@ -419,6 +423,21 @@ pub proof fn vote_keeps_turn(opening: Event, events: [Event]) {
       and not stands([opening] + earlier, is_request, is_contributor_comment)
       and not (last.is_by_author and stands([opening] + earlier, is_request, is_author_comment)) {
     replay(opening, events).turn == replay(opening, earlier).turn
+  }
+}
+
+// **A dismissal changes no turn and no wait,** unless a maintainer withdraws a request that still
+// stood. All it can do then is to hand over a contributor's turn, with a wait that begins there.
+pub proof fn dismissal_only_withdraws(opening: Event, events: [Event]) {
+  require not events.is_empty()
+
+  spec (earlier, last) = (events[..events.size - 1], events[events.size - 1])
+  spec (was, now) = (replay(opening, earlier).turn, replay(opening, events).turn)
+  claim if last.act is :dismissed_request(id) and last.source == :record and now != was {
+    last.role == :maintainer
+      and is_wanting([opening] + earlier, id)
+      and was.holder == :contributor
+      and now == Turn { holder: :maintainer, handover: last }
   }
 }
 
@@ -504,6 +523,19 @@ spec fn is_unseen_answer(events: [Event], request: Int, answer: Int) -> Bool {
       or (is_open_to_author(events, request, answer) and events[answer].is_by_author))
     and is_contributor_comment(events[answer])
     and every later in answer + 1..events.size { events[later].role != :maintainer }
+}
+
+spec fn has_answering_votes(conversation: Conversation, events: [Event], end: Int) -> Bool {
+  every answer, vote in events {
+    every request in 0..answer {
+      if answer < end
+          and is_vote(vote)
+          and (is_open_request(events, request, answer)
+            or (is_open_to_author(events, request, answer) and vote.is_by_author)) {
+        conversation.answering_votes.has(vote)
+      }
+    }
+  }
 }
 
 pub spec fn is_promise_or_approval(event: Event) -> Bool {

@@ -61,7 +61,8 @@ spec fn has_unseen_answer(events: [Event]) -> Bool {
   earlier = events[..events.size - 1]
   (is_contributor_comment(last) and stands(earlier, is_request, is_contributor_comment))
     or (is_author_comment(last) and stands(earlier, is_request, is_author_comment))
-    or (last.role != :maintainer and has_unseen_answer(earlier))
+    or ((last.role != :maintainer or last.act is :dismissed_request(_))
+      and has_unseen_answer(earlier))
 }
 
 pub spec fn is_linked_to(events: [Event], blocker: ItemName) -> Bool {
