@@ -44,12 +44,13 @@ const denial_openers: [Str] = ["do", "does", "has", "no", "will"]
 const punctuation = ascii_set("*_-()[]<>\",:;.!?")
 const closing_marks = ascii_set("*_)\"")
 
-// The words are in lower case, without the punctuation around them. The sets hold their positions.
+// What stands before a word. A pause is whatever starts a clause, other than a "(".
+type Gap { starts_clause: Bool = false, has_pause: Bool = false, ends_in_code: Bool = false }
+
+// The words are in lower case, without the punctuation around them. `gaps` leaves out plain spaces.
 type Sentence {
   words: List<Text> = [],
-  clause_starts: Set<Int> = Set(),
-  pauses: Set<Int> = Set(),  // Where a clause starts for some other reason than a "(".
-  after_code: Set<Int> = Set(),
+  gaps: Map<Int, Gap> = Map(),
   is_question: Bool = false,
   // It only begins with "will" because a line was wrapped there.
   is_wrapped: Bool = false,
@@ -79,10 +80,18 @@ fn is_denial(word: Str) -> Bool {
   word is "not" | "never" | "cannot" | "longer" or word.ends_with("n't")
 }
 
-fn Sentence.add_word(edit self, raw: Str) {
+fn Sentence.gap(self, at: Int) -> Gap { @gaps.get(at) else Gap {} }
+fn Sentence.last_gap(edit self) -> edit Gap { @gaps.get_or_insert(@words.size, Gap {}) }
+
+fn Sentence.add(edit self, raw: Str) {
+  if raw == prose.code_mark {
+    @last_gap().ends_in_code = true
+    return
+  }
+
   if raw.starts_with("(") {
-    @clause_starts.add(@words.size)
-    _ = @after_code.swap_remove(@words.size)
+    edit gap = @last_gap()
+    gap = Gap { starts_clause: true, has_pause: gap.has_pause }
     if raw == "(" { return }
   }
 
@@ -91,32 +100,29 @@ fn Sentence.add_word(edit self, raw: Str) {
 
   ending = raw.trim_chars(closing_marks).bytes.last()
   if conjunctions.has(word) or word is "" | "–" | "—" | "…" or ending is some(',' | ':' | ';') {
-    @clause_starts.add(@words.size)
-    @pauses.add(@words.size)
-
     // Closing marks by themselves may only be wrapping the code.
-    if ending is not none { _ = @after_code.swap_remove(@words.size) }
+    edit gap = @last_gap()
+    gap = Gap {
+      starts_clause: true,
+      has_pause: true,
+      ends_in_code: gap.ends_in_code and ending is none,
+    }
   }
 }
 
-// `raw` has no spaces. Three dots part its words as a dash does, unless it's an address.
-fn Sentence.add(edit self, raw: Str) {
-  if raw == prose.code_mark {
-    @after_code.add(@words.size)
-  } else if (raw.contains("...") or raw.contains("…")) and not names.is_address(raw) {
-    for index, piece in raw.replace("...", "…").split_text("…").list() {
-      if index > 0 { @add_word("…") }
-      @add_word(piece)
-    }
-  } else {
-    @add_word(raw)
+// Three dots part words as a dash does, except in an address.
+fn Sentence.add_parted(edit self, raw: Str) {
+  if names.is_address(raw) { return @add(raw) }
+  for index, piece in raw.replace("...", "…").split_text("…").list() {
+    if index > 0 { @add("…") }
+    @add(piece)
   }
 }
 
 // The words that lead up to the one at `at` in its clause, without the fillers.
 fn Sentence.lead_up(self, at: Int) -> List<Text> {
   var start = at
-  while start > max(0, at - reach) and not @clause_starts.has(start) { start -= 1 }
+  while start > max(0, at - reach) and not @gap(start).starts_clause { start -= 1 }
   @words[start..at].filter(word => not is_filler(word))
 }
 
@@ -155,8 +161,8 @@ fn is_undertaking(words: [Text]) -> Bool {
 // mention may only say whom the writer is talking to.
 fn Sentence.follows_name(self, at: Int) -> Bool {
   for start in reverse max(0, at - reach)..=at {
-    if @after_code.has(start) { return true }
-    if start == 0 or @clause_starts.has(start) { break }
+    if @gap(start).ends_in_code { return true }
+    if start == 0 or @gap(start).starts_clause { break }
 
     word = @words[start - 1]
     if word.starts_with("@") { break }
@@ -203,6 +209,17 @@ fn Sentence.is_promise(self) -> Bool {
   false
 }
 
+const respellings: [(Str, Str)] = [("’", "'"), ("](", " "), ("—", " — "), ("–", " – ")]
+
+fn respelled(line: Str) -> Text {
+  var text = line.lower_ascii()
+  for (written, plain) in respellings {
+    if text.contains(written) { text = text.replace(written, plain) }
+  }
+
+  text
+}
+
 // A line ends a sentence, unless an entry of a list comes next, as in "Blocked by:\n- #3".
 fn sentences(body: Str) -> List<Sentence> {
   var found = List<Sentence>(), current = Sentence {}
@@ -212,9 +229,9 @@ fn sentences(body: Str) -> List<Sentence> {
       found.push(replace(edit current, Sentence { is_wrapped }))
     }
 
-    spaced = line.replace("](", " ").replace("—", " — ").replace("–", " – ")
-    for raw in spaced.replace("’", "'").lower_ascii().words() {
-      current.add(raw)
+    has_dots = line.contains("...") or line.contains("…")
+    for raw in respelled(line).words() {
+      if has_dots { current.add_parted(raw) } else { current.add(raw) }
       ending = raw.trim_chars(closing_marks)
       current.is_question = ending.ends_with("?") or ending.ends_with("?!")
       if current.is_question or ending.ends_with(".") or ending.ends_with("!") {
@@ -236,6 +253,7 @@ pub fn maintainer_tone(body: Str) -> Tone {
 
 // "Any update?" isn't a question here, or "Not yet" would hand the turn to whoever asked.
 pub fn contributor_tone(body: Str) -> Tone {
+  if not body.has('?') { return :tells }
   asks = sentences(body).any(sentence => sentence.is_question and not sentence.says(nudges))
   if asks { :asks } else { :tells }
 }
@@ -271,7 +289,7 @@ fn is_doubt(words: [Text]) -> Bool {
 // The item that's named straight before the verb at `at`, as in "#3 is no longer blocked".
 fn Sentence.subject_of(self, at: Int, home: Repository, page: Str) -> ItemName? {
   for index, word in reverse @words[..at] {
-    if @pauses.has(index + 1) { break }
+    if @gap(index + 1).has_pause { break }
     if ItemName.parse(word, home, page) is some(item) { return item }
 
     denies = is_denial(word) or (denial_openers.has(word) and is_denial(@words[index + 1]))
