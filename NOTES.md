@@ -35,12 +35,12 @@ An item that's set aside doesn't count as waiting on me, in any rule. A vote isn
 - A maintainer's promise, such as "I'll fix it", or their approval, keeps the turn or takes it back. It sets aside the checks that have failed so far, and the pull request's being a draft. An open blocker still holds the item, and a check that fails afterwards hands it over.
 - A promise has to be about the writer. "Thanks for working on this", "A rebase will fix it", "I will not" and "I'll wait for you" promise nothing, and "I need more time" asks nothing.
 - "We'll" counts as "we will", which promises only before "fix" or "look". "I'm going to" counts as "I'll", and so does "Will" at the start of a sentence or a line, even after an emoji, or after three dots. A "will" in lower case that carries on the line above doesn't. "Let me look" promises, unless it follows a denial.
-- A name or code before "will" makes it somebody else's, even with words such as "also" between. A word in "-ly" is told from a name by its ending.
+- A name or code before "will" on its line makes it somebody else's, even with words such as "also" between. A word in "-ly" is told from a name by its ending.
 - "—", "–", "..." and "…" part words and clauses, even without spaces. Three dots end a sentence only before a space, and don't part an address.
 - A draft that was taken on counts as a draft again once a maintainer asks for details or changes, or it's made a draft anew. A push alone doesn't do that.
 - A promise or an approval that also asks for something in its own text is only a request. But the words after a promise, up to the next "please" or the sentence's end, don't make a "please" into one.
 - A dismissed review counts as what it was, by the tracker's record of the dismissal. With no record it's a comment, or nothing if it's blank.
-- A maintainer's dismissal of a request for changes withdraws just that request, from then on. A request for details, another review's request, a reply, a draft or a failed check still counts, and so does an answer's hold on the turn. Other dismissals change nothing, and no dismissal's message is read.
+- A maintainer's dismissal of a request for changes withdraws just that request, from then on. A request for details, another review's request, a reply, a draft or a failed check still counts, and so does an answer's hold on the turn. A draft that I had taken on before the request stays its author's. Other dismissals change nothing, and no dismissal's message is read.
 - Taking off a label that asks for details only withdraws the request. A draft, a failed check, a request for changes or another such label's request then still counts.
 - A contributor's "any update?" isn't a question. An item opens with a question only if its title is one.
 - The wait restarts only when the turn changes hands, the item is reopened, or a contributor's coming back ends a label's hold or a mark with no date. One comment, or one review with all its comments on lines, that leaves the turn where it found it doesn't restart it. Dates are in UTC.

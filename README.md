@@ -90,14 +90,15 @@ The first line that applies decides. You take an item on by approving it, or wit
 
 After a request for details, the first comment by any contributor is an answer, even a passer-by's. So is the first by the item's author, if they're a contributor, whoever has commented in between. Nobody else gets this second chance, and the author's later comments aren't answers until you ask again.
 
-A dismissed review still counts as what it was. If a maintainer dismisses a request for changes, that withdraws just that request, from then on. Other dismissals change nothing.
+A dismissed review still counts as what it was. If a maintainer dismisses a request for changes, that withdraws just that request, from then on. Any request for details in its text stands, and an answered item stays yours. Other dismissals change nothing.
 
 A link or a denial does nothing if another item is named straight before it, with at most "(", "is", "are", a denial or words such as "still" between. So on #1, "#3 is still blocked by #2" and "#3 (blocked by #2)" do nothing, while "#1 is blocked by #2" and "Fixes #3, depends on #2" count.
 
 On each item, a contributor's words name at most 20 different blockers: the first 20, through the description and then the comments. Later ones are ignored, and aren't asked about. A denial neither uses a place nor frees one. Maintainers' links and GitHub's own have no limit.
 
 ## Where it can mislead you
-- Promises are known by a few phrases. "Will do." is one, but "Sure, will do." and "We'll merge it." aren't. After a mention or "and", whose "will" it is is a guess: "@bob will fix the tests." and "It's slow and will look odd." count as your promises.
+- Promises are known by a few phrases. "Will do." is one, but "Sure, will do." and "We'll merge it." aren't. After a mention or "and", whose "will" it is is a guess: "@bob will fix the tests." and "It's slow and will look odd." count as your promises. So does a name that ends as an adverb does, such as Bradly.
+- A link is still this item's if more stands between it and another item, as in "#3 has been blocked by #2". And "#1 and #3 are blocked by #2" does nothing on #1.
 - Your "Update branch", or a robot's rebase of a contributor's commits, counts as the author's push. So it ends your request for changes, and can return the turn.
 - Checks with one name are one check, and the later result decides. One workflow's "test" passing hides another's failing, and a canceled rerun clears a failure.
 - A request that you've withdrawn still gets an answer. After you take "needs info" off, the next "+1" returns the turn, even on a blocked item, and so does the author's next comment.
@@ -110,6 +111,16 @@ On each item, a contributor's words name at most 20 different blockers: the firs
 - If a contributor's account is renamed or deleted, their old comments look new, and end a mark.
 - A turn that went away and came back between two lists ends no mark if it left nothing behind, as when a check fails and a robot then pushes.
 - A label goes by the order of the timeline. So it can hide a backdated commit, if the tracker lists that above your last reply. A mark can't.
+
+These bugs are known, and REVIEWS.md has a case of each:
+- Some denials make a link, such as "not yet blocked by #2" and "Nothing depends on #2". "No longer blocked by #2 or #3" lifts only #2.
+- Closing one item of a circle, or removing GitHub's own link from one, restarts a wait and ends a mark.
+- A list of blockers stops at a ticked box or a remark, and one with numbers or "+" for bullets names none.
+- A question counts as yours on a quotation's second line if that has no ">", and in an underlined heading.
+- Labels ignore case only from A to Z.
+- A blocker that was moved to another project and seen closed stays closed, until you delete the cache.
+- A list that couldn't read a check or a blocker can end a mark for good.
+- With a slash at its end, `GITHUB_API_URL` counts as another tracker, with its own marks and its own pause for the rate limit.
 
 ## What's proved, and what's tested
 `stet prove --list-claims` prints the claims. Their terms and lemmas are in src/proofs/. They say nothing of a run that panics.
@@ -124,6 +135,7 @@ Proved for any events, in the order in which they're replayed:
 - The first comment by a contributor after a request for details makes it your turn, at least until a maintainer acts. So does the author's first, whoever commented in between.
 - A contributor's item isn't yours while your request for changes, or a label's request for details, still stands, unless a vote has answered a request for details and no maintainer has acted since. Taking off some other label withdraws neither.
 - When it's written, a vote changes no turn and no wait, unless it answers a request for details. It can still matter later: on your own item, it lets your next request hand the turn to a contributor.
+- When it's made, a dismissal changes no turn and no wait, unless a maintainer dismisses a request for changes that still stands. All it can do then is to make a contributor's turn yours, with a wait that begins there.
 - Right after your promise or approval that asks for nothing, the item is yours or blocked. It then isn't a contributor's at least until a check fails, it's made a draft, or a maintainer asks for something or makes a comment that isn't a promise.
 
 That a list has just the turn and the wait that the replay found is only tested. These rules are proved all the way from the fetched timelines:
@@ -131,6 +143,7 @@ That a list has just the turn and the wait that the replay found is only tested.
 - An answer to your request for details makes it your turn, if no maintainer has acted since. This leaves out a maintainer's own pull request.
 - An item isn't a contributor's if your promise or approval is later than its failed checks, its being made a draft and all else that maintainers did, whatever dates its commits have.
 - A contributor's item isn't yours if your request is the last thing that a person did, and has no commit below it in the timeline. This leaves out a request on a line of the code whose review the timeline lacks, and a timeline that an earlier version saved and that hasn't been read since.
+- Reading a timeline again forgets none of the commits that it had.
 - Only a contributor's comment that has a vote's text and is outside any review is read as a vote, and every such comment is.
 - Every finished check of the latest commit becomes an event, dated no earlier than it finished.
 - The links that are read from contributors' words name at most 20 blockers on an item. That they're the first 20, and that a run asks about no others, is only tested.
@@ -141,6 +154,8 @@ Those rules about answers, promises and requests hold for a review with any numb
 Only tested:
 - Reading GitHub's JSON, telling a comment from a review, and finding which events belong to one of them.
 - Who counts as a maintainer.
+- That a dismissed review is read as what it was, so that no earlier turn or wait changes.
+- That a lost commit keeps its place and its time, and is remembered while its pull request is closed.
 - Recognizing a request, a question, a promise, a vote or a link in someone's words. The rules above rely on this.
 - Making the events for drafts, pushes and links.
 - The dates given to commits, checks, comments on lines and blockers' closings. That includes ignoring a commit's date if it's in the future.
@@ -149,10 +164,11 @@ Only tested:
 ### Items that are set aside
 Proved:
 - Setting aside drops no item and changes no turn. It touches only your items, and can only make their waits begin later.
-- A mark holds an item only if it has on record each time that a contributor was found to have come back.
+- A mark holds an item only if it has on record each time that a contributor was found to have come back. For a mark that rests on an earlier version's list, this leaves out reviews from before that list.
 - The rule for ending marks lets none outlast its date. It ends none sooner while the turn is yours, the wait hasn't restarted, and no contributor has come back.
-- A label holds an item only if a maintainer has acted since a contributor was last found to have come back, or to have returned the turn with a vote.
+- A label holds an item only if a maintainer has acted since a contributor was last found to have come back.
 - Every contributor's comment or review is found as coming back, unless it's a vote.
+- The replay finds each vote that answers a request for details, and a vote that's given as such an answer counts as coming back.
 - Robots' comments and reviews change neither an item's hold nor its wait.
 - `--aside` confirms only after a save that was given a mark for each item has reported success. `--aside` and `--back` pass every other item's mark to that save unchanged.
 
@@ -160,9 +176,9 @@ Only tested:
 - That saving really writes the marks, and that they read back the same, even after a list, two runs at once or a power cut.
 - That a list applies the rule for ending marks to each one, that an ended mark stays ended, and that a label sets aside all that it should.
 - That a mark records just what the last list had read, and tells anything newer from it.
-- Finding the other ways of coming back, the vote that returned the turn, and a turn that went away and came back.
+- Finding the other ways of coming back, and a turn that went away and came back, and passing on the votes that the replay found.
 - Whether a contributor came back before or after a maintainer acted.
-- That a vote ends neither a mark nor a label's hold, and that an earlier version's marks are kept.
+- That a vote that answers nothing ends neither a mark nor a label's hold, and that an earlier version's marks are kept and hide no new review.
 - Where the wait begins afterwards, and which items `--aside` refuses.
 
 ### The evening
@@ -189,4 +205,4 @@ Proved:
 
 Only tested: that a complete list isn't marked INCOMPLETE, reading every page of a reply even as its rows move, finding the blockers to ask about, noticing that one has closed a second time, naming what's left out, and saving the timelines.
 
-The tests use a fake GitHub, with simulated network and disk failures. The program hasn't been run against the real one. The least certain parts are the shape of `blocked_by_added` entries, that a comment's address tells it from a review in an older cache, that a timeline lists every review, that it lists a commit where it was pushed, and that every change, such as editing a comment, shows in the list of items. One that doesn't is missed without a warning, until the item changes again.
+The tests use a fake GitHub, with simulated network and disk failures. The program hasn't been run against the real one. The least certain parts are the shapes of `blocked_by_added` and `review_dismissed` entries, how a rebase shows, that a comment's address tells it from a review in an older cache, that a timeline lists every review, that it lists a commit where it was pushed, and that every change, such as editing a comment, shows in the list of items. One that doesn't is missed without a warning, until the item changes again.

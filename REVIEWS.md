@@ -1,4 +1,5 @@
 # Reviews
+Of the bugs below, these have been fixed: 1 and 3 of the first review, and 1, 2, 3 and 9 of the second, apart from "will" after a mention or "and". README.md lists the rest.
 
 ## 2027-01-08, of 0eb47b8
 I ran the built program against a fake GitHub of my own, with about 50 wordings, blockers that close, reopen and form circles, votes, labels, odd options, configs, titles and dates, slow and failing calls, and the gaps listed at the end. I didn't try the real GitHub, or an earlier version's cache.
