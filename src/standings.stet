@@ -125,6 +125,9 @@ fn Links.new(histories: [History]) -> Links {
     }
 
     for blocker in turns.replay(found.opening, found.events).blockers() {
+      // Without this, the proof takes a long search.
+      invariant every earlier in 0..done { has_links_of(pairs, histories[earlier]) }
+
       pairs.add((found.name, blocker))
       names.extend([found.name, blocker])
     }
