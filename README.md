@@ -23,6 +23,8 @@ Build it with `stet release -o out/whose-turn`, and keep that folder together.
     out/whose-turn ann/kite --time 40m
     out/whose-turn ann/kite --all         # every open item, and whose turn it is
 
+The longest wait comes first, and then the lower number. An item that's too long for the time left is passed over for younger ones that fit, and is named below the list. `--time` is rounded down to whole minutes.
+
 Set `GITHUB_TOKEN` to a token that can read the project. Without one, GitHub allows 60 calls an hour, so a large project takes several runs, each going on where the last stopped. For GitHub Enterprise, set `GITHUB_API_URL` too. The program only reads from the tracker. It keeps what it has read in `~/.cache/whose-turn` (or under `XDG_CACHE_HOME`). That's safe to delete, except that it's the only record of a push whose commits a rebase has since taken out of the timeline. Without it, or if no list read that push, your wait may date from the rebase.
 
 It exits with 0 for a current list, 1 if it can't make one, 2 for a mistake in the command or the config, and 3 for a list that's incomplete. Such a list says so in its first line.
@@ -76,7 +78,7 @@ Put them in `whose-turn.json` in the working folder, or name another file with `
 - `aside_labels` is empty by default. Both lists ignore case, and take `-` and `_` for spaces.
 
 ## Whose turn it is
-The first line that applies decides. You take an item on by approving it, or with a promise such as "I'll merge this". NOTES.md has the finer points.
+The first line that applies decides. You take an item on by approving it, or with a promise such as "I'll merge this". A contributor comes back by commenting, reviewing, pushing, asking for a review, marking a draft ready or reopening the item. NOTES.md has the finer points.
 
 | If | It's waiting on |
 |-|-|
@@ -87,6 +89,8 @@ The first line that applies decides. You take an item on by approving it, or wit
 | It's a contributor's draft, unless you've taken it on and asked for nothing since | a contributor |
 | A check failed on a contributor's pull request, and since then no contributor has come back and you haven't taken it on | a contributor |
 | Anything else | you |
+
+The wait restarts only when the turn changes hands or the item is reopened, and sometimes when an item comes back from being set aside. Dates are in UTC.
 
 After a request for details, the first comment by any contributor is an answer, even a passer-by's. So is the first by the item's author, if they're a contributor, whoever has commented in between. Nobody else gets this second chance, and the author's later comments aren't answers until you ask again.
 
