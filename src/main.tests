@@ -164,6 +164,20 @@ test "a mistake in the command or the config is refused before any call" {
   })
 }
 
+test "a mistake is refused by the name of its option or its file" {
+  with_tracker(() => {
+    expect_refusal("ann/kite/issues", 2, ["OWNER/NAME"])
+    expect_refusal("ann/kite --back 4 --time 59s", 2, ["--time"])
+    expect_refusal("ann/kite --back 4,0", 2, ["--back"])
+
+    write_file("mine.json", `{"minutes": {"pull_request": 0}}`)
+    write_file("whose-turn.json", `{}`)
+    expect_refusal("ann/kite --config mine.json", 2, ["mine.json"])
+    write_file("whose-turn.json", `{`)
+    expect_refusal("ann/never-listed --aside 4", 2, ["whose-turn.json"])
+  })
+}
+
 test "a reader that goes away ends the tool with 141" {
   with_project(() => {
     process = start_command("ann/kite")
@@ -661,6 +675,16 @@ test "a mistake in marking is refused, by the names of its options" {
   })
 }
 
+test "a broken config stops a list and --aside, but not --back" {
+  with_first_list(() => {
+    expect_prints("--aside 1", "#1 is set aside\n")
+    write_file("whose-turn.json", `{`)
+    expect_refusal("ann/kite", 2, ["whose-turn.json"])
+    expect_refusal("ann/kite --aside 2", 2, ["whose-turn.json"])
+    expect_prints("--back 2,1", "#2 has no mark\n#1 is back\n")
+  })
+}
+
 test "marks outlive the cache, and my wait begins where a contributor ends one" {
   with_first_list(() => {
     expect_prints("--aside 2,1,2", "#2 is set aside\n#1 is set aside\n")
@@ -959,7 +983,14 @@ test "my promise keeps the turn after a question, however it's put" {
 
 test "a reply that only looks like a promise hands the turn over" {
   with_new_items(is_pull_request: false, () => {
-    reply = each("I'm not going to fix it.", "We'll see.", "That will do.", "Let me know.")
+    reply = each(
+      "I'm not going to fix it.",
+      "We'll see.",
+      "That will do.",
+      "Will will fix it.",
+      "Will not fix.",
+      "Let me know.",
+    )
     Peers.comment(1, day: 2, "bob", "Can this be fixed?")
     Peers.comment(1, day: 5, "ann", reply)
     deed = if reply == "Let me know." { "asked for details" } else { "replied" }
@@ -1036,6 +1067,22 @@ test "a denial about another item lifts nothing here" {
     Peers.comment(1, day: 2, "ann", "Blocked by #2.")
     Peers.comment(1, day: 5, "ann", "#3 is not blocked by #2.")
     expect status(1) == "Waiting on #2, since ann said that #2 blocks it on 2027-02-02"
+  })
+}
+
+// README.md gives these two among the known limits.
+test "a link in brackets is taken for that of the item before it" {
+  with_new_items(is_pull_request: false, () => {
+    Peers.comment(1, day: 5, "ann", "Closes #3 (depends on #2)")
+    expect status(1) == mine_from_the_start
+  })
+}
+
+test "what I will need is taken for a promise" {
+  with_new_items(is_pull_request: false, () => {
+    Peers.comment(1, day: 2, "ann", "Which OS?")
+    Peers.comment(1, day: 5, "ann", "Will need a log.")
+    expect status(1) == "Waiting on you, since ann took it on on 2027-02-05"
   })
 }
 
