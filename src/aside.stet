@@ -5,6 +5,7 @@ import ./config { Config }
 import ./evening { Standing }
 import ./history { Reader, Step }
 import ./labels { LabelHolds }
+import ./legacy
 import ./marks { Comeback, Ending, Mark, Marks, has_seen_every_comeback, keeps_others }
 import ./project { Account, Item, Project, Timeline, traces }
 import ./turns { Event }
@@ -171,7 +172,7 @@ pub fn add_marks(
       listed_at: project.listed_at else panic("a project with items has been listed"),
       handed_over_at: standing.since(),
       seen: Set.of(traces(timeline_of(item).entries)),
-      predates_dismissals: item.may_lack_dismissals(),
+      is_legacy: legacy.needs_rereading(item),
     }
   }
 }

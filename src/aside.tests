@@ -359,24 +359,12 @@ test "a mark that a vote had ended stays ended, with the wait that it gave" {
   expect now.waits_on(:maintainer) and wait_of(now) == ("cy", 5)
 }
 
-test "a mark from when a vote counted isn't lost to a check's rerun that had been read" {
-  (results, vote) = ([(1, true), (3, false)], [said(2, cy, "bump")])
-  var marks = marked(checked([said(2, cy, "Mine broke.")], results))
-  edit made = marks.by_item.get(1) else panic("it was just made")
-  made.predates_dismissals = true
-  expect list(checked(vote, results), edit marks).hold == :mark(none)
-  expect list(checked(vote, results[..] + [(1001, true), (1002, false)]), edit marks).hold is none
-
-  // A mark of today's still ends, if they hadn't been read.
-  expect not lasts(after(vote), checked(vote, results))
-}
-
 // ## Marks on what an earlier version read
 
 fn read_earlier(entries: [Entry]) -> Project {
   var pull = item(1, entries)
   pull.summary.is_pull_request = true
-  pull.timeline = pull.timeline.map(timeline => Timeline { ..timeline, predates_dismissals: true })
+  pull.timeline = pull.timeline.map(timeline => Timeline { ..timeline, is_legacy: true })
   project_with(pull)
 }
 
@@ -413,6 +401,18 @@ test "nor to a comment on a line that was dated from its drafting" {
     read_earlier([drafted]),
     after([each(said(2, cy, "Nice."), Entry { ..sent, by: bob })]),
   )
+}
+
+test "a mark from when a vote counted isn't lost to a check's rerun that had been read" {
+  (results, vote) = ([(1, true), (3, false)], [said(2, cy, "bump")])
+  var marks = marked(checked([said(2, cy, "Mine broke.")], results))
+  edit made = marks.by_item.get(1) else panic("it was just made")
+  made.is_legacy = true
+  expect list(checked(vote, results), edit marks).hold == :mark(none)
+  expect list(checked(vote, results[..] + [(1001, true), (1002, false)]), edit marks).hold is none
+
+  // A mark of today's still ends, if they hadn't been read.
+  expect not lasts(after(vote), checked(vote, results))
 }
 
 // ## A plain model

@@ -103,6 +103,13 @@ fn Reader.acts_in(self, entry: Entry, summary: Summary) -> List<Act> {
   claim if @is_vote(entry, summary) { result == [Act.voted] } else { not result.has(:voted) }
 
   role = @role_of(entry.by)
+  if role == :contributor
+      and entry.deed is :comment(body)
+      and wording.is_vote(body)
+      and not entry.may_be_in_review(summary) {
+    return [:voted]
+  }
+
   match entry.deed {
     // A maintainer's links come first. Their words end an answer's hold on the turn, so a blocker
     // that they're lifting would otherwise have it for an instant, and restart the wait.
@@ -110,10 +117,6 @@ fn Reader.acts_in(self, entry: Entry, summary: Summary) -> List<Act> {
       @links_in(body, entry.by, summary) + review_acts(verdict, tone_of(role, body))
     :comment(body) if role == :maintainer =>
       @links_in(body, entry.by, summary) + [Act.commented(tone_of(role, body))]
-    :comment(body)
-      if role == :contributor
-        and wording.is_vote(body)
-        and entry.is_outside_review(summary) == true => [:voted]
     // Anybody else's verdict is only advice.
     :comment(body) | :review(_, body) =>
       [Act.commented(tone_of(role, body))] + @links_in(body, entry.by, summary)

@@ -910,7 +910,7 @@ fn age_cache(anchor: Str? = none) {
   var cached = bytes.try_decode<Cached>(saved) else panic("it was just saved")
   for _, edit item in cached.project.items {
     edit timeline = item.timeline else panic("the list was complete")
-    timeline.predates_dismissals = true
+    timeline.is_legacy = true
     ending = anchor else continue
     for edit entry in timeline.entries {
       entry.is_in_review = none

@@ -2,7 +2,8 @@
 import bytes { Bytes }
 import time
 import ./history { Step }
-import ./project { CheckResult, Entry, Trace }
+import ./legacy
+import ./project { CheckResult, Trace }
 import ./turns { Event, Turn }
 
 // Besides its date, a mark has what the last list had read when it was made. News can't be told by
@@ -12,12 +13,14 @@ pub data Mark {
   listed_at: Moment,
   handed_over_at: Moment,
   seen: Set<Trace>,
-  // Whether it rests on what was read by a version from before dismissals. That read some words and
-  // reviews differently.
-  predates_dismissals: Bool = true,
+  // Whether it rests on the list of an earlier version, for which legacy.stet makes allowances.
+  is_legacy: Bool = true,
 }
 
-pub Mark is Bytes { removed = ["predates_votes"] }
+pub Mark is Bytes {
+  is_legacy as "predates_dismissals"
+  removed = ["predates_votes"]
+}
 
 // A contributor's coming back that ended a mark. The timeline doesn't say that there was a mark, so
 // this is kept to date the wait.
@@ -38,51 +41,16 @@ pub fn Mark.is_over_at(self, at: Moment) -> Bool {
 
 // Checks and the closings of blockers have no entries, so they go by their times.
 fn Mark.has_shifted(self, handover: Event, steps: [Step], checks: [CheckResult]) -> Bool {
-  // A wait that an earlier version began at a comment, a review or a link may begin later now,
-  // though nothing has happened.
-  is_redated = @predates_dismissals
-    and handover.at <= @listed_at
-    and (handover.act is :blocker_closed(_)
-      or steps.any(step => step.entry.deed is :comment(_) | :review(_, _)))
   handover.at > @handed_over_at
-    and not is_redated
     and (handover.act is :check_cleared(_) | :blocker_closed(_)
       or checks.any(check => check.has_failed and @handed_over_at < check.at <= handover.at))
+    and not legacy.may_have_misdated(self, handover, steps)
 }
 
-// Whether the mark has a comment of this writer's that has since gone from an earlier time. The
-// first version dated a comment on a line from its drafting.
-fn Mark.has_draft_of(self, trace: Trace, present: Set<Trace>) -> Bool {
-  @seen.any(old_trace => {
-    (old_trace.by, old_trace.deed) == (trace.by, trace.deed)
-      and old_trace.at < trace.at
-      and not present.has(old_trace)
-  })
-}
-
-// Whether an earlier version fetched this step for the mark's list, but left no such trace of it.
-fn Mark.overlooked(self, step: Step, steps: [Step], present: Set<Trace>) -> Bool {
-  entry = step.entry
-  if entry.at > @listed_at { return false }
-  if entry.deed is :dismissed_request(id) {
-    return steps.any(other => {
-      other.entry.review_id == id and (@seen.has(other.trace) or was_dropped(other.entry))
-    })
-  }
-
-  entry.is_in_review == true and (was_dropped(entry) or @has_draft_of(step.trace, present))
-}
-
-fn was_dropped(entry: Entry) -> Bool {
-  entry.is_dismissed and entry.deed is :review(_, body) and body.is_blank()
-}
-
+// The steps that the mark's list hadn't read.
 fn Mark.news(self, steps: [Step]) -> List<Step> {
   unseen = steps.filter(step => not @seen.has(step.trace))
-  if not @predates_dismissals { return unseen }
-
-  present = Set.of(steps.map(step => step.trace))
-  unseen.filter(step => not @overlooked(step, steps, present))
+  legacy.without_overlooked(unseen, self, steps)
 }
 
 // Returns none if the mark still holds.
@@ -136,7 +104,7 @@ pub spec fn has_seen_every_comeback(mark: Mark, steps: [Step]) -> Bool {
   every step in steps {
     mark.seen.has(step.trace)
       or not history.has_comeback(step)
-      or (mark.predates_dismissals
+      or (mark.is_legacy
         and step.entry.at <= mark.listed_at
         and (step.entry.is_in_review == true or step.entry.deed is :dismissed_request(_)))
   }

@@ -1,5 +1,7 @@
 // What the tracker has said about a project. Nothing in it depends on the maintainer's config, so
 // the config can change without anything being fetched again.
+import bytes { Bytes }
+import ./legacy
 import ./lost_commits
 import ./names { ItemName, Repository }
 
@@ -22,20 +24,21 @@ pub type Deed =
   | blocker_removed(ItemName)
   | dismissed_request(review_id: Int)  // The review's own entry stays a request for changes.
 
-// One entry of an item's timeline. `url` is empty if it has no page of its own.
+// One entry of an item's timeline. `url` is empty if it has no page of its own. legacy.stet says
+// which fields the earlier versions lacked, and so left at their defaults.
 pub data Entry {
   at: Moment,
   by: Account,
   deed: Deed,
   url: Text = "",
   // Whether it's known to have come after the entries above it. A comment on a line of the code
-  // isn't if the timeline lacks its review, and nor is an entry saved before this was recorded.
+  // isn't if the timeline lacks its review.
   is_in_order: Bool = false,
   // Tells apart the comments and reviews that an account sent in one second. A review shares it
-  // with its comments on lines. Entries saved before this was recorded all have 0.
+  // with its comments on lines.
   post: Int = 0,
-  // Whether it's a review or a comment on a line, either of which may be read as a comment. It's
-  // none in an entry saved before this was recorded.
+  // Whether it's a review or a comment on a line, either of which may be read as a comment. Only an
+  // earlier version left it as none, so ask `may_be_in_review`.
   is_in_review: Bool? = none,
   review_id: Int? = none,  // Only a review's own entry has one.
   is_dismissed: Bool = false,
@@ -43,12 +46,8 @@ pub data Entry {
   kept_from: Moment? = none,
 }
 
-// Whether it's neither a review nor a comment on a line. Returns none if that can't be told.
-pub fn Entry.is_outside_review(self, summary: Summary) -> Bool? {
-  if @is_in_review is some(recorded) { return not recorded }
-  if not summary.is_pull_request or @url.contains("#issuecomment-") { return true }
-  if @url.contains("#pullrequestreview-") or @url.contains("#discussion_r") { return false }
-  none
+pub fn Entry.may_be_in_review(self, summary: Summary) -> Bool {
+  @is_in_review else legacy.may_be_in_review(self, summary)
 }
 
 // Tells an entry from the others, and from any that come later. It leaves out what was written,
@@ -102,9 +101,11 @@ pub data Timeline {
   version: Version,
   read_at: Moment,
   entries: List<Entry>,
-  // Whether it was saved by a version that didn't read the dismissals of reviews.
-  predates_dismissals: Bool = true,
+  // Whether an earlier version read it, for which legacy.stet makes allowances.
+  is_legacy: Bool = true,
 }
+
+pub Timeline is Bytes { is_legacy as "predates_dismissals" }
 
 pub fn Timeline.has_commits(self) -> Bool { @entries.any(entry => entry.deed == :committed) }
 
@@ -117,10 +118,6 @@ pub data Item { summary: Summary, timeline: Timeline? = none, checks: Checks? = 
 pub fn Item.current_timeline(self) -> read Timeline? {
   timeline = try @timeline
   if timeline.version == @summary.version { timeline } else { none }
-}
-
-pub fn Item.may_lack_dismissals(self) -> Bool {
-  @summary.is_pull_request and @current_timeline()?.predates_dismissals == true
 }
 
 fn commit_dates(entries: [Entry]) -> List<Moment> {
@@ -150,7 +147,7 @@ pub fn Item.replace_timeline(edit self, take entries: List<Entry>, now: Moment) 
     if commit_dates(known.entries) == commit_dates(entries) { read_at = known.read_at }
   }
 
-  @timeline = Timeline { version: @summary.version, read_at, entries, predates_dismissals: false }
+  @timeline = Timeline { version: @summary.version, read_at, entries, is_legacy: false }
 }
 
 // Returns none if there has been a push since they were read.

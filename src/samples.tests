@@ -27,7 +27,7 @@ pub fn item(number: Int, entries: [Entry], body: Str = "") -> Item {
   version = Version { updated_at: hour(0), head: "abc" }
   Item {
     summary: Summary { number, title: "Crash", body, author: bob, created_at: hour(0), version },
-    timeline: Timeline { version, read_at: hour(1000), entries, predates_dismissals: false },
+    timeline: Timeline { version, read_at: hour(1000), entries, is_legacy: false },
   }
 }
 

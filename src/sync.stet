@@ -3,6 +3,7 @@
 import ./api { Api, Trouble }
 import ./config { Config }
 import ./github
+import ./legacy
 import ./names { ItemName }
 import ./project { Checks, Item, Project, Timeline, adds_only_lost_commits }
 import ./standings
@@ -18,10 +19,9 @@ fn changed_timelines(project: Project) -> List<Fetch> {
   project.unread().map(number => Fetch.timeline(number))
 }
 
-// Those that an earlier version saved. A blank review that was dismissed left no sign in them.
-fn unclear_timelines(project: Project) -> List<Fetch> {
+fn legacy_timelines(project: Project) -> List<Fetch> {
   project.items.filter_map((number, item) => {
-    if item.may_lack_dismissals() { some(Fetch.timeline(number)) } else { none }
+    if legacy.needs_rereading(item) { some(Fetch.timeline(number)) } else { none }
   })
 }
 
@@ -148,7 +148,7 @@ fn fetches_for(stage: Stage, project: Project, config: Config) -> List<Fetch> {
 
   match stage {
     :list => [:list]
-    :timelines => changed_timelines(project) + unclear_timelines(project)
+    :timelines => changed_timelines(project) + legacy_timelines(project)
     :blockers => unsettled_blockers(project, config)
     :checks => all_checks(project)
   }

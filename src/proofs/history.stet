@@ -111,7 +111,7 @@ spec fn Reader.is_vote(self, entry: Entry, summary: Summary) -> Bool {
   @role_of(entry.by) == :contributor
     and entry.deed is :comment(body)
     and wording.is_vote(body)
-    and entry.is_outside_review(summary) == true
+    and not entry.may_be_in_review(summary)
 }
 
 spec fn is_comeback_for(step: Step, entry: Entry) -> Bool {
