@@ -168,7 +168,7 @@ Only tested:
 ### Items that are set aside
 Proved:
 - Setting aside drops no item and changes no turn. It touches only your items, and can only make their waits begin later.
-- A mark holds an item only if it has on record each time that a contributor was found to have come back. For a mark that rests on an earlier version's list, this leaves out reviews from before that list.
+- A mark holds an item only if it has on record each time that a contributor was found to have come back. If the mark rests on an earlier version's list, this leaves out what that version dropped or dated differently, from before that list. That's a blank review that was dismissed, the dismissal of a review that it had fetched, and a review or a comment on a line whose writer has an earlier comment on record that the timeline no longer has.
 - The rule for ending marks lets none outlast its date. It ends none sooner while the turn is yours, the wait hasn't restarted, and no contributor has come back.
 - A label holds an item only if a maintainer has acted since a contributor was last found to have come back.
 - Every contributor's comment or review is found as coming back, unless it's a vote.

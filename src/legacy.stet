@@ -63,6 +63,11 @@ fn was_overlooked(mark: Mark, step: Step, steps: [Step], present: Set<Trace>) ->
 
 // `unseen` are those of an item's `steps` that its mark has no trace of.
 pub fn without_overlooked(take unseen: List<Step>, mark: Mark, steps: [Step]) -> List<Step> {
+  claim every step in result { (old unseen).has(step) }
+  claim every step in old unseen {
+    result.has(step) or was_dropped_or_redated(mark, step, steps)
+  }
+
   if not mark.is_legacy { return unseen }
 
   present = Set.of(steps.map(step => step.trace))
@@ -76,4 +81,37 @@ pub fn may_have_misdated(mark: Mark, handover: Event, steps: [Step]) -> Bool {
     and handover.at <= mark.listed_at
     and (handover.act is :blocker_closed(_)
       or steps.any(step => step.entry.deed is :comment(_) | :review(_, _)))
+}
+
+// ## The exception in the claims about marks
+
+// Whether the mark's list was an earlier version's, which left out this step or gave it another
+// time.
+pub spec fn was_dropped_or_redated(mark: Mark, step: Step, steps: [Step]) -> Bool {
+  mark.is_legacy
+    and step.entry.at <= mark.listed_at
+    and (is_blank_dismissed_review(step)
+      or dismisses_fetched_review(mark, step, steps)
+      or is_on_record_earlier(mark, step, steps))
+}
+
+spec fn is_blank_dismissed_review(step: Step) -> Bool {
+  step.entry.deed is :review(_, body) and body.is_blank() and step.entry.is_dismissed
+}
+
+spec fn dismisses_fetched_review(mark: Mark, step: Step, steps: [Step]) -> Bool {
+  step.entry.deed is :dismissed_request(id) and any review in steps {
+    review.entry.review_id == id
+      and (mark.seen.has(review.trace) or is_blank_dismissed_review(review))
+  }
+}
+
+// Whether it's in a review, and the mark has an earlier comment of its writer's that no step has.
+spec fn is_on_record_earlier(mark: Mark, step: Step, steps: [Step]) -> Bool {
+  step.entry.is_in_review == true and any earlier in mark.seen {
+    earlier.by == step.trace.by
+      and earlier.deed == step.trace.deed
+      and earlier.at < step.trace.at
+      and every other in steps { other.trace != earlier }
+  }
 }

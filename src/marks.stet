@@ -104,9 +104,7 @@ pub spec fn has_seen_every_comeback(mark: Mark, steps: [Step]) -> Bool {
   every step in steps {
     mark.seen.has(step.trace)
       or not history.has_comeback(step)
-      or (mark.is_legacy
-        and step.entry.at <= mark.listed_at
-        and (step.entry.is_in_review == true or step.entry.deed is :dismissed_request(_)))
+      or legacy.was_dropped_or_redated(mark, step, steps)
   }
 }
 
