@@ -1,6 +1,9 @@
 import ./evening { Hold }
-import ./project { Account, CheckResult, Checks, Deed, Entry }
-import ./samples { ann, bob, bot, cy, did, hour, item, name, project_of, said, said_on_a_line }
+import ./project { Account, CheckResult, Deed, Entry }
+import ./samples {
+  ann, bob, bot, cy, did, failed, hour, hour_of, item, name, passed, project_of, said,
+  said_on_a_line, standing_of, with_checks,
+}
 import ./standings { standings }
 import ./turns { Holder }
 
@@ -20,10 +23,6 @@ fn first_item(entries: [Entry]) -> Item {
 // #2 is there to block it.
 fn project_with(subject: Item) -> Project { project_of([subject, item(2, [])]) }
 
-fn first_of(all: [Standing]) -> Standing {
-  all.first_where(each => each.number == 1) else panic("#1 has been read")
-}
-
 // What a list says of #1.
 fn list(
   project: Project,
@@ -31,15 +30,16 @@ fn list(
   config: Config = settings,
   now: Int = 1000,
 ) -> Standing {
-  first_of(apply(standings(project, config), project, config, edit marks, hour(now)))
+  standing_of(1, apply(standings(project, config), project, config, edit marks, hour(now)))
 }
 
-fn standing_of(subject: Item, config: Config = settings) -> Standing {
+// What a list says of #1 if it has no mark.
+fn unmarked(subject: Item, config: Config = settings) -> Standing {
   var marks = Marks {}
   list(project_with(subject), edit marks, config)
 }
 
-fn hold_after(entries: [Entry]) -> Hold? { standing_of(first_item(entries)).hold }
+fn hold_after(entries: [Entry]) -> Hold? { unmarked(first_item(entries)).hold }
 
 fn label(at: Int, by: Account = ann) -> Entry { did(at, by, :labeled("Help_Wanted")) }
 
@@ -48,7 +48,7 @@ fn label(at: Int, by: Account = ann) -> Entry { did(at, by, :labeled("Help_Wante
 test "only a label that the config names sets an item aside" {
   expect hold_after([label(1)]) == :label
   expect hold_after([did(1, ann, :labeled("bug"))]) is none
-  expect standing_of(first_item([label(1)]), Config {}).hold is none
+  expect unmarked(first_item([label(1)]), Config {}).hold is none
 }
 
 test "anyone's label counts once a maintainer has commented, reviewed or put such a label on" {
@@ -66,7 +66,7 @@ test "nothing else that a maintainer does is acting" {
 test "opening an item is acting, if a maintainer does it" {
   var subject = first_item([label(1, bot)])
   subject.summary.author = each(ann, bob, bot)
-  expect (standing_of(subject).hold == :label) == (subject.summary.author == ann)
+  expect (unmarked(subject).hold == :label) == (subject.summary.author == ann)
 }
 
 const ways_back: List<Deed> = [
@@ -93,58 +93,59 @@ test "a label sets aside only what would be waiting on me" {
 test "a label doesn't give an answered item back to its blocker" {
   answered = [said(1, ann, "Blocked by #2. Which version?"), said(2, bob, "Version 3."), label(3)]
   expect hold_after(answered) == :label
-  expect standing_of(first_item(answered + [did(4, ann, :unlabeled("Help_Wanted"))]))
+  expect unmarked(first_item(answered + [did(4, ann, :unlabeled("Help_Wanted"))]))
     .waits_on(:maintainer)
 }
 
 // ## The wait after a label
 
-fn wait_of(standing: Standing) -> (Text, Int) {
-  (standing.turn.handover.by, (standing.since() - hour(0)) / 1h)
+// Who began the wait, and at what hour.
+fn handover_of(standing: Standing) -> (Text, Int) {
+  (standing.turn.handover.by, hour_of(standing.since()))
 }
 
-fn wait_after(entries: [Entry]) -> (Text, Int) { wait_of(standing_of(first_item(entries))) }
+fn handover_after(entries: [Entry]) -> (Text, Int) { handover_of(unmarked(first_item(entries))) }
 
 fn unlabel(at: Int) -> Entry { did(at, ann, :unlabeled("Help_Wanted")) }
 
 test "my wait begins with the comment that ends a label's hold, and not with the next" {
   back = [label(1), said(2, cy, "Mine broke."), said(3, bob, "Any update?")]
-  expect wait_after(back) == ("cy", 2)
-  expect wait_after(back + [said(4, ann, "Thanks."), unlabel(5), said(6, bob, "Mine broke.")])
+  expect handover_after(back) == ("cy", 2)
+  expect handover_after(back + [said(4, ann, "Thanks."), unlabel(5), said(6, bob, "Mine broke.")])
     == ("cy", 2)
-  expect wait_after(back + [said(4, ann, "Thanks."), said(6, bob, "Mine broke.")]) == ("bob", 6)
+  expect handover_after(back + [said(4, ann, "Thanks."), said(6, bob, "Mine broke.")]) == ("bob", 6)
 }
 
 test "a comment restarts no wait unless a label held the item just then" {
-  expect wait_after([label(1, bot), said(2, cy, "Mine broke.")]) == ("bob", 0)
-  expect wait_after([label(1), unlabel(2), said(3, cy, "Mine broke.")]) == ("bob", 0)
-  expect wait_after([said(1, ann, "Thanks."), said(2, cy, "Mine broke."), label(3, bot)])
+  expect handover_after([label(1, bot), said(2, cy, "Mine broke.")]) == ("bob", 0)
+  expect handover_after([label(1), unlabel(2), said(3, cy, "Mine broke.")]) == ("bob", 0)
+  expect handover_after([said(1, ann, "Thanks."), said(2, cy, "Mine broke."), label(3, bot)])
     == ("bob", 0)
 }
 
 test "either of two labels holds an item" {
   entries = [label(1), did(2, ann, :labeled(each("roadmap", "help wanted"))), unlabel(3)]
   expect hold_after(entries) == :label
-    and wait_after(entries + [said(4, cy, "Mine broke.")]) == ("cy", 4)
+    and handover_after(entries + [said(4, cy, "Mine broke.")]) == ("cy", 4)
 }
 
 test "a label that came with no entry was always there, and one that went with none never was" {
   var unrecorded = item(1, [said(1, ann, "Thanks."), said(2, cy, "Mine broke.")])
   unrecorded.summary.labels = ["roadmap"]
-  expect wait_of(standing_of(unrecorded)) == ("cy", 2)
-  expect wait_of(standing_of(item(1, [label(1), said(2, cy, "Mine broke.")]))) == ("bob", 0)
+  expect handover_of(unmarked(unrecorded)) == ("cy", 2)
+  expect handover_of(unmarked(item(1, [label(1), said(2, cy, "Mine broke.")]))) == ("bob", 0)
 }
 
 test "of a handover and the end of a hold in one second, the later begins the wait" {
   (asks, promises) =
     (said(2, ann, "Which version?"), Entry { ..said(2, ann, "I'll fix it."), post: 1 })
-  expect wait_after([label(1), said(2, cy, "Mine broke."), asks, promises]) == ("Ann", 2)
-  expect wait_after([label(1), asks, promises, said(2, cy, "Mine broke.")]) == ("cy", 2)
+  expect handover_after([label(1), said(2, cy, "Mine broke."), asks, promises]) == ("Ann", 2)
+  expect handover_after([label(1), asks, promises, said(2, cy, "Mine broke.")]) == ("cy", 2)
 }
 
 test "a label restarts no wait but mine" {
   blocked =
-    standing_of(first_item([label(1), said(2, ann, "Blocked by #2"), said(3, cy, "Mine broke.")]))
+    unmarked(first_item([label(1), said(2, ann, "Blocked by #2"), said(3, cy, "Mine broke.")]))
   expect blocked.waits_on(:another_item) and blocked.since() == hour(2)
 }
 
@@ -156,7 +157,7 @@ const soon = time.date(hour(1008))
 fn after(entries: [Entry]) -> Project { project_with(first_item(entries)) }
 
 fn mark(project: Project, edit marks: Marks, until: time.Date? = none, now: Int = 1000) {
-  first = first_of(standings(project, settings))
+  first = standing_of(1, standings(project, settings))
   add_marks([first], until, project, settings, edit marks, hour(now))
 }
 
@@ -224,29 +225,17 @@ test "a mark ends if the turn changes hands, even if it's mine again by the next
   expect not lasts(after([]), after([did(0, each(ann, bot), :reopened)]))
 }
 
-// Each result is an hour, and whether the check failed.
-fn checked(entries: [Entry], results: [(Int, Bool)]) -> Project {
-  var pull = item(1, entries)
-  pull.checks = Checks {
-    head: "abc",
-    read_at: hour(1000),
-    results: results.map(((at, has_failed)) => CheckResult {
-      name: "test",
-      at: hour(at),
-      has_failed,
-    }),
-  }
-
-  project_with(pull)
+fn checked(entries: [Entry], results: [CheckResult]) -> Project {
+  project_with(with_checks(item(1, entries), results))
 }
 
 test "a check's failure ends a mark, unless it had been read" {
-  mended = checked([], [(1, true), (2, false)])
-  expect not lasts(after([]), each(checked([], [(1, true)]), mended))
-  expect lasts(mended, each(after([]), checked([], [(1, true), (2, false), (3, false)])))
+  mended = checked([], [failed(1), passed(2)])
+  expect not lasts(after([]), each(checked([], [failed(1)]), mended))
+  expect lasts(mended, each(after([]), checked([], [failed(1), passed(2), passed(3)])))
 
   promise = [said(2, ann, "I'll fix it.")]
-  expect not lasts(after(promise), checked(promise, [(1, true)]))
+  expect not lasts(after(promise), checked(promise, [failed(1)]))
 }
 
 test "a blocker that was reopened and closed again ends a mark" {
@@ -278,36 +267,36 @@ test "a mark ends as its date begins, and until then outranks a label" {
 // ## The wait after a mark
 
 // What two lists in a row say, of which only the first finds the mark.
-fn wait_after_mark(was: [Entry], until: time.Date?, news: [Entry]) -> (Text, Int) {
+fn handover_after_mark(was: [Entry], until: time.Date?, news: [Entry]) -> (Text, Int) {
   var marks = marked(after(was), until)
   first = list(after(was + news), edit marks)
   expect list(after(was + news), edit marks) == first
-  wait_of(first)
+  handover_of(first)
 }
 
 test "coming back restarts my wait if the mark had no date, whether or not a label held too" {
   was: List<Entry> = if each(false, true) { [label(1)] } else { [] }
   news = [said(5, cy, "Mine broke."), said(6, bob, "Any update?")]
-  expect wait_after_mark(was, none, news) == ("cy", 5)
-  expect wait_after_mark(was, soon, news) == ("bob", 0)
+  expect handover_after_mark(was, none, news) == ("cy", 5)
+  expect handover_after_mark(was, soon, news) == ("bob", 0)
 }
 
 test "a label decides the wait again once the mark has ended" {
   twice = [said(5, cy, "Mine broke."), said(6, ann, "Thanks."), said(7, bob, "Mine broke.")]
-  expect wait_after_mark([label(1)], each(none, some(soon)), twice) == ("bob", 7)
-  expect wait_after_mark([label(1)], soon, [said(1008, cy, "Mine broke.")]) == ("cy", 1008)
+  expect handover_after_mark([label(1)], each(none, some(soon)), twice) == ("bob", 7)
+  expect handover_after_mark([label(1)], soon, [said(1008, cy, "Mine broke.")]) == ("cy", 1008)
 }
 
 test "a comment restarts no wait if the turn's changing hands had ended the mark" {
   news = [said(5, ann, "Which version?"), said(6, ann, "I'll fix it."), said(7, cy, "Mine broke.")]
-  expect wait_after_mark([], none, news) == ("Ann", 6)
+  expect handover_after_mark([], none, news) == ("Ann", 6)
 }
 
 test "a mark whose date has passed still decides for what came before, until that's been read" {
   var marks = marked(after([label(1)]), soon)
   _ = list(after([label(1)]), edit marks, now: 1010)
   back = Project { ..after([label(1), said(1005, cy, "Mine broke.")]), listed_at: hour(1011) }
-  expect wait_of(list(back, edit marks, now: 1011)) == ("bob", 0)
+  expect handover_of(list(back, edit marks, now: 1011)) == ("bob", 0)
 }
 
 test "a wait that began at the end of a mark outlasts the next mark, and the comment's deletion" {
@@ -316,17 +305,17 @@ test "a wait that began at the end of a mark outlasts the next mark, and the com
   if each(false, true) { _ = list(back, edit marks) }
   mark(back, edit marks, soon)
   expect marks.lift(1, hour(1000))
-  expect wait_of(list(each(back, after([])), edit marks, Config {})) == ("cy", 5)
-  expect wait_of(list(back, edit marks, Config { robots: ["cy"] })) == ("bob", 0)
+  expect handover_of(list(each(back, after([])), edit marks, Config {})) == ("cy", 5)
+  expect handover_of(list(back, edit marks, Config { robots: ["cy"] })) == ("bob", 0)
 }
 
 // ## Votes
 
 test "a label doesn't hide a vote that returned the turn, until a maintainer acts" {
   answered = [label(1), said(2, ann, "Is it so on 2.1?"), said(3, each(bob, cy), "Same here.")]
-  expect standing_of(first_item(answered)).waits_on(:maintainer)
+  expect unmarked(first_item(answered)).waits_on(:maintainer)
   expect hold_after(answered + [each(said(4, bob, "+1"), did(4, bot, :reopened))]) is none
-  expect wait_after(answered + [said(4, bob, "Any update?")]).1 == 3
+  expect handover_after(answered + [said(4, bob, "Any update?")]).1 == 3
 
   // The author's first vote is an answer too.
   hold = hold_after(answered + [said(4, ann, "Thanks."), said(5, bob, "+1")])
@@ -356,7 +345,7 @@ test "a mark that a vote had ended stays ended, with the wait that it gave" {
   var marks = marked(after([]))
   _ = list(after([said(5, cy, "Mine broke.")]), edit marks)
   now = list(after([said(5, cy, "+1")]), edit marks)
-  expect now.waits_on(:maintainer) and wait_of(now) == ("cy", 5)
+  expect now.waits_on(:maintainer) and handover_of(now) == ("cy", 5)
 }
 
 // ## Marks on what an earlier version read
@@ -404,12 +393,12 @@ test "nor to a comment on a line that was dated from its drafting" {
 }
 
 test "a mark from when a vote counted isn't lost to a check's rerun that had been read" {
-  (results, vote) = ([(1, true), (3, false)], [said(2, cy, "bump")])
+  (results, vote) = ([failed(1), passed(3)], [said(2, cy, "bump")])
   var marks = marked(checked([said(2, cy, "Mine broke.")], results))
   edit made = marks.by_item.get(1) else panic("it was just made")
   made.is_legacy = true
   expect list(checked(vote, results), edit marks).hold == :mark(none)
-  expect list(checked(vote, results[..] + [(1001, true), (1002, false)]), edit marks).hold is none
+  expect list(checked(vote, results[..] + [failed(1001), passed(1002)]), edit marks).hold is none
 
   // A mark of today's still ends, if they hadn't been read.
   expect not lasts(after(vote), checked(vote, results))
@@ -435,7 +424,7 @@ table Happening | by: Account | deed: Deed                              | return
   robots_talk   | bot         | Deed.comment("Is this still a problem?")
 }
 
-// The ticket's rules, for someone who sees each thing as it happens. Times are in days.
+// README.md's rules, for someone who sees each thing as it happens. Times are in days.
 type Model {
   holder: Holder = :maintainer,
   since: Int = 0,
@@ -497,7 +486,7 @@ fn expect_as_model(diary: [(Happening, Command)]) {
     if not (happening.deed is :labeled(_) and model.has_label)
         and not (happening == :label_off and not model.has_label) {
       entries.push(did(now, happening.by, happening.deed))
-      model.see(happening, day, first_of(standings(after(entries), settings)).turn.holder)
+      model.see(happening, day, standing_of(1, standings(after(entries), settings)).turn.holder)
     }
 
     if command == :nothing { continue }

@@ -52,13 +52,16 @@ pub fn Github.open(edit self, number: Int, day: Int, is_pull_request: Bool = fal
   }
 }
 
+fn opened(edit threads: Map<Int, Thread>, number: Int) -> edit Thread {
+  threads.get(number) else panic("it was opened")
+}
+
 pub fn Github.describe(edit self, number: Int, description: Str) {
-  edit thread = @threads.get(number) else panic("it was opened")
-  thread.description = description
+  opened(edit @threads, number).description = description
 }
 
 pub fn Github.close(edit self, number: Int, day: Int) {
-  edit thread = @threads.get(number) else panic("it was opened")
+  edit thread = opened(edit @threads, number)
   if thread.closed_at is not none { return }
   thread.closed_at = february(day)
   thread.updated_at = february(day)
@@ -66,24 +69,21 @@ pub fn Github.close(edit self, number: Int, day: Int) {
 
 pub fn Github.reopen(edit self, number: Int, day: Int, login: Str) {
   @add_entry(number, day, login, json.object().put("event", "reopened"))
-  edit thread = @threads.get(number) else panic("it was opened")
-  thread.closed_at = none
+  opened(edit @threads, number).closed_at = none
 }
 
 pub fn Github.open_draft(edit self, number: Int, day: Int) {
   @open(number, day, is_pull_request: true)
-  edit thread = @threads.get(number) else panic("it was opened")
-  thread.is_draft = true
+  opened(edit @threads, number).is_draft = true
 }
 
 // This happens when another is merged between the calls for two pages.
 pub fn Github.miss_among_pulls(edit self, number: Int) {
-  edit thread = @threads.get(number) else panic("it was opened")
-  thread.is_missed_among_pulls = true
+  opened(edit @threads, number).is_missed_among_pulls = true
 }
 
 fn Github.add_entry(edit self, number: Int, day: Int, login: Str, take details: json.Writer) {
-  edit thread = @threads.get(number) else panic("it was opened")
+  edit thread = opened(edit @threads, number)
   thread.updated_at = february(day)
   thread.entries.push(
     details.raw("user", json.object().put("login", login).finish())
@@ -108,7 +108,7 @@ pub fn Github.review(
   lines: [Str] = [],
   written: Int? = none,
 ) {
-  edit thread = @threads.get(number) else panic("it was opened")
+  edit thread = opened(edit @threads, number)
   id = thread.review_states.size
   thread.review_states.push(state)
   for line in lines {
@@ -124,7 +124,7 @@ pub fn Github.review(
 }
 
 pub fn Github.dismiss(edit self, number: Int, day: Int, login: Str, review: Int = 0) {
-  edit thread = @threads.get(number) else panic("it was opened")
+  edit thread = opened(edit @threads, number)
   state = replace(edit thread.review_states[review], "dismissed")
   for edit entry in thread.entries {
     if entry.contains("\"id\":{review},") { entry = entry.replace(state, "dismissed") }
@@ -143,7 +143,7 @@ pub fn Github.review_a_line(edit self, number: Int, day: Int, written: Int, logi
 pub fn Github.label(edit self, number: Int, day: Int, login: Str, event: Str, name: Str) {
   label = json.object().put("name", name).finish()
   @add_entry(number, day, login, json.object().put("event", event).raw("label", label))
-  edit thread = @threads.get(number) else panic("it was opened")
+  edit thread = opened(edit @threads, number)
   thread.labels.retain(other => other != label)
   if event == "labeled" { thread.labels.push(label) }
 }
@@ -154,7 +154,7 @@ pub fn Github.push(edit self, number: Int, day: Int, login: Str) {
 
 // `dated` is the day that the committer's own clock gave.
 pub fn Github.commit(edit self, number: Int, day: Int, dated: Int) {
-  edit thread = @threads.get(number) else panic("it was opened")
+  edit thread = opened(edit @threads, number)
   thread.updated_at = february(day)
   signature = json.object().put("name", "Bob Jones").put("date", february(dated)).finish()
   thread.commit_count += 1
@@ -166,8 +166,7 @@ pub fn Github.commit(edit self, number: Int, day: Int, dated: Int) {
 }
 
 pub fn Github.drop_commits(edit self, number: Int) {
-  edit thread = @threads.get(number) else panic("it was opened")
-  thread.entries.retain(entry => not entry.contains(`"event":"committed"`))
+  opened(edit @threads, number).entries.retain(entry => not entry.contains(`"event":"committed"`))
 }
 
 pub fn Github.rebase(edit self, number: Int, day: Int) {
@@ -178,7 +177,7 @@ pub fn Github.rebase(edit self, number: Int, day: Int) {
 
 // As on GitHub, this leaves `updated_at` alone.
 pub fn Github.finish_check(edit self, number: Int, day: Int, conclusion: Str, name: Str = "lint") {
-  edit thread = @threads.get(number) else panic("it was opened")
+  edit thread = opened(edit @threads, number)
   run = json.object().put("name", name).put("conclusion", conclusion)
   thread.check_runs.insert(0, run.put("completed_at", february(day)).finish())
 }
@@ -190,10 +189,7 @@ fn Github.spring(edit self, surprise: Surprise) {
   match surprise {
     :closes(number) => @close(number, day: 28)
     :reopens(number) => @reopen(number, day: 28, "ann")
-    :deletes(number, entry) => {
-      edit thread = @threads.get(number) else panic("it was opened")
-      _ = thread.entries.remove(entry)
-    }
+    :deletes(number, entry) => _ = opened(edit @threads, number).entries.remove(entry)
   }
 }
 

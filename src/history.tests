@@ -1,5 +1,6 @@
-import ./project { CheckResult, Checks }
-import ./samples { ann, bob, bot, cy, did, hour, item, name, project_of, said, said_on_a_line }
+import ./samples {
+  ann, bob, bot, cy, did, failed, hour, item, name, project_of, said, said_on_a_line, with_checks,
+}
 import ./turns { Holder }
 
 fn events_of(subject: Item, config: Config = Config {}) -> List<Event> {
@@ -79,23 +80,16 @@ test "a commit stays before what a person did next, though not before a comment 
 }
 
 test "checks come after the push that they're for, and an earlier push's are dropped" {
-  var pull = item(1, [did(5, bob, :committed), said(9, ann, "")])
-  results: List<CheckResult> = [CheckResult { name: "lint", at: hour(4), has_failed: true }]
-  pull.checks = Checks { head: "abc", read_at: hour(1000), results }
-  expect acts_of(pull) == [:pushed, :check_failed("lint"), :commented(:tells)]
-
-  pull.checks = Checks { head: "old", read_at: hour(1000), results }
-  expect acts_of(pull) == [:pushed, :commented(:tells)]
+  pull = item(1, [did(5, bob, :committed), said(9, ann, "")])
+  results = [failed(4, "lint")]
+  expect acts_of(with_checks(pull, results)) == [:pushed, :check_failed("lint"), :commented(:tells)]
+  expect acts_of(with_checks(pull, results, head: "old")) == [:pushed, :commented(:tells)]
 }
 
 test "a check keeps its side of a promise, however late its push is dated" {
-  var pull = item(1, [did(9, bob, :committed), said_on_a_line(5, ann, "I'll fix it")])
-  results: List<CheckResult> = [
-    CheckResult { name: "before", at: hour(4), has_failed: true },
-    CheckResult { name: "after", at: hour(each(5, 6)), has_failed: true },
-  ]
-  pull.checks = Checks { head: "abc", read_at: hour(1000), results }
-  expect acts_of(pull)
+  pull = item(1, [did(9, bob, :committed), said_on_a_line(5, ann, "I'll fix it")])
+  results = [failed(4, "before"), failed(each(5, 6), "after")]
+  expect acts_of(with_checks(pull, results))
     == [:check_failed("before"), :commented(:promises), :pushed, :check_failed("after")]
 }
 

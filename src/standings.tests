@@ -1,11 +1,36 @@
-import ./project { Account, CheckResult, Checks, Deed, Entry, Item, Verdict }
-import ./samples { ann, bob, bot, cy, did, hour, item, name, project_of, said, said_on_a_line }
+import ./project { Account, Deed, Entry, Item, Verdict }
+import ./samples {
+  ann, bob, bot, cy, did, failed, hour, hour_of, item, name, project_of, said, said_on_a_line,
+  standing_of, with_checks,
+}
 import ./turns { Holder, Turn }
 
 // Each item's number, its holder, and the hour at which its wait began.
 fn turns_in(project: Project) -> List<(Int, Holder, Int)> {
-  standings(project, Config {})
-    .map(each => (each.number, each.turn.holder, (each.since() - hour(0)) / 1h))
+  standings(project, Config {}).map(each => (each.number, each.turn.holder, hour_of(each.since())))
+}
+
+type Hour = Int where 0 <= it <= 9
+
+// `entries` are those of #1, on which a different check fails at each hour in `failures`.
+fn standings_after(
+  entries: [Entry],
+  failures: [Hour] = [],
+  is_draft: Bool = false,
+) -> List<Standing> {
+  var subject = with_checks(item(1, entries), failures.map(at => failed(at, "test {at}")))
+  subject.summary.is_draft = is_draft
+  standings(project_of([subject, item(2, []), item(3, [])]), Config {})
+}
+
+fn turn_after(entries: [Entry], failures: [Hour] = []) -> Turn {
+  standing_of(1, standings_after(entries, failures)).turn
+}
+
+// Whose turn #1 is, and since when.
+fn holder_after(entries: [Entry], failures: [Hour] = []) -> (Holder, Moment) {
+  turn = turn_after(entries, failures)
+  (turn.holder, turn.handover.at)
 }
 
 fn blocked(number: Int, by: Int) -> Item { item(number, [said(5, ann, "Blocked by #{by}")]) }
@@ -52,8 +77,7 @@ fn link_or_lift(edit entries: List<Entry>, at: Int, blocker: Int) {
 
 fn first_standing(timelines: [List<Entry>]) -> Standing {
   items = List.filled_by(timelines.size, number => item(number, timelines[number]))
-  standings(project_of(items), Config {}).first_where(each => each.number == 0)
-    else panic("#0 has been read")
+  standing_of(0, standings(project_of(items), Config {}))
 }
 
 test "among three items, no comment about a link restarts a wait that it leaves mine" {
@@ -98,9 +122,7 @@ test "an item whose timeline has changed has no standing until it's read again" 
 
 test "a promise sets aside a failed check, even if the commit's own date is later" {
   promise = each(said(5, ann, "I'll fix it."), said_on_a_line(5, ann, "I'll fix it."))
-  var pull = item(1, [did(9, bob, :committed), promise])
-  results: List<CheckResult> = [CheckResult { name: "test", at: hour(4), has_failed: true }]
-  pull.checks = Checks { head: "abc", read_at: hour(1000), results }
+  pull = with_checks(item(1, [did(9, bob, :committed), promise]), [failed(4)])
   expect turns_in(project_of([pull])) == [(1, :maintainer, 5)]
 }
 
@@ -147,16 +169,11 @@ fn rejection(at: Int, by: Account = ann) -> Entry {
 
 fn dismissal(at: Int, review_id: Int) -> Entry { did(at, ann, :dismissed_request(review_id)) }
 
-fn wait_after(entries: [Entry], failures: [Hour] = []) -> (Holder, Moment) {
-  turn = turn_after(entries, failures)
-  (turn.holder, turn.handover.at)
-}
-
 test "of two requests for changes, each stands until it's dismissed" {
   (first, second) = each((1, 2), (2, 1))
   entries = [rejection(0, cy), rejection(1), rejection(2), dismissal(4, 0), dismissal(5, first)]
-  expect wait_after(entries) == (:contributor, hour(1))
-  expect wait_after(entries + [dismissal(6, second)]) == (:maintainer, hour(6))
+  expect holder_after(entries) == (:contributor, hour(1))
+  expect holder_after(entries + [dismissal(6, second)]) == (:maintainer, hour(6))
 }
 
 test "a dismissal leaves standing a label, a reply, a draft and a failed check" {
@@ -166,8 +183,8 @@ test "a dismissal leaves standing a label, a reply, a draft and a failed check" 
     [said(1, bob, "Is this right?"), said(2, ann, "No.")],
     [did(2, bob, :converted_to_draft)],
   )
-  expect wait_after(cause + withdrawn) == (:contributor, hour(2))
-  expect wait_after(withdrawn, failures: [2]) == (:contributor, hour(2))
+  expect holder_after(cause + withdrawn) == (:contributor, hour(2))
+  expect holder_after(withdrawn, failures: [2]) == (:contributor, hour(2))
 }
 
 test "a dismissal doesn't give an answered item back to its blocker" {
@@ -176,12 +193,12 @@ test "a dismissal doesn't give an answered item back to its blocker" {
     said(2, ann, "Blocked by #2. Which OS?"),
     said(3, bob, each("Linux.", "+1")),
   ]
-  expect wait_after(answered + [dismissal(4, 1)]) == (:maintainer, hour(3))
+  expect holder_after(answered + [dismissal(4, 1)]) == (:maintainer, hour(3))
 }
 
 test "a contributor's dismissal dates no commit" {
   (idle, commit) = (did(5, bob, :dismissed_request(1)), did(each(3, 7), bob, :committed))
-  expect wait_after([rejection(1)] + each([idle, commit], [commit, idle]))
+  expect holder_after([rejection(1)] + each([idle, commit], [commit, idle]))
     == (:maintainer, commit.at)
 }
 
@@ -204,7 +221,6 @@ table Words  | text: Str {
 }
 
 type Move = says(Words) | labels | rejects | approves | commits | drafts | readies | reopens
-type Hour = Int where 0 <= it <= 9
 
 fn entry_for(at: Int, person: Person, move: Move) -> Entry {
   deed: Deed = match move {
@@ -219,24 +235,6 @@ fn entry_for(at: Int, person: Person, move: Move) -> Entry {
   }
 
   did(at, person.account, deed)
-}
-
-// A different check fails at each hour in `failures`.
-fn standings_after(
-  entries: [Entry],
-  failures: [Hour] = [],
-  is_draft: Bool = false,
-) -> List<Standing> {
-  var subject = item(1, entries)
-  subject.summary.is_draft = is_draft
-  results = failures.map(at => CheckResult { name: "test {at}", at: hour(at), has_failed: true })
-  subject.checks = Checks { head: "abc", read_at: hour(1000), results }
-  standings(project_of([subject, item(2, []), item(3, [])]), Config {})
-}
-
-fn turn_after(entries: [Entry], failures: [Hour] = []) -> Turn {
-  standings_after(entries, failures).first_where(each => each.number == 1)?.turn
-    else panic("#1 has been read")
 }
 
 test "robots' comments change nothing, wherever they come and whatever they say" (
@@ -378,11 +376,8 @@ fn post(person: Person, form: Form, words: [Words]) -> List<Entry> {
 }
 
 fn expect_wait_kept_unless_moved(earlier: [Entry], failures: [Hour], entries: [Entry]) {
-  [was, now] = [copy earlier, earlier + entries].map(timeline => {
-    standings_after(timeline, failures).first_where(each => each.number == 1)
-      else panic("#1 has been read")
-  }) else panic("there are two timelines")
-
+  was = standing_of(1, standings_after(earlier, failures))
+  now = standing_of(1, standings_after(earlier + entries, failures))
   if now.turn.holder != was.turn.holder {
     expect now.since() == hour(10)
   } else if now.turn.holder != :another_item or now.blockers.any(kept => was.blockers.has(kept)) {

@@ -1,18 +1,16 @@
 #!/usr/bin/env python3
 # Runs the built program over a real socket, on a project of the size that SPEC.md speaks of. To
 # time a larger one, pass the number of items and the number of comments on each.
-import http.server
 import json
 import os
 import re
 import subprocess
 import sys
-import threading
 import time
-import urllib.parse
+
+from fake_tracker import Tracker
 
 item_count, comment_count = map(int, sys.argv[1:] or [200, 120])
-calls = []
 
 
 def at(hour):
@@ -53,41 +51,14 @@ def issue(number):
     }
 
 
-class Tracker(http.server.BaseHTTPRequestHandler):
-    protocol_version = "HTTP/1.1"
-    disable_nagle_algorithm = True
-
-    def do_GET(self):
-        url = urllib.parse.urlsplit(self.path)
-        calls.append(url.path)
-        assert self.headers["Authorization"] == "Bearer placeholder-token"
-        if url.path == "/api/v3/repos/kites/kite/issues":
-            rows = [issue(number) for number in range(1, item_count + 1)]
-        else:
-            rows = timeline(int(re.fullmatch(r".*/issues/(\d+)/timeline", url.path)[1]))
-
-        page = int(urllib.parse.parse_qs(url.query).get("page", ["1"])[0])
-        body = json.dumps(rows[(page - 1) * 100 : page * 100]).encode()
-        self.send_response(200)
-        if len(rows) > page * 100:
-            self.send_header("Link", f'<{origin}{url.path}?page={page + 1}>; rel="next"')
-        self.send_header("Content-Length", str(len(body)))
-        self.end_headers()
-        self.wfile.write(body)
-
-    def log_message(self, *_):
-        pass
+def rows_at(path):
+    if path == "/api/v3/repos/kites/kite/issues":
+        return [issue(number) for number in range(1, item_count + 1)]
+    return timeline(int(re.fullmatch(r".*/issues/(\d+)/timeline", path)[1]))
 
 
-server = http.server.ThreadingHTTPServer(("127.0.0.1", int(os.environ["PORT"])), Tracker)
-threading.Thread(target=server.serve_forever, daemon=True).start()
-origin = f"http://127.0.0.1:{server.server_port}"
-settings = {
-    "GITHUB_API_URL": f"{origin}/api/v3",
-    "GITHUB_TOKEN": "placeholder-token",
-    "XDG_CACHE_HOME": os.path.abspath("cache"),
-    "XDG_STATE_HOME": os.path.abspath("state"),
-}
+tracker = Tracker(rows_at, prefix="/api/v3", token="placeholder-token")
+calls = tracker.calls
 quarter = item_count // 4
 
 
@@ -95,7 +66,7 @@ def run(*options):
     calls.clear()
     start = time.monotonic()
     command = [os.environ["PROGRAM"], "kites/kite", *options]
-    output = subprocess.check_output(command, env={**os.environ, **settings}, text=True)
+    output = subprocess.check_output(command, env=tracker.environment(), text=True)
     print(f"{len(calls)} calls in {time.monotonic() - start:.1f} s")
     return output
 
