@@ -6,12 +6,13 @@ import server/scenarios { FakeResponse, PeerRequest, Peers, peer_address }
 
 const page_size = 2
 
+pub type Kind = issue | pull_request | draft
+
 data Thread {
   created_at: Moment,
   updated_at: Moment,
-  is_pull_request: Bool,
+  kind: Kind,
   description: Text = "",
-  is_draft: Bool = false,
   is_missed_among_pulls: Bool = false,
   labels: List<Text> = [],
   entries: List<Text> = [],
@@ -44,12 +45,8 @@ fn february(day: Int) -> Moment {
 pub fn Github.serve_at(edit self, address: Str) { @address = address }
 pub fn Github.limit_to(edit self, calls_per_hour: Int) { @calls_per_hour = calls_per_hour }
 
-pub fn Github.open(edit self, number: Int, day: Int, is_pull_request: Bool = false) {
-  @threads[number] = Thread {
-    created_at: february(day),
-    updated_at: february(day),
-    is_pull_request,
-  }
+pub fn Github.open(edit self, number: Int, day: Int, kind: Kind = :issue) {
+  @threads[number] = Thread { created_at: february(day), updated_at: february(day), kind }
 }
 
 fn opened(edit threads: Map<Int, Thread>, number: Int) -> edit Thread {
@@ -70,11 +67,6 @@ pub fn Github.close(edit self, number: Int, day: Int) {
 pub fn Github.reopen(edit self, number: Int, day: Int, login: Str) {
   @add_entry(number, day, login, json.object().put("event", "reopened"))
   opened(edit @threads, number).closed_at = none
-}
-
-pub fn Github.open_draft(edit self, number: Int, day: Int) {
-  @open(number, day, is_pull_request: true)
-  opened(edit @threads, number).is_draft = true
 }
 
 // This happens when another is merged between the calls for two pages.
@@ -205,10 +197,10 @@ fn issue_json(number: Int, thread: Thread) -> Text {
     .put("created_at", thread.created_at)
     .put("updated_at", thread.updated_at)
     .raw_list("labels", thread.labels)
-    .put("draft", thread.is_draft)
+    .put("draft", thread.kind == :draft)
     .put("state", if thread.closed_at is none { "open" } else { "closed" })
   if thread.closed_at is some(at) { issue = issue.put("closed_at", at) }
-  if thread.is_pull_request { issue = issue.raw("pull_request", "\{}") }
+  if thread.kind != :issue { issue = issue.raw("pull_request", "\{}") }
   issue.finish()
 }
 
@@ -233,7 +225,7 @@ fn Github.answer(self, request: PeerRequest) -> FakeResponse? {
     wants_closed = request.query.get("state") == "closed"
     since = time.parse(request.query.get("since") else "") else Moment.epoch()
     rows = @threads.filter_map((number, thread) => {
-      is_among_pulls = thread.is_pull_request and not thread.is_missed_among_pulls
+      is_among_pulls = thread.kind != :issue and not thread.is_missed_among_pulls
       is_listed = (thread.closed_at is not none) == wants_closed
         and thread.updated_at >= since
         and (list == "issues" or is_among_pulls)

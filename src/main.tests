@@ -7,31 +7,32 @@ import server/scenarios {
   read_file_bytes, peer_address, remove_file, run_command, set_peer, set_peer_behavior,
   start_command, wait, write_file,
 }
-import ./fake_github { Surprise }
+import ./fake_github { Kind, Surprise }
 
 with scenarios
 with Peers = fake_github.new()
 
-fn with_tracker(scene: fn()) {
+// Bob opens an item of each of `kinds` in Ann's project, from #1 on day 1.
+fn with_items(kinds: [Kind], days_apart: Int = 0, setting: Str = "HOME=home", scene: fn()) {
+  for index, kind in kinds { Peers.open(1 + index, day: 1 + index * days_apart, kind) }
+
   address = peer_address("github")
   Peers.serve_at(address)
-  scenarios.run(main, autostart: false, settings: ["GITHUB_API_URL={address}", "HOME=home"], scene)
+  scenarios.run(main, autostart: false, settings: ["GITHUB_API_URL={address}", setting], scene)
 }
 
-// Ann's project, in which Bob opened everything.
+// Five items, which among them wait on Ann, on a contributor and on another item.
 fn with_project(scene: fn()) {
-  for number in 1..=5 {
-    Peers.open(number, day: number, is_pull_request: number == 5)
-  }
-
-  Peers.comment(1, day: 6, "ann", "Which version?")
-  Peers.comment(1, day: 7, "stale[bot]", "Is this still a problem?")
-  Peers.comment(1, day: 8, "bob", "Version 3.")
-  Peers.comment(1, day: 20, "stale[bot]", "Is this still a problem?")
-  Peers.comment(2, day: 9, "ann", "Please attach the log.")
-  Peers.comment(2, day: 21, "stale[bot]", "Here is a log.")
-  Peers.comment(3, day: 10, "ann", "Blocked by #4.")
-  with_tracker(scene)
+  with_items([:issue, :issue, :issue, :issue, :pull_request], days_apart: 1, () => {
+    Peers.comment(1, day: 6, "ann", "Which version?")
+    Peers.comment(1, day: 7, "stale[bot]", "Is this still a problem?")
+    Peers.comment(1, day: 8, "bob", "Version 3.")
+    Peers.comment(1, day: 20, "stale[bot]", "Is this still a problem?")
+    Peers.comment(2, day: 9, "ann", "Please attach the log.")
+    Peers.comment(2, day: 21, "stale[bot]", "Here is a log.")
+    Peers.comment(3, day: 10, "ann", "Blocked by #4.")
+    scene()
+  })
 }
 
 const evening_of_an_hour = """
@@ -165,7 +166,7 @@ test "a mistake in the command or the config is refused before any call" {
 }
 
 test "a mistake is refused by the name of its option or its file" {
-  with_tracker(() => {
+  with_items([], () => {
     expect_refusal("ann/kite/issues", 2, ["OWNER/NAME"])
     expect_refusal("ann/kite --back 4 --time 59s", 2, ["--time"])
     expect_refusal("ann/kite --back 4,0", 2, ["--back"])
@@ -197,13 +198,12 @@ test "an item that closes between two pages of the list doesn't hide another" {
 }
 
 test "a robot's comment that's deleted between two pages doesn't hide an answer" {
-  with_tracker(() => {
-    Peers.open(1, day: 1)
+  with_items([:issue], () => {
     Peers.comment(1, day: 2, "ann", "Which version?")
     Peers.comment(1, day: 3, "stale[bot]", "Is this still a problem?")
     Peers.comment(1, day: 4, "bob", "Version 3.")
     Peers.after_call(2, :deletes(1, entry: 1))
-    expect waiting_line() == "Waiting on you for 25 days, since bob replied on 2027-02-04"
+    expect status(1) == "Waiting on you for 25 days, since bob replied on 2027-02-04"
   })
 }
 
@@ -243,26 +243,18 @@ test "whenever a change comes, a run shows each item as it was before it or afte
 
 // Bob opens #1 on the 1st, and its check fails on the 2nd.
 fn with_failing_pull_request(scene: fn()) {
-  Peers.open(1, day: 1, is_pull_request: true)
-  fail_check(day: 2)
-  with_tracker(scene)
+  with_items([:pull_request], () => {
+    fail_check(day: 2)
+    scene()
+  })
 }
 
 fn fail_check(day: Int) { Peers.finish_check(1, day, "failure", name: "test") }
 
-// The line that says who #1 is waiting on.
-fn waiting_line(cache: Str = "cache") -> Text {
-  run = run_command("XDG_CACHE_HOME={cache} ann/kite --all")
-  expect run.exit_code == 0
-  lines = run.stdout.lines()
-  title = lines.find_where(line => line.starts_with("#1 ")) else panic("#1 is open")
-  lines[title + 1].trim()
-}
-
 test "a promise takes on a failed check, and brings the item into the evening" {
   with_failing_pull_request(() => {
     Peers.comment(1, day: 3, "ann", "The failure is unrelated. I'll merge this tomorrow.")
-    expect waiting_line() == "Waiting on you for 26 days, since ann took it on on 2027-02-03"
+    expect status(1) == "Waiting on you for 26 days, since ann took it on on 2027-02-03"
     expect run_command("ann/kite").stdout.contains("Tonight: 30 of 60 min\n\n#1 Item 1")
   })
 }
@@ -270,34 +262,32 @@ test "a promise takes on a failed check, and brings the item into the evening" {
 test "an approval takes on a failed check, until it fails again" {
   with_failing_pull_request(() => {
     Peers.review(1, day: 3, "ann", "approved")
-    expect waiting_line() == "Waiting on you for 26 days, since ann approved it on 2027-02-03"
+    expect status(1) == "Waiting on you for 26 days, since ann approved it on 2027-02-03"
 
     fail_check(day: 4)
-    expect waiting_line()
+    expect status(1)
       == `Waiting on a contributor for 25 days, since the check "test" failed on 2027-02-04`
   })
 }
 
 test "a promise doesn't restart a wait that was already the maintainer's" {
-  with_tracker(() => {
-    Peers.open(1, day: 1, is_pull_request: true)
+  with_items([:pull_request], () => {
     Peers.comment(1, day: 2, "bob", "Is the approach right?")
     fail_check(day: 3)
     Peers.comment(1, day: 4, "ann", "Yes. I'll fix the test myself.")
-    expect waiting_line() == "Waiting on you for 28 days, since bob opened it on 2027-02-01"
+    expect status(1) == mine_from_the_start
   })
 }
 
 test "a draft that was taken on is the maintainer's, until they request changes" {
-  with_tracker(() => {
-    Peers.open_draft(1, day: 1)
+  with_items([:draft], () => {
     Peers.comment(1, day: 3, "ann", "I'll finish this myself.")
     Peers.push(1, day: 4, "bob")
-    expect waiting_line() == "Waiting on you for 26 days, since ann took it on on 2027-02-03"
+    expect status(1) == "Waiting on you for 26 days, since ann took it on on 2027-02-03"
 
     Peers.review(1, day: 5, "ann", "changes_requested")
     Peers.push(1, day: 6, "bob")
-    expect waiting_line()
+    expect status(1)
       == "Waiting on a contributor for 24 days, since ann requested changes on 2027-02-05"
   })
 }
@@ -306,29 +296,27 @@ test "a blocker holds a pull request that was taken on, until it closes" {
   with_failing_pull_request(() => {
     Peers.open(9, day: 1)
     Peers.comment(1, day: 3, "ann", "Blocked by #9. I'll merge it after that.")
-    expect waiting_line().starts_with("Waiting on #9 for 26 days")
+    expect status(1).starts_with("Waiting on #9 for 26 days")
 
     Peers.close(9, day: 5)
-    expect waiting_line()
-      == "Waiting on you for 24 days, since its blocker #9 was closed on 2027-02-05"
+    expect status(1) == "Waiting on you for 24 days, since its blocker #9 was closed on 2027-02-05"
   })
 }
 
 test "a robot's approval and promise take nothing on" {
   with_failing_pull_request(() => {
     Peers.review(1, day: 3, "merger[bot]", "approved", "I'll merge this.")
-    expect waiting_line()
+    expect status(1)
       == `Waiting on a contributor for 27 days, since the check "test" failed on 2027-02-02`
   })
 }
 
 test "a failed check still counts once a label that asks for details is taken off" {
-  with_tracker(() => {
-    Peers.open(1, day: 1, is_pull_request: true)
+  with_items([:pull_request], () => {
     Peers.label(1, day: 2, "ann", "labeled", "needs info")
     fail_check(day: 3)
     Peers.label(1, day: 4, "ann", "unlabeled", "needs info")
-    expect waiting_line()
+    expect status(1)
       == "Waiting on a contributor for 27 days, since ann labeled it as needing details on 2027-02-02"
   })
 }
@@ -337,76 +325,64 @@ test "a promise or an approval that asks for something doesn't take on a failed 
   with_failing_pull_request(() => {
     Peers.comment(1, day: 3, "ann", "Could you rebase? I'll merge it then.")
     Peers.review(1, day: 4, "ann", "approved", "Please rebase.")
-    expect waiting_line()
+    expect status(1)
       == `Waiting on a contributor for 27 days, since the check "test" failed on 2027-02-02`
   })
 }
 
 test "an approval that asks for something doesn't restart a contributor's wait" {
-  with_tracker(() => {
-    Peers.open(1, day: 1, is_pull_request: true)
+  with_items([:pull_request], () => {
     Peers.review(1, day: 2, "ann", "changes_requested")
     Peers.review(1, day: 4, "ann", "approved", "Please rebase.")
-    expect waiting_line()
+    expect status(1)
       == "Waiting on a contributor for 27 days, since ann requested changes on 2027-02-02"
   })
 }
 
 test "a draft is its author's after they push" {
-  with_tracker(() => {
-    Peers.open_draft(1, day: 1)
+  with_items([:draft], () => {
     Peers.push(1, day: 4, "bob")
-    expect waiting_line()
+    expect status(1)
       == "Waiting on a contributor for 28 days, since bob made it a draft on 2027-02-01"
   })
 }
 
 // ## Answers and waits
 
-// Bob opens #1 and #2 on the 1st.
-fn with_two_items(scene: fn()) {
-  for number in 1..=2 { Peers.open(number, day: 1) }
-  with_tracker(scene)
-}
-
 test "the author's answer returns the turn after a passer-by's comment, but only once" {
-  with_two_items(() => {
-    is_draft = each(false, true)
-    if is_draft { Peers.open_draft(1, day: 1) }
+  is_draft = each(false, true)
+  with_items([if is_draft { :draft } else { :issue }, :issue], () => {
     Peers.comment(1, day: 2, "ann", if is_draft { "Which OS?" } else { "Blocked by #2. Which OS?" })
     Peers.comment(1, day: 3, "cy", "+1")
     Peers.comment(1, day: 4, "ann", "Thanks, cy.")
     Peers.comment(1, day: 5, "bob", "Linux.")
-    expect waiting_line() == "Waiting on you for 24 days, since bob replied on 2027-02-05"
+    expect status(1) == "Waiting on you for 24 days, since bob replied on 2027-02-05"
 
     Peers.comment(1, day: 6, "ann", "Thanks.")
     Peers.comment(1, day: 7, "bob", "Any update?")
     holder = if is_draft { "a contributor" } else { "#2" }
-    expect waiting_line() == "Waiting on {holder} for 23 days, since ann replied on 2027-02-06"
+    expect status(1) == "Waiting on {holder} for 23 days, since ann replied on 2027-02-06"
   })
 }
 
 test "an approval with a question on a line doesn't restart my wait" {
-  with_tracker(() => {
-    Peers.open(1, day: 1, is_pull_request: true)
+  with_items([:pull_request], () => {
     Peers.review(1, day: 9, "ann", "approved", lines: ["Why is this needed?"])
-    expect waiting_line() == "Waiting on you for 28 days, since bob opened it on 2027-02-01"
+    expect status(1) == mine_from_the_start
   })
 }
 
 test "a comment that lifts a blocker and promises doesn't restart my wait" {
-  with_two_items(() => {
-    Peers.open_draft(1, day: 1)
+  with_items([:draft, :issue], () => {
     Peers.comment(1, day: 2, "ann", "Blocked by #2. Which OS?")
     Peers.comment(1, day: 3, "bob", "Linux.")
     Peers.comment(1, day: 9, "ann", "No longer blocked by #2. I'll finish this myself.")
-    expect waiting_line() == "Waiting on you for 26 days, since bob replied on 2027-02-03"
+    expect status(1) == "Waiting on you for 26 days, since bob replied on 2027-02-03"
   })
 }
 
 test "two comments or reviews aren't one, though they're sent in the same second" {
-  with_tracker(() => {
-    Peers.open(1, day: 1, is_pull_request: true)
+  with_items([:pull_request], () => {
     if each(false, true) {
       Peers.comment(1, day: 9, "ann", "Why is this needed?")
     } else {
@@ -414,7 +390,7 @@ test "two comments or reviews aren't one, though they're sent in the same second
     }
 
     Peers.review(1, day: 9, "ann", "approved")
-    expect waiting_line() == "Waiting on you for 20 days, since ann approved it on 2027-02-09"
+    expect status(1) == "Waiting on you for 20 days, since ann approved it on 2027-02-09"
   })
 }
 
@@ -426,10 +402,10 @@ fn numbers(first: Int, last: Int) -> Text {
 }
 
 test "a stranger's 500 blockers cost 20 calls" {
-  with_two_items(() => {
+  with_items([:issue, :issue], () => {
     Peers.describe(1, "Depends on {numbers(1000, 1499)}")
     since = checkpoint()
-    expect waiting_line() == "Waiting on you for 28 days, since bob opened it on 2027-02-01"
+    expect status(1) == mine_from_the_start
 
     calls = since.outgoing_calls("GET /repos/ann/kite/issues/")
     asked = calls.filter(call => not call.contains("/timeline"))
@@ -439,34 +415,32 @@ test "a stranger's 500 blockers cost 20 calls" {
 }
 
 test "the author's 20th blocker counts, and the 21st only if a maintainer names it" {
-  with_two_items(() => {
+  with_items([:issue, :issue], () => {
     Peers.describe(1, "Depends on {numbers(101, 119)} #2")
-    expect waiting_line()
-      == "Waiting on #2 for 28 days, since bob said that #2 blocks it on 2027-02-01"
+    expect status(1) == "Waiting on #2 for 28 days, since bob said that #2 blocks it on 2027-02-01"
 
     Peers.describe(1, "Depends on {numbers(101, 120)} #2")
-    expect waiting_line() == "Waiting on you for 28 days, since bob opened it on 2027-02-01"
+    expect status(1) == mine_from_the_start
 
     Peers.comment(1, day: 3, "ann", "Blocked by #2.")
-    expect waiting_line()
-      == "Waiting on #2 for 26 days, since ann said that #2 blocks it on 2027-02-03"
+    expect status(1) == "Waiting on #2 for 26 days, since ann said that #2 blocks it on 2027-02-03"
   })
 }
 
 test "a blocker that I may not see holds nothing, and leaves the list complete" {
-  with_two_items(() => {
+  with_items([:issue, :issue], () => {
     Peers.comment(1, day: 2, "ann", "Blocked by corp/lib#3.")
     set_peer_behavior("github", Behavior {
       path: "/repos/corp/",
       response: :status(each(403, 451)),
     })
 
-    expect waiting_line() == "Waiting on you for 28 days, since bob opened it on 2027-02-01"
+    expect status(1) == mine_from_the_start
   })
 }
 
 test "any other trouble with a blocker, or a refusal in my own project, makes the list incomplete" {
-  with_two_items(() => {
+  with_items([:issue, :issue], () => {
     project = each("corp/lib", "ann/other", "Ann/Kite")
     status = each(400, 401, 403, 404, 410, 422, 429, 451, 500)
     Peers.comment(1, day: 2, "ann", "Blocked by {project}#3.")
@@ -481,7 +455,7 @@ test "any other trouble with a blocker, or a refusal in my own project, makes th
 }
 
 test "a blocker's 403 that's about the rate limit begins a pause" {
-  with_two_items(() => {
+  with_items([:issue, :issue], () => {
     Peers.comment(1, day: 2, "ann", "Blocked by corp/lib#3.")
     refusal = Behavior { path: "/repos/corp/", response: :status(403) }
     set_peer_behavior(
@@ -500,48 +474,42 @@ test "a blocker's 403 that's about the rate limit begins a pause" {
 }
 
 test "a link to a mirror names no blocker, and doesn't hide the one beside it" {
-  with_two_items(() => {
+  with_items([:issue, :issue], () => {
     blocked = "Waiting on #2 for 27 days, since ann said that #2 blocks it on 2027-02-02"
     (blockers, line) = each(
-      (
-        "https://mirror.example/ann/kite/issues/2",
-        "Waiting on you for 28 days, since bob opened it on 2027-02-01",
-      ),
+      ("https://mirror.example/ann/kite/issues/2", mine_from_the_start),
       ("https://tracker.example/ann/kite/issues/2", blocked),
       ("https://mirror.example/ann/kite/issues/7 and #2", blocked),
     )
     Peers.comment(1, day: 2, "ann", "Blocked by {blockers}")
-    expect waiting_line() == line
+    expect status(1) == line
   })
 }
 
 // ## Comments on lines
 
 test "an answer returns the turn, though it was drafted before the last request" {
-  with_tracker(() => {
-    Peers.open(1, day: 1, is_pull_request: true)
+  with_items([:pull_request], () => {
     Peers.comment(1, day: 2, "ann", "Why is this needed?")
     Peers.comment(1, day: 4, "ann", "Could you answer that?")
     Peers.review_a_line(1, day: 5, written: 3, "bob", "For high winds.")
-    expect waiting_line() == "Waiting on you for 24 days, since bob replied on 2027-02-05"
+    expect status(1) == "Waiting on you for 24 days, since bob replied on 2027-02-05"
   })
 }
 
 test "a commit from a clock that's ahead doesn't respond to a later request on a line" {
-  with_tracker(() => {
-    Peers.open(1, day: 1, is_pull_request: true)
+  with_items([:pull_request], () => {
     Peers.commit(1, day: 2, dated: 6)
     Peers.review_a_line(1, day: 3, written: 3, "ann", "Why is this needed?")
-    expect waiting_line()
+    expect status(1)
       == "Waiting on a contributor for 26 days, since ann asked for details on 2027-02-03"
   })
 }
 
 test "a question on a review's second line is a request" {
-  with_tracker(() => {
-    Peers.open(1, day: 1, is_pull_request: true)
+  with_items([:pull_request], () => {
     Peers.review(1, day: 3, "ann", "commented", lines: ["Nice.", "Why is this needed?"])
-    expect waiting_line()
+    expect status(1)
       == "Waiting on a contributor for 26 days, since ann asked for details on 2027-02-03"
   })
 }
@@ -562,9 +530,9 @@ test "a comment on a line counts as a plain one would, made when its review was 
   steps: Steps,
 ) {
   set_time_limit(120s)
-  with_tracker(() => {
+  with_items([], () => {
     waits = [true, false].map(has_lines => {
-      Peers.open(1, day: 1, is_pull_request: true)
+      Peers.open(1, day: 1, :pull_request)
       for index, step in steps {
         day = 2 + index
         match step {
@@ -576,7 +544,7 @@ test "a comment on a line counts as a plain one would, made when its review was 
         }
       }
 
-      waiting_line(cache: "cache-{has_lines}")
+      status(1, cache: "cache-{has_lines}")
     })
 
     expect waits[0] == waits[1]
@@ -585,56 +553,53 @@ test "a comment on a line counts as a plain one would, made when its review was 
 
 // ## Setting items aside
 
-// Bob opens the issues #1 and #2 and the pull request #3, each on that day.
-fn with_three_items(scene: fn()) {
-  for number in 1..=3 {
-    Peers.open(number, day: number, is_pull_request: number == 3)
-  }
-
-  with_tracker(scene)
-}
-
-// What a new list says of an item, without the length of its wait.
-fn status(number: Int) -> Text {
-  run = run_command("ann/kite --all")
+// The line in which a new list says whose turn an item is, or that it's set aside.
+fn status(number: Int, cache: Str = "home/.cache") -> Text {
+  run = run_command("XDG_CACHE_HOME={cache} ann/kite --all")
   expect run.exit_code == 0
-  line = (paragraph_on(number, run) else panic("it's open")).lines()[1].trim()
-  (holder, some(wait_and_reason)) = line.cut_text(" for ") else return line
-  "{holder},{wait_and_reason.cut(',').1 else panic("a wait has a reason")}"
+  (paragraph_on(number, run) else panic("it's open")).lines()[1].trim()
 }
 
 test "a label sets an item aside until a contributor comes back, and my reply does so again" {
-  with_three_items(() => {
-    write_file("whose-turn.json", `{"aside_labels": ["help wanted"]}`)
+  with_items([:issue, :issue, :pull_request], days_apart: 1, () => {
+    write_file("whose-turn.json", help_wanted)
     Peers.label(1, day: 4, "ann", "labeled", "Help-Wanted")
     Peers.label(2, day: 4, "triage[bot]", "labeled", "Help-Wanted")
     expect paragraph_on(1, run_command("ann/kite --all"))
       == "#1 Item 1 (15 min)\n  Set aside by a label\n  https://tracker.example/1"
-    expect status(2) == "Waiting on you, since bob opened it on 2027-02-02"
+    expect status(2) == "Waiting on you for 27 days, since bob opened it on 2027-02-02"
 
     Peers.comment(1, day: 10, "cy", "I have a patch.")
-    expect status(1) == "Waiting on you, since cy replied on 2027-02-10"
+    expect status(1) == "Waiting on you for 19 days, since cy replied on 2027-02-10"
     Peers.comment(1, day: 11, "ann", "Thanks.")
     expect status(1) == "Set aside by a label"
     Peers.comment(1, day: 12, "ann", "Which branch?")
-    expect status(1) == "Waiting on a contributor, since ann asked for details on 2027-02-12"
+    expect status(1)
+      == "Waiting on a contributor for 17 days, since ann asked for details on 2027-02-12"
     Peers.comment(1, day: 13, "cy", "main")
-    expect status(1) == "Waiting on you, since cy replied on 2027-02-13"
+    expect status(1) == "Waiting on you for 16 days, since cy replied on 2027-02-13"
     Peers.comment(1, day: 14, "ann", "Thanks.")
     expect status(1) == "Set aside by a label"
     Peers.label(1, day: 15, "ann", "unlabeled", "Help-Wanted")
-    expect status(1) == "Waiting on you, since cy replied on 2027-02-13"
+    expect status(1) == "Waiting on you for 16 days, since cy replied on 2027-02-13"
   })
 }
 
-// It's the 30th day, and a list has just been run.
-fn with_first_list(scene: fn()) {
-  with_three_items(() => {
+// Each item was opened on the day of its number. It's day 30, and a list has just been run.
+fn with_first_list(
+  kinds: [Kind] = [:issue, :issue, :pull_request],
+  config: Str? = none,
+  scene: fn(),
+) {
+  with_items(kinds, days_apart: 1, () => {
+    if config is some(text) { write_file("whose-turn.json", text) }
     wait(24h)
     expect run_command("ann/kite").exit_code == 0
     scene()
   })
 }
+
+const help_wanted = `{"aside_labels": ["help wanted"]}`
 
 fn expect_prints(options: Str, stdout: Str) {
   since = checkpoint()
@@ -710,8 +675,8 @@ test "marks outlive the cache, and my wait begins where a contributor ends one" 
 
     remove_file(cache_file())
     expect_prints("--back 2,3", "#2 is back\n#3 has no mark\n")
-    expect status(1) == "Waiting on you, since bob replied on 2027-03-04"
-    expect status(2) == "Waiting on you, since bob opened it on 2027-02-02"
+    expect status(1) == "Waiting on you for less than a day, since bob replied on 2027-03-04"
+    expect status(2) == "Waiting on you for 30 days, since bob opened it on 2027-02-02"
   })
 }
 
@@ -726,20 +691,21 @@ test "a mark with a date holds until then, unless there's news" {
         )
         wait(1m)
         expect_prints("--back 1", "#1 has no mark\n")
-        expect status(1) == "Waiting on you, since bob opened it on 2027-02-01"
+        expect status(1) == "Waiting on you for 39 days, since bob opened it on 2027-02-01"
       }
       :comment => {
         wait(24h * 5)
         Peers.comment(1, day: 35, "cy", "Mine broke.")
-        expect status(1) == "Waiting on you, since bob opened it on 2027-02-01"
+        expect status(1) == "Waiting on you for 34 days, since bob opened it on 2027-02-01"
       }
       :blocker => {
         wait(24h * 2)
         Peers.comment(1, day: 32, "ann", "Blocked by #2.")
-        if each(false, true) { expect status(1).starts_with("Waiting on #2,") }
+        if each(false, true) { expect status(1).starts_with("Waiting on #2 for") }
         wait(24h * 2)
         Peers.close(2, day: 34)
-        expect status(1) == "Waiting on you, since its blocker #2 was closed on 2027-03-06"
+        expect status(1)
+          == "Waiting on you for less than a day, since its blocker #2 was closed on 2027-03-06"
       }
     }
   })
@@ -786,21 +752,8 @@ test "an item that's set aside still blocks others" {
 
 // ## Votes
 
-// Bob opens the issue #1 and the pull request #2, each on that day.
-fn with_popular_items(scene: fn()) {
-  for number in 1..=2 {
-    Peers.open(number, day: number, is_pull_request: number == 2)
-  }
-
-  with_tracker(() => {
-    write_file("whose-turn.json", `{"aside_labels": ["help wanted"]}`)
-    expect run_command("ann/kite").exit_code == 0
-    scene()
-  })
-}
-
 test "votes don't end a mark, and a comment that says more does" {
-  with_popular_items(() => {
+  with_first_list([:issue, :pull_request], help_wanted, () => {
     expect_prints("--aside 1", "#1 is set aside\n")
     votes: [(Int, Str, Str)] = [(4, "cy", "+1"), (5, "cy", "Me too!!"), (6, "bob", " 👍\n")]
     for (day, login, vote) in votes {
@@ -809,50 +762,52 @@ test "votes don't end a mark, and a comment that says more does" {
     }
 
     Peers.comment(1, day: 7, "cy", "+1, and it crashes on Linux too.")
-    expect status(1) == "Waiting on you, since cy replied on 2027-02-07"
+    expect status(1) == "Waiting on you for 23 days, since cy replied on 2027-02-07"
   })
 }
 
 test "a vote doesn't end a label's hold, or restart my wait" {
-  with_popular_items(() => {
+  with_first_list([:issue, :pull_request], help_wanted, () => {
     Peers.label(1, day: 3, "ann", "labeled", "help wanted")
     expect status(1) == "Set aside by a label"
     Peers.comment(1, day: 4, "cy", "Same here.")
     expect status(1) == "Set aside by a label"
     Peers.label(1, day: 5, "ann", "unlabeled", "help wanted")
-    expect status(1) == "Waiting on you, since bob opened it on 2027-02-01"
+    expect status(1) == "Waiting on you for 29 days, since bob opened it on 2027-02-01"
   })
 }
 
 test "a vote doesn't respond to a request for changes" {
-  with_popular_items(() => {
+  with_first_list([:issue, :pull_request], help_wanted, () => {
     Peers.review(2, day: 3, "ann", "changes_requested")
     Peers.comment(2, day: 4, "bob", ":+1:")
-    expect status(2) == "Waiting on a contributor, since ann requested changes on 2027-02-03"
+    expect status(2)
+      == "Waiting on a contributor for 27 days, since ann requested changes on 2027-02-03"
     Peers.push(2, day: 5, "bob")
-    expect status(2) == "Waiting on you, since bob pushed on 2027-02-05"
+    expect status(2) == "Waiting on you for 25 days, since bob pushed on 2027-02-05"
   })
 }
 
 test "a vote doesn't respond to a failed check" {
-  with_popular_items(() => {
+  with_first_list([:issue, :pull_request], help_wanted, () => {
     Peers.finish_check(2, day: 3, "failure", name: "test")
     Peers.comment(2, day: 4, "cy", "BUMP")
-    expect status(2) == `Waiting on a contributor, since the check "test" failed on 2027-02-03`
+    expect status(2)
+      == `Waiting on a contributor for 27 days, since the check "test" failed on 2027-02-03`
   })
 }
 
 test "a vote doesn't respond to my reply to a question" {
-  with_popular_items(() => {
+  with_first_list([:issue, :pull_request], help_wanted, () => {
     Peers.comment(1, day: 3, "cy", "How do I turn it off?")
     Peers.comment(1, day: 4, "ann", "Use the red switch.")
     Peers.comment(1, day: 5, "cy", "👍")
-    expect status(1) == "Waiting on a contributor, since ann replied on 2027-02-04"
+    expect status(1) == "Waiting on a contributor for 26 days, since ann replied on 2027-02-04"
   })
 }
 
 test "other wordings, reviews and comments on lines aren't votes" {
-  with_popular_items(() => {
+  with_first_list([:issue, :pull_request], help_wanted, () => {
     expect_prints("--aside 1,2", "#1 is set aside\n#2 is set aside\n")
     text = each("+10", "+1 +1", "bump the version", "Me too?")
     Peers.comment(1, day: 4, "cy", text)
@@ -862,23 +817,23 @@ test "other wordings, reviews and comments on lines aren't votes" {
     }
 
     deed = if text == "Me too?" { "asked a question" } else { "replied" }
-    expect status(1) == "Waiting on you, since cy {deed} on 2027-02-04"
-    expect status(2) == "Waiting on you, since cy replied on 2027-02-04"
+    expect status(1) == "Waiting on you for 26 days, since cy {deed} on 2027-02-04"
+    expect status(2) == "Waiting on you for 26 days, since cy replied on 2027-02-04"
   })
 }
 
 test "a maintainer's +1 isn't a vote" {
-  with_popular_items(() => {
+  with_first_list([:issue, :pull_request], help_wanted, () => {
     Peers.label(1, day: 3, "ann", "labeled", "help wanted")
     Peers.comment(1, day: 4, "cy", "I have a patch.")
-    expect status(1) == "Waiting on you, since cy replied on 2027-02-04"
+    expect status(1) == "Waiting on you for 26 days, since cy replied on 2027-02-04"
     Peers.comment(1, day: 5, "ann", "+1")
     expect status(1) == "Set aside by a label"
   })
 }
 
 test "the author's vote brings back an item that's set aside, if it answers my question" {
-  with_popular_items(() => {
+  with_first_list([:issue, :pull_request], help_wanted, () => {
     has_label = each(true, false)
     if has_label { Peers.label(1, day: 2, "ann", "labeled", "help wanted") }
     Peers.comment(1, day: 3, "ann", "Does it still happen?")
@@ -892,7 +847,7 @@ test "the author's vote brings back an item that's set aside, if it answers my q
     Peers.comment(1, day: 6, "cy", "+1")
     expect status(1) == if has_label { "Set aside by a label" } else { "Set aside" }
     Peers.comment(1, day: 7, "bob", "Same here")
-    expect status(1) == "Waiting on you, since bob replied on 2027-02-07"
+    expect status(1) == "Waiting on you for 23 days, since bob replied on 2027-02-07"
 
     expect_prints("--aside 1", "#1 is set aside\n")
     expect status(1) == "Set aside"
@@ -922,7 +877,7 @@ fn age_cache(anchor: Str? = none) {
 }
 
 test "votes are found in an older cache, and only a pull request's timeline is read again" {
-  with_popular_items(() => {
+  with_first_list([:issue, :pull_request], help_wanted, () => {
     (is_vote, anchor) = each(
       (true, "#issuecomment-7"),
       (false, each("#pullrequestreview-7", "#discussion_r7")),
@@ -956,16 +911,10 @@ test "votes are found in an older cache, and only a pull request's timeline is r
 
 // ## Promises and links in my words
 
-// Bob opens #1, #2 and #3 on the 1st.
-fn with_new_items(is_pull_request: Bool, scene: fn()) {
-  for number in 1..=3 { Peers.open(number, day: 1, is_pull_request and number == 1) }
-  with_tracker(scene)
-}
-
-const mine_from_the_start = "Waiting on you, since bob opened it on 2027-02-01"
+const mine_from_the_start = "Waiting on you for 28 days, since bob opened it on 2027-02-01"
 
 test "my promise keeps the turn after a question, however it's put" {
-  with_new_items(is_pull_request: false, () => {
+  with_items([:issue, :issue, :issue], () => {
     promise = each(
       "Yes—I'll fix it.",
       "Hmm...I'll fix it.",
@@ -982,7 +931,7 @@ test "my promise keeps the turn after a question, however it's put" {
 }
 
 test "a reply that only looks like a promise hands the turn over" {
-  with_new_items(is_pull_request: false, () => {
+  with_items([:issue, :issue, :issue], () => {
     reply = each(
       "I'm not going to fix it.",
       "We'll see.",
@@ -994,12 +943,12 @@ test "a reply that only looks like a promise hands the turn over" {
     Peers.comment(1, day: 2, "bob", "Can this be fixed?")
     Peers.comment(1, day: 5, "ann", reply)
     deed = if reply == "Let me know." { "asked for details" } else { "replied" }
-    expect status(1) == "Waiting on a contributor, since ann {deed} on 2027-02-05"
+    expect status(1) == "Waiting on a contributor for 24 days, since ann {deed} on 2027-02-05"
   })
 }
 
 test "what somebody else will do isn't my promise" {
-  with_new_items(is_pull_request: true, () => {
+  with_items([:pull_request, :issue, :issue], () => {
     (text, line) = each(
       (
         each(
@@ -1007,11 +956,11 @@ test "what somebody else will do isn't my promise" {
           "José will fix the tests.",
           "`git rebase main` will fix that.",
         ),
-        "Waiting on a contributor, since ann requested changes on 2027-02-02",
+        "Waiting on a contributor for 27 days, since ann requested changes on 2027-02-02",
       ),
       (
         each("I really will fix the tests.", "@bob will fix the tests."),
-        "Waiting on you, since ann took it on on 2027-02-05",
+        "Waiting on you for 24 days, since ann took it on on 2027-02-05",
       ),
     )
     Peers.review(1, day: 2, "ann", "changes_requested")
@@ -1021,7 +970,7 @@ test "what somebody else will do isn't my promise" {
 }
 
 test "a polite promise is no request, though a request may stand beside one" {
-  with_new_items(is_pull_request: false, () => {
+  with_items([:issue, :issue, :issue], () => {
     (text, line) = each(
       (
         each("Please bear with me, I'll fix it next week.", "I'll fix it, please be patient."),
@@ -1033,7 +982,7 @@ test "a polite promise is no request, though a request may stand beside one" {
           "Please attach a log and I'll fix it.",
           "Attach a log, please.",
         ),
-        "Waiting on a contributor, since ann asked for details on 2027-02-05",
+        "Waiting on a contributor for 24 days, since ann asked for details on 2027-02-05",
       ),
     )
     Peers.comment(1, day: 5, "ann", text)
@@ -1042,7 +991,7 @@ test "a polite promise is no request, though a request may stand beside one" {
 }
 
 test "another item's blocker doesn't block this one" {
-  with_new_items(is_pull_request: false, () => {
+  with_items([:issue, :issue, :issue], () => {
     (text, line) = each(
       (
         each(
@@ -1054,7 +1003,7 @@ test "another item's blocker doesn't block this one" {
       ),
       (
         each("#1 is blocked by #2.", "Like #3, this is blocked by #2.", "Fixes #3, depends on #2."),
-        "Waiting on #2, since ann said that #2 blocks it on 2027-02-05",
+        "Waiting on #2 for 24 days, since ann said that #2 blocks it on 2027-02-05",
       ),
     )
     Peers.comment(1, day: 5, "ann", text)
@@ -1063,33 +1012,33 @@ test "another item's blocker doesn't block this one" {
 }
 
 test "a denial about another item lifts nothing here" {
-  with_new_items(is_pull_request: false, () => {
+  with_items([:issue, :issue, :issue], () => {
     Peers.comment(1, day: 2, "ann", "Blocked by #2.")
     Peers.comment(1, day: 5, "ann", "#3 is not blocked by #2.")
-    expect status(1) == "Waiting on #2, since ann said that #2 blocks it on 2027-02-02"
+    expect status(1) == "Waiting on #2 for 27 days, since ann said that #2 blocks it on 2027-02-02"
   })
 }
 
 // README.md gives these two among the known limits.
 test "a link in brackets is taken for that of the item before it" {
-  with_new_items(is_pull_request: false, () => {
+  with_items([:issue, :issue, :issue], () => {
     Peers.comment(1, day: 5, "ann", "Closes #3 (depends on #2)")
     expect status(1) == mine_from_the_start
   })
 }
 
 test "what I will need is taken for a promise" {
-  with_new_items(is_pull_request: false, () => {
+  with_items([:issue, :issue, :issue], () => {
     Peers.comment(1, day: 2, "ann", "Which OS?")
     Peers.comment(1, day: 5, "ann", "Will need a log.")
-    expect status(1) == "Waiting on you, since ann took it on on 2027-02-05"
+    expect status(1) == "Waiting on you for 24 days, since ann took it on on 2027-02-05"
   })
 }
 
 // ## Dismissed reviews
 
 test "an approval still counts once a robot's push has dismissed it" {
-  with_new_items(is_pull_request: true, () => {
+  with_items([:pull_request, :issue, :issue], () => {
     Peers.comment(1, day: 2, "bob", "Is this right?")
     Peers.review(1, day: 3, "ann", "approved", "Looks good.")
     Peers.push(1, day: 20, "dependabot[bot]")
@@ -1099,29 +1048,29 @@ test "an approval still counts once a robot's push has dismissed it" {
 }
 
 test "an approved draft stays mine once its author's push has dismissed the approval" {
-  with_new_items(is_pull_request: true, () => {
-    Peers.open_draft(1, day: 1)
+  with_items([:draft, :issue, :issue], () => {
     Peers.review(1, day: 2, "ann", "approved")
     approved = status(1)
     Peers.push(1, day: 4, "bob")
     Peers.dismiss(1, day: 4, "bob")
     expect status(1) == approved
-    expect approved == "Waiting on you, since ann approved it on 2027-02-02"
+    expect approved == "Waiting on you for 27 days, since ann approved it on 2027-02-02"
   })
 }
 
 test "dismissing my request for changes withdraws just that request, from then on" {
-  with_new_items(is_pull_request: true, () => {
+  with_items([:pull_request, :issue, :issue], () => {
     Peers.review(1, day: 2, "ann", "changes_requested", "This leaks memory.")
     line = match each(Meanwhile.all) {
-      :nothing => "Waiting on you, since ann dismissed a request for changes on 2027-02-21"
+      :nothing =>
+        "Waiting on you for 8 days, since ann dismissed a request for changes on 2027-02-21"
       :push => {
         Peers.push(1, day: 20, "bob")
-        "Waiting on you, since bob pushed on 2027-02-20"
+        "Waiting on you for 9 days, since bob pushed on 2027-02-20"
       }
       :question => {
         Peers.comment(1, day: 20, "ann", "Which OS?")
-        "Waiting on a contributor, since ann requested changes on 2027-02-02"
+        "Waiting on a contributor for 27 days, since ann requested changes on 2027-02-02"
       }
     }
 
@@ -1133,15 +1082,16 @@ test "dismissing my request for changes withdraws just that request, from then o
 type Meanwhile = nothing | push | question
 
 test "a request for details in a dismissed review stands" {
-  with_new_items(is_pull_request: true, () => {
+  with_items([:pull_request, :issue, :issue], () => {
     Peers.review(1, day: 2, "ann", "changes_requested", "Please rebase.")
     Peers.dismiss(1, day: 21, "ann")
-    expect status(1) == "Waiting on a contributor, since ann requested changes on 2027-02-02"
+    expect status(1)
+      == "Waiting on a contributor for 27 days, since ann requested changes on 2027-02-02"
   })
 }
 
 test "an older cache's pull request is read again for its dismissals, once" {
-  with_new_items(is_pull_request: true, () => {
+  with_items([:pull_request, :issue, :issue], () => {
     Peers.review(1, day: 2, "ann", "changes_requested")
     Peers.comment(1, day: 21, "stale[bot]", "Is this still wanted?")
     _ = run_command("ann/kite")
@@ -1149,7 +1099,7 @@ test "an older cache's pull request is read again for its dismissals, once" {
 
     // This leaves the list of items as it was.
     Peers.dismiss(1, day: 21, "ann")
-    line = "Waiting on you, since ann dismissed a request for changes on 2027-02-21"
+    line = "Waiting on you for 8 days, since ann dismissed a request for changes on 2027-02-21"
     expect status(1) == line
     since = checkpoint()
     expect status(1) == line and since.outgoing_calls("GET /repos/ann/kite/issues/").is_empty()
@@ -1173,7 +1123,7 @@ fn play(stroke: Stroke, day: Int) {
 
 // Opens #1 anew, and plays a stroke on each day from the 2nd.
 fn open_pull_request(is_draft: Bool, strokes: [Stroke]) {
-  if is_draft { Peers.open_draft(1, day: 1) } else { Peers.open(1, day: 1, is_pull_request: true) }
+  Peers.open(1, day: 1, if is_draft { :draft } else { :pull_request })
   for index, stroke in strokes { play(stroke, day: 2 + index) }
 }
 
@@ -1184,14 +1134,14 @@ test "any dismissal but mine of a request for changes changes nothing, then or l
   is_draft: Bool,
 ) {
   set_time_limit(120s)
-  with_new_items(is_pull_request: true, () => {
+  with_items([:pull_request, :issue, :issue], () => {
     dismissers: [Str] = ["nobody", "bob", if review.0 == :approved { "ann" } else { "ci[bot]" }]
     lines = dismissers.map(login => {
       open_pull_request(is_draft, earlier + [Stroke.reviews(review.0, review.1)])
       id = earlier.count(stroke => stroke is :reviews(_, _))
       if login != "nobody" { Peers.dismiss(1, day: 7, login, id) }
       for index, stroke in later { play(stroke, day: 8 + index) }
-      waiting_line(cache: login[..2])
+      status(1, cache: login[..2])
     })
 
     expect lines[1] == lines[0] and lines[2] == lines[0]
@@ -1204,7 +1154,7 @@ test "my dismissals leave each turn and wait as it was, or else hand me the turn
   is_draft: Bool,
 ) {
   set_time_limit(120s)
-  with_new_items(is_pull_request: true, () => {
+  with_items([:pull_request, :issue, :issue], () => {
     strokes = earlier + [Stroke.reviews(:changes_requested, none)] + later
     open_pull_request(is_draft, strokes)
     var was = status(1)
@@ -1213,7 +1163,8 @@ test "my dismissals leave each turn and wait as it was, or else hand me the turn
       now = status(1)
       if now != was {
         expect was.starts_with("Waiting on a contributor")
-        expect now == "Waiting on you, since ann dismissed a request for changes on 2027-02-20"
+        expect now
+          == "Waiting on you for 9 days, since ann dismissed a request for changes on 2027-02-20"
       }
 
       was = now
@@ -1225,10 +1176,10 @@ test "my dismissals leave each turn and wait as it was, or else hand me the turn
 
 // Ann requests changes on the 2nd, Bob pushes on the 3rd, and a list is run.
 fn with_met_request(scene: fn()) {
-  with_new_items(is_pull_request: true, () => {
+  with_items([:pull_request, :issue, :issue], () => {
     Peers.review(1, day: 2, "ann", "changes_requested")
     Peers.commit(1, day: 3, dated: 3)
-    expect status(1) == "Waiting on you, since bob pushed on 2027-02-03"
+    expect status(1) == "Waiting on you for 26 days, since bob pushed on 2027-02-03"
     wait(48h)
     scene()
   })
@@ -1238,9 +1189,9 @@ test "a rebase doesn't restart my wait" {
   with_met_request(() => {
     if each(false, true) { age_cache() }
     Peers.rebase(1, day: 30)
-    expect status(1) == "Waiting on you, since bob pushed on 2027-02-03"
+    expect status(1) == "Waiting on you for 28 days, since bob pushed on 2027-02-03"
     Peers.comment(1, day: 31, "stale[bot]", "Is this still wanted?")
-    expect status(1) == "Waiting on you, since bob pushed on 2027-02-03"
+    expect status(1) == "Waiting on you for 28 days, since bob pushed on 2027-02-03"
   })
 }
 
@@ -1250,7 +1201,7 @@ test "a push still counts after its pull request has been closed, reopened and r
     expect counts().starts_with("ann/kite: 2 waiting on you")
     Peers.reopen(1, day: 10, "ann")
     Peers.rebase(1, day: 30)
-    expect status(1) == "Waiting on you, since ann reopened it on 2027-02-10"
+    expect status(1) == "Waiting on you for 21 days, since ann reopened it on 2027-02-10"
   })
 }
 
@@ -1263,19 +1214,19 @@ test "a rebase is still a coming back" {
     }
 
     Peers.rebase(1, day: 30)
-    expect status(1) == "Waiting on you, since bob pushed on 2027-03-02"
+    expect status(1) == "Waiting on you for 1 day, since bob pushed on 2027-03-02"
   })
 }
 
 test "a rebase doesn't make a lost commit's date believable" {
-  with_new_items(is_pull_request: true, () => {
+  with_items([:pull_request, :issue, :issue], () => {
     Peers.review(1, day: 2, "ann", "changes_requested")
     Peers.commit(1, day: 3, dated: 30)
-    was = status(1)
+    expect status(1) == "Waiting on you for 27 days, since bob pushed on 2027-02-02"
     wait(96h)
     for day in 31..=32 {
       Peers.rebase(1, day)
-      expect status(1) == was
+      expect status(1) == "Waiting on you for 31 days, since bob pushed on 2027-02-02"
     }
   })
 }
@@ -1288,14 +1239,14 @@ test "once a list has read some commits, it doesn't matter when the timeline los
   is_draft: Bool,
 ) {
   set_time_limit(120s)
-  with_new_items(is_pull_request: true, () => {
+  with_items([:pull_request, :issue, :issue], () => {
     lists = [false, true].map(loses_commits => {
       open_pull_request(is_draft, [:reviews(:changes_requested, none), :commits(3)])
-      var lines: List<Text> = [waiting_line(cache: "cache-{loses_commits}")]
+      var lines: List<Text> = [status(1, cache: "cache-{loses_commits}")]
       for index, (stroke, is_rewritten) in days {
         if loses_commits and is_rewritten { Peers.drop_commits(1) }
         play(stroke, day: 4 + index)
-        lines.push(waiting_line(cache: "cache-{loses_commits}"))
+        lines.push(status(1, cache: "cache-{loses_commits}"))
       }
 
       lines
@@ -1330,18 +1281,10 @@ test "marks belong to one project on one tracker, and are kept in the state fold
 }
 
 test "without a home, a list has no marks, and none can be made" {
-  Peers.open(1, day: 1)
-  address = peer_address("github")
-  Peers.serve_at(address)
-  scenarios.run(
-    main,
-    autostart: false,
-    settings: ["GITHUB_API_URL={address}", "XDG_CACHE_HOME=cache"],
-    () => {
-      expect run_command("ann/kite").exit_code == 0
-      expect_refusal("ann/kite {each("--aside", "--back")} 1", 1, ["HOME"])
-    },
-  )
+  with_items([:issue], setting: "XDG_CACHE_HOME=cache", () => {
+    expect run_command("ann/kite").exit_code == 0
+    expect_refusal("ann/kite {each("--aside", "--back")} 1", 1, ["HOME"])
+  })
 }
 
 test "nothing can be marked once the cache is deleted or damaged" {
@@ -1427,7 +1370,7 @@ test "a mark that's made while a list is fetching hides nothing that it brings" 
     expect listing.wait_for_exit(5m) == 0
 
     set_peer("github", :ok)
-    expect status(1) == "Waiting on you, since cy replied on 2027-03-02"
+    expect status(1) == "Waiting on you for less than a day, since cy replied on 2027-03-02"
       and status(2) == "Set aside"
   })
 }
@@ -1449,20 +1392,19 @@ test "only changed timelines are fetched again" {
 }
 
 test "reading a timeline again for a robot's comment doesn't move a commit that's dated ahead" {
-  with_tracker(() => {
-    Peers.open(1, day: 1, is_pull_request: true)
+  with_items([:pull_request], () => {
     Peers.review(1, day: 2, "ann", "changes_requested")
     Peers.commit(1, day: 3, dated: 30)
-    expect waiting_line() == "Waiting on you for 27 days, since bob pushed on 2027-02-02"
+    expect status(1) == "Waiting on you for 27 days, since bob pushed on 2027-02-02"
 
     wait(48h)
     Peers.comment(1, day: 31, "stale[bot]", "Is this still wanted?")
-    expect waiting_line() == "Waiting on you for 29 days, since bob pushed on 2027-02-02"
+    expect status(1) == "Waiting on you for 29 days, since bob pushed on 2027-02-02"
 
     Peers.review(1, day: 31, "ann", "changes_requested")
     wait(48h)
     Peers.commit(1, day: 32, dated: 32)
-    expect waiting_line() == "Waiting on you for 1 day, since bob pushed on 2027-03-04"
+    expect status(1) == "Waiting on you for 1 day, since bob pushed on 2027-03-04"
   })
 }
 
