@@ -523,31 +523,58 @@ table Remark | login: Str | body: Str {
 }
 
 type Day = Int where 1 <= it <= 9
-type Step = says(Remark) | says_on_a_line(Remark, written: Day) | commits(dated: Day)
-type Steps = List<Step> where it.size <= 6
+type Verdict = approved | changes_requested
+
+// One day's step in a generated history. Each test draws the kinds that its rule is about.
+type Move =
+  | says(Remark)
+  | says_on_a_line(Remark, written: Day)
+  | reviews(Verdict, Remark?)
+  | commits(dated: Day)
+  | links
+  | fails_check
+  | passes_check
+  | closes
+  | reopens
+
+fn play(move: Move, day: Int, number: Int = 1, blocker: Int = 2) {
+  match move {
+    :says(remark) => Peers.comment(number, day, remark.login, remark.body)
+    :says_on_a_line(remark, written) =>
+      Peers.review_a_line(number, day, min(written, day), remark.login, remark.body)
+    :reviews(verdict, remark) =>
+      Peers.review(number, day, remark?.login else "ann", verdict.name, remark?.body else "")
+    :commits(dated) => Peers.commit(number, day, dated)
+    :links => Peers.comment(number, day, "ann", "Blocked by #{blocker}.")
+    :fails_check => Peers.finish_check(number, day, "failure")
+    :passes_check => Peers.finish_check(number, day, "success")
+    :closes => Peers.close(number, day)
+    :reopens => Peers.reopen(number, day, "ann")
+  }
+}
+
+// Opens #1 anew, and plays a move on each day from the 2nd.
+fn open_pull_request(moves: [Move], is_draft: Bool = false) {
+  Peers.open(1, day: 1, if is_draft { :draft } else { :pull_request })
+  for index, move in moves { play(move, day: 2 + index) }
+}
+
+type LineMove = Move where it is :says(_) | :says_on_a_line(_, _) | :commits(_)
+type LineMoves = List<LineMove> where it.size <= 6
 
 test "a comment on a line counts as a plain one would, made when its review was sent" (
-  steps: Steps,
+  moves: LineMoves,
 ) {
   set_time_limit(120s)
   with_items([], () => {
-    waits = [true, false].map(has_lines => {
-      Peers.open(1, day: 1, :pull_request)
-      for index, step in steps {
-        day = 2 + index
-        match step {
-          :says_on_a_line(remark, written) if has_lines =>
-            Peers.review_a_line(1, day, min(written, day), remark.login, remark.body)
-          :says(remark) | :says_on_a_line(remark, _) =>
-            Peers.comment(1, day, remark.login, remark.body)
-          :commits(dated) => Peers.commit(1, day, dated)
-        }
-      }
+    open_pull_request(moves)
+    with_lines = status(1, cache: "lines")
 
-      status(1, cache: "cache-{has_lines}")
-    })
+    open_pull_request(moves.map(move => {
+      if move is :says_on_a_line(remark, _) { Move.says(remark) } else { move }
+    }))
 
-    expect waits[0] == waits[1]
+    expect status(1, cache: "plain") == with_lines
   })
 }
 
@@ -1106,41 +1133,23 @@ test "an older cache's pull request is read again for its dismissals, once" {
   })
 }
 
-type Verdict = approved | changes_requested
-type Stroke = says(Remark) | reviews(Verdict, Remark?) | commits(dated: Day) | blocks | fails_check
-type Strokes = List<Stroke> where it.size <= 4
-
-fn play(stroke: Stroke, day: Int) {
-  match stroke {
-    :says(remark) => Peers.comment(1, day, remark.login, remark.body)
-    :reviews(verdict, remark) =>
-      Peers.review(1, day, remark?.login else "ann", verdict.name, remark?.body else "")
-    :commits(dated) => Peers.commit(1, day, dated)
-    :blocks => Peers.comment(1, day, "ann", "Blocked by #2.")
-    :fails_check => fail_check(day)
-  }
-}
-
-// Opens #1 anew, and plays a stroke on each day from the 2nd.
-fn open_pull_request(is_draft: Bool, strokes: [Stroke]) {
-  Peers.open(1, day: 1, if is_draft { :draft } else { :pull_request })
-  for index, stroke in strokes { play(stroke, day: 2 + index) }
-}
+type ReviewMove = Move where it is :says(_) | :reviews(_, _) | :commits(_) | :links | :fails_check
+type ReviewMoves = List<ReviewMove> where it.size <= 4
 
 test "any dismissal but mine of a request for changes changes nothing, then or later" (
-  earlier: Strokes,
+  earlier: ReviewMoves,
   review: (Verdict, Remark?),
-  later: Strokes,
+  later: ReviewMoves,
   is_draft: Bool,
 ) {
   set_time_limit(120s)
   with_items([:pull_request, :issue, :issue], () => {
     dismissers: [Str] = ["nobody", "bob", if review.0 == :approved { "ann" } else { "ci[bot]" }]
     lines = dismissers.map(login => {
-      open_pull_request(is_draft, earlier + [Stroke.reviews(review.0, review.1)])
-      id = earlier.count(stroke => stroke is :reviews(_, _))
+      open_pull_request(earlier + [Move.reviews(review.0, review.1)], is_draft)
+      id = earlier.count(move => move is :reviews(_, _))
       if login != "nobody" { Peers.dismiss(1, day: 7, login, id) }
-      for index, stroke in later { play(stroke, day: 8 + index) }
+      for index, move in later { play(move, day: 8 + index) }
       status(1, cache: login[..2])
     })
 
@@ -1149,16 +1158,16 @@ test "any dismissal but mine of a request for changes changes nothing, then or l
 }
 
 test "my dismissals leave each turn and wait as it was, or else hand me the turn just then" (
-  earlier: Strokes,
-  later: Strokes,
+  earlier: ReviewMoves,
+  later: ReviewMoves,
   is_draft: Bool,
 ) {
   set_time_limit(120s)
   with_items([:pull_request, :issue, :issue], () => {
-    strokes = earlier + [Stroke.reviews(:changes_requested, none)] + later
-    open_pull_request(is_draft, strokes)
+    moves = earlier + [Move.reviews(:changes_requested, none)] + later
+    open_pull_request(moves, is_draft)
     var was = status(1)
-    for id in 0..strokes.count(stroke => stroke is :reviews(_, _)) {
+    for id in 0..moves.count(move => move is :reviews(_, _)) {
       Peers.dismiss(1, day: 20, "ann", id)
       now = status(1)
       if now != was {
@@ -1231,8 +1240,8 @@ test "a rebase doesn't make a lost commit's date believable" {
   })
 }
 
-// Each day has a stroke, and says whether the commits so far go before it.
-type Rewrites = List<(Stroke, Bool)> where it.size <= 5
+// Each day has a move, and says whether the commits so far go before it.
+type Rewrites = List<(ReviewMove, Bool)> where it.size <= 5
 
 test "once a list has read some commits, it doesn't matter when the timeline loses them" (
   days: Rewrites,
@@ -1241,11 +1250,11 @@ test "once a list has read some commits, it doesn't matter when the timeline los
   set_time_limit(120s)
   with_items([:pull_request, :issue, :issue], () => {
     lists = [false, true].map(loses_commits => {
-      open_pull_request(is_draft, [:reviews(:changes_requested, none), :commits(3)])
+      open_pull_request([:reviews(:changes_requested, none), :commits(3)], is_draft)
       var lines: List<Text> = [status(1, cache: "cache-{loses_commits}")]
-      for index, (stroke, is_rewritten) in days {
+      for index, (move, is_rewritten) in days {
         if loses_commits and is_rewritten { Peers.drop_commits(1) }
-        play(stroke, day: 4 + index)
+        play(move, day: 4 + index)
         lines.push(status(1, cache: "cache-{loses_commits}"))
       }
 
@@ -1432,27 +1441,15 @@ test "a blocker that's reopened and closed between two runs dates the wait anew"
   })
 }
 
-type Change = asks | answers | promises | links | fails_check | passes_check | closes | reopens
 type Number = Int where 3 <= it <= 5
-type Changes = List<(Number, Change)> where it.size <= 5
+type Changes = List<(Number, Move)> where it.size <= 5
 
 test "after any changes, a run with a cache shows what a run without one does" (changes: Changes) {
   set_time_limit(120s)
   with_project(() => {
     _ = run_command("ann/kite")
-    for step, (number, change) in changes {
-      day = 22 + step
-      match change {
-        :asks => Peers.comment(number, day, "ann", "Which version?")
-        :answers => Peers.comment(number, day, "bob", "Version 3.")
-        :promises => Peers.comment(number, day, "ann", "I'll fix it.")
-        :links => Peers.comment(number, day, "ann", "Blocked by #3")
-        :fails_check => Peers.finish_check(number, day, "failure")
-        :passes_check => Peers.finish_check(number, day, "success")
-        :closes => Peers.close(number, day)
-        :reopens => Peers.reopen(number, day, "ann")
-      }
-
+    for step, (number, move) in changes {
+      play(move, day: 22 + step, number, blocker: 3)
       cached = run_command("ann/kite --all")
       expect cached.exit_code == 0
         and cached == run_command("XDG_CACHE_HOME=new-{step} ann/kite --all")
