@@ -354,7 +354,7 @@ fn Options.command(self, today: time.Date) -> Command {
   if @aside is none { :back(numbers) } else { :aside(numbers) }
 }
 
-fn main() -> u8 {
+pub fn main() -> u8 {
   // The time is rounded down, and by less than a minute.
   claim before run(_, minutes, given) { minutes * 60 <= given.time.seconds() < (minutes + 1) * 60 }
 
