@@ -238,7 +238,8 @@ fn Reader.with_commits_dated(
   dated
 }
 
-fn Reader.events_in(self, entry: Entry, summary: Summary) -> List<Event> {
+// The events that one entry makes.
+fn Reader.entry_events(self, entry: Entry, summary: Summary) -> List<Event> {
   claim @is_kept_in(entry, result, summary)
   claim every event in result { @comes_from(event, entry, summary) }
 
@@ -263,19 +264,20 @@ fn Reader.events_in(self, entry: Entry, summary: Summary) -> List<Event> {
   })
 }
 
-fn Reader.deeds_of(self, dated: [Entry], entries: [Entry], summary: Summary) -> List<Event> {
-  claim @are_deeds_of(result, dated, summary) and @has_decisions_of(result, dated, summary)
+// The first events, and then each entry's, in the order of the timeline.
+fn Reader.timeline_events(self, dated: [Entry], entries: [Entry], summary: Summary) -> List<Event> {
+  claim @are_events_of(result, dated, summary) and @has_decisions_of(result, dated, summary)
 
   first = @first_events(summary, entries)
-  parts = dated.map(entry => @events_in(entry, summary))
+  parts = dated.map(entry => @entry_events(entry, summary))
   proof decisions_become_events(self, dated, first, parts, summary)
-  deeds = first + parts.flat_map(part => part)
-  prove every index, entry in dated { @is_kept_in(entry, deeds, summary) } by {
+  events = first + parts.flat_map(part => part)
+  prove every index, entry in dated { @is_kept_in(entry, events, summary) } by {
     prove @is_kept_in(entry, parts[index], summary)
-    prove every event in parts[index] { deeds.has(event) }
+    prove every event in parts[index] { events.has(event) }
   }
 
-  deeds
+  events
 }
 
 // Checks are for the last push, however late it's dated. But one that finished before a promise or
@@ -295,21 +297,26 @@ fn check_events(results: [CheckResult], others: [Event], summary: Summary) -> Li
   })
 }
 
-fn in_order_with_checks(deeds: [Event], results: [CheckResult], summary: Summary) -> List<Event> {
-  claim turns.is_in_order(result) and adds_checks_to(result, deeds, results, summary)
+fn in_order_with_checks(
+  from_timeline: [Event],
+  results: [CheckResult],
+  summary: Summary,
+) -> List<Event> {
+  claim turns.is_in_order(result) and adds_checks_to(result, from_timeline, results, summary)
   claim has_every_check(result, results)
-  claim keeps_decisions_through_checks(result, deeds, results, summary)
+  claim keeps_decisions_through_checks(result, from_timeline, results, summary)
 
-  checks = check_events(results, deeds, summary)
-  proof checks_keep_decisions(deeds, checks, results, summary)
-  var events = deeds + checks
+  checks = check_events(results, from_timeline, summary)
+  proof checks_keep_decisions(from_timeline, checks, results, summary)
+  var events = from_timeline + checks
   spec unsorted = events
   events.sort_by(event => event.at)
   proof turns.sorting_keeps_decisions(unsorted, events)
   events
 }
 
-fn Reader.events_from(
+// Those of the timeline and those of the checks, in order of time.
+fn Reader.timeline_and_check_events(
   self,
   summary: Summary,
   entries: [Entry],
@@ -322,10 +329,10 @@ fn Reader.events_from(
   claim if @ends_sent_back(summary, entries) { turns.ends_sent_back(result) }
 
   dated = @with_commits_dated(entries, summary, read_at)
-  deeds = @deeds_of(dated, entries, summary)
-  events = in_order_with_checks(deeds, results, summary)
+  from_timeline = @timeline_events(dated, entries, summary)
+  events = in_order_with_checks(from_timeline, results, summary)
 
-  spec stages = Stages { entries, dated, deeds, events }
+  spec stages = Stages { entries, dated, from_timeline, events }
 
   // Each way of ending has its own lemma.
   proof answer_is_kept(self, stages, results, summary)
@@ -364,8 +371,8 @@ fn without_excess_links(events: [Event]) -> List<Event> {
   kept
 }
 
-// What followed the opening, in order of time.
-pub fn Reader.events(self, item: Item, timeline: Timeline) -> List<Event> {
+// All that followed the opening, in order of time, but for links past a contributor's limit.
+pub fn Reader.events_to_replay(self, item: Item, timeline: Timeline) -> List<Event> {
   // **No check is lost,** or dated before it finished.
   claim has_every_check(result, item.check_results())
 
@@ -380,7 +387,9 @@ pub fn Reader.events(self, item: Item, timeline: Timeline) -> List<Event> {
 
   proof drops_just_robot_talk(timeline.entries, @robots, @config)
   entries = without_robot_talk(timeline.entries, @robots)
-  without_excess_links(@events_from(item.summary, entries, timeline.read_at, item.check_results()))
+  without_excess_links(
+    @timeline_and_check_events(item.summary, entries, timeline.read_at, item.check_results())
+  )
 }
 
 // A dated entry, with the events that it makes. Most labels make none, since they change no turn.
@@ -404,7 +413,7 @@ fn Reader.step_for(self, dated: Entry, trace: Trace, summary: Summary, answers: 
 
   claim if has_vote_among(result, answers) { has_comeback(result) }
 
-  events = @events_in(dated, summary)
+  events = @entry_events(dated, summary)
   is_answering_vote = events.any(event => event.act == :voted and answers.has(event))
   Step { trace, entry: dated, role: @role_of(dated.by), events, is_answering_vote }
 }

@@ -5,7 +5,7 @@ import ./turns { Holder }
 
 fn events_of(subject: Item, config: Config = Config {}) -> List<Event> {
   timeline = subject.timeline else panic("a sample has a timeline")
-  Reader(project_of([subject]), config).events(subject, timeline)
+  Reader(project_of([subject]), config).events_to_replay(subject, timeline)
 }
 
 fn acts_of(subject: Item) -> List<Act> { events_of(subject).map(event => event.act) }

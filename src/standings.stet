@@ -23,7 +23,7 @@ fn history_of(number: Int, item: Item, reader: Reader, project: Project) -> Hist
     links_only_open_items(found.events, project) and found.name.repository == project.repository
   }
 
-  events = reader.events(item, try item.current_timeline())
+  events = reader.events_to_replay(item, try item.current_timeline())
   summary = item.summary
   History {
     name: ItemName { repository: project.repository, number },
@@ -54,7 +54,7 @@ pub fn named_blockers(project: Project, config: Config) -> List<ItemName> {
   reader = Reader(project, config)
   var names = Set<ItemName>()
   for _, item in project.items {
-    for event in reader.events(item, item.current_timeline() else continue) {
+    for event in reader.events_to_replay(item, item.current_timeline() else continue) {
       if event.act is :linked(blocker) { names.add(blocker) }
     }
   }

@@ -54,7 +54,7 @@ proof fn drops_just_robot_talk(entries: [Entry], robots: Set<Text>, config: Conf
 pub proof fn alike_items_have_same_events(reader: Reader, a: Item, b: Item) {
   require are_alike(a, b, reader.config)
   claim if a.timeline is some(one) and b.timeline is some(other) {
-    reader.events(a, one) == reader.events(b, other)
+    reader.events_to_replay(a, one) == reader.events_to_replay(b, other)
   }
 
   if a.timeline is some(one) and b.timeline is some(other) {
@@ -383,18 +383,29 @@ spec fn Reader.may_be_dated_as(self, entry: Entry, dated: Entry, summary: Summar
   dated.deed == :committed and (dated.by == summary.author or @role_of(dated.by) == :robot)
 }
 
-spec fn Reader.are_deeds_of(self, deeds: [Event], dated: [Entry], summary: Summary) -> Bool {
+spec fn Reader.are_events_of(
+  self,
+  from_timeline: [Event],
+  dated: [Entry],
+  summary: Summary,
+) -> Bool {
   opaque
-  (every entry in dated { @is_kept_in(entry, deeds, summary) }) and every event in deeds {
-    is_first_event(event, summary) or any entry in dated { @comes_from(event, entry, summary) }
-  }
+  (every entry in dated { @is_kept_in(entry, from_timeline, summary) })
+    and every event in from_timeline {
+      is_first_event(event, summary) or any entry in dated { @comes_from(event, entry, summary) }
+    }
 }
 
-spec fn Reader.has_decisions_of(self, deeds: [Event], dated: [Entry], summary: Summary) -> Bool {
+spec fn Reader.has_decisions_of(
+  self,
+  from_timeline: [Event],
+  dated: [Entry],
+  summary: Summary,
+) -> Bool {
   every decision: turns.Decision {
     every last in 0..dated.size {
       if @is_decided_by(summary, dated, decision, last) {
-        turns.is_decided_at(deeds, decision, dated[last].at)
+        turns.is_decided_at(from_timeline, decision, dated[last].at)
       }
     }
   }
@@ -436,12 +447,12 @@ spec fn is_first_event(event: Event, summary: Summary) -> Bool {
 spec fn is_check_event(
   event: Event,
   results: [CheckResult],
-  deeds: [Event],
+  from_timeline: [Event],
   summary: Summary,
 ) -> Bool {
   event.role == :robot
     and event.act is :check_failed(_) | :check_cleared(_)
-    and every promise in deeds {
+    and every promise in from_timeline {
       if event.act is :check_failed(_)
           and turns.is_promise_or_approval(promise)
           and summary.created_at < promise.at <= event.at {
@@ -459,13 +470,13 @@ spec fn has_every_check(events: [Event], results: [CheckResult]) -> Bool {
 
 spec fn adds_checks_to(
   events: [Event],
-  deeds: [Event],
+  from_timeline: [Event],
   results: [CheckResult],
   summary: Summary,
 ) -> Bool {
   opaque
-  (every event in deeds { events.has(event) }) and every event in events {
-    deeds.has(event) or is_check_event(event, results, deeds, summary)
+  (every event in from_timeline { events.has(event) }) and every event in events {
+    from_timeline.has(event) or is_check_event(event, results, from_timeline, summary)
   }
 }
 
@@ -473,13 +484,13 @@ spec fn adds_checks_to(
 // precede.
 spec fn keeps_decisions_through_checks(
   events: [Event],
-  deeds: [Event],
+  from_timeline: [Event],
   results: [CheckResult],
   summary: Summary,
 ) -> Bool {
   every decision: turns.Decision {
     every at: Moment {
-      if turns.is_decided_at(deeds, decision, at)
+      if turns.is_decided_at(from_timeline, decision, at)
           and (decision == :sent_back
             or (summary.created_at < at and follows_failures(at, results))) {
         turns.is_decided_at(events, decision, at)
@@ -489,29 +500,29 @@ spec fn keeps_decisions_through_checks(
 }
 
 proof fn checks_keep_decisions(
-  deeds: [Event],
+  from_timeline: [Event],
   checks: [Event],
   results: [CheckResult],
   summary: Summary,
 ) {
-  require every event in checks { is_check_event(event, results, deeds, summary) }
-  claim keeps_decisions_through_checks(deeds + checks, deeds, results, summary)
+  require every event in checks { is_check_event(event, results, from_timeline, summary) }
+  claim keeps_decisions_through_checks(from_timeline + checks, from_timeline, results, summary)
 }
 
 // The stages by which entries become events.
 spec data Stages {
   entries: List<Entry>,
   dated: List<Entry>,
-  deeds: List<Event>,
+  from_timeline: List<Event>,
   events: List<Event>,
 }
 
 spec fn Reader.are_stages(self, stages: Stages, results: [CheckResult], summary: Summary) -> Bool {
   @is_dating_of(stages.dated, stages.entries, summary)
-    and @are_deeds_of(stages.deeds, stages.dated, summary)
-    and @has_decisions_of(stages.deeds, stages.dated, summary)
-    and adds_checks_to(stages.events, stages.deeds, results, summary)
-    and keeps_decisions_through_checks(stages.events, stages.deeds, results, summary)
+    and @are_events_of(stages.from_timeline, stages.dated, summary)
+    and @has_decisions_of(stages.from_timeline, stages.dated, summary)
+    and adds_checks_to(stages.events, stages.from_timeline, results, summary)
+    and keeps_decisions_through_checks(stages.events, stages.from_timeline, results, summary)
 }
 
 proof fn answer_is_kept(reader: Reader, stages: Stages, results: [CheckResult], summary: Summary) {

@@ -201,7 +201,7 @@ proof fn alike_items_have_same_history(
 
   history.alike_items_have_same_events(reader, one, other)
   if one.timeline is some(timeline) {
-    events = reader.events(one, timeline)
+    events = reader.events_to_replay(one, timeline)
     prove every event in events { with_closing(event, a) == with_closing(event, b) }
     prove events.flat_map(event => with_closing(event, a))
       == events.flat_map(event => with_closing(event, b))
