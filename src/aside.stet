@@ -8,6 +8,7 @@ import ./labels { LabelHolds }
 import ./legacy
 import ./marks { Comeback, Ending, Mark, Marks, has_seen_every_comeback, keeps_others }
 import ./project { Account, Item, Project, Timeline, traces }
+import ./roles
 import ./turns { Event }
 
 fn position_of(event: Event, steps: [Step]) -> Int? {
@@ -211,7 +212,7 @@ pub proof fn robot_talk_changes_no_hold(
   marks: Marks,
   now: Moment,
 ) {
-  require history.are_alike(a, b, reader.config), a.current_timeline() is not none
+  require roles.are_alike(a, b, reader.config), a.current_timeline() is not none
   claim if with_hold(standing, a, reader, marks, now) returns one
       and with_hold(standing, b, reader, marks, now) returns other {
     one == other

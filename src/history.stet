@@ -6,66 +6,25 @@ import ./names { ItemName, Repository }
 import ./project {
   Account, CheckResult, Entry, Item, Project, Summary, Timeline, Trace, Verdict, traces,
 }
+import ./roles { Roles, are_alike, differ_only_in_robot_talk, is_robot, is_robot_talk }
 import ./turns { Act, Event, Role, Source, Tone }
 import ./wording
 
 // Each blocker can cost a call on every run, so a stranger mustn't be able to name thousands.
 const max_contributor_blockers = 20
 
-pub type Reader {
-  home: Repository,
-  pub readonly config: Config,
-  maintainers: Set<Text>,
-  robots: Set<Text>,
-}
-  claim has_named_robots(@robots, @config)
-
-fn login_set(logins: [Text]) -> Set<Text> { Set.of(logins.map(login => login.lower_ascii())) }
-
-fn is_among_robots(account: Account, robots: Set<Text>) -> Bool {
-  login = account.login.lower_ascii()
-  account.is_bot or login.ends_with("[bot]") or robots.has(login)
-}
-
-// Nothing else here sees a robot's comments and reviews, so nothing can be swayed by them.
-fn without_robot_talk(entries: [Entry], robots: Set<Text>) -> List<Entry> {
-  entries.filter(entry => {
-    not (entry.deed is :comment(_) | :review(_, _) and is_among_robots(entry.by, robots))
-  })
-}
-
-fn members_in(item: Item, robots: Set<Text>) -> List<Text> {
-  var accounts: List<Account> = [item.summary.author]
-  if item.timeline is some(timeline) {
-    accounts += without_robot_talk(timeline.entries, robots).map(entry => entry.by)
-  }
-
-  accounts.filter(account => account.is_member).map(account => account.login)
-}
-
-// The tracker only says who is a member beside what they write, so this looks at every item.
-fn members(project: Project, robots: Set<Text>) -> List<Text> {
-  by_item = project.items.map((_, item) => members_in(item, robots))
-  by_item.flat_map(logins => logins) + [project.repository.owner]
-}
+pub type Reader { home: Repository, pub readonly config: Config, pub readonly roles: Roles }
+  claim @roles.has_robots_of(@config)
 
 pub fn Reader.new(project: Project, config: Config) -> Reader {
-  robots = login_set(config.robots)
-  maintainers = if config.maintainers.is_empty() {
-    members(project, robots)
-  } else {
-    config.maintainers
-  }
-
-  Reader { home: project.repository, config, maintainers: login_set(maintainers), robots }
+  Reader { home: project.repository, config, roles: Roles(project, config) }
 }
 
 pub fn Reader.role_of(self, account: Account) -> Role {
   // **A robot is a robot,** even if it's a member of the project, and nobody else is one.
   claim (result == :robot) == is_robot(account, @config)
 
-  if is_among_robots(account, @robots) { return :robot }
-  if @maintainers.has(account.login.lower_ascii()) { :maintainer } else { :contributor }
+  @roles.role_of(account)
 }
 
 fn tone_of(role: Role, body: Str) -> Tone {
@@ -385,8 +344,8 @@ pub fn Reader.events_to_replay(self, item: Item, timeline: Timeline) -> List<Eve
   // **Contributors' words name no more than 20 blockers.**
   claim names_few_blockers(result)
 
-  proof drops_just_robot_talk(timeline.entries, @robots, @config)
-  entries = without_robot_talk(timeline.entries, @robots)
+  proof roles.drops_just_robot_talk(@roles, timeline.entries, @config)
+  entries = @roles.without_robot_talk(timeline.entries)
   without_excess_links(
     @timeline_and_check_events(item.summary, entries, timeline.read_at, item.check_results())
   )
@@ -456,5 +415,5 @@ pub fn Reader.steps(self, summary: Summary, timeline: Timeline, answers: [Event]
     }
   }
 
-  @steps_from(summary, without_robot_talk(timeline.entries, @robots), timeline.read_at, answers)
+  @steps_from(summary, @roles.without_robot_talk(timeline.entries), timeline.read_at, answers)
 }

@@ -8,6 +8,7 @@ import ./history { Reader }
 import ./names { ItemName, Repository }
 import ./past_links { PastLinks }
 import ./project { Item, Project }
+import ./roles
 import ./turns { Event, Holder }
 
 type History { name: ItemName, title: Text, estimate: Minutes, opening: Event, events: List<Event> }

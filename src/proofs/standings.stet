@@ -8,7 +8,7 @@ part of standings
 spec fn fits_entries(holder: Holder, item: Item, reader: Reader) -> Bool {
   opaque
   timeline = item.current_timeline() else return false
-  entries = timeline.entries.filter(entry => not history.is_robot_talk(entry, reader.config))
+  entries = timeline.entries.filter(entry => not roles.is_robot_talk(entry, reader.config))
   summary = item.summary
   match holder {
     :maintainer => not (reader.role_of(summary.author) == :contributor
@@ -172,7 +172,7 @@ proof fn ranks_rule_out_circles(items: [Standing], links: Links, home: Repositor
 
 // **Robots' comments and reviews change nothing,** on their own item or on any other.
 pub proof fn robot_talk_changes_no_standing(a: Project, b: Project, config: Config) {
-  require history.differ_only_in_robot_talk(a, b, config)
+  require roles.differ_only_in_robot_talk(a, b, config)
   claim standings(a, config) == standings(b, config)
 
   history.alike_projects_have_same_reader(a, b, config)
@@ -195,7 +195,7 @@ proof fn alike_items_have_same_history(
   a: Project,
   b: Project,
 ) {
-  require history.are_alike(one, other, reader.config), a.repository == b.repository
+  require roles.are_alike(one, other, reader.config), a.repository == b.repository
   require every name: ItemName { a.state_of(name) == b.state_of(name) }
   claim history_of(number, one, reader, a) == history_of(number, other, reader, b)
 
