@@ -1,6 +1,7 @@
 // Turns what the tracker said about an item into the events that are replayed.
 part proofs/history
 
+import ./commit_dates { with_commits_dated }
 import ./config { Config }
 import ./names { ItemName, Repository }
 import ./project {
@@ -123,80 +124,6 @@ fn Reader.first_events(self, summary: Summary, entries: [Entry]) -> List<Event> 
   events
 }
 
-// Moves each commit back, if it's dated after a person's entry that the timeline has below it.
-fn Reader.with_late_commits_moved(self, entries: [Entry], read_at: Moment) -> List<Entry> {
-  claim result.size == entries.size
-  claim every index in 0..entries.size { @may_be_moved_to(entries, index, result[index], read_at) }
-
-  var moved = copy entries, next = read_at
-  for index, entry in reverse entries {
-    invariant every below in index..entries.size {
-      if @bounds_commits(entries[below]) { next <= entries[below].at }
-    }
-
-    if @bounds_commits(entry) {
-      next = min(next, entry.at)
-    } else if entry.deed == :committed and next < entry.at <= read_at {
-      // The second leaves room for its checks, which would otherwise come after that entry.
-      moved[index].at = next - 1s
-    }
-  }
-
-  moved
-}
-
-fn Reader.bounds_commits(self, entry: Entry) -> Bool {
-  entry.is_in_order and entry.deed != :committed and @may_date_commits(entry)
-}
-
-// A robot's entry, or a dismissal that withdraws nothing, mustn't move a wait.
-fn Reader.may_date_commits(self, entry: Entry) -> Bool {
-  role = @role_of(entry.by)
-  role == :maintainer or (role == :contributor and entry.deed is not :dismissed_request(_))
-}
-
-// The tracker doesn't say who pushed a commit or when, only where it comes in the timeline. So each
-// is kept between the entries by people around it.
-fn Reader.with_commits_dated(
-  self,
-  entries: [Entry],
-  summary: Summary,
-  read_at: Moment,
-) -> List<Entry> {
-  claim @is_dating_of(result, entries, summary)
-
-  var dated = @with_late_commits_moved(entries, read_at), latest = summary.created_at
-  spec moved = dated
-  for index in 0..entries.size {
-    invariant every below in index..entries.size { dated[below] == moved[below] }
-    invariant every above in 0..index { @may_be_dated_as(entries[above], dated[above], summary) }
-    invariant every last in index..entries.size {
-      if @is_last_word(summary, entries, last) { latest <= entries[last].at }
-    }
-
-    invariant every last in 0..entries.size {
-      if @is_last_word(summary, entries, last) {
-        every above in 0..index {
-          dated[above].deed != :committed or dated[above].at <= entries[last].at
-        }
-      }
-    }
-
-    edit entry = dated[index]
-    if entry.deed == :committed {
-      if not (latest <= entry.at <= min(read_at, entry.kept_from else read_at)) {
-        entry.at = latest
-      }
-
-      if @role_of(entry.by) != :robot { entry.by = summary.author }
-    }
-
-    if @may_date_commits(entry) { latest = max(latest, entry.at) }
-  }
-
-  dated
-}
-
 // The events that one entry makes.
 fn Reader.entry_events(self, entry: Entry, summary: Summary) -> List<Event> {
   claim @is_kept_in(entry, result, summary)
@@ -287,7 +214,7 @@ fn Reader.timeline_and_check_events(
   claim if @ends_taken_on(summary, entries, results) { turns.ends_taken_on(result) }
   claim if @ends_sent_back(summary, entries) { turns.ends_sent_back(result) }
 
-  dated = @with_commits_dated(entries, summary, read_at)
+  dated = with_commits_dated(@roles, entries, summary, read_at)
   from_timeline = @timeline_events(dated, entries, summary)
   events = in_order_with_checks(from_timeline, results, summary)
 
@@ -394,7 +321,7 @@ fn Reader.steps_from(
     }
   }
 
-  (dated, found) = (@with_commits_dated(entries, summary, read_at), traces(entries))
+  (dated, found) = (with_commits_dated(@roles, entries, summary, read_at), traces(entries))
   var steps =
     List.filled_by(entries.size, index => @step_for(dated[index], found[index], summary, answers))
   steps.sort_by(step => step.entry.at)

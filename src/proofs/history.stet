@@ -288,38 +288,6 @@ spec fn Reader.is_kept_in(self, entry: Entry, events: [Event], summary: Summary)
     })
 }
 
-// Whether `dated` differs only in its commits, none of which has passed the last word.
-spec fn Reader.is_dating_of(self, dated: [Entry], entries: [Entry], summary: Summary) -> Bool {
-  opaque
-  dated.size == entries.size
-    and (every index in 0..entries.size { @may_be_dated_as(entries[index], dated[index], summary) })
-    and every last in 0..entries.size {
-      if @is_last_word(summary, entries, last) {
-        every entry in dated { entry.deed != :committed or entry.at <= entries[last].at }
-      }
-    }
-}
-
-spec fn Reader.may_be_moved_to(
-  self,
-  entries: [Entry],
-  index: Int,
-  moved: Entry,
-  read_at: Moment,
-) -> Bool {
-  entry = entries.get(index) else return false
-  if entry.deed != :committed { return moved == entry }
-  moved.deed == :committed and every below in index + 1..entries.size {
-    next = entries[below].at
-    not @bounds_commits(entries[below]) or moved.at > read_at or moved.at <= next
-  }
-}
-
-spec fn Reader.may_be_dated_as(self, entry: Entry, dated: Entry, summary: Summary) -> Bool {
-  if entry.deed != :committed { return dated == entry }
-  dated.deed == :committed and (dated.by == summary.author or @role_of(dated.by) == :robot)
-}
-
 spec fn Reader.are_events_of(
   self,
   from_timeline: [Event],
@@ -455,7 +423,7 @@ spec data Stages {
 }
 
 spec fn Reader.are_stages(self, stages: Stages, results: [CheckResult], summary: Summary) -> Bool {
-  @is_dating_of(stages.dated, stages.entries, summary)
+  commit_dates.is_dating_of(@roles, stages.dated, stages.entries, summary)
     and @are_events_of(stages.from_timeline, stages.dated, summary)
     and @has_decisions_of(stages.from_timeline, stages.dated, summary)
     and adds_checks_to(stages.events, stages.from_timeline, results, summary)
