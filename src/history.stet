@@ -1,6 +1,11 @@
 // Turns what the tracker said about an item into the events that are replayed.
 part proofs/history
 
+import ./blocker_limit { names_few_blockers, without_excess_links }
+import ./checks {
+  adds_checks_to, follows_failures, has_every_check, in_order_with_checks,
+  keeps_decisions_through_checks,
+}
 import ./commit_dates { with_commits_dated }
 import ./config { Config }
 import ./names { ItemName, Repository }
@@ -10,9 +15,6 @@ import ./project {
 import ./roles { Roles, are_alike, differ_only_in_robot_talk, is_robot, is_robot_talk }
 import ./turns { Act, Event, Role, Source, Tone }
 import ./wording
-
-// Each blocker can cost a call on every run, so a stranger mustn't be able to name thousands.
-const max_contributor_blockers = 20
 
 pub type Reader { home: Repository, pub readonly config: Config, pub readonly roles: Roles }
   claim @roles.has_robots_of(@config)
@@ -166,41 +168,6 @@ fn Reader.timeline_events(self, dated: [Entry], entries: [Entry], summary: Summa
   events
 }
 
-// Checks are for the last push, however late it's dated. But one that finished before a promise or
-// an approval has to stay before it, or a failure that was set aside would look new.
-fn check_events(results: [CheckResult], others: [Event], summary: Summary) -> List<Event> {
-  claim every event in result { is_check_event(event, results, others, summary) }
-  claim has_every_check(result, results)
-
-  pushes = others.filter(event => event.act == :pushed)
-  pushed_at = pushes.map(event => event.at).max() else summary.created_at
-  taken_on_at = others.filter(event => event.takes_on()).map(event => event.at)
-  results.sorted_by(check => check.at).map(check => {
-    act: Act = if check.has_failed { :check_failed(check.name) } else { :check_cleared(check.name) }
-    is_set_aside = taken_on_at.any(taken => check.at < taken <= pushed_at)
-    at = max(summary.created_at, if is_set_aside { check.at } else { max(check.at, pushed_at) })
-    Event { at, role: :robot, act, url: if check.url.is_empty() { summary.url } else { check.url } }
-  })
-}
-
-fn in_order_with_checks(
-  from_timeline: [Event],
-  results: [CheckResult],
-  summary: Summary,
-) -> List<Event> {
-  claim turns.is_in_order(result) and adds_checks_to(result, from_timeline, results, summary)
-  claim has_every_check(result, results)
-  claim keeps_decisions_through_checks(result, from_timeline, results, summary)
-
-  checks = check_events(results, from_timeline, summary)
-  proof checks_keep_decisions(from_timeline, checks, results, summary)
-  var events = from_timeline + checks
-  spec unsorted = events
-  events.sort_by(event => event.at)
-  proof turns.sorting_keeps_decisions(unsorted, events)
-  events
-}
-
 // Those of the timeline and those of the checks, in order of time.
 fn Reader.timeline_and_check_events(
   self,
@@ -225,36 +192,6 @@ fn Reader.timeline_and_check_events(
   proof promise_is_kept(self, stages, results, summary)
   proof request_is_kept(self, stages, results, summary)
   events
-}
-
-fn blocker_in_contributor_words(event: Event) -> ItemName? {
-  if event.role != :contributor or event.source == :record { return none }
-  if event.act is :linked(blocker) { blocker } else { none }
-}
-
-fn is_allowed(event: Event, blockers: [ItemName]) -> Bool {
-  blocker = blocker_in_contributor_words(event) else return true
-  blockers.has(blocker)
-}
-
-// `events` are in order of time.
-fn without_excess_links(events: [Event]) -> List<Event> {
-  claim turns.has_same_talk(events, result) and turns.ends_as(result, events)
-  claim names_few_blockers(result)
-  claim if turns.is_in_order(events) { turns.is_in_order(result) }
-
-  written = events
-    .filter(event => blocker_in_contributor_words(event) is not none)
-    .sorted_by(event => event.source != :description)
-  var allowed = List<ItemName>()
-  for blocker in written.filter_map(blocker_in_contributor_words) {
-    if allowed.size < max_contributor_blockers { allowed.push_unique(blocker) }
-  }
-
-  kept = events.filter(event => is_allowed(event, allowed))
-  proof turns.dropping_links_ends_alike(events, event => is_allowed(event, allowed))
-  prove names_only(kept, allowed)
-  kept
 }
 
 // All that followed the opening, in order of time, but for links past a contributor's limit.

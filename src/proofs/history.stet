@@ -58,23 +58,6 @@ spec fn is_comeback_for(step: Step, entry: Entry) -> Bool {
     and step.trace.by == entry.by.login
 }
 
-// ## Blockers
-
-spec fn names_only(events: [Event], blockers: [ItemName]) -> Bool {
-  every event in events {
-    if event.role == :contributor
-        and event.source is :description | :post(_)
-        and event.act is :linked(blocker) {
-      blockers.has(blocker)
-    }
-  }
-}
-
-spec fn names_few_blockers(events: [Event]) -> Bool {
-  opaque
-  any blockers: List<ItemName> { blockers.size <= 20 and names_only(events, blockers) }
-}
-
 // ## Answers, promises and requests
 
 spec fn Reader.is_request(self, entry: Entry) -> Bool {
@@ -175,10 +158,6 @@ spec fn Reader.is_decided_by(
     and every index, other in entries {
       not @may_undo(other, decision) or is_earlier(entries, index, last)
     }
-}
-
-spec fn follows_failures(at: Moment, results: [CheckResult]) -> Bool {
-  every check in results { check.at < at or not check.has_failed }
 }
 
 // Whether nothing that a person did came after the entry at `last`, but for a maintainer's requests
@@ -346,72 +325,6 @@ proof fn decisions_become_events(
 
 spec fn is_first_event(event: Event, summary: Summary) -> Bool {
   event.at == summary.created_at and event.act is :linked(_) | :unlinked(_) | :marked_draft
-}
-
-// Whether `event` is a check's, and is still before each promise that came after all the failures.
-spec fn is_check_event(
-  event: Event,
-  results: [CheckResult],
-  from_timeline: [Event],
-  summary: Summary,
-) -> Bool {
-  event.role == :robot
-    and event.act is :check_failed(_) | :check_cleared(_)
-    and every promise in from_timeline {
-      if event.act is :check_failed(_)
-          and turns.is_promise_or_approval(promise)
-          and summary.created_at < promise.at <= event.at {
-        any check in results { check.has_failed and check.at >= promise.at }
-      }
-    }
-}
-
-spec fn has_every_check(events: [Event], results: [CheckResult]) -> Bool {
-  every check in results {
-    act: Act = if check.has_failed { :check_failed(check.name) } else { :check_cleared(check.name) }
-    any event in events { event.act == act and event.at >= check.at }
-  }
-}
-
-spec fn adds_checks_to(
-  events: [Event],
-  from_timeline: [Event],
-  results: [CheckResult],
-  summary: Summary,
-) -> Bool {
-  opaque
-  (every event in from_timeline { events.has(event) }) and every event in events {
-    from_timeline.has(event) or is_check_event(event, results, from_timeline, summary)
-  }
-}
-
-// Only a failed check can undo a decision, and only a promise or an approval that it doesn't
-// precede.
-spec fn keeps_decisions_through_checks(
-  events: [Event],
-  from_timeline: [Event],
-  results: [CheckResult],
-  summary: Summary,
-) -> Bool {
-  every decision: turns.Decision {
-    every at: Moment {
-      if turns.is_decided_at(from_timeline, decision, at)
-          and (decision == :sent_back
-            or (summary.created_at < at and follows_failures(at, results))) {
-        turns.is_decided_at(events, decision, at)
-      }
-    }
-  }
-}
-
-proof fn checks_keep_decisions(
-  from_timeline: [Event],
-  checks: [Event],
-  results: [CheckResult],
-  summary: Summary,
-) {
-  require every event in checks { is_check_event(event, results, from_timeline, summary) }
-  claim keeps_decisions_through_checks(from_timeline + checks, from_timeline, results, summary)
 }
 
 // The stages by which entries become events.
