@@ -3,12 +3,13 @@
 import time
 import ./config { Config }
 import ./evening { Standing }
-import ./history { Reader, Step }
+import ./history { Reader }
 import ./labels { LabelHolds }
 import ./legacy
 import ./marks { Comeback, Ending, Mark, Marks, has_seen_every_comeback, keeps_others }
 import ./project { Account, Item, Project, Timeline, traces }
 import ./roles
+import ./steps { Step, steps_of }
 import ./turns { Event }
 
 fn position_of(event: Event, steps: [Step]) -> Int? {
@@ -53,7 +54,7 @@ fn with_hold(
   claim if (old standing).hold is none { hides_nothing(result.0, item, reader, marks) }
 
   summary = item.summary
-  steps = reader.steps(summary, timeline_of(item), standing.answering_votes)
+  steps = steps_of(reader, summary, timeline_of(item), standing.answering_votes)
   mark: read Mark? = marks.by_item.get(standing.number)
   ending = mark?.ending(standing.turn, steps, item.check_results(), now)
   if standing.turn.holder != :maintainer { return (standing, ending) }
@@ -189,7 +190,7 @@ spec fn differs_only_in_hold(now: Standing, was: Standing) -> Bool {
 
 spec fn hides_nothing(held: Standing, item: Item, reader: Reader, marks: Marks) -> Bool {
   timeline = item.current_timeline() else return false
-  steps = reader.steps(item.summary, timeline, held.answering_votes)
+  steps = steps_of(reader, item.summary, timeline, held.answering_votes)
   match held.hold {
     none => true
     some(:mark(_)) =>
@@ -218,5 +219,5 @@ pub proof fn robot_talk_changes_no_hold(
     one == other
   }
 
-  history.alike_items_have_same_steps(reader, a, b, standing.answering_votes)
+  steps.alike_items_have_same_steps(reader, a, b, standing.answering_votes)
 }

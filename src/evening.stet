@@ -14,7 +14,8 @@ pub data Standing {
   title: Text,
   url: Text = "",
   turn: Turn,
-  // The votes that answered a request for details.
+  // The votes that answered a request for details. Only the replay can tell which did, and marks
+  // and labels, which are applied afterwards, count them as coming back.
   answering_votes: List<Event> = [],
   hold: Hold? = none,
   blockers: List<ItemName> = [],

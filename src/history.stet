@@ -9,9 +9,7 @@ import ./checks {
 import ./commit_dates { with_commits_dated }
 import ./config { Config }
 import ./names { ItemName, Repository }
-import ./project {
-  Account, CheckResult, Entry, Item, Project, Summary, Timeline, Trace, Verdict, traces,
-}
+import ./project { Account, CheckResult, Entry, Item, Project, Summary, Timeline, Verdict }
 import ./roles { Roles, are_alike, differ_only_in_robot_talk, is_robot, is_robot_talk }
 import ./turns { Act, Event, Role, Source, Tone }
 import ./wording
@@ -127,7 +125,7 @@ fn Reader.first_events(self, summary: Summary, entries: [Entry]) -> List<Event> 
 }
 
 // The events that one entry makes.
-fn Reader.entry_events(self, entry: Entry, summary: Summary) -> List<Event> {
+pub fn Reader.entry_events(self, entry: Entry, summary: Summary) -> List<Event> {
   claim @is_kept_in(entry, result, summary)
   claim every event in result { @comes_from(event, entry, summary) }
 
@@ -213,71 +211,4 @@ pub fn Reader.events_to_replay(self, item: Item, timeline: Timeline) -> List<Eve
   without_excess_links(
     @timeline_and_check_events(item.summary, entries, timeline.read_at, item.check_results())
   )
-}
-
-// A dated entry, with the events that it makes. Most labels make none, since they change no turn.
-pub data Step {
-  trace: Trace,
-  entry: Entry,
-  role: Role,
-  events: List<Event>,
-  is_answering_vote: Bool,
-}
-
-// For marks and labels, a vote that answers a request for details is coming back too.
-pub fn Step.comeback(self) -> Event? {
-  @events.first_where(event => event.is_comeback() or @is_answering_vote)
-}
-
-fn Reader.step_for(self, dated: Entry, trace: Trace, summary: Summary, answers: [Event]) -> Step {
-  claim if @is_contributor_comment(dated) {
-    has_comeback(result) == (not @is_vote(dated, summary) or has_vote_among(result, answers))
-  }
-
-  claim if has_vote_among(result, answers) { has_comeback(result) }
-
-  events = @entry_events(dated, summary)
-  is_answering_vote = events.any(event => event.act == :voted and answers.has(event))
-  Step { trace, entry: dated, role: @role_of(dated.by), events, is_answering_vote }
-}
-
-fn Reader.steps_from(
-  self,
-  summary: Summary,
-  entries: [Entry],
-  read_at: Moment,
-  answers: [Event],
-) -> List<Step> {
-  claim every step in result {
-    if has_vote_among(step, answers) { has_comeback(step) }
-  }
-
-  claim every entry in entries {
-    if @is_contributor_comment(entry) and not @is_vote(entry, summary) {
-      any step in result { is_comeback_for(step, entry) }
-    }
-  }
-
-  (dated, found) = (with_commits_dated(@roles, entries, summary, read_at), traces(entries))
-  var steps =
-    List.filled_by(entries.size, index => @step_for(dated[index], found[index], summary, answers))
-  steps.sort_by(step => step.entry.at)
-  steps
-}
-
-// The item's entries, dated and ordered as their events are. `answers` are the votes that answered.
-pub fn Reader.steps(self, summary: Summary, timeline: Timeline, answers: [Event]) -> List<Step> {
-  // **A vote that answers is coming back.**
-  claim every step in result {
-    if has_vote_among(step, answers) { has_comeback(step) }
-  }
-
-  // **No contributor's comment or review is lost,** unless it's a vote.
-  claim every entry in timeline.entries {
-    if @is_contributor_comment(entry) and not @is_vote(entry, summary) {
-      any step in result { is_comeback_for(step, entry) }
-    }
-  }
-
-  @steps_from(summary, @roles.without_robot_talk(timeline.entries), timeline.read_at, answers)
 }

@@ -1,6 +1,6 @@
 // When an item's labels set it aside, supposing that it would be waiting on the maintainer.
 import ./config { Config }
-import ./history { Step }
+import ./steps { Step, has_comeback }
 import ./turns { Event, Role }
 
 fn is_maintainers_act(step: Step, config: Config) -> Bool {
@@ -60,9 +60,8 @@ spec fn acts(step: Step, config: Config) -> Bool {
 }
 
 pub spec fn has_acted_last(opened_by: Role, steps: [Step], config: Config) -> Bool {
-  (opened_by == :maintainer and every step in steps { not history.has_comeback(step) })
+  (opened_by == :maintainer and every step in steps { not has_comeback(step) })
     or any act in 0..steps.size {
-      acts(steps[act], config)
-        and every later in act..steps.size { not history.has_comeback(steps[later]) }
+      acts(steps[act], config) and every later in act..steps.size { not has_comeback(steps[later]) }
     }
 }

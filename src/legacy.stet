@@ -12,9 +12,9 @@
 //    was blank. It also read some promises, requests and links differently.
 //
 // `Timeline.is_legacy` and `Mark.is_legacy` stand for any of those versions.
-import ./history { Step }
 import ./marks { Mark }
 import ./project { Entry, Item, Summary, Trace }
+import ./steps { Step }
 import ./turns { Event }
 
 // ## Timelines

@@ -1,9 +1,9 @@
 // The marks by which the maintainer sets items aside, and what ends them.
 import bytes { Bytes }
 import time
-import ./history { Step }
 import ./legacy
 import ./project { CheckResult, Trace }
+import ./steps { Step, has_comeback }
 import ./turns { Event, Turn }
 
 // Besides its date, a mark has what the last list had read when it was made. News can't be told by
@@ -67,8 +67,7 @@ pub fn Mark.ending(self, turn: Turn, steps: [Step], checks: [CheckResult], now: 
       and turn.handover.at <= @handed_over_at
       and (@until is none or (@until is some(date) and now < date.start_of_day()))
       and every step in steps {
-        @seen.has(step.trace)
-          or (not history.has_comeback(step) and not step.events.has(turn.handover))
+        @seen.has(step.trace) or (not has_comeback(step) and not step.events.has(turn.handover))
       } {
     result is none
   }
@@ -103,7 +102,7 @@ pub fn Marks.lift(edit self, number: Int, now: Moment) -> Bool {
 pub spec fn has_seen_every_comeback(mark: Mark, steps: [Step]) -> Bool {
   every step in steps {
     mark.seen.has(step.trace)
-      or not history.has_comeback(step)
+      or not has_comeback(step)
       or legacy.was_dropped_or_redated(mark, step, steps)
   }
 }

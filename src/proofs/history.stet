@@ -14,17 +14,6 @@ pub proof fn alike_items_have_same_events(reader: Reader, a: Item, b: Item) {
   }
 }
 
-pub proof fn alike_items_have_same_steps(reader: Reader, a: Item, b: Item, answers: [Event]) {
-  require are_alike(a, b, reader.config)
-  claim if a.timeline is some(one) and b.timeline is some(other) {
-    reader.steps(a.summary, one, answers) == reader.steps(b.summary, other, answers)
-  }
-
-  if a.timeline is some(one) and b.timeline is some(other) {
-    roles.drops_just_robot_talk(reader.roles, one.entries, reader.config)
-  }
-}
-
 pub proof fn alike_projects_have_same_reader(a: Project, b: Project, config: Config) {
   require differ_only_in_robot_talk(a, b, config)
   claim identical(Reader(a, config), Reader(b, config))
@@ -32,30 +21,13 @@ pub proof fn alike_projects_have_same_reader(a: Project, b: Project, config: Con
   roles.alike_projects_have_same_roles(a, b, config)
 }
 
-// ## Coming back
+// ## Votes
 
-pub spec fn has_comeback(step: Step) -> Bool {
-  any event in step.events {
-    (turns.comes_back(event) and event.act is not :opened(_)) or step.is_answering_vote
-  }
-}
-
-spec fn has_vote_among(step: Step, votes: [Event]) -> Bool {
-  any event in step.events { event.act == :voted and votes.has(event) }
-}
-
-spec fn Reader.is_vote(self, entry: Entry, summary: Summary) -> Bool {
+pub spec fn Reader.is_vote(self, entry: Entry, summary: Summary) -> Bool {
   @role_of(entry.by) == :contributor
     and entry.deed is :comment(body)
     and wording.is_vote(body)
     and not entry.may_be_in_review(summary)
-}
-
-spec fn is_comeback_for(step: Step, entry: Entry) -> Bool {
-  has_comeback(step)
-    and step.entry.at == entry.at
-    and step.trace.at == entry.at
-    and step.trace.by == entry.by.login
 }
 
 // ## Answers, promises and requests
@@ -83,7 +55,7 @@ spec fn Reader.takes_on(self, entry: Entry) -> Bool {
   }
 }
 
-spec fn Reader.is_contributor_comment(self, entry: Entry) -> Bool {
+pub spec fn Reader.is_contributor_comment(self, entry: Entry) -> Bool {
   @role_of(entry.by) == :contributor and entry.deed is :comment(_) | :review(_, _)
 }
 
