@@ -5,7 +5,7 @@ import ./project { CheckResult, Summary }
 import ./turns { Act, Event }
 
 // Checks are for the last push, however late it's dated. But one that finished before a promise or
-// an approval has to stay before it, or a failure that was set aside would look new.
+// an approval has to stay before it, or a failure that was taken on would look new.
 fn check_events(results: [CheckResult], others: [Event], summary: Summary) -> List<Event> {
   claim every event in result { is_check_event(event, results, others, summary) }
   claim has_every_check(result, results)
@@ -15,8 +15,8 @@ fn check_events(results: [CheckResult], others: [Event], summary: Summary) -> Li
   taken_on_at = others.filter(event => event.takes_on()).map(event => event.at)
   results.sorted_by(check => check.at).map(check => {
     act: Act = if check.has_failed { :check_failed(check.name) } else { :check_cleared(check.name) }
-    is_set_aside = taken_on_at.any(taken => check.at < taken <= pushed_at)
-    at = max(summary.created_at, if is_set_aside { check.at } else { max(check.at, pushed_at) })
+    is_taken_on = taken_on_at.any(taken => check.at < taken <= pushed_at)
+    at = max(summary.created_at, if is_taken_on { check.at } else { max(check.at, pushed_at) })
     Event { at, role: :robot, act, url: if check.url.is_empty() { summary.url } else { check.url } }
   })
 }

@@ -189,7 +189,8 @@ pub fn Project.unread(self) -> List<Int> {
     .sorted()
 }
 
-// Keeps what was read of the items that are still open.
+// Keeps what was read of the items that are still open. The timeline of one that has closed is kept
+// too, if it has commits, and is given back if the item is reopened.
 pub fn Project.replace_list(edit self, summaries: [Summary], now: Moment) {
   @listed_at = now
   open = Set.of(summaries.map(summary => summary.number))

@@ -120,7 +120,7 @@ test "an item whose timeline has changed has no standing until it's read again" 
   expect turns_in(project_of([changed, item(2, [])])) == [(2, :maintainer, 0)]
 }
 
-test "a promise sets aside a failed check, even if the commit's own date is later" {
+test "a promise takes on a failed check, even if the commit's own date is later" {
   promise = each(said(5, ann, "I'll fix it."), said_on_a_line(5, ann, "I'll fix it."))
   pull = with_checks(item(1, [did(9, bob, :committed), promise]), [failed(4)])
   expect turns_in(project_of([pull])) == [(1, :maintainer, 5)]

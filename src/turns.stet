@@ -72,7 +72,7 @@ type Facts {
   is_by_contributor: Bool = false,
   is_draft: Bool = false,
   // A maintainer has promised or approved, so being a draft doesn't make it a contributor's.
-  is_draft_set_aside: Bool = false,
+  is_draft_taken_on: Bool = false,
   failing_checks: List<Text> = [],
   blockers: List<ItemName> = [],
   // What a maintainer has asked for by reviews and by labels, since a contributor last came back.
@@ -91,7 +91,7 @@ fn Facts.holder(self) -> Holder {
   if not @blockers.is_empty() { return :another_item }
   if @floor == :question { return :maintainer }
   if @is_sent_back() and @has_contributor { return :contributor }
-  if @is_by_contributor and @is_draft and not @is_draft_set_aside { return :contributor }
+  if @is_by_contributor and @is_draft and not @is_draft_taken_on { return :contributor }
   if @is_by_contributor and not @failing_checks.is_empty() { return :contributor }
   :maintainer
 }
@@ -108,14 +108,14 @@ fn Facts.note_maintainer(edit self, act: Act, review_id: Int?) {
   match act {
     :commented(:asks) | :labeled_needs_details(_) => {
       @floor = :handed_over
-      @is_draft_set_aside = false
+      @is_draft_taken_on = false
       @awaits_details = true
       @awaits_author = true
       if act is :labeled_needs_details(label) { @asking_labels.push_unique(label) }
     }
     :requested_changes => {
       if @floor == :question { @floor = :open }
-      @is_draft_set_aside = false
+      @is_draft_taken_on = false
       @asking_reviews.push(review_id)
     }
     :commented(:promises) | :approved => @take_on()
@@ -139,7 +139,7 @@ fn Facts.clear_demands(edit self) {
 fn Facts.take_on(edit self) {
   @floor = :open
   @clear_demands()
-  @is_draft_set_aside = true
+  @is_draft_taken_on = true
 }
 
 fn Facts.note_contributor(edit self, act: Act, is_author: Bool) {
@@ -186,7 +186,7 @@ fn Facts.note_change(edit self, act: Act) {
     :pushed => @failing_checks.clear()
     :marked_draft => {
       @is_draft = true
-      @is_draft_set_aside = false
+      @is_draft_taken_on = false
     }
     :marked_ready => @is_draft = false
     :unlabeled_needs_details(label) => @asking_labels.retain(other => other != label)
@@ -333,7 +333,7 @@ pub fn replay(opening: Event, events: [Event]) -> Conversation {
 
   // **Taking a label off withdraws neither a request for changes nor another label's request.**
   // A vote withdraws no request for changes either, but it returns the turn if it's an answer.
-  claim if is_contributor_comment(opening) and has_marked_request([opening] + events) {
+  claim if is_contributor_comment(opening) and has_review_or_label_request([opening] + events) {
     result.turn.holder != :maintainer
       or (events.any(is_vote) and has_unseen_answer([opening] + events))
   }
@@ -566,5 +566,5 @@ spec fn is_still_sent_back(events: [Event], start: Int) -> Bool {
 spec fn leaves_contributors_nothing(facts: Facts) -> Bool {
   not facts.is_sent_back()
     and facts.failing_checks.is_empty()
-    and (facts.is_draft_set_aside or not facts.is_draft)
+    and (facts.is_draft_taken_on or not facts.is_draft)
 }

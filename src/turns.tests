@@ -124,7 +124,7 @@ test "an answer outranks a draft and a failed check, until the maintainer has se
   expect turn_after([report, request, comment, setback, remark]) == (:contributor, 4)
 }
 
-test "a promise or an approval sets aside a draft and the checks that have failed so far" {
+test "a promise or an approval takes on a draft and the checks that have failed so far" {
   setback = each(draft, lint_fails)
   taking_on = each(promise, approval)
   expect turn_after([report, setback, taking_on]) == (:maintainer, 2)
@@ -144,7 +144,7 @@ test "a draft that was taken on stays so after a reply, or a failure that's mend
   expect turn_after([report, draft, promise, lint_fails, push]) == (:maintainer, 4)
 }
 
-test "taking the label off sets aside neither a draft nor a failed check" {
+test "taking the label off takes on neither a draft nor a failed check" {
   label: Step = (:maintainer, :labeled_needs_details("needs info"))
   unlabel: Step = (:maintainer, :unlabeled_needs_details("needs info"))
   expect turn_after([report, label, each(draft, lint_fails), unlabel]) == (:contributor, 1)

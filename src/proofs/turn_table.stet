@@ -115,7 +115,7 @@ spec fn has_asking_label(events: [Event]) -> Bool {
 }
 
 // Whether a review or a label still asks for something.
-spec fn has_marked_request(events: [Event]) -> Bool {
+spec fn has_review_or_label_request(events: [Event]) -> Bool {
   wants_changes(events) or has_asking_label(events)
 }
 
@@ -138,13 +138,15 @@ spec fn has_joined_in(events: [Event]) -> Bool {
     or has_joined_in(events[..events.size - 1])
 }
 
-spec fn counts_as_draft(events: [Event]) -> Bool { is_draft(events) and not is_set_aside(events) }
+spec fn counts_as_draft(events: [Event]) -> Bool {
+  is_draft(events) and not is_draft_taken_on(events)
+}
 
 spec fn is_draft(events: [Event]) -> Bool {
   stands(events, event => event.act == :marked_draft, event => event.act == :marked_ready)
 }
 
-spec fn is_set_aside(events: [Event]) -> Bool {
+spec fn is_draft_taken_on(events: [Event]) -> Bool {
   stands(
     events,
     is_promise_or_approval,
@@ -202,7 +204,7 @@ spec fn sums_up(facts: Facts, events: [Event]) -> Bool {
     and (every label: Text { facts.asking_labels.has(label) == is_asking(events, label) })
     and facts.has_contributor == has_joined_in(events)
     and facts.is_draft == is_draft(events)
-    and facts.is_draft_set_aside == is_set_aside(events)
+    and facts.is_draft_taken_on == is_draft_taken_on(events)
     and (every name: Text { facts.failing_checks.has(name) == is_failing(events, name) })
     and every blocker: ItemName { facts.blockers.has(blocker) == is_linked_to(events, blocker) }
 }
