@@ -35,16 +35,8 @@ pub fn plan(standings: [Standing], available: Minutes) -> Evening {
   // **The evening fits.**
   claim result.chosen.sum(item => item.estimate) <= available
 
-  // **It has only the maintainer's items,** and none of those is forgotten.
-  claim every item in result.chosen { is_waiting_on_me(item) and standings.has(item) }
-  claim every item in standings {
-    if is_waiting_on_me(item) { result.chosen.has(item) or result.passed_over.has(item) }
-  }
-
-  // **Nothing that's set aside is in it,** or named below it.
-  claim every item in result.chosen + result.passed_over { item.hold is none }
-
-  // **No item is there twice,** unless it was given twice.
+  // **Each item that's waiting on me is chosen or passed over, once.** No other item is, such as
+  // one that's set aside.
   claim is_permutation(result.chosen + result.passed_over, standings.filter(is_waiting_on_me))
 
   // **The longest wait comes first,** and the lower number wins a tie.
