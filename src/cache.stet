@@ -12,7 +12,13 @@ SavedProject is Bytes { is_saved = true }
 data SavedPause { until: Moment }
 SavedPause is Bytes { is_saved = true }
 
+// A damaged file can be fetched again, but a run can't go on if it can't read the cache at all.
 pub data Damaged {}
+pub data Unusable { reason: io.Error }
+
+pub Unusable is Shown {
+  fn text(self) -> LogLine { "can't use the cache: {@reason}" }
+}
 
 // Runs take turns, since they share a rate limit as well as these files.
 pub type Cache { folder: Path, lock: io.Lock }
@@ -30,12 +36,17 @@ fn folder_in(root: Path, tracker_address: Str) -> Path {
 
 pub fn open(root: Path, tracker_address: Str) -> Cache {
   folder = folder_in(root, tracker_address)
-  io.make_private_folders(folder)
-  Cache { folder, lock: io.lock("{folder}/") }
+  io.make_private_folders(folder) catch reason { fail Unusable { reason } }
+  lock = io.lock("{folder}/") catch reason { fail Unusable { reason } }
+  Cache { folder, lock }
 }
 
 fn load<T: Bytes<bytes.Anywhere> + Owned>(file: Path) -> T? {
-  saved = io.read(file) catch io.Error { reason: :missing, .. } { return none }
+  saved = io.read(file) catch e {
+    if e.reason is :missing { return none }
+    fail Unusable { reason: e }
+  }
+
   some(bytes.try_decode<T>(saved) else fail Damaged {})
 }
 
