@@ -36,18 +36,23 @@ type Kind =
   | emoji    // Or any other symbol outside ASCII, by itself or stuck to a word.
   | plain
 
+// This is much quicker than telling the other kinds apart.
+fn is_plain(word: Str) -> Bool {
+  word.is_ascii() and not (word.starts_with("@") or word.ends_with("ly") or fillers.has(word))
+}
+
 fn kind_of(word: Str) -> Kind {
+  if is_plain(word) { return :plain }
   if word.starts_with("@") { return :mention }
   if is_filler(word) { return :filler }
-  if word.ends_with("ly") { return :name }
-  if word.is_ascii() { return :plain }
-  is_foreign = unicode.nfc(word).chars.any(c => c.utf8_size() > 1 and unicode.is_letter(c))
-  if is_foreign { :name } else { :emoji }
+  is_name = word.ends_with("ly")
+    or unicode.nfc(word).chars.any(c => c.utf8_size() > 1 and unicode.is_letter(c))
+  if is_name { :name } else { :emoji }
 }
 
 // The phrases here are made of plain words, so other kinds are skipped in matching them. "Only" is
 // kept, since "not only blocked by" denies nothing.
-fn may_be_in_phrase(word: Str) -> Bool { kind_of(word) == :plain or word == "only" }
+fn may_be_in_phrase(word: Str) -> Bool { is_plain(word) or word == "only" }
 
 fn is_denial(word: Str) -> Bool {
   word is "not" | "never" | "cannot" | "longer" or word.ends_with("n't")
