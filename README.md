@@ -1,23 +1,30 @@
 # Whose Turn Is It
 
-Replays the timelines of a GitHub project's open issues and pull requests, to find which are waiting on the maintainer, and fits the oldest into one free evening.
+This command is for a maintainer who has one free evening, and more open issues and pull requests than will fit in it. It reads the timeline of each of those items on GitHub, and works out whether it's waiting on you, on a contributor or on another item. It then lists the ones that have waited longest on you, as many as fit in your time.
 
+## Trying it
+You need Stet and Python 3, but no network. test/demo.py serves a made-up project of five issues, ann/kite, and runs the command that you give it. From this folder:
+
+    $ stet build
+    $ python3 test/demo.py tmp/main ann/kite --time 40m
     ann/kite: 3 waiting on you, 1 on contributors, 1 on other items
 
     Tonight: 30 of 40 min
 
     #4 Tail comes off in high wind (15 min)
-      Waiting on you for 25 days, since bob opened it on 2027-02-04
-      https://github.com/ann/kite/issues/4
+      Waiting on you for 25 days, since bob opened it on 2026-12-14
+      https://tracker.example/ann/kite/issues/4
 
     #1 Crash on start (15 min)
-      Waiting on you for 21 days, since bob replied on 2027-02-08
-      https://github.com/ann/kite/issues/1#issuecomment-8
+      Waiting on you for 21 days, since bob replied on 2026-12-18
+      https://tracker.example/ann/kite/issues/1#issuecomment-2
 
-    No time for: #5 (30 min)
+    No time for: #5 (15 min)
 
-## Running it
-Build it with `stet release -o out/whose-turn`, and keep that folder together.
+Your dates will differ, since the project is dated back from today. In it you are ann. You asked bob a question on #1 and he answered, so it's your turn again, and a robot's later comment changed nothing. To see #2, where bob owes you a log, and #3, which is blocked, put `--all` in place of `--time 40m`.
+
+## Running it on your project
+Build it with `stet release -o out/whose-turn`, and keep that folder together. Then give your own project's name in place of ann/kite.
 
     out/whose-turn ann/kite               # an evening of one hour
     out/whose-turn ann/kite --time 40m
