@@ -32,12 +32,14 @@ Build it with `stet release -o out/whose-turn`, and keep that folder together. T
 
 The longest wait comes first, and then the lower number. An item that's too long for the time left is passed over for younger ones that fit, and is named below the list. `--time` is rounded down to whole minutes.
 
-Set `GITHUB_TOKEN` to a token that can read the project. Without one, GitHub allows 60 calls an hour, so a large project takes several runs, each going on where the last stopped. For GitHub Enterprise, set `GITHUB_API_URL` too. The program only reads from the tracker. It keeps what it has read in `~/.cache/whose-turn` (or under `XDG_CACHE_HOME`). That's safe to delete, except that it's the only record of a push whose commits a rebase has since taken out of the timeline. Without it, or if no list read that push, your wait may date from the rebase.
+Set `GITHUB_TOKEN` to a token that can read the project. Without one, GitHub allows 60 calls an hour, so a large project takes several runs, each going on where the last stopped. For GitHub Enterprise, set `GITHUB_API_URL` too.
 
-It exits with 0 for a current list, 1 if it can't make one, 2 for a mistake in the command or the config, and 3 for a list that's incomplete. Such a list says so in its first line.
+The program only reads from GitHub, which this page also calls the tracker. It keeps what it has read in `~/.cache/whose-turn` (or under `XDG_CACHE_HOME`). That's safe to delete, except that it's the only record of a push whose commits a rebase has since taken out of the timeline. Without it, or if no list read that push, your wait may date from the rebase.
+
+It exits with 0 for a current list, 1 if it can't make one, 2 for a mistake in the command or the config, and 3 for a list that's incomplete. Such a list says so in its first line. It leaves out any item whose timeline has changed but couldn't be read, and says that too.
 
 ## Setting items aside
-An item that's set aside isn't waiting on you, and stays out of the evening, but still blocks other items. The first line counts them, and `--all` gives them last.
+You can put off an item by marking it, or by giving it a label. An item that's set aside isn't waiting on you, and stays out of the evening, but still blocks other items. The first line counts them, and `--all` gives them last.
 
     out/whose-turn ann/kite --aside 4,9
     out/whose-turn ann/kite --aside 4 --until 2027-03-01
@@ -108,7 +110,11 @@ A link or a denial does nothing if another item is named straight before it, wit
 On each item, a contributor's words name at most 20 different blockers: the first 20, through the description and then the comments. Later ones are ignored, and aren't asked about. A denial neither uses a place nor frees one. Maintainers' links and GitHub's own have no limit.
 
 ## Where it can mislead you
+
+### Limits
 - Promises are known by a few phrases. "Will do." is one, but "Sure, will do." and "We'll merge it." aren't. After a mention or "and", whose "will" it is is a guess: "@bob will fix the tests." and "It's slow and will look odd." count as your promises. So does a name that ends as an adverb does, such as Bradly.
+- Saying what you will need is a promise too. If you ask "Which OS?" and later add "Will need a log.", the item is waiting on you from then on, though nobody has answered.
+- A link in brackets belongs to the item before it. So "Closes #3 (depends on #2)", written on #1, doesn't block #1.
 - A link is still this item's if more stands between it and another item, as in "#3 has been blocked by #2". And "#1 and #3 are blocked by #2" does nothing on #1.
 - Your "Update branch", or a robot's rebase of a contributor's commits, counts as the author's push. So it ends your request for changes, and can return the turn.
 - Checks with one name are one check, and the later result decides. One workflow's "test" passing hides another's failing, and a canceled rerun clears a failure.
@@ -121,20 +127,29 @@ On each item, a contributor's words name at most 20 different blockers: the firs
 - A link's text counts as well as its address. So `[#2](a mirror's address)` names your #2, though the address names nothing.
 - If a contributor's account is renamed or deleted, their old comments look new, and end a mark.
 - A turn that went away and came back between two lists ends no mark if it left nothing behind, as when a check fails and a robot then pushes.
-- A label goes by the order of the timeline. So it can hide a backdated commit, if the tracker lists that above your last reply. A mark can't.
+- A label goes by the order of the timeline. So a label that sets an item aside can hide a new commit with an old date, if the tracker lists that above your last reply. A mark can't.
 
-These bugs are known, and REVIEWS.md has a case of each:
-- Some denials make a link, such as "not yet blocked by #2" and "Nothing depends on #2". "No longer blocked by #2 or #3" lifts only #2.
-- Closing one item of a circle, or removing GitHub's own link from one, restarts a wait and ends a mark.
-- A list of blockers stops at a ticked box or a remark, and one with numbers or "+" for bullets names none.
-- A question counts as yours on a quotation's second line if that has no ">", and in an underlined heading.
-- Labels ignore case only from A to Z.
-- A blocker that was moved to another project and seen closed stays closed, until you delete the cache.
-- A list that couldn't read a check or a blocker can end a mark for good.
-- With a slash at its end, `GITHUB_API_URL` counts as another tracker, with its own marks and its own pause for the rate limit.
+### Known bugs
+- Some denials are read as links. "It's not yet blocked by #2" and "Nothing depends on #2" each leave the item waiting on #2. And "No longer blocked by #2 or #3" lifts only #2, so it goes on waiting on #3.
+- If #1 and #2 block each other, both links are ignored. Yet if you then close #2, or remove GitHub's own link from #1, your wait on #1 restarts and its mark ends, though it was your turn all along.
+- A list of blockers below "Depends on:" stops early. A ticked entry, "- [x] #2", is lost with all that follow it, and so are the entries after one with a remark, "- #2 (parser)". A list with numbers or "+" for bullets names no blocker.
+- A question counts as yours, and hands over the turn, if it's on the second line of a quotation and that line has no ">". So does one in a heading that's underlined with "---".
+- Labels ignore case only from A to Z. So "à revoir" in your config doesn't match the label "À revoir".
+- If a blocker is moved to another project, and a list sees it closed there, no later list notices that it's been reopened. It holds nothing until you delete the cache.
+- A list that couldn't read an item's checks or its blocker may take the turn for somebody else's. That ends the item's mark for good, even if the next list finds that the turn was yours all along.
+- With a slash at its end, `GITHUB_API_URL` counts as another tracker than without one. So your marks seem to be gone until you spell it as before, and the two spellings don't share a pause for the rate limit.
 
 ## What's proved, and what's tested
-`stet prove --list-claims` prints the claims. Their terms and lemmas are in src/proofs/. They say nothing of a run that panics.
+A rule that's proved holds for every input, while one that's tested has held for the inputs that were tried. In short, these are proved, with a few exceptions that are given below:
+- A robot's comment never changes whose turn it is, or when the wait began.
+- A contributor's answer to your request for details makes it your turn.
+- The evening fits in your time, and has only items that are waiting on you, the oldest first.
+- Once GitHub has said that your rate limit is used up, a run makes no call until its pause is over.
+- A list says that it's incomplete if anything couldn't be fetched.
+
+The proofs rely on three jobs that are only tested: reading GitHub's replies, recognizing a request, a promise or a link in someone's words, and saving files. The tests use a fake GitHub, and the program hasn't been run against the real one.
+
+The rest of this section gives the details, and `stet prove --list-claims` prints the claims themselves. They say nothing of a run that panics.
 
 ### Turns
 This part is about turns and waits before anything is set aside. The program turns each timeline into events, such as a request, a push or a failed check, and then replays them.
@@ -216,4 +231,21 @@ Proved:
 
 Only tested: that a complete list isn't marked INCOMPLETE, reading every page of a reply even as its rows move, finding the blockers to ask about, noticing that one has closed a second time, naming what's left out, and saving the timelines.
 
-The tests use a fake GitHub, with simulated network and disk failures. The program hasn't been run against the real one. The least certain parts are the shapes of `blocked_by_added` and `review_dismissed` entries, how a rebase shows, that a comment's address tells it from a review in an older cache, that a timeline lists every review, that it lists a commit where it was pushed, and that every change, such as editing a comment, shows in the list of items. One that doesn't is missed without a warning, until the item changes again.
+### The fake GitHub
+The tests also simulate failures of the network and the disk. The fake may differ from the real GitHub, and its least certain parts are the shapes of `blocked_by_added` and `review_dismissed` entries, how a rebase shows, that a comment's address tells it from a review in an older cache, that a timeline lists every review, that it lists a commit where it was pushed, and that every change, such as editing a comment, shows in the list of items. One that doesn't is missed without a warning, until the item changes again.
+
+## Finding your way in the code
+src/main.stet hands over to list_command.stet or mark_commands.stet. These are the jobs in making a list, and the modules of src/ that do them.
+
+| Job | Modules |
+|-|-|
+| Fetch what has changed, and cache it | fetching, sync, github, api, cache, project, lost_commits |
+| Turn each timeline into events | history, roles, commit_dates, checks, blocker_limit |
+| Read the words in it | wording, sentences, prose |
+| Replay the events, to find whose turn it is | standings, turns, past_links |
+| Set items aside | aside, steps, marks, labels, state |
+| Choose the evening, and print it | evening, report |
+
+src/legacy.stet has the allowances for what earlier versions saved. Each claim is at the top of the function that it's about, or in a `pub proof fn` if it compares two calls. The terms and lemmas that claims use are in src/proofs/, or at the end of a module that has only a few.
+
+A module's tests are beside it. Those that run the whole command are in src/main.tests and src/scenes/, and the scripts in test/ try the built program. A change has to pass `stet prove --thorough`, and then `stet test --thorough --scripts`.
