@@ -8,8 +8,9 @@
 // 3. The posts (`Entry.post`), so all that one person wrote in one second is one post.
 // 4. Votes, and so which comments are in reviews (`Entry.is_in_review`). A vote was a comment like
 //    any other. Marks came before votes did.
-// 5. Dismissals. It dropped each one, and read a dismissed review as a comment, or dropped it if it
-//    was blank. It also read some promises, requests and links differently.
+// 5. Dismissals (`Entry.review_id` and `Entry.is_dismissed`). It dropped each one, and read a
+//    dismissed review as a comment, or dropped it if it was blank. It also read some promises,
+//    requests and links differently.
 //
 // `Timeline.is_legacy` and `Mark.is_legacy` stand for any of those versions.
 import ./marks { Mark }
@@ -90,9 +91,9 @@ pub fn may_have_misdated(mark: Mark, handover: Event, steps: [Step]) -> Bool {
 pub spec fn was_dropped_or_redated(mark: Mark, step: Step, steps: [Step]) -> Bool {
   mark.is_legacy
     and step.entry.at <= mark.listed_at
-    and (is_blank_dismissed_review(step)
-      or dismisses_fetched_review(mark, step, steps)
-      or is_on_record_earlier(mark, step, steps))
+    and (dismisses_fetched_review(mark, step, steps)
+      or (step.entry.is_in_review == true
+        and (is_blank_dismissed_review(step) or is_on_record_earlier(mark, step, steps))))
 }
 
 spec fn is_blank_dismissed_review(step: Step) -> Bool {
@@ -106,9 +107,9 @@ spec fn dismisses_fetched_review(mark: Mark, step: Step, steps: [Step]) -> Bool 
   }
 }
 
-// Whether it's in a review, and the mark has an earlier comment of its writer's that no step has.
+// Whether the mark has an earlier comment of its writer's that no step has.
 spec fn is_on_record_earlier(mark: Mark, step: Step, steps: [Step]) -> Bool {
-  step.entry.is_in_review == true and any earlier in mark.seen {
+  any earlier in mark.seen {
     earlier.by == step.trace.by
       and earlier.deed == step.trace.deed
       and earlier.at < step.trace.at
