@@ -2,7 +2,7 @@
 // called after it has said that the rate limit is used up.
 import json
 import time
-import server/scenarios { FakeResponse, PeerRequest, Peers, peer_address }
+import server/scenarios { FakeResponse, PeerRequest, Peers }
 
 const page_size = 2
 

@@ -185,9 +185,13 @@ fn Reader.timeline_and_check_events(
 
   spec stages = Stages { entries, dated, from_timeline, events }
 
-  // Each way of ending has its own lemma.
+  // Neither dating nor checks put anyone's words between a request and its answer.
   proof answer_is_kept(self, stages, results, summary)
+
+  // A commit undoes no promise, and an earlier failure stays before it.
   proof promise_is_kept(self, stages, results, summary)
+
+  // No commit is dated after a request that was the last word.
   proof request_is_kept(self, stages, results, summary)
   events
 }

@@ -1,7 +1,6 @@
 import ./samples {
   ann, bob, bot, cy, did, failed, hour, item, name, project_of, said, said_on_a_line, with_checks,
 }
-import ./turns { Holder }
 
 fn events_of(subject: Item, config: Config = Config {}) -> List<Event> {
   timeline = subject.timeline else panic("a sample has a timeline")

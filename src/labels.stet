@@ -1,7 +1,7 @@
 // When an item's labels set it aside, supposing that it would be waiting on the maintainer.
 import ./config { Config }
 import ./steps { Step, has_comeback }
-import ./turns { Event, Role }
+import ./turns { Role }
 
 fn is_maintainers_act(step: Step, config: Config) -> Bool {
   step.role == :maintainer and match step.entry.deed {

@@ -5,7 +5,7 @@ import ./config { Config }
 import ./github
 import ./legacy
 import ./names { ItemName }
-import ./project { Checks, Item, Project, Timeline, adds_only_lost_commits }
+import ./project { Checks, Item, Project, adds_only_lost_commits }
 import ./standings
 
 // After this many outages, the tracker is taken to be down, and not just slow on one item.
